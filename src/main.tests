@@ -1,5 +1,6 @@
 // These tests run the real main on a simulated network, disk and clock.
-import server/scenarios { checkpoint, power_loss, send_sigterm, start, write_bytes }
+import tasks
+import server/scenarios { checkpoint, power_loss, send_sigterm, start, wait, write_bytes }
 
 with scenarios
 
@@ -16,11 +17,40 @@ fn exchange(connection: Str, text: Str) -> List<Text> {
   write_bytes(connection, text, 5s).bytes().utf8_lossy().lines().map(line => copy line)
 }
 
+fn add_vertex(x: Int, y: Int) -> Text {
+  `{"type":"edit","ops":[{"op":"add_vertex","at":{"x":` + "{x}" + `,"y":` + "{y}" + `}}]}`
+}
+
+test "a revision goes to its author before the answer, and to someone who has only been watching" {
+  with_server(() => {
+    _ = receive("bob")
+    wait(5m)
+    _ = receive("ann")
+    revision = `{"type":"revision","revision":1,"changes":[`
+      + `{"change":"vertex_added","vertex":1,"at":{"x":5000,"y":7000}}]}`
+    expect send("ann", add_vertex(5000, 7000)) == [revision, `{"type":"accepted","revision":1}`]
+    expect receive("bob") == [revision]
+  })
+}
+
+test "designers who edit at once are sent the same revisions in the same order" {
+  with_server(() => {
+    names = ["ann", "bob", "cy"]
+    for name in names { _ = receive(name) }
+    early =
+      simulate(only: [], () => tasks.map_index(3, i => send(names[i], add_vertex(1000 * i, 0))))
+    heard = List.filled_by(3, i => {
+      (early[i] + receive(names[i])).filter(line => line.starts_with(`{"type":"revision"`))
+    })
+
+    expect heard[0].size == 3 and heard[1] == heard[0] and heard[2] == heard[0]
+  })
+}
+
 test "an accepted vertex survives a power failure" {
   with_server(() => {
     expect receive("ann") == [`{"type":"snapshot","revision":0,"vertices":[]}`]
-    expect send("ann", `{"type":"edit","ops":[{"op":"add_vertex","at":{"x":5000,"y":7000}}]}`)
-      == [`{"type":"accepted","revision":1}`]
+    expect send("ann", add_vertex(5000, 7000)).last() == `{"type":"accepted","revision":1}`
 
     power_loss()
     start([])
@@ -32,7 +62,7 @@ test "an accepted vertex survives a power failure" {
 test "a bad line closes the connection, and the lines after it aren't run" {
   with_server(() => {
     _ = receive("ann")
-    off_the_sheet = `{"type":"edit","ops":[{"op":"add_vertex","at":{"x":-1,"y":0}}]}`
+    off_the_sheet = add_vertex(-1, 0)
     reply = write_bytes("ann", off_the_sheet + "\n" + `{"type":"edit","ops":[]}` + "\n", 1s)
     expect reply.bytes().starts_with(`{"type":"error","code":"bad_request",`)
     expect reply.is_closed()

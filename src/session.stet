@@ -2,14 +2,12 @@
 import server/saved_state
 import server/store
 import ./editor { Op }
+import ./history { History, Revision, RevisionNumber }
 import ./pattern { Pattern }
-
-// Each accepted edit makes the next revision. The blank sheet is revision 0.
-pub type RevisionNumber = Int where it >= 0
 
 pub type Session {
   pub readonly pattern: Pattern = Pattern.new(),
-  pub readonly revision: RevisionNumber = 0,
+  pub readonly history: History = History.new(),
 }
 
 pub Session is store.Tables
@@ -22,7 +20,7 @@ pub Session is saved_state.Stored {
 
 // Returns the revision that the edit made.
 pub fn Session.submit(edit self, ops: [Op]) -> RevisionNumber {
-  _ = editor.perform(edit @pattern, ops)
-  @revision += 1
-  @revision
+  changes = editor.perform(edit @pattern, ops)
+  @history.add(Revision { changes: Frozen.of(changes) })
+  @history.latest
 }

@@ -3,14 +3,16 @@ import json
 import net
 import server/listener
 import server/rules
-import ./pattern { Vertex }
-import ./protocol { Accepted, Edit, ErrorCode, Message, Request, Snapshot }
+import ./feed { Feed }
+import ./protocol { Accepted, Edit, ErrorCode, Message, Request }
 import ./session { database }
 
 const max_line_size = 1 << 20
 
 pub const options: listener.Options = listener.Options {
   files_per_connection: 0,
+  memory_per_connection: 64 << 10,
+  read_timeout: 60s,
   request_read_timeout: 60s,
   shutdown_timeout: 10s,
 }
@@ -22,11 +24,28 @@ pub fn handle_connection(edit connection: listener.Connection) {
 }
 
 fn converse(edit connection: listener.Connection) {
-  send_snapshot(edit connection)
+  var client = feed.start(edit connection)
+  connection.idle_timeout = forever  // A designer may only watch. TCP keepalive drops a dead one.
   loop {
+    :edit(request) = next_request(edit connection, edit client)
+    answer = submit(request)
+    client.catch_up(edit connection)  // An answer comes after the revisions that it's about.
+    connection.send(answer.line())
+  }
+}
+
+// Sends revisions as they're saved, until the client sends a line.
+fn next_request(edit connection: listener.Connection, edit client: Feed) -> Request {
+  loop {
+    client.catch_up(edit connection)
+    sent = client.revision
+    news = database.watch(state => state.history.latest > sent) catch _ {
+      fail listener.EndReason.aborted
+    }
+
     connection.mark_idle()  // A shutdown doesn't wait for a connection that is between requests.
-    :edit(request) = parse(connection.read_line(max_line_size))
-    connection.send(submit(request).line())
+    line = connection.read_line_or(max_line_size, news.key, () => news.is_due()) else continue
+    return parse(line)
   }
 }
 
@@ -36,12 +55,6 @@ fn parse(line: [u8]) -> Request {
   json.decode_strict<Request>(line) catch e {
     fail protocol.Error { code: :bad_request, message: "{e}" }
   }
-}
-
-fn send_snapshot(edit connection: listener.Connection) {
-  state = database.state()
-  vertices = state.pattern.vertices.all().map(row => Vertex { vertex: row.key(), at: row.value() })
-  connection.send(Message.snapshot(Snapshot { revision: state.revision, vertices }).line())
 }
 
 fn submit(request: Edit) -> Message {
