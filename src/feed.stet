@@ -42,6 +42,10 @@ fn send_snapshot(edit connection: listener.Connection, state: Session) {
 
 fn send_revision(edit connection: listener.Connection, number: RevisionNumber, revision: Revision) {
   var out = begin_message("revision", number)
+  out.add_name("author")
+  out.add_text(revision.author)
+  out.add_name("number")
+  out.add_int(revision.edit_number)
   out.add_name("changes")
   out.open_list()
   for change in revision.changes.value { send_item(edit connection, edit out, change) }

@@ -1,6 +1,8 @@
 // These tests run the real main on a simulated network, disk and clock.
 import tasks
-import server/scenarios { checkpoint, power_loss, send_sigterm, start, wait, write_bytes }
+import server/scenarios {
+  checkpoint, power_loss, send_sigterm, set_disk_fault, start, wait, write_bytes,
+}
 
 with scenarios
 
@@ -17,18 +19,36 @@ fn exchange(connection: Str, text: Str) -> List<Text> {
   write_bytes(connection, text, 5s).bytes().utf8_lossy().lines().map(line => copy line)
 }
 
-fn add_vertex(x: Int, y: Int) -> Text {
-  `{"type":"edit","ops":[{"op":"add_vertex","at":{"x":` + "{x}" + `,"y":` + "{y}" + `}}]}`
+// Opens the named connection. Returns the welcome and the snapshot.
+fn join(connection: Str, name: Str) -> List<Text> {
+  send(connection, `{"type":"hello","name":"NAME"}`.replace("NAME", name))
 }
+
+fn edit_line(number: Int, ops: [Text]) -> Text {
+  "\{\"type\":\"edit\",\"number\":{number},\"ops\":[{ops.join(",")}]}"
+}
+
+fn point(x: Int, y: Int) -> Text { "\{\"x\":{x},\"y\":{y}}" }
+
+fn add_vertex(x: Int, y: Int) -> Text { `{"op":"add_vertex","at":` + point(x, y) + "}" }
+
+fn accepted(number: Int, revision: Int) -> Text {
+  "\{\"type\":\"accepted\",\"number\":{number},\"revision\":{revision}}"
+}
+
+const blank_sheet = `{"type":"snapshot","revision":0,"vertices":[]}`
+
+const one_vertex =
+  `{"type":"snapshot","revision":1,"vertices":[{"vertex":1,"at":{"x":5000,"y":7000}}]}`
 
 test "a revision goes to its author before the answer, and to someone who has only been watching" {
   with_server(() => {
-    _ = receive("bob")
+    expect join("bob", "bob") == [`{"type":"welcome","next_number":1}`, blank_sheet]
     wait(5m)
-    _ = receive("ann")
-    revision = `{"type":"revision","revision":1,"changes":[`
+    _ = join("ann", "ann")
+    revision = `{"type":"revision","revision":1,"author":"ann","number":1,"changes":[`
       + `{"change":"vertex_added","vertex":1,"at":{"x":5000,"y":7000}}]}`
-    expect send("ann", add_vertex(5000, 7000)) == [revision, `{"type":"accepted","revision":1}`]
+    expect send("ann", edit_line(1, [add_vertex(5000, 7000)])) == [revision, accepted(1, 1)]
     expect receive("bob") == [revision]
   })
 }
@@ -36,9 +56,11 @@ test "a revision goes to its author before the answer, and to someone who has on
 test "designers who edit at once are sent the same revisions in the same order" {
   with_server(() => {
     names = ["ann", "bob", "cy"]
-    for name in names { _ = receive(name) }
-    early =
-      simulate(only: [], () => tasks.map_index(3, i => send(names[i], add_vertex(1000 * i, 0))))
+    for name in names { _ = join(name, name) }
+    early = simulate(only: [], () => {
+      tasks.map_index(3, i => send(names[i], edit_line(1, [add_vertex(1000 * i, 0)])))
+    })
+
     heard = List.filled_by(3, i => {
       (early[i] + receive(names[i])).filter(line => line.starts_with(`{"type":"revision"`))
     })
@@ -47,32 +69,71 @@ test "designers who edit at once are sent the same revisions in the same order" 
   })
 }
 
-test "an accepted vertex survives a power failure" {
+test "an edit that's sent on two connections at once applies once" {
   with_server(() => {
-    expect receive("ann") == [`{"type":"snapshot","revision":0,"vertices":[]}`]
-    expect send("ann", add_vertex(5000, 7000)).last() == `{"type":"accepted","revision":1}`
+    connections = ["first", "second"]
+    for connection in connections { _ = join(connection, "ann") }
+    line = edit_line(1, [add_vertex(5000, 7000)])
+    replies = simulate(only: [], () => tasks.map_index(2, i => send(connections[i], line)))
+    expect replies.all(reply => reply.last() == accepted(1, 1))
+    expect join("third", "ann") == [`{"type":"welcome","next_number":2}`, one_vertex]
+  })
+}
+
+// This runs many times, with a crash, a power loss or a bad disk at each write in turn.
+test "whatever fails, an accepted edit is kept, and a resent one applies once" {
+  with_server(() => {
+    _ = join("before", "ann")
+    line = edit_line(1, [add_vertex(5000, 7000)])
+    was_accepted = simulate(() => send("before", line)).last() == accepted(1, 1)
+
+    snapshot = join("after", "ann")[1]
+    expect snapshot == one_vertex or (snapshot == blank_sheet and not was_accepted)
+    expect send("after", line).last() == accepted(1, 1)
 
     power_loss()
     start([])
-    expect receive("bob")
-      == [`{"type":"snapshot","revision":1,"vertices":[{"vertex":1,"at":{"x":5000,"y":7000}}]}`]
+    expect join("last", "ann")[1] == one_vertex
+    expect send("last", line) == [accepted(1, 1)]
+  })
+}
+
+test "nobody hears of an edit that couldn't be saved" {
+  with_server(() => {
+    for name in ["ann", "bob"] { _ = join(name, name) }
+    set_disk_fault(:full)
+    expect send("ann", edit_line(1, [add_vertex(5000, 7000)]))
+      == [`{"type":"error","code":"unavailable","message":"reconnect, and send the edit again"}`]
+    expect receive("bob").is_empty()
   })
 }
 
 test "a bad line closes the connection, and the lines after it aren't run" {
   with_server(() => {
-    _ = receive("ann")
-    off_the_sheet = add_vertex(-1, 0)
-    reply = write_bytes("ann", off_the_sheet + "\n" + `{"type":"edit","ops":[]}` + "\n", 1s)
+    _ = join("ann", "ann")
+    bad_line = each(
+      edit_line(1, [add_vertex(-1, 0)]),
+      edit_line(0, []),
+      `{"type":"hello","name":"x"}`,
+      "fold",
+    )
+    reply = write_bytes("ann", "{bad_line}\n{edit_line(1, [])}\n", 1s)
     expect reply.bytes().starts_with(`{"type":"error","code":"bad_request",`)
     expect reply.is_closed()
-    expect receive("bob") == [`{"type":"snapshot","revision":0,"vertices":[]}`]
+    expect join("bob", "bob")[1] == blank_sheet
+  })
+}
+
+test "a connection has to begin with hello" {
+  with_server(() => {
+    expect send("ann", edit_line(1, []))
+      == [`{"type":"error","code":"bad_request","message":"the first message has to be hello"}`]
   })
 }
 
 test "a shutdown doesn't wait for an idle client" {
   with_server(() => {
-    _ = receive("ann")
+    _ = join("ann", "ann")
     since = checkpoint()
     send_sigterm()
     expect since.exit_codes() == [0]

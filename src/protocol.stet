@@ -1,21 +1,30 @@
 // The messages. Each is one line of JSON, whose member "type" says what it is.
 import json { Json }
-import ./editor { Op }
-import ./history { RevisionNumber }
+import ./history { Author, EditNumber, RevisionNumber }
+import ./session { Answer, Edit, SkipReason }
 
-pub data Edit { ops: List<Op> }
+pub data Hello { name: Author }
 
-pub type Request = edit(Edit)
+pub type Request = hello(Hello) | edit(Edit)
 pub Request is Json { tag = :member("type") }
 
-pub data Accepted { revision: RevisionNumber }
+pub data Welcome { next_number: EditNumber }
+pub data Accepted { number: EditNumber, revision: RevisionNumber }
+pub data Skipped { number: EditNumber, reason: SkipReason }
 
 // The server closes the connection after it sends one of these.
 pub type ErrorCode = bad_request | unavailable
 pub data Error { code: ErrorCode, message: Text }
 
 // The server also sends snapshots and revisions, which feed.stet writes a part at a time.
-pub type Message = accepted(Accepted) | error(Error)
+pub type Message = welcome(Welcome) | accepted(Accepted) | skipped(Skipped) | error(Error)
 pub Message is Json { tag = :member("type") }
 
 pub fn Message.line(self) -> Text { json.encode(self) + "\n" }
+
+pub fn answer_message(number: EditNumber, answer: Answer) -> Message {
+  match answer {
+    :handled(:accepted(revision)) => :accepted(Accepted { number, revision })
+    :skipped(reason) => :skipped(Skipped { number, reason })
+  }
+}

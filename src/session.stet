@@ -1,13 +1,17 @@
 // All that the server saves, and the one way to edit it.
+import json
+import sha256
 import server/saved_state
 import server/store
 import ./editor { Op }
-import ./history { History, Revision, RevisionNumber }
+import ./history { Author, EditNumber, History, Revision }
 import ./pattern { Pattern }
+import ./receipts { Outcome, Receipt, Receipts }
 
 pub type Session {
   pub readonly pattern: Pattern = Pattern.new(),
   pub readonly history: History = History.new(),
+  pub readonly receipts: Receipts = Receipts.new(),
 }
 
 pub Session is store.Tables
@@ -18,9 +22,44 @@ pub Session is saved_state.Stored {
   fn rules(_before: Session, _after: Session, edit _tx: saved_state.Tx) {}
 }
 
-// Returns the revision that the edit made.
-pub fn Session.submit(edit self, ops: [Op]) -> RevisionNumber {
-  changes = editor.perform(edit @pattern, ops)
-  @history.add(Revision { changes: Frozen.of(changes) })
-  @history.latest
+pub data Edit { number: EditNumber, ops: List<Op> }
+
+pub type SkipReason = out_of_order | number_reused | answer_forgotten
+pub type Answer = handled(Outcome) | skipped(SkipReason)
+
+pub fn Session.submit(edit self, author: Author, request: Edit) -> Answer {
+  // **Once only.** An edit changes nothing unless it has its author's next number, and then it
+  // uses that number up. Nobody's numbers go back.
+  spec is_next = request.number == (old @receipts).next_number(author)
+  claim if is_next {
+    @receipts.next_number(author) == request.number + 1
+  } else {
+    identical(self, old self)
+  }
+
+  claim every anyone: Text {
+    @receipts.next_number(anyone) >= (old @receipts).next_number(anyone)
+  }
+
+  digest = sha256.sha256(json.encode(request.ops))
+  next = @receipts.next_number(author)
+  if request.number > next { return :skipped(:out_of_order) }
+  if request.number < next {
+    receipt = @receipts.get(author, request.number) else return :skipped(:answer_forgotten)
+    return if receipt.digest == digest {
+      :handled(receipt.outcome)
+    } else {
+      :skipped(:number_reused)
+    }
+  }
+
+  outcome = @attempt(author, request)
+  @receipts.add(author, Receipt { digest, outcome })
+  :handled(outcome)
+}
+
+fn Session.attempt(edit self, author: Author, request: Edit) -> Outcome {
+  changes = editor.perform(edit @pattern, request.ops)
+  @history.add(Revision { author, edit_number: request.number, changes: Frozen.of(changes) })
+  :accepted(@history.latest)
 }

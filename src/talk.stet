@@ -4,8 +4,9 @@ import net
 import server/listener
 import server/rules
 import ./feed { Feed }
-import ./protocol { Accepted, Edit, ErrorCode, Message, Request }
-import ./session { database }
+import ./history { Author }
+import ./protocol { ErrorCode, Hello, Message, Request, Welcome }
+import ./session { database, Edit }
 
 const max_line_size = 1 << 20
 
@@ -24,11 +25,18 @@ pub fn handle_connection(edit connection: listener.Connection) {
 }
 
 fn converse(edit connection: listener.Connection) {
+  connection.mark_idle()
+  :hello(Hello { name }) = parse(connection.read_line(max_line_size))
+    else fail protocol.Error { code: :bad_request, message: "the first message has to be hello" }
+  next_number = database.state().receipts.next_number(name)
+  connection.send(Message.welcome(Welcome { next_number }).line())
+
   var client = feed.start(edit connection)
   connection.idle_timeout = forever  // A designer may only watch. TCP keepalive drops a dead one.
   loop {
     :edit(request) = next_request(edit connection, edit client)
-    answer = submit(request)
+      else fail protocol.Error { code: :bad_request, message: "hello can only be sent once" }
+    answer = submit(name, request)
     client.catch_up(edit connection)  // An answer comes after the revisions that it's about.
     connection.send(answer.line())
   }
@@ -57,13 +65,13 @@ fn parse(line: [u8]) -> Request {
   }
 }
 
-fn submit(request: Edit) -> Message {
-  revision = database.change(rules.no_caller(), (state, _) => state.submit(request.ops)) catch e {
+fn submit(author: Author, request: Edit) -> Message {
+  answer = database.change(rules.no_caller(), (state, _) => state.submit(author, request)) catch e {
     Log.line("can't save an edit: {e}")
-    fail protocol.Error { code: :unavailable, message: "the edit may not have been saved" }
+    fail protocol.Error { code: :unavailable, message: "reconnect, and send the edit again" }
   }
 
-  :accepted(Accepted { revision })
+  protocol.answer_message(request.number, answer)
 }
 
 // The listener calls this whenever a connection ends, unless handle_connection returned normally.

@@ -1,0 +1,35 @@
+import ./editor { AddVertex }
+import ./geometry { Point }
+
+fn add_vertex(number: Int, x: Int) -> Edit {
+  Edit { number, ops: [:add_vertex(AddVertex { at: Point { x, y: 0 } })] }
+}
+
+test "a resent edit gets its first answer, and changes nothing" {
+  var session = Session {}
+  expect session.submit("ann", add_vertex(1, 1000)) == :handled(:accepted(1))
+  expect session.submit("bob", add_vertex(1, 2000)) == :handled(:accepted(2))
+  expect session.submit("ann", add_vertex(1, 1000)) == :handled(:accepted(1))
+  expect session.history.latest == 2 and session.pattern.vertices.size() == 2
+}
+
+test "a different edit under a used number isn't taken for a resent one" {
+  var session = Session {}
+  _ = session.submit("ann", add_vertex(1, 1000))
+  expect session.submit("ann", add_vertex(1, 2000)) == :skipped(:number_reused)
+}
+
+test "an edit can't overtake an earlier one" {
+  var session = Session {}
+  expect session.submit("ann", add_vertex(2, 2000)) == :skipped(:out_of_order)
+  expect session.submit("ann", add_vertex(1, 1000)) == :handled(:accepted(1))
+  expect session.submit("ann", add_vertex(2, 2000)) == :handled(:accepted(2))
+}
+
+test "an edit isn't applied again after its answer is forgotten" {
+  var session = Session {}
+  for number in 1..=1001 { _ = session.submit("ann", add_vertex(number, number * 1000)) }
+  expect session.submit("ann", add_vertex(1, 1000)) == :skipped(:answer_forgotten)
+  expect session.submit("ann", add_vertex(2, 2000)) == :handled(:accepted(2))
+  expect session.history.latest == 1001
+}
