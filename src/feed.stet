@@ -2,7 +2,8 @@
 // pace, so a slow client holds up nobody, and needs no outbox.
 import json { Json }
 import server/listener
-import ./history { Revision, RevisionNumber }
+import ./history { Revision }
+import ./ids { CreaseId, RevisionNumber, VertexId }
 import ./pattern { Vertex }
 import ./session { database, Session }
 
@@ -11,6 +12,8 @@ const part_size = 16 << 10
 
 // `revision` is the latest one that the client has been sent.
 pub type Feed { pub readonly revision: RevisionNumber }
+
+data SnapshotCrease is Json { crease: CreaseId, from: VertexId, to: VertexId }
 
 pub fn start(edit connection: listener.Connection) -> Feed {
   state = database.state()
@@ -34,6 +37,19 @@ fn send_snapshot(edit connection: listener.Connection, state: Session) {
   out.open_list()
   for row in state.pattern.vertices.all() {
     send_item(edit connection, edit out, Vertex { vertex: row.key(), at: row.value() })
+  }
+
+  out.close_list()
+
+  out.add_name("creases")
+  out.open_list()
+  for row in state.pattern.creases.all() {
+    crease = row.value()
+    send_item(edit connection, edit out, SnapshotCrease {
+      crease: row.key(),
+      from: crease.from.vertex,
+      to: crease.to.vertex,
+    })
   }
 
   out.close_list()

@@ -32,14 +32,18 @@ fn point(x: Int, y: Int) -> Text { "\{\"x\":{x},\"y\":{y}}" }
 
 fn add_vertex(x: Int, y: Int) -> Text { `{"op":"add_vertex","at":` + point(x, y) + "}" }
 
+fn add_crease(from: Str, to: Str) -> Text {
+  "\{\"op\":\"add_crease\",\"from\":\{\"at\":{from}},\"to\":\{\"at\":{to}}}"
+}
+
 fn accepted(number: Int, revision: Int) -> Text {
   "\{\"type\":\"accepted\",\"number\":{number},\"revision\":{revision}}"
 }
 
-const blank_sheet = `{"type":"snapshot","revision":0,"vertices":[]}`
+const blank_sheet = `{"type":"snapshot","revision":0,"vertices":[],"creases":[]}`
 
-const one_vertex =
-  `{"type":"snapshot","revision":1,"vertices":[{"vertex":1,"at":{"x":5000,"y":7000}}]}`
+const one_vertex = `{"type":"snapshot","revision":1,`
+  + `"vertices":[{"vertex":1,"at":{"x":5000,"y":7000}}],"creases":[]}`
 
 test "a revision goes to its author before the answer, and to someone who has only been watching" {
   with_server(() => {
@@ -95,6 +99,22 @@ test "whatever fails, an accepted edit is kept, and a resent one applies once" {
     start([])
     expect join("last", "ann")[1] == one_vertex
     expect send("last", line) == [accepted(1, 1)]
+  })
+}
+
+test "a rejected edit leaves nothing behind, and gets the same answer after a restart" {
+  with_server(() => {
+    for name in ["ann", "bob"] { _ = join(name, name) }
+    line = edit_line(1, [add_vertex(5000, 7000), add_crease(point(0, 0), point(0, 0))])
+    rejected = `{"type":"rejected","number":1,"problem":{"kind":"zero_length","at":{"x":0,"y":0}},`
+      + `"message":"both ends of a crease would be at (0, 0)"}`
+    expect send("ann", line) == [rejected]
+    expect receive("bob").is_empty()
+
+    power_loss()
+    start([])
+    expect join("again", "ann") == [`{"type":"welcome","next_number":2}`, blank_sheet]
+    expect send("again", line) == [rejected]
   })
 }
 

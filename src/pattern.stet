@@ -1,25 +1,65 @@
 // The crease pattern, and the changes that it's made of.
 import json { Json }
 import server/store
-import ./geometry { Point }
-
-// An id is never used twice.
-pub type VertexId = distinct Int
+import ./geometry { Cell, Point, Segment }
+import ./ids { CreaseId, VertexId }
 
 pub data Vertex is Json { vertex: VertexId, at: Point }
 
+// A crease keeps the positions of its ends, so that it can be indexed by where it lies.
+pub data Crease { from: Vertex, to: Vertex }
+
+pub fn Crease.segment(self) -> Segment { Segment { from: @from.at, to: @to.at } }
+
+// Says which two vertices a crease joins.
+pub data Link { crease: CreaseId, from: VertexId, to: VertexId }
+
 // One step from a pattern to the next. Clients are sent these, and repeat them on their own copies.
-pub type Change = vertex_added(Vertex)
+pub type Change = vertex_added(Vertex) | crease_added(Link)
+
 pub Change is Json { tag = :member("change") }
 
+data VertexIndexes { cell: store.Index<Cell> }
+
+VertexIndexes is store.Indexes<VertexId, Point> {
+  fn add_keys(edit self, _id: VertexId, at: Point) { @cell.add(at.cell()) }
+}
+
+data CreaseIndexes { end: store.Index<VertexId>, cell: store.Index<Cell> }
+
+CreaseIndexes is store.Indexes<CreaseId, Crease> {
+  fn add_keys(edit self, _id: CreaseId, crease: Crease) {
+    @end.add(crease.from.vertex)
+    @end.add(crease.to.vertex)
+    for cell in crease.segment().cells() { @cell.add(cell) }
+  }
+}
+
 pub type Pattern {
-  pub readonly vertices: store.Table<VertexId, Point> = store.Table(),
+  pub readonly vertices: store.Table<VertexId, Point, store.InMemory, VertexIndexes> =
+    store.Table(),
+  pub readonly creases: store.Table<CreaseId, Crease, store.InMemory, CreaseIndexes> =
+    store.Table(),
   pub readonly next_id: Int = 1,
 }
 
 pub Pattern is store.Tables
 
 pub fn Pattern.new() -> Pattern { Pattern {} }
+
+// ## Reading
+
+pub fn Pattern.vertex(self, id: VertexId) -> Vertex {
+  Vertex { vertex: id, at: @vertices.get(id) else panic("a client's ids are checked first") }
+}
+
+pub fn Pattern.vertices_in(self, cell: Cell) -> List<Vertex> {
+  @vertices
+    .all_with_key(it => it.cell, cell)
+    .map(row => Vertex { vertex: row.key(), at: row.value() })
+}
+
+// ## Changing
 
 // This is the only way to alter a pattern, so a list of changes can't leave anything out.
 pub fn Pattern.apply(edit self, change: Change) {
@@ -28,5 +68,11 @@ pub fn Pattern.apply(edit self, change: Change) {
       @vertices.insert(vertex, at)
       @next_id = Int(vertex) + 1
     }
+    :crease_added(link) => @add_crease(link)
   }
+}
+
+fn Pattern.add_crease(edit self, link: Link) {
+  @creases.insert(link.crease, Crease { from: @vertex(link.from), to: @vertex(link.to) })
+  @next_id = Int(link.crease) + 1
 }

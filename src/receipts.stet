@@ -1,6 +1,7 @@
 // Recognizes an edit that's sent again. Each author numbers their edits from 1, with no gaps.
 import server/store
-import ./history { Author, EditNumber, RevisionNumber }
+import ./ids { Author, EditNumber, RevisionNumber }
+import ./problem { Problem }
 
 const max_authors = 100_000
 
@@ -8,7 +9,7 @@ const max_authors = 100_000
 // good, so an older edit still can't apply twice.
 pub const kept_per_author = 1_000
 
-pub type Outcome = accepted(RevisionNumber)
+pub type Outcome = accepted(RevisionNumber) | rejected(Problem)
 
 // A hash of an edit's operations, which tells a resent edit from another with the same number.
 pub type Digest = [u8; 32]

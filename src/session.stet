@@ -4,7 +4,8 @@ import sha256
 import server/saved_state
 import server/store
 import ./editor { Op }
-import ./history { Author, EditNumber, History, Revision }
+import ./history { History, Revision }
+import ./ids { Author, EditNumber }
 import ./pattern { Pattern }
 import ./receipts { Outcome, Receipt, Receipts }
 
@@ -41,6 +42,14 @@ pub fn Session.submit(edit self, author: Author, request: Edit) -> Answer {
     @receipts.next_number(anyone) >= (old @receipts).next_number(anyone)
   }
 
+  // **Whole or not at all.** Only a newly accepted edit changes the pattern, and it makes one
+  // revision.
+  claim if is_next and result is :handled(:accepted(revision)) {
+    revision == @history.latest and revision == old @history.latest + 1
+  } else {
+    identical(@pattern, old @pattern) and identical(@history, old @history)
+  }
+
   digest = sha256.sha256(json.encode(request.ops))
   next = @receipts.next_number(author)
   if request.number > next { return :skipped(:out_of_order) }
@@ -59,7 +68,8 @@ pub fn Session.submit(edit self, author: Author, request: Edit) -> Answer {
 }
 
 fn Session.attempt(edit self, author: Author, request: Edit) -> Outcome {
-  changes = editor.perform(edit @pattern, request.ops)
-  @history.add(Revision { author, edit_number: request.number, changes: Frozen.of(changes) })
+  work = editor.perform(@pattern, request.ops) catch problem { return :rejected(problem) }
+  @pattern = work.pattern
+  @history.add(Revision { author, edit_number: request.number, changes: Frozen.of(work.changes) })
   :accepted(@history.latest)
 }

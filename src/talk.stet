@@ -4,7 +4,7 @@ import net
 import server/listener
 import server/rules
 import ./feed { Feed }
-import ./history { Author }
+import ./ids { Author }
 import ./protocol { ErrorCode, Hello, Message, Request, Welcome }
 import ./session { database, Edit }
 

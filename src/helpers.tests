@@ -1,0 +1,37 @@
+// Short ways to write edits, for the other tests.
+import ./editor { AddCrease, AddVertex, Anchor, Op }
+import ./geometry { Point }
+import ./ids { VertexId }
+import ./pattern { Pattern }
+
+// Most tests draw on a grid of 100 by 100 squares.
+pub const square = 10_000_000
+
+pub fn spot(x: Int, y: Int) -> Point { Point { x: x * square, y: y * square } }
+
+pub fn dot(at: Point) -> Op { :add_vertex(AddVertex { at }) }
+
+pub fn join(from: Anchor, to: Anchor) -> Op { :add_crease(AddCrease { from, to }) }
+
+pub fn line(x1: Int, y1: Int, x2: Int, y2: Int) -> Op { join(:at(spot(x1, y1)), :at(spot(x2, y2))) }
+
+pub fn edited(pattern: Pattern, ops: [Op]) -> Pattern { editor.perform(pattern, ops).pattern }
+
+pub fn drawn(ops: [Op]) -> Pattern { edited(Pattern.new(), ops) }
+
+pub fn vertex_at(pattern: Pattern, x: Int, y: Int) -> VertexId {
+  rows = pattern.vertices.all().to_list()
+  rows.first_where(((_, at)) => at == spot(x, y))?.0 else panic("there's no vertex at {x},{y}")
+}
+
+// Lists the creases, as in "0,0-50,50 50,50-100,100".
+pub fn picture(pattern: Pattern) -> Text {
+  creases = pattern.creases.all().values().map(crease => {
+    ends = [crease.from.at, crease.to.at].map(at => (nearest(at.x), nearest(at.y))).sorted()
+    (ends[0], ends[1])
+  })
+
+  creases.sorted().map(((a, b)) => "{a.0},{a.1}-{b.0},{b.1}").join(" ")
+}
+
+fn nearest(coordinate: Int) -> Int { (coordinate + square / 2) / square }

@@ -1,0 +1,27 @@
+// Why an edit was rejected.
+import json { Json }
+import ./geometry { Point }
+import ./ids { VertexId }
+
+pub type Item = vertex(VertexId)
+pub data Subject { item: Item }
+pub data Place { at: Point }
+
+pub type Problem = unknown(Subject) | zero_length(Place)
+
+pub Problem is Json { tag = :member("kind") }
+
+pub fn Problem.explanation(self) -> Text {
+  match self {
+    :unknown(Subject { item }) => "there's no {item.label()}"
+    :zero_length(Place { at }) => "both ends of a crease would be at {position(at)}"
+  }
+}
+
+fn Item.label(self) -> Text {
+  match self {
+    :vertex(id) => "vertex {Int(id)}"
+  }
+}
+
+fn position(at: Point) -> Text { "({at.x}, {at.y})" }
