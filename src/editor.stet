@@ -4,6 +4,7 @@ import ./geometry { Point }
 import ./ids { CreaseId, VertexId }
 import ./pattern { Link, Pattern }
 import ./problem { Place, Problem, Subject }
+import ./splitting
 import ./workspace { Workspace }
 
 // An end of a crease. A point stands for the vertex there, which is added if need be.
@@ -16,7 +17,8 @@ pub type Op = add_vertex(AddVertex) | add_crease(AddCrease)
 
 pub Op is Json { tag = :member("op") }
 
-// Returns the edited pattern, with the changes that made it.
+// Returns the edited pattern, with the changes that made it. Creases are only split after the last
+// operation, so how they lie in between doesn't matter.
 pub fn perform(before: Pattern, ops: [Op]) -> Workspace {
   var work = Workspace(copy before)
   for op in ops {
@@ -24,6 +26,7 @@ pub fn perform(before: Pattern, ops: [Op]) -> Workspace {
     carry_out(edit work, op)
   }
 
+  splitting.settle(edit work)
   work
 }
 

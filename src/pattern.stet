@@ -11,11 +11,24 @@ pub data Crease { from: Vertex, to: Vertex }
 
 pub fn Crease.segment(self) -> Segment { Segment { from: @from.at, to: @to.at } }
 
+pub fn Crease.far_end(self, vertex: VertexId) -> Vertex {
+  if @from.vertex == vertex { @to } else { @from }
+}
+
 // Says which two vertices a crease joins.
 pub data Link { crease: CreaseId, from: VertexId, to: VertexId }
 
+// The pieces replace the crease, and go in order along it.
+pub data Split { crease: CreaseId, pieces: List<Link> }
+
+pub data CreaseSubject { crease: CreaseId }
+
 // One step from a pattern to the next. Clients are sent these, and repeat them on their own copies.
-pub type Change = vertex_added(Vertex) | crease_added(Link)
+pub type Change =
+  | vertex_added(Vertex)
+  | crease_added(Link)
+  | crease_split(Split)
+  | crease_deleted(CreaseSubject)
 
 pub Change is Json { tag = :member("change") }
 
@@ -59,6 +72,14 @@ pub fn Pattern.vertices_in(self, cell: Cell) -> List<Vertex> {
     .map(row => Vertex { vertex: row.key(), at: row.value() })
 }
 
+pub fn Pattern.creases_in(self, cell: Cell) -> List<(CreaseId, Crease)> {
+  @creases.all_with_key(it => it.cell, cell).to_list()
+}
+
+pub fn Pattern.creases_at(self, vertex: VertexId) -> List<(CreaseId, Crease)> {
+  @creases.all_with_key(it => it.end, vertex).to_list()
+}
+
 // ## Changing
 
 // This is the only way to alter a pattern, so a list of changes can't leave anything out.
@@ -69,6 +90,11 @@ pub fn Pattern.apply(edit self, change: Change) {
       @next_id = Int(vertex) + 1
     }
     :crease_added(link) => @add_crease(link)
+    :crease_split(Split { crease, pieces }) => {
+      @creases.remove(crease)
+      for piece in pieces { @add_crease(piece) }
+    }
+    :crease_deleted(CreaseSubject { crease }) => @creases.remove(crease)
   }
 }
 

@@ -7,7 +7,7 @@ pub type Item = vertex(VertexId)
 pub data Subject { item: Item }
 pub data Place { at: Point }
 
-pub type Problem = unknown(Subject) | zero_length(Place)
+pub type Problem = unknown(Subject) | zero_length(Place) | too_close(Place) | overlap(Place)
 
 pub Problem is Json { tag = :member("kind") }
 
@@ -15,6 +15,8 @@ pub fn Problem.explanation(self) -> Text {
   match self {
     :unknown(Subject { item }) => "there's no {item.label()}"
     :zero_length(Place { at }) => "both ends of a crease would be at {position(at)}"
+    :too_close(Place { at }) => "two vertices would touch at {position(at)}"
+    :overlap(Place { at }) => "one crease would lie on another, starting at {position(at)}"
   }
 }
 

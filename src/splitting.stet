@@ -1,0 +1,92 @@
+// Splits creases until they only meet at vertices.
+//
+// A split is rounded to a whole point, so its pieces bend a little, and may touch something that
+// the whole crease didn't. So the pieces are looked at again, until nothing more changes.
+import ./ids { CreaseId }
+import ./pattern { Change, CreaseSubject, Link, Split }
+import ./problem { Place, Problem }
+import ./workspace { Workspace }
+
+pub fn settle(edit work: Workspace) {
+  var suspects = Set<CreaseId>()
+  for change in copy work.changes { suspects.extend(disturbed_by(edit work, change)) }
+
+  // Vertices go first. A crease that runs along another may cross it by a hair, and splitting them
+  // at each other's ends makes them the same crease instead.
+  while not suspects.is_empty() {
+    pieces = split_at_vertices(edit work, suspects.keys())
+    for id in pieces { drop_duplicate(edit work, id) }
+    suspects = mark_crossings(edit work, pieces)
+  }
+}
+
+// Returns the creases that may need splitting because of a change.
+fn disturbed_by(edit work: Workspace, change: Change) -> List<CreaseId> {
+  match change {
+    :vertex_added(added) => work.creases_through(added.at)
+    :crease_added(link) => [link.crease]
+    :crease_split(_) | :crease_deleted(_) => []
+  }
+}
+
+// Returns what these creases have become. None of those passes through a vertex.
+fn split_at_vertices(edit work: Workspace, take queue: List<CreaseId>) -> List<CreaseId> {
+  var finished = List<CreaseId>()
+  queue.reverse()
+  while queue.pop() is some(id) {
+    crease = work.pattern.creases.get(id) else continue
+    segment = crease.segment()
+    inner = work.vertices_along(segment).sorted_by(vertex => segment.progress(vertex.at))
+    if inner.is_empty() {
+      finished.push(id)
+      continue
+    }
+
+    stops = [crease.from.vertex] + inner.map(vertex => vertex.vertex) + [crease.to.vertex]
+    pieces = List.filled_by(inner.size + 1, i => Link {
+      crease: CreaseId(work.pattern.next_id + i),
+      from: stops[i],
+      to: stops[i + 1],
+    })
+
+    for piece in reverse pieces { queue.push(piece.crease) }
+    work.apply(:crease_split(Split { crease: id, pieces }))
+  }
+
+  finished
+}
+
+// Drawing over a crease adds nothing. But two creases that were there before are never merged,
+// since one designer's crease would vanish into another's.
+fn drop_duplicate(edit work: Workspace, id: CreaseId) {
+  crease = work.pattern.creases.get(id) else return
+  for other in work.creases_between(crease.from.vertex, crease.to.vertex) {
+    if other == id { continue }
+    if work.is_newly_drawn(id) {
+      return work.apply(:crease_deleted(CreaseSubject { crease: id }))
+    }
+
+    if not work.is_newly_drawn(other) { fail Problem.overlap(Place { at: crease.from.at }) }
+    work.apply(:crease_deleted(CreaseSubject { crease: other }))
+  }
+}
+
+// Adds a vertex wherever one of these creases crosses another, and returns the creases to split.
+fn mark_crossings(edit work: Workspace, ids: [CreaseId]) -> Set<CreaseId> {
+  first_new_id = work.pattern.next_id
+  var suspects = Set<CreaseId>()
+  for id in ids {
+    crease = work.pattern.creases.get(id) else continue
+    for (other, at) in work.crossings(crease.segment()) {
+      suspects.extend([id, other])
+      next_id = work.pattern.next_id
+      vertex = Int(work.vertex_at(at))
+
+      // The creases have been split at every older vertex that can take them.
+      if vertex < first_new_id { fail Problem.too_close(Place { at }) }
+      if vertex == next_id { suspects.extend(work.creases_through(at)) }
+    }
+  }
+
+  suspects
+}
