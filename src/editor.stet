@@ -1,8 +1,8 @@
 // Carries out an edit's operations on a pattern.
 import json { Json }
 import ./geometry { Point }
-import ./ids { CreaseId, VertexId }
-import ./pattern { Link, Pattern }
+import ./ids { CreaseId, Item, VertexId }
+import ./pattern { CreaseSubject, Link, Pattern, Vertex, VertexSubject }
 import ./problem { Place, Problem, Subject }
 import ./splitting
 import ./workspace { Workspace }
@@ -11,9 +11,17 @@ import ./workspace { Workspace }
 pub type Anchor = vertex(VertexId) | at(Point)
 
 pub data AddVertex { at: Point }
+pub data MoveVertex { vertex: VertexId, to: Point }
 pub data AddCrease { from: Anchor, to: Anchor }
+pub data MoveCrease { crease: CreaseId, from: Anchor, to: Anchor }
 
-pub type Op = add_vertex(AddVertex) | add_crease(AddCrease)
+pub type Op =
+  | add_vertex(AddVertex)
+  | move_vertex(MoveVertex)
+  | delete_vertex(VertexSubject)
+  | add_crease(AddCrease)
+  | move_crease(MoveCrease)
+  | delete_crease(CreaseSubject)
 
 pub Op is Json { tag = :member("op") }
 
@@ -22,7 +30,7 @@ pub Op is Json { tag = :member("op") }
 pub fn perform(before: Pattern, ops: [Op]) -> Workspace {
   var work = Workspace(copy before)
   for op in ops {
-    check_ids(before, op)
+    check_known(before, op)  // What the edit adds can't be named, since its ids would be guesses.
     carry_out(edit work, op)
   }
 
@@ -30,31 +38,58 @@ pub fn perform(before: Pattern, ops: [Op]) -> Workspace {
   work
 }
 
-// An edit can't name what it adds itself, since its author could only guess at the ids.
-fn check_ids(before: Pattern, op: Op) {
-  for id in op.vertices() {
-    if not before.vertices.has(id) { fail Problem.unknown(Subject { item: :vertex(id) }) }
-  }
-}
-
-fn Op.vertices(self) -> List<VertexId> {
+// Returns the vertices and creases that an operation names.
+pub fn Op.items(self) -> List<Item> {
   match self {
     :add_vertex(_) => []
-    :add_crease(AddCrease { from, to }) => from.vertices() + to.vertices()
+    :move_vertex(move) => [:vertex(move.vertex)]
+    :delete_vertex(delete) => [:vertex(delete.vertex)]
+    :add_crease(add) => add.from.items() + add.to.items()
+    :move_crease(move) => [Item.crease(move.crease)] + move.from.items() + move.to.items()
+    :delete_crease(delete) => [:crease(delete.crease)]
   }
 }
 
-fn Anchor.vertices(self) -> List<VertexId> {
-  if self is :vertex(id) { [id] } else { [] }
+pub fn Anchor.items(self) -> List<Item> {
+  if self is :vertex(id) { [:vertex(id)] } else { [] }
+}
+
+fn check_known(pattern: Pattern, op: Op) {
+  for item in op.items() {
+    if not pattern.has(item) { fail Problem.unknown(Subject { item }) }
+  }
 }
 
 fn carry_out(edit work: Workspace, op: Op) {
+  // An earlier operation may have deleted what this one names. Deleting it again is harmless, and
+  // happens when a selection has both a vertex and its creases.
+  check_known(work.pattern, op) catch problem {
+    if op is :delete_vertex(_) | :delete_crease(_) { return }
+    fail problem
+  }
+
   match op {
     :add_vertex(AddVertex { at }) => _ = find_anchor(edit work, :at(at))
+    :move_vertex(MoveVertex { vertex, to }) => {
+      at = to.snapped_to_edge()
+      if at != work.pattern.vertex(vertex).at { work.apply(:vertex_moved(Vertex { vertex, at })) }
+    }
+    :delete_vertex(delete) => {
+      for (crease, _) in work.pattern.creases_at(delete.vertex) {
+        work.apply(:crease_deleted(CreaseSubject { crease }))
+      }
+
+      work.apply(:vertex_deleted(delete))
+    }
     :add_crease(add) => {
       (from, to) = find_ends(edit work, add.from, add.to)
       work.apply(:crease_added(Link { crease: CreaseId(work.pattern.next_id), from, to }))
     }
+    :move_crease(move) => {
+      (from, to) = find_ends(edit work, move.from, move.to)
+      work.apply(:crease_moved(Link { crease: move.crease, from, to }))
+    }
+    :delete_crease(delete) => work.apply(:crease_deleted(delete))
   }
 }
 

@@ -1,4 +1,7 @@
-import ./helpers { dot, drawn, edited, join, line, picture, spot, vertex_at }
+import ./helpers {
+  crease_at, delete_crease, delete_vertex, dot, drawn, edited, join, line, move_crease, move_vertex,
+  picture, spot, vertex_at,
+}
 
 test "creases share the vertex where their ends meet" {
   pattern = drawn([line(10, 10, 50, 10), line(50, 10, 50, 50)])
@@ -19,4 +22,54 @@ test "a crease needs two different ends that exist" {
     dot(spot(5, 5)),
     join(:vertex(VertexId(1)), :at(spot(10, 10))),
   ]) fails Problem.unknown(Subject { item: :vertex(VertexId(1)) })
+}
+
+test "a moved vertex drags its creases, which are split where they now cross" {
+  pattern = drawn([line(0, 50, 20, 50), line(50, 0, 50, 100)])
+  expect picture(edited(pattern, [move_vertex(vertex_at(pattern, 20, 50), 80, 50)]))
+    == "0,50-50,50 50,0-50,50 50,50-50,100 50,50-80,50"
+  expect picture(edited(pattern, [move_vertex(vertex_at(pattern, 20, 50), 50, 20)]))
+    == "0,50-50,20 50,0-50,20 50,20-50,100"
+}
+
+test "vertices that move together aren't split by where they were partway" {
+  pattern = drawn([line(10, 10, 10, 90), line(50, 10, 50, 90)])
+  swap = [(10, 10, 50), (50, 10, 10), (10, 90, 50), (50, 90, 10)].map(
+    ((x, y, new_x)) => move_vertex(vertex_at(pattern, x, y), new_x, y)
+  )
+  expect picture(edited(pattern, swap)) == picture(pattern)
+}
+
+test "a move can't merge two vertices or two creases" {
+  pattern = drawn([line(0, 50, 60, 50), line(0, 50, 30, 80)])
+  tip = vertex_at(pattern, 30, 80)
+  expect edited(pattern, [move_vertex(tip, 60, 50)]) fails Problem.too_close(Place {
+    at: spot(60, 50),
+  })
+
+  expect edited(pattern, [move_vertex(tip, 30, 50)]) fails Problem.overlap(_)
+  expect edited(pattern, [
+    move_crease(crease_at(pattern, 0, 50, 30, 80), 10, 50, 20, 50),
+  ]) fails Problem.overlap(_)
+}
+
+test "a moved crease keeps its id, and leaves its vertices and its neighbours behind" {
+  pattern = drawn([line(0, 0, 50, 50), line(50, 50, 100, 0)])
+  crease = crease_at(pattern, 0, 0, 50, 50)
+  moved = edited(pattern, [move_crease(crease, 0, 80, 100, 80)])
+  expect picture(moved) == "0,80-100,80 50,50-100,0" and moved.vertices.size() == 5
+  expect crease_at(moved, 0, 80, 100, 80) == crease
+}
+
+test "deleting a vertex deletes its creases, and deleting a crease leaves its vertices" {
+  pattern = drawn([line(0, 0, 50, 50), line(50, 50, 100, 0), line(0, 0, 0, 100)])
+  middle = vertex_at(pattern, 50, 50)
+  crease = crease_at(pattern, 0, 0, 50, 50)
+  without_vertex = edited(pattern, [delete_vertex(middle), delete_crease(crease)])
+  expect picture(without_vertex) == "0,0-0,100" and without_vertex.vertices.size() == 3
+  expect edited(pattern, [delete_crease(crease)]).vertices.size() == 4
+  expect edited(pattern, [delete_vertex(middle), move_vertex(middle, 5, 5)]) fails Problem.unknown(
+    Subject { item: :vertex(middle) }
+  )
+  expect edited(without_vertex, [delete_crease(crease)]) fails Problem.unknown(_)
 }

@@ -1,8 +1,8 @@
 // Short ways to write edits, for the other tests.
-import ./editor { AddCrease, AddVertex, Anchor, Op }
+import ./editor { AddCrease, AddVertex, Anchor, MoveCrease, MoveVertex, Op }
 import ./geometry { Point }
-import ./ids { VertexId }
-import ./pattern { Pattern }
+import ./ids { CreaseId, VertexId }
+import ./pattern { CreaseSubject, Pattern, VertexSubject }
 
 // Most tests draw on a grid of 100 by 100 squares.
 pub const square = 10_000_000
@@ -15,6 +15,18 @@ pub fn join(from: Anchor, to: Anchor) -> Op { :add_crease(AddCrease { from, to }
 
 pub fn line(x1: Int, y1: Int, x2: Int, y2: Int) -> Op { join(:at(spot(x1, y1)), :at(spot(x2, y2))) }
 
+pub fn move_vertex(vertex: VertexId, x: Int, y: Int) -> Op {
+  :move_vertex(MoveVertex { vertex, to: spot(x, y) })
+}
+
+pub fn move_crease(crease: CreaseId, x1: Int, y1: Int, x2: Int, y2: Int) -> Op {
+  :move_crease(MoveCrease { crease, from: :at(spot(x1, y1)), to: :at(spot(x2, y2)) })
+}
+
+pub fn delete_vertex(vertex: VertexId) -> Op { :delete_vertex(VertexSubject { vertex }) }
+
+pub fn delete_crease(crease: CreaseId) -> Op { :delete_crease(CreaseSubject { crease }) }
+
 pub fn edited(pattern: Pattern, ops: [Op]) -> Pattern { editor.perform(pattern, ops).pattern }
 
 pub fn drawn(ops: [Op]) -> Pattern { edited(Pattern.new(), ops) }
@@ -22,6 +34,13 @@ pub fn drawn(ops: [Op]) -> Pattern { edited(Pattern.new(), ops) }
 pub fn vertex_at(pattern: Pattern, x: Int, y: Int) -> VertexId {
   rows = pattern.vertices.all().to_list()
   rows.first_where(((_, at)) => at == spot(x, y))?.0 else panic("there's no vertex at {x},{y}")
+}
+
+pub fn crease_at(pattern: Pattern, x1: Int, y1: Int, x2: Int, y2: Int) -> CreaseId {
+  from = vertex_at(pattern, x1, y1)
+  found =
+    pattern.creases_at(from).first_where(((_, crease)) => crease.far_end(from).at == spot(x2, y2))
+  found?.0 else panic("there's no such crease")
 }
 
 // Lists the creases, as in "0,0-50,50 50,50-100,100".

@@ -3,6 +3,7 @@
 // Vertices and creases are numbered from one counter, and an id is never used twice.
 pub type VertexId = distinct Int
 pub type CreaseId = distinct Int
+pub type Item = vertex(VertexId) | crease(CreaseId)
 
 // Each accepted edit makes the next revision. The blank sheet is revision 0.
 pub type RevisionNumber = Int where it >= 0

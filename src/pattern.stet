@@ -2,7 +2,7 @@
 import json { Json }
 import server/store
 import ./geometry { Cell, Point, Segment }
-import ./ids { CreaseId, VertexId }
+import ./ids { CreaseId, Item, VertexId }
 
 pub data Vertex is Json { vertex: VertexId, at: Point }
 
@@ -21,12 +21,16 @@ pub data Link { crease: CreaseId, from: VertexId, to: VertexId }
 // The pieces replace the crease, and go in order along it.
 pub data Split { crease: CreaseId, pieces: List<Link> }
 
+pub data VertexSubject { vertex: VertexId }
 pub data CreaseSubject { crease: CreaseId }
 
 // One step from a pattern to the next. Clients are sent these, and repeat them on their own copies.
 pub type Change =
   | vertex_added(Vertex)
+  | vertex_moved(Vertex)
+  | vertex_deleted(VertexSubject)  // Its creases have been deleted first.
   | crease_added(Link)
+  | crease_moved(Link)
   | crease_split(Split)
   | crease_deleted(CreaseSubject)
 
@@ -66,6 +70,17 @@ pub fn Pattern.vertex(self, id: VertexId) -> Vertex {
   Vertex { vertex: id, at: @vertices.get(id) else panic("a client's ids are checked first") }
 }
 
+pub fn Pattern.crease(self, id: CreaseId) -> Crease {
+  @creases.get(id) else panic("a client's ids are checked first")
+}
+
+pub fn Pattern.has(self, item: Item) -> Bool {
+  match item {
+    :vertex(id) => @vertices.has(id)
+    :crease(id) => @creases.has(id)
+  }
+}
+
 pub fn Pattern.vertices_in(self, cell: Cell) -> List<Vertex> {
   @vertices
     .all_with_key(it => it.cell, cell)
@@ -89,7 +104,16 @@ pub fn Pattern.apply(edit self, change: Change) {
       @vertices.insert(vertex, at)
       @next_id = Int(vertex) + 1
     }
+    :vertex_moved(moved) => @move_vertex(moved)
+    :vertex_deleted(VertexSubject { vertex }) => @vertices.remove(vertex)
     :crease_added(link) => @add_crease(link)
+    :crease_moved(link) => {
+      @creases.put(link.crease, Crease {
+        ..@crease(link.crease),
+        from: @vertex(link.from),
+        to: @vertex(link.to),
+      })
+    }
     :crease_split(Split { crease, pieces }) => {
       @creases.remove(crease)
       for piece in pieces { @add_crease(piece) }
@@ -101,4 +125,15 @@ pub fn Pattern.apply(edit self, change: Change) {
 fn Pattern.add_crease(edit self, link: Link) {
   @creases.insert(link.crease, Crease { from: @vertex(link.from), to: @vertex(link.to) })
   @next_id = Int(link.crease) + 1
+}
+
+fn Pattern.move_vertex(edit self, moved: Vertex) {
+  @vertices.put(moved.vertex, moved.at)
+  for (id, crease) in @creases_at(moved.vertex) {
+    @creases.put(id, Crease {
+      ..crease,
+      from: @vertex(crease.from.vertex),
+      to: @vertex(crease.to.vertex),
+    })
+  }
 }

@@ -1,9 +1,8 @@
 // Why an edit was rejected.
 import json { Json }
 import ./geometry { Point }
-import ./ids { VertexId }
+import ./ids { Item }
 
-pub type Item = vertex(VertexId)
 pub data Subject { item: Item }
 pub data Place { at: Point }
 
@@ -13,16 +12,17 @@ pub Problem is Json { tag = :member("kind") }
 
 pub fn Problem.explanation(self) -> Text {
   match self {
-    :unknown(Subject { item }) => "there's no {item.label()}"
+    :unknown(Subject { item }) => "there's no {label(item)}"
     :zero_length(Place { at }) => "both ends of a crease would be at {position(at)}"
     :too_close(Place { at }) => "two vertices would touch at {position(at)}"
     :overlap(Place { at }) => "one crease would lie on another, starting at {position(at)}"
   }
 }
 
-fn Item.label(self) -> Text {
-  match self {
+fn label(item: Item) -> Text {
+  match item {
     :vertex(id) => "vertex {Int(id)}"
+    :crease(id) => "crease {Int(id)}"
   }
 }
 

@@ -2,14 +2,13 @@
 //
 // A split is rounded to a whole point, so its pieces bend a little, and may touch something that
 // the whole crease didn't. So the pieces are looked at again, until nothing more changes.
-import ./ids { CreaseId }
-import ./pattern { Change, CreaseSubject, Link, Split }
+import ./ids { CreaseId, VertexId }
+import ./pattern { CreaseSubject, Link, Split }
 import ./problem { Place, Problem }
 import ./workspace { Workspace }
 
 pub fn settle(edit work: Workspace) {
-  var suspects = Set<CreaseId>()
-  for change in copy work.changes { suspects.extend(disturbed_by(edit work, change)) }
+  var suspects = disturbed_creases(work)
 
   // Vertices go first. A crease that runs along another may cross it by a hair, and splitting them
   // at each other's ends makes them the same crease instead.
@@ -20,13 +19,25 @@ pub fn settle(edit work: Workspace) {
   }
 }
 
-// Returns the creases that may need splitting because of a change.
-fn disturbed_by(edit work: Workspace, change: Change) -> List<CreaseId> {
-  match change {
-    :vertex_added(added) => work.creases_through(added.at)
-    :crease_added(link) => [link.crease]
-    :crease_split(_) | :crease_deleted(_) => []
+// Returns the creases that the edit's operations may have left in need of splitting.
+fn disturbed_creases(work: Workspace) -> Set<CreaseId> {
+  var vertices = Set<VertexId>(), creases = Set<CreaseId>()
+  for change in work.changes {
+    match change {
+      :vertex_added(placed) | :vertex_moved(placed) => _ = vertices.add(placed.vertex)
+      :crease_added(link) | :crease_moved(link) => _ = creases.add(link.crease)
+      :vertex_deleted(_) | :crease_split(_) | :crease_deleted(_) => {}
+    }
   }
+
+  for vertex in vertices {
+    at = work.pattern.vertices.get(vertex) else continue
+    if work.vertices_near(at).size > 1 { fail Problem.too_close(Place { at }) }
+    creases.extend(work.creases_through(at))
+    for (id, _) in work.pattern.creases_at(vertex) { creases.add(id) }
+  }
+
+  creases
 }
 
 // Returns what these creases have become. None of those passes through a vertex.
