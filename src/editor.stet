@@ -1,5 +1,6 @@
 // Carries out an edit's operations on a pattern.
 import json { Json }
+import ./folding
 import ./geometry { Point }
 import ./ids { CreaseId, Item, VertexId }
 import ./pattern { CreaseSubject, Link, Pattern, Vertex, VertexSubject }
@@ -14,6 +15,7 @@ pub data AddVertex { at: Point }
 pub data MoveVertex { vertex: VertexId, to: Point }
 pub data AddCrease { from: Anchor, to: Anchor }
 pub data MoveCrease { crease: CreaseId, from: Anchor, to: Anchor }
+pub data Commit { creases: List<CreaseId> }
 
 pub type Op =
   | add_vertex(AddVertex)
@@ -22,11 +24,12 @@ pub type Op =
   | add_crease(AddCrease)
   | move_crease(MoveCrease)
   | delete_crease(CreaseSubject)
+  | commit(Commit)
 
 pub Op is Json { tag = :member("op") }
 
-// Returns the edited pattern, with the changes that made it. Creases are only split after the last
-// operation, so how they lie in between doesn't matter.
+// Returns the edited pattern, with the changes that made it. Creases are only split and checked
+// after the last operation, so how they lie in between doesn't matter.
 pub fn perform(before: Pattern, ops: [Op]) -> Workspace {
   var work = Workspace(copy before)
   for op in ops {
@@ -35,6 +38,7 @@ pub fn perform(before: Pattern, ops: [Op]) -> Workspace {
   }
 
   splitting.settle(edit work)
+  if folding.first_problem(before, work.pattern) is some(problem) { fail problem }
   work
 }
 
@@ -47,6 +51,7 @@ pub fn Op.items(self) -> List<Item> {
     :add_crease(add) => add.from.items() + add.to.items()
     :move_crease(move) => [Item.crease(move.crease)] + move.from.items() + move.to.items()
     :delete_crease(delete) => [:crease(delete.crease)]
+    :commit(commit) => commit.creases.map(id => Item.crease(id))
   }
 }
 
@@ -90,6 +95,10 @@ fn carry_out(edit work: Workspace, op: Op) {
       work.apply(:crease_moved(Link { crease: move.crease, from, to }))
     }
     :delete_crease(delete) => work.apply(:crease_deleted(delete))
+    :commit(commit) => for crease in commit.creases {
+      if work.pattern.crease(crease).is_committed { continue }
+      work.apply(:crease_committed(CreaseSubject { crease }))
+    }
   }
 }
 

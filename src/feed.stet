@@ -13,7 +13,7 @@ const part_size = 16 << 10
 // `revision` is the latest one that the client has been sent.
 pub type Feed { pub readonly revision: RevisionNumber }
 
-data SnapshotCrease is Json { crease: CreaseId, from: VertexId, to: VertexId }
+data SnapshotCrease is Json { crease: CreaseId, from: VertexId, to: VertexId, committed: Bool }
 
 pub fn start(edit connection: listener.Connection) -> Feed {
   state = database.state()
@@ -49,6 +49,7 @@ fn send_snapshot(edit connection: listener.Connection, state: Session) {
       crease: row.key(),
       from: crease.from.vertex,
       to: crease.to.vertex,
+      committed: crease.is_committed,
     })
   }
 

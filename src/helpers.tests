@@ -1,5 +1,5 @@
 // Short ways to write edits, for the other tests.
-import ./editor { AddCrease, AddVertex, Anchor, MoveCrease, MoveVertex, Op }
+import ./editor { AddCrease, AddVertex, Anchor, Commit, MoveCrease, MoveVertex, Op }
 import ./geometry { Point }
 import ./ids { CreaseId, VertexId }
 import ./pattern { CreaseSubject, Pattern, VertexSubject }
@@ -26,6 +26,10 @@ pub fn move_crease(crease: CreaseId, x1: Int, y1: Int, x2: Int, y2: Int) -> Op {
 pub fn delete_vertex(vertex: VertexId) -> Op { :delete_vertex(VertexSubject { vertex }) }
 
 pub fn delete_crease(crease: CreaseId) -> Op { :delete_crease(CreaseSubject { crease }) }
+
+pub fn commit(creases: [CreaseId]) -> Op { :commit(Commit { creases: copy creases }) }
+
+pub fn commit_all(pattern: Pattern) -> Op { commit(pattern.creases.all().keys()) }
 
 pub fn edited(pattern: Pattern, ops: [Op]) -> Pattern { editor.perform(pattern, ops).pattern }
 

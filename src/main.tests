@@ -118,6 +118,22 @@ test "a rejected edit leaves nothing behind, and gets the same answer after a re
   })
 }
 
+test "a commit that wouldn't fold flat is rejected with its vertex, after a restart too" {
+  with_server(() => {
+    _ = join("before", "ann")
+    _ = send("before", edit_line(1, [add_crease(point(0, 0), point(9000, 9000))]))
+    power_loss()
+    start([])
+
+    _ = join("after", "ann")
+    expect send("after", edit_line(2, [`{"op":"commit","creases":[3]}`])) == [
+      `{"type":"rejected","number":2,"problem":{"kind":"odd_creases","vertex":2,`
+        + `"at":{"x":9000,"y":9000},"count":1},`
+        + `"message":"vertex 2 at (9000, 9000) would have an odd number of committed creases (1)"}`,
+    ]
+  })
+}
+
 test "nobody hears of an edit that couldn't be saved" {
   with_server(() => {
     for name in ["ann", "bob"] { _ = join(name, name) }

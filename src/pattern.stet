@@ -7,7 +7,7 @@ import ./ids { CreaseId, Item, VertexId }
 pub data Vertex is Json { vertex: VertexId, at: Point }
 
 // A crease keeps the positions of its ends, so that it can be indexed by where it lies.
-pub data Crease { from: Vertex, to: Vertex }
+pub data Crease { from: Vertex, to: Vertex, is_committed: Bool }
 
 pub fn Crease.segment(self) -> Segment { Segment { from: @from.at, to: @to.at } }
 
@@ -18,7 +18,7 @@ pub fn Crease.far_end(self, vertex: VertexId) -> Vertex {
 // Says which two vertices a crease joins.
 pub data Link { crease: CreaseId, from: VertexId, to: VertexId }
 
-// The pieces replace the crease, and go in order along it.
+// The pieces replace the crease, go in order along it, and are committed if it was.
 pub data Split { crease: CreaseId, pieces: List<Link> }
 
 pub data VertexSubject { vertex: VertexId }
@@ -29,7 +29,8 @@ pub type Change =
   | vertex_added(Vertex)
   | vertex_moved(Vertex)
   | vertex_deleted(VertexSubject)  // Its creases have been deleted first.
-  | crease_added(Link)
+  | crease_added(Link)             // It's a draft.
+  | crease_committed(CreaseSubject)
   | crease_moved(Link)
   | crease_split(Split)
   | crease_deleted(CreaseSubject)
@@ -106,7 +107,10 @@ pub fn Pattern.apply(edit self, change: Change) {
     }
     :vertex_moved(moved) => @move_vertex(moved)
     :vertex_deleted(VertexSubject { vertex }) => @vertices.remove(vertex)
-    :crease_added(link) => @add_crease(link)
+    :crease_added(link) => @add_crease(link, is_committed: false)
+    :crease_committed(CreaseSubject { crease }) => {
+      @creases.put(crease, Crease { ..@crease(crease), is_committed: true })
+    }
     :crease_moved(link) => {
       @creases.put(link.crease, Crease {
         ..@crease(link.crease),
@@ -115,15 +119,21 @@ pub fn Pattern.apply(edit self, change: Change) {
       })
     }
     :crease_split(Split { crease, pieces }) => {
+      is_committed = @crease(crease).is_committed
       @creases.remove(crease)
-      for piece in pieces { @add_crease(piece) }
+      for piece in pieces { @add_crease(piece, is_committed) }
     }
     :crease_deleted(CreaseSubject { crease }) => @creases.remove(crease)
   }
 }
 
-fn Pattern.add_crease(edit self, link: Link) {
-  @creases.insert(link.crease, Crease { from: @vertex(link.from), to: @vertex(link.to) })
+fn Pattern.add_crease(edit self, link: Link, is_committed: Bool) {
+  @creases.insert(link.crease, Crease {
+    from: @vertex(link.from),
+    to: @vertex(link.to),
+    is_committed,
+  })
+
   @next_id = Int(link.crease) + 1
 }
 

@@ -1,17 +1,35 @@
 // Why an edit was rejected.
 import json { Json }
+import ./angles
 import ./geometry { Point }
-import ./ids { Item }
+import ./ids { Item, VertexId }
 
 pub data Subject { item: Item }
 pub data Place { at: Point }
+pub data OddCreases { vertex: VertexId?, at: Point, count: Size }
 
-pub type Problem = unknown(Subject) | zero_length(Place) | too_close(Place) | overlap(Place)
+// `nanodegrees` is how far apart the two alternating sums are.
+pub data UnequalAngles { vertex: VertexId?, at: Point, nanodegrees: Int }
+
+pub type Problem =
+  | odd_creases(OddCreases)
+  | unequal_angles(UnequalAngles)
+  | unknown(Subject)
+  | zero_length(Place)
+  | too_close(Place)
+  | overlap(Place)
 
 pub Problem is Json { tag = :member("kind") }
 
 pub fn Problem.explanation(self) -> Text {
   match self {
+    :odd_creases(OddCreases { vertex, at, count }) => {
+      "{vertex_label(vertex, at)} would have an odd number of committed creases ({count})"
+    }
+    :unequal_angles(UnequalAngles { vertex, at, nanodegrees }) => {
+      degrees = (F64(nanodegrees) / F64(angles.degree)).to_fixed(3)
+      "{vertex_label(vertex, at)} would have alternating angles whose sums are {degrees} degrees apart"
+    }
     :unknown(Subject { item }) => "there's no {label(item)}"
     :zero_length(Place { at }) => "both ends of a crease would be at {position(at)}"
     :too_close(Place { at }) => "two vertices would touch at {position(at)}"
@@ -24,6 +42,11 @@ fn label(item: Item) -> Text {
     :vertex(id) => "vertex {Int(id)}"
     :crease(id) => "crease {Int(id)}"
   }
+}
+
+fn vertex_label(vertex: VertexId?, at: Point) -> Text {
+  id = vertex else return "the new vertex at {position(at)}"
+  "vertex {Int(id)} at {position(at)}"
 }
 
 fn position(at: Point) -> Text { "({at.x}, {at.y})" }

@@ -4,6 +4,7 @@ import sha256
 import server/saved_state
 import server/store
 import ./editor { Op }
+import ./folding
 import ./history { History, Revision }
 import ./ids { Author, EditNumber }
 import ./pattern { Pattern }
@@ -20,7 +21,11 @@ pub Session is store.Tables
 pub const database = saved_state.Database<Session>.new()
 
 pub Session is saved_state.Stored {
-  fn rules(_before: Session, _after: Session, edit _tx: saved_state.Tx) {}
+  // This runs after every change, whatever code made it, and nothing is saved if it's broken.
+  fn rules(before: Session, after: Session, edit tx: saved_state.Tx) {
+    folds_flat = folding.first_problem(before.pattern, after.pattern) is none
+    tx.guard_rule("committed creases fold flat at every vertex inside the sheet", folds_flat)
+  }
 }
 
 pub data Edit { number: EditNumber, ops: List<Op> }

@@ -1,5 +1,7 @@
 import ./editor { AddVertex }
 import ./geometry { Point }
+import ./helpers { line }
+import ./pattern { CreaseSubject }
 
 fn add_vertex(number: Int, x: Int) -> Edit {
   Edit { number, ops: [:add_vertex(AddVertex { at: Point { x, y: 0 } })] }
@@ -32,4 +34,18 @@ test "an edit isn't applied again after its answer is forgotten" {
   expect session.submit("ann", add_vertex(1, 1000)) == :skipped(:answer_forgotten)
   expect session.submit("ann", add_vertex(2, 2000)) == :handled(:accepted(2))
   expect session.history.latest == 1001
+}
+
+test "the store refuses a commit that doesn't fold flat, even if it gets past the editor" {
+  (end, is_allowed) = each((100, true), (50, false))
+  var before = Session {}
+  _ = before.submit("ann", Edit { number: 1, ops: [line(0, 0, end, end)] })
+
+  var after = copy before, tx = saved_state.fake_tx("", Moment.epoch())
+  after.pattern.apply(:crease_committed(CreaseSubject {
+    crease: before.pattern.creases.all().keys()[0],
+  }))
+
+  saved_state.run_rules(before, after, edit tx)
+  expect (tx.broken_rule is none) == is_allowed
 }

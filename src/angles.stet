@@ -1,0 +1,70 @@
+// The condition for folding flat at one vertex (Kawasaki's theorem). Angles are whole numbers of
+// nanodegrees, so that their sums are exact.
+import ./geometry { Point }
+
+pub const degree = 1_000_000_000
+const full_turn = 360 * degree
+
+// How far apart the two alternating sums may be.
+const tolerance = degree / 100
+
+pub type Direction = Int where 0 <= it < full_turn
+
+pub fn direction(from: Point, to: Point) -> Direction {
+  degrees = F64(to.y - from.y).atan2(F64(to.x - from.x)).to_degrees()
+  angle = (degrees * F64(degree)).round().to_int() else panic("it's within half a turn of 0")
+  angle.floor_mod(full_turn)
+}
+
+pub type Verdict = flat | odd | unequal(difference: Int)
+
+// Judges the creases that leave a vertex in these directions.
+pub fn judge(directions: [Direction]) -> Verdict {
+  require directions.is_sorted()
+
+  // **Flat folding.** Creases pass exactly when they're even in number, and the sums of alternate
+  // angles are within 0.01 degrees.
+  spec pairs = directions.size / 2
+  spec gap = (alternate_sum(directions, 0, pairs) - alternate_sum(directions, 1, pairs)).abs()
+  claim (result is :flat) == (directions.size % 2 == 0 and gap <= 10_000_000)
+  claim (result is :odd) == (directions.size % 2 == 1)
+
+  // Paper can't fold along a line with a kink in it, and always can along a straight one.
+  claim if directions.size == 2 {
+    (result is :flat) == (179_995_000_000 <= directions[1] - directions[0] <= 180_005_000_000)
+  }
+
+  if directions.is_empty() { return :flat }
+  if directions.size % 2 == 1 { return :odd }
+
+  var first_sum = 0
+  for pair in 0..directions.size / 2 {
+    invariant first_sum == alternate_sum(directions, 0, pair)
+    invariant first_sum + alternate_sum(directions, 1, pair)
+      == bearing(directions, 2 * pair) - directions[0]
+
+    first_sum += directions[2 * pair + 1] - directions[2 * pair]
+  }
+
+  second_sum = full_turn - first_sum
+  difference = (first_sum - second_sum).abs()
+  if difference <= tolerance { :flat } else { :unequal(difference) }
+}
+
+// The sum of `count` angles between neighbouring creases, taking every other one from `first` on.
+spec fn alternate_sum(directions: [Direction], first: Int, count: Int) -> Int {
+  if count <= 0 { return 0 }
+  last = first + 2 * (count - 1)
+  alternate_sum(directions, first, count - 1)
+    + bearing(directions, last + 1)
+    - bearing(directions, last)
+}
+
+// After the last crease comes the first again, a turn later.
+spec fn bearing(directions: [Direction], index: Int) -> Int {
+  if directions.get(index) is some(found) {
+    found
+  } else {
+    (directions.first() else 0) + 360_000_000_000
+  }
+}

@@ -1,0 +1,42 @@
+// Finds the vertices where an edit would stop the pattern from folding flat.
+import ./angles
+import ./ids { VertexId }
+import ./pattern { Pattern }
+import ./problem { OddCreases, Problem, UnequalAngles }
+
+// `before` has to fold flat, since only the vertices whose committed creases differ are looked at.
+// They're found by comparing the tables, so it doesn't matter which operation made the difference.
+pub fn first_problem(before: Pattern, after: Pattern) -> Problem? {
+  var affected = Set<VertexId>()
+  _ = after.creases.all_changes(before.creases, (_, old_row, new_row) => {
+    for row in [old_row, new_row] {
+      if row is some(crease) and crease.is_committed {
+        affected.extend([crease.from.vertex, crease.to.vertex])
+      }
+    }
+
+    true
+  })
+
+  for id in affected.keys().sorted_by(id => Int(id)) {
+    if problem_at(before, after, id) is some(problem) { return problem }
+  }
+
+  none
+}
+
+fn problem_at(before: Pattern, after: Pattern, id: VertexId) -> Problem? {
+  at = try after.vertices.get(id)
+  if at.is_on_edge() { return none }
+
+  committed = after.creases_at(id).filter(((_, crease)) => crease.is_committed)
+  directions = committed.map(((_, crease)) => angles.direction(at, crease.far_end(id).at))
+
+  // A vertex that a rejected edit added never comes to exist, so only its position names it.
+  vertex: VertexId? = if before.vertices.has(id) { id } else { none }
+  match angles.judge(directions.sorted()) {
+    :flat => none
+    :odd => :odd_creases(OddCreases { vertex, at, count: directions.size })
+    :unequal(nanodegrees) => :unequal_angles(UnequalAngles { vertex, at, nanodegrees })
+  }
+}

@@ -1,0 +1,91 @@
+import ./editor { Op }
+import ./geometry { Point, sheet_size }
+import ./helpers {
+  commit, commit_all, crease_at, delete_crease, delete_vertex, dot, drawn, edited, join, line,
+  move_crease, move_vertex, picture, spot, vertex_at,
+}
+
+// Four creases that meet in the middle, with angles of 45, 45, 135 and 135 degrees.
+fn birds_foot() -> Pattern {
+  drawn([(100, 0), (100, 50), (100, 100), (0, 50)].map(((x, y)) => line(50, 50, x, y)))
+}
+
+fn committed(pattern: Pattern) -> Pattern { edited(pattern, [commit_all(pattern)]) }
+
+fn odd_at(pattern: Pattern, x: Int, y: Int, count: Size) -> Problem {
+  :odd_creases(OddCreases { vertex: vertex_at(pattern, x, y), at: spot(x, y), count })
+}
+
+fn rejection(pattern: Pattern, ops: [Op]) -> Problem? {
+  _ = edited(pattern, ops) catch problem { return problem }
+  none
+}
+
+test "creases that only fold together have to be committed together" {
+  pattern = birds_foot()
+  creases = pattern.creases.all().keys()
+  expect rejection(pattern, [commit(creases[..3])]) == odd_at(pattern, 50, 50, 3)
+  expect rejection(pattern, [commit(creases[..2])]) == :unequal_angles(UnequalAngles {
+    vertex: vertex_at(pattern, 50, 50),
+    at: spot(50, 50),
+    nanodegrees: 270 * angles.degree,
+  })
+
+  expect rejection(pattern, [commit(creases[..1]), commit(creases[1..])]) is none
+}
+
+test "drafts and vertices on the edge are exempt" {
+  fan = committed(drawn([line(0, 50, 100, 0), line(0, 50, 100, 50), line(0, 50, 50, 100)]))
+  expect rejection(fan, [line(10, 10, 20, 50), dot(spot(70, 50))]) is none
+  expect rejection(committed(birds_foot()), [line(50, 50, 33, 7)]) is none
+}
+
+test "a draft that crosses a committed crease leaves both halves committed" {
+  pattern = edited(committed(drawn([line(0, 13, 100, 77)])), [line(31, 0, 47, 100)])
+  expect pattern.creases.all().values().count(crease => crease.is_committed) == 2
+  expect pattern.creases.size() == 4
+}
+
+test "no operation can spoil a vertex, even from the far end of a crease" {
+  pattern = committed(birds_foot())
+  tail = crease_at(pattern, 0, 50, 50, 50)
+  tip = vertex_at(pattern, 0, 50)
+  for op in [delete_crease(tail), delete_vertex(tip), move_crease(tail, 0, 10, 10, 0)] {
+    expect rejection(pattern, [op]) == odd_at(pattern, 50, 50, 3)
+  }
+
+  expect rejection(pattern, [move_vertex(tip, 0, 51)]) is some(:unequal_angles(_))
+  expect rejection(pattern, [move_vertex(vertex_at(pattern, 50, 50), 50, 60)])
+    is some(:unequal_angles(_))
+  expect picture(edited(pattern, [delete_vertex(vertex_at(pattern, 50, 50))])) == ""
+}
+
+test "a vertex that leaves the edge stops being exempt" {
+  pattern = committed(drawn([line(0, 50, 100, 50)]))
+  end = vertex_at(pattern, 0, 50)
+  expect rejection(pattern, [move_vertex(end, 10, 50)])
+    == :odd_creases(OddCreases { vertex: end, at: spot(10, 50), count: 1 })
+}
+
+test "a vertex that the rejected edit added is named by its position" {
+  pattern = committed(drawn([line(0, 50, 100, 50)]))
+  expect rejection(pattern, [move_crease(crease_at(pattern, 0, 50, 100, 50), 0, 50, 60, 60)])
+    == :odd_creases(OddCreases { vertex: none, at: spot(60, 60), count: 1 })
+}
+
+test "a rabbit ear folds flat, though its centre is irrational" {
+  centre = Point { x: 292_893_219, y: 292_893_219 }
+  ends = [spot(0, 0), spot(100, 0), spot(0, 100), Point { x: centre.x, y: 0 }]
+  pattern = drawn(ends.map(end => join(:at(centre), :at(end))))
+  expect rejection(pattern, [commit_all(pattern)]) is none
+}
+
+test "the sums may differ by a hundredth of a degree" {
+  // Over half of the sheet, 43,633 units are 0.005 degrees, which one sum gains and the other
+  // loses.
+  for (offset, is_flat) in [(43_600, true), (43_700, false)] {
+    end = Point { x: sheet_size, y: sheet_size / 2 + offset }
+    pattern = drawn([line(0, 50, 50, 50), join(:at(spot(50, 50)), :at(end))])
+    expect (rejection(pattern, [commit_all(pattern)]) is none) == is_flat
+  }
+}
