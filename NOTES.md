@@ -12,4 +12,4 @@
 4. We all end up with the same pattern, even after reconnecting.
 5. Once I'm told that my edit was accepted, a crash doesn't lose it.
 6. Creases only ever meet at a vertex.
-7. My edit never moves or deletes work of someone else's that I hadn't seen. I'm told of the conflict instead.
+7. My edit never undoes work of someone else's that I hadn't seen. I'm told of the conflict instead.

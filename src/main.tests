@@ -24,8 +24,8 @@ fn join(connection: Str, name: Str) -> List<Text> {
   send(connection, `{"type":"hello","name":"NAME"}`.replace("NAME", name))
 }
 
-fn edit_line(number: Int, ops: [Text]) -> Text {
-  "\{\"type\":\"edit\",\"number\":{number},\"ops\":[{ops.join(",")}]}"
+fn edit_line(number: Int, ops: [Text], base: Int = 0) -> Text {
+  "\{\"type\":\"edit\",\"number\":{number},\"base\":{base},\"ops\":[{ops.join(",")}]}"
 }
 
 fn point(x: Int, y: Int) -> Text { "\{\"x\":{x},\"y\":{y}}" }
@@ -70,6 +70,27 @@ test "designers who edit at once are sent the same revisions in the same order" 
     })
 
     expect heard[0].size == 3 and heard[1] == heard[0] and heard[2] == heard[0]
+  })
+}
+
+test "of two designers who move a vertex at once, one is told of the conflict" {
+  with_server(() => {
+    names = ["ann", "bob"]
+    _ = join("host", "host")
+    _ = send("host", edit_line(1, [add_vertex(5000, 7000)]))
+    for name in names { _ = join(name, name) }
+    answers = simulate(only: [], () => {
+      tasks.map_index(2, i => {
+        move = `{"op":"move_vertex","vertex":1,"to":` + point(1000 * i, 0) + "}"
+        send(names[i], edit_line(1, [move], base: 1)).last() else "no answer"
+      })
+    })
+
+    winner = answers.find(accepted(1, 2)) else panic("neither was accepted")
+    conflict = `{"type":"rejected","number":1,"problem":{"kind":"conflict","item":{"vertex":1},`
+      + `"event":"moved","revision":2,"author":"NAME"},`
+      + `"message":"vertex 1 was moved by NAME in revision 2"}`
+    expect answers[1 - winner] == conflict.replace("NAME", names[winner])
   })
 }
 
@@ -126,7 +147,7 @@ test "a commit that wouldn't fold flat is rejected with its vertex, after a rest
     start([])
 
     _ = join("after", "ann")
-    expect send("after", edit_line(2, [`{"op":"commit","creases":[3]}`])) == [
+    expect send("after", edit_line(2, [`{"op":"commit","creases":[3]}`], base: 1)) == [
       `{"type":"rejected","number":2,"problem":{"kind":"odd_creases","vertex":2,`
         + `"at":{"x":9000,"y":9000},"count":1},`
         + `"message":"vertex 2 at (9000, 9000) would have an odd number of committed creases (1)"}`,

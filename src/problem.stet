@@ -2,7 +2,7 @@
 import json { Json }
 import ./angles
 import ./geometry { Point }
-import ./ids { Item, VertexId }
+import ./ids { Author, Item, RevisionNumber, VertexId }
 
 pub data Subject { item: Item }
 pub data Place { at: Point }
@@ -11,9 +11,21 @@ pub data OddCreases { vertex: VertexId?, at: Point, count: Size }
 // `nanodegrees` is how far apart the two alternating sums are.
 pub data UnequalAngles { vertex: VertexId?, at: Point, nanodegrees: Int }
 
+// Something that can happen to a vertex or a crease without an author's knowing.
+pub table Event | phrase: Str {
+  moved         | "moved"
+  deleted       | "deleted"
+  committed     | "committed"
+  joined        | "given a crease"
+}
+
+pub data Conflict { item: Item, event: Event, revision: RevisionNumber, author: Author }
+
 pub type Problem =
   | odd_creases(OddCreases)
   | unequal_angles(UnequalAngles)
+  | conflict(Conflict)
+  | future_base
   | unknown(Subject)
   | zero_length(Place)
   | too_close(Place)
@@ -30,6 +42,10 @@ pub fn Problem.explanation(self) -> Text {
       degrees = (F64(nanodegrees) / F64(angles.degree)).to_fixed(3)
       "{vertex_label(vertex, at)} would have alternating angles whose sums are {degrees} degrees apart"
     }
+    :conflict(Conflict { item, event, revision, author }) => {
+      "{label(item)} was {event.phrase} by {author} in revision {revision}"
+    }
+    :future_base => "the base is later than the latest revision"
     :unknown(Subject { item }) => "there's no {label(item)}"
     :zero_length(Place { at }) => "both ends of a crease would be at {position(at)}"
     :too_close(Place { at }) => "two vertices would touch at {position(at)}"

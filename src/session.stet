@@ -6,9 +6,13 @@ import server/store
 import ./editor { Op }
 import ./folding
 import ./history { History, Revision }
-import ./ids { Author, EditNumber }
+import ./ids { Author, EditNumber, RevisionNumber }
+import ./news
 import ./pattern { Pattern }
+import ./problem { Problem }
+import ./rebase { rebase }
 import ./receipts { Outcome, Receipt, Receipts }
+import ./workspace { Workspace }
 
 pub type Session {
   pub readonly pattern: Pattern = Pattern.new(),
@@ -17,6 +21,8 @@ pub type Session {
 }
 
 pub Session is store.Tables
+
+pub fn Session.new() -> Session { Session {} }
 
 pub const database = saved_state.Database<Session>.new()
 
@@ -28,7 +34,8 @@ pub Session is saved_state.Stored {
   }
 }
 
-pub data Edit { number: EditNumber, ops: List<Op> }
+// `base` is the revision that the author saw.
+pub data Edit { number: EditNumber, base: RevisionNumber, ops: List<Op> }
 
 pub type SkipReason = out_of_order | number_reused | answer_forgotten
 pub type Answer = handled(Outcome) | skipped(SkipReason)
@@ -55,6 +62,7 @@ pub fn Session.submit(edit self, author: Author, request: Edit) -> Answer {
     identical(@pattern, old @pattern) and identical(@history, old @history)
   }
 
+  // The base is left out, so that a client that resends with a newer one still gets its answer.
   digest = sha256.sha256(json.encode(request.ops))
   next = @receipts.next_number(author)
   if request.number > next { return :skipped(:out_of_order) }
@@ -73,8 +81,14 @@ pub fn Session.submit(edit self, author: Author, request: Edit) -> Answer {
 }
 
 fn Session.attempt(edit self, author: Author, request: Edit) -> Outcome {
-  work = editor.perform(@pattern, request.ops) catch problem { return :rejected(problem) }
+  work = @try_out(author, request) catch problem { return :rejected(problem) }
   @pattern = work.pattern
   @history.add(Revision { author, edit_number: request.number, changes: Frozen.of(work.changes) })
   :accepted(@history.latest)
+}
+
+fn Session.try_out(self, author: Author, request: Edit) -> Workspace {
+  if request.base > @history.latest { fail Problem.future_base }
+  ops = rebase(request.ops, news.since(@history, request.base, author), @pattern)
+  editor.perform(@pattern, ops)
 }

@@ -4,7 +4,7 @@ import ./helpers { line }
 import ./pattern { CreaseSubject }
 
 fn add_vertex(number: Int, x: Int) -> Edit {
-  Edit { number, ops: [:add_vertex(AddVertex { at: Point { x, y: 0 } })] }
+  Edit { number, base: 0, ops: [:add_vertex(AddVertex { at: Point { x, y: 0 } })] }
 }
 
 test "a resent edit gets its first answer, and changes nothing" {
@@ -39,7 +39,7 @@ test "an edit isn't applied again after its answer is forgotten" {
 test "the store refuses a commit that doesn't fold flat, even if it gets past the editor" {
   (end, is_allowed) = each((100, true), (50, false))
   var before = Session {}
-  _ = before.submit("ann", Edit { number: 1, ops: [line(0, 0, end, end)] })
+  _ = before.submit("ann", Edit { number: 1, base: 0, ops: [line(0, 0, end, end)] })
 
   var after = copy before, tx = saved_state.fake_tx("", Moment.epoch())
   after.pattern.apply(:crease_committed(CreaseSubject {

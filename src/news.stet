@@ -1,0 +1,109 @@
+// What has happened since the revision that an author saw.
+import ./history { History }
+import ./ids { Author, CreaseId, Item, RevisionNumber, VertexId }
+import ./pattern { Change, Link }
+import ./problem { Conflict, Event }
+
+// What's left of a crease that has been split or deleted, and the vertices that it was split at.
+data Remains { pieces: Set<CreaseId>, split_at: Set<VertexId> = Set() }
+
+// What happens to a piece is filed under its origin, which is the crease as the author knows it.
+pub type News {
+  added: Set<Item> = Set(),
+  origins: Map<CreaseId, CreaseId> = Map(),
+  remains: Map<CreaseId, Remains> = Map(),
+  events: Map<(Item, Event), Conflict> = Map(),
+}
+
+// The revision that's being read, and whether it's by the author that the news is for.
+data Source { revision: RevisionNumber, author: Author, is_own: Bool }
+
+pub fn since(history: History, base: RevisionNumber, reader: Author) -> News {
+  var news = News {}
+  for number in base + 1..=history.latest {
+    revision = history.get(number) else panic("the base was checked")
+    source = Source { revision: number, author: revision.author, is_own: revision.author == reader }
+    for change in revision.changes.value { news.read(change, source) }
+  }
+
+  news
+}
+
+pub fn News.is_unseen(self, item: Item) -> Bool { @added.has(item) }
+
+pub fn News.origin(self, piece: CreaseId) -> CreaseId { @origins.get(piece) else piece }
+
+pub fn News.pieces(self, crease: CreaseId) -> List<CreaseId> {
+  if @remains.get(crease) is some(left) { left.pieces.keys() } else { [crease] }
+}
+
+pub fn News.was_split_at(self, crease: CreaseId, vertex: VertexId) -> Bool {
+  @remains.get(crease) is some(left) and left.split_at.has(vertex)
+}
+
+// Returns the latest such event, if there was one.
+pub fn News.find(self, item: Item, event: Event) -> Conflict? { @events.get((item, event)) }
+
+fn News.read(edit self, change: Change, source: Source) {
+  match change {
+    :vertex_added(added) => _ = @added.add(:vertex(added.vertex))
+    :vertex_moved(moved) => @note_unless_own(:vertex(moved.vertex), :moved, source)
+    :vertex_deleted(deleted) => @note(:vertex(deleted.vertex), :deleted, source)
+    :crease_added(link) => {
+      @added.add(:crease(link.crease))
+      @note_joined(link, source)
+    }
+    :crease_moved(link) => {
+      @note_unless_own(:crease(@origin(link.crease)), :moved, source)
+      @note_joined(link, source)
+    }
+    :crease_committed(committed) => {
+      @note_unless_own(:crease(@origin(committed.crease)), :committed, source)
+    }
+    :crease_split(split) => @read_split(split.crease, split.pieces, source)
+    :crease_deleted(deleted) => {
+      origin = @origin(deleted.crease)
+      edit left = @remains_of(origin)
+      left.pieces.swap_remove(deleted.crease)
+
+      // An author's own move of a split crease deletes all of its pieces but one.
+      if left.pieces.is_empty() or not source.is_own { @note(:crease(origin), :deleted, source) }
+    }
+  }
+}
+
+fn News.read_split(edit self, crease: CreaseId, pieces: [Link], source: Source) {
+  origin = @origin(crease)
+  @remains_of(origin).pieces.swap_remove(crease)
+  for index, piece in pieces {
+    @added.add(:crease(piece.crease))
+    @origins[piece.crease] = origin
+    @remains_of(origin).pieces.add(piece.crease)
+    if index > 0 {
+      @remains_of(origin).split_at.add(piece.from)
+      @note_unless_own(:vertex(piece.from), :joined, source)
+    }
+  }
+}
+
+fn News.remains_of(edit self, origin: CreaseId) -> edit Remains {
+  @remains.get_or_insert_by(origin, () => Remains { pieces: Set.of([origin]) })
+}
+
+fn News.note_joined(edit self, link: Link, source: Source) {
+  for vertex in [link.from, link.to] { @note_unless_own(:vertex(vertex), :joined, source) }
+}
+
+// Authors know what they've sent, so they can send several edits without waiting for the answers.
+fn News.note_unless_own(edit self, item: Item, event: Event, source: Source) {
+  if not source.is_own { @note(item, event, source) }
+}
+
+fn News.note(edit self, item: Item, event: Event, source: Source) {
+  @events[(item, event)] = Conflict {
+    item,
+    event,
+    revision: source.revision,
+    author: source.author,
+  }
+}

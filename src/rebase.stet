@@ -1,0 +1,89 @@
+// Adjusts an edit for what was accepted after its author last looked. README.md has the rules.
+import ./editor { Commit, MoveCrease, Op }
+import ./ids { CreaseId, Item, VertexId }
+import ./news { News }
+import ./pattern { CreaseSubject, Pattern, VertexSubject }
+import ./problem { Event, Problem, Subject }
+
+// Returns operations that do to today's pattern what these were meant to do to the old one.
+pub fn rebase(ops: [Op], news: News, pattern: Pattern) -> List<Op> {
+  var rebased = List<Op>(), moved_creases = Set<CreaseId>()
+  for op in ops {
+    for item in op.items() {
+      if news.is_unseen(item) { fail Problem.unknown(Subject { item }) }
+    }
+
+    rebased.append(rebase_one(op, news, pattern, moved_creases))
+    if op is :move_crease(move) { moved_creases.add(move.crease) }
+  }
+
+  rebased
+}
+
+fn rebase_one(op: Op, news: News, pattern: Pattern, moved_creases: Set<CreaseId>) -> List<Op> {
+  match op {
+    :add_vertex(_) => [op]
+    :move_vertex(move) => {
+      is_already_there = pattern.vertices.get(move.vertex) == move.to.snapped_to_edge()
+      if not is_already_there { refuse_if(news, :vertex(move.vertex), [:deleted, :moved]) }
+      [op]
+    }
+    :delete_vertex(delete) => rebase_vertex_deletion(delete.vertex, news, pattern, moved_creases)
+    :add_crease(_) => {
+      for item in op.items() { refuse_if(news, item, [:deleted]) }
+      [op]
+    }
+    :move_crease(move) => {
+      for item in op.items() { refuse_if(news, item, [:deleted]) }
+      refuse_if(news, :crease(move.crease), [:moved, :committed])
+
+      // The crease is whole again where it's laid, so one piece stands for all of them.
+      pieces = news.pieces(move.crease)
+      [Op.move_crease(MoveCrease { ..move, crease: pieces[0] })] + deletions(pieces[1..])
+    }
+    :delete_crease(delete) => rebase_crease_deletion(delete.crease, news)
+    :commit(commit) => {
+      for item in op.items() { refuse_if(news, item, [:deleted, :moved]) }
+      [:commit(Commit { creases: commit.creases.flat_map(crease => news.pieces(crease)) })]
+    }
+  }
+}
+
+// `moved_creases` have left the vertex earlier in the same edit.
+fn rebase_vertex_deletion(
+  vertex: VertexId,
+  news: News,
+  pattern: Pattern,
+  moved_creases: Set<CreaseId>,
+) -> List<Op> {
+  if news.find(:vertex(vertex), :deleted) is not none { return [] }
+  refuse_if(news, :vertex(vertex), [:moved, :joined])
+
+  var ops = List<Op>()
+  for (piece, _) in pattern.creases_at(vertex) {
+    origin = news.origin(piece)
+    if moved_creases.has(origin) { continue }
+    refuse_if(news, :crease(origin), [:committed])
+
+    // A crease that ended here goes whole, even if it has been split since.
+    if not news.was_split_at(origin, vertex) { ops.append(rebase_crease_deletion(origin, news)) }
+  }
+
+  ops + [Op.delete_vertex(VertexSubject { vertex })]
+}
+
+fn rebase_crease_deletion(crease: CreaseId, news: News) -> List<Op> {
+  pieces = news.pieces(crease)
+  if not pieces.is_empty() { refuse_if(news, :crease(crease), [:moved, :committed]) }
+  deletions(pieces)
+}
+
+fn deletions(creases: [CreaseId]) -> List<Op> {
+  creases.map(crease => Op.delete_crease(CreaseSubject { crease }))
+}
+
+fn refuse_if(news: News, item: Item, events: [Event]) {
+  for event in events {
+    if news.find(item, event) is some(conflict) { fail Problem.conflict(conflict) }
+  }
+}

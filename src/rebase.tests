@@ -1,0 +1,140 @@
+import ./helpers {
+  commit, commit_all, crease_at, delete_crease, delete_vertex, drawn, join, line, move_crease,
+  move_vertex, picture, spot, vertex_at,
+}
+import ./problem { Conflict }
+import ./session { Edit, Session }
+
+// Every test starts with this at revision 1: a crease across the sheet, with the ids below.
+fn start() -> Session {
+  var session = Session.new()
+  _ = send(edit session, "host", 0, [line(0, 50, 100, 50)])
+  session
+}
+
+const left = VertexId(1)
+const right = VertexId(2)
+const across = CreaseId(3)
+
+// Returns why the edit was rejected, if it was.
+fn send(edit session: Session, author: Str, base: Int, ops: [Op]) -> Problem? {
+  request = Edit { number: session.receipts.next_number(author), base, ops: copy ops }
+  match session.submit(author, request) {
+    :handled(:accepted(_)) => none
+    :handled(:rejected(problem)) => problem
+    :skipped(_) => panic("it has the next number")
+  }
+}
+
+// Bob's edit arrives first, and Ann hasn't seen it. Returns the pattern, or what Ann is told.
+fn race(bob: [Op], ann: [Op]) -> Text {
+  var session = start()
+  expect send(edit session, "bob", 1, bob) is none
+  send(edit session, "ann", 1, ann)?.explanation() else picture(session.pattern)
+}
+
+fn upright() -> Op { line(50, 0, 50, 100) }
+
+test "creases that are drawn at once are split where they cross" {
+  expect race([upright()], [line(0, 20, 100, 20)])
+    == "0,20-50,20 0,50-50,50 50,0-50,20 50,20-50,50 50,20-100,20 50,50-50,100 50,50-100,50"
+}
+
+test "an operation on a crease follows it into its pieces" {
+  expect race([upright()], [delete_crease(across)]) == "50,0-50,50 50,50-50,100"
+  expect race([upright()], [delete_vertex(left)]) == "50,0-50,50 50,50-50,100"
+  expect race([upright()], [move_crease(across, 60, 0, 60, 100), delete_vertex(left)])
+    == "50,0-50,50 50,50-50,100 60,0-60,100"
+}
+
+test "a commit takes in every piece, however often the crease was split" {
+  var session = start()
+  for x in [30, 60, 45] { _ = send(edit session, "bob", 1, [line(x, 0, x, 100)]) }
+  expect send(edit session, "ann", 1, [commit([across])]) is none
+  for crease in session.pattern.creases.all().values() {
+    expect crease.is_committed == (crease.from.at.y == crease.to.at.y)
+  }
+}
+
+test "a new crease follows a vertex that has moved" {
+  expect race([move_vertex(left, 0, 30)], [join(:vertex(left), :at(spot(50, 0)))])
+    == "0,30-50,0 0,30-100,50"
+}
+
+test "doing what someone has just done is no conflict" {
+  for op in [
+    delete_crease(across),
+    delete_vertex(left),
+    move_vertex(left, 0, 30),
+    commit([across]),
+    upright(),
+  ] {
+    expect race([op], [op]) == race([op], [])
+  }
+}
+
+test "a conflict says who did what, and when" {
+  moved = move_crease(across, 0, 10, 100, 10)
+  for ann in [move_vertex(left, 0, 70), delete_vertex(left)] {
+    expect race([move_vertex(left, 0, 30)], [ann]) == "vertex 1 was moved by bob in revision 2"
+  }
+
+  for ann in [move_vertex(left, 0, 70), join(:at(spot(5, 5)), :vertex(left))] {
+    expect race([delete_vertex(left)], [ann]) == "vertex 1 was deleted by bob in revision 2"
+  }
+
+  for ann in [moved, commit([across])] {
+    expect race([delete_crease(across)], [ann]) == "crease 3 was deleted by bob in revision 2"
+  }
+
+  for ann in [moved, commit([across]), delete_crease(across)] {
+    expect race([moved], [ann]) == "crease 3 was moved by bob in revision 2"
+  }
+
+  for ann in [moved, delete_crease(across), delete_vertex(right)] {
+    expect race([commit([across]), upright()], [ann])
+      == "crease 3 was committed by bob in revision 2"
+  }
+
+  for bob in [line(0, 50, 50, 0), line(0, 0, 0, 100)] {
+    expect race([bob], [delete_vertex(left)]) == "vertex 1 was given a crease by bob in revision 2"
+  }
+}
+
+test "a crease that has lost a piece can be deleted, but not committed" {
+  var session = start()
+  _ = send(edit session, "bob", 1, [upright()])
+  _ = send(edit session, "bob", 2, [delete_crease(crease_at(session.pattern, 0, 50, 50, 50))])
+  expect send(edit session, "ann", 1, [commit([across])])
+    == :conflict(Conflict { item: :crease(across), event: :deleted, revision: 3, author: "bob" })
+  expect send(edit session, "ann", 1, [delete_crease(across)]) is none
+  expect picture(session.pattern) == "50,0-50,50 50,50-50,100"
+}
+
+test "an edit that folded flat for its author is rejected if it doesn't any more" {
+  expect race([move_vertex(right, 80, 50)], [commit([across])])
+    == "vertex 2 at (800000000, 500000000) would have an odd number of committed creases (1)"
+  expect race([commit([across])], [move_vertex(right, 80, 50)])
+    == "vertex 2 at (800000000, 500000000) would have an odd number of committed creases (1)"
+}
+
+test "an author's own edits don't conflict with each other" {
+  var session = start()
+  _ = send(edit session, "bob", 1, [upright()])
+  for y in [10, 20, 30] {
+    expect send(edit session, "ann", 1, [move_crease(across, 0, y, 100, y)]) is none
+  }
+
+  expect send(edit session, "ann", 1, [commit([across])]) is none
+  expect session.pattern.creases.all().values().count(crease => crease.is_committed) == 2
+
+  expect send(edit session, "ann", 1, [delete_crease(across)]) is none
+  expect send(edit session, "ann", 1, [commit([across])]) is some(:conflict(_))
+}
+
+test "an edit can only name what its base had" {
+  var session = start()
+  expect send(edit session, "ann", 0, [delete_crease(across)])
+    == :unknown(Subject { item: :crease(across) })
+  expect send(edit session, "ann", 2, []) == :future_base
+}
