@@ -21,11 +21,16 @@ pub fn start(edit connection: listener.Connection) -> Feed {
   Feed { revision: state.history.latest }
 }
 
-// Sends every revision that had been saved when this was called.
+// Sends every revision that had been saved when this was called. A client that has fallen behind
+// the history gets a new snapshot instead.
 pub fn Feed.catch_up(edit self, edit connection: listener.Connection) {
   latest = database.state().history.latest
   while @revision < latest {
-    revision = database.state().history.get(@revision + 1) else panic("every revision is kept")
+    revision = database.state().history.get(@revision + 1) else {
+      @revision = start(edit connection).revision
+      return
+    }
+
     @revision += 1
     send_revision(edit connection, @revision, revision)
   }

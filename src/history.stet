@@ -6,9 +6,14 @@ import ./pattern { Change }
 // The changes are frozen so that every connection can send them without a copy.
 pub data Revision { author: Author, edit_number: EditNumber, changes: Frozen<List<Change>> }
 
+pub const default_capacity = 500_000
+
+// `size` counts the revisions that are kept, and their changes.
 pub type History {
   revisions: store.Table<Int, Revision> = store.Table(),
   pub readonly latest: RevisionNumber = 0,
+  pub readonly oldest_base: RevisionNumber = 0,  // Every revision after this one is kept.
+  size: Size = 0,
 }
 
 pub History is store.Tables
@@ -17,9 +22,19 @@ pub fn History.new() -> History { History {} }
 
 pub fn History.get(self, number: Int) -> Revision? { @revisions.get(number) }
 
-pub fn History.add(edit self, take revision: Revision) {
+// Forgets the oldest revisions to stay within the capacity, but never the one that it adds.
+pub fn History.add(edit self, take revision: Revision, capacity: Size) {
   claim @latest == old @latest + 1
 
   @latest += 1
+  @size += revision.size()
   @revisions.insert(@latest, revision)
+  while @size > capacity and @oldest_base + 1 < @latest {
+    @oldest_base += 1
+    oldest = @revisions.get(@oldest_base) else panic("revisions are forgotten in order")
+    @size -= oldest.size()
+    @revisions.remove(@oldest_base)
+  }
 }
+
+fn Revision.size(self) -> Int { 1 + @changes.size }

@@ -1,4 +1,4 @@
-// creases --listen HOST:PORT [--data DIR]
+// creases --listen HOST:PORT [--data DIR] [--history N]
 //
 // A server where origami designers edit one crease pattern together. README.md has the protocol.
 import cli
@@ -7,21 +7,23 @@ import system
 import tasks
 import server/listener
 import server/saved_state
+import ./history
 import ./session { database }
 import ./talk
 
 data Options is cli.Cli {
-  listen: net.Address,  // where clients connect
-  data: cli.File?,      // the folder that holds the pattern (data by default)
+  listen: net.Address,                       // where clients connect
+  data: cli.File?,                           // the folder that holds the pattern (data by default)
+  history: Size = history.default_capacity,  // how many revisions and changes are kept for rebasing
 }
 
-fn run_listener(address: net.Address) {
+fn run_listener(address: net.Address, history_capacity: Size) {
   has_listened = listener.serve(
     address.host,
     address.port,
     talk.options,
     port => Console.line("listening on {address.line_with_port(port)}"),
-    connection => talk.handle_connection(edit connection),
+    connection => talk.handle_connection(edit connection, history_capacity),
     talk.send_goodbye,
   )
   if not has_listened { tasks.quit(1) }
@@ -34,6 +36,6 @@ fn main() {
   options = cli.read<Options>("creases")
   data: Path = options.data?.path() else "data"
   with saved_state.Store = database.open_in(data, saved_state.Options {}) {
-    database.upkeep().run(() => run_listener(options.listen))
+    database.upkeep().run(() => run_listener(options.listen, options.history))
   }
 }

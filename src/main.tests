@@ -155,6 +155,21 @@ test "a commit that wouldn't fold flat is rejected with its vertex, after a rest
   })
 }
 
+test "a client that stops reading holds up nobody, and then gets a new snapshot" {
+  scenarios.run(main, settings: ["--listen", "127.0.0.1:8090", "--history", "0"], () => {
+    for name in ["ann", "slow"] { _ = join(name, name) }
+    more_than_a_socket_holds = List.filled_by(1500, i => add_vertex(600_000 * i, 5000))
+    for number, ops in [more_than_a_socket_holds, [add_vertex(0, 0)], [add_vertex(0, 9000)]] {
+      expect send("ann", edit_line(number + 1, ops, base: number)).last()
+        == accepted(number + 1, number + 1)
+    }
+
+    heard = receive("slow")
+    expect heard.size == 2 and heard[0].starts_with(`{"type":"revision","revision":1,`)
+    expect heard[1] == join("new", "new")[1]
+  })
+}
+
 test "nobody hears of an edit that couldn't be saved" {
   with_server(() => {
     for name in ["ann", "bob"] { _ = join(name, name) }

@@ -26,6 +26,7 @@ pub type Problem =
   | unequal_angles(UnequalAngles)
   | conflict(Conflict)
   | future_base
+  | forgotten_base
   | unknown(Subject)
   | zero_length(Place)
   | too_close(Place)
@@ -46,6 +47,7 @@ pub fn Problem.explanation(self) -> Text {
       "{label(item)} was {event.phrase} by {author} in revision {revision}"
     }
     :future_base => "the base is later than the latest revision"
+    :forgotten_base => "the base is too old to rebase from"
     :unknown(Subject { item }) => "there's no {label(item)}"
     :zero_length(Place { at }) => "both ends of a crease would be at {position(at)}"
     :too_close(Place { at }) => "two vertices would touch at {position(at)}"

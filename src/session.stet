@@ -40,7 +40,12 @@ pub data Edit { number: EditNumber, base: RevisionNumber, ops: List<Op> }
 pub type SkipReason = out_of_order | number_reused | answer_forgotten
 pub type Answer = handled(Outcome) | skipped(SkipReason)
 
-pub fn Session.submit(edit self, author: Author, request: Edit) -> Answer {
+pub fn Session.submit(
+  edit self,
+  author: Author,
+  request: Edit,
+  history_capacity: Size = history.default_capacity,
+) -> Answer {
   // **Once only.** An edit changes nothing unless it has its author's next number, and then it
   // uses that number up. Nobody's numbers go back.
   spec is_next = request.number == (old @receipts).next_number(author)
@@ -75,20 +80,22 @@ pub fn Session.submit(edit self, author: Author, request: Edit) -> Answer {
     }
   }
 
-  outcome = @attempt(author, request)
+  outcome = @attempt(author, request, history_capacity)
   @receipts.add(author, Receipt { digest, outcome })
   :handled(outcome)
 }
 
-fn Session.attempt(edit self, author: Author, request: Edit) -> Outcome {
+fn Session.attempt(edit self, author: Author, request: Edit, history_capacity: Size) -> Outcome {
   work = @try_out(author, request) catch problem { return :rejected(problem) }
   @pattern = work.pattern
-  @history.add(Revision { author, edit_number: request.number, changes: Frozen.of(work.changes) })
+  revision = Revision { author, edit_number: request.number, changes: Frozen.of(work.changes) }
+  @history.add(revision, history_capacity)
   :accepted(@history.latest)
 }
 
 fn Session.try_out(self, author: Author, request: Edit) -> Workspace {
   if request.base > @history.latest { fail Problem.future_base }
+  if request.base < @history.oldest_base { fail Problem.forgotten_base }
   ops = rebase(request.ops, news.since(@history, request.base, author), @pattern)
   editor.perform(@pattern, ops)
 }

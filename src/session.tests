@@ -49,3 +49,16 @@ test "the store refuses a commit that doesn't fold flat, even if it gets past th
   saved_state.run_rules(before, after, edit tx)
   expect (tx.broken_rule is none) == is_allowed
 }
+
+test "an edit is rebased from as far back as the history goes" {
+  var session = Session {}
+  for number in 1..=5 {
+    request = Edit { ..add_vertex(number, number * 1000), base: number - 1 }
+    _ = session.submit("ann", request, history_capacity: 4)  // That's two of these revisions.
+  }
+
+  expect session.submit("bob", Edit { number: 1, base: 2, ops: [] })
+    == :handled(:rejected(:forgotten_base))
+  expect session.submit("bob", Edit { number: 2, base: 3, ops: [] }) == :handled(:accepted(6))
+  expect session.submit("ann", add_vertex(1, 1000)) == :handled(:accepted(1))
+}

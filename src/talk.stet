@@ -18,13 +18,13 @@ pub const options: listener.Options = listener.Options {
   shutdown_timeout: 10s,
 }
 
-pub fn handle_connection(edit connection: listener.Connection) {
-  converse(edit connection) catch protocol.Error(problem) {
+pub fn handle_connection(edit connection: listener.Connection, history_capacity: Size) {
+  converse(edit connection, history_capacity) catch protocol.Error(problem) {
     connection.send(Message.error(problem).line())
   }
 }
 
-fn converse(edit connection: listener.Connection) {
+fn converse(edit connection: listener.Connection, history_capacity: Size) {
   connection.mark_idle()
   :hello(Hello { name }) = parse(connection.read_line(max_line_size))
     else fail protocol.Error { code: :bad_request, message: "the first message has to be hello" }
@@ -36,7 +36,7 @@ fn converse(edit connection: listener.Connection) {
   loop {
     :edit(request) = next_request(edit connection, edit client)
       else fail protocol.Error { code: :bad_request, message: "hello can only be sent once" }
-    answer = submit(name, request)
+    answer = submit(name, request, history_capacity)
     client.catch_up(edit connection)  // An answer comes after the revisions that it's about.
     connection.send(answer.line())
   }
@@ -65,8 +65,11 @@ fn parse(line: [u8]) -> Request {
   }
 }
 
-fn submit(author: Author, request: Edit) -> Message {
-  answer = database.change(rules.no_caller(), (state, _) => state.submit(author, request)) catch e {
+fn submit(author: Author, request: Edit, history_capacity: Size) -> Message {
+  answer = database.change(
+    rules.no_caller(),
+    (state, _) => state.submit(author, request, history_capacity),
+  ) catch e {
     Log.line("can't save an edit: {e}")
     fail protocol.Error { code: :unavailable, message: "reconnect, and send the edit again" }
   }
