@@ -1,5 +1,6 @@
 // Carries out an edit's operations on a pattern.
 import json { Json }
+import ./budget { Budget }
 import ./folding
 import ./geometry { Point }
 import ./ids { CreaseId, Item, VertexId }
@@ -7,6 +8,10 @@ import ./pattern { CreaseSubject, Link, Pattern, Vertex, VertexSubject }
 import ./problem { Place, Problem, Subject }
 import ./splitting
 import ./workspace { Workspace }
+
+// A sheet with a grid of 200 by 200 squares fits within these.
+const max_vertices = 100_000
+const max_creases = 100_000
 
 // An end of a crease. A point stands for the vertex there, which is added if need be.
 pub type Anchor = vertex(VertexId) | at(Point)
@@ -30,14 +35,18 @@ pub Op is Json { tag = :member("op") }
 
 // Returns the edited pattern, with the changes that made it. Creases are only split and checked
 // after the last operation, so how they lie in between doesn't matter.
-pub fn perform(before: Pattern, ops: [Op]) -> Workspace {
-  var work = Workspace(copy before)
+pub fn perform(before: Pattern, ops: [Op], take budget: Budget = Budget()) -> Workspace {
+  var work = Workspace(copy before, budget)
   for op in ops {
     check_known(before, op)  // What the edit adds can't be named, since its ids would be guesses.
     carry_out(edit work, op)
   }
 
   splitting.settle(edit work)
+  if work.pattern.vertices.size() > max_vertices or work.pattern.creases.size() > max_creases {
+    fail Problem.full
+  }
+
   if folding.first_problem(before, work.pattern) is some(problem) { fail problem }
   work
 }

@@ -73,3 +73,9 @@ test "deleting a vertex deletes its creases, and deleting a crease leaves its ve
   )
   expect edited(without_vertex, [delete_crease(crease)]) fails Problem.unknown(_)
 }
+
+test "an edit stops when it has used up its budget" {
+  ops = [line(0, 0, 100, 100), line(0, 100, 100, 0)]
+  expect perform(Pattern.new(), ops, Budget(steps: 100_000)).pattern.creases.size() == 4
+  expect perform(Pattern.new(), ops, Budget(steps: 10_000)) fails Problem.too_large
+}

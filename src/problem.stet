@@ -31,6 +31,8 @@ pub type Problem =
   | zero_length(Place)
   | too_close(Place)
   | overlap(Place)
+  | too_large
+  | full
 
 pub Problem is Json { tag = :member("kind") }
 
@@ -52,6 +54,8 @@ pub fn Problem.explanation(self) -> Text {
     :zero_length(Place { at }) => "both ends of a crease would be at {position(at)}"
     :too_close(Place { at }) => "two vertices would touch at {position(at)}"
     :overlap(Place { at }) => "one crease would lie on another, starting at {position(at)}"
+    :too_large => "the edit is too much work to do at once"
+    :full => "the pattern would have too many vertices or creases"
   }
 }
 

@@ -1,4 +1,5 @@
 // Adjusts an edit for what was accepted after its author last looked. README.md has the rules.
+import ./budget { Budget, steps_per_search }
 import ./editor { Commit, MoveCrease, Op }
 import ./ids { CreaseId, Item, VertexId }
 import ./news { News }
@@ -6,14 +7,18 @@ import ./pattern { CreaseSubject, Pattern, VertexSubject }
 import ./problem { Event, Problem, Subject }
 
 // Returns operations that do to today's pattern what these were meant to do to the old one.
-pub fn rebase(ops: [Op], news: News, pattern: Pattern) -> List<Op> {
+pub fn rebase(ops: [Op], news: News, pattern: Pattern, edit budget: Budget) -> List<Op> {
   var rebased = List<Op>(), moved_creases = Set<CreaseId>()
   for op in ops {
     for item in op.items() {
       if news.is_unseen(item) { fail Problem.unknown(Subject { item }) }
     }
 
-    rebased.append(rebase_one(op, news, pattern, moved_creases))
+    // One short operation can stand for very many pieces.
+    adjusted = rebase_one(op, news, pattern, moved_creases)
+    budget.spend(steps_per_search * adjusted.sum(each => each.items().size))
+    if op is :delete_vertex(delete) { budget.spend(pattern.creases_at(delete.vertex).size) }
+    rebased.append(adjusted)
     if op is :move_crease(move) { moved_creases.add(move.crease) }
   }
 
@@ -44,7 +49,8 @@ fn rebase_one(op: Op, news: News, pattern: Pattern, moved_creases: Set<CreaseId>
     :delete_crease(delete) => rebase_crease_deletion(delete.crease, news)
     :commit(commit) => {
       for item in op.items() { refuse_if(news, item, [:deleted, :moved]) }
-      [:commit(Commit { creases: commit.creases.flat_map(crease => news.pieces(crease)) })]
+      creases = Set.of(commit.creases).keys().flat_map(crease => news.pieces(crease))
+      [:commit(Commit { creases })]
     }
   }
 }

@@ -3,6 +3,7 @@ import json
 import sha256
 import server/saved_state
 import server/store
+import ./budget { Budget }
 import ./editor { Op }
 import ./folding
 import ./history { History, Revision }
@@ -96,6 +97,7 @@ fn Session.attempt(edit self, author: Author, request: Edit, history_capacity: S
 fn Session.try_out(self, author: Author, request: Edit) -> Workspace {
   if request.base > @history.latest { fail Problem.future_base }
   if request.base < @history.oldest_base { fail Problem.forgotten_base }
-  ops = rebase(request.ops, news.since(@history, request.base, author), @pattern)
-  editor.perform(@pattern, ops)
+  var budget = Budget()
+  ops = rebase(request.ops, news.since(@history, request.base, author), @pattern, edit budget)
+  editor.perform(@pattern, ops, budget)
 }

@@ -8,7 +8,7 @@ import ./problem { Place, Problem }
 import ./workspace { Workspace }
 
 pub fn settle(edit work: Workspace) {
-  var suspects = disturbed_creases(work)
+  var suspects = disturbed_creases(edit work)
 
   // Vertices go first. A crease that runs along another may cross it by a hair, and splitting them
   // at each other's ends makes them the same crease instead.
@@ -20,7 +20,7 @@ pub fn settle(edit work: Workspace) {
 }
 
 // Returns the creases that the edit's operations may have left in need of splitting.
-fn disturbed_creases(work: Workspace) -> Set<CreaseId> {
+fn disturbed_creases(edit work: Workspace) -> Set<CreaseId> {
   var vertices = Set<VertexId>(), creases = Set<CreaseId>()
   for change in work.changes {
     match change {
@@ -34,7 +34,7 @@ fn disturbed_creases(work: Workspace) -> Set<CreaseId> {
     at = work.pattern.vertices.get(vertex) else continue
     if work.vertices_near(at).size > 1 { fail Problem.too_close(Place { at }) }
     creases.extend(work.creases_through(at))
-    for (id, _) in work.pattern.creases_at(vertex) { creases.add(id) }
+    for (id, _) in work.creases_at(vertex) { creases.add(id) }
   }
 
   creases

@@ -1,6 +1,7 @@
 // Handles one connection. Clients only ever hear of what's safely on disk.
 import json
 import net
+import tasks
 import server/listener
 import server/rules
 import ./feed { Feed }
@@ -13,6 +14,7 @@ const max_line_size = 1 << 20
 pub const options: listener.Options = listener.Options {
   files_per_connection: 0,
   memory_per_connection: 64 << 10,
+  limits: tasks.Limits { cpu: :per_slice(60s) },  // An edit's budget should run out long before.
   read_timeout: 60s,
   request_read_timeout: 60s,
   shutdown_timeout: 10s,

@@ -1,18 +1,23 @@
 // A copy of the pattern that one edit works on, with the changes that it has made so far. If the
 // edit is rejected, the copy is dropped.
-import ./geometry { Point, Segment }
+import ./budget { Budget, steps_per_cell, steps_per_row, steps_per_search }
+import ./geometry { Cell, Point, Segment }
 import ./ids { CreaseId, VertexId }
-import ./pattern { Change, Pattern, Vertex }
+import ./pattern { Change, Crease, Link, Pattern, Vertex }
 
 pub type Workspace {
   pub readonly pattern: Pattern,
   pub readonly changes: List<Change> = [],
+  budget: Budget,
   newly_drawn: Set<CreaseId> = Set(),
 }
 
-pub fn Workspace.new(take pattern: Pattern) -> Workspace { Workspace { pattern } }
+pub fn Workspace.new(take pattern: Pattern, take budget: Budget) -> Workspace {
+  Workspace { pattern, budget }
+}
 
 pub fn Workspace.apply(edit self, take change: Change) {
+  @budget.spend(@cost(change))
   if change is :crease_added(link) { @newly_drawn.add(link.crease) }
   if change is :crease_split(split) and @newly_drawn.has(split.crease) {
     for piece in split.pieces { @newly_drawn.add(piece.crease) }
@@ -21,6 +26,29 @@ pub fn Workspace.apply(edit self, take change: Change) {
   @pattern.apply(change)
   @changes.push(change)
 }
+
+fn Workspace.cost(self, change: Change) -> Int {
+  match change {
+    :vertex_added(_) | :vertex_deleted(_) => steps_per_row
+    :vertex_moved(moved) => steps_per_row + @pattern.creases_at(moved.vertex).sum(((_, crease)) => {
+      cost_of(crease.segment())
+        + cost_of(Segment { from: moved.at, to: crease.far_end(moved.vertex).at })
+    })
+    :crease_added(link) => @cost_to_lay(link)
+    :crease_moved(link) => @cost_to_lift(link.crease) + @cost_to_lay(link)
+    :crease_split(split) =>
+      @cost_to_lift(split.crease) + split.pieces.sum(piece => @cost_to_lay(piece))
+    :crease_committed(subject) | :crease_deleted(subject) => @cost_to_lift(subject.crease)
+  }
+}
+
+fn Workspace.cost_to_lift(self, id: CreaseId) -> Int { cost_of(@pattern.crease(id).segment()) }
+
+fn Workspace.cost_to_lay(self, link: Link) -> Int {
+  cost_of(Segment { from: @pattern.vertex(link.from).at, to: @pattern.vertex(link.to).at })
+}
+
+fn cost_of(crease: Segment) -> Int { steps_per_row + steps_per_cell * crease.cells().size }
 
 // Whether this edit added the crease, or the one that it's a piece of.
 pub fn Workspace.is_newly_drawn(self, id: CreaseId) -> Bool { @newly_drawn.has(id) }
@@ -34,36 +62,37 @@ pub fn Workspace.vertex_at(edit self, at: Point) -> VertexId {
 }
 
 // ## Searches
+// Each is paid for from the budget.
 
-pub fn Workspace.vertices_near(self, at: Point) -> List<Vertex> {
+pub fn Workspace.vertices_near(edit self, at: Point) -> List<Vertex> {
   @vertices_around(Segment { from: at, to: at }).filter(vertex => vertex.at.is_near(at))
 }
 
-pub fn Workspace.vertices_along(self, segment: Segment) -> List<Vertex> {
+pub fn Workspace.vertices_along(edit self, segment: Segment) -> List<Vertex> {
   @vertices_around(segment).filter(vertex => segment.passes_through(vertex.at))
 }
 
-fn Workspace.vertices_around(self, segment: Segment) -> List<Vertex> {
-  segment.cells().flat_map(cell => @pattern.vertices_in(cell))
+pub fn Workspace.creases_at(edit self, vertex: VertexId) -> List<(CreaseId, Crease)> {
+  found = @pattern.creases_at(vertex)
+  @budget.spend(steps_per_search + found.size)
+  found
 }
 
-pub fn Workspace.creases_through(self, at: Point) -> List<CreaseId> {
-  @pattern.creases_in(at.cell())
+pub fn Workspace.creases_through(edit self, at: Point) -> List<CreaseId> {
+  @creases_in(at.cell())
     .filter(((_, crease)) => crease.segment().passes_through(at))
     .map(((id, _)) => id)
 }
 
-pub fn Workspace.creases_between(self, from: VertexId, to: VertexId) -> List<CreaseId> {
-  @pattern.creases_at(from)
-    .filter(((_, crease)) => crease.far_end(from).vertex == to)
-    .map(((id, _)) => id)
+pub fn Workspace.creases_between(edit self, from: VertexId, to: VertexId) -> List<CreaseId> {
+  @creases_at(from).filter(((_, crease)) => crease.far_end(from).vertex == to).map(((id, _)) => id)
 }
 
 // Returns each crease that crosses the segment, and where.
-pub fn Workspace.crossings(self, segment: Segment) -> List<(CreaseId, Point)> {
+pub fn Workspace.crossings(edit self, segment: Segment) -> List<(CreaseId, Point)> {
   var found = List<(CreaseId, Point)>()
   for cell in segment.cells() {
-    for (id, crease) in @pattern.creases_in(cell) {
+    for (id, crease) in @creases_in(cell) {
       // Two creases may share many cells, but their crossing is in just one.
       if segment.crossing(crease.segment()) is some(at) and at.cell() == cell {
         found.push((id, at))
@@ -71,5 +100,18 @@ pub fn Workspace.crossings(self, segment: Segment) -> List<(CreaseId, Point)> {
     }
   }
 
+  found
+}
+
+fn Workspace.vertices_around(edit self, segment: Segment) -> List<Vertex> {
+  cells = segment.cells()
+  found = cells.flat_map(cell => @pattern.vertices_in(cell))
+  @budget.spend(steps_per_search * cells.size + found.size)
+  found
+}
+
+fn Workspace.creases_in(edit self, cell: Cell) -> List<(CreaseId, Crease)> {
+  found = @pattern.creases_in(cell)
+  @budget.spend(steps_per_search + found.size)
   found
 }
