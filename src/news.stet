@@ -51,12 +51,9 @@ fn News.read(edit self, change: Change, source: Source) {
     :vertex_deleted(deleted) => @note(:vertex(deleted.vertex), :deleted, source)
     :crease_added(link) => {
       @added.add(:crease(link.crease))
-      @note_joined(link, source)
+      @note_unless_own(:crease(link.crease), :added, source)
     }
-    :crease_moved(link) => {
-      @note_unless_own(:crease(@origin(link.crease)), :moved, source)
-      @note_joined(link, source)
-    }
+    :crease_moved(link) => @note_unless_own(:crease(@origin(link.crease)), :moved, source)
     :crease_committed(committed) => {
       @note_unless_own(:crease(@origin(committed.crease)), :committed, source)
     }
@@ -88,10 +85,6 @@ fn News.read_split(edit self, crease: CreaseId, pieces: [Link], source: Source) 
 
 fn News.remains_of(edit self, origin: CreaseId) -> edit Remains {
   @remains.get_or_insert_by(origin, () => Remains { pieces: Set.of([origin]) })
-}
-
-fn News.note_joined(edit self, link: Link, source: Source) {
-  for vertex in [link.from, link.to] { @note_unless_own(:vertex(vertex), :joined, source) }
 }
 
 // Authors know what they've sent, so they can send several edits without waiting for the answers.

@@ -13,6 +13,7 @@ pub data UnequalAngles { vertex: VertexId?, at: Point, nanodegrees: Int }
 
 // Something that can happen to a vertex or a crease without an author's knowing.
 pub table Event | phrase: Str {
+  added         | "added"
   moved         | "moved"
   deleted       | "deleted"
   committed     | "committed"

@@ -69,7 +69,7 @@ fn rebase_vertex_deletion(
   for (piece, _) in pattern.creases_at(vertex) {
     origin = news.origin(piece)
     if moved_creases.has(origin) { continue }
-    refuse_if(news, :crease(origin), [:committed])
+    refuse_if(news, :crease(origin), [:added, :moved, :committed])
 
     // A crease that ended here goes whole, even if it has been split since.
     if not news.was_split_at(origin, vertex) { ops.append(rebase_crease_deletion(origin, news)) }

@@ -96,9 +96,18 @@ test "a conflict says who did what, and when" {
       == "crease 3 was committed by bob in revision 2"
   }
 
-  for bob in [line(0, 50, 50, 0), line(0, 0, 0, 100)] {
-    expect race([bob], [delete_vertex(left)]) == "vertex 1 was given a crease by bob in revision 2"
-  }
+  expect race([line(0, 50, 50, 0)], [delete_vertex(left)])
+    == "crease 5 was added by bob in revision 2"
+  expect race([line(0, 0, 0, 100)], [delete_vertex(left)])
+    == "vertex 1 was given a crease by bob in revision 2"
+}
+
+test "deleting a vertex spares an unseen crease that the author's own move has put it on" {
+  var session = start()
+  _ = send(edit session, "bob", 1, [upright()])
+  expect send(edit session, "ann", 1, [delete_crease(across), move_vertex(left, 50, 20)]) is none
+  expect send(edit session, "ann", 1, [delete_vertex(left)])?.explanation()
+    == "crease 6 was added by bob in revision 2"
 }
 
 test "a crease that has lost a piece can be deleted, but not committed" {

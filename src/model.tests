@@ -1,0 +1,251 @@
+// Three designers make random edits from stale copies, and each rule is checked after every one.
+// The checks are slow and plain, and use nothing of the server's geometry or its indexes.
+import random
+import ./editor { Anchor, MoveCrease, MoveVertex, Op }
+import ./geometry { Point }
+import ./helpers { commit, delete_crease, delete_vertex, dot, join }
+import ./ids { CreaseId, VertexId }
+import ./pattern { Change }
+import ./session { Edit, Session }
+
+// ## A client's copy
+
+// Who added, moved or committed something, and in which revision.
+data Mark { author: Text, revision: Int }
+data Dot { at: Point, marks: List<Mark> }
+
+// `stroke` is the crease that was first drawn, which its pieces share.
+data Line { from: VertexId, to: VertexId, is_committed: Bool, stroke: CreaseId, marks: List<Mark> }
+data Replica { dots: Map<VertexId, Dot> = Map(), lines: Map<CreaseId, Line> = Map() }
+
+// Returns the marks on what the change moved or deleted.
+fn Replica.follow(edit self, change: Change, mark: Mark) -> List<Mark> {
+  match change {
+    :vertex_added(added) => @dots[added.vertex] = Dot { at: added.at, marks: [mark] }
+    :vertex_moved(moved) => {
+      marks = @dots[moved.vertex].marks
+      @dots[moved.vertex] = Dot { at: moved.at, marks: marks + [mark] }
+      return marks
+    }
+    :vertex_deleted(deleted) =>
+      return @dots.swap_remove(deleted.vertex)?.marks else panic("no vertex")
+    :crease_added(link) => {
+      @lines[link.crease] = Line {
+        from: link.from,
+        to: link.to,
+        is_committed: false,
+        stroke: link.crease,
+        marks: [mark],
+      }
+    }
+    :crease_moved(link) => {
+      line = @lines[link.crease]
+      @lines[link.crease] = Line {
+        ..line,
+        from: link.from,
+        to: link.to,
+        marks: line.marks + [mark],
+      }
+
+      return line.marks
+    }
+    :crease_committed(committed) => {
+      line = @lines[committed.crease]
+      @lines[committed.crease] = Line { ..line, is_committed: true, marks: line.marks + [mark] }
+    }
+    :crease_split(split) => {
+      line = @lines.swap_remove(split.crease) else panic("no crease")
+      for piece in split.pieces {
+        @lines[piece.crease] = Line { ..line, from: piece.from, to: piece.to }
+      }
+    }
+    :crease_deleted(deleted) =>
+      return @lines.swap_remove(deleted.crease)?.marks else panic("no crease")
+  }
+
+  []
+}
+
+// ## The rules
+
+fn expect_same(replica: Replica, session: Session) {
+  pattern = session.pattern
+  expect pattern.vertices.size() == replica.dots.size
+    and pattern.creases.size() == replica.lines.size
+  for id, found in replica.dots { expect pattern.vertices.get(id) == found.at }
+  for id, line in replica.lines {
+    crease = pattern.crease(id)
+    expect (crease.from.vertex, crease.to.vertex, crease.is_committed)
+      == (line.from, line.to, line.is_committed)
+    expect (crease.from.at, crease.to.at) == (replica.dots[line.from].at, replica.dots[line.to].at)
+  }
+}
+
+fn turn(a: Point, b: Point, c: Point) -> Int {
+  (b.x - a.x) * (c.y - a.y) - (b.y - a.y) * (c.x - a.x)
+}
+
+fn squared_distance(a: Point, b: Point) -> Int { (a.x - b.x).pow(2) + (a.y - b.y).pow(2) }
+
+fn distance(a: Point, b: Point) -> F64 { F64(squared_distance(a, b)).sqrt() }
+
+fn expect_creases_only_meet_at_vertices(replica: Replica) {
+  points = replica.dots.values().map(found => found.at)
+  for i, point in points {
+    expect points[..i].all(other => distance(point, other) > 100.0)
+  }
+
+  ends = replica.lines.values().map(line => (replica.dots[line.from].at, replica.dots[line.to].at))
+  for i, (a, b) in ends {
+    expect a != b
+    for (c, d) in ends[..i] {
+      expect (a, b) != (c, d) and (a, b) != (d, c)
+      expect turn(a, b, c).sign() * turn(a, b, d).sign() >= 0
+        or turn(c, d, a).sign() * turn(c, d, b).sign() >= 0
+    }
+
+    for point in points {
+      // A point is between the ends if it sees them at an obtuse angle.
+      is_between = squared_distance(point, a) + squared_distance(point, b) < squared_distance(a, b)
+      if is_between { expect F64(turn(a, b, point).abs()) / distance(a, b) > 99.0 }
+    }
+  }
+}
+
+// Returns how many vertices inside the sheet have committed creases.
+fn expect_flat(replica: Replica) -> Int {
+  var checked = 0
+  for id, centre in replica.dots {
+    if [centre.at.x, centre.at.y].any(it => it == 0 or it == 1_000_000_000) { continue }
+    var bearings = List<F64>()
+    for _, line in replica.lines {
+      if not line.is_committed or (line.from != id and line.to != id) { continue }
+      far = replica.dots[if line.from == id { line.to } else { line.from }].at
+      bearings.push(F64(far.x - centre.at.x).atan2(F64(far.y - centre.at.y)).to_degrees())
+    }
+
+    bearings.sort_by(bearing => bearing)
+    expect bearings.size % 2 == 0
+    var sums = [0.0, 0.0]
+    for i, bearing in bearings {
+      sums[i % 2] += (bearings.get(i + 1) else bearings[0] + 360.0) - bearing
+    }
+
+    expect (sums[0] - sums[1]).abs() < 0.010_001
+    if not bearings.is_empty() { checked += 1 }
+  }
+
+  checked
+}
+
+// ## Random edits
+
+// Points are on a grid of 7 by 7, so that they often line up, and may be off by up to `jitter`.
+type Designer { rng: random.Rng, spacing: Int, jitter: Int }
+
+fn Designer.coordinate(edit self) -> Int {
+  min(@rng.below(7) * @spacing + @rng.below(@jitter + 1), 1_000_000_000)
+}
+
+fn Designer.point(edit self) -> Point { Point { x: @coordinate(), y: @coordinate() } }
+
+fn Designer.anchor(edit self, seen: Replica) -> Anchor {
+  if @rng.below(2) == 0 and @rng.choice(seen.dots.keys()) is some(id) { return :vertex(id) }
+  :at(@point())
+}
+
+fn Designer.op(edit self, seen: Replica) -> Op {
+  edge_to_edge = if @rng.below(2) == 0 {
+    join(:at(Point { x: 0, y: @coordinate() }), :at(Point { x: 1_000_000_000, y: @coordinate() }))
+  } else {
+    join(:at(Point { x: @coordinate(), y: 0 }), :at(Point { x: @coordinate(), y: 1_000_000_000 }))
+  }
+
+  vertex = @rng.choice(seen.dots.keys()) else return edge_to_edge
+  crease = @rng.choice(seen.lines.keys()) else return edge_to_edge
+  match @rng.below(11) {
+    0 => dot(@point())
+    1 => :move_vertex(MoveVertex { vertex, to: @point() })
+    2 => delete_vertex(vertex)
+    3 => join(@anchor(seen), @anchor(seen))
+    4 => :move_crease(MoveCrease { crease, from: @anchor(seen), to: @anchor(seen) })
+    5 => delete_crease(crease)
+    6 => commit([crease])
+    7 | 8 =>
+      commit(seen.lines.keys().filter(id => seen.lines[id].stroke == seen.lines[crease].stroke))
+    else => edge_to_edge
+  }
+}
+
+// What a run came across, to show that the rules were put to the test.
+data Tally { accepted: Int = 0, conflicts: Int = 0, folded_vertices: Int = 0 }
+
+fn play(take designer: Designer, rounds: Int, edit tally: Tally) {
+  var session = Session.new()
+  var replicas: List<Replica> = [Replica {}]
+  var sent = List<(Text, Edit, session.Answer)>()
+  for _ in 0..rounds {
+    author = "designer-{designer.rng.below(3)}"
+    latest = replicas.size - 1
+    base = max(latest - designer.rng.below(6), 0)
+    ops = List.filled_by(1 + designer.rng.below(2), _ => designer.op(replicas[base]))
+    request = Edit { number: session.receipts.next_number(author), base, ops }
+    answer = session.submit(author, request)
+    sent.push((author, request, answer))
+
+    match answer {
+      :handled(:accepted(revision)) => {
+        var replica = copy replicas[latest]
+        for change in (session.history.get(revision) else panic("no revision")).changes.value {
+          undone = replica.follow(change, Mark { author, revision })
+          expect undone.all(mark => mark.revision <= base or mark.author == author)
+        }
+
+        expect_creases_only_meet_at_vertices(replica)
+        tally.folded_vertices += expect_flat(replica)
+        tally.accepted += 1
+        replicas.push(replica)
+      }
+      :handled(:rejected(:conflict(conflict))) => {
+        expect conflict.revision > base
+        tally.conflicts += 1
+      }
+      :handled(:rejected(:unknown(_))) => expect ops.size > 1
+      :handled(:rejected(problem)) => expect problem is not :too_large
+      :skipped(_) => panic("it has the next number")
+    }
+
+    (sender, earlier, first_answer) = sent[designer.rng.below(sent.size)]
+    expect session.submit(sender, earlier) == first_answer
+    expect_same(replicas[replicas.size - 1], session)
+  }
+}
+
+// With a small spacing or some jitter, things are about as far apart as the snap distance.
+type Style = exact | nearly_aligned | crowded
+
+fn designer(style: Style, seed: u32) -> Designer {
+  (spacing, jitter) = match style {
+    :exact => (166_666_667, 0)
+    :nearly_aligned => (166_666_667, 250)
+    :crowded => (150, 60)
+  }
+
+  Designer { rng: random.new(seed), spacing, jitter }
+}
+
+test "every rule holds after any edits" (style: Style, seed: u32) {
+  set_time_limit(120s)
+  var tally = Tally {}
+  play(designer(style, seed), 20, edit tally)
+}
+
+test "every rule holds through long sessions, which have conflicts and folded vertices" {
+  set_time_limit(120s)
+  var tally = Tally {}
+  for style in Style.all {
+    for seed in 0..3 { play(designer(style, u32(seed)), 80, edit tally) }
+  }
+
+  expect tally.accepted > 200 and tally.conflicts > 10 and tally.folded_vertices > 100
+}
