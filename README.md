@@ -1,3 +1,83 @@
 # Shared crease pattern session
 
-A TCP server where origami designers edit one crease pattern together. SPEC.md describes it.
+A TCP server where origami designers edit one crease pattern together. It rebases concurrent edits, splits creases where they cross, and rejects an edit whose committed creases wouldn't fold flat at some vertex.
+
+    stet build
+    tmp/main --listen 127.0.0.1:7000 --data data
+
+The pattern is saved in the folder `data`. There's no sign-in or encryption, so listen only where you trust everyone.
+
+## A session
+Each message is one line of JSON. Here `>` marks what the client sends. Ann draws a crease that stops in the middle of the sheet, fails to commit it, and then extends it to the far corner.
+
+    > {"type":"hello","name":"ann"}
+    {"type":"welcome","next_number":1}
+    {"type":"snapshot","revision":0,"vertices":[],"creases":[]}
+    > {"type":"edit","number":1,"base":0,"ops":[{"op":"add_crease","from":{"at":{"x":0,"y":0}},"to":{"at":{"x":500000000,"y":500000000}}}]}
+    {"type":"revision","revision":1,"author":"ann","number":1,"changes":[{"change":"vertex_added","vertex":1,"at":{"x":0,"y":0}},{"change":"vertex_added","vertex":2,"at":{"x":500000000,"y":500000000}},{"change":"crease_added","crease":3,"from":1,"to":2}]}
+    {"type":"accepted","number":1,"revision":1}
+    > {"type":"edit","number":2,"base":1,"ops":[{"op":"commit","creases":[3]}]}
+    {"type":"rejected","number":2,"problem":{"kind":"odd_creases","vertex":2,"at":{"x":500000000,"y":500000000},"count":1},"message":"vertex 2 at (500000000, 500000000) would have an odd number of committed creases (1)"}
+    > {"type":"edit","number":3,"base":1,"ops":[{"op":"move_vertex","vertex":2,"to":{"x":1000000000,"y":1000000000}},{"op":"commit","creases":[3]}]}
+    {"type":"revision","revision":2,"author":"ann","number":3,"changes":[{"change":"vertex_moved","vertex":2,"at":{"x":1000000000,"y":1000000000}},{"change":"crease_committed","crease":3}]}
+    {"type":"accepted","number":3,"revision":2}
+
+## The protocol
+The sheet is a square, and coordinates are whole numbers from 0 to 1,000,000,000. Things within 100 units of each other touch. The two alternating sums of angles may differ by 0.01 degrees.
+
+**Connecting.** Send `hello`, with a name of up to 64 letters, digits, `.`, `-` or `_`. You get `welcome`, a `snapshot`, and then every later `revision` in order. A snapshot replaces your copy, and you get another if you fall too far behind. Its vertices have `vertex` and `at`, and its creases have `crease`, `from`, `to` and `committed`.
+
+**Editing.** An `edit` has a `number`, the `base` revision that you saw, and `ops`. Each name numbers its edits from 1 with no gaps, and a rejected edit uses up its number. You needn't wait for an answer before you send the next edit, but keep reading. After reconnecting, resend the edits that had no answer. One that had already arrived gets its first answer again.
+
+An *end* below is `{"vertex":ID}`, or `{"at":POINT}` for the vertex at that point, which is added if need be. Creases are split and checked after the edit's last operation.
+
+| `op` | Members | Does | Conflicts if, since the base |
+|-|-|-|-|
+| `add_vertex` | `at` | Adds a vertex, unless one is there | |
+| `move_vertex` | `vertex`, `to` | Moves it, and its creases follow | It was deleted, or someone moved it elsewhere |
+| `delete_vertex` | `vertex` | Deletes it and its creases | Someone moved it, or added, moved or committed a crease at it |
+| `add_crease` | the ends `from`, `to` | Adds a draft, wherever there's no crease yet | An end was deleted |
+| `move_crease` | `crease`, the ends `from`, `to` | Lays it between other ends | An end or any of the crease was deleted, or someone moved or committed it |
+| `delete_crease` | `crease` | Deletes it, and leaves its vertices | Someone moved or committed it |
+| `commit` | `creases` | Commits them together | Any of one was deleted, or someone moved it |
+
+Rebasing applies an operation on a crease to all the pieces that it has been split into, lets an end follow its vertex, and drops the deletion of what's already gone. "Someone" means someone else, so your own earlier edits aren't in your way.
+
+**Revisions.** Apply a revision's `changes` in order. Members named `from` and `to` are ids of vertices here.
+
+| `change` | Members |
+|-|-|
+| `vertex_added`, `vertex_moved` | `vertex`, `at` |
+| `vertex_deleted` | `vertex` |
+| `crease_added` (as a draft), `crease_moved` | `crease`, `from`, `to` |
+| `crease_committed`, `crease_deleted` | `crease` |
+| `crease_split` | `crease`, and the `pieces` that replace it. Each has `crease`, `from` and `to`, and is committed if the crease was |
+
+**Answers.** Each edit gets one, with its `number`, after the revisions that it refers to.
+- `accepted` has the `revision` that the edit made, which is on disk.
+- `rejected` has a `message` for people, and a `problem` of one of the kinds below. Nothing has changed.
+- `skipped` has a `reason`, and uses up no number. It's `out_of_order` if an earlier number is missing, `number_reused` if other operations had that number, or `answer_forgotten` if the edit was handled before your last 1,000.
+- `error` has no number, and closes the connection. Its `code` is `bad_request`, or `unavailable` if you should reconnect and resend.
+
+| `kind` | Means |
+|-|-|
+| `odd_creases`, `unequal_angles` | The `vertex` that's `at` this point wouldn't fold flat. It has no id if the edit added it. `count` is its creases, and `nanodegrees` is how far apart the sums are |
+| `conflict` | The `item` was `added`, `moved`, `deleted`, `committed` or `joined` by a crease (the `event`), by that `author` in that `revision` |
+| `unknown` | The base had no such `item`, or the edit had already deleted it |
+| `zero_length`, `too_close`, `overlap` | `at` this point, a crease would have no length, two vertices would touch, or one existing crease would lie on another |
+| `future_base`, `forgotten_base` | The base is after the latest revision, or before the history that's kept |
+| `too_large`, `full` | The edit would take more than a few seconds, or the pattern would be over its limit |
+
+**Limits.** A client's line can have 1 MiB. There can be 100,000 vertices, 100,000 creases and 100,000 names. The history keeps 500,000 revisions and changes, or as many as `--history N` says.
+
+## What's proved
+- An edit changes nothing unless it has its author's next number. It then uses that number up, and nobody's numbers go back, so a resent edit can't apply twice.
+- A rejected or skipped edit leaves the pattern and the history as they were, and an accepted one makes exactly one revision.
+- Given the directions of a vertex's creases, the flat-folding test passes exactly when they're even in number and the alternating sums are within 0.01 degrees. Finding the creases and their directions is only tested.
+- The tests for touching and crossing never overflow, anywhere on the sheet.
+
+The proofs take the store's word for what its tables do.
+
+**Checked at run time.** Before any change is saved, the flat-folding test is run on every inner vertex whose committed creases it altered.
+
+**Only tested.** Splitting, rebasing and conflicts, and that replaying the revisions gives the server's pattern, are tested by examples and by random edits against a plain model. That accepted edits and their numbers survive crashes and disk faults is tested by simulation. A script runs the built server with a crowd of clients, a kill, and the largest pattern.
