@@ -210,7 +210,8 @@ fn play(take designer: Designer, rounds: Int, edit tally: Tally) {
         expect conflict.revision > base
         tally.conflicts += 1
       }
-      :handled(:rejected(:unknown(_))) => expect ops.size > 1
+      :handled(:rejected(:unknown(_))) =>
+        expect ops.size > 1 and ops[0] is :delete_vertex(_) | :delete_crease(_)
       :handled(:rejected(problem)) => expect problem is not :too_large
       :skipped(_) => panic("it has the next number")
     }

@@ -37,6 +37,11 @@ pub fn News.pieces(self, crease: CreaseId) -> List<CreaseId> {
   if @remains.get(crease) is some(left) { left.pieces.keys() } else { [crease] }
 }
 
+// Records that the edit being rebased has moved a crease, which leaves just its first piece.
+pub fn News.make_whole(edit self, crease: CreaseId) {
+  @remains[crease] = Remains { pieces: Set.of(@pieces(crease).first_items(1)) }
+}
+
 pub fn News.was_split_at(self, crease: CreaseId, vertex: VertexId) -> Bool {
   @remains.get(crease) is some(left) and left.split_at.has(vertex)
 }

@@ -7,7 +7,7 @@ import ./pattern { CreaseSubject, Pattern, VertexSubject }
 import ./problem { Event, Problem, Subject }
 
 // Returns operations that do to today's pattern what these were meant to do to the old one.
-pub fn rebase(ops: [Op], news: News, pattern: Pattern, edit budget: Budget) -> List<Op> {
+pub fn rebase(ops: [Op], take news: News, pattern: Pattern, edit budget: Budget) -> List<Op> {
   var rebased = List<Op>(), moved_creases = Set<CreaseId>()
   for op in ops {
     for item in op.items() {
@@ -19,7 +19,10 @@ pub fn rebase(ops: [Op], news: News, pattern: Pattern, edit budget: Budget) -> L
     budget.spend(steps_per_search * adjusted.sum(each => each.items().size))
     if op is :delete_vertex(delete) { budget.spend(pattern.creases_at(delete.vertex).size) }
     rebased.append(adjusted)
-    if op is :move_crease(move) { moved_creases.add(move.crease) }
+    if op is :move_crease(move) {
+      moved_creases.add(move.crease)
+      news.make_whole(move.crease)
+    }
   }
 
   rebased

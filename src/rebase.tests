@@ -47,6 +47,11 @@ test "an operation on a crease follows it into its pieces" {
     == "50,0-50,50 50,50-50,100 60,0-60,100"
 }
 
+test "a crease that has been split can be moved and committed in one edit" {
+  expect race([upright()], [move_crease(across, 60, 0, 60, 100), commit([across])])
+    == "50,0-50,50 50,50-50,100 60,0-60,100"
+}
+
 test "a commit takes in every piece, however often the crease was split" {
   var session = start()
   for x in [30, 60, 45] { _ = send(edit session, "bob", 1, [line(x, 0, x, 100)]) }
