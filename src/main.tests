@@ -105,6 +105,22 @@ test "an edit that's sent on two connections at once applies once" {
   })
 }
 
+test "a resent edit isn't confirmed while the first is still being saved" {
+  with_server(() => {
+    connections = ["first", "second"]
+    for connection in connections { _ = join(connection, "ann") }
+    set_disk_fault(:slow(2s))
+    line = edit_line(1, [add_vertex(5000, 7000)])
+    for connection in connections {
+      expect write_bytes(connection, "{line}\n", 200ms).bytes().is_empty()
+    }
+
+    wait(10s)
+    heard = receive("first")
+    expect heard.size == 2 and heard[1] == accepted(1, 1) and receive("second") == heard
+  })
+}
+
 // This runs many times, with a crash, a power loss or a bad disk at each write in turn.
 test "whatever fails, an accepted edit is kept, and a resent one applies once" {
   with_server(() => {
