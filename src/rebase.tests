@@ -26,11 +26,25 @@ fn send(edit session: Session, author: Str, base: Int, ops: [Op]) -> Problem? {
   }
 }
 
+// Returns the pattern after Ann's edit, or what she's told.
+fn ann_sends(edit session: Session, base: Int, ops: [Op]) -> Text {
+  send(edit session, "ann", base, ops)?.explanation() else picture(session.pattern)
+}
+
+// Returns the session after these edits of Bob's, each of which has the latest base.
+fn after_bob(edits: [List<Op>]) -> Session {
+  var session = start()
+  for ops in edits {
+    expect send(edit session, "bob", session.history.latest, ops) is none
+  }
+
+  session
+}
+
 // Bob's edit arrives first, and Ann hasn't seen it. Returns the pattern, or what Ann is told.
 fn race(bob: [Op], ann: [Op]) -> Text {
-  var session = start()
-  expect send(edit session, "bob", 1, bob) is none
-  send(edit session, "ann", 1, ann)?.explanation() else picture(session.pattern)
+  var session = after_bob([copy bob])
+  ann_sends(edit session, 1, ann)
 }
 
 fn upright() -> Op { line(50, 0, 50, 100) }
@@ -151,4 +165,22 @@ test "an edit can only name what its base had" {
   expect send(edit session, "ann", 0, [delete_crease(across)])
     == :unknown(Subject { item: :crease(across) })
   expect send(edit session, "ann", 2, []) == :future_base
+}
+
+// ## A crease that someone has dragged
+
+test "a crease whose ends were dragged can't be deleted, laid elsewhere or committed unseen" {
+  var session = after_bob([[move_vertex(left, 0, 60), move_vertex(right, 100, 60)]])
+  for op in [delete_crease(across), move_crease(across, 0, 20, 100, 20), commit([across])] {
+    expect ann_sends(edit session, 1, [op]) == "crease 3 was moved by bob in revision 2"
+  }
+
+  expect ann_sends(edit session, 2, [commit([across])]) == "0,60-100,60"
+}
+
+test "the other end of a dragged crease can be dragged, but not deleted" {
+  var session = after_bob([[move_vertex(right, 100, 90)]])
+  expect ann_sends(edit session, 1, [delete_vertex(left)])
+    == "crease 3 was moved by bob in revision 2"
+  expect ann_sends(edit session, 1, [move_vertex(left, 0, 10)]) == "0,10-100,90"
 }
