@@ -6,25 +6,38 @@ import ./geometry { Point }
 import ./helpers { commit, delete_crease, delete_vertex, dot, join }
 import ./ids { CreaseId, VertexId }
 import ./pattern { Change }
+import ./problem { Conflict, Event }
 import ./session { Edit, Session }
 
 // ## A client's copy
 
-// Who added, moved or committed something, and in which revision.
-data Mark { author: Text, revision: Int }
+// Who did what to a vertex or a line, and in which revision.
+data Mark { author: Text, revision: Int, event: Event }
 data Dot { at: Point, marks: List<Mark> }
 
 // `stroke` is the crease that was first drawn, which its pieces share.
 data Line { from: VertexId, to: VertexId, is_committed: Bool, stroke: CreaseId, marks: List<Mark> }
-data Replica { dots: Map<VertexId, Dot> = Map(), lines: Map<CreaseId, Line> = Map() }
 
-// Returns the marks on what the change moved or deleted.
-fn Replica.follow(edit self, change: Change, mark: Mark) -> List<Mark> {
+fn Line.ends_at(self, vertex: VertexId) -> Bool { @from == vertex or @to == vertex }
+
+// `past` has the lines that are gone.
+data Replica {
+  dots: Map<VertexId, Dot> = Map(),
+  lines: Map<CreaseId, Line> = Map(),
+  past: Map<CreaseId, Line> = Map(),
+}
+
+// Returns the marks of the work that the change undid or approved, which its author has to have
+// seen. It goes by what happens to each line, whichever operation did that.
+fn Replica.follow(edit self, change: Change, author: Str, revision: Int) -> List<Mark> {
+  added = Mark { author, revision, event: :added }
+  moved = Mark { ..added, event: :moved }
   match change {
-    :vertex_added(added) => @dots[added.vertex] = Dot { at: added.at, marks: [mark] }
-    :vertex_moved(moved) => {
-      marks = @dots[moved.vertex].marks
-      @dots[moved.vertex] = Dot { at: moved.at, marks: marks + [mark] }
+    :vertex_added(placed) => @dots[placed.vertex] = Dot { at: placed.at, marks: [added] }
+    :vertex_moved(placed) => {
+      marks = @dots[placed.vertex].marks
+      @dots[placed.vertex] = Dot { at: placed.at, marks: marks + [moved] }
+      for id in @lines_at(placed.vertex) { @lines[id].marks.push(moved) }
       return marks
     }
     :vertex_deleted(deleted) =>
@@ -35,7 +48,7 @@ fn Replica.follow(edit self, change: Change, mark: Mark) -> List<Mark> {
         to: link.to,
         is_committed: false,
         stroke: link.crease,
-        marks: [mark],
+        marks: [added],
       }
     }
     :crease_moved(link) => {
@@ -44,26 +57,41 @@ fn Replica.follow(edit self, change: Change, mark: Mark) -> List<Mark> {
         ..line,
         from: link.from,
         to: link.to,
-        marks: line.marks + [mark],
+        marks: line.marks + [moved],
       }
 
       return line.marks
     }
     :crease_committed(committed) => {
       line = @lines[committed.crease]
-      @lines[committed.crease] = Line { ..line, is_committed: true, marks: line.marks + [mark] }
+      marks = line.marks + [Mark { ..added, event: :committed }]
+      @lines[committed.crease] = Line { ..line, is_committed: true, marks }
+      return line.marks
     }
     :crease_split(split) => {
-      line = @lines.swap_remove(split.crease) else panic("no crease")
+      line = @remove(split.crease)
       for piece in split.pieces {
         @lines[piece.crease] = Line { ..line, from: piece.from, to: piece.to }
       }
     }
-    :crease_deleted(deleted) =>
-      return @lines.swap_remove(deleted.crease)?.marks else panic("no crease")
+    :crease_deleted(deleted) => {
+      line = @remove(deleted.crease)
+      @past[deleted.crease].marks.push(Mark { ..added, event: :deleted })
+      return line.marks
+    }
   }
 
   []
+}
+
+fn Replica.remove(edit self, id: CreaseId) -> Line {
+  line = @lines.swap_remove(id) else panic("no crease")
+  @past[id] = line
+  line
+}
+
+fn Replica.lines_at(self, vertex: VertexId) -> List<CreaseId> {
+  @lines.keys().filter(id => @lines[id].ends_at(vertex))
 }
 
 // ## The rules
@@ -79,6 +107,16 @@ fn expect_same(replica: Replica, session: Session) {
       == (line.from, line.to, line.is_committed)
     expect (crease.from.at, crease.to.at) == (replica.dots[line.from].at, replica.dots[line.to].at)
   }
+}
+
+// A conflict tells of something that was really done to the crease.
+fn expect_true(conflict: Conflict, replica: Replica) {
+  :crease(id) = conflict.item else return
+  stroke = (replica.lines.get(id) else replica.past[id]).stroke
+  mark = Mark { author: conflict.author, revision: conflict.revision, event: conflict.event }
+  expect (replica.lines.values() + replica.past.values()).any(
+    line => line.stroke == stroke and line.marks.has(mark)
+  )
 }
 
 fn turn(a: Point, b: Point, c: Point) -> Int {
@@ -197,7 +235,7 @@ fn play(take designer: Designer, rounds: Int, edit tally: Tally) {
       :handled(:accepted(revision)) => {
         var replica = copy replicas[latest]
         for change in (session.history.get(revision) else panic("no revision")).changes.value {
-          undone = replica.follow(change, Mark { author, revision })
+          undone = replica.follow(change, author, revision)
           expect undone.all(mark => mark.revision <= base or mark.author == author)
         }
 
@@ -208,6 +246,7 @@ fn play(take designer: Designer, rounds: Int, edit tally: Tally) {
       }
       :handled(:rejected(:conflict(conflict))) => {
         expect conflict.revision > base
+        expect_true(conflict, replicas[latest])
         tally.conflicts += 1
       }
       :handled(:rejected(:unknown(_))) =>
@@ -249,4 +288,12 @@ test "every rule holds through long sessions, which have conflicts and folded ve
   }
 
   expect tally.accepted > 200 and tally.conflicts > 10 and tally.folded_vertices > 100
+}
+
+// While the pattern is small, designers keep reaching for the same creases.
+test "every rule holds through many short sessions, which are full of races" {
+  set_time_limit(120s)
+  var tally = Tally {}
+  for seed in 0..400 { play(designer(:exact, u32(seed)), 10, edit tally) }
+  expect tally.accepted > 2000 and tally.conflicts > 200
 }
