@@ -41,7 +41,7 @@ An *end* below is `{"vertex":ID}`, or `{"at":POINT}` for the vertex at that poin
 | `delete_crease` | `crease` | Deletes it, and leaves its vertices | Someone moved or committed it |
 | `commit` | `creases` | Commits them together | Any of one was deleted, or someone moved it |
 
-Rebasing applies an operation on a crease to all the pieces that it has been split into, lets an end follow its vertex, and drops the deletion of what's already gone. "Someone" means someone else, so your own earlier edits aren't in your way.
+Rebasing applies an operation on a crease to all the pieces that it has been split into, lets an end follow its vertex, and drops the deletion of what's already gone. "Someone" means someone else, so your own earlier edits aren't in your way. A crease also counts as moved when someone moves a vertex at an end of it, or of any of its pieces.
 
 **Revisions.** Apply a revision's `changes` in order. Members named `from` and `to` are ids of vertices here.
 

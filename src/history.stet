@@ -1,10 +1,21 @@
 // The accepted edits, in order.
 import server/store
 import ./ids { Author, EditNumber, RevisionNumber }
-import ./pattern { Change }
+import ./pattern { Change, Link }
 
-// The changes are frozen so that every connection can send them without a copy.
-pub data Revision { author: Author, edit_number: EditNumber, changes: Frozen<List<Change>> }
+// What rebasing needs to know of a revision, and can't tell from its changes. Clients aren't sent
+// it.
+pub data Background {
+  lifted: List<Link> = [],  // The ends that each crease had before it was laid elsewhere.
+}
+
+// The lists are frozen so that every connection can send a revision without a copy.
+pub data Revision {
+  author: Author,
+  edit_number: EditNumber,
+  changes: Frozen<List<Change>>,
+  background: Frozen<Background> = Frozen.of(Background {}),
+}
 
 pub const default_capacity = 500_000
 

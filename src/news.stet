@@ -1,11 +1,14 @@
 // What has happened since the revision that an author saw.
 import ./history { History }
 import ./ids { Author, CreaseId, Item, RevisionNumber, VertexId }
-import ./pattern { Change, Link }
+import ./pattern { Change, Link, Pattern }
 import ./problem { Conflict, Event }
 
 // What's left of a crease that has been split or deleted, and the vertices that it was split at.
 data Remains { pieces: Set<CreaseId>, split_at: Set<VertexId> = Set() }
+
+// The ends that a crease or a piece has had since a revision, which is 0 if it was in the base.
+data Span { from: VertexId, to: VertexId, since: RevisionNumber = 0 }
 
 // What happens to a piece is filed under its origin, which is the crease as the author knows it.
 pub type News {
@@ -13,17 +16,32 @@ pub type News {
   origins: Map<CreaseId, CreaseId> = Map(),
   remains: Map<CreaseId, Remains> = Map(),
   events: Map<(Item, Event), Conflict> = Map(),
+  drags: Map<CreaseId, Conflict> = Map(),
+
+  // A vertex's move doesn't say which creases it dragged. So a crease is checked against what has
+  // happened at its ends when it leaves them, or else once all of the history has been read.
+  spans: Map<CreaseId, Span> = Map(),
+  touched: Set<VertexId> = Set(),
 }
 
 // The revision that's being read, and whether it's by the author that the news is for.
 data Source { revision: RevisionNumber, author: Author, is_own: Bool }
 
-pub fn since(history: History, base: RevisionNumber, reader: Author) -> News {
+// `pattern` is today's.
+pub fn since(history: History, base: RevisionNumber, reader: Author, pattern: Pattern) -> News {
   var news = News {}
   for number in base + 1..=history.latest {
     revision = history.get(number) else panic("the base was checked")
     source = Source { revision: number, author: revision.author, is_own: revision.author == reader }
+    for link in revision.background.lifted { news.learn_ends(link) }
     for change in revision.changes.value { news.read(change, source) }
+  }
+
+  for vertex in news.touched.keys() {
+    for (id, crease) in pattern.creases_at(vertex) {
+      news.learn_ends(crease.link(id))
+      news.check_ends(id)
+    }
   }
 
   news
@@ -49,21 +67,33 @@ pub fn News.was_split_at(self, crease: CreaseId, vertex: VertexId) -> Bool {
 // Returns the latest such event, if there was one.
 pub fn News.find(self, item: Item, event: Event) -> Conflict? { @events.get((item, event)) }
 
+// Returns the latest time that someone moved a vertex at an end of the crease or of a piece of it.
+pub fn News.find_drag(self, crease: CreaseId) -> Conflict? { @drags.get(crease) }
+
 fn News.read(edit self, change: Change, source: Source) {
   match change {
     :vertex_added(added) => _ = @added.add(:vertex(added.vertex))
-    :vertex_moved(moved) => @note_unless_own(:vertex(moved.vertex), :moved, source)
+    :vertex_moved(moved) => {
+      @note_unless_own(:vertex(moved.vertex), :moved, source)
+      if not source.is_own { @touched.add(moved.vertex) }
+    }
     :vertex_deleted(deleted) => @note(:vertex(deleted.vertex), :deleted, source)
     :crease_added(link) => {
       @added.add(:crease(link.crease))
+      @lay(link, source)
       @note_unless_own(:crease(link.crease), :added, source)
     }
-    :crease_moved(link) => @note_unless_own(:crease(@origin(link.crease)), :moved, source)
+    :crease_moved(link) => {
+      @lift(link.crease)
+      @lay(link, source)
+      @note_unless_own(:crease(@origin(link.crease)), :moved, source)
+    }
     :crease_committed(committed) => {
       @note_unless_own(:crease(@origin(committed.crease)), :committed, source)
     }
     :crease_split(split) => @read_split(split.crease, split.pieces, source)
     :crease_deleted(deleted) => {
+      @lift(deleted.crease)
       origin = @origin(deleted.crease)
       edit left = @remains_of(origin)
       left.pieces.swap_remove(deleted.crease)
@@ -75,17 +105,52 @@ fn News.read(edit self, change: Change, source: Source) {
 }
 
 fn News.read_split(edit self, crease: CreaseId, pieces: [Link], source: Source) {
+  @learn_ends(Link { crease, from: pieces[0].from, to: pieces[pieces.size - 1].to })
+  @lift(crease)
   origin = @origin(crease)
   @remains_of(origin).pieces.swap_remove(crease)
   for index, piece in pieces {
     @added.add(:crease(piece.crease))
     @origins[piece.crease] = origin
+    @lay(piece, source)
     @remains_of(origin).pieces.add(piece.crease)
     if index > 0 {
       @remains_of(origin).split_at.add(piece.from)
       @note_unless_own(:vertex(piece.from), :joined, source)
     }
   }
+}
+
+// If the history hasn't laid the crease anywhere yet, these are the ends that it had in the base.
+fn News.learn_ends(edit self, link: Link) {
+  if not @spans.has(link.crease) { @spans[link.crease] = Span { from: link.from, to: link.to } }
+}
+
+fn News.lay(edit self, link: Link, source: Source) {
+  @spans[link.crease] = Span { from: link.from, to: link.to, since: source.revision }
+}
+
+// A crease of the base that's deleted whole has no span, and nothing left to lose.
+fn News.lift(edit self, piece: CreaseId) {
+  @check_ends(piece)
+  @spans.swap_remove(piece)
+}
+
+fn News.check_ends(edit self, piece: CreaseId) {
+  span = @spans.get(piece) else return
+  origin = @origin(piece)
+
+  // A revision moves its vertices before it splits anything, so it drags none of its own pieces.
+  for end in [span.from, span.to] {
+    if @find(:vertex(end), :moved) is some(move) and move.revision > span.since {
+      keep_latest(edit @drags, origin, Conflict { ..move, item: :crease(origin) })
+    }
+  }
+}
+
+fn keep_latest(edit latest: Map<CreaseId, Conflict>, crease: CreaseId, take conflict: Conflict) {
+  if latest.get(crease) is some(other) and other.revision >= conflict.revision { return }
+  latest[crease] = conflict
 }
 
 fn News.remains_of(edit self, origin: CreaseId) -> edit Remains {

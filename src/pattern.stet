@@ -18,6 +18,10 @@ pub fn Crease.far_end(self, vertex: VertexId) -> Vertex {
 // Says which two vertices a crease joins.
 pub data Link { crease: CreaseId, from: VertexId, to: VertexId }
 
+pub fn Crease.link(self, id: CreaseId) -> Link {
+  Link { crease: id, from: @from.vertex, to: @to.vertex }
+}
+
 // The pieces replace the crease, go in order along it, and are committed if it was.
 pub data Split { crease: CreaseId, pieces: List<Link> }
 

@@ -25,6 +25,8 @@ pub fn rebase(ops: [Op], take news: News, pattern: Pattern, edit budget: Budget)
     }
   }
 
+  // A conflict over what someone did to the very item comes first, whichever operation has it.
+  for op in ops { refuse_indirect(op, news, pattern) }
   rebased
 }
 
@@ -85,6 +87,25 @@ fn rebase_crease_deletion(crease: CreaseId, news: News) -> List<Op> {
   pieces = news.pieces(crease)
   if not pieces.is_empty() { refuse_if(news, :crease(crease), [:moved, :committed]) }
   deletions(pieces)
+}
+
+// Someone can work on a crease without naming it, by dragging one of its ends.
+fn refuse_indirect(op: Op, news: News, pattern: Pattern) {
+  match op {
+    :add_vertex(_) | :move_vertex(_) | :add_crease(_) => {}
+    :delete_vertex(delete) => for (piece, _) in pattern.creases_at(delete.vertex) {
+      refuse_if_dragged(news, news.origin(piece))
+    }
+    :move_crease(move) => refuse_if_dragged(news, move.crease)
+    :delete_crease(delete) => {
+      if not news.pieces(delete.crease).is_empty() { refuse_if_dragged(news, delete.crease) }
+    }
+    :commit(commit) => for crease in commit.creases { refuse_if_dragged(news, crease) }
+  }
+}
+
+fn refuse_if_dragged(news: News, crease: CreaseId) {
+  if news.find_drag(crease) is some(conflict) { fail Problem.conflict(conflict) }
 }
 
 fn deletions(creases: [CreaseId]) -> List<Op> {

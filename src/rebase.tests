@@ -1,5 +1,5 @@
 import ./helpers {
-  commit, commit_all, crease_at, delete_crease, delete_vertex, drawn, join, line, move_crease,
+  commit, commit_all, crease_at, delete_crease, delete_vertex, dot, drawn, join, line, move_crease,
   move_vertex, picture, spot, vertex_at,
 }
 import ./problem { Conflict }
@@ -140,8 +140,13 @@ test "a crease that has lost a piece can be deleted, but not committed" {
 }
 
 test "an edit that folded flat for its author is rejected if it doesn't any more" {
-  expect race([move_vertex(right, 80, 50)], [commit([across])])
-    == "vertex 2 at (800000000, 500000000) would have an odd number of committed creases (1)"
+  // Ann lays a committed crease to a vertex that Bob has taken off the edge.
+  var session = after_bob([[commit([across]), dot(spot(100, 20))]])
+  tip = vertex_at(session.pattern, 100, 20)
+  expect send(edit session, "bob", 2, [move_vertex(tip, 80, 20)]) is none
+  to_tip = Op.move_crease(MoveCrease { crease: across, from: :vertex(left), to: :vertex(tip) })
+  expect ann_sends(edit session, 2, [to_tip])
+    == "vertex 4 at (800000000, 200000000) would have an odd number of committed creases (1)"
   expect race([commit([across])], [move_vertex(right, 80, 50)])
     == "vertex 2 at (800000000, 500000000) would have an odd number of committed creases (1)"
 }
@@ -183,4 +188,56 @@ test "the other end of a dragged crease can be dragged, but not deleted" {
   expect ann_sends(edit session, 1, [delete_vertex(left)])
     == "crease 3 was moved by bob in revision 2"
   expect ann_sends(edit session, 1, [move_vertex(left, 0, 10)]) == "0,10-100,90"
+}
+
+test "a drag of a piece's end counts, even if that piece has since been split or deleted" {
+  var session = after_bob([[upright()]])
+  middle = vertex_at(session.pattern, 50, 50)
+  expect send(edit session, "bob", 2, [move_vertex(each(middle, right), 70, 70)]) is none
+  piece = session.pattern.creases_at(right)[0].0
+  expect send(edit session, "cy", 3, [each(line(60, 0, 60, 100), delete_crease(piece))]) is none
+  expect ann_sends(edit session, 1, [delete_crease(across)])
+    == "crease 3 was moved by bob in revision 3"
+}
+
+test "a vertex only drags the creases that are at it when it moves" {
+  // It lands on the crease.
+  var session = after_bob([[dot(spot(50, 10))], [move_vertex(VertexId(4), 50, 50)]])
+  expect ann_sends(edit session, 1, [delete_crease(across)]) == ""
+
+  // The crease has two pieces, and it's at the other one, or at one that's gone.
+  for is_gone in [false, true] {
+    session = after_bob([[dot(spot(50, 50))]])
+    [near, far] = [0, 100].map(x => crease_at(session.pattern, x, 50, 50, 50)) else never
+    if is_gone {
+      expect send(edit session, "bob", 2, [delete_crease(far)]) is none
+    }
+
+    expect send(edit session, "bob", 2, [move_vertex(right, 100, 90)]) is none
+    (base, crease) = if is_gone { (1, across) } else { (2, near) }
+    expect send(edit session, "ann", base, [delete_crease(crease)]) is none
+  }
+}
+
+test "a drag is no conflict if it was one's own, or the crease is gone" {
+  var session = start()
+  expect ann_sends(edit session, 1, [move_vertex(right, 100, 90)]) == "0,50-100,90"
+  expect ann_sends(edit session, 1, [commit([across])]) == "0,50-100,90"
+
+  session =
+    after_bob([[move_vertex(right, 100, 90), dot(spot(50, 70))], [delete_vertex(VertexId(4))]])
+  expect ann_sends(edit session, 1, [delete_crease(across)]) == ""
+}
+
+test "a drag is told of after what was done to the very item, and before folding" {
+  drag = move_vertex(right, 100, 90)
+  expect race([drag, commit([across])], [delete_crease(across)])
+    == "crease 3 was committed by bob in revision 2"
+  expect race([drag], [delete_crease(across), delete_vertex(right)])
+    == "vertex 2 was moved by bob in revision 2"
+  expect race([move_vertex(right, 80, 50)], [commit([across])])
+    == "crease 3 was moved by bob in revision 2"
+
+  var session = after_bob([[move_crease(across, 0, 50, 100, 10)], [move_vertex(left, 0, 10)]])
+  expect ann_sends(edit session, 1, [commit([across])]) == "crease 3 was moved by bob in revision 2"
 }

@@ -6,7 +6,7 @@ import server/store
 import ./budget { Budget }
 import ./editor { Op }
 import ./folding
-import ./history { History, Revision }
+import ./history { Background, History, Revision }
 import ./ids { Author, EditNumber, RevisionNumber }
 import ./news
 import ./pattern { Pattern }
@@ -89,7 +89,13 @@ pub fn Session.submit(
 fn Session.attempt(edit self, author: Author, request: Edit, history_capacity: Size) -> Outcome {
   work = @try_out(author, request) catch problem { return :rejected(problem) }
   @pattern = work.pattern
-  revision = Revision { author, edit_number: request.number, changes: Frozen.of(work.changes) }
+  revision = Revision {
+    author,
+    edit_number: request.number,
+    changes: Frozen.of(work.changes),
+    background: Frozen.of(Background { lifted: work.lifted }),
+  }
+
   @history.add(revision, history_capacity)
   :accepted(@history.latest)
 }
@@ -98,6 +104,7 @@ fn Session.try_out(self, author: Author, request: Edit) -> Workspace {
   if request.base > @history.latest { fail Problem.future_base }
   if request.base < @history.oldest_base { fail Problem.forgotten_base }
   var budget = Budget()
-  ops = rebase(request.ops, news.since(@history, request.base, author), @pattern, edit budget)
+  unseen = news.since(@history, request.base, author, @pattern)
+  ops = rebase(request.ops, unseen, @pattern, edit budget)
   editor.perform(@pattern, ops, budget)
 }

@@ -8,6 +8,7 @@ import ./pattern { Change, Crease, Link, Pattern, Vertex }
 pub type Workspace {
   pub readonly pattern: Pattern,
   pub readonly changes: List<Change> = [],
+  pub readonly lifted: List<Link> = [],  // The ends that each moved crease had.
   budget: Budget,
   newly_drawn: Set<CreaseId> = Set(),
 }
@@ -19,6 +20,7 @@ pub fn Workspace.new(take pattern: Pattern, take budget: Budget) -> Workspace {
 pub fn Workspace.apply(edit self, take change: Change) {
   @budget.spend(@cost(change))
   if change is :crease_added(link) { @newly_drawn.add(link.crease) }
+  if change is :crease_moved(link) { @lifted.push(@pattern.crease(link.crease).link(link.crease)) }
   if change is :crease_split(split) and @newly_drawn.has(split.crease) {
     for piece in split.pieces { @newly_drawn.add(piece.crease) }
   }
