@@ -241,3 +241,14 @@ test "a drag is told of after what was done to the very item, and before folding
   var session = after_bob([[move_crease(across, 0, 50, 100, 10)], [move_vertex(left, 0, 10)]])
   expect ann_sends(edit session, 1, [commit([across])]) == "crease 3 was moved by bob in revision 2"
 }
+
+// ## A crease that someone has committed
+
+test "a vertex can't be dragged if someone has committed a crease at it unseen" {
+  var session = after_bob([[commit([across])]])
+  expect ann_sends(edit session, 1, [move_vertex(right, 100, 80)])
+    == "crease 3 was committed by bob in revision 2"
+  expect ann_sends(edit session, 1, [move_vertex(right, 100, 50)]) == "0,50-100,50"
+  expect session.history.get(3)?.changes.size == 0
+  expect ann_sends(edit session, 3, [move_vertex(right, 100, 80)]) == "0,50-100,80"
+}
