@@ -37,8 +37,11 @@ fn Replica.follow(edit self, change: Change, author: Str, revision: Int) -> List
     :vertex_moved(placed) => {
       marks = @dots[placed.vertex].marks
       @dots[placed.vertex] = Dot { at: placed.at, marks: marks + [moved] }
-      for id in @lines_at(placed.vertex) { @lines[id].marks.push(moved) }
-      return marks
+      dragged = @lines_at(placed.vertex)
+      for id in dragged { @lines[id].marks.push(moved) }
+
+      // Anyone may drag a draft, but a commit approves a line where it lies.
+      return marks + dragged.flat_map(id => @lines[id].marks.filter(it => it.event is :committed))
     }
     :vertex_deleted(deleted) =>
       return @dots.swap_remove(deleted.vertex)?.marks else panic("no vertex")
@@ -201,7 +204,7 @@ fn Designer.op(edit self, seen: Replica) -> Op {
 
   vertex = @rng.choice(seen.dots.keys()) else return edge_to_edge
   crease = @rng.choice(seen.lines.keys()) else return edge_to_edge
-  match @rng.below(11) {
+  match @rng.below(13) {
     0 => dot(@point())
     1 => :move_vertex(MoveVertex { vertex, to: @point() })
     2 => delete_vertex(vertex)
@@ -211,8 +214,22 @@ fn Designer.op(edit self, seen: Replica) -> Op {
     6 => commit([crease])
     7 | 8 =>
       commit(seen.lines.keys().filter(id => seen.lines[id].stroke == seen.lines[crease].stroke))
+    9 | 10 => @slide(seen, seen.lines[crease])
     else => edge_to_edge
   }
+}
+
+// Drags an end of the line. One that's on the sheet's edge stays there, so it still folds flat.
+fn Designer.slide(edit self, seen: Replica, line: Line) -> Op {
+  vertex = if @rng.below(2) == 0 { line.from } else { line.to }
+  at = seen.dots[vertex].at
+  to = if at.x == 0 or at.x == 1_000_000_000 {
+    Point { x: at.x, y: @coordinate() }
+  } else {
+    Point { x: @coordinate(), y: at.y }
+  }
+
+  :move_vertex(MoveVertex { vertex, to })
 }
 
 // What a run came across, to show that the rules were put to the test.
