@@ -34,7 +34,7 @@ An *end* below is `{"vertex":ID}`, or `{"at":POINT}` for the vertex at that poin
 | `op` | Members | Does | Conflicts if, since the base |
 |-|-|-|-|
 | `add_vertex` | `at` | Adds a vertex, unless one is there | |
-| `move_vertex` | `vertex`, `to` | Moves it, and its creases follow | It was deleted, or someone moved it elsewhere |
+| `move_vertex` | `vertex`, `to` | Moves it, and its creases follow | It was deleted, or someone moved it, or committed a crease at it. There's no conflict if it's already at that point |
 | `delete_vertex` | `vertex` | Deletes it and its creases | Someone moved it, or added, moved or committed a crease at it |
 | `add_crease` | the ends `from`, `to` | Adds a draft, wherever there's no crease yet | An end was deleted |
 | `move_crease` | `crease`, the ends `from`, `to` | Lays it between other ends | An end or any of the crease was deleted, or someone moved or committed it |

@@ -1,6 +1,6 @@
 // Adjusts an edit for what was accepted after its author last looked. README.md has the rules.
 import ./budget { Budget, steps_per_search }
-import ./editor { Commit, MoveCrease, Op }
+import ./editor { Commit, MoveCrease, MoveVertex, Op }
 import ./ids { CreaseId, Item, VertexId }
 import ./news { News }
 import ./pattern { CreaseSubject, Pattern, VertexSubject }
@@ -26,7 +26,17 @@ pub fn rebase(ops: [Op], take news: News, pattern: Pattern, edit budget: Budget)
   }
 
   // A conflict over what someone did to the very item comes first, whichever operation has it.
-  for op in ops { refuse_indirect(op, news, pattern) }
+  var dragged = Set<VertexId>()
+  for op in ops {
+    // A vertex can have very many creases, so they're only looked at for its first move.
+    if op is :move_vertex(move)
+        and (is_already_there(move, pattern) or not dragged.add(move.vertex)) {
+      continue
+    }
+
+    refuse_indirect(op, news, pattern)
+  }
+
   rebased
 }
 
@@ -34,8 +44,10 @@ fn rebase_one(op: Op, news: News, pattern: Pattern, moved_creases: Set<CreaseId>
   match op {
     :add_vertex(_) => [op]
     :move_vertex(move) => {
-      is_already_there = pattern.vertices.get(move.vertex) == move.to.snapped_to_edge()
-      if not is_already_there { refuse_if(news, :vertex(move.vertex), [:deleted, :moved]) }
+      if not is_already_there(move, pattern) {
+        refuse_if(news, :vertex(move.vertex), [:deleted, :moved])
+      }
+
       [op]
     }
     :delete_vertex(delete) => rebase_vertex_deletion(delete.vertex, news, pattern, moved_creases)
@@ -58,6 +70,10 @@ fn rebase_one(op: Op, news: News, pattern: Pattern, moved_creases: Set<CreaseId>
       [:commit(Commit { creases })]
     }
   }
+}
+
+fn is_already_there(move: MoveVertex, pattern: Pattern) -> Bool {
+  pattern.vertices.get(move.vertex) == move.to.snapped_to_edge()
 }
 
 // `moved_creases` have left the vertex earlier in the same edit.
@@ -89,10 +105,13 @@ fn rebase_crease_deletion(crease: CreaseId, news: News) -> List<Op> {
   deletions(pieces)
 }
 
-// Someone can work on a crease without naming it, by dragging one of its ends.
+// Refuses a race in which one of the two designers reached a crease by dragging its end.
 fn refuse_indirect(op: Op, news: News, pattern: Pattern) {
   match op {
-    :add_vertex(_) | :move_vertex(_) | :add_crease(_) => {}
+    :add_vertex(_) | :add_crease(_) => {}
+    :move_vertex(move) => for (piece, crease) in pattern.creases_at(move.vertex) {
+      if crease.is_committed { refuse_if(news, :crease(news.origin(piece)), [:committed]) }
+    }
     :delete_vertex(delete) => for (piece, _) in pattern.creases_at(delete.vertex) {
       refuse_if_dragged(news, news.origin(piece))
     }

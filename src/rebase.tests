@@ -147,8 +147,6 @@ test "an edit that folded flat for its author is rejected if it doesn't any more
   to_tip = Op.move_crease(MoveCrease { crease: across, from: :vertex(left), to: :vertex(tip) })
   expect ann_sends(edit session, 2, [to_tip])
     == "vertex 4 at (800000000, 200000000) would have an odd number of committed creases (1)"
-  expect race([commit([across])], [move_vertex(right, 80, 50)])
-    == "vertex 2 at (800000000, 500000000) would have an odd number of committed creases (1)"
 }
 
 test "an author's own edits don't conflict with each other" {
@@ -251,4 +249,28 @@ test "a vertex can't be dragged if someone has committed a crease at it unseen" 
   expect ann_sends(edit session, 1, [move_vertex(right, 100, 50)]) == "0,50-100,50"
   expect session.history.get(3)?.changes.size == 0
   expect ann_sends(edit session, 3, [move_vertex(right, 100, 80)]) == "0,50-100,80"
+}
+
+test "a commit is told of before folding, by the id that the sender knew if she knew one" {
+  expect race([commit([across]), upright()], [move_vertex(right, 80, 50)])
+    == "crease 3 was committed by bob in revision 2"
+
+  var session = after_bob([[line(0, 50, 50, 0)], [commit([CreaseId(5)])]])
+  expect ann_sends(edit session, 1, [move_vertex(left, 0, 30)])
+    == "crease 5 was committed by bob in revision 3"
+}
+
+test "a vertex can be dragged if what's new at it is a draft, or one's own commit" {
+  expect race([line(0, 50, 50, 0)], [move_vertex(left, 0, 30)]) == "0,30-50,0 0,30-100,50"
+
+  var session = start()
+  expect ann_sends(edit session, 1, [commit([across])]) == "0,50-100,50"
+  expect ann_sends(edit session, 1, [move_vertex(left, 0, 30)]) == "0,30-100,50"
+
+  // Bob's line from the vertex is in two pieces, and he only commits the far one.
+  session = after_bob([[line(0, 50, 0, 0), dot(spot(0, 20))]])
+  far = crease_at(session.pattern, 0, 20, 0, 0)
+  expect send(edit session, "bob", 2, [commit([far])]) is none
+  expect ann_sends(edit session, 1, [move_vertex(left, 10, 50)])
+    == "0,0-0,20 0,20-10,50 10,50-100,50"
 }
