@@ -171,6 +171,33 @@ test "a commit that wouldn't fold flat is rejected with its vertex, after a rest
   })
 }
 
+test "half of a line that was drawn over a crease can't be taken unseen, after a restart too" {
+  with_server(() => {
+    for name, far in Map.of_pairs([("ann", 500_000_000), ("bob", 1_000_000_000)]) {
+      _ = join(name, name)
+      _ = send(name, edit_line(1, [add_crease(point(0, 0), point(far, far))]))
+    }
+
+    power_loss()
+    start([])
+
+    _ = join("after", "ann")
+    delete = `{"op":"delete_crease","crease":3}`
+    move = `{"op":"move_crease","crease":3,"from":{"at":{"x":0,"y":200000000}},`
+      + `"to":{"at":{"x":100000000,"y":1000000000}}}`
+    conflict =
+      `{"type":"rejected","number":NUMBER,"problem":{"kind":"conflict","item":{"crease":3},`
+        + `"event":"redrawn","revision":2,"author":"bob"},`
+        + `"message":"crease 3 was drawn over by bob in revision 2"}`
+    for i, op in [delete, move, `{"op":"delete_vertex","vertex":1}`] {
+      expect send("after", edit_line(i + 2, [op], base: 1))
+        == [conflict.replace("NUMBER", "{i + 2}")]
+    }
+
+    expect send("after", edit_line(5, [delete], base: 2)).last() == accepted(5, 3)
+  })
+}
+
 test "a client that stops reading holds up nobody, and then gets a new snapshot" {
   scenarios.run(main, settings: ["--listen", "127.0.0.1:8090", "--history", "0"], () => {
     for name in ["ann", "slow"] { _ = join(name, name) }

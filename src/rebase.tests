@@ -274,3 +274,13 @@ test "a vertex can be dragged if what's new at it is a draft, or one's own commi
   expect ann_sends(edit session, 1, [move_vertex(left, 10, 50)])
     == "0,0-0,20 0,20-10,50 10,50-100,50"
 }
+
+// ## A crease that someone has drawn over
+
+test "a crease that someone has drawn over unseen can be committed, but not deleted" {
+  var session = after_bob([[line(20, 50, 40, 50)]])
+  expect ann_sends(edit session, 1, [delete_crease(across)])
+    == "crease 3 was drawn over by bob in revision 2"
+  expect ann_sends(edit session, 1, [commit([across])]) == "0,50-20,50 20,50-40,50 40,50-100,50"
+  expect session.pattern.creases.all().values().all(crease => crease.is_committed)
+}
