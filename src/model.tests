@@ -69,7 +69,7 @@ fn Replica.follow(edit self, change: Change, author: Str, revision: Int) -> List
       line = @lines[committed.crease]
       marks = line.marks + [Mark { ..added, event: :committed }]
       @lines[committed.crease] = Line { ..line, is_committed: true, marks }
-      return line.marks
+      return line.marks.filter(it => it.event is not :redrawn)
     }
     :crease_split(split) => {
       line = @remove(split.crease)
@@ -80,6 +80,14 @@ fn Replica.follow(edit self, change: Change, author: Str, revision: Int) -> List
     :crease_deleted(deleted) => {
       line = @remove(deleted.crease)
       @past[deleted.crease].marks.push(Mark { ..added, event: :deleted })
+
+      // A line that's drawn where there already is one lives on in that one.
+      if line.marks.has(added) {
+        for id in @lines_at(line.from).filter(id => @lines[id].ends_at(line.to)) {
+          @lines[id].marks.push(Mark { ..added, event: :redrawn })
+        }
+      }
+
       return line.marks
     }
   }
@@ -204,7 +212,7 @@ fn Designer.op(edit self, seen: Replica) -> Op {
 
   vertex = @rng.choice(seen.dots.keys()) else return edge_to_edge
   crease = @rng.choice(seen.lines.keys()) else return edge_to_edge
-  match @rng.below(13) {
+  match @rng.below(14) {
     0 => dot(@point())
     1 => :move_vertex(MoveVertex { vertex, to: @point() })
     2 => delete_vertex(vertex)
@@ -215,6 +223,7 @@ fn Designer.op(edit self, seen: Replica) -> Op {
     7 | 8 =>
       commit(seen.lines.keys().filter(id => seen.lines[id].stroke == seen.lines[crease].stroke))
     9 | 10 => @slide(seen, seen.lines[crease])
+    11 => join(:at(seen.dots[seen.lines[crease].to].at), :vertex(seen.lines[crease].from))
     else => edge_to_edge
   }
 }

@@ -18,6 +18,7 @@ pub table Event | phrase: Str {
   deleted       | "deleted"
   committed     | "committed"
   joined        | "given a crease"
+  redrawn       | "drawn over"
 }
 
 pub data Conflict { item: Item, event: Event, revision: RevisionNumber, author: Author }
