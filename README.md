@@ -35,10 +35,10 @@ An *end* below is `{"vertex":ID}`, or `{"at":POINT}` for the vertex at that poin
 |-|-|-|-|
 | `add_vertex` | `at` | Adds a vertex, unless one is there | |
 | `move_vertex` | `vertex`, `to` | Moves it, and its creases follow | It was deleted, or someone moved it, or committed a crease at it. There's no conflict if it's already at that point |
-| `delete_vertex` | `vertex` | Deletes it and its creases | Someone moved it, or added, moved or committed a crease at it |
+| `delete_vertex` | `vertex` | Deletes it and its creases | Someone moved it, or added, moved, committed or drew over a crease at it |
 | `add_crease` | the ends `from`, `to` | Adds a draft, wherever there's no crease yet | An end was deleted |
-| `move_crease` | `crease`, the ends `from`, `to` | Lays it between other ends | An end or any of the crease was deleted, or someone moved or committed it |
-| `delete_crease` | `crease` | Deletes it, and leaves its vertices | Someone moved or committed it |
+| `move_crease` | `crease`, the ends `from`, `to` | Lays it between other ends | An end or any of the crease was deleted, or someone moved, committed or drew over it |
+| `delete_crease` | `crease` | Deletes it, and leaves its vertices | Someone moved, committed or drew over it |
 | `commit` | `creases` | Commits them together | Any of one was deleted, or someone moved it |
 
 Rebasing applies an operation on a crease to all the pieces that it has been split into, lets an end follow its vertex, and drops the deletion of what's already gone. "Someone" means someone else, so your own earlier edits aren't in your way. A crease also counts as moved when someone moves a vertex at an end of it, or of any of its pieces.
@@ -62,7 +62,7 @@ Rebasing applies an operation on a crease to all the pieces that it has been spl
 | `kind` | Means |
 |-|-|
 | `odd_creases`, `unequal_angles` | The `vertex` that's `at` this point wouldn't fold flat. It has no id if the edit added it. `count` is its creases, and `nanodegrees` is how far apart the sums are |
-| `conflict` | The `item` was `added`, `moved`, `deleted`, `committed` or `joined` by a crease (the `event`), by that `author` in that `revision` |
+| `conflict` | The `item` was `added`, `moved`, `deleted`, `committed`, `joined` by a crease, or `redrawn` by a line over any of it (the `event`), by that `author` in that `revision` |
 | `unknown` | The base had no such `item`, or the edit had already deleted it |
 | `zero_length`, `too_close`, `overlap` | `at` this point, a crease would have no length, two vertices would touch, or one existing crease would lie on another |
 | `future_base`, `forgotten_base` | The base is after the latest revision, or before the history that's kept |

@@ -10,17 +10,22 @@ data Remains { pieces: Set<CreaseId>, split_at: Set<VertexId> = Set() }
 // The ends that a crease or a piece has had since a revision, which is 0 if it was in the base.
 data Span { from: VertexId, to: VertexId, since: RevisionNumber = 0 }
 
+fn Span.unordered_ends(self) -> (Int, Int) {
+  (min(Int(@from), Int(@to)), max(Int(@from), Int(@to)))
+}
+
 // What happens to a piece is filed under its origin, which is the crease as the author knows it.
 pub type News {
   added: Set<Item> = Set(),
   origins: Map<CreaseId, CreaseId> = Map(),
   remains: Map<CreaseId, Remains> = Map(),
   events: Map<(Item, Event), Conflict> = Map(),
-  drags: Map<CreaseId, Conflict> = Map(),
+  indirect_events: Map<(CreaseId, Event), Conflict> = Map(),
 
-  // A vertex's move doesn't say which creases it dragged. So a crease is checked against what has
+  // No change names a crease that's dragged or drawn over. So a crease is checked against what has
   // happened at its ends when it leaves them, or else once all of the history has been read.
   spans: Map<CreaseId, Span> = Map(),
+  redrawn: Map<(Int, Int), Source> = Map(),
   touched: Set<VertexId> = Set(),
 }
 
@@ -67,8 +72,11 @@ pub fn News.was_split_at(self, crease: CreaseId, vertex: VertexId) -> Bool {
 // Returns the latest such event, if there was one.
 pub fn News.find(self, item: Item, event: Event) -> Conflict? { @events.get((item, event)) }
 
-// Returns the latest time that someone moved a vertex at an end of the crease or of a piece of it.
-pub fn News.find_drag(self, crease: CreaseId) -> Conflict? { @drags.get(crease) }
+// Returns the latest time that someone dragged an end of any piece of the crease (`moved`), or drew
+// over any of it (`redrawn`).
+pub fn News.find_indirect(self, crease: CreaseId, event: Event) -> Conflict? {
+  @indirect_events.get((crease, event))
+}
 
 fn News.read(edit self, change: Change, source: Source) {
   match change {
@@ -84,7 +92,7 @@ fn News.read(edit self, change: Change, source: Source) {
       @note_unless_own(:crease(link.crease), :added, source)
     }
     :crease_moved(link) => {
-      @lift(link.crease)
+      _ = @lift(link.crease)
       @lay(link, source)
       @note_unless_own(:crease(@origin(link.crease)), :moved, source)
     }
@@ -92,21 +100,30 @@ fn News.read(edit self, change: Change, source: Source) {
       @note_unless_own(:crease(@origin(committed.crease)), :committed, source)
     }
     :crease_split(split) => @read_split(split.crease, split.pieces, source)
-    :crease_deleted(deleted) => {
-      @lift(deleted.crease)
-      origin = @origin(deleted.crease)
-      edit left = @remains_of(origin)
-      left.pieces.swap_remove(deleted.crease)
-
-      // An author's own move of a split crease deletes all of its pieces but one.
-      if left.pieces.is_empty() or not source.is_own { @note(:crease(origin), :deleted, source) }
-    }
+    :crease_deleted(deleted) => @read_deletion(deleted.crease, source)
   }
+}
+
+fn News.read_deletion(edit self, piece: CreaseId, source: Source) {
+  origin = @origin(piece)
+
+  // What's drawn over a crease is added, and then deleted in the same revision.
+  is_duplicate = @find(:crease(origin), :added)?.revision == source.revision
+  if @lift(piece) is some(span) and is_duplicate {
+    @redrawn[span.unordered_ends()] = source
+    @touched.add(span.from)
+  }
+
+  edit left = @remains_of(origin)
+  left.pieces.swap_remove(piece)
+
+  // An author's own move of a split crease deletes all of its pieces but one.
+  if left.pieces.is_empty() or not source.is_own { @note(:crease(origin), :deleted, source) }
 }
 
 fn News.read_split(edit self, crease: CreaseId, pieces: [Link], source: Source) {
   @learn_ends(Link { crease, from: pieces[0].from, to: pieces[pieces.size - 1].to })
-  @lift(crease)
+  _ = @lift(crease)
   origin = @origin(crease)
   @remains_of(origin).pieces.swap_remove(crease)
   for index, piece in pieces {
@@ -131,7 +148,7 @@ fn News.lay(edit self, link: Link, source: Source) {
 }
 
 // A crease of the base that's deleted whole has no span, and nothing left to lose.
-fn News.lift(edit self, piece: CreaseId) {
+fn News.lift(edit self, piece: CreaseId) -> Span? {
   @check_ends(piece)
   @spans.swap_remove(piece)
 }
@@ -143,14 +160,24 @@ fn News.check_ends(edit self, piece: CreaseId) {
   // A revision moves its vertices before it splits anything, so it drags none of its own pieces.
   for end in [span.from, span.to] {
     if @find(:vertex(end), :moved) is some(move) and move.revision > span.since {
-      keep_latest(edit @drags, origin, Conflict { ..move, item: :crease(origin) })
+      @note_indirect(origin, :moved, move.revision, move.author)
     }
+  }
+
+  if @redrawn.get(span.unordered_ends()) is some(source) and source.revision >= span.since {
+    @note_indirect(origin, :redrawn, source.revision, source.author)
   }
 }
 
-fn keep_latest(edit latest: Map<CreaseId, Conflict>, crease: CreaseId, take conflict: Conflict) {
-  if latest.get(crease) is some(other) and other.revision >= conflict.revision { return }
-  latest[crease] = conflict
+fn News.note_indirect(
+  edit self,
+  crease: CreaseId,
+  event: Event,
+  revision: RevisionNumber,
+  author: Author,
+) {
+  if @find_indirect(crease, event) is some(other) and other.revision >= revision { return }
+  @indirect_events[(crease, event)] = Conflict { item: :crease(crease), event, revision, author }
 }
 
 fn News.remains_of(edit self, origin: CreaseId) -> edit Remains {

@@ -105,7 +105,8 @@ fn rebase_crease_deletion(crease: CreaseId, news: News) -> List<Op> {
   deletions(pieces)
 }
 
-// Refuses a race in which one of the two designers reached a crease by dragging its end.
+// Refuses a race in which one of the two designers reached a crease without naming it, by dragging
+// its end or drawing over it.
 fn refuse_indirect(op: Op, news: News, pattern: Pattern) {
   match op {
     :add_vertex(_) | :add_crease(_) => {}
@@ -113,18 +114,22 @@ fn refuse_indirect(op: Op, news: News, pattern: Pattern) {
       if crease.is_committed { refuse_if(news, :crease(news.origin(piece)), [:committed]) }
     }
     :delete_vertex(delete) => for (piece, _) in pattern.creases_at(delete.vertex) {
-      refuse_if_dragged(news, news.origin(piece))
+      refuse_if_indirect(news, news.origin(piece), [:moved, :redrawn])
     }
-    :move_crease(move) => refuse_if_dragged(news, move.crease)
+    :move_crease(move) => refuse_if_indirect(news, move.crease, [:moved, :redrawn])
     :delete_crease(delete) => {
-      if not news.pieces(delete.crease).is_empty() { refuse_if_dragged(news, delete.crease) }
+      if not news.pieces(delete.crease).is_empty() {
+        refuse_if_indirect(news, delete.crease, [:moved, :redrawn])
+      }
     }
-    :commit(commit) => for crease in commit.creases { refuse_if_dragged(news, crease) }
+    :commit(commit) => for crease in commit.creases { refuse_if_indirect(news, crease, [:moved]) }
   }
 }
 
-fn refuse_if_dragged(news: News, crease: CreaseId) {
-  if news.find_drag(crease) is some(conflict) { fail Problem.conflict(conflict) }
+fn refuse_if_indirect(news: News, crease: CreaseId, events: [Event]) {
+  for event in events {
+    if news.find_indirect(crease, event) is some(conflict) { fail Problem.conflict(conflict) }
+  }
 }
 
 fn deletions(creases: [CreaseId]) -> List<Op> {

@@ -284,3 +284,29 @@ test "a crease that someone has drawn over unseen can be committed, but not dele
   expect ann_sends(edit session, 1, [commit([across])]) == "0,50-20,50 20,50-40,50 40,50-100,50"
   expect session.pattern.creases.all().values().all(crease => crease.is_committed)
 }
+
+test "drawing over a crease counts in either direction, and after it has been split" {
+  var session =
+    after_bob([[each(line(0, 50, 100, 50), line(100, 50, 0, 50))], each([], [upright()])])
+  for op in [delete_crease(across), move_crease(across, 0, 20, 100, 20), delete_vertex(right)] {
+    expect ann_sends(edit session, 1, [op]) == "crease 3 was drawn over by bob in revision 2"
+  }
+}
+
+test "drawing over a crease is no conflict if it was one's own, or over another piece" {
+  var session = start()
+  expect ann_sends(edit session, 1, [line(0, 50, 100, 50)]) == "0,50-100,50"
+  expect ann_sends(edit session, 1, [delete_crease(across)]) == ""
+
+  session = after_bob([[dot(spot(50, 50))], [line(50, 50, 100, 50)]])
+  near = crease_at(session.pattern, 0, 50, 50, 50)
+  expect ann_sends(edit session, 2, [delete_crease(near)]) == "50,50-100,50"
+}
+
+test "a line that's drawn where a crease used to be isn't drawn over it" {
+  var session = after_bob([[dot(spot(50, 50))]])
+  far = crease_at(session.pattern, 50, 50, 100, 50)
+  twice = [delete_crease(far), line(50, 50, 100, 50), line(50, 50, 100, 50)]
+  expect send(edit session, "bob", 2, twice) is none
+  expect ann_sends(edit session, 1, [delete_crease(across)]) == "50,50-100,50"
+}
