@@ -310,3 +310,31 @@ test "a line that's drawn where a crease used to be isn't drawn over it" {
   expect send(edit session, "bob", 2, twice) is none
   expect ann_sends(edit session, 1, [delete_crease(across)]) == "50,50-100,50"
 }
+
+// ## Dragging a crease that has been split
+
+test "a crease that has been split unseen follows its ends straight" {
+  expect race([upright()], [move_vertex(left, 0, 60), move_vertex(right, 100, 60)])
+    == "0,60-50,60 50,0-50,50 50,50-50,60 50,60-50,100 50,60-100,60"
+}
+
+test "a committed crease that follows its end straight stays committed" {
+  var session = start()
+  expect send(edit session, "ann", 1, [commit([across])]) is none
+  expect send(edit session, "bob", 2, [upright()]) is none
+  expect ann_sends(edit session, 2, [move_vertex(right, 100, 80)])
+    == "0,50-50,65 50,0-50,50 50,50-50,65 50,65-50,100 50,65-100,80"
+  for crease in session.pattern.creases.all().values() {
+    expect crease.is_committed == (crease.from.at.x != crease.to.at.x)
+  }
+}
+
+test "a crease that has lost a piece unseen can't be dragged, but the end that it lost can" {
+  var session = after_bob([[upright()]])
+  half = crease_at(session.pattern, 0, 50, 50, 50)
+  expect send(edit session, "bob", 2, [delete_crease(half)]) is none
+  expect ann_sends(edit session, 1, [move_vertex(right, 100, 80)])
+    == "crease 3 was deleted by bob in revision 3"
+  expect ann_sends(edit session, 1, [move_vertex(left, 0, 10)])
+    == "50,0-50,50 50,50-50,100 50,50-100,50"
+}
