@@ -15,8 +15,20 @@ import ./session { Edit, Session }
 data Mark { author: Text, revision: Int, event: Event }
 data Dot { at: Point, marks: List<Mark> }
 
-// `stroke` is the crease that was first drawn, which its pieces share.
-data Line { from: VertexId, to: VertexId, is_committed: Bool, stroke: CreaseId, marks: List<Mark> }
+// `lineage` goes from the crease that was first drawn, through its pieces, to this one.
+data Line {
+  from: VertexId,
+  to: VertexId,
+  is_committed: Bool,
+  lineage: List<CreaseId>,
+  marks: List<Mark>,
+}
+
+fn Line.stroke(self) -> CreaseId { @lineage[0] }
+
+fn Line.far_end(self, vertex: VertexId) -> VertexId {
+  if @from == vertex { @to } else { @from }
+}
 
 fn Line.ends_at(self, vertex: VertexId) -> Bool { @from == vertex or @to == vertex }
 
@@ -50,7 +62,7 @@ fn Replica.follow(edit self, change: Change, author: Str, revision: Int) -> List
         from: link.from,
         to: link.to,
         is_committed: false,
-        stroke: link.crease,
+        lineage: [link.crease],
         marks: [added],
       }
     }
@@ -74,7 +86,12 @@ fn Replica.follow(edit self, change: Change, author: Str, revision: Int) -> List
     :crease_split(split) => {
       line = @remove(split.crease)
       for piece in split.pieces {
-        @lines[piece.crease] = Line { ..line, from: piece.from, to: piece.to }
+        @lines[piece.crease] = Line {
+          ..line,
+          from: piece.from,
+          to: piece.to,
+          lineage: line.lineage + [piece.crease],
+        }
       }
     }
     :crease_deleted(deleted) => {
@@ -123,10 +140,10 @@ fn expect_same(replica: Replica, session: Session) {
 // A conflict tells of something that was really done to the crease.
 fn expect_true(conflict: Conflict, replica: Replica) {
   :crease(id) = conflict.item else return
-  stroke = (replica.lines.get(id) else replica.past[id]).stroke
+  stroke = (replica.lines.get(id) else replica.past[id]).stroke()
   mark = Mark { author: conflict.author, revision: conflict.revision, event: conflict.event }
   expect (replica.lines.values() + replica.past.values()).any(
-    line => line.stroke == stroke and line.marks.has(mark)
+    line => line.stroke() == stroke and line.marks.has(mark)
   )
 }
 
@@ -159,6 +176,41 @@ fn expect_creases_only_meet_at_vertices(replica: Replica) {
       if is_between { expect F64(turn(a, b, point).abs()) / distance(a, b) > 99.0 }
     }
   }
+}
+
+// Each line that the author saw at the dragged vertex runs straight from there, through however
+// many pieces. Returns how many joints it looked at.
+fn expect_straight(vertex: VertexId, author: Str, seen: Replica, replica: Replica) -> Int {
+  var checked = 0
+  for id in seen.lines_at(vertex) {
+    pieces = replica.lines.values().filter(line => line.lineage.has(id))
+    var behind: VertexId? = none, joint = vertex
+    loop {
+      ahead = pieces
+        .filter(line => line.ends_at(joint))
+        .map(line => line.far_end(joint))
+        .filter(end => behind != end)
+      if ahead.size > 1 {
+        // The author has laid it through this vertex, and so meant to drag its middle.
+        expect pieces[0].marks[seen.lines[id].marks.size..].any(
+          it => it.author == author and it.event is :moved
+        )
+        break
+      }
+
+      next = ahead.first() else break
+      if behind is some(previous) {
+        (a, b) = (replica.dots[previous].at, replica.dots[next].at)
+        expect F64(turn(a, b, replica.dots[joint].at).abs()) / distance(a, b) < 1000.0
+        checked += 1
+      }
+
+      behind = joint
+      joint = next
+    }
+  }
+
+  checked
 }
 
 // Returns how many vertices inside the sheet have committed creases.
@@ -221,7 +273,7 @@ fn Designer.op(edit self, seen: Replica) -> Op {
     5 => delete_crease(crease)
     6 => commit([crease])
     7 | 8 =>
-      commit(seen.lines.keys().filter(id => seen.lines[id].stroke == seen.lines[crease].stroke))
+      commit(seen.lines.keys().filter(id => seen.lines[id].stroke() == seen.lines[crease].stroke()))
     9 | 10 => @slide(seen, seen.lines[crease])
     11 => join(:at(seen.dots[seen.lines[crease].to].at), :vertex(seen.lines[crease].from))
     else => edge_to_edge
@@ -242,7 +294,12 @@ fn Designer.slide(edit self, seen: Replica, line: Line) -> Op {
 }
 
 // What a run came across, to show that the rules were put to the test.
-data Tally { accepted: Int = 0, conflicts: Int = 0, folded_vertices: Int = 0 }
+data Tally {
+  accepted: Int = 0,
+  conflicts: Int = 0,
+  folded_vertices: Int = 0,
+  straight_joints: Int = 0,
+}
 
 fn play(take designer: Designer, rounds: Int, edit tally: Tally) {
   var session = Session.new()
@@ -260,9 +317,18 @@ fn play(take designer: Designer, rounds: Int, edit tally: Tally) {
     match answer {
       :handled(:accepted(revision)) => {
         var replica = copy replicas[latest]
-        for change in (session.history.get(revision) else panic("no revision")).changes.value {
+        changes = (session.history.get(revision) else panic("no revision")).changes.value
+        for change in changes {
           undone = replica.follow(change, author, revision)
           expect undone.all(mark => mark.revision <= base or mark.author == author)
+        }
+
+        // An author who has worked from a later base may have bent the pieces on purpose.
+        has_seen_more = sent.any(((sender, earlier, _)) => sender == author and earlier.base > base)
+        for change in changes {
+          if change is :vertex_moved(moved) and not has_seen_more {
+            tally.straight_joints += expect_straight(moved.vertex, author, replicas[base], replica)
+          }
         }
 
         expect_creases_only_meet_at_vertices(replica)
@@ -321,5 +387,5 @@ test "every rule holds through many short sessions, which are full of races" {
   set_time_limit(120s)
   var tally = Tally {}
   for seed in 0..400 { play(designer(:exact, u32(seed)), 10, edit tally) }
-  expect tally.accepted > 2000 and tally.conflicts > 200
+  expect tally.accepted > 2000 and tally.conflicts > 200 and tally.straight_joints > 100
 }
