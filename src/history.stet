@@ -1,12 +1,13 @@
 // The accepted edits, in order.
 import server/store
 import ./ids { Author, EditNumber, RevisionNumber }
-import ./pattern { Change, Link }
+import ./pattern { Change, Link, Run }
 
 // What rebasing needs to know of a revision, and can't tell from its changes. Clients aren't sent
 // it.
 pub data Background {
-  lifted: List<Link> = [],  // The ends that each crease had before it was laid elsewhere.
+  lifted: List<Link> = [],       // The ends that each crease had before it was laid elsewhere.
+  straightened: List<Run> = [],  // Each was merged into its first piece, to follow a moved vertex.
 }
 
 // The lists are frozen so that every connection can send a revision without a copy.

@@ -1,5 +1,5 @@
 // What has happened since the revision that an author saw.
-import ./history { History }
+import ./history { History, Revision }
 import ./ids { Author, CreaseId, Item, RevisionNumber, VertexId }
 import ./pattern { Change, Link, Pattern }
 import ./problem { Conflict, Event }
@@ -15,9 +15,12 @@ fn Span.unordered_ends(self) -> (Int, Int) {
 }
 
 // What happens to a piece is filed under its origin, which is the crease as the author knows it.
+// If a drag has merged several creases that the author knows, one is the origin of them all.
 pub type News {
   added: Set<Item> = Set(),
   origins: Map<CreaseId, CreaseId> = Map(),
+  merges: List<(CreaseId, CreaseId)> = [],
+  known_ends: Set<(CreaseId, VertexId)> = Set(),  // from the base, or the author's own edits since
   remains: Map<CreaseId, Remains> = Map(),
   events: Map<(Item, Event), Conflict> = Map(),
   indirect_events: Map<(CreaseId, Event), Conflict> = Map(),
@@ -38,9 +41,11 @@ pub fn since(history: History, base: RevisionNumber, reader: Author, pattern: Pa
   for number in base + 1..=history.latest {
     revision = history.get(number) else panic("the base was checked")
     source = Source { revision: number, author: revision.author, is_own: revision.author == reader }
-    for link in revision.background.lifted { news.learn_ends(link) }
-    for change in revision.changes.value { news.read(change, source) }
+    news.read_revision(revision, source)
   }
+
+  // What a crease was merged into may have been merged in its turn.
+  for (part, whole) in news.merges.reversed() { news.origins[part] = news.origin(whole) }
 
   for vertex in news.touched.keys() {
     for (id, crease) in pattern.creases_at(vertex) {
@@ -57,25 +62,63 @@ pub fn News.is_unseen(self, item: Item) -> Bool { @added.has(item) }
 pub fn News.origin(self, piece: CreaseId) -> CreaseId { @origins.get(piece) else piece }
 
 pub fn News.pieces(self, crease: CreaseId) -> List<CreaseId> {
-  if @remains.get(crease) is some(left) { left.pieces.keys() } else { [crease] }
+  origin = @origin(crease)
+  if @remains.get(origin) is some(left) { left.pieces.keys() } else { [origin] }
 }
 
 // Records that the edit being rebased has moved a crease, which leaves just its first piece.
 pub fn News.make_whole(edit self, crease: CreaseId) {
-  @remains[crease] = Remains { pieces: Set.of(@pieces(crease).first_items(1)) }
+  @remains[@origin(crease)] = Remains { pieces: Set.of(@pieces(crease).first_items(1)) }
 }
 
 pub fn News.was_split_at(self, crease: CreaseId, vertex: VertexId) -> Bool {
   @remains.get(crease) is some(left) and left.split_at.has(vertex)
 }
 
+// Whether the crease has been split, and the author knows this vertex as one of its ends.
+pub fn News.is_end_of_split(self, crease: CreaseId, vertex: VertexId) -> Bool {
+  @remains.get(crease) is some(left)
+    and not left.split_at.is_empty()
+    and @known_ends.has((crease, vertex))
+}
+
 // Returns the latest such event, if there was one.
-pub fn News.find(self, item: Item, event: Event) -> Conflict? { @events.get((item, event)) }
+pub fn News.find(self, item: Item, event: Event) -> Conflict? {
+  filed_under = if item is :crease(crease) { Item.crease(@origin(crease)) } else { item }
+  Conflict { ..try @events.get((filed_under, event)), item }
+}
 
 // Returns the latest time that someone dragged an end of any piece of the crease (`moved`), or drew
 // over any of it (`redrawn`).
 pub fn News.find_indirect(self, crease: CreaseId, event: Event) -> Conflict? {
-  @indirect_events.get((crease, event))
+  Conflict { ..try @indirect_events.get((@origin(crease), event)), item: :crease(crease) }
+}
+
+fn News.read_revision(edit self, revision: Revision, source: Source) {
+  for link in revision.background.lifted { @learn_ends(link) }
+  var merged_into = Map<CreaseId, CreaseId>()
+  for run in revision.background.straightened {
+    for piece in run {
+      @learn_ends(piece)
+      merged_into[piece.crease] = run[0].crease
+    }
+  }
+
+  // Clients are told that a straightened crease was moved and its other pieces deleted. But all
+  // that its author did was to drag it.
+  for change in revision.changes.value {
+    match change {
+      :crease_moved(link) if merged_into.has(link.crease) => {
+        @move(link, source)
+        if not source.is_own {
+          @note_indirect(@origin(link.crease), :moved, source.revision, source.author)
+        }
+      }
+      :crease_deleted(deleted) if merged_into.has(deleted.crease) =>
+        @merge(deleted.crease, merged_into[deleted.crease])
+      else => @read(change, source)
+    }
+  }
 }
 
 fn News.read(edit self, change: Change, source: Source) {
@@ -89,11 +132,11 @@ fn News.read(edit self, change: Change, source: Source) {
     :crease_added(link) => {
       @added.add(:crease(link.crease))
       @lay(link, source)
+      if source.is_own { @know_ends(link) }
       @note_unless_own(:crease(link.crease), :added, source)
     }
     :crease_moved(link) => {
-      _ = @lift(link.crease)
-      @lay(link, source)
+      @move(link, source)
       @note_unless_own(:crease(@origin(link.crease)), :moved, source)
     }
     :crease_committed(committed) => {
@@ -121,6 +164,18 @@ fn News.read_deletion(edit self, piece: CreaseId, source: Source) {
   if left.pieces.is_empty() or not source.is_own { @note(:crease(origin), :deleted, source) }
 }
 
+fn News.merge(edit self, piece: CreaseId, kept: CreaseId) {
+  (part, whole) = (@origin(piece), @origin(kept))
+  span = @lift(piece) else panic("the run gave its ends")
+  for end in [span.from, span.to] {
+    if @known_ends.has((part, end)) { @known_ends.add((whole, end)) }
+  }
+
+  edit left = @remains_of(part)
+  left.pieces.swap_remove(piece)
+  if left.pieces.is_empty() { @merges.push((part, whole)) }
+}
+
 fn News.read_split(edit self, crease: CreaseId, pieces: [Link], source: Source) {
   @learn_ends(Link { crease, from: pieces[0].from, to: pieces[pieces.size - 1].to })
   _ = @lift(crease)
@@ -140,7 +195,20 @@ fn News.read_split(edit self, crease: CreaseId, pieces: [Link], source: Source) 
 
 // If the history hasn't laid the crease anywhere yet, these are the ends that it had in the base.
 fn News.learn_ends(edit self, link: Link) {
-  if not @spans.has(link.crease) { @spans[link.crease] = Span { from: link.from, to: link.to } }
+  if @spans.has(link.crease) { return }
+  @spans[link.crease] = Span { from: link.from, to: link.to }
+  @know_ends(link)
+}
+
+fn News.know_ends(edit self, link: Link) {
+  for end in [link.from, link.to] { @known_ends.add((@origin(link.crease), end)) }
+}
+
+fn News.move(edit self, link: Link, source: Source) {
+  // A revision that was saved without a background doesn't say which ends the crease kept. Taking
+  // it to have kept both can cause a conflict, but never a bend.
+  if @lift(link.crease) is none or source.is_own { @know_ends(link) }
+  @lay(link, source)
 }
 
 fn News.lay(edit self, link: Link, source: Source) {

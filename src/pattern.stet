@@ -22,6 +22,9 @@ pub fn Crease.link(self, id: CreaseId) -> Link {
   Link { crease: id, from: @from.vertex, to: @to.vertex }
 }
 
+// Pieces of a crease that follow one another, in order.
+pub type Run = List<Link>
+
 // The pieces replace the crease, go in order along it, and are committed if it was.
 pub data Split { crease: CreaseId, pieces: List<Link> }
 

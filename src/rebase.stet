@@ -3,11 +3,14 @@ import ./budget { Budget, steps_per_search }
 import ./editor { Commit, MoveCrease, MoveVertex, Op }
 import ./ids { CreaseId, Item, VertexId }
 import ./news { News }
-import ./pattern { CreaseSubject, Pattern, VertexSubject }
+import ./pattern { CreaseSubject, Pattern, Run, VertexSubject }
 import ./problem { Event, Problem, Subject }
+import ./straightening
+
+pub data Rebased { ops: List<Op>, straightened: List<Run> }
 
 // Returns operations that do to today's pattern what these were meant to do to the old one.
-pub fn rebase(ops: [Op], take news: News, pattern: Pattern, edit budget: Budget) -> List<Op> {
+pub fn rebase(ops: [Op], take news: News, pattern: Pattern, edit budget: Budget) -> Rebased {
   var rebased = List<Op>(), moved_creases = Set<CreaseId>()
   for op in ops {
     for item in op.items() {
@@ -20,7 +23,7 @@ pub fn rebase(ops: [Op], take news: News, pattern: Pattern, edit budget: Budget)
     if op is :delete_vertex(delete) { budget.spend(pattern.creases_at(delete.vertex).size) }
     rebased.append(adjusted)
     if op is :move_crease(move) {
-      moved_creases.add(move.crease)
+      moved_creases.add(news.origin(move.crease))
       news.make_whole(move.crease)
     }
   }
@@ -37,7 +40,16 @@ pub fn rebase(ops: [Op], take news: News, pattern: Pattern, edit budget: Budget)
     refuse_indirect(op, news, pattern)
   }
 
-  rebased
+  // A split crease that follows its end is laid anew, so it conflicts as move_crease does.
+  var straightened = List<Run>()
+  for crease, drag in straightening.find_drags(dragged, rebased, news, pattern) {
+    refuse_if(news, :crease(crease), [:deleted, :moved, :committed])
+    refuse_if_indirect(news, crease, [:moved, :redrawn])
+    straightened.append(drag.runs())
+  }
+
+  for run in straightened { rebased.append(straightening.straighten(run)) }
+  Rebased { ops: rebased, straightened }
 }
 
 fn rebase_one(op: Op, news: News, pattern: Pattern, moved_creases: Set<CreaseId>) -> List<Op> {
@@ -66,8 +78,8 @@ fn rebase_one(op: Op, news: News, pattern: Pattern, moved_creases: Set<CreaseId>
     :delete_crease(delete) => rebase_crease_deletion(delete.crease, news)
     :commit(commit) => {
       for item in op.items() { refuse_if(news, item, [:deleted, :moved]) }
-      creases = Set.of(commit.creases).keys().flat_map(crease => news.pieces(crease))
-      [:commit(Commit { creases })]
+      origins = Set.of(commit.creases.map(crease => news.origin(crease)))
+      [:commit(Commit { creases: origins.keys().flat_map(origin => news.pieces(origin)) })]
     }
   }
 }

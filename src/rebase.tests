@@ -338,3 +338,95 @@ test "a crease that has lost a piece unseen can't be dragged, but the end that i
   expect ann_sends(edit session, 1, [move_vertex(left, 0, 10)])
     == "50,0-50,50 50,50-50,100 50,50-100,50"
 }
+
+test "a split crease that someone has also moved or drawn over can't be dragged" {
+  for (bob, told) in [
+    (move_vertex(left, 0, 30), "moved"),
+    (move_crease(across, 0, 30, 100, 50), "moved"),
+    (line(0, 50, 20, 50), "drawn over"),
+  ] {
+    expect race([bob, upright()], [move_vertex(right, 100, 80)])
+      == "crease 3 was {told} by bob in revision 2"
+  }
+}
+
+test "a split crease can't be dragged if someone has committed even its far piece" {
+  ends = [(50, 0), (0, 0), (100, 100)]
+  var session = after_bob([ends.map(((x, y)) => line(50, 50, x, y))])
+  bend =
+    [(0, 50), (0, 0), (50, 0), (100, 100)].map(((x, y)) => crease_at(session.pattern, 50, 50, x, y))
+  expect send(edit session, "bob", 2, [commit(bend)]) is none
+  expect ann_sends(edit session, 1, [move_vertex(right, 100, 80)])
+    == "crease 3 was committed by bob in revision 3"
+}
+
+test "a draft that someone has attached to a dragged vertex follows with just its nearest piece" {
+  expect race([line(0, 50, 40, 10), dot(spot(20, 30))], [move_vertex(left, 0, 70)])
+    == "0,70-20,30 0,70-100,50 20,30-40,10"
+
+  // The crease is one that Ann knows, but it didn't end at this vertex.
+  var session =
+    after_bob([[dot(spot(0, 10))], [move_crease(across, 0, 10, 100, 10), dot(spot(50, 10))]])
+  expect ann_sends(edit session, 2, [move_vertex(vertex_at(session.pattern, 0, 10), 0, 30)])
+    == "0,30-50,10 50,10-100,10"
+}
+
+test "a drag of a split crease goes together with the rest of its edit" {
+  drag = move_vertex(right, 100, 80)
+  for (other, expected) in [
+    (commit([across]), "0,50-100,80"),
+    (move_crease(across, 0, 10, 100, 10), "0,10-100,10"),
+    (delete_crease(across), ""),
+    (delete_vertex(left), ""),
+  ] {
+    for ops in [[drag, other], [other, drag]] { expect race([dot(spot(50, 50))], ops) == expected }
+  }
+}
+
+test "a crease stays straight through one's own earlier edits" {
+  var session = after_bob([[upright()]])
+  halves = [0, 100].map(x => crease_at(session.pattern, x, 50, 50, 50))
+  for (base, y) in [(1, 60), (1, 70), (2, 90)] {
+    expect send(edit session, "ann", base, [move_vertex(right, 100, y)]) is none
+  }
+
+  expect ann_sends(edit session, 2, [commit(halves)])
+    == "0,50-50,70 50,0-50,50 50,50-50,55 50,55-50,60 50,60-50,70 50,70-50,100 50,70-100,90"
+  expect session.pattern.creases.all().values().count(crease => crease.is_committed) == 2
+}
+
+test "a crease that one has drawn or laid since the base follows straight too" {
+  (op, expected) = each(
+    (line(0, 10, 100, 10), "0,30-100,10 0,50-100,50"),
+    (move_crease(across, 0, 10, 100, 10), "0,30-100,10"),
+  )
+  var session = after_bob([[dot(spot(0, 10))]])
+  expect send(edit session, "ann", 2, [op]) is none
+  expect send(edit session, "bob", 3, [dot(spot(50, 10))]) is none
+  expect ann_sends(edit session, 2, [move_vertex(VertexId(4), 0, 30)]) == expected
+}
+
+test "a drag doesn't bring back a piece that its author deleted" {
+  var session = after_bob([[dot(spot(30, 50)), dot(spot(60, 50))]])
+  expect send(edit session, "ann", 2, [delete_crease(crease_at(session.pattern, 0, 50, 30, 50))])
+    is none
+  expect ann_sends(edit session, 1, [move_vertex(right, 100, 80)]) == "30,50-100,80"
+}
+
+test "to everyone else, a crease that followed straight was moved, whichever pieces they know" {
+  var session = after_bob([[upright()]])
+  halves = [0, 100].map(x => crease_at(session.pattern, x, 50, 50, 50))
+  expect send(edit session, "cy", 1, [move_vertex(left, 0, 30)]) is none
+  for (base, crease) in [(1, across), (2, halves[0]), (2, halves[1])] {
+    for op in [delete_crease(crease), move_crease(crease, 0, 10, 100, 10), commit([crease])] {
+      expect ann_sends(edit session, base, [op])
+        == "crease {Int(crease)} was moved by cy in revision 3"
+    }
+  }
+
+  for op in [move_vertex(right, 100, 80), delete_vertex(right)] {
+    expect ann_sends(edit session, 1, [op]) == "crease 3 was moved by cy in revision 3"
+    expect ann_sends(edit session, 2, [op])
+      == "crease {Int(halves[0])} was moved by cy in revision 3"
+  }
+}

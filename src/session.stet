@@ -9,7 +9,7 @@ import ./folding
 import ./history { Background, History, Revision }
 import ./ids { Author, EditNumber, RevisionNumber }
 import ./news
-import ./pattern { Pattern }
+import ./pattern { Pattern, Run }
 import ./problem { Problem }
 import ./rebase { rebase }
 import ./receipts { Outcome, Receipt, Receipts }
@@ -87,24 +87,24 @@ pub fn Session.submit(
 }
 
 fn Session.attempt(edit self, author: Author, request: Edit, history_capacity: Size) -> Outcome {
-  work = @try_out(author, request) catch problem { return :rejected(problem) }
+  (work, straightened) = @try_out(author, request) catch problem { return :rejected(problem) }
   @pattern = work.pattern
   revision = Revision {
     author,
     edit_number: request.number,
     changes: Frozen.of(work.changes),
-    background: Frozen.of(Background { lifted: work.lifted }),
+    background: Frozen.of(Background { lifted: work.lifted, straightened }),
   }
 
   @history.add(revision, history_capacity)
   :accepted(@history.latest)
 }
 
-fn Session.try_out(self, author: Author, request: Edit) -> Workspace {
+fn Session.try_out(self, author: Author, request: Edit) -> (Workspace, List<Run>) {
   if request.base > @history.latest { fail Problem.future_base }
   if request.base < @history.oldest_base { fail Problem.forgotten_base }
   var budget = Budget()
   unseen = news.since(@history, request.base, author, @pattern)
-  ops = rebase(request.ops, unseen, @pattern, edit budget)
-  editor.perform(@pattern, ops, budget)
+  rebased = rebase(request.ops, unseen, @pattern, edit budget)
+  (editor.perform(@pattern, rebased.ops, budget), rebased.straightened)
 }

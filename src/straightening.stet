@@ -1,0 +1,78 @@
+// Keeps a dragged crease straight, if it has been split since its author saw it. Only the piece at
+// the moved vertex would follow by itself, and the crease would bend where it was split.
+import ./editor { MoveCrease, Op }
+import ./ids { CreaseId, Item, VertexId }
+import ./news { News }
+import ./pattern { CreaseSubject, Link, Pattern, Run }
+
+// `ends` are where the edit drags the crease, and `pieces` are those that it doesn't delete.
+pub data Drag { ends: Set<VertexId> = Set(), pieces: List<Link> }
+
+// Returns the split creases that rebased operations drag, by the ids that their author knows.
+pub fn find_drags(
+  dragged: Set<VertexId>,
+  ops: [Op],
+  news: News,
+  pattern: Pattern,
+) -> Map<CreaseId, Drag> {
+  var deleted = Set<Item>()
+  for op in ops {
+    if op is :delete_vertex(_) | :delete_crease(_) { deleted.extend(op.items()) }
+  }
+
+  var drags = Map<CreaseId, Drag>()
+  for vertex in dragged {
+    for (piece, crease) in pattern.creases_at(vertex) {
+      origin = news.origin(piece)
+      if not news.is_end_of_split(origin, vertex) or not survives(crease.link(piece), deleted) {
+        continue
+      }
+
+      edit drag = drags.get_or_insert_by(origin, () => {
+        links = news.pieces(origin).map(id => pattern.crease(id).link(id))
+        Drag { pieces: links.filter(link => survives(link, deleted)) }
+      })
+
+      drag.ends.add(vertex)
+    }
+  }
+
+  drags
+}
+
+fn survives(piece: Link, deleted: Set<Item>) -> Bool {
+  not (deleted.has(:crease(piece.crease))
+    or deleted.has(:vertex(piece.from))
+    or deleted.has(:vertex(piece.to)))
+}
+
+// Returns the runs that would bend. That's the whole crease, unless its author has taken part of it
+// away, and then that part doesn't come back.
+pub fn Drag.runs(self) -> List<Run> {
+  var next = Map.of(@pieces, piece => (piece.from, piece)), runs = List<Run>()
+  joints = Set.of(@pieces.map(piece => piece.to))
+  for first in @pieces {
+    if joints.has(first.from) { continue }
+    var run: Run = [first], end = first.to
+    while next.swap_remove(end) is some(piece) {
+      run.push(piece)
+      end = piece.to
+    }
+
+    if run.size > 1 and (@ends.has(first.from) or @ends.has(end)) { runs.push(run) }
+  }
+
+  runs
+}
+
+// Lays the first piece along the whole run, in place of the others.
+pub fn straighten(run: Run) -> List<Op> {
+  move = MoveCrease {
+    crease: run[0].crease,
+    from: :vertex(run[0].from),
+    to: :vertex(run[run.size - 1].to),
+  }
+
+  [Op.move_crease(move)]
+    + run[1..].map(piece => Op.delete_crease(CreaseSubject { crease: piece.crease }))
+}
