@@ -178,6 +178,12 @@ fn expect_creases_only_meet_at_vertices(replica: Replica) {
   }
 }
 
+// A split can be off the line by the snap distance, and so can its neighbours.
+fn Replica.is_straight(self, from: VertexId, joint: VertexId, to: VertexId) -> Bool {
+  (a, b) = (@dots[from].at, @dots[to].at)
+  F64(turn(a, b, @dots[joint].at).abs()) / distance(a, b) < 1000.0
+}
+
 // Each line that the author saw at the dragged vertex runs straight from there, through however
 // many pieces. Returns how many joints it looked at.
 fn expect_straight(vertex: VertexId, author: Str, seen: Replica, replica: Replica) -> Int {
@@ -191,17 +197,16 @@ fn expect_straight(vertex: VertexId, author: Str, seen: Replica, replica: Replic
         .map(line => line.far_end(joint))
         .filter(end => behind != end)
       if ahead.size > 1 {
-        // The author has laid it through this vertex, and so meant to drag its middle.
-        expect pieces[0].marks[seen.lines[id].marks.size..].any(
-          it => it.author == author and it.event is :moved
-        )
+        // The vertex has landed on the line, or else the author had laid the line through it.
+        since = pieces[0].marks[seen.lines[id].marks.size..]
+        expect replica.is_straight(ahead[0], joint, ahead[1])
+          or since.any(it => it.author == author and it.event is :moved)
         break
       }
 
       next = ahead.first() else break
       if behind is some(previous) {
-        (a, b) = (replica.dots[previous].at, replica.dots[next].at)
-        expect F64(turn(a, b, replica.dots[joint].at).abs()) / distance(a, b) < 1000.0
+        expect replica.is_straight(previous, joint, next)
         checked += 1
       }
 

@@ -430,3 +430,14 @@ test "to everyone else, a crease that followed straight was moved, whichever pie
       == "crease {Int(halves[0])} was moved by cy in revision 3"
   }
 }
+
+test "a vertex can be dragged onto a crease that someone has laid away from it" {
+  expect race([move_crease(across, 0, 10, 100, 10)], [move_vertex(right, 50, 10)])
+    == "0,10-50,10 50,10-100,10"
+}
+
+test "a crease that someone has laid on through its end can't be bent there" {
+  var session = after_bob([[move_vertex(right, 50, 50)], [move_crease(across, 0, 50, 100, 50)]])
+  expect ann_sends(edit session, 2, [move_vertex(right, 50, 80)])
+    == "crease 3 was moved by bob in revision 3"
+}
