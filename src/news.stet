@@ -109,7 +109,8 @@ fn News.read_revision(edit self, revision: Revision, source: Source) {
   for change in revision.changes.value {
     match change {
       :crease_moved(link) if merged_into.has(link.crease) => {
-        @move(link, source)
+        _ = @lift(link.crease)
+        @lay(link, source)
         if not source.is_own {
           @note_indirect(@origin(link.crease), :moved, source.revision, source.author)
         }
@@ -132,11 +133,14 @@ fn News.read(edit self, change: Change, source: Source) {
     :crease_added(link) => {
       @added.add(:crease(link.crease))
       @lay(link, source)
-      if source.is_own { @know_ends(link) }
       @note_unless_own(:crease(link.crease), :added, source)
+      @know_ends(link)
     }
     :crease_moved(link) => {
-      @move(link, source)
+      // A revision that was saved without a background doesn't say which ends the crease kept.
+      // Taking it to have kept both can cause a conflict, but never a bend.
+      if @lift(link.crease) is none or source.is_own { @know_ends(link) }
+      @lay(link, source)
       @note_unless_own(:crease(@origin(link.crease)), :moved, source)
     }
     :crease_committed(committed) => {
@@ -200,15 +204,11 @@ fn News.learn_ends(edit self, link: Link) {
   @know_ends(link)
 }
 
+// The author doesn't know a crease that someone else has drawn since the base.
 fn News.know_ends(edit self, link: Link) {
-  for end in [link.from, link.to] { @known_ends.add((@origin(link.crease), end)) }
-}
-
-fn News.move(edit self, link: Link, source: Source) {
-  // A revision that was saved without a background doesn't say which ends the crease kept. Taking
-  // it to have kept both can cause a conflict, but never a bend.
-  if @lift(link.crease) is none or source.is_own { @know_ends(link) }
-  @lay(link, source)
+  origin = @origin(link.crease)
+  if @events.has((:crease(origin), :added)) { return }
+  for end in [link.from, link.to] { @known_ends.add((origin, end)) }
 }
 
 fn News.lay(edit self, link: Link, source: Source) {

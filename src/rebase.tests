@@ -441,3 +441,14 @@ test "a crease that someone has laid on through its end can't be bent there" {
   expect ann_sends(edit session, 2, [move_vertex(right, 50, 80)])
     == "crease 3 was moved by bob in revision 3"
 }
+
+test "someone's unseen crease isn't straightened, even if one has worked on it from a later base" {
+  var session = after_bob([[line(0, 50, 60, 20), dot(spot(40, 30))], [dot(spot(20, 40))]])
+  joint = vertex_at(session.pattern, 40, 30)
+  piece = CreaseId(7)  // It ran from the left edge to the joint in revision 2.
+  lay = Op.move_crease(MoveCrease { crease: piece, from: :vertex(left), to: :vertex(joint) })
+  expect send(edit session, "ann", 2, [move_vertex(joint, 40, 40)]) is none
+  expect send(edit session, "ann", 2, each([], [lay])) is none
+  expect ann_sends(edit session, 1, [move_vertex(left, 0, 70)])
+    == "0,70-40,40 0,70-100,50 40,40-60,20"
+}
