@@ -2,6 +2,7 @@ import ./helpers {
   commit, commit_all, crease_at, delete_crease, delete_vertex, dot, drawn, join, line, move_crease,
   move_vertex, picture, spot, vertex_at,
 }
+import ./history { Background, History, Revision }
 import ./problem { Conflict }
 import ./session { Edit, Session }
 
@@ -451,4 +452,30 @@ test "someone's unseen crease isn't straightened, even if one has worked on it f
   expect send(edit session, "ann", 2, each([], [lay])) is none
   expect ann_sends(edit session, 1, [move_vertex(left, 0, 70)])
     == "0,70-40,40 0,70-100,50 40,40-60,20"
+}
+
+test "a history that was saved without backgrounds shows the same races" {
+  (bob, ann, event) = each(
+    (move_vertex(left, 0, 30), delete_crease(across), Event.moved),
+    (line(20, 50, 40, 50), delete_crease(across), Event.redrawn),
+    (move_crease(across, 0, 30, 100, 50), move_vertex(right, 100, 80), Event.moved),
+  )
+  session = after_bob([[bob, upright()]])
+  var saved = History.new()
+  for number in 1..=2 {
+    revision = session.history.get(number) else panic("no revision")
+    saved.add(
+      Revision { ..revision, background: Frozen.of(Background {}) },
+      history.default_capacity,
+    )
+  }
+
+  var budget = Budget()
+  unseen = news.since(saved, 1, "ann", session.pattern)
+  expect rebase([ann], unseen, session.pattern, edit budget) fails Problem.conflict(Conflict {
+    item: :crease(across),
+    event,
+    revision: 2,
+    author: "bob",
+  })
 }

@@ -7,6 +7,7 @@ import random
 import socket
 import subprocess
 import threading
+from collections import Counter
 from concurrent.futures import ThreadPoolExecutor
 
 SHEET = 10**9
@@ -178,6 +179,28 @@ def the_largest_pattern_is_drawn_committed_and_kept():
     stop_server()
 
 
+def a_stale_drag_across_a_large_grid_stays_straight():
+    start_server("dragged")
+    ann, bob = Client("ann"), Client("bob")
+    marks = [SHEET * i // 221 for i in range(1, 221)]
+    assert ann.edit([line(0, y, SHEET, y) for y in marks]) == "accepted"
+    drags = [
+        {"op": "move_vertex", "vertex": vertex, "to": point(at["x"], at["y"] + 10**6)}
+        for vertex, at in ann.vertices.items()
+    ]
+    every_row, five_rows = ann.prepare(drags), ann.prepare(drags[:10])
+    for half in (marks[:110], marks[110:]):
+        assert bob.edit([line(x, 0, x, SHEET) for x in half]) == "accepted"
+
+    assert ann.submit(every_row) == "too_large"
+    assert ann.submit(five_rows) == "accepted"
+    ends = [(ann.vertices[a], ann.vertices[b]) for a, b, _ in ann.creases.values()]
+    rows = Counter((a["y"], b["y"]) for a, b in ends if a["x"] != b["x"])
+    assert rows == {(y, y): 221 for y in [y + 10**6 for y in marks[:5]] + marks[5:]}
+    bob.expect_same_as(ann)
+    stop_server()
+
+
 def the_longest_lines_are_answered():
     start_server("long")
     ann, rng = Client("ann"), random.Random(1)
@@ -193,6 +216,7 @@ def the_longest_lines_are_answered():
 try:
     a_crowd_agrees_after_a_kill()
     the_largest_pattern_is_drawn_committed_and_kept()
+    a_stale_drag_across_a_large_grid_stays_straight()
     the_longest_lines_are_answered()
 finally:
     for server in servers:
