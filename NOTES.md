@@ -1,10 +1,8 @@
 # Notes
 
 ## Open questions
-- **Who may edit?** The spec has no sign-in, so anyone who can reach the port may edit, under any name.
-- **Do creases need mountain and valley directions?** The spec's condition doesn't use them, so they have none.
-- **What does moving a crease mean?** Here it's lifted and laid between two other ends, and its old vertices stay. To drag a crease along with its neighbours, move its vertices.
-- **Can a draft be rejected for flat folding?** Only if splitting a committed crease bends it past the tolerance. That takes a new vertex that's a little off the crease's line and within about a thousandth of the sheet of another vertex, or a rounded crossing that's some fifty times closer still. It can also happen at a vertex that was already at the very limit of the tolerance. Rule 1 wins there.
+- **Does a crease that I drew or laid since my base count as one that I saw straight?** Here it does, since I know what I've sent. So if it has been split and I drag its end, it follows whole, like a crease of the base.
+- **Should dragging an unsplit draft conflict if someone has drawn over it?** Here it doesn't, since nothing is removed. But if their line went on past the draft's end, only the part that lies on the draft follows.
 
 ## What must always hold
 1. Wherever committed creases meet inside the sheet, they fold flat: there's an even number of them, and the alternating angles have equal sums.
@@ -13,9 +11,15 @@
 4. We all end up with the same pattern, even after reconnecting.
 5. Once I'm told that my edit was accepted, a crash doesn't lose it.
 6. Creases only ever meet at a vertex.
-7. My edit never undoes work of someone else's that I hadn't seen. I'm told of the conflict instead.
+7. My edit never undoes work of someone else's that I hadn't seen. It never removes a line that they drew, moved or committed without my seeing it, or shifts one that they committed, whichever operations we used. I'm told of the conflict instead.
+8. Rebasing never puts a bend in a crease that I saw straight and moved.
 
 ## Other rules that a user would notice
+- Creases have no mountain or valley direction.
+- There are two ways to move a crease. `move_crease` lifts it and leaves its old vertices and its neighbours behind, and moving its vertices drags the neighbours along.
+- If an edit has several conflicts, one that comes from someone's drag, from drawing over a crease or from the edit's own drag is only named if there's no other kind.
+- A crease that follows its end straight was `moved`, to anyone who hadn't seen that. The id of any of its former pieces then stands for the whole crease.
+- Such a crease doesn't get back a part that I had deleted myself. The part that's still attached to the dragged vertex follows.
 - A point that a client gives within 100 units of the sheet's edge is put on the edge.
 - A committed crease can be moved or deleted, if every vertex still folds flat. It stays committed when it's moved, and can't be made a draft again.
 - Pieces aren't joined again when the crease that split them goes. Their vertex stays until someone deletes it.

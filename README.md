@@ -74,6 +74,8 @@ A conflict names a crease by the id that you knew, if you knew it, and comes bef
 
 **Limits.** A client's line can have 1 MiB. There can be 100,000 vertices, 100,000 creases and 100,000 names. The history keeps 500,000 revisions and changes, or as many as `--history N` says.
 
+A draft or a new vertex is refused as `unequal_angles` if splitting a committed crease would bend it by more than 0.005 degrees, which puts the sums 0.01 apart. So a vertex that's the full 100 units off the crease's line has to be about 1,150,000 units from the crease's nearer end, and up to twice that if the crease is short. One that's closer to the line can be nearer in proportion. There's less room if a vertex at an end of the crease has already used some of its tolerance.
+
 ## What's proved
 - An edit changes nothing unless it has its author's next number. It then uses that number up, and nobody's numbers go back, so a resent edit can't apply twice.
 - A rejected or skipped edit leaves the pattern and the history as they were, and an accepted one makes exactly one revision.
@@ -84,4 +86,4 @@ The proofs take the store's word for what its tables do.
 
 **Checked at run time.** Before any change is saved, the flat-folding test is run on every inner vertex whose committed creases it altered.
 
-**Only tested.** Splitting, rebasing and conflicts, and that replaying the revisions gives the server's pattern, are tested by examples and by random edits against a plain model. That accepted edits and their numbers survive crashes and disk faults is tested by simulation. A script runs the built server with a crowd of clients, a kill, and the largest pattern.
+**Only tested.** Splitting, rebasing and conflicts, and that replaying the revisions gives the server's pattern, are tested by examples and by random edits against a plain model. After each of those edits, the model checks that no unseen work was removed, that no unseen commit was shifted, and that no dragged crease was bent. That accepted edits and their numbers survive crashes and disk faults is tested by simulation. A script runs the built server with a crowd of clients, a kill, and the largest pattern.
