@@ -26,5 +26,6 @@
 - A move never merges two vertices or two creases. It's rejected, as is a new vertex that would pinch two creases into one.
 - An edit can't name a vertex or a crease that it adds itself, so a crease is drawn in one edit and committed in a later one.
 - An accepted edit makes a revision even if rebasing left it nothing to change.
+- Committing a crease that's already committed changes nothing, so it isn't in the way of anyone's stale edit.
 - If several vertices wouldn't fold flat, the one with the lowest id is named.
 - Connections with the same name are one author, and share its edit numbers.
