@@ -86,4 +86,4 @@ The proofs take the store's word for what its tables do.
 
 **Checked at run time.** Before any change is saved, the flat-folding test is run on every inner vertex whose committed creases it altered.
 
-**Only tested.** Splitting, rebasing and conflicts, and that replaying the revisions gives the server's pattern, are tested by examples and by random edits against a plain model. After each of those edits, the model checks that no unseen work was removed, that no unseen commit was shifted, and that no dragged crease was bent. That accepted edits and their numbers survive crashes and disk faults is tested by simulation. A script runs the built server with a crowd of clients, a kill, and the largest pattern.
+**Only tested.** Splitting, rebasing and conflicts, and that replaying the revisions gives the server's pattern, are tested by examples and by random edits against a plain model. After each of those edits, the model checks that no unseen work was removed, that no unseen commit was shifted, and that no dragged crease was bent, unless its author had already worked from a later base. That accepted edits and their numbers survive crashes and disk faults is tested by simulation. A script runs the built server with a crowd of clients, a kill, and the largest pattern.
