@@ -47,7 +47,7 @@ pub fn perform(before: Pattern, ops: [Op], take budget: Budget = Budget()) -> Wo
     fail Problem.full
   }
 
-  if folding.first_problem(before, work.pattern) is some(problem) { fail problem }
+  if folding.first_problem(before, work.pattern, work.refolded) is some(problem) { fail problem }
   work
 }
 

@@ -4,21 +4,9 @@ import ./ids { VertexId }
 import ./pattern { Pattern }
 import ./problem { OddCreases, Problem, UnequalAngles }
 
-// `before` has to fold flat, since only the vertices whose committed creases differ are looked at.
-// They're found by comparing the tables, so it doesn't matter which operation made the difference.
-pub fn first_problem(before: Pattern, after: Pattern) -> Problem? {
-  var affected = Set<VertexId>()
-  _ = after.creases.all_changes(before.creases, (_, old_row, new_row) => {
-    for row in [old_row, new_row] {
-      if row is some(crease) and crease.is_committed {
-        affected.extend([crease.from.vertex, crease.to.vertex])
-      }
-    }
-
-    true
-  })
-
-  for id in affected.keys().sorted_by(id => Int(id)) {
+// Tests these vertices of `after`. The others have to fold flat already.
+pub fn first_problem(before: Pattern, after: Pattern, vertices: Set<VertexId>) -> Problem? {
+  for id in vertices.keys().sorted_by(id => Int(id)) {
     if problem_at(before, after, id) is some(problem) { return problem }
   }
 

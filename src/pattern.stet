@@ -15,6 +15,12 @@ pub fn Crease.far_end(self, vertex: VertexId) -> Vertex {
   if @from.vertex == vertex { @to } else { @from }
 }
 
+fn Crease.ends(self) -> List<VertexId> { [@from.vertex, @to.vertex] }
+
+fn Crease.folded_ends(self) -> List<VertexId> {
+  if @is_committed { @ends() } else { [] }
+}
+
 // Says which two vertices a crease joins.
 pub data Link { crease: CreaseId, from: VertexId, to: VertexId }
 
@@ -104,6 +110,25 @@ pub fn Pattern.creases_at(self, vertex: VertexId) -> List<(CreaseId, Crease)> {
 }
 
 // ## Changing
+
+// Returns the vertices whose committed creases the change would alter.
+pub fn Pattern.refolded_by(self, change: Change) -> List<VertexId> {
+  match change {
+    :vertex_added(_) | :vertex_deleted(_) | :crease_added(_) => []
+    :vertex_moved(moved) =>
+      @creases_at(moved.vertex).flat_map(((_, crease)) => crease.folded_ends())
+    :crease_committed(subject) => @crease(subject.crease).ends()
+    :crease_moved(link) => @refolded_by_replacing(link.crease, [link])
+    :crease_split(split) => @refolded_by_replacing(split.crease, split.pieces)
+    :crease_deleted(subject) => @crease(subject.crease).folded_ends()
+  }
+}
+
+fn Pattern.refolded_by_replacing(self, id: CreaseId, links: [Link]) -> List<VertexId> {
+  crease = @crease(id)
+  if not crease.is_committed { return [] }
+  crease.ends() + links.map(link => link.from) + links.map(link => link.to)
+}
 
 // This is the only way to alter a pattern, so a list of changes can't leave anything out.
 pub fn Pattern.apply(edit self, change: Change) {

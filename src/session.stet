@@ -5,7 +5,6 @@ import server/saved_state
 import server/store
 import ./budget { Budget }
 import ./editor { Op }
-import ./folding
 import ./history { Background, History, Revision }
 import ./ids { Author, EditNumber, RevisionNumber }
 import ./news
@@ -13,6 +12,7 @@ import ./pattern { Pattern, Run }
 import ./problem { Problem }
 import ./rebase { rebase }
 import ./receipts { Outcome, Receipt, Receipts }
+import ./safeguard
 import ./workspace { Workspace }
 
 pub type Session {
@@ -30,7 +30,7 @@ pub const database = saved_state.Database<Session>.new()
 pub Session is saved_state.Stored {
   // This runs after every change, whatever code made it, and nothing is saved if it's broken.
   fn rules(before: Session, after: Session, edit tx: saved_state.Tx) {
-    folds_flat = folding.first_problem(before.pattern, after.pattern) is none
+    folds_flat = safeguard.keeps_flat(before.pattern, after.pattern)
     tx.guard_rule("committed creases fold flat at every vertex inside the sheet", folds_flat)
   }
 }

@@ -8,7 +8,8 @@ import ./pattern { Change, Crease, Link, Pattern, Vertex }
 pub type Workspace {
   pub readonly pattern: Pattern,
   pub readonly changes: List<Change> = [],
-  pub readonly lifted: List<Link> = [],  // The ends that each moved crease had.
+  pub readonly lifted: List<Link> = [],          // The ends that each moved crease had.
+  pub readonly refolded: Set<VertexId> = Set(),  // Those whose committed creases were altered.
   budget: Budget,
   newly_drawn: Set<CreaseId> = Set(),
 }
@@ -25,6 +26,7 @@ pub fn Workspace.apply(edit self, take change: Change) {
     for piece in split.pieces { @newly_drawn.add(piece.crease) }
   }
 
+  @refolded.extend(@pattern.refolded_by(change))
   @pattern.apply(change)
   @changes.push(change)
 }

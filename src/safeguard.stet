@@ -1,0 +1,38 @@
+// A second opinion on flat folding, which the store asks for before it saves anything. The editor
+// works out which vertices to test from the changes that it makes. This compares the tables
+// instead, and uses nothing of folding.stet, so that one slip can't get past both.
+import ./angles
+import ./ids { VertexId }
+import ./pattern { Pattern }
+
+// `before` has to fold flat, since only the vertices whose committed creases differ are looked at.
+pub fn keeps_flat(before: Pattern, after: Pattern) -> Bool {
+  var altered = Set<VertexId>()
+  _ = after.creases.all_changes(before.creases, (_, old_row, new_row) => {
+    for row in [old_row, new_row] {
+      if row is some(crease) and crease.is_committed {
+        altered.extend([crease.from.vertex, crease.to.vertex])
+      }
+    }
+
+    true
+  })
+
+  altered.all(id => is_flat_at(after, id))
+}
+
+// Positions come from the vertices, as a client's do, and not from the creases' copies of them.
+fn is_flat_at(pattern: Pattern, id: VertexId) -> Bool {
+  at = pattern.vertices.get(id) else return true
+  if at.is_on_edge() { return true }
+
+  var directions = List<angles.Direction>()
+  for (_, crease) in pattern.creases_at(id) {
+    if not crease.is_committed { continue }
+    other = if crease.to.vertex == id { crease.from.vertex } else { crease.to.vertex }
+    directions.push(angles.direction(at, pattern.vertex(other).at))
+  }
+
+  directions.sort()
+  angles.judge(directions) is :flat
+}
