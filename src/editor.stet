@@ -6,6 +6,7 @@ import ./geometry { Point }
 import ./ids { CreaseId, Item, VertexId }
 import ./pattern { CreaseSubject, Link, Pattern, Vertex, VertexSubject }
 import ./problem { Place, Problem, Subject }
+import ./replica
 import ./splitting
 import ./workspace { Workspace }
 
@@ -36,6 +37,8 @@ pub Op is Json { tag = :member("op") }
 // Returns the edited pattern, with the changes that made it. Creases are only split and checked
 // after the last operation, so how they lie in between doesn't matter.
 pub fn perform(before: Pattern, ops: [Op], take budget: Budget = Budget()) -> Workspace {
+  claim if succeeds { replica.leads_to(before, result.changes, result.pattern) }
+
   var work = Workspace(copy before, budget)
   for op in ops {
     check_known(before, op)  // What the edit adds can't be named, since its ids would be guesses.

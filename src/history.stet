@@ -34,9 +34,20 @@ pub fn History.new() -> History { History {} }
 
 pub fn History.get(self, number: Int) -> Revision? { @revisions.get(number) }
 
+// Whether each revision of the earlier history is as it was, unless it has been forgotten.
+pub spec fn History.keeps_revisions_of(self, earlier: History) -> Bool {
+  every number: Int {
+    if number <= earlier.latest and @get(number) is not none {
+      identical(@get(number), earlier.get(number))
+    }
+  }
+}
+
 // Forgets the oldest revisions to stay within the capacity, but never the one that it adds.
 pub fn History.add(edit self, take revision: Revision, capacity: Size) {
   claim @latest == old @latest + 1
+  claim identical(@get(@latest), some(old revision))
+  claim @keeps_revisions_of(old self)
 
   @latest += 1
   @size += revision.size()

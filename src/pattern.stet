@@ -3,6 +3,7 @@ import json { Json }
 import server/store
 import ./geometry { Cell, Point, Segment }
 import ./ids { CreaseId, Item, VertexId }
+import ./replica { Replica }
 
 pub data Vertex is Json { vertex: VertexId, at: Point }
 
@@ -132,6 +133,11 @@ fn Pattern.refolded_by_replacing(self, id: CreaseId, links: [Link]) -> List<Vert
 
 // This is the only way to alter a pattern, so a list of changes can't leave anything out.
 pub fn Pattern.apply(edit self, change: Change) {
+  // A client that repeats the change on its copy gets the same pattern.
+  claim every replica: Replica {
+    if replica.shows(old self) { replica.after(change).shows(self) }
+  }
+
   match change {
     :vertex_added(Vertex { vertex, at }) => {
       @vertices.insert(vertex, at)
@@ -153,13 +159,31 @@ pub fn Pattern.apply(edit self, change: Change) {
     :crease_split(Split { crease, pieces }) => {
       is_committed = @crease(crease).is_committed
       @creases.remove(crease)
-      for piece in pieces { @add_crease(piece, is_committed) }
+      @add_pieces(pieces, is_committed)
     }
     :crease_deleted(CreaseSubject { crease }) => @creases.remove(crease)
   }
 }
 
+fn Pattern.add_pieces(edit self, pieces: [Link], is_committed: Bool) {
+  claim every replica: Replica {
+    if replica.shows(old self) { replica.with_lines(pieces, is_committed).shows(self) }
+  }
+
+  for done, piece in pieces {
+    invariant every replica: Replica {
+      if replica.shows(old self) { replica.with_lines(pieces[..done], is_committed).shows(self) }
+    }
+
+    @add_crease(piece, is_committed)
+  }
+}
+
 fn Pattern.add_crease(edit self, link: Link, is_committed: Bool) {
+  claim every replica: Replica {
+    if replica.shows(old self) { replica.with_line(link, is_committed).shows(self) }
+  }
+
   @creases.insert(link.crease, Crease {
     from: @vertex(link.from),
     to: @vertex(link.to),
@@ -170,8 +194,18 @@ fn Pattern.add_crease(edit self, link: Link, is_committed: Bool) {
 }
 
 fn Pattern.move_vertex(edit self, moved: Vertex) {
+  claim every id: VertexId {
+    @vertices.row(id) == if id == moved.vertex { some(moved.at) } else { (old @vertices).row(id) }
+  }
+
+  claim every id: CreaseId { replica.line_in(self, id) == replica.line_in(old self, id) }
+
   @vertices.put(moved.vertex, moved.at)
   for (id, crease) in @creases_at(moved.vertex) {
+    invariant every other: CreaseId {
+      replica.line_in(self, other) == replica.line_in(old self, other)
+    }
+
     @creases.put(id, Crease {
       ..crease,
       from: @vertex(crease.from.vertex),

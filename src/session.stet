@@ -12,6 +12,7 @@ import ./pattern { Pattern, Run }
 import ./problem { Problem }
 import ./rebase { rebase }
 import ./receipts { Outcome, Receipt, Receipts }
+import ./replica
 import ./safeguard
 import ./workspace { Workspace }
 
@@ -32,7 +33,22 @@ pub Session is saved_state.Stored {
   fn rules(before: Session, after: Session, edit tx: saved_state.Tx) {
     folds_flat = safeguard.keeps_flat(before.pattern, after.pattern)
     tx.guard_rule("committed creases fold flat at every vertex inside the sheet", folds_flat)
+
+    // **The same pattern for everyone,** whichever code changes the session.
+    if not tx.skips_proof {
+      proved require is_recorded(before, after)
+    }
   }
+}
+
+// The pattern only changes along with one new revision, whose changes turn any copy of the old
+// pattern into a copy of the new one. An earlier revision may be forgotten, but is never rewritten.
+spec fn is_recorded(before: Session, after: Session) -> Bool {
+  if identical(after.history, before.history) { return identical(after.pattern, before.pattern) }
+  after.history.latest == before.history.latest + 1
+    and after.history.get(after.history.latest) is some(revision)
+    and replica.leads_to(before.pattern, revision.changes.value, after.pattern)
+    and after.history.keeps_revisions_of(before.history)
 }
 
 // `base` is the revision that the author saw.
@@ -67,6 +83,8 @@ pub fn Session.submit(
   } else {
     identical(@pattern, old @pattern) and identical(@history, old @history)
   }
+
+  claim is_recorded(old self, self)
 
   // The base is left out, so that a client that resends with a newer one still gets its answer.
   digest = sha256.sha256(json.encode(request.ops))

@@ -4,6 +4,7 @@ import ./budget { Budget, steps_per_cell, steps_per_row, steps_per_search }
 import ./geometry { Cell, Point, Segment }
 import ./ids { CreaseId, VertexId }
 import ./pattern { Change, Crease, Link, Pattern, Vertex }
+import ./replica
 
 pub type Workspace {
   pub readonly pattern: Pattern,
@@ -12,10 +13,15 @@ pub type Workspace {
   pub readonly refolded: Set<VertexId> = Set(),  // Those whose committed creases were altered.
   budget: Budget,
   newly_drawn: Set<CreaseId> = Set(),
+  pub readonly start: ProofOnly<Pattern>,
 }
+  // The changes leave nothing out.
+  claim replica.leads_to(@start, @changes, @pattern)
 
 pub fn Workspace.new(take pattern: Pattern, take budget: Budget) -> Workspace {
-  Workspace { pattern, budget }
+  claim identical(result.start, old pattern)
+
+  Workspace { start: proof_only(pattern), pattern, budget }
 }
 
 pub fn Workspace.apply(edit self, take change: Change) {
