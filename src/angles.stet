@@ -11,8 +11,10 @@ const tolerance = degree / 100
 pub type Direction = Int where 0 <= it < full_turn
 
 pub fn direction(from: Point, to: Point) -> Direction {
+  claim never panics  // The store's rule about flat folding needs every direction to exist.
+
   degrees = F64(to.y - from.y).atan2(F64(to.x - from.x)).to_degrees()
-  angle = (degrees * F64(degree)).round().to_int() else panic("it's within half a turn of 0")
+  angle = (degrees * F64(degree)).round().to_int_clamped(-full_turn / 2, full_turn / 2)
   angle.floor_mod(full_turn)
 }
 
@@ -24,9 +26,7 @@ pub fn judge(directions: [Direction]) -> Verdict {
 
   // **Flat folding.** Creases pass exactly when they're even in number, and the sums of alternate
   // angles are within 0.01 degrees.
-  spec pairs = directions.size / 2
-  spec gap = (alternate_sum(directions, 0, pairs) - alternate_sum(directions, 1, pairs)).abs()
-  claim (result is :flat) == (directions.size % 2 == 0 and gap <= 10_000_000)
+  claim (result is :flat) == fold_flat(directions)
   claim (result is :odd) == (directions.size % 2 == 1)
 
   // Paper can't fold along a line with a kink in it, and always can along a straight one.
@@ -49,6 +49,13 @@ pub fn judge(directions: [Direction]) -> Verdict {
   second_sum = full_turn - first_sum
   difference = (first_sum - second_sum).abs()
   if difference <= tolerance { :flat } else { :unequal(difference) }
+}
+
+// The directions have to be in order.
+pub spec fn fold_flat(directions: [Direction]) -> Bool {
+  pairs = directions.size / 2
+  gap = (alternate_sum(directions, 0, pairs) - alternate_sum(directions, 1, pairs)).abs()
+  directions.size % 2 == 0 and gap <= 10_000_000
 }
 
 // The sum of `count` angles between neighbouring creases, taking every other one from `first` on.

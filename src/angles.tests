@@ -15,3 +15,10 @@ test "directions run from the x axis toward the y axis" {
   just_below = direction(Point { x: 0, y: 1 }, Point { x: 1_000_000_000, y: 0 })
   expect just_below == full_turn - 57
 }
+
+test "going in a direction leads to the point that it was taken from" (from: Point, to: Point) {
+  radians = (F64(direction(from, to)) / 1e9).to_radians()
+  (dx, dy) = (F64(to.x - from.x), F64(to.y - from.y))
+  length = (dx * dx + dy * dy).sqrt()
+  expect (length * radians.cos() - dx).abs() < 0.02 and (length * radians.sin() - dy).abs() < 0.02
+}

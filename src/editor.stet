@@ -1,6 +1,7 @@
 // Carries out an edit's operations on a pattern.
 import json { Json }
 import ./budget { Budget }
+import ./flatness
 import ./folding
 import ./geometry { Point }
 import ./ids { CreaseId, Item, VertexId }
@@ -38,6 +39,7 @@ pub Op is Json { tag = :member("op") }
 // after the last operation, so how they lie in between doesn't matter.
 pub fn perform(before: Pattern, ops: [Op], take budget: Budget = Budget()) -> Workspace {
   claim if succeeds { replica.leads_to(before, result.changes, result.pattern) }
+  claim if succeeds and flatness.is_flat(before) { flatness.is_flat(result.pattern) }
 
   var work = Workspace(copy before, budget)
   for op in ops {
@@ -51,6 +53,14 @@ pub fn perform(before: Pattern, ops: [Op], take budget: Budget = Budget()) -> Wo
   }
 
   if folding.first_problem(before, work.pattern, work.refolded) is some(problem) { fail problem }
+  prove every id: VertexId {
+    if flatness.is_flat(before) and not work.refolded.has(id) {
+      flatness.is_flat_at(work.pattern, id)
+    }
+  } by {
+    flatness.stays_flat(before, work.pattern, id)
+  }
+
   work
 }
 

@@ -1,11 +1,16 @@
 // Finds the vertices where an edit would stop the pattern from folding flat.
 import ./angles
-import ./ids { VertexId }
-import ./pattern { Pattern }
+import ./flatness { are_folds_at, directions_of, is_flat_at, is_true_of, names }
+import ./ids { CreaseId, VertexId }
+import ./pattern { Crease, Pattern }
 import ./problem { OddCreases, Problem, UnequalAngles }
 
 // Tests these vertices of `after`. The others have to fold flat already.
 pub fn first_problem(before: Pattern, after: Pattern, vertices: Set<VertexId>) -> Problem? {
+  // It finds a problem exactly when there is one, and names a vertex that's at fault.
+  claim (result is none) == every id in vertices { is_flat_at(after, id) }
+  claim if result is some(problem) { is_true_of(problem, after) }
+
   for id in vertices.keys().sorted_by(id => Int(id)) {
     if problem_at(before, after, id) is some(problem) { return problem }
   }
@@ -14,11 +19,23 @@ pub fn first_problem(before: Pattern, after: Pattern, vertices: Set<VertexId>) -
 }
 
 fn problem_at(before: Pattern, after: Pattern, id: VertexId) -> Problem? {
+  claim (result is none) == is_flat_at(after, id)
+  claim if result is some(problem) { names(problem, after, id) }
+
   at = try after.vertices.get(id)
   if at.is_on_edge() { return none }
 
   committed = after.creases_at(id).filter(((_, crease)) => crease.is_committed)
   directions = committed.map(((_, crease)) => angles.direction(at, crease.far_end(id).at))
+  prove are_folds_at(committed, after, id)
+  prove directions == directions_of(committed, id, at)
+  prove every folds: List<(CreaseId, Crease)> {
+    if are_folds_at(folds, after, id) {
+      directions_of(folds, id, at).sorted() == directions.sorted()
+    }
+  } by {
+    flatness.order_is_ignored(folds, committed, after, id, at)
+  }
 
   // A vertex that a rejected edit added never comes to exist, so only its position names it.
   vertex: VertexId? = if before.vertices.has(id) { id } else { none }

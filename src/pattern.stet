@@ -16,6 +16,10 @@ pub fn Crease.far_end(self, vertex: VertexId) -> Vertex {
   if @from.vertex == vertex { @to } else { @from }
 }
 
+pub spec fn Crease.ends_at(self, vertex: VertexId) -> Bool {
+  @from.vertex == vertex or @to.vertex == vertex
+}
+
 fn Crease.ends(self) -> List<VertexId> { [@from.vertex, @to.vertex] }
 
 fn Crease.folded_ends(self) -> List<VertexId> {
@@ -61,6 +65,10 @@ data CreaseIndexes { end: store.Index<VertexId>, cell: store.Index<Cell> }
 
 CreaseIndexes is store.Indexes<CreaseId, Crease> {
   fn add_keys(edit self, _id: CreaseId, crease: Crease) {
+    claim every vertex: VertexId {
+      @end.has(vertex) == ((old @end).has(vertex) or crease.ends_at(vertex))
+    }
+
     @end.add(crease.from.vertex)
     @end.add(crease.to.vertex)
     for cell in crease.segment().cells() { @cell.add(cell) }
@@ -78,6 +86,26 @@ pub type Pattern {
 pub Pattern is store.Tables
 
 pub fn Pattern.new() -> Pattern { Pattern {} }
+
+// Whether each crease's ends exist, and are where it says that they are.
+pub spec fn Pattern.is_joined_up(self) -> Bool {
+  every id: CreaseId {
+    if @creases.row(id) is some(crease) {
+      @vertices.row(crease.from.vertex) == crease.from.at
+        and @vertices.row(crease.to.vertex) == crease.to.at
+    }
+  }
+}
+
+// Returns the crease, if it's committed and ends at the vertex.
+pub spec fn Pattern.fold_at(self, vertex: VertexId, id: CreaseId) -> Crease? {
+  crease = try @creases.row(id)
+  if crease.is_committed and crease.ends_at(vertex) { crease } else { none }
+}
+
+pub spec fn have_same_folds(one: Pattern, other: Pattern, vertex: VertexId) -> Bool {
+  every id: CreaseId { one.fold_at(vertex, id) == other.fold_at(vertex, id) }
+}
 
 // ## Reading
 
@@ -107,6 +135,13 @@ pub fn Pattern.creases_in(self, cell: Cell) -> List<(CreaseId, Crease)> {
 }
 
 pub fn Pattern.creases_at(self, vertex: VertexId) -> List<(CreaseId, Crease)> {
+  claim every (id, crease) in result { @creases.row(id) == crease and crease.ends_at(vertex) }
+  claim every id: CreaseId {
+    if @creases.row(id) is some(crease) and crease.ends_at(vertex) { result.has((id, crease)) }
+  }
+
+  claim result.all_distinct(row => row.0)
+
   @creases.all_with_key(it => it.end, vertex).to_list()
 }
 
@@ -138,13 +173,23 @@ pub fn Pattern.apply(edit self, change: Change) {
     if replica.shows(old self) { replica.after(change).shows(self) }
   }
 
+  claim if (old self).is_joined_up() { @is_joined_up() }
+  claim if (old self).is_joined_up() and (old self).refolded_by(change) returns refolded {
+    every vertex: VertexId {
+      refolded.has(vertex) or have_same_folds(old self, self, vertex)
+    }
+  }
+
   match change {
     :vertex_added(Vertex { vertex, at }) => {
       @vertices.insert(vertex, at)
       @next_id = Int(vertex) + 1
     }
     :vertex_moved(moved) => @move_vertex(moved)
-    :vertex_deleted(VertexSubject { vertex }) => @vertices.remove(vertex)
+    :vertex_deleted(VertexSubject { vertex }) => {
+      if not @creases_at(vertex).is_empty() { panic("its creases are deleted first") }
+      @vertices.remove(vertex)
+    }
     :crease_added(link) => @add_crease(link, is_committed: false)
     :crease_committed(CreaseSubject { crease }) => {
       @creases.put(crease, Crease { ..@crease(crease), is_committed: true })
@@ -170,7 +215,21 @@ fn Pattern.add_pieces(edit self, pieces: [Link], is_committed: Bool) {
     if replica.shows(old self) { replica.with_lines(pieces, is_committed).shows(self) }
   }
 
+  claim if (old self).is_joined_up() { @is_joined_up() }
+  claim every vertex: VertexId {
+    if not is_committed or pieces.all(piece => piece.from != vertex and piece.to != vertex) {
+      have_same_folds(old self, self, vertex)
+    }
+  }
+
   for done, piece in pieces {
+    invariant if (old self).is_joined_up() { @is_joined_up() }
+    invariant every vertex: VertexId {
+      if not is_committed or pieces.all(each => each.from != vertex and each.to != vertex) {
+        have_same_folds(old self, self, vertex)
+      }
+    }
+
     invariant every replica: Replica {
       if replica.shows(old self) { replica.with_lines(pieces[..done], is_committed).shows(self) }
     }
@@ -182,6 +241,13 @@ fn Pattern.add_pieces(edit self, pieces: [Link], is_committed: Bool) {
 fn Pattern.add_crease(edit self, link: Link, is_committed: Bool) {
   claim every replica: Replica {
     if replica.shows(old self) { replica.with_line(link, is_committed).shows(self) }
+  }
+
+  claim if (old self).is_joined_up() { @is_joined_up() }
+  claim every vertex: VertexId {
+    if not is_committed or (link.from != vertex and link.to != vertex) {
+      have_same_folds(old self, self, vertex)
+    }
   }
 
   @creases.insert(link.crease, Crease {
@@ -200,8 +266,28 @@ fn Pattern.move_vertex(edit self, moved: Vertex) {
 
   claim every id: CreaseId { replica.line_in(self, id) == replica.line_in(old self, id) }
 
+  claim if (old self).is_joined_up() { @is_joined_up() }
+  claim every id: CreaseId {
+    if not ((old @creases).row(id) is some(crease) and crease.ends_at(moved.vertex)) {
+      @creases.row(id) == (old @creases).row(id)
+    }
+  }
+
   @vertices.put(moved.vertex, moved.at)
-  for (id, crease) in @creases_at(moved.vertex) {
+  dragged = @creases_at(moved.vertex)
+  for done, (id, crease) in dragged {
+    invariant every other: CreaseId {
+      if not ((old @creases).row(other) is some(was) and was.ends_at(moved.vertex)) {
+        @creases.row(other) == (old @creases).row(other)
+      }
+    }
+
+    invariant every (other, _) in dragged[..done] {
+      @creases.row(other) is some(now)
+        and @vertices.row(now.from.vertex) == now.from.at
+        and @vertices.row(now.to.vertex) == now.to.at
+    }
+
     invariant every other: CreaseId {
       replica.line_in(self, other) == replica.line_in(old self, other)
     }

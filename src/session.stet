@@ -5,6 +5,7 @@ import server/saved_state
 import server/store
 import ./budget { Budget }
 import ./editor { Op }
+import ./flatness
 import ./history { Background, History, Revision }
 import ./ids { Author, EditNumber, RevisionNumber }
 import ./news
@@ -34,12 +35,17 @@ pub Session is saved_state.Stored {
     folds_flat = safeguard.keeps_flat(before.pattern, after.pattern)
     tx.guard_rule("committed creases fold flat at every vertex inside the sheet", folds_flat)
 
-    // **The same pattern for everyone,** whichever code changes the session.
     if not tx.skips_proof {
+      // **Flat folding.** No change spoils a vertex, whether or not the editor looked at it.
+      proved require if flatness.is_flat(before.pattern) { flatness.is_flat(after.pattern) }
+
+      // **The same pattern for everyone.**
       proved require is_recorded(before, after)
     }
   }
 }
+
+pub proof fn blank_sheet_is_flat() { claim flatness.is_flat(Session {}.pattern) }
 
 // The pattern only changes along with one new revision, whose changes turn any copy of the old
 // pattern into a copy of the new one. An earlier revision may be forgotten, but is never rewritten.
@@ -85,6 +91,7 @@ pub fn Session.submit(
   }
 
   claim is_recorded(old self, self)
+  claim if flatness.is_flat(old @pattern) { flatness.is_flat(@pattern) }
 
   // The base is left out, so that a client that resends with a newer one still gets its answer.
   digest = sha256.sha256(json.encode(request.ops))

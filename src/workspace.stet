@@ -3,7 +3,7 @@
 import ./budget { Budget, steps_per_cell, steps_per_row, steps_per_search }
 import ./geometry { Cell, Point, Segment }
 import ./ids { CreaseId, VertexId }
-import ./pattern { Change, Crease, Link, Pattern, Vertex }
+import ./pattern { Change, Crease, have_same_folds, Link, Pattern, Vertex }
 import ./replica
 
 pub type Workspace {
@@ -17,6 +17,13 @@ pub type Workspace {
 }
   // The changes leave nothing out.
   claim replica.leads_to(@start, @changes, @pattern)
+
+  // Nor do the refolded vertices.
+  claim if @start.is_joined_up() {
+    @pattern.is_joined_up() and every vertex: VertexId {
+      @refolded.has(vertex) or have_same_folds(@start, @pattern, vertex)
+    }
+  }
 
 pub fn Workspace.new(take pattern: Pattern, take budget: Budget) -> Workspace {
   claim identical(result.start, old pattern)

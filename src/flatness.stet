@@ -1,0 +1,81 @@
+// What it means for a whole pattern to fold flat. Only claims use this, and it goes by the rows
+// themselves, with no index and no list of what has changed.
+import ./angles { Direction }
+import ./geometry { Point }
+import ./ids { CreaseId, VertexId }
+import ./pattern { Crease, have_same_folds, Pattern }
+import ./problem { OddCreases, Problem, UnequalAngles }
+
+// Whether committed creases fold flat at every vertex inside the sheet.
+pub spec fn is_flat(pattern: Pattern) -> Bool {
+  opaque
+  pattern.is_joined_up() and every id: VertexId { is_flat_at(pattern, id) }
+}
+
+pub spec fn is_flat_at(pattern: Pattern, id: VertexId) -> Bool {
+  at = pattern.vertices.row(id) else return true
+  if at.x == 0 or at.x == 1_000_000_000 or at.y == 0 or at.y == 1_000_000_000 { return true }
+  every folds: List<(CreaseId, Crease)> {
+    if are_folds_at(folds, pattern, id) { angles.fold_flat(directions_of(folds, id, at).sorted()) }
+  }
+}
+
+pub spec fn directions_of(folds: [(CreaseId, Crease)], id: VertexId, at: Point) -> [Direction] {
+  folds.map(((_, crease)) => {
+    angles.direction(at, if crease.from.vertex == id { crease.to.at } else { crease.from.at })
+  })
+}
+
+// Whether the list has each of the committed creases at the vertex once, and nothing else.
+pub spec fn are_folds_at(folds: [(CreaseId, Crease)], pattern: Pattern, vertex: VertexId) -> Bool {
+  folds.all_distinct(row => row.0)
+    and (every (id, crease) in folds { pattern.fold_at(vertex, id) == crease })
+    and every id: CreaseId {
+      if pattern.fold_at(vertex, id) is some(crease) { folds.has((id, crease)) }
+    }
+}
+
+// Whether the problem names a vertex that doesn't fold flat.
+pub spec fn is_true_of(problem: Problem, pattern: Pattern) -> Bool {
+  any id: VertexId { names(problem, pattern, id) and not is_flat_at(pattern, id) }
+}
+
+pub spec fn names(problem: Problem, pattern: Pattern, id: VertexId) -> Bool {
+  match problem {
+    :odd_creases(OddCreases { vertex, at, .. })
+      | :unequal_angles(UnequalAngles { vertex, at, .. }) =>
+        pattern.vertices.row(id) == at and (vertex is none or vertex == id)
+    else => false
+  }
+}
+
+// ## Lemmas
+
+pub proof fn stays_flat(before: Pattern, after: Pattern, id: VertexId) {
+  require is_flat(before), after.is_joined_up(), have_same_folds(before, after, id)
+  claim is_flat_at(after, id)
+}
+
+pub proof fn order_is_ignored(
+  one: [(CreaseId, Crease)],
+  other: [(CreaseId, Crease)],
+  pattern: Pattern,
+  id: VertexId,
+  at: Point,
+) {
+  require are_folds_at(one, pattern, id), are_folds_at(other, pattern, id)
+  claim directions_of(one, id, at).sorted() == directions_of(other, id, at).sorted()
+
+  prove every row: (CreaseId, Crease) { one.count_of(row) == other.count_of(row) } by {
+    counted_once(one, row)
+    counted_once(other, row)
+  }
+
+  prove is_permutation(one, other)
+  prove is_permutation(directions_of(one, id, at), directions_of(other, id, at))
+}
+
+proof fn counted_once(rows: [(CreaseId, Crease)], row: (CreaseId, Crease)) {
+  require rows.all_distinct(each => each.0)
+  claim rows.count_of(row) == if rows.has(row) { 1 } else { 0 }
+}
