@@ -31,6 +31,15 @@ pub fn Receipts.get(self, author: Author, number: EditNumber) -> Receipt? {
   @latest.get((author, number))
 }
 
+// Whether every receipt of the earlier state is still here, if it's among its author's last 1,000.
+pub spec fn Receipts.keeps_recent(self, earlier: Receipts) -> Bool {
+  every author: Author, number: EditNumber {
+    if @next_number(author) - 1_000 <= number < earlier.next_number(author) {
+      @get(author, number) == earlier.get(author, number)
+    }
+  }
+}
+
 // Uses up the author's next number.
 pub fn Receipts.add(edit self, author: Author, take receipt: Receipt) {
   claim @next_number(author) == (old self).next_number(author) + 1
@@ -38,6 +47,8 @@ pub fn Receipts.add(edit self, author: Author, take receipt: Receipt) {
   claim every other: Text {
     other == author or @next_number(other) == (old self).next_number(other)
   }
+
+  claim @keeps_recent(old self)
 
   number = @next_number(author)
   @counts.put(author, number)

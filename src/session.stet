@@ -12,7 +12,7 @@ import ./news
 import ./pattern { Pattern, Run }
 import ./problem { Problem }
 import ./rebase { rebase }
-import ./receipts { Outcome, Receipt, Receipts }
+import ./receipts { Digest, Outcome, Receipt, Receipts }
 import ./replica
 import ./safeguard
 import ./workspace { Workspace }
@@ -60,6 +60,9 @@ spec fn is_recorded(before: Session, after: Session) -> Bool {
 // `base` is the revision that the author saw.
 pub data Edit { number: EditNumber, base: RevisionNumber, ops: List<Op> }
 
+// The base is left out, so that a client that resends with a newer one still gets its answer.
+fn Edit.digest(self) -> Digest { sha256.sha256(json.encode(@ops)) }
+
 pub type SkipReason = out_of_order | number_reused | answer_forgotten
 pub type Answer = handled(Outcome) | skipped(SkipReason)
 
@@ -93,8 +96,19 @@ pub fn Session.submit(
   claim is_recorded(old self, self)
   claim if flatness.is_flat(old @pattern) { flatness.is_flat(@pattern) }
 
-  // The base is left out, so that a client that resends with a newer one still gets its answer.
-  digest = sha256.sha256(json.encode(request.ops))
+  // **The first answer again.** An edit that has the next number is handled, and its answer is
+  // remembered for that author's next 999 edits. While it is, sending the edit again gets it.
+  claim if is_next { result is :handled(_) }
+  claim if result is :handled(outcome) { @remembers(author, request, outcome) }
+  claim @receipts.keeps_recent(old @receipts)
+  claim every outcome: Outcome {
+    if (old self).remembers(author, request, outcome) { result == :handled(outcome) }
+  }
+
+  claim (result == :skipped(:out_of_order))
+    == (request.number > (old @receipts).next_number(author))
+
+  digest = request.digest()
   next = @receipts.next_number(author)
   if request.number > next { return :skipped(:out_of_order) }
   if request.number < next {
@@ -109,6 +123,11 @@ pub fn Session.submit(
   outcome = @attempt(author, request, history_capacity)
   @receipts.add(author, Receipt { digest, outcome })
   :handled(outcome)
+}
+
+spec fn Session.remembers(self, author: Author, request: Edit, outcome: Outcome) -> Bool {
+  request.number < @receipts.next_number(author)
+    and @receipts.get(author, request.number) == Receipt { digest: request.digest(), outcome }
 }
 
 fn Session.attempt(edit self, author: Author, request: Edit, history_capacity: Size) -> Outcome {
