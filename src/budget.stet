@@ -9,7 +9,7 @@ pub const steps_per_search = 4
 pub const steps_per_row = 50   // for writing a vertex or a crease
 pub const steps_per_cell = 10  // for each cell that a crease is indexed by
 
-pub type Budget { steps_left: Size }
+pub type Budget { pub readonly steps_left: Size }
 
 pub fn Budget.new(steps: Size = steps_per_edit) -> Budget { Budget { steps_left: steps } }
 

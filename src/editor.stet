@@ -5,11 +5,11 @@ import ./flatness
 import ./folding
 import ./geometry { Point }
 import ./ids { CreaseId, Item, VertexId }
-import ./pattern { CreaseSubject, Link, Pattern, Vertex, VertexSubject }
+import ./pattern { CreaseSubject, is_commit, Link, Pattern, Vertex, VertexSubject }
 import ./problem { Place, Problem, Subject }
 import ./replica
 import ./splitting
-import ./workspace { Workspace }
+import ./workspace { max_steps_per_commit, Workspace }
 
 // A sheet with a grid of 200 by 200 squares fits within these.
 const max_vertices = 100_000
@@ -40,9 +40,21 @@ pub Op is Json { tag = :member("op") }
 pub fn perform(before: Pattern, ops: [Op], take budget: Budget = Budget()) -> Workspace {
   claim if succeeds { replica.leads_to(before, result.changes, result.pattern) }
   claim if succeeds and flatness.is_flat(before) { flatness.is_flat(result.pattern) }
+  spec can_afford = (old budget).steps_left >= 100 * max_steps_per_commit
+  claim if ops is [:commit(commit)] and is_fair_commit(before, commit.creases) and can_afford {
+    succeeds and is_commit(before, commit.creases, result.pattern)
+  }
 
   var work = Workspace(copy before, budget)
-  for op in ops {
+  for done, op in ops {
+    invariant if ops is [:commit(commit)] {
+      if done == 0 {
+        work.changes.is_empty() and identical(work.pattern, before) and work.budget == old budget
+      } else {
+        work.has_only_commits() and is_commit(before, commit.creases, work.pattern)
+      }
+    }
+
     check_known(before, op)  // What the edit adds can't be named, since its ids would be guesses.
     carry_out(edit work, op)
   }
@@ -62,6 +74,19 @@ pub fn perform(before: Pattern, ops: [Op], take budget: Budget = Budget()) -> Wo
   }
 
   work
+}
+
+// Whether these are at most 100 creases of a pattern that's within its limits, and it would fold
+// flat with them committed.
+pub spec fn is_fair_commit(pattern: Pattern, creases: [CreaseId]) -> Bool {
+  creases.size <= 100
+    and creases.all(id => pattern.creases.row(id) is not none)
+    and pattern.vertices.size() <= 100_000
+    and pattern.creases.size() <= 100_000
+    and flatness.is_flat(pattern)
+    and every after: Pattern {
+      if is_commit(pattern, creases, after) { flatness.is_flat(after) }
+    }
 }
 
 // Returns the vertices and creases that an operation names.
@@ -117,11 +142,29 @@ fn carry_out(edit work: Workspace, op: Op) {
       work.apply(:crease_moved(Link { crease: move.crease, from, to }))
     }
     :delete_crease(delete) => work.apply(:crease_deleted(delete))
-    :commit(commit) => for crease in commit.creases {
-      if work.pattern.crease(crease).is_committed { continue }
-      work.apply(:crease_committed(CreaseSubject { crease }))
-    }
+    :commit(commit) => commit_creases(edit work, commit.creases)
   }
+}
+
+fn commit_creases(edit work: Workspace, creases: [CreaseId]) {
+  spec can_afford = (old work).budget.steps_left >= creases.size * max_steps_per_commit
+  claim if can_afford { succeeds }
+  claim if succeeds { has_committed(old work, creases, work) }
+
+  for done, crease in creases {
+    invariant has_committed(old work, creases[..done], work)
+    invariant if can_afford {
+      work.budget.steps_left >= (creases.size - done) * max_steps_per_commit
+    }
+
+    if work.pattern.crease(crease).is_committed { continue }
+    work.apply(:crease_committed(CreaseSubject { crease }))
+  }
+}
+
+spec fn has_committed(before: Workspace, creases: [CreaseId], after: Workspace) -> Bool {
+  is_commit(before.pattern, creases, after.pattern)
+    and (after.has_only_commits() or not before.has_only_commits())
 }
 
 fn find_ends(edit work: Workspace, from: Anchor, to: Anchor) -> (VertexId, VertexId) {

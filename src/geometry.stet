@@ -96,13 +96,19 @@ pub fn Point.cell(self) -> Cell { @x / cell_size * cells_per_side + @y / cell_si
 
 // Returns every cell that has a point that's near the segment.
 pub fn Segment.cells(self) -> List<Cell> {
+  claim result.size <= cells_per_side * cells_per_side
+
   (left, right) = if @from.x <= @to.x { (@from, @to) } else { (@to, @from) }
   var cells = List<Cell>()
   for column in stripe(left.x - snap_distance)..=stripe(right.x + snap_distance) {
+    invariant cells.size <= column * cells_per_side
+
     first_y = height_at(left, right, column * cell_size - snap_distance)
     last_y = height_at(left, right, (column + 1) * cell_size + snap_distance)
     margin = snap_distance + 1  // The heights are rounded.
     for row in stripe(min(first_y, last_y) - margin)..=stripe(max(first_y, last_y) + margin) {
+      invariant cells.size <= column * cells_per_side + row
+
       cells.push(column * cells_per_side + row)
     }
   }

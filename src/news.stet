@@ -37,6 +37,8 @@ data Source { revision: RevisionNumber, author: Author, is_own: Bool }
 
 // `pattern` is today's.
 pub fn since(history: History, base: RevisionNumber, reader: Author, pattern: Pattern) -> News {
+  claim if base == history.latest { result.is_blank() }
+
   var news = News {}
   for number in base + 1..=history.latest {
     revision = history.get(number) else panic("the base was checked")
@@ -55,6 +57,14 @@ pub fn since(history: History, base: RevisionNumber, reader: Author, pattern: Pa
   }
 
   news
+}
+
+pub spec fn News.is_blank(self) -> Bool {
+  @added.is_empty()
+    and @origins.is_empty()
+    and @remains.is_empty()
+    and @events.is_empty()
+    and @indirect_events.is_empty()
 }
 
 pub fn News.is_unseen(self, item: Item) -> Bool { @added.has(item) }

@@ -107,6 +107,17 @@ pub spec fn have_same_folds(one: Pattern, other: Pattern, vertex: VertexId) -> B
   every id: CreaseId { one.fold_at(vertex, id) == other.fold_at(vertex, id) }
 }
 
+// Whether these creases are committed in `after`, and nothing else differs.
+pub spec fn is_commit(before: Pattern, ids: [CreaseId], after: Pattern) -> Bool {
+  identical(after.vertices, before.vertices)
+    and after.creases.size() == before.creases.size()
+    and every id: CreaseId {
+      expected = before.creases.row(id)
+        .map(crease => Crease { ..crease, is_committed: crease.is_committed or ids.has(id) })
+      after.creases.row(id) == expected
+    }
+}
+
 // ## Reading
 
 pub fn Pattern.vertex(self, id: VertexId) -> Vertex {

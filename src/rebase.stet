@@ -11,8 +11,50 @@ pub data Rebased { ops: List<Op>, straightened: List<Run> }
 
 // Returns operations that do to today's pattern what these were meant to do to the old one.
 pub fn rebase(ops: [Op], take news: News, pattern: Pattern, edit budget: Budget) -> Rebased {
+  claim if (old news).is_blank() and is_affordable_commit(ops, old budget) {
+    succeeds
+      and is_same_commit(ops, result.ops)
+      and budget.steps_left >= old budget.steps_left - 400
+  }
+
+  // A conflict over what someone did to the very item comes first, whichever operation has it.
+  rebased = rebase_each(ops, edit news, pattern, edit budget)
+  dragged = refuse_all_indirect(ops, news, pattern)
+  straightened = runs_to_straighten(dragged, rebased, news, pattern)
+  Rebased {
+    ops: rebased + straightened.flat_map(run => straightening.straighten(run)),
+    straightened,
+  }
+}
+
+spec fn is_affordable_commit(ops: [Op], budget: Budget) -> Bool {
+  ops is [:commit(commit)] and commit.creases.size <= 100 and budget.steps_left >= 400
+}
+
+spec fn is_same_commit(ops: [Op], rebased: [Op]) -> Bool {
+  ops is [:commit(asked)]
+    and rebased is [:commit(given)]
+    and given.creases.size <= asked.creases.size
+    and every id: CreaseId { given.creases.has(id) == asked.creases.has(id) }
+}
+
+fn rebase_each(ops: [Op], edit news: News, pattern: Pattern, edit budget: Budget) -> List<Op> {
+  spec is_plain = (old news).is_blank() and is_affordable_commit(ops, old budget)
+  claim if is_plain {
+    succeeds
+      and is_same_commit(ops, result)
+      and budget.steps_left >= old budget.steps_left - 400
+      and news.is_blank()
+  }
+
   var rebased = List<Op>(), moved_creases = Set<CreaseId>()
-  for op in ops {
+  for done, op in ops {
+    invariant if is_plain {
+      news.is_blank()
+        and budget.steps_left >= old budget.steps_left - 400 * done
+        and if done == 0 { rebased.is_empty() } else { is_same_commit(ops, rebased) }
+    }
+
     for item in op.items() {
       if news.is_unseen(item) { fail Problem.unknown(Subject { item }) }
     }
@@ -28,7 +70,13 @@ pub fn rebase(ops: [Op], take news: News, pattern: Pattern, edit budget: Budget)
     }
   }
 
-  // A conflict over what someone did to the very item comes first, whichever operation has it.
+  rebased
+}
+
+// Returns the vertices that the operations drag.
+fn refuse_all_indirect(ops: [Op], news: News, pattern: Pattern) -> Set<VertexId> {
+  claim if news.is_blank() and ops is [:commit(_)] { succeeds and result.is_empty() }
+
   var dragged = Set<VertexId>()
   for op in ops {
     // A vertex can have very many creases, so they're only looked at for its first move.
@@ -40,19 +88,31 @@ pub fn rebase(ops: [Op], take news: News, pattern: Pattern, edit budget: Budget)
     refuse_indirect(op, news, pattern)
   }
 
-  // A split crease that follows its end is laid anew, so it conflicts as move_crease does.
-  var straightened = List<Run>()
-  for crease, drag in straightening.find_drags(dragged, rebased, news, pattern) {
+  dragged
+}
+
+// A split crease that follows its end is laid anew, so it conflicts as move_crease does.
+fn runs_to_straighten(
+  dragged: Set<VertexId>,
+  ops: [Op],
+  news: News,
+  pattern: Pattern,
+) -> List<Run> {
+  claim if dragged.is_empty() { succeeds and result.is_empty() }
+
+  var runs = List<Run>()
+  for crease, drag in straightening.find_drags(dragged, ops, news, pattern) {
     refuse_if(news, :crease(crease), [:deleted, :moved, :committed])
     refuse_if_indirect(news, crease, [:moved, :redrawn])
-    straightened.append(drag.runs())
+    runs.append(drag.runs())
   }
 
-  for run in straightened { rebased.append(straightening.straighten(run)) }
-  Rebased { ops: rebased, straightened }
+  runs
 }
 
 fn rebase_one(op: Op, news: News, pattern: Pattern, moved_creases: Set<CreaseId>) -> List<Op> {
+  claim if news.is_blank() and op is :commit(_) { succeeds and is_same_commit([op], result) }
+
   match op {
     :add_vertex(_) => [op]
     :move_vertex(move) => {

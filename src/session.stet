@@ -108,6 +108,15 @@ pub fn Session.submit(
   claim (result == :skipped(:out_of_order))
     == (request.number > (old @receipts).next_number(author))
 
+  // **Not just refusing.** A commit that has the latest base is accepted if it would fold flat.
+  claim if is_next
+      and request.base == old @history.latest
+      and old @history.oldest_base <= request.base
+      and request.ops is [:commit(commit)]
+      and editor.is_fair_commit(old @pattern, commit.creases) {
+    result is :handled(:accepted(_)) and pattern.is_commit(old @pattern, commit.creases, @pattern)
+  }
+
   digest = request.digest()
   next = @receipts.next_number(author)
   if request.number > next { return :skipped(:out_of_order) }

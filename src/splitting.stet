@@ -8,6 +8,8 @@ import ./problem { Place, Problem }
 import ./workspace { Workspace }
 
 pub fn settle(edit work: Workspace) {
+  claim if (old work).has_only_commits() { succeeds and identical(work, old work) }
+
   var suspects = disturbed_creases(edit work)
 
   // Vertices go first. A crease that runs along another may cross it by a hair, and splitting them
@@ -21,8 +23,14 @@ pub fn settle(edit work: Workspace) {
 
 // Returns the creases that the edit's operations may have left in need of splitting.
 fn disturbed_creases(edit work: Workspace) -> Set<CreaseId> {
+  claim if (old work).has_only_commits() {
+    succeeds and result.is_empty() and identical(work, old work)
+  }
+
   var vertices = Set<VertexId>(), creases = Set<CreaseId>()
   for change in work.changes {
+    invariant if work.has_only_commits() { vertices.is_empty() and creases.is_empty() }
+
     match change {
       :vertex_added(placed) | :vertex_moved(placed) => _ = vertices.add(placed.vertex)
       :crease_added(link) | :crease_moved(link) => _ = creases.add(link.crease)
@@ -31,6 +39,8 @@ fn disturbed_creases(edit work: Workspace) -> Set<CreaseId> {
   }
 
   for vertex in vertices {
+    invariant if (old work).has_only_commits() { creases.is_empty() and identical(work, old work) }
+
     at = work.pattern.vertices.get(vertex) else continue
     if work.vertices_near(at).size > 1 { fail Problem.too_close(Place { at }) }
     creases.extend(work.creases_through(at))

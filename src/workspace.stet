@@ -11,7 +11,7 @@ pub type Workspace {
   pub readonly changes: List<Change> = [],
   pub readonly lifted: List<Link> = [],          // The ends that each moved crease had.
   pub readonly refolded: Set<VertexId> = Set(),  // Those whose committed creases were altered.
-  budget: Budget,
+  pub readonly budget: Budget,
   newly_drawn: Set<CreaseId> = Set(),
   pub readonly start: ProofOnly<Pattern>,
 }
@@ -31,7 +31,14 @@ pub fn Workspace.new(take pattern: Pattern, take budget: Budget) -> Workspace {
   Workspace { start: proof_only(pattern), pattern, budget }
 }
 
+// A bound on what it costs to commit one crease, even if that were in every cell.
+pub const max_steps_per_commit = 150_000
+
 pub fn Workspace.apply(edit self, take change: Change) {
+  claim if old change is :crease_committed(_) and old @budget.steps_left >= max_steps_per_commit {
+    succeeds and @budget.steps_left >= old @budget.steps_left - max_steps_per_commit
+  }
+
   @budget.spend(@cost(change))
   if change is :crease_added(link) { @newly_drawn.add(link.crease) }
   if change is :crease_moved(link) { @lifted.push(@pattern.crease(link.crease).link(link.crease)) }
@@ -66,6 +73,10 @@ fn Workspace.cost_to_lay(self, link: Link) -> Int {
 }
 
 fn cost_of(crease: Segment) -> Int { steps_per_row + steps_per_cell * crease.cells().size }
+
+pub spec fn Workspace.has_only_commits(self) -> Bool {
+  @changes.all(change => change is :crease_committed(_))
+}
 
 // Whether this edit added the crease, or the one that it's a piece of.
 pub fn Workspace.is_newly_drawn(self, id: CreaseId) -> Bool { @newly_drawn.has(id) }
