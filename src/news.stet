@@ -185,9 +185,12 @@ fn News.merge(edit self, piece: CreaseId, kept: CreaseId) {
     if @known_ends.has((part, end)) { @known_ends.add((whole, end)) }
   }
 
-  edit left = @remains_of(part)
-  left.pieces.swap_remove(piece)
-  if left.pieces.is_empty() { @merges.push((part, whole)) }
+  @remains_of(part).pieces.swap_remove(piece)
+  if @remains_of(part).pieces.is_empty() {
+    split_at = copy @remains_of(part).split_at
+    @remains_of(whole).split_at.add_all(split_at)
+    @merges.push((part, whole))
+  }
 }
 
 fn News.read_split(edit self, crease: CreaseId, pieces: [Link], source: Source) {

@@ -432,6 +432,16 @@ test "to everyone else, a crease that followed straight was moved, whichever pie
   }
 }
 
+test "a crease that has been merged into another still counts as split" {
+  var session = after_bob([[dot(spot(30, 50))], [dot(spot(60, 50))]])
+  near = crease_at(session.pattern, 0, 50, 30, 50)
+  expect send(edit session, "cy", 1, [move_vertex(left, 0, 30)]) is none
+
+  // Ann knows two pieces. The far one was split, and then all of it went into the near one.
+  expect ann_sends(edit session, 2, [move_vertex(right, 100, 80)])
+    == "crease {Int(near)} was moved by cy in revision 4"
+}
+
 test "a vertex can be dragged onto a crease that someone has laid away from it" {
   expect race([move_crease(across, 0, 10, 100, 10)], [move_vertex(right, 50, 10)])
     == "0,10-50,10 50,10-100,10"
