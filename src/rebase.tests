@@ -453,6 +453,22 @@ test "a crease that someone has laid on through its end can't be bent there" {
     == "crease 3 was moved by bob in revision 3"
 }
 
+test "a crease only bends at the dragged vertex, if one's own edit has joined it on there" {
+  var session = after_bob([[dot(spot(50, 50))], [dot(spot(20, 50)), dot(spot(70, 50))]])
+  middle = vertex_at(session.pattern, 50, 50)
+
+  // Ann slides an end along the line, which makes one crease of the halves that she sees next.
+  expect send(edit session, "ann", 1, [move_vertex(right, 90, 50)]) is none
+  expect ann_sends(edit session, 2, [move_vertex(middle, 50, 80)]) == "0,50-50,80 50,80-90,50"
+}
+
+test "a crease only bends at the dragged vertex, if one has laid it on through that end" {
+  var session = after_bob([[move_vertex(right, 50, 50)]])
+  expect send(edit session, "ann", 2, [move_crease(across, 0, 50, 100, 50)]) is none
+  expect send(edit session, "bob", 3, [dot(spot(20, 50))]) is none
+  expect ann_sends(edit session, 2, [move_vertex(right, 50, 80)]) == "0,50-50,80 50,80-100,50"
+}
+
 test "someone's unseen crease isn't straightened, even if one has worked on it from a later base" {
   var session = after_bob([[line(0, 50, 60, 20), dot(spot(40, 30))], [dot(spot(20, 40))]])
   joint = vertex_at(session.pattern, 40, 30)

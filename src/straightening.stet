@@ -47,14 +47,15 @@ fn survives(piece: Link, deleted: Set<Item>) -> Bool {
 }
 
 // Returns the runs that would bend. That's the whole crease, unless its author has taken part of it
-// away, and then that part doesn't come back.
+// away, and then that part doesn't come back. If their own edits have made it go on past a dragged
+// end, each side of that is a run.
 pub fn Drag.runs(self) -> List<Run> {
   var next = Map.of(@pieces, piece => (piece.from, piece)), runs = List<Run>()
   joints = Set.of(@pieces.map(piece => piece.to))
   for first in @pieces {
-    if joints.has(first.from) { continue }
+    if joints.has(first.from) and not @ends.has(first.from) { continue }
     var run: Run = [first], end = first.to
-    while next.swap_remove(end) is some(piece) {
+    while not @ends.has(end) and next.swap_remove(end) is some(piece) {
       run.push(piece)
       end = piece.to
     }
