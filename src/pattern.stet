@@ -33,7 +33,9 @@ pub fn Crease.link(self, id: CreaseId) -> Link {
   Link { crease: id, from: @from.vertex, to: @to.vertex }
 }
 
-// Pieces of a crease that follow one another, in order.
+pub fn Link.flipped(self) -> Link { Link { ..self, from: @to, to: @from } }
+
+// Pieces of a crease that follow one another, in order. Each starts where the one before it ends.
 pub type Run = List<Link>
 
 // The pieces replace the crease, go in order along it, and are committed if it was.

@@ -20,7 +20,7 @@ pub fn rebase(ops: [Op], take news: News, pattern: Pattern, edit budget: Budget)
   // A conflict over what someone did to the very item comes first, whichever operation has it.
   rebased = rebase_each(ops, edit news, pattern, edit budget)
   dragged = refuse_all_indirect(ops, news, pattern)
-  straightened = runs_to_straighten(dragged, rebased, news, pattern)
+  straightened = runs_to_straighten(dragged, rebased, news, pattern, edit budget)
   Rebased {
     ops: rebased + straightened.flat_map(run => straightening.straighten(run)),
     straightened,
@@ -97,14 +97,15 @@ fn runs_to_straighten(
   ops: [Op],
   news: News,
   pattern: Pattern,
+  edit budget: Budget,
 ) -> List<Run> {
-  claim if dragged.is_empty() { succeeds and result.is_empty() }
+  claim if dragged.is_empty() { succeeds and result.is_empty() and budget == old budget }
 
   var runs = List<Run>()
   for crease, drag in straightening.find_drags(dragged, ops, news, pattern) {
     refuse_if(news, :crease(crease), [:deleted, :moved, :committed])
     refuse_if_indirect(news, crease, [:moved, :redrawn])
-    runs.append(drag.runs())
+    runs.append(drag.runs(pattern, edit budget))
   }
 
   runs

@@ -469,6 +469,22 @@ test "a crease only bends at the dragged vertex, if one has laid it on through t
   expect ann_sends(edit session, 2, [move_vertex(right, 50, 80)]) == "0,50-50,80 50,80-100,50"
 }
 
+test "a crease follows straight if one has laid a piece of it the other way round" {
+  var session = after_bob([[dot(spot(50, 50))]])
+  far = crease_at(session.pattern, 50, 50, 100, 50)
+  expect send(edit session, "ann", 2, [move_crease(far, 100, 50, 50, 50)]) is none
+  expect ann_sends(edit session, 1, [move_vertex(left, 0, 10)]) == "0,10-100,50"
+}
+
+test "a crease follows straight past a piece of itself that one has laid across it" {
+  var session = after_bob([[dot(spot(60, 50))]])
+  far = crease_at(session.pattern, 60, 50, 100, 50)
+  (from, to) = each((0, 100), (100, 0))
+  expect send(edit session, "ann", 2, [move_crease(far, 30, from, 30, to)]) is none
+  expect ann_sends(edit session, 1, [move_vertex(left, 0, 10)])
+    == "0,10-30,30 30,0-30,30 30,30-30,50 30,30-60,50 30,50-30,100"
+}
+
 test "someone's unseen crease isn't straightened, even if one has worked on it from a later base" {
   var session = after_bob([[line(0, 50, 60, 20), dot(spot(40, 30))], [dot(spot(20, 40))]])
   joint = vertex_at(session.pattern, 40, 30)

@@ -1,5 +1,7 @@
 // Keeps a dragged crease straight, if it has been split since its author saw it. Only the piece at
 // the moved vertex would follow by itself, and the crease would bend where it was split.
+import ./angles
+import ./budget { Budget }
 import ./editor { MoveCrease, Op }
 import ./ids { CreaseId, Item, VertexId }
 import ./news { News }
@@ -49,21 +51,42 @@ fn survives(piece: Link, deleted: Set<Item>) -> Bool {
 // Returns the runs that would bend. That's the whole crease, unless its author has taken part of it
 // away, and then that part doesn't come back. If their own edits have made it go on past a dragged
 // end, each side of that is a run.
-pub fn Drag.runs(self) -> List<Run> {
-  var next = Map.of(@pieces, piece => (piece.from, piece)), runs = List<Run>()
-  joints = Set.of(@pieces.map(piece => piece.to))
-  for first in @pieces {
-    if joints.has(first.from) and not @ends.has(first.from) { continue }
-    var run: Run = [first], end = first.to
-    while not @ends.has(end) and next.swap_remove(end) is some(piece) {
-      run.push(piece)
-      end = piece.to
-    }
+pub fn Drag.runs(self, pattern: Pattern, edit budget: Budget) -> List<Run> {
+  // The author may have laid a piece either way round, or across another.
+  var exits = Map<VertexId, List<Link>>()
+  for piece in @pieces.sorted_by(piece => Int(piece.crease)) {
+    for link in [piece, piece.flipped()] { exits.get_or_insert(link.from, []).push(link) }
+  }
 
-    if run.size > 1 and (@ends.has(first.from) or @ends.has(end)) { runs.push(run) }
+  var taken = Set<CreaseId>(), runs = List<Run>()
+  for start in @ends {
+    for first in exits[start] {
+      if not taken.add(first.crease) { continue }
+      var run: Run = [first], last = first
+      while not @ends.has(last.to) {
+        budget.spend(exits[last.to].size)
+        choices = exits[last.to].filter(link => not taken.has(link.crease) and link.to != start)
+        last = choices.min_by(link => bend(last, link, pattern)) else break
+        taken.add(last.crease)
+        run.push(last)
+      }
+
+      // The crease keeps its direction.
+      is_backward = pattern.crease(first.crease).from.vertex != start
+      if is_backward { run = run.reversed().map(link => link.flipped()) }
+      if run.size > 1 { runs.push(run) }
+    }
   }
 
   runs
+}
+
+// Returns how far from straight it is to go along one piece and then the next.
+fn bend(piece: Link, next: Link, pattern: Pattern) -> Int {
+  joint = pattern.vertex(piece.to).at
+  back = angles.direction(joint, pattern.vertex(piece.from).at)
+  onward = angles.direction(joint, pattern.vertex(next.to).at)
+  ((onward - back).abs() - 180 * angles.degree).abs()
 }
 
 // Lays the first piece along the whole run, in place of the others.
