@@ -1,6 +1,6 @@
 // Adjusts an edit for what was accepted after its author last looked. README.md has the rules.
 import ./budget { Budget, steps_per_search }
-import ./editor { Commit, MoveCrease, MoveVertex, Op }
+import ./editor { Commit, MoveVertex, Op }
 import ./ids { CreaseId, Item, VertexId }
 import ./news { News }
 import ./pattern { CreaseSubject, Pattern, Run, VertexSubject }
@@ -22,7 +22,7 @@ pub fn rebase(ops: [Op], take news: News, pattern: Pattern, edit budget: Budget)
   dragged = refuse_all_indirect(ops, news, pattern)
   straightened = runs_to_straighten(dragged, rebased, news, pattern, edit budget)
   Rebased {
-    ops: rebased + straightened.flat_map(run => straightening.straighten(run)),
+    ops: rebased + straightened.flat_map(run => straightening.straighten(run, pattern)),
     straightened,
   }
 }
@@ -133,8 +133,7 @@ fn rebase_one(op: Op, news: News, pattern: Pattern, moved_creases: Set<CreaseId>
       refuse_if(news, :crease(move.crease), [:moved, :committed])
 
       // The crease is whole again where it's laid, so one piece stands for all of them.
-      pieces = news.pieces(move.crease)
-      [Op.move_crease(MoveCrease { ..move, crease: pieces[0] })] + deletions(pieces[1..])
+      straightening.lay_whole(news.pieces(move.crease), move.from, move.to, pattern)
     }
     :delete_crease(delete) => rebase_crease_deletion(delete.crease, news)
     :commit(commit) => {
@@ -175,7 +174,7 @@ fn rebase_vertex_deletion(
 fn rebase_crease_deletion(crease: CreaseId, news: News) -> List<Op> {
   pieces = news.pieces(crease)
   if not pieces.is_empty() { refuse_if(news, :crease(crease), [:moved, :committed]) }
-  deletions(pieces)
+  pieces.map(piece => Op.delete_crease(CreaseSubject { crease: piece }))
 }
 
 // Refuses a race in which one of the two designers reached a crease without naming it, by dragging
@@ -203,10 +202,6 @@ fn refuse_if_indirect(news: News, crease: CreaseId, events: [Event]) {
   for event in events {
     if news.find_indirect(crease, event) is some(conflict) { fail Problem.conflict(conflict) }
   }
-}
-
-fn deletions(creases: [CreaseId]) -> List<Op> {
-  creases.map(crease => Op.delete_crease(CreaseSubject { crease }))
 }
 
 fn refuse_if(news: News, item: Item, events: [Event]) {

@@ -1,3 +1,4 @@
+import ./editor { MoveCrease }
 import ./helpers {
   commit, commit_all, crease_at, delete_crease, delete_vertex, dot, drawn, join, line, move_crease,
   move_vertex, picture, spot, vertex_at,
@@ -483,6 +484,18 @@ test "a crease follows straight past a piece of itself that one has laid across 
   expect send(edit session, "ann", 2, [move_crease(far, 30, from, 30, to)]) is none
   expect ann_sends(edit session, 1, [move_vertex(left, 0, 10)])
     == "0,10-30,30 30,0-30,30 30,30-30,50 30,30-60,50 30,50-30,100"
+}
+
+test "a crease stays committed when it's laid whole, whichever piece one had committed" {
+  // It's along the edge, where one piece can be committed by itself.
+  var session = after_bob([[move_crease(across, 0, 0, 100, 0)], [dot(spot(50, 0))]])
+  half = crease_at(session.pattern, 50, 0, each(0, 100), 0)
+  expect send(edit session, "ann", 3, [commit([half])]) is none
+
+  corner = vertex_at(session.pattern, 100, 0)
+  op = each(move_vertex(corner, 100, 30), move_crease(across, 0, 0, 100, 30))
+  expect ann_sends(edit session, 2, [op]) == "0,0-100,30"
+  expect session.pattern.creases.all().values().all(crease => crease.is_committed)
 }
 
 test "someone's unseen crease isn't straightened, even if one has worked on it from a later base" {

@@ -2,7 +2,7 @@
 // the moved vertex would follow by itself, and the crease would bend where it was split.
 import ./angles
 import ./budget { Budget }
-import ./editor { MoveCrease, Op }
+import ./editor { Anchor, Commit, MoveCrease, Op }
 import ./ids { CreaseId, Item, VertexId }
 import ./news { News }
 import ./pattern { CreaseSubject, Link, Pattern, Run }
@@ -89,14 +89,18 @@ fn bend(piece: Link, next: Link, pattern: Pattern) -> Int {
   ((onward - back).abs() - 180 * angles.degree).abs()
 }
 
-// Lays the first piece along the whole run, in place of the others.
-pub fn straighten(run: Run) -> List<Op> {
-  move = MoveCrease {
-    crease: run[0].crease,
-    from: :vertex(run[0].from),
-    to: :vertex(run[run.size - 1].to),
+pub fn straighten(run: Run, pattern: Pattern) -> List<Op> {
+  (from, to) = (run[0].from, run[run.size - 1].to)
+  lay_whole(run.map(piece => piece.crease), :vertex(from), :vertex(to), pattern)
+}
+
+// Lays the first piece between these ends, in place of them all. A committed crease can't be made a
+// draft again, so it's committed if any of them was.
+pub fn lay_whole(pieces: [CreaseId], from: Anchor, to: Anchor, pattern: Pattern) -> List<Op> {
+  var ops: List<Op> = [:move_crease(MoveCrease { crease: pieces[0], from, to })]
+  if pieces[1..].any(piece => pattern.crease(piece).is_committed) {
+    ops.push(:commit(Commit { creases: [pieces[0]] }))
   }
 
-  [Op.move_crease(move)]
-    + run[1..].map(piece => Op.delete_crease(CreaseSubject { crease: piece.crease }))
+  ops + pieces[1..].map(crease => Op.delete_crease(CreaseSubject { crease }))
 }
