@@ -8,13 +8,21 @@ import ./problem { Event }
 pub data Mark { author: Text, revision: Int, event: Event }
 pub data Dot { at: Point, marks: List<Mark> }
 
-// `lineage` goes from the crease that was first drawn, through its pieces, to this one.
+// When a line was drawn or laid between two vertices, and when it was split at one.
+pub data Laying { author: Text, revision: Int, ends: List<VertexId> }
+pub data Joint { revision: Int, vertex: VertexId }
+
+// `lineage` goes from the crease that was first drawn, through its pieces, to this one. A piece
+// inherits the other lists too.
 pub data Line {
   from: VertexId,
   to: VertexId,
   is_committed: Bool,
   lineage: List<CreaseId>,
   marks: List<Mark>,
+  layings: List<Laying>,
+  splits: List<Joint> = [],
+  is_merging: Bool = false,
 }
 
 pub fn Line.stroke(self) -> CreaseId { @lineage[0] }
@@ -25,11 +33,12 @@ pub fn Line.far_end(self, vertex: VertexId) -> VertexId {
 
 pub fn Line.ends_at(self, vertex: VertexId) -> Bool { @from == vertex or @to == vertex }
 
-// `past` has the lines that are gone.
+// `past` and `past_dots` have what's gone.
 pub data Replica {
   dots: Map<VertexId, Dot> = Map(),
   lines: Map<CreaseId, Line> = Map(),
   past: Map<CreaseId, Line> = Map(),
+  past_dots: Map<VertexId, Dot> = Map(),
 }
 
 // Returns the marks of the work that the change undid or approved, which its author has to have
@@ -46,10 +55,18 @@ pub fn Replica.follow(edit self, change: Change, author: Str, revision: Int) -> 
       for id in dragged { @lines[id].marks.push(moved) }
 
       // Anyone may drag a draft, but a commit approves a line where it lies.
-      return marks + dragged.flat_map(id => @lines[id].marks.filter(it => it.event is :committed))
+      return marks.filter(it => it.event is not :joined)
+        + dragged.flat_map(id => @lines[id].marks.filter(it => it.event is :committed))
     }
-    :vertex_deleted(deleted) =>
-      return @dots.swap_remove(deleted.vertex)?.marks else panic("no vertex")
+    :vertex_deleted(deleted) => {
+      gone = @dots.swap_remove(deleted.vertex) else panic("no vertex")
+      @past_dots[deleted.vertex] = Dot {
+        ..gone,
+        marks: gone.marks + [Mark { ..added, event: :deleted }],
+      }
+
+      return gone.marks
+    }
     :crease_added(link) => {
       @lines[link.crease] = Line {
         from: link.from,
@@ -57,6 +74,7 @@ pub fn Replica.follow(edit self, change: Change, author: Str, revision: Int) -> 
         is_committed: false,
         lineage: [link.crease],
         marks: [added],
+        layings: [Laying { author, revision, ends: [link.from, link.to] }],
       }
     }
     :crease_moved(link) => {
@@ -66,6 +84,13 @@ pub fn Replica.follow(edit self, change: Change, author: Str, revision: Int) -> 
         from: link.from,
         to: link.to,
         marks: line.marks + [moved],
+        layings: line.layings
+          + if line.is_merging {
+            []
+          } else {
+            [Laying { author, revision, ends: [link.from, link.to] }]
+          },
+        is_merging: false,
       }
 
       return line.marks
@@ -78,18 +103,26 @@ pub fn Replica.follow(edit self, change: Change, author: Str, revision: Int) -> 
     }
     :crease_split(split) => {
       line = @remove(split.crease)
+      joints = split.pieces[1..].map(piece => Joint { revision, vertex: piece.from })
+      for joint in joints {
+        @dots[joint.vertex].marks.push(Mark { ..added, event: :joined })
+      }
+
       for piece in split.pieces {
         @lines[piece.crease] = Line {
           ..line,
           from: piece.from,
           to: piece.to,
           lineage: line.lineage + [piece.crease],
+          splits: line.splits + joints,
         }
       }
     }
     :crease_deleted(deleted) => {
       line = @remove(deleted.crease)
-      @past[deleted.crease].marks.push(Mark { ..added, event: :deleted })
+      if not line.is_merging {
+        @past[deleted.crease].marks.push(Mark { ..added, event: :deleted })
+      }
 
       // A line that's drawn where there already is one lives on in that one.
       if line.marks.has(added) {
@@ -105,6 +138,22 @@ pub fn Replica.follow(edit self, change: Change, author: Str, revision: Int) -> 
   []
 }
 
+// Makes these pieces one line, which is how a split crease follows its end. Call it before the
+// changes, which say that one of them was moved and the rest deleted.
+pub fn Replica.merge(edit self, pieces: [CreaseId]) {
+  lines = pieces.map(id => @lines[id])
+  for id in pieces {
+    @lines[id] = Line {
+      ..@lines[id],
+      lineage: Set.of(lines.flat_map(line => line.lineage)).keys(),
+      marks: Set.of(lines.flat_map(line => line.marks)).keys(),
+      layings: Set.of(lines.flat_map(line => line.layings)).keys(),
+      splits: Set.of(lines.flat_map(line => line.splits)).keys(),
+      is_merging: true,
+    }
+  }
+}
+
 fn Replica.remove(edit self, id: CreaseId) -> Line {
   line = @lines.swap_remove(id) else panic("no crease")
   @past[id] = line
@@ -112,7 +161,7 @@ fn Replica.remove(edit self, id: CreaseId) -> Line {
 }
 
 pub fn Replica.lines_at(self, vertex: VertexId) -> List<CreaseId> {
-  @lines.keys().filter(id => @lines[id].ends_at(vertex))
+  @lines.keys().filter(id => @lines[id].ends_at(vertex)).sorted_by(id => Int(id))
 }
 
 // ## Plain geometry

@@ -3,10 +3,11 @@
 import random
 import ./client { distance, Line, Mark, Replica, squared_distance, turn }
 import ./editor { Anchor, MoveCrease, MoveVertex, Op }
+import ./expected { Expected, Stroke }
 import ./geometry { Point }
 import ./helpers { commit, delete_crease, delete_vertex, dot, join }
-import ./ids { VertexId }
-import ./problem { Conflict }
+import ./ids { CreaseId, VertexId }
+import ./problem { Conflict, Problem }
 import ./session { Edit, Session }
 
 // ## The rules
@@ -97,30 +98,137 @@ fn expect_straight(vertex: VertexId, author: Str, seen: Replica, replica: Replic
   checked
 }
 
+fn is_inside(at: Point) -> Bool { [at.x, at.y].all(it => 0 < it < 1_000_000_000) }
+
+fn bearing(from: Point, to: Point) -> F64 {
+  F64(to.x - from.x).atan2(F64(to.y - from.y)).to_degrees()
+}
+
+// Returns how far apart the alternating sums of the angles between these bearings are.
+fn gap(take bearings: List<F64>) -> F64 {
+  bearings.sort_by(each => each)
+  var sums = [0.0, 0.0]
+  for i, each in bearings {
+    sums[i % 2] += (bearings.get(i + 1) else bearings[0] + 360.0) - each
+  }
+
+  (sums[0] - sums[1]).abs()
+}
+
 // Returns how many vertices inside the sheet have committed creases.
 fn expect_flat(replica: Replica) -> Int {
   var checked = 0
   for id, centre in replica.dots {
-    if [centre.at.x, centre.at.y].any(it => it == 0 or it == 1_000_000_000) { continue }
+    if not is_inside(centre.at) { continue }
     var bearings = List<F64>()
     for _, line in replica.lines {
       if not line.is_committed or (line.from != id and line.to != id) { continue }
       far = replica.dots[if line.from == id { line.to } else { line.from }].at
-      bearings.push(F64(far.x - centre.at.x).atan2(F64(far.y - centre.at.y)).to_degrees())
+      bearings.push(bearing(centre.at, far))
     }
 
-    bearings.sort_by(bearing => bearing)
-    expect bearings.size % 2 == 0
-    var sums = [0.0, 0.0]
-    for i, bearing in bearings {
-      sums[i % 2] += (bearings.get(i + 1) else bearings[0] + 360.0) - bearing
-    }
-
-    expect (sums[0] - sums[1]).abs() < 0.010_001
+    expect bearings.size % 2 == 0 and gap(bearings) < 0.010_001
     if not bearings.is_empty() { checked += 1 }
   }
 
   checked
+}
+
+// ## What each edit should do
+
+// Whether the point is on the stroke, or would be but for the bends that splitting leaves.
+fn Expected.is_on(self, stroke: Stroke, point: Point) -> Bool {
+  (a, b) = (@dots[stroke.from], @dots[stroke.to])
+  length = distance(a, b)
+  F64(turn(a, b, point).abs()) <= 1000.0 * length
+    and max(distance(a, point), distance(b, point)) <= length + 1000.0
+}
+
+// The pattern is the expected one with its strokes split, and has nothing else.
+fn expect_drawn(should: Expected, replica: Replica) {
+  places = Map.of(replica.dots.keys(), id => (replica.dots[id].at, id))
+  for id, at in should.dots {
+    expect places.get(at) is some(found) and (found == id or Int(id) > 1_000_000)
+  }
+
+  var unexplained = Set.of(replica.lines.keys()), changed = List<Stroke>()
+  for id, stroke in should.strokes {
+    if replica.lines.get(id) is some(line)
+        and (line.from, line.to, line.is_committed)
+          == (stroke.from, stroke.to, stroke.is_committed) {
+      unexplained.swap_remove(id)
+      continue
+    }
+
+    // What's drawn over a committed crease adds nothing, so a new stroke may run along one.
+    changed.push(stroke)
+    along = replica.lines.keys().filter(piece => {
+      line = replica.lines[piece]
+      (line.is_committed == stroke.is_committed or stroke.is_new)
+        and [line.from, line.to].all(end => should.is_on(stroke, replica.dots[end].at))
+    })
+
+    for piece in along {
+      if replica.lines[piece].is_committed == stroke.is_committed { unexplained.swap_remove(piece) }
+    }
+
+    expect replica.connects(along, places[should.dots[stroke.from]], places[should.dots[stroke.to]])
+  }
+
+  expect unexplained.is_empty()
+  placed = Set.of(should.dots.values())
+  for at, _ in places {
+    expect placed.has(at) or changed.count(stroke => should.is_on(stroke, at)) >= 2
+  }
+}
+
+fn Replica.connects(self, lines: [CreaseId], from: VertexId, to: VertexId) -> Bool {
+  var reached: List<VertexId> = [from], done = 0
+  while reached.get(done) is some(vertex) {
+    for id in lines {
+      if @lines[id].ends_at(vertex) { reached.push_unique(@lines[id].far_end(vertex)) }
+    }
+
+    done += 1
+  }
+
+  reached.has(to)
+}
+
+// Whether the expected pattern really has this problem. Where things are about as far apart as the
+// snap distance, splitting can also cause one, so this is only asked of an exact grid.
+fn Expected.has(self, problem: Problem) -> Bool {
+  match problem {
+    :too_close(place) => @dots.count((_, at) => distance(at, place.at) <= 100.0) > 1
+    :overlap(place) => {
+      existing = @strokes.values().filter(stroke => not stroke.is_new and @is_on(stroke, place.at))
+      @dots.any((_, at) => at != place.at and existing.count(stroke => @is_on(stroke, at)) > 1)
+    }
+    :odd_creases(odd) =>
+      is_inside(odd.at) and @bearings(odd.at).size == odd.count and odd.count % 2 == 1
+    :unequal_angles(unequal) => is_inside(unequal.at) and gap(@bearings(unequal.at)) > 0.009
+    else => false
+  }
+}
+
+// Returns the directions in which committed strokes leave the point.
+fn Expected.bearings(self, at: Point) -> List<F64> {
+  folds = @strokes.values().filter(stroke => stroke.is_committed and @is_on(stroke, at))
+  ends = folds.flat_map(stroke => [@dots[stroke.from], @dots[stroke.to]])
+  ends.filter(end => end != at).map(end => bearing(at, end))
+}
+
+fn expect_fair(problem: Problem, should: Expected, is_exact: Bool) {
+  if not should.conflicts.is_empty() {
+    expect problem is :conflict(conflict) and should.conflicts.has(conflict)
+  } else if should.mistake is some(:unknown(_)) {
+    expect problem is :unknown(_)
+  } else if should.mistake is some(mistake) {
+    expect problem == mistake
+  } else {
+    expect problem is :too_close(_) | :overlap(_) | :odd_creases(_) | :unequal_angles(_)
+    expect should.has(problem) or not is_exact
+  }
 }
 
 // ## Random edits
@@ -195,12 +303,16 @@ fn play(take designer: Designer, rounds: Int, edit tally: Tally) {
     base = max(latest - designer.rng.below(6), 0)
     ops = List.filled_by(1 + designer.rng.below(2), _ => designer.op(replicas[base]))
     request = Edit { number: session.receipts.next_number(author), base, ops }
+    should = expected.of(ops, author, base, replicas[base], replicas[latest])
     answer = session.submit(author, request)
     sent.push((author, request, answer))
 
+    if answer is :handled(:rejected(problem)) { expect_fair(problem, should, designer.jitter == 0) }
     match answer {
       :handled(:accepted(revision)) => {
+        expect should.conflicts.is_empty() and should.mistake is none
         var replica = copy replicas[latest]
+        for pieces in should.straightened { replica.merge(pieces) }
         changes = (session.history.get(revision) else panic("no revision")).changes.value
         for change in changes {
           undone = replica.follow(change, author, revision)
@@ -215,6 +327,7 @@ fn play(take designer: Designer, rounds: Int, edit tally: Tally) {
           }
         }
 
+        expect_drawn(should, replica)
         expect_creases_only_meet_at_vertices(replica)
         tally.folded_vertices += expect_flat(replica)
         tally.accepted += 1
