@@ -64,38 +64,58 @@ fn Replica.is_straight(self, from: VertexId, joint: VertexId, to: VertexId) -> B
   F64(turn(a, b, @dots[joint].at).abs()) / distance(a, b) < 1000.0
 }
 
-// Each line that the author saw at the dragged vertex runs straight from there, through however
-// many pieces. Returns how many joints it looked at.
-fn expect_straight(vertex: VertexId, author: Str, seen: Replica, replica: Replica) -> Int {
-  var checked = 0
-  for id in seen.lines_at(vertex) {
-    pieces = replica.lines.values().filter(line => line.lineage.has(id))
-    var behind: VertexId? = none, joint = vertex
+// Returns the vertices that pieces of the crease lead to from this one.
+fn Replica.next_along(self, crease: CreaseId, vertex: VertexId) -> List<VertexId> {
+  pieces = @lines_at(vertex).map(id => @lines[id]).filter(line => line.lineage.has(crease))
+  pieces.map(line => line.far_end(vertex))
+}
+
+// Returns the vertices along each part of the crease that leaves this one, for as far as it's
+// straight.
+fn Replica.straight_parts(self, crease: CreaseId, vertex: VertexId) -> List<List<VertexId>> {
+  @next_along(crease, vertex).map(second => {
+    var part: List<VertexId> = [vertex, second]
     loop {
-      ahead = pieces
-        .filter(line => line.ends_at(joint))
-        .map(line => line.far_end(joint))
-        .filter(end => behind != end)
-      if ahead.size > 1 {
-        // The vertex has landed on the line, or else the author had laid the line through it.
-        since = pieces[0].marks[seen.lines[id].marks.size..]
-        expect replica.is_straight(ahead[0], joint, ahead[1])
-          or since.any(it => it.author == author and it.event is :moved)
-        break
-      }
+      [behind, joint] = part.last_items(2) else never
+      ahead = @next_along(crease, joint)
+      part.push(
+        ahead.first_where(next => not part.has(next) and @is_straight(behind, joint, next))
+          else break
+      )
+    }
 
-      next = ahead.first() else break
-      if behind is some(previous) {
-        expect replica.is_straight(previous, joint, next)
-        checked += 1
-      }
+    part
+  })
+}
 
-      behind = joint
-      joint = next
+// An accepted edit, as the rule about bends sees it.
+type Drag {
+  vertices: List<VertexId>,
+  has_seen_more: Bool,
+  seen: read Replica,
+  before: read Replica,
+}
+
+// Each line that the author saw at a dragged vertex runs straight from there, through however many
+// pieces, to its end or to another dragged vertex. An author who has worked from a later base may
+// have bent it on purpose, but the drag adds no bend to theirs.
+fn expect_straight(drag: Drag, after: Replica, edit tally: Tally) {
+  for vertex in drag.vertices {
+    for crease in drag.seen.lines_at(vertex) {
+      were_straight =
+        drag.before.straight_parts(crease, vertex).flat_map(part => part[..part.size - 1])
+      for part in after.straight_parts(crease, vertex) {
+        end = part[part.size - 1]
+        is_bent = after.next_along(crease, end).any(next => not part.has(next))
+        expect not is_bent
+          or drag.vertices.has(end)
+          or (drag.has_seen_more and not were_straight.has(end))
+
+        tally.straight_joints += part.size - 2
+        if drag.has_seen_more { tally.straight_after_later_base += part.size - 2 }
+      }
     }
   }
-
-  checked
 }
 
 fn is_inside(at: Point) -> Bool { [at.x, at.y].all(it => 0 < it < 1_000_000_000) }
@@ -234,7 +254,7 @@ fn expect_fair(problem: Problem, should: Expected, is_exact: Bool) {
 // ## Random edits
 
 // Points are on a grid of 7 by 7, so that they often line up, and may be off by up to `jitter`.
-type Designer { rng: random.Rng, spacing: Int, jitter: Int }
+type Designer { rng: random.Rng, spacing: Int, jitter: Int, is_reworking: Bool }
 
 fn Designer.coordinate(edit self) -> Int {
   min(@rng.below(7) * @spacing + @rng.below(@jitter + 1), 1_000_000_000)
@@ -256,6 +276,7 @@ fn Designer.op(edit self, seen: Replica) -> Op {
 
   vertex = @rng.choice(seen.dots.keys()) else return edge_to_edge
   crease = @rng.choice(seen.lines.keys()) else return edge_to_edge
+  if @is_reworking { return @rework(seen, crease) }
   match @rng.below(14) {
     0 => dot(@point())
     1 => :move_vertex(MoveVertex { vertex, to: @point() })
@@ -269,6 +290,23 @@ fn Designer.op(edit self, seen: Replica) -> Op {
     9 | 10 => @slide(seen, seen.lines[crease])
     11 => join(:at(seen.dots[seen.lines[crease].to].at), :vertex(seen.lines[crease].from))
     else => edge_to_edge
+  }
+}
+
+// Works on the creases that there are, so that they're split, laid and dragged over and over.
+fn Designer.rework(edit self, seen: Replica, crease: CreaseId) -> Op {
+  line = seen.lines[crease]
+  (a, b) = (seen.dots[line.from].at, seen.dots[line.to].at)
+  middle = Point { x: (a.x + b.x) / 2, y: (a.y + b.y) / 2 }
+  match @rng.below(14) {
+    0..=3 => dot(middle)
+    4 => :move_crease(MoveCrease { crease, from: :vertex(line.to), to: :vertex(line.from) })
+    5 => :move_crease(MoveCrease { crease, from: :vertex(line.from), to: @anchor(seen) })
+    6 => :move_crease(MoveCrease { crease, from: @anchor(seen), to: @anchor(seen) })
+    7 => :move_vertex(MoveVertex { vertex: line.to, to: middle })
+    8 => commit([crease])
+    9 => if @rng.below(2) == 0 { delete_crease(crease) } else { delete_vertex(line.to) }
+    else => @slide(seen, line)
   }
 }
 
@@ -291,6 +329,8 @@ data Tally {
   conflicts: Int = 0,
   folded_vertices: Int = 0,
   straight_joints: Int = 0,
+  straight_after_later_base: Int = 0,
+  accepted_stale: Int = 0,
 }
 
 fn play(take designer: Designer, rounds: Int, edit tally: Tally) {
@@ -298,10 +338,13 @@ fn play(take designer: Designer, rounds: Int, edit tally: Tally) {
   var replicas: List<Replica> = [Replica {}]
   var sent = List<(Text, Edit, session.Answer)>()
   for _ in 0..rounds {
-    author = "designer-{designer.rng.below(3)}"
+    // Someone who does most of the reworking is seldom stopped by a conflict.
+    is_main = designer.is_reworking and designer.rng.below(4) > 0
+    author = "designer-{if is_main { 0 } else { designer.rng.below(3) }}"
     latest = replicas.size - 1
     base = max(latest - designer.rng.below(6), 0)
-    ops = List.filled_by(1 + designer.rng.below(2), _ => designer.op(replicas[base]))
+    count = 1 + designer.rng.below(if designer.is_reworking { 3 } else { 2 })
+    ops = List.filled_by(count, _ => designer.op(replicas[base]))
     request = Edit { number: session.receipts.next_number(author), base, ops }
     should = expected.of(ops, author, base, replicas[base], replicas[latest])
     answer = session.submit(author, request)
@@ -319,18 +362,25 @@ fn play(take designer: Designer, rounds: Int, edit tally: Tally) {
           expect undone.all(mark => mark.revision <= base or mark.author == author)
         }
 
-        // An author who has worked from a later base may have bent the pieces on purpose.
-        has_seen_more = sent.any(((sender, earlier, _)) => sender == author and earlier.base > base)
-        for change in changes {
-          if change is :vertex_moved(moved) and not has_seen_more {
-            tally.straight_joints += expect_straight(moved.vertex, author, replicas[base], replica)
-          }
+        drag = Drag {
+          vertices: changes.filter_map(it => if it is :vertex_moved(moved) {
+            moved.vertex
+          } else {
+            none
+          }),
+          has_seen_more: sent.any(
+            ((sender, earlier, _)) => sender == author and earlier.base > base
+          ),
+          seen: replicas[base],
+          before: replicas[latest],
         }
 
+        expect_straight(drag, replica, edit tally)
         expect_drawn(should, replica)
         expect_creases_only_meet_at_vertices(replica)
         tally.folded_vertices += expect_flat(replica)
         tally.accepted += 1
+        if base < latest { tally.accepted_stale += 1 }
         replicas.push(replica)
       }
       :handled(:rejected(:conflict(conflict))) => {
@@ -339,7 +389,7 @@ fn play(take designer: Designer, rounds: Int, edit tally: Tally) {
         tally.conflicts += 1
       }
       :handled(:rejected(:unknown(_))) =>
-        expect ops.size > 1 and ops[0] is :delete_vertex(_) | :delete_crease(_)
+        expect ops[..count - 1].any(op => op is :delete_vertex(_) | :delete_crease(_))
       :handled(:rejected(problem)) => expect problem is not :too_large
       :skipped(_) => panic("it has the next number")
     }
@@ -351,16 +401,16 @@ fn play(take designer: Designer, rounds: Int, edit tally: Tally) {
 }
 
 // With a small spacing or some jitter, things are about as far apart as the snap distance.
-type Style = exact | nearly_aligned | crowded
+type Style = exact | nearly_aligned | crowded | reworked
 
 fn designer(style: Style, seed: u32) -> Designer {
   (spacing, jitter) = match style {
-    :exact => (166_666_667, 0)
+    :exact | :reworked => (166_666_667, 0)
     :nearly_aligned => (166_666_667, 250)
     :crowded => (150, 60)
   }
 
-  Designer { rng: random.new(seed), spacing, jitter }
+  Designer { rng: random.new(seed), spacing, jitter, is_reworking: style is :reworked }
 }
 
 test "every rule holds after any edits" (style: Style, seed: u32) {
@@ -385,4 +435,12 @@ test "every rule holds through many short sessions, which are full of races" {
   var tally = Tally {}
   for seed in 0..400 { play(designer(:exact, u32(seed)), 10, edit tally) }
   expect tally.accepted > 2000 and tally.conflicts > 200 and tally.straight_joints > 100
+  expect tally.accepted_stale > 1500
+}
+
+test "every rule holds while someone reworks a few creases from older and newer bases" {
+  set_time_limit(120s)
+  var tally = Tally {}
+  for seed in 0..300 { play(designer(:reworked, u32(seed)), 16, edit tally) }
+  expect tally.straight_after_later_base > 100
 }
