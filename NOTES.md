@@ -20,8 +20,9 @@
 - If an edit has several conflicts, one that comes from someone's drag, from drawing over a crease or from the edit's own drag is only named if there's no other kind.
 - A crease that follows its end straight was `moved`, to anyone who hadn't seen that. The id of any of its former pieces then stands for the whole crease.
 - Such a crease doesn't get back a part that I had deleted myself. The part that's still attached to the dragged vertex follows.
+- If my own edits have taken such a crease on past the vertex that I drag, it bends there, and each side is straight. If I've laid one of its pieces across it, it follows the straightest way through the crossing.
 - A point that a client gives within 100 units of the sheet's edge is put on the edge.
-- A committed crease can be moved or deleted, if every vertex still folds flat. It stays committed when it's moved, and can't be made a draft again.
+- A committed crease can be moved or deleted, if every vertex still folds flat. It stays committed when it's moved, and can't be made a draft again. So a split crease that's laid whole is committed if I had committed any piece of it.
 - Pieces aren't joined again when the crease that split them goes. Their vertex stays until someone deletes it.
 - A move never merges two vertices or two creases. It's rejected, as is a new vertex that would pinch two creases into one.
 - An edit can't name a vertex or a crease that it adds itself, so a crease is drawn in one edit and committed in a later one.

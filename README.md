@@ -77,13 +77,24 @@ A conflict names a crease by the id that you knew, if you knew it, and comes bef
 A draft or a new vertex is refused as `unequal_angles` if splitting a committed crease would bend it by more than 0.005 degrees, which puts the sums 0.01 apart. So a vertex that's the full 100 units off the crease's line has to be about 1,150,000 units from the crease's nearer end, and up to twice that if the crease is short. One that's closer to the line can be nearer in proportion. There's less room if a vertex at an end of the crease has already used some of its tolerance.
 
 ## What's proved
-- An edit changes nothing unless it has its author's next number. It then uses that number up, and nobody's numbers go back, so a resent edit can't apply twice.
-- A rejected or skipped edit leaves the pattern and the history as they were, and an accepted one makes exactly one revision.
-- Given the directions of a vertex's creases, the flat-folding test passes exactly when they're even in number and the alternating sums are within 0.01 degrees. Finding the creases and their directions is only tested.
+These hold of every change that the server saves, whatever code makes it:
+- **Flat folding.** The blank sheet folds flat, and so does every pattern that follows from one that did: at each vertex inside the sheet, the committed creases are even in number and the alternating sums are within 0.01 degrees. Working out a direction from two points is only tested.
+- **The same pattern for everyone.** The pattern only changes along with one new revision, whose changes turn any copy of the old pattern into the new one. A revision is never rewritten. Sending snapshots and revisions to clients, as JSON and in order, is only tested.
+
+These hold of every edit:
+- **Once only.** An edit changes nothing unless it has its author's next number. It then uses that number up, and nobody's numbers go back, so a resent edit can't apply twice.
+- **The first answer again.** An edit that has the next number is accepted or rejected. While it's among its author's last 1,000, sending it again gets the same answer.
+- **Whole or not at all.** A rejected or skipped edit leaves the pattern and the history as they were, and an accepted one makes exactly one revision. That the revision does all that was asked is only tested, apart from the next case.
+- **Not just refusing.** An edit that's one `commit` of up to 100 creases, from the latest revision, is accepted if the pattern would fold flat. It commits those creases and changes nothing else. That other good edits are accepted is only tested.
+- The search for a vertex that wouldn't fold flat only names one that really wouldn't.
 - The tests for touching and crossing never overflow, anywhere on the sheet.
 
-The proofs take the store's word for what its tables do.
+The proofs take the store's word for what its tables do. They say nothing of an edit that panics, which saves nothing and ends its connection.
 
-**Checked at run time.** Before any change is saved, the flat-folding test is run on every inner vertex whose committed creases it altered.
+**Checked at run time.** Before any change is saved, the flat-folding test is run again on every inner vertex whose committed creases it altered. That check finds them by comparing the tables, and shares no search with the editor.
 
-**Only tested.** Splitting, rebasing and conflicts, and that replaying the revisions gives the server's pattern, are tested by examples and by random edits against a plain model. After each of those edits, the model checks that no unseen work was removed, that no unseen commit was shifted, and that no dragged crease was bent, unless its author had already worked from a later base. That accepted edits and their numbers survive crashes and disk faults is tested by simulation. A script runs the built server with a crowd of clients, a kill, and the largest pattern.
+**Only tested.** Splitting, rebasing and conflicts (rules 6 to 8 in NOTES.md) are tested by examples, and by random edits against a plain model.
+- The model works out each edit's conflicts and its drawing from the rules above. An edit with a conflict has to be told of one. Any other has to be accepted and leave that drawing, however stale it is, unless the drawing has the problem that's named. Where points are about 100 units apart, the model takes the server's word for `too_close`, `overlap` and flat folding.
+- Apart from those rules, it checks that no unseen work was removed, that no unseen commit was shifted, and that no drag added a bend to a crease, even if its author had already worked from a later base.
+
+That accepted edits and their numbers survive crashes and disk faults is tested by simulation. A script runs the built server with a crowd of clients, a kill, and the largest pattern.
