@@ -86,6 +86,8 @@ These hold of every edit:
 - **The first answer again.** An edit that has the next number is accepted or rejected. While it's among its author's last 1,000, sending it again gets the same answer.
 - **Whole or not at all.** A rejected or skipped edit leaves the pattern and the history as they were, and an accepted one makes exactly one revision. That the revision does all that was asked is only tested, apart from the next case.
 - **Not just refusing.** An edit that's one `commit` of up to 100 creases, from the latest revision, is accepted if the pattern would fold flat. It commits those creases and changes nothing else. That other good edits are accepted is only tested.
+- **Unseen work, in part.** After rebasing, no operation moves or deletes a vertex that someone else has moved since the base. Nor does one lay or delete a crease that they have drawn, laid or committed since, or drag an end of one that they have committed. That's only proved of a crease that has been in one piece since the base. Split creases, those that someone dragged or drew over, and that the editor does no more than the operations say, are only tested.
+- **Straight creases, in part.** The pieces that are laid as one when a crease follows its end are an unbroken chain. Finding the creases that would bend, and following them to their far ends, is only tested.
 - The search for a vertex that wouldn't fold flat only names one that really wouldn't.
 - The tests for touching and crossing never overflow, anywhere on the sheet.
 
@@ -93,7 +95,7 @@ The proofs take the store's word for what its tables do. They say nothing of an 
 
 **Checked at run time.** Before any change is saved, the flat-folding test is run again on every inner vertex whose committed creases it altered. That check finds them by comparing the tables, and shares no search with the editor.
 
-**Only tested.** Splitting, rebasing and conflicts (rules 6 to 8 in NOTES.md) are tested by examples, and by random edits against a plain model.
+**Only tested.** Splitting, and the rest of rebasing and conflicts (rules 6 to 8 in NOTES.md), are tested by examples, and by random edits against a plain model.
 - The model works out each edit's conflicts and its drawing from the rules above. An edit with a conflict has to be told of one. Any other has to be accepted and leave that drawing, however stale it is, unless the drawing has the problem that's named. Where points are about 100 units apart, the model takes the server's word for `too_close`, `overlap` and flat folding.
 - Apart from those rules, it checks that no unseen work was removed, that no unseen commit was shifted, and that no drag added a bend to a crease, even if its author had already worked from a later base.
 

@@ -1,8 +1,9 @@
 // What has happened since the revision that an author saw.
 import ./history { History, Revision }
 import ./ids { Author, CreaseId, Item, RevisionNumber, VertexId }
-import ./pattern { Change, Link, Pattern }
+import ./pattern { Change, Link, Pattern, Split }
 import ./problem { Conflict, Event }
+import ./unseen
 
 // What's left of a crease that has been split or deleted, and the vertices that it was split at.
 data Remains { pieces: Set<CreaseId>, split_at: Set<VertexId> = Set() }
@@ -38,25 +39,53 @@ data Source { revision: RevisionNumber, author: Author, is_own: Bool }
 // `pattern` is today's.
 pub fn since(history: History, base: RevisionNumber, reader: Author, pattern: Pattern) -> News {
   claim if base == history.latest { result.is_blank() }
+  claim every item: Item, event: Event {
+    if unseen.is_work_of_others(history, base, history.latest, reader, item, event) {
+      result.tells_of(item, event)
+    }
+  }
 
   var news = News {}
-  for number in base + 1..=history.latest {
+  for number in base + 1..history.latest + 1 {
+    invariant every item: Item {
+      news.is_whole(item) or unseen.was_cut(history, base, number - 1, item)
+    }
+
+    invariant every item: Item, event: Event {
+      if unseen.is_work_of_others(history, base, number - 1, reader, item, event) {
+        news.has_noted(item, event)
+      }
+    }
+
     revision = history.get(number) else panic("the base was checked")
     source = Source { revision: number, author: revision.author, is_own: revision.author == reader }
     news.read_revision(revision, source)
   }
 
-  // What a crease was merged into may have been merged in its turn.
-  for (part, whole) in news.merges.reversed() { news.origins[part] = news.origin(whole) }
+  news.finish(pattern)
+  news
+}
 
-  for vertex in news.touched.keys() {
-    for (id, crease) in pattern.creases_at(vertex) {
-      news.learn_ends(crease.link(id))
-      news.check_ends(id)
-    }
+fn News.finish(edit self, pattern: Pattern) {
+  claim if (old self).is_blank() and (old @merges).is_empty() and (old @touched).is_empty() {
+    @is_blank()
   }
 
-  news
+  claim @keeps_notes_of(old self) and @keeps_whole(old self)
+
+  // What a crease was merged into may have been merged in its turn.
+  for (part, whole) in @merges.reversed() {
+    invariant @keeps_whole(old self)
+
+    @origins[part] = @origin(whole)
+  }
+
+  for vertex in @touched.keys() {
+    for (id, crease) in pattern.creases_at(vertex) {
+      @learn_ends(crease.link(id))
+      @check_ends(id)
+    }
+  }
 }
 
 pub spec fn News.is_blank(self) -> Bool {
@@ -67,17 +96,71 @@ pub spec fn News.is_blank(self) -> Bool {
     and @indirect_events.is_empty()
 }
 
+// Whether the news has work that mustn't be undone, where rebasing will look for it.
+pub spec fn News.tells_of(self, item: Item, event: Event) -> Bool {
+  is_work = event is :moved or (item is :crease(_) and event is :added | :committed)
+  is_work and @has_noted(item, event) and @is_whole(item)
+}
+
+spec fn News.has_noted(self, item: Item, event: Event) -> Bool {
+  @events.has((item, event)) and (event is not :added or @added.has(item))
+}
+
+spec fn News.keeps_notes_of(self, earlier: News) -> Bool {
+  every item: Item, event: Event {
+    if earlier.has_noted(item, event) { @has_noted(item, event) }
+  }
+}
+
+// Whether the item is filed under its own id, and no other piece is.
+pub spec fn News.is_whole(self, item: Item) -> Bool {
+  :crease(crease) = item else return true
+  (every piece, origin in @origins { piece != crease and origin != crease })
+    and (every (part, whole) in @merges { part != crease and whole != crease })
+    and every origin, left in @remains {
+      if origin == crease { left.split_at.is_empty() } else { not left.pieces.has(crease) }
+    }
+}
+
+spec fn News.keeps_whole(self, earlier: News) -> Bool {
+  every item: Item {
+    if earlier.is_whole(item) { @is_whole(item) }
+  }
+}
+
+// Whether the news has kept what it had, and added what someone else did in the first `count` of
+// the revision's changes.
+spec fn News.has_read(self, earlier: News, revision: Revision, count: Int, source: Source) -> Bool {
+  @keeps_notes_of(earlier) and every item: Item {
+    if earlier.is_whole(item) and not unseen.cuts(revision, item) {
+      @is_whole(item) and every event: Event {
+        if not source.is_own
+            and revision.changes.value.first_items(count)
+              .any(change => unseen.does(change, item, event)) {
+          @has_noted(item, event)
+        }
+      }
+    }
+  }
+}
+
 pub fn News.is_unseen(self, item: Item) -> Bool { @added.has(item) }
 
 pub fn News.origin(self, piece: CreaseId) -> CreaseId { @origins.get(piece) else piece }
 
 pub fn News.pieces(self, crease: CreaseId) -> List<CreaseId> {
+  claim every piece in result { piece == crease or not @is_whole(:crease(piece)) }
+
   origin = @origin(crease)
   if @remains.get(origin) is some(left) { left.pieces.keys() } else { [origin] }
 }
 
 // Records that the edit being rebased has moved a crease, which leaves just its first piece.
 pub fn News.make_whole(edit self, crease: CreaseId) {
+  claim every item: Item, event: Event {
+    if (old self).tells_of(item, event) { @tells_of(item, event) }
+  }
+
   @remains[@origin(crease)] = Remains { pieces: Set.of(@pieces(crease).first_items(1)) }
 }
 
@@ -105,10 +188,16 @@ pub fn News.find_indirect(self, crease: CreaseId, event: Event) -> Conflict? {
 }
 
 fn News.read_revision(edit self, revision: Revision, source: Source) {
+  claim @has_read(old self, revision, revision.changes.size, source)
+
   for link in revision.background.lifted { @learn_ends(link) }
   var merged_into = Map<CreaseId, CreaseId>()
   for run in revision.background.straightened {
+    invariant are_cut(merged_into, revision)
+
     for piece in run {
+      invariant are_cut(merged_into, revision)
+
       @learn_ends(piece)
       merged_into[piece.crease] = run[0].crease
     }
@@ -116,7 +205,9 @@ fn News.read_revision(edit self, revision: Revision, source: Source) {
 
   // Clients are told that a straightened crease was moved and its other pieces deleted. But all
   // that its author did was to drag it.
-  for change in revision.changes.value {
+  for done, change in revision.changes.value {
+    invariant @has_read(old self, revision, done, source)
+
     match change {
       :crease_moved(link) if merged_into.has(link.crease) => {
         _ = @lift(link.crease)
@@ -132,7 +223,23 @@ fn News.read_revision(edit self, revision: Revision, source: Source) {
   }
 }
 
+spec fn are_cut(merged_into: Map<CreaseId, CreaseId>, revision: Revision) -> Bool {
+  every piece, kept in merged_into {
+    unseen.cuts(revision, :crease(piece)) and unseen.cuts(revision, :crease(kept))
+  }
+}
+
 fn News.read(edit self, change: Change, source: Source) {
+  claim @keeps_notes_of(old self)
+  claim every item: Item {
+    if (old self).is_whole(item)
+        and not (change is :crease_split(split) and unseen.involves(split, item)) {
+      @is_whole(item) and every event: Event {
+        if not source.is_own and unseen.does(change, item, event) { @has_noted(item, event) }
+      }
+    }
+  }
+
   match change {
     :vertex_added(added) => _ = @added.add(:vertex(added.vertex))
     :vertex_moved(moved) => {
@@ -156,12 +263,14 @@ fn News.read(edit self, change: Change, source: Source) {
     :crease_committed(committed) => {
       @note_unless_own(:crease(@origin(committed.crease)), :committed, source)
     }
-    :crease_split(split) => @read_split(split.crease, split.pieces, source)
+    :crease_split(split) => @read_split(split, source)
     :crease_deleted(deleted) => @read_deletion(deleted.crease, source)
   }
 }
 
 fn News.read_deletion(edit self, piece: CreaseId, source: Source) {
+  claim @keeps_notes_of(old self) and @keeps_whole(old self)
+
   origin = @origin(piece)
 
   // What's drawn over a crease is added, and then deleted in the same revision.
@@ -179,6 +288,13 @@ fn News.read_deletion(edit self, piece: CreaseId, source: Source) {
 }
 
 fn News.merge(edit self, piece: CreaseId, kept: CreaseId) {
+  claim @keeps_notes_of(old self)
+  claim every item: Item {
+    if (old self).is_whole(item) and item != :crease(piece) and item != :crease(kept) {
+      @is_whole(item)
+    }
+  }
+
   (part, whole) = (@origin(piece), @origin(kept))
   span = @lift(piece) else panic("the run gave its ends")
   for end in [span.from, span.to] {
@@ -193,12 +309,23 @@ fn News.merge(edit self, piece: CreaseId, kept: CreaseId) {
   }
 }
 
-fn News.read_split(edit self, crease: CreaseId, pieces: [Link], source: Source) {
+fn News.read_split(edit self, split: Split, source: Source) {
+  claim @keeps_notes_of(old self)
+  claim every item: Item {
+    if (old self).is_whole(item) { @is_whole(item) or unseen.involves(split, item) }
+  }
+
+  Split { crease, pieces } = split
   @learn_ends(Link { crease, from: pieces[0].from, to: pieces[pieces.size - 1].to })
   _ = @lift(crease)
   origin = @origin(crease)
   @remains_of(origin).pieces.swap_remove(crease)
   for index, piece in pieces {
+    invariant @keeps_notes_of(old self)
+    invariant every item: Item {
+      if (old self).is_whole(item) { @is_whole(item) or unseen.involves(split, item) }
+    }
+
     @added.add(:crease(piece.crease))
     @origins[piece.crease] = origin
     @lay(piece, source)

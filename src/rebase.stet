@@ -6,6 +6,7 @@ import ./news { News }
 import ./pattern { CreaseSubject, Pattern, Run, VertexSubject }
 import ./problem { Event, Problem, Subject }
 import ./straightening
+import ./unseen { shifts_commit, takes }
 
 pub data Rebased { ops: List<Op>, straightened: List<Run> }
 
@@ -15,6 +16,12 @@ pub fn rebase(ops: [Op], take news: News, pattern: Pattern, edit budget: Budget)
     succeeds
       and is_same_commit(ops, result.ops)
       and budget.steps_left >= old budget.steps_left - 400
+  }
+
+  claim every item: Item, event: Event {
+    if succeeds and (old news).tells_of(item, event) {
+      not unseen.undoes(result.ops, item, event, pattern)
+    }
   }
 
   // A conflict over what someone did to the very item comes first, whichever operation has it.
@@ -47,8 +54,24 @@ fn rebase_each(ops: [Op], edit news: News, pattern: Pattern, edit budget: Budget
       and news.is_blank()
   }
 
+  claim if succeeds { result.all(op => op is not :move_vertex(_) or ops.has(op)) }
+  claim every item: Item, event: Event {
+    if succeeds and (old news).tells_of(item, event) {
+      news.tells_of(item, event) and not takes(result, item, pattern)
+    }
+  }
+
   var rebased = List<Op>(), moved_creases = Set<CreaseId>()
   for done, op in ops {
+    invariant rebased.all(each => each is not :move_vertex(_) or ops.has(each))
+    invariant every item: Item, event: Event {
+      if (old news).tells_of(item, event) {
+        news.tells_of(item, event)
+          and not takes(rebased, item, pattern)
+          and not is_among(item, moved_creases)
+      }
+    }
+
     invariant if is_plain {
       news.is_blank()
         and budget.steps_left >= old budget.steps_left - 400 * done
@@ -73,12 +96,28 @@ fn rebase_each(ops: [Op], edit news: News, pattern: Pattern, edit budget: Budget
   rebased
 }
 
+spec fn is_among(item: Item, creases: Set<CreaseId>) -> Bool {
+  item is :crease(crease) and creases.has(crease)
+}
+
 // Returns the vertices that the operations drag.
 fn refuse_all_indirect(ops: [Op], news: News, pattern: Pattern) -> Set<VertexId> {
   claim if news.is_blank() and ops is [:commit(_)] { succeeds and result.is_empty() }
+  claim every crease: CreaseId {
+    if succeeds and news.tells_of(:crease(crease), :committed) {
+      not shifts_commit(ops, crease, pattern)
+    }
+  }
 
   var dragged = Set<VertexId>()
-  for op in ops {
+  for done, op in ops {
+    invariant every crease: CreaseId {
+      if news.tells_of(:crease(crease), :committed) {
+        not shifts_commit(ops[..done], crease, pattern)
+          and every vertex in dragged { pattern.fold_at(vertex, crease) is none }
+      }
+    }
+
     // A vertex can have very many creases, so they're only looked at for its first move.
     if op is :move_vertex(move)
         and (is_already_there(move, pattern) or not dragged.add(move.vertex)) {
@@ -100,9 +139,18 @@ fn runs_to_straighten(
   edit budget: Budget,
 ) -> List<Run> {
   claim if dragged.is_empty() { succeeds and result.is_empty() and budget == old budget }
+  claim if succeeds {
+    every run in result {
+      every piece in run { not news.is_whole(:crease(piece.crease)) }
+    }
+  }
 
   var runs = List<Run>()
   for crease, drag in straightening.find_drags(dragged, ops, news, pattern) {
+    invariant every run in runs {
+      every piece in run { not news.is_whole(:crease(piece.crease)) }
+    }
+
     refuse_if(news, :crease(crease), [:deleted, :moved, :committed])
     refuse_if_indirect(news, crease, [:moved, :redrawn])
     runs.append(drag.runs(pattern, edit budget))
@@ -113,6 +161,19 @@ fn runs_to_straighten(
 
 fn rebase_one(op: Op, news: News, pattern: Pattern, moved_creases: Set<CreaseId>) -> List<Op> {
   claim if news.is_blank() and op is :commit(_) { succeeds and is_same_commit([op], result) }
+  claim if succeeds {
+    result.all(each => each is not :move_vertex(_) or each == op)
+  }
+
+  claim every item: Item, event: Event {
+    if succeeds
+        and news.tells_of(item, event)
+        and not is_among(item, moved_creases)
+        and op.items().all(named => not news.is_unseen(named)) {
+      not takes(result, item, pattern)
+        and not (op is :move_crease(move) and item == :crease(news.origin(move.crease)))
+    }
+  }
 
   match op {
     :add_vertex(_) => [op]
@@ -155,11 +216,26 @@ fn rebase_vertex_deletion(
   pattern: Pattern,
   moved_creases: Set<CreaseId>,
 ) -> List<Op> {
+  claim if succeeds { result.all(op => op is not :move_vertex(_)) }
+  claim every item: Item, event: Event {
+    if succeeds and news.tells_of(item, event) and not is_among(item, moved_creases) {
+      not takes(result, item, pattern)
+    }
+  }
+
   if news.find(:vertex(vertex), :deleted) is not none { return [] }
   refuse_if(news, :vertex(vertex), [:moved, :joined])
 
   var ops = List<Op>()
-  for (piece, _) in pattern.creases_at(vertex) {
+  attached = pattern.creases_at(vertex)
+  for done, (piece, _) in attached {
+    invariant ops.all(op => op is :delete_crease(_))
+    invariant every item: Item, event: Event {
+      if news.tells_of(item, event) and not is_among(item, moved_creases) {
+        not takes(ops, item, pattern) and attached[..done].all(((id, _)) => item != :crease(id))
+      }
+    }
+
     origin = news.origin(piece)
     if moved_creases.has(origin) { continue }
     refuse_if(news, :crease(origin), [:added, :moved, :committed])
@@ -180,6 +256,12 @@ fn rebase_crease_deletion(crease: CreaseId, news: News) -> List<Op> {
 // Refuses a race in which one of the two designers reached a crease without naming it, by dragging
 // its end or drawing over it.
 fn refuse_indirect(op: Op, news: News, pattern: Pattern) {
+  claim every crease: CreaseId {
+    if succeeds and op is :move_vertex(move) and news.tells_of(:crease(crease), :committed) {
+      pattern.fold_at(move.vertex, crease) is none
+    }
+  }
+
   match op {
     :add_vertex(_) | :add_crease(_) => {}
     :move_vertex(move) => for (piece, crease) in pattern.creases_at(move.vertex) {
@@ -205,6 +287,12 @@ fn refuse_if_indirect(news: News, crease: CreaseId, events: [Event]) {
 }
 
 fn refuse_if(news: News, item: Item, events: [Event]) {
+  claim if succeeds {
+    every event in events { not news.tells_of(item, event) }
+  }
+
+  claim if news.is_blank() { succeeds }
+
   for event in events {
     if news.find(item, event) is some(conflict) { fail Problem.conflict(conflict) }
   }

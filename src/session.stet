@@ -7,14 +7,15 @@ import ./budget { Budget }
 import ./editor { Op }
 import ./flatness
 import ./history { Background, History, Revision }
-import ./ids { Author, EditNumber, RevisionNumber }
+import ./ids { Author, EditNumber, Item, RevisionNumber }
 import ./news
 import ./pattern { Pattern, Run }
-import ./problem { Problem }
+import ./problem { Event, Problem }
 import ./rebase { rebase }
 import ./receipts { Digest, Outcome, Receipt, Receipts }
 import ./replica
 import ./safeguard
+import ./unseen
 import ./workspace { Workspace }
 
 pub type Session {
@@ -154,10 +155,19 @@ fn Session.attempt(edit self, author: Author, request: Edit, history_capacity: S
 }
 
 fn Session.try_out(self, author: Author, request: Edit) -> (Workspace, List<Run>) {
+  // **Unseen work.** The editor is never asked to undo what someone else has done since the base.
+  claim before editor.perform(_, ops, _) {
+    every item: Item, event: Event {
+      if unseen.is_work_of_others(@history, request.base, @history.latest, author, item, event) {
+        not unseen.undoes(ops, item, event, @pattern)
+      }
+    }
+  }
+
   if request.base > @history.latest { fail Problem.future_base }
   if request.base < @history.oldest_base { fail Problem.forgotten_base }
   var budget = Budget()
-  unseen = news.since(@history, request.base, author, @pattern)
-  rebased = rebase(request.ops, unseen, @pattern, edit budget)
+  since_base = news.since(@history, request.base, author, @pattern)
+  rebased = rebase(request.ops, since_base, @pattern, edit budget)
   (editor.perform(@pattern, rebased.ops, budget), rebased.straightened)
 }

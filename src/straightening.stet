@@ -17,6 +17,9 @@ pub fn find_drags(
   news: News,
   pattern: Pattern,
 ) -> Map<CreaseId, Drag> {
+  claim if dragged.is_empty() { result.is_empty() }
+  claim are_split(result, news)
+
   var deleted = Set<Item>()
   for op in ops {
     if op is :delete_vertex(_) | :delete_crease(_) { deleted.extend(op.items()) }
@@ -24,7 +27,11 @@ pub fn find_drags(
 
   var drags = Map<CreaseId, Drag>()
   for vertex in dragged {
+    invariant are_split(drags, news)
+
     for (piece, crease) in pattern.creases_at(vertex) {
+      invariant are_split(drags, news)
+
       origin = news.origin(piece)
       if not news.is_end_of_split(origin, vertex) or not survives(crease.link(piece), deleted) {
         continue
@@ -42,6 +49,12 @@ pub fn find_drags(
   drags
 }
 
+pub spec fn are_split(drags: Map<CreaseId, Drag>, news: News) -> Bool {
+  every _, drag in drags {
+    every piece in drag.pieces { not news.is_whole(:crease(piece.crease)) }
+  }
+}
+
 fn survives(piece: Link, deleted: Set<Item>) -> Bool {
   not (deleted.has(:crease(piece.crease))
     or deleted.has(:vertex(piece.from))
@@ -52,18 +65,34 @@ fn survives(piece: Link, deleted: Set<Item>) -> Bool {
 // away, and then that part doesn't come back. If their own edits have made it go on past a dragged
 // end, each side of that is a run.
 pub fn Drag.runs(self, pattern: Pattern, edit budget: Budget) -> List<Run> {
+  claim if succeeds {
+    every run in result { @is_chain(run) }
+  }
+
   // The author may have laid a piece either way round, or across another.
   var exits = Map<VertexId, List<Link>>()
   for piece in @pieces.sorted_by(piece => Int(piece.crease)) {
-    for link in [piece, piece.flipped()] { exits.get_or_insert(link.from, []).push(link) }
+    invariant @are_exits(exits)
+
+    for link in [piece, piece.flipped()] {
+      invariant @are_exits(exits)
+
+      exits.get_or_insert(link.from, []).push(link)
+    }
   }
 
   var taken = Set<CreaseId>(), runs = List<Run>()
   for start in @ends {
+    invariant every run in runs { @is_chain(run) }
+
     for first in exits[start] {
+      invariant every run in runs { @is_chain(run) }
+
       if not taken.add(first.crease) { continue }
       var run: Run = [first], last = first
       while not @ends.has(last.to) {
+        invariant @is_chain(run) and run.last() == last
+
         budget.spend(exits[last.to].size)
         choices = exits[last.to].filter(link => not taken.has(link.crease) and link.to != start)
         last = choices.min_by(link => bend(last, link, pattern)) else break
@@ -79,6 +108,22 @@ pub fn Drag.runs(self, pattern: Pattern, edit budget: Budget) -> List<Run> {
   }
 
   runs
+}
+
+// Whether these are pieces of the crease, each of which starts where the one before it ends.
+pub spec fn Drag.is_chain(self, run: [Link]) -> Bool {
+  (every link in run { @has_piece(link) })
+    and every i in 1..run.size { run[i - 1].to == run[i].from }
+}
+
+pub spec fn Drag.has_piece(self, link: Link) -> Bool {
+  @pieces.has(link) or @pieces.has(link.flipped())
+}
+
+spec fn Drag.are_exits(self, exits: Map<VertexId, List<Link>>) -> Bool {
+  every vertex, links in exits {
+    every link in links { link.from == vertex and @has_piece(link) }
+  }
 }
 
 // Returns how far from straight it is to go along one piece and then the next.
@@ -97,6 +142,14 @@ pub fn straighten(run: Run, pattern: Pattern) -> List<Op> {
 // Lays the first piece between these ends, in place of them all. A committed crease can't be made a
 // draft again, so it's committed if any of them was.
 pub fn lay_whole(pieces: [CreaseId], from: Anchor, to: Anchor, pattern: Pattern) -> List<Op> {
+  claim every op in result {
+    match op {
+      :move_crease(move) => pieces.has(move.crease)
+      :delete_crease(delete) => pieces.has(delete.crease)
+      else => op is :commit(_)
+    }
+  }
+
   var ops: List<Op> = [:move_crease(MoveCrease { crease: pieces[0], from, to })]
   if pieces[1..].any(piece => pattern.crease(piece).is_committed) {
     ops.push(:commit(Commit { creases: [pieces[0]] }))
