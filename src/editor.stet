@@ -158,7 +158,11 @@ fn commit_creases(edit work: Workspace, creases: [CreaseId]) {
     }
 
     if work.pattern.crease(crease).is_committed { continue }
+    spec earlier = work
     work.apply(:crease_committed(CreaseSubject { crease }))
+
+    // The proof is much quicker with this one crease's step spelled out.
+    prove has_committed(earlier, [crease], work)
   }
 }
 

@@ -28,7 +28,6 @@ fn problem_at(before: Pattern, after: Pattern, id: VertexId) -> Problem? {
   committed = after.creases_at(id).filter(((_, crease)) => crease.is_committed)
   directions = committed.map(((_, crease)) => angles.direction(at, crease.far_end(id).at))
   prove are_folds_at(committed, after, id)
-  prove directions == directions_of(committed, id, at)
   prove every folds: List<(CreaseId, Crease)> {
     if are_folds_at(folds, after, id) {
       directions_of(folds, id, at).sorted() == directions.sorted()

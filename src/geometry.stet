@@ -107,8 +107,6 @@ pub fn Segment.cells(self) -> List<Cell> {
     last_y = height_at(left, right, (column + 1) * cell_size + snap_distance)
     margin = snap_distance + 1  // The heights are rounded.
     for row in stripe(min(first_y, last_y) - margin)..=stripe(max(first_y, last_y) + margin) {
-      invariant cells.size <= column * cells_per_side + row
-
       cells.push(column * cells_per_side + row)
     }
   }

@@ -74,11 +74,7 @@ fn News.finish(edit self, pattern: Pattern) {
   claim @keeps_notes_of(old self) and @keeps_whole(old self)
 
   // What a crease was merged into may have been merged in its turn.
-  for (part, whole) in @merges.reversed() {
-    invariant @keeps_whole(old self)
-
-    @origins[part] = @origin(whole)
-  }
+  for (part, whole) in @merges.reversed() { @origins[part] = @origin(whole) }
 
   for vertex in @touched.keys() {
     for (id, crease) in pattern.creases_at(vertex) {
@@ -196,8 +192,6 @@ fn News.read_revision(edit self, revision: Revision, source: Source) {
     invariant are_cut(merged_into, revision)
 
     for piece in run {
-      invariant are_cut(merged_into, revision)
-
       @learn_ends(piece)
       merged_into[piece.crease] = run[0].crease
     }

@@ -235,20 +235,7 @@ fn Pattern.add_pieces(edit self, pieces: [Link], is_committed: Bool) {
     }
   }
 
-  for done, piece in pieces {
-    invariant if (old self).is_joined_up() { @is_joined_up() }
-    invariant every vertex: VertexId {
-      if not is_committed or pieces.all(each => each.from != vertex and each.to != vertex) {
-        have_same_folds(old self, self, vertex)
-      }
-    }
-
-    invariant every replica: Replica {
-      if replica.shows(old self) { replica.with_lines(pieces[..done], is_committed).shows(self) }
-    }
-
-    @add_crease(piece, is_committed)
-  }
+  for piece in pieces { @add_crease(piece, is_committed) }
 }
 
 fn Pattern.add_crease(edit self, link: Link, is_committed: Bool) {
@@ -299,10 +286,6 @@ fn Pattern.move_vertex(edit self, moved: Vertex) {
       @creases.row(other) is some(now)
         and @vertices.row(now.from.vertex) == now.from.at
         and @vertices.row(now.to.vertex) == now.to.at
-    }
-
-    invariant every other: CreaseId {
-      replica.line_in(self, other) == replica.line_in(old self, other)
     }
 
     @creases.put(id, Crease {

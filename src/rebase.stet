@@ -147,10 +147,6 @@ fn runs_to_straighten(
 
   var runs = List<Run>()
   for crease, drag in straightening.find_drags(dragged, ops, news, pattern) {
-    invariant every run in runs {
-      every piece in run { not news.is_whole(:crease(piece.crease)) }
-    }
-
     refuse_if(news, :crease(crease), [:deleted, :moved, :committed])
     refuse_if_indirect(news, crease, [:moved, :redrawn])
     runs.append(drag.runs(pattern, edit budget))
@@ -227,15 +223,7 @@ fn rebase_vertex_deletion(
   refuse_if(news, :vertex(vertex), [:moved, :joined])
 
   var ops = List<Op>()
-  attached = pattern.creases_at(vertex)
-  for done, (piece, _) in attached {
-    invariant ops.all(op => op is :delete_crease(_))
-    invariant every item: Item, event: Event {
-      if news.tells_of(item, event) and not is_among(item, moved_creases) {
-        not takes(ops, item, pattern) and attached[..done].all(((id, _)) => item != :crease(id))
-      }
-    }
-
+  for (piece, _) in pattern.creases_at(vertex) {
     origin = news.origin(piece)
     if moved_creases.has(origin) { continue }
     refuse_if(news, :crease(origin), [:added, :moved, :committed])

@@ -39,8 +39,6 @@ fn disturbed_creases(edit work: Workspace) -> Set<CreaseId> {
   }
 
   for vertex in vertices {
-    invariant if (old work).has_only_commits() { creases.is_empty() and identical(work, old work) }
-
     at = work.pattern.vertices.get(vertex) else continue
     if work.vertices_near(at).size > 1 { fail Problem.too_close(Place { at }) }
     creases.extend(work.creases_through(at))

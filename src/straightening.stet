@@ -74,11 +74,7 @@ pub fn Drag.runs(self, pattern: Pattern, edit budget: Budget) -> List<Run> {
   for piece in @pieces.sorted_by(piece => Int(piece.crease)) {
     invariant @are_exits(exits)
 
-    for link in [piece, piece.flipped()] {
-      invariant @are_exits(exits)
-
-      exits.get_or_insert(link.from, []).push(link)
-    }
+    for link in [piece, piece.flipped()] { exits.get_or_insert(link.from, []).push(link) }
   }
 
   var taken = Set<CreaseId>(), runs = List<Run>()
@@ -86,8 +82,6 @@ pub fn Drag.runs(self, pattern: Pattern, edit budget: Budget) -> List<Run> {
     invariant every run in runs { @is_chain(run) }
 
     for first in exits[start] {
-      invariant every run in runs { @is_chain(run) }
-
       if not taken.add(first.crease) { continue }
       var run: Run = [first], last = first
       while not @ends.has(last.to) {
