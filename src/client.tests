@@ -170,6 +170,12 @@ pub fn turn(a: Point, b: Point, c: Point) -> Int {
   (b.x - a.x) * (c.y - a.y) - (b.y - a.y) * (c.x - a.x)
 }
 
+// Whether the line from a to b crosses the one from c to d, and doesn't just touch it.
+pub fn do_cross(a: Point, b: Point, c: Point, d: Point) -> Bool {
+  turn(a, b, c).sign() * turn(a, b, d).sign() < 0
+    and turn(c, d, a).sign() * turn(c, d, b).sign() < 0
+}
+
 pub fn squared_distance(a: Point, b: Point) -> Int { (a.x - b.x).pow(2) + (a.y - b.y).pow(2) }
 
 pub fn distance(a: Point, b: Point) -> F64 { F64(squared_distance(a, b)).sqrt() }

@@ -1,7 +1,7 @@
 // Three designers make random edits from stale copies, and each rule is checked after every one.
 // The checks are slow and plain, and use nothing of the server's geometry or its indexes.
 import random
-import ./client { distance, Line, Mark, Replica, squared_distance, turn }
+import ./client { distance, do_cross, Line, Mark, Replica, squared_distance, turn }
 import ./editor { Anchor, MoveCrease, MoveVertex, Op }
 import ./expected { Expected, Stroke }
 import ./geometry { Point }
@@ -46,8 +46,7 @@ fn expect_creases_only_meet_at_vertices(replica: Replica) {
     expect a != b
     for (c, d) in ends[..i] {
       expect (a, b) != (c, d) and (a, b) != (d, c)
-      expect turn(a, b, c).sign() * turn(a, b, d).sign() >= 0
-        or turn(c, d, a).sign() * turn(c, d, b).sign() >= 0
+      expect not do_cross(a, b, c, d)
     }
 
     for point in points {
@@ -222,13 +221,31 @@ fn Expected.has(self, problem: Problem) -> Bool {
     :too_close(place) => @dots.count((_, at) => distance(at, place.at) <= 100.0) > 1
     :overlap(place) => {
       existing = @strokes.values().filter(stroke => not stroke.is_new and @is_on(stroke, place.at))
-      @dots.any((_, at) => at != place.at and existing.count(stroke => @is_on(stroke, at)) > 1)
+
+      // A crossing adds a vertex, which can pinch two creases that leave at a very fine angle.
+      vertices = @dots.values() + existing.flat_map(stroke => @crossings(stroke))
+      vertices.any(at => at != place.at and existing.count(stroke => @is_on(stroke, at)) > 1)
     }
     :odd_creases(odd) =>
       is_inside(odd.at) and @bearings(odd.at).size == odd.count and odd.count % 2 == 1
     :unequal_angles(unequal) => is_inside(unequal.at) and gap(@bearings(unequal.at)) > 0.009
     else => false
   }
+}
+
+// Returns where other strokes cross this one.
+fn Expected.crossings(self, stroke: Stroke) -> List<Point> {
+  (a, b) = (@dots[stroke.from], @dots[stroke.to])
+  @strokes.filter_map((_, other) => {
+    (c, d) = (@dots[other.from], @dots[other.to])
+    if not do_cross(a, b, c, d) { return none }
+    part = F64(turn(c, d, a)) / (F64(turn(c, d, a)) - F64(turn(c, d, b)))
+    [x, y] = [(a.x, b.x), (a.y, b.y)].map(((from, to)) => {
+      (F64(from) + part * F64(to - from)).round().to_int_clamped(0, 1_000_000_000)
+    }) else never
+
+    Point { x, y }
+  })
 }
 
 // Returns the directions in which committed strokes leave the point.
@@ -443,4 +460,9 @@ test "every rule holds while someone reworks a few creases from older and newer 
   var tally = Tally {}
   for seed in 0..300 { play(designer(:reworked, u32(seed)), 16, edit tally) }
   expect tally.straight_after_later_base > 100
+}
+
+test "every rule holds in a session where a crossing would pinch two creases into one" {
+  var tally = Tally {}
+  play(designer(:reworked, 104_876), 24, edit tally)
 }

@@ -2,6 +2,7 @@ import ./editor
 import ./geometry { Point, sheet_size }
 import ./helpers { dot, drawn, edited, join, line, picture, spot }
 import ./pattern { Pattern }
+import ./problem { Place, Problem }
 
 test "crossing creases are split at a new vertex, in one edit or in two" {
   cross = "0,0-50,50 0,100-50,50 50,50-100,0 50,50-100,100"
@@ -32,6 +33,18 @@ test "a crease that runs along another doesn't cross it by rounding" {
     :at(Point { x: 600_000_000, y: 199_999_999 }),
   )
   expect picture(edited(first, [over])) == "0,0-30,10 30,10-60,20 60,20-100,33"
+}
+
+test "a crossing can't pinch two creases into one" {
+  // They part by one unit in a thousand.
+  fan = drawn(
+    [50_000_000, 51_000_000].map(y => join(:at(spot(0, 5)), :at(Point { x: sheet_size, y })))
+  )
+  [near, far] = [60_000, 120_000].map(
+    x => join(:at(Point { x, y: 0 }), :at(Point { x, y: sheet_size }))
+  ) else never
+  expect edited(fan, [near]) fails Problem.overlap(Place { at: spot(0, 5) })
+  expect edited(fan, [far]).creases.size() == 7
 }
 
 test "three creases through a point that isn't whole share one vertex" {
