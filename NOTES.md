@@ -25,6 +25,7 @@
 - A committed crease can be moved or deleted, if every vertex still folds flat. It stays committed when it's moved, and can't be made a draft again. So a split crease that's laid whole is committed if I had committed any piece of it.
 - Pieces aren't joined again when the crease that split them goes. Their vertex stays until someone deletes it.
 - A move never merges two vertices or two creases. It's rejected, as is a new vertex that would pinch two creases into one.
+- Once an edit has deleted any piece of a crease, the rest of that edit can't lay or commit the crease. It's `unknown`.
 - An edit can't name a vertex or a crease that it adds itself, so a crease is drawn in one edit and committed in a later one.
 - An accepted edit makes a revision even if rebasing left it nothing to change.
 - Committing a crease that's already committed changes nothing, so it isn't in the way of anyone's stale edit.

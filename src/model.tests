@@ -462,7 +462,11 @@ test "every rule holds while someone reworks a few creases from older and newer 
   expect tally.straight_after_later_base > 100
 }
 
-test "every rule holds in a session where a crossing would pinch two creases into one" {
+test "every rule holds in the rare sessions that long searches have found" {
+  (seed, rounds) = each(
+    (104_876, 24),  // A crossing would pinch two creases into one.
+    (408_016, 9),   // An edit deletes part of a crease, and then lays it.
+  )
   var tally = Tally {}
-  play(designer(:reworked, 104_876), 24, edit tally)
+  play(designer(:reworked, u32(seed)), rounds, edit tally)
 }

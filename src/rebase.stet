@@ -61,7 +61,7 @@ fn rebase_each(ops: [Op], edit news: News, pattern: Pattern, edit budget: Budget
     }
   }
 
-  var rebased = List<Op>(), moved_creases = Set<CreaseId>()
+  var rebased = List<Op>(), moved_creases = Set<CreaseId>(), deleted_vertices = Set<VertexId>()
   for done, op in ops {
     invariant rebased.all(each => each is not :move_vertex(_) or ops.has(each))
     invariant every item: Item, event: Event {
@@ -83,9 +83,13 @@ fn rebase_each(ops: [Op], edit news: News, pattern: Pattern, edit budget: Budget
     }
 
     // One short operation can stand for very many pieces.
-    adjusted = rebase_one(op, news, pattern, moved_creases)
+    adjusted = rebase_one(op, news, pattern, moved_creases, deleted_vertices)
     budget.spend(steps_per_search * adjusted.sum(each => each.items().size))
-    if op is :delete_vertex(delete) { budget.spend(pattern.creases_at(delete.vertex).size) }
+    if op is :delete_vertex(delete) {
+      budget.spend(pattern.creases_at(delete.vertex).size)
+      deleted_vertices.add(delete.vertex)
+    }
+
     rebased.append(adjusted)
     if op is :move_crease(move) {
       moved_creases.add(news.origin(move.crease))
@@ -155,7 +159,13 @@ fn runs_to_straighten(
   runs
 }
 
-fn rebase_one(op: Op, news: News, pattern: Pattern, moved_creases: Set<CreaseId>) -> List<Op> {
+fn rebase_one(
+  op: Op,
+  news: News,
+  pattern: Pattern,
+  moved_creases: Set<CreaseId>,
+  deleted_vertices: Set<VertexId>,
+) -> List<Op> {
   claim if news.is_blank() and op is :commit(_) { succeeds and is_same_commit([op], result) }
   claim if succeeds {
     result.all(each => each is not :move_vertex(_) or each == op)
@@ -189,16 +199,32 @@ fn rebase_one(op: Op, news: News, pattern: Pattern, moved_creases: Set<CreaseId>
       for item in op.items() { refuse_if(news, item, [:deleted]) }
       refuse_if(news, :crease(move.crease), [:moved, :committed])
 
-      // The crease is whole again where it's laid, so one piece stands for all of them.
-      straightening.lay_whole(news.pieces(move.crease), move.from, move.to, pattern)
+      // The crease is whole again where it's laid, so the first piece stands for all of them. If
+      // the edit has deleted one, that goes first, and the editor refuses to lay it.
+      pieces =
+        news.pieces(move.crease).sorted_by(piece => not is_at_any(piece, deleted_vertices, pattern))
+      straightening.lay_whole(pieces, move.from, move.to, pattern)
     }
     :delete_crease(delete) => rebase_crease_deletion(delete.crease, news)
     :commit(commit) => {
       for item in op.items() { refuse_if(news, item, [:deleted, :moved]) }
-      origins = Set.of(commit.creases.map(crease => news.origin(crease)))
-      [:commit(Commit { creases: origins.keys().flat_map(origin => news.pieces(origin)) })]
+      [:commit(Commit { creases: all_pieces(commit.creases, news) })]
     }
   }
+}
+
+fn all_pieces(creases: [CreaseId], news: News) -> List<CreaseId> {
+  claim if news.is_blank() {
+    result.size <= creases.size and every id: CreaseId { result.has(id) == creases.has(id) }
+  }
+
+  origins = Set.of(creases.map(crease => news.origin(crease)))
+  origins.keys().flat_map(origin => news.pieces(origin))
+}
+
+fn is_at_any(piece: CreaseId, vertices: Set<VertexId>, pattern: Pattern) -> Bool {
+  crease = pattern.creases.get(piece) else return false
+  vertices.has(crease.from.vertex) or vertices.has(crease.to.vertex)
 }
 
 fn is_already_there(move: MoveVertex, pattern: Pattern) -> Bool {

@@ -131,6 +131,14 @@ test "deleting a vertex spares an unseen crease that the author's own move has p
     == "crease 6 was added by bob in revision 2"
 }
 
+test "a crease can't be laid or committed once the same edit has deleted any piece of it" {
+  // Ann's own move has split the crease at a vertex that she knows, and Bob has split it again.
+  var session = after_bob([[dot(spot(50, 10))], [dot(spot(each(20, 80), 50))]])
+  expect send(edit session, "ann", 2, [move_vertex(VertexId(4), 50, 50)]) is none
+  op = each(move_crease(across, 0, 10, 100, 10), commit([across]))
+  expect send(edit session, "ann", 2, [delete_vertex(VertexId(4)), op]) is some(:unknown(_))
+}
+
 test "a crease that has lost a piece can be deleted, but not committed" {
   var session = start()
   _ = send(edit session, "bob", 1, [upright()])
