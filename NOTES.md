@@ -3,6 +3,7 @@
 ## Open questions
 - **Does a crease that I drew or laid since my base count as one that I saw straight?** Here it does, since I know what I've sent. So if it has been split and I drag its end, it follows whole, like a crease of the base.
 - **Should dragging an unsplit draft conflict if someone has drawn over it?** Here it doesn't, since nothing is removed. But if their line went on past the draft's end, only the part that lies on the draft follows.
+- **What should an id stand for once my own drag has joined only part of that crease to another?** It can happen if I go back to an older base after cutting a gap in a crease. Here I'm told of a conflict, though the edit was mine, since a guess could take a line that I didn't name.
 
 ## What must always hold
 1. Wherever committed creases meet inside the sheet, they fold flat: there's an even number of them, and the alternating angles have equal sums.

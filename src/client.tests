@@ -12,6 +12,10 @@ pub data Dot { at: Point, marks: List<Mark> }
 pub data Laying { author: Text, revision: Int, ends: List<VertexId> }
 pub data Joint { revision: Int, vertex: VertexId }
 
+// A drag that made several lines one. It has the lineage of each, and the ids that other lines
+// still came from.
+pub data Merger { mark: Mark, lineages: List<List<CreaseId>>, left_out: List<CreaseId> }
+
 // `lineage` goes from the crease that was first drawn, through its pieces, to this one. A piece
 // inherits the other lists too.
 pub data Line {
@@ -22,6 +26,7 @@ pub data Line {
   marks: List<Mark>,
   layings: List<Laying>,
   splits: List<Joint> = [],
+  mergers: List<Merger> = [],
   is_merging: Bool = false,
 }
 
@@ -140,8 +145,15 @@ pub fn Replica.follow(edit self, change: Change, author: Str, revision: Int) -> 
 
 // Makes these pieces one line, which is how a split crease follows its end. Call it before the
 // changes, which say that one of them was moved and the rest deleted.
-pub fn Replica.merge(edit self, pieces: [CreaseId]) {
+pub fn Replica.merge(edit self, pieces: [CreaseId], author: Str, revision: Int) {
   lines = pieces.map(id => @lines[id])
+  others = @lines.filter_map((id, line) => if pieces.has(id) { none } else { line })
+  merger = Merger {
+    mark: Mark { author, revision, event: :moved },
+    lineages: lines.map(line => line.lineage),
+    left_out: others.flat_map(line => line.lineage),
+  }
+
   for id in pieces {
     @lines[id] = Line {
       ..@lines[id],
@@ -149,6 +161,7 @@ pub fn Replica.merge(edit self, pieces: [CreaseId]) {
       marks: Set.of(lines.flat_map(line => line.marks)).keys(),
       layings: Set.of(lines.flat_map(line => line.layings)).keys(),
       splits: Set.of(lines.flat_map(line => line.splits)).keys(),
+      mergers: Set.of(lines.flat_map(line => line.mergers)).keys() + [merger],
       is_merging: true,
     }
   }

@@ -1,6 +1,6 @@
 // What README.md says that an edit should do, however stale it is. This goes by the marks on the
 // model's copy, and uses nothing of the server's news, rebasing or editor.
-import ./client { distance, Line, Mark, Replica }
+import ./client { distance, Line, Mark, Merger, Replica }
 import ./editor { Anchor, Op }
 import ./geometry { Point }
 import ./ids { CreaseId, Item, VertexId }
@@ -106,6 +106,15 @@ fn Reading.mind_crease(edit self, crease: CreaseId, events: [Event]) {
   marks = @family(crease).flat_map(line => line.marks)
   @mind(:crease(crease), marks, events)
   if @pieces(crease).is_empty() { @mind(:crease(crease), marks, [:deleted], own_too: true) }
+  for merger in @family(crease).flat_map(line => line.mergers) {
+    if @is_partial(merger) { @mind(:crease(crease), [merger.mark], events, own_too: true) }
+  }
+}
+
+// Whether the drag joined creases that the author knows apart, and left some of one out.
+fn Reading.is_partial(self, merger: Merger) -> Bool {
+  known = merger.lineages.map(lineage => Set.of(lineage.filter(id => @seen.lines.has(id))))
+  known.any(ids => ids != known[0]) and known.any(ids => merger.left_out.any(id => ids.has(id)))
 }
 
 fn Reading.mind_anchors(edit self, anchors: [Anchor]) {

@@ -372,7 +372,7 @@ fn play(take designer: Designer, rounds: Int, edit tally: Tally) {
       :handled(:accepted(revision)) => {
         expect should.conflicts.is_empty() and should.mistake is none
         var replica = copy replicas[latest]
-        for pieces in should.straightened { replica.merge(pieces) }
+        for pieces in should.straightened { replica.merge(pieces, author, revision) }
         changes = (session.history.get(revision) else panic("no revision")).changes.value
         for change in changes {
           undone = replica.follow(change, author, revision)
@@ -466,6 +466,7 @@ test "every rule holds in the rare sessions that long searches have found" {
   (seed, rounds) = each(
     (104_876, 24),  // A crossing would pinch two creases into one.
     (408_016, 9),   // An edit deletes part of a crease, and then lays it.
+    (301_583, 18),  // A drag joins one crease to part of another.
   )
   var tally = Tally {}
   play(designer(:reworked, u32(seed)), rounds, edit tally)

@@ -1,7 +1,7 @@
 // What has happened since the revision that an author saw.
 import ./history { History, Revision }
 import ./ids { Author, CreaseId, Item, RevisionNumber, VertexId }
-import ./pattern { Change, Link, Pattern, Split }
+import ./pattern { Change, Link, Pattern, Run, Split }
 import ./problem { Conflict, Event }
 import ./unseen
 
@@ -191,6 +191,7 @@ fn News.read_revision(edit self, revision: Revision, source: Source) {
   for run in revision.background.straightened {
     invariant are_cut(merged_into, revision)
 
+    @note_straightening(run, source)
     for piece in run {
       @learn_ends(piece)
       merged_into[piece.crease] = run[0].crease
@@ -206,14 +207,26 @@ fn News.read_revision(edit self, revision: Revision, source: Source) {
       :crease_moved(link) if merged_into.has(link.crease) => {
         _ = @lift(link.crease)
         @lay(link, source)
-        if not source.is_own {
-          @note_indirect(@origin(link.crease), :moved, source.revision, source.author)
-        }
       }
       :crease_deleted(deleted) if merged_into.has(deleted.crease) =>
         @merge(deleted.crease, merged_into[deleted.crease])
       else => @read(change, source)
     }
+  }
+}
+
+// A run can join several creases that the author knows. If it leaves some of one out, their ids no
+// longer stand for any one crease, and so even the author's own drag has moved them.
+fn News.note_straightening(edit self, run: Run, source: Source) {
+  var counts = Map<CreaseId, Int>()
+  for piece in run { counts.increment(@origin(piece.crease)) }
+  is_partial = counts.size > 1
+    and counts.any(
+      (origin, count) => @remains.get(origin) is some(left) and left.pieces.size > count
+    )
+  if source.is_own and not is_partial { return }
+  for origin, _ in counts {
+    @note_indirect(origin, :moved, source.revision, source.author)
   }
 }
 
@@ -300,6 +313,9 @@ fn News.merge(edit self, piece: CreaseId, kept: CreaseId) {
     split_at = copy @remains_of(part).split_at
     @remains_of(whole).split_at.add_all(split_at)
     @merges.push((part, whole))
+    if @find_indirect(part, :moved) is some(move) {
+      @note_indirect(whole, :moved, move.revision, move.author)
+    }
   }
 }
 

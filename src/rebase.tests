@@ -451,6 +451,25 @@ test "a crease that has been merged into another still counts as split" {
     == "crease {Int(near)} was moved by cy in revision 4"
 }
 
+test "creases that a drag has joined only in part can't be taken for one another" {
+  (stubs, dragged, edge) = each(([20, 30], right, 100), ([80, 70], left, 0))
+  var session = after_bob([[dot(spot(50, 50))], stubs.map(x => dot(spot(x, 50)))])
+
+  // One half has a gap, so the drag joins only some of it to the other half.
+  author = each("ann", "cy")
+  gap = crease_at(session.pattern, stubs[0], 50, stubs[1], 50)
+  expect send(edit session, author, 3, [delete_crease(gap)]) is none
+  expect send(edit session, author, 1, [move_vertex(dragged, edge, 80)]) is none
+  for half in [CreaseId(5), CreaseId(6)] {
+    for op in [delete_crease(half), move_crease(half, 0, 10, 100, 10), commit([half])] {
+      expect send(edit session, "ann", 2, [op]) is some(:conflict(_))
+    }
+
+    expect ann_sends(edit session, 2, [delete_crease(half)])
+      == "crease {Int(half)} was moved by {author} in revision 5"
+  }
+}
+
 test "a vertex can be dragged onto a crease that someone has laid away from it" {
   expect race([move_crease(across, 0, 10, 100, 10)], [move_vertex(right, 50, 10)])
     == "0,10-50,10 50,10-100,10"
