@@ -467,6 +467,8 @@ test "every rule holds in the rare sessions that long searches have found" {
     (104_876, 24),  // A crossing would pinch two creases into one.
     (408_016, 9),   // An edit deletes part of a crease, and then lays it.
     (301_583, 18),  // A drag joins one crease to part of another.
+    (427_194, 9),   // A crease is merged twice, and then dragged at an end that it used to have.
+    (510_197, 12),  // So is this one.
   )
   var tally = Tally {}
   play(designer(:reworked, u32(seed)), rounds, edit tally)

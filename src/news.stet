@@ -76,6 +76,9 @@ fn News.finish(edit self, pattern: Pattern) {
   // What a crease was merged into may have been merged in its turn.
   for (part, whole) in @merges.reversed() { @origins[part] = @origin(whole) }
 
+  // It keeps the ends of all that went into it, even one that it had left when it was merged.
+  for (crease, end) in @known_ends.keys() { @known_ends.add((@origin(crease), end)) }
+
   for vertex in @touched.keys() {
     for (id, crease) in pattern.creases_at(vertex) {
       @learn_ends(crease.link(id))

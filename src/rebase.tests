@@ -490,6 +490,17 @@ test "a crease only bends at the dragged vertex, if one's own edit has joined it
   expect ann_sends(edit session, 2, [move_vertex(middle, 50, 80)]) == "0,50-50,80 50,80-90,50"
 }
 
+test "a crease only bends at the dragged vertex, if one's own edits have joined it on twice" {
+  var session = after_bob([[dot(spot(20, 50))], [dot(spot(50, 50))]])
+  middle = vertex_at(session.pattern, 50, 50)
+
+  // The first drag takes the crease away from the middle, and the second puts it back.
+  expect send(edit session, "ann", 2, [move_vertex(right, 100, 60)]) is none
+  expect send(edit session, "ann", 1, [move_vertex(right, 100, 50)]) is none
+  expect send(edit session, "bob", 5, [dot(spot(40, 50))]) is none
+  expect ann_sends(edit session, 3, [move_vertex(middle, 50, 80)]) == "0,50-50,80 50,80-100,50"
+}
+
 test "a crease only bends at the dragged vertex, if one has laid it on through that end" {
   var session = after_bob([[move_vertex(right, 50, 50)]])
   expect send(edit session, "ann", 2, [move_crease(across, 0, 50, 100, 50)]) is none
