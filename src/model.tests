@@ -101,6 +101,9 @@ type Drag {
 fn expect_straight(drag: Drag, after: Replica, edit tally: Tally) {
   for vertex in drag.vertices {
     for crease in drag.seen.lines_at(vertex) {
+      // One that had left the vertex isn't dragged, even if the vertex lands on it.
+      if drag.before.next_along(crease, vertex).is_empty() { continue }
+
       were_straight =
         drag.before.straight_parts(crease, vertex).flat_map(part => part[..part.size - 1])
       for part in after.straight_parts(crease, vertex) {
@@ -469,6 +472,7 @@ test "every rule holds in the rare sessions that long searches have found" {
     (301_583, 18),  // A drag joins one crease to part of another.
     (427_194, 9),   // A crease is merged twice, and then dragged at an end that it used to have.
     (510_197, 12),  // So is this one.
+    (808_031, 15),  // A vertex lands on a bent crease that used to end at it.
   )
   var tally = Tally {}
   play(designer(:reworked, u32(seed)), rounds, edit tally)
