@@ -57,6 +57,70 @@ test "a revision goes to its author before the answer, and to someone who has on
   })
 }
 
+test "each kind of change, and a snapshot of what they leave, is sent as README.md says" {
+  with_server(() => {
+    for name in ["ann", "bob", "watcher"] { _ = join(name, name) }
+    _ = send("ann", edit_line(1, [add_crease(point(0, 0), point(9000, 0)), add_vertex(0, 7000)]))
+    _ = send("bob", edit_line(1, [`{"op":"commit","creases":[3]}`, add_vertex(4000, 0)], base: 1))
+    _ = send(
+      "ann",
+      edit_line(
+        2,
+        [
+          `{"op":"move_vertex","vertex":4,"to":` + point(0, 8000) + "}",
+          `{"op":"move_crease","crease":6,"from":{"vertex":4},"to":{"vertex":5}}`,
+          `{"op":"delete_crease","crease":7}`,
+          `{"op":"delete_vertex","vertex":2}`,
+          add_crease(point(0, 0), point(4000, 0)),
+        ],
+        base: 2,
+      ),
+    )
+
+    expect receive("watcher") == [
+      `{"type":"revision","revision":1,"author":"ann","number":1,"changes":[`
+        + `{"change":"vertex_added","vertex":1,"at":{"x":0,"y":0}},`
+        + `{"change":"vertex_added","vertex":2,"at":{"x":9000,"y":0}},`
+        + `{"change":"crease_added","crease":3,"from":1,"to":2},`
+        + `{"change":"vertex_added","vertex":4,"at":{"x":0,"y":7000}}]}`,
+      `{"type":"revision","revision":2,"author":"bob","number":1,"changes":[`
+        + `{"change":"crease_committed","crease":3},`
+        + `{"change":"vertex_added","vertex":5,"at":{"x":4000,"y":0}},`
+        + `{"change":"crease_split","crease":3,"pieces":[`
+        + `{"crease":6,"from":1,"to":5},{"crease":7,"from":5,"to":2}]}]}`,
+      `{"type":"revision","revision":3,"author":"ann","number":2,"changes":[`
+        + `{"change":"vertex_moved","vertex":4,"at":{"x":0,"y":8000}},`
+        + `{"change":"crease_moved","crease":6,"from":4,"to":5},`
+        + `{"change":"crease_deleted","crease":7},`
+        + `{"change":"vertex_deleted","vertex":2},`
+        + `{"change":"crease_added","crease":8,"from":1,"to":5}]}`,
+    ]
+
+    expect join("late", "late")[1]
+      == `{"type":"snapshot","revision":3,"vertices":[`
+        + `{"vertex":1,"at":{"x":0,"y":0}},{"vertex":4,"at":{"x":0,"y":8000}},`
+        + `{"vertex":5,"at":{"x":4000,"y":0}}],"creases":[`
+        + `{"crease":6,"from":4,"to":5,"committed":true},`
+        + `{"crease":8,"from":1,"to":5,"committed":false}]}`
+  })
+}
+
+test "an edit that's made while a snapshot is being sent follows that snapshot" {
+  with_server(() => {
+    _ = join("ann", "ann")
+    more_than_a_socket_holds = List.filled_by(2500, i => add_vertex(300_000 * i, 5000))
+    _ = send("ann", edit_line(1, more_than_a_socket_holds))
+    snapshot = join("quick", "quick")[1]
+
+    start_of_it =
+      write_bytes("slow", `{"type":"hello","name":"slow"}` + "\n", 0s).bytes().utf8_lossy()
+    wait(1s)
+    revision = send("ann", edit_line(2, [add_vertex(0, 0)], base: 1))[0]
+    rest = write_bytes("slow", "", 5s).bytes().utf8_lossy()
+    expect (start_of_it + rest).lines()[1..] == [snapshot, revision]
+  })
+}
+
 test "designers who edit at once are sent the same revisions in the same order" {
   with_server(() => {
     names = ["ann", "bob", "cy"]

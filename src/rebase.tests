@@ -451,6 +451,35 @@ test "a crease that has been merged into another still counts as split" {
     == "crease {Int(near)} was moved by cy in revision 4"
 }
 
+// Revision 2 has the crease in two pieces, and revision 3 in three, from 0 to 30 to 60 to 100.
+fn in_thirds() -> Session { after_bob([[dot(spot(30, 50))], [dot(spot(60, 50))]]) }
+
+test "a piece stands for the whole crease after two drags have merged it" {
+  var session = in_thirds()
+  far = crease_at(session.pattern, 60, 50, 100, 50)
+  for (base, y) in [(2, 60), (1, 70)] {
+    expect send(edit session, "ann", base, [move_vertex(right, 100, y)]) is none
+  }
+
+  expect ann_sends(edit session, 3, [delete_crease(far)]) == ""
+}
+
+test "a crease that was joined to part of another is still refused after a second drag" {
+  var session = in_thirds()
+  middle = crease_at(session.pattern, 30, 50, 60, 50)
+  expect send(edit session, "bob", 3, [dot(spot(80, 50)), dot(spot(90, 50))]) is none
+  for (base, op) in [
+    (4, delete_crease(crease_at(session.pattern, 80, 50, 90, 50))),
+    (2, move_vertex(vertex_at(session.pattern, 30, 50), 30, 60)),
+    (1, move_vertex(left, 0, 70)),
+  ] {
+    expect send(edit session, "ann", base, [op]) is none
+  }
+
+  expect ann_sends(edit session, 3, [delete_crease(middle)])
+    == "crease {Int(middle)} was moved by ann in revision 6"
+}
+
 test "creases that a drag has joined only in part can't be taken for one another" {
   (stubs, dragged, edge) = each(([20, 30], right, 100), ([80, 70], left, 0))
   var session = after_bob([[dot(spot(50, 50))], stubs.map(x => dot(spot(x, 50)))])

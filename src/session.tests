@@ -15,6 +15,12 @@ test "a resent edit gets its first answer, and changes nothing" {
   expect session.history.latest == 2 and session.pattern.vertices.size() == 2
 }
 
+test "an edit that's resent with a newer base is still the same edit" {
+  var session = Session {}
+  _ = session.submit("ann", add_vertex(1, 1000))
+  expect session.submit("ann", Edit { ..add_vertex(1, 1000), base: 1 }) == :handled(:accepted(1))
+}
+
 test "a different edit under a used number isn't taken for a resent one" {
   var session = Session {}
   _ = session.submit("ann", add_vertex(1, 1000))

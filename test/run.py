@@ -179,6 +179,16 @@ def the_largest_pattern_is_drawn_committed_and_kept():
     stop_server()
 
 
+def the_most_vertices_are_allowed():
+    start_server("dotted")
+    ann = Client("ann")
+    dots = [{"op": "add_vertex", "at": point(i % 400 * 2 * 10**6, i // 400 * 10**6)} for i in range(100_001)]
+    for first in range(0, 100_000, 10_000):
+        assert ann.edit(dots[first:first + 10_000]) == "accepted"
+    assert len(ann.vertices) == 100_000 and ann.edit(dots[100_000:]) == "full"
+    stop_server()
+
+
 def a_stale_drag_across_a_large_grid_stays_straight():
     start_server("dragged")
     ann, bob = Client("ann"), Client("bob")
@@ -216,6 +226,7 @@ def the_longest_lines_are_answered():
 try:
     a_crowd_agrees_after_a_kill()
     the_largest_pattern_is_drawn_committed_and_kept()
+    the_most_vertices_are_allowed()
     a_stale_drag_across_a_large_grid_stays_straight()
     the_longest_lines_are_answered()
 finally:
