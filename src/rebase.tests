@@ -285,6 +285,24 @@ test "a vertex can be dragged if what's new at it is a draft, or one's own commi
     == "0,0-0,20 0,20-10,50 10,50-100,50"
 }
 
+test "an unseen commit of a piece still stops a drag after the piece has been merged into another" {
+  // It's along the edge, where one piece can be committed by itself.
+  var session = after_bob([[move_crease(across, 0, 0, 100, 0)], [dot(spot(50, 0))]])
+  [near, far] = [0, 100].map(x => vertex_at(session.pattern, x, 0)) else never
+  halves = each([0, 100], [100, 0]).map(x => crease_at(session.pattern, x, 0, 50, 0))
+  for (base, op) in [
+    (3, commit([halves[0]])),
+    (4, commit([halves[1]])),
+    (2, move_vertex(near, 0, 10)),
+  ] {
+    expect send(edit session, "bob", base, [op]) is none
+  }
+
+  expect ann_sends(edit session, 4, [move_vertex(far, 100, 30)])
+    == "crease {Int(halves[1])} was committed by bob in revision 5"
+  expect ann_sends(edit session, 5, [move_vertex(far, 100, 30)]) == "0,10-100,30"
+}
+
 // ## A crease that someone has drawn over
 
 test "a crease that someone has drawn over unseen can be committed, but not deleted" {
