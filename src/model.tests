@@ -316,8 +316,7 @@ fn Designer.op(edit self, seen: Replica) -> Op {
 // Works on the creases that there are, so that they're split, laid and dragged over and over.
 fn Designer.rework(edit self, seen: Replica, crease: CreaseId) -> Op {
   line = seen.lines[crease]
-  (a, b) = (seen.dots[line.from].at, seen.dots[line.to].at)
-  middle = Point { x: (a.x + b.x) / 2, y: (a.y + b.y) / 2 }
+  middle = seen.middle(line)
   match @rng.below(14) {
     0..=3 => dot(middle)
     4 => :move_crease(MoveCrease { crease, from: :vertex(line.to), to: :vertex(line.from) })
@@ -328,6 +327,11 @@ fn Designer.rework(edit self, seen: Replica, crease: CreaseId) -> Op {
     9 => if @rng.below(2) == 0 { delete_crease(crease) } else { delete_vertex(line.to) }
     else => @slide(seen, line)
   }
+}
+
+fn Replica.middle(self, line: Line) -> Point {
+  (a, b) = (@dots[line.from].at, @dots[line.to].at)
+  Point { x: (a.x + b.x) / 2, y: (a.y + b.y) / 2 }
 }
 
 // Drags an end of the line. One that's on the sheet's edge stays there, so it still folds flat.
@@ -353,70 +357,128 @@ data Tally {
   accepted_stale: Int = 0,
 }
 
+// The server's state, the model's copy at each revision, and every edit that has been sent.
+type Game {
+  is_exact: Bool,
+  session: Session = Session.new(),
+  replicas: List<Replica> = [Replica {}],
+  sent: List<(Text, Edit, session.Answer)> = [],
+}
+
+fn Game.latest(self) -> Int { @replicas.size - 1 }
+
+// Sends an edit, and checks its answer and the pattern that it leaves.
+fn Game.send(edit self, author: Str, base: Int, ops: List<Op>, edit tally: Tally) {
+  latest = @latest()
+  request = Edit { number: @session.receipts.next_number(author), base, ops }
+  should = expected.of(ops, author, base, @replicas[base], @replicas[latest])
+  answer = @session.submit(author, request)
+  @sent.push((author, request, answer))
+
+  if answer is :handled(:rejected(problem)) { expect_fair(problem, should, @is_exact) }
+  match answer {
+    :handled(:accepted(revision)) => {
+      expect should.conflicts.is_empty() and should.mistake is none
+      var replica = copy @replicas[latest]
+      for pieces in should.straightened { replica.merge(pieces, author, revision) }
+      changes = (@session.history.get(revision) else panic("no revision")).changes.value
+      for change in changes {
+        undone = replica.follow(change, author, revision)
+        expect undone.all(mark => mark.revision <= base or mark.author == author)
+      }
+
+      drag = Drag {
+        vertices: changes.filter_map(it => if it is :vertex_moved(moved) {
+          moved.vertex
+        } else {
+          none
+        }),
+        has_seen_more: @sent.any(
+          ((sender, earlier, _)) => sender == author and earlier.base > base
+        ),
+        seen: @replicas[base],
+        before: @replicas[latest],
+      }
+
+      expect_straight(drag, replica, edit tally)
+      expect_drawn(should, replica)
+      expect_creases_only_meet_at_vertices(replica)
+      tally.folded_vertices += expect_flat(replica)
+      tally.accepted += 1
+      if base < latest { tally.accepted_stale += 1 }
+      @replicas.push(replica)
+    }
+    :handled(:rejected(:conflict(conflict))) => {
+      expect conflict.revision > base
+      expect_true(conflict, @replicas[latest])
+      tally.conflicts += 1
+    }
+    :handled(:rejected(:unknown(_))) =>
+      expect ops[..ops.size - 1].any(op => op is :delete_vertex(_) | :delete_crease(_))
+    :handled(:rejected(problem)) => expect problem is not :too_large
+    :skipped(_) => panic("it has the next number")
+  }
+}
+
 fn play(take designer: Designer, rounds: Int, edit tally: Tally) {
-  var session = Session.new()
-  var replicas: List<Replica> = [Replica {}]
-  var sent = List<(Text, Edit, session.Answer)>()
+  var game = Game { is_exact: designer.jitter == 0 }
   for _ in 0..rounds {
     // Someone who does most of the reworking is seldom stopped by a conflict.
     is_main = designer.is_reworking and designer.rng.below(4) > 0
     author = "designer-{if is_main { 0 } else { designer.rng.below(3) }}"
-    latest = replicas.size - 1
-    base = max(latest - designer.rng.below(6), 0)
+    base = max(game.latest() - designer.rng.below(6), 0)
     count = 1 + designer.rng.below(if designer.is_reworking { 3 } else { 2 })
-    ops = List.filled_by(count, _ => designer.op(replicas[base]))
-    request = Edit { number: session.receipts.next_number(author), base, ops }
-    should = expected.of(ops, author, base, replicas[base], replicas[latest])
-    answer = session.submit(author, request)
-    sent.push((author, request, answer))
+    ops = List.filled_by(count, _ => designer.op(game.replicas[base]))
+    game.send(author, base, ops, edit tally)
 
-    if answer is :handled(:rejected(problem)) { expect_fair(problem, should, designer.jitter == 0) }
-    match answer {
-      :handled(:accepted(revision)) => {
-        expect should.conflicts.is_empty() and should.mistake is none
-        var replica = copy replicas[latest]
-        for pieces in should.straightened { replica.merge(pieces, author, revision) }
-        changes = (session.history.get(revision) else panic("no revision")).changes.value
-        for change in changes {
-          undone = replica.follow(change, author, revision)
-          expect undone.all(mark => mark.revision <= base or mark.author == author)
-        }
+    (sender, earlier, first_answer) = game.sent[designer.rng.below(game.sent.size)]
+    expect game.session.submit(sender, earlier) == first_answer
+    expect_same(game.replicas[game.latest()], game.session)
+  }
+}
 
-        drag = Drag {
-          vertices: changes.filter_map(it => if it is :vertex_moved(moved) {
-            moved.vertex
-          } else {
-            none
-          }),
-          has_seen_more: sent.any(
-            ((sender, earlier, _)) => sender == author and earlier.base > base
-          ),
-          seen: replicas[base],
-          before: replicas[latest],
-        }
-
-        expect_straight(drag, replica, edit tally)
-        expect_drawn(should, replica)
-        expect_creases_only_meet_at_vertices(replica)
-        tally.folded_vertices += expect_flat(replica)
-        tally.accepted += 1
-        if base < latest { tally.accepted_stale += 1 }
-        replicas.push(replica)
-      }
-      :handled(:rejected(:conflict(conflict))) => {
-        expect conflict.revision > base
-        expect_true(conflict, replicas[latest])
-        tally.conflicts += 1
-      }
-      :handled(:rejected(:unknown(_))) =>
-        expect ops[..count - 1].any(op => op is :delete_vertex(_) | :delete_crease(_))
-      :handled(:rejected(problem)) => expect problem is not :too_large
-      :skipped(_) => panic("it has the next number")
+// One designer splits, commits and drags a crease from older and newer bases, which keeps merging
+// its pieces. It starts along the sheet's edge, where a piece can be committed by itself.
+fn play_alone(seed: u32, rounds: Int, edit tally: Tally) -> Game {
+  var game = Game { is_exact: true }, owner = designer(:reworked, seed)
+  game.send("owner", 0, [helpers.line(0, 0, 100, 0)], edit tally)
+  game.send("owner", 1, [dot(helpers.spot(50, 0))], edit tally)
+  for _ in 0..rounds {
+    base = if owner.rng.below(3) == 0 { 1 + owner.rng.below(game.latest()) } else { game.latest() }
+    seen = game.replicas[base]
+    crease = owner.rng.choice(seen.lines.keys()) else break
+    op = match owner.rng.below(8) {
+      0 => owner.rework(seen, crease)
+      _ if base < game.latest() => owner.slide(seen, seen.lines[crease])
+      1..=5 => commit([crease])
+      else => dot(seen.middle(seen.lines[crease]))
     }
 
-    (sender, earlier, first_answer) = sent[designer.rng.below(sent.size)]
-    expect session.submit(sender, earlier) == first_answer
-    expect_same(replicas[replicas.size - 1], session)
+    game.send("owner", base, [op], edit tally)
+  }
+
+  game
+}
+
+// Tries each operation on each vertex and crease, from every base. A race that needs one of these
+// in particular is too rare to be left to chance.
+fn try_every_stale_edit(game: Game, author: Str, edit tally: Tally) {
+  elsewhere = helpers.spot(45, 100)
+  for base, seen in game.replicas {
+    var ops = List<Op>()
+    for vertex, _ in seen.dots {
+      ops.extend([:move_vertex(MoveVertex { vertex, to: elsewhere }), delete_vertex(vertex)])
+    }
+
+    for crease, _ in seen.lines {
+      lay = helpers.move_crease(crease, 0, 95, 45, 100)
+      ops.extend([lay, delete_crease(crease), commit([crease])])
+    }
+
+    for op in ops {
+      var trial = copy game
+      trial.send(author, base, [op], edit tally)
+    }
   }
 }
 
@@ -463,6 +525,13 @@ test "every rule holds while someone reworks a few creases from older and newer 
   var tally = Tally {}
   for seed in 0..300 { play(designer(:reworked, u32(seed)), 16, edit tally) }
   expect tally.straight_after_later_base > 100
+}
+
+test "every rule holds for every stale edit of a crease that has been split and merged" {
+  set_time_limit(120s)
+  var tally = Tally {}
+  game = play_alone(u32(each(0..150)), 6, edit tally)
+  for author in ["owner", "guest"] { try_every_stale_edit(game, author, edit tally) }
 }
 
 test "every rule holds in the rare sessions that long searches have found" {
