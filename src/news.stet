@@ -25,6 +25,7 @@ pub type News {
   remains: Map<CreaseId, Remains> = Map(),
   events: Map<(Item, Event), Conflict> = Map(),
   indirect_events: Map<(CreaseId, Event), Conflict> = Map(),
+  merged_commits: Map<CreaseId, Conflict> = Map(),
 
   // No change names a crease that's dragged or drawn over. So a crease is checked against what has
   // happened at its ends when it leaves them, or else once all of the history has been read.
@@ -186,6 +187,11 @@ pub fn News.find_indirect(self, crease: CreaseId, event: Event) -> Conflict? {
   Conflict { ..try @indirect_events.get((@origin(crease), event)), item: :crease(crease) }
 }
 
+// Returns someone's commit of another crease, if any of that has since been merged into this one.
+pub fn News.find_merged_commit(self, crease: CreaseId) -> Conflict? {
+  @merged_commits.get(@origin(crease))
+}
+
 fn News.read_revision(edit self, revision: Revision, source: Source) {
   claim @has_read(old self, revision, revision.changes.size, source)
 
@@ -309,6 +315,10 @@ fn News.merge(edit self, piece: CreaseId, kept: CreaseId) {
   span = @lift(piece) else panic("the run gave its ends")
   for end in [span.from, span.to] {
     if @known_ends.has((part, end)) { @known_ends.add((whole, end)) }
+  }
+
+  if (@find(:crease(part), :committed) else @find_merged_commit(part)) is some(commit) {
+    @merged_commits[whole] = commit
   }
 
   @remains_of(part).pieces.swap_remove(piece)

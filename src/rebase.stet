@@ -279,7 +279,9 @@ fn refuse_indirect(op: Op, news: News, pattern: Pattern) {
   match op {
     :add_vertex(_) | :add_crease(_) => {}
     :move_vertex(move) => for (piece, crease) in pattern.creases_at(move.vertex) {
-      if crease.is_committed { refuse_if(news, :crease(news.origin(piece)), [:committed]) }
+      if not crease.is_committed { continue }
+      refuse_if(news, :crease(news.origin(piece)), [:committed])
+      if news.find_merged_commit(piece) is some(conflict) { fail Problem.conflict(conflict) }
     }
     :delete_vertex(delete) => for (piece, _) in pattern.creases_at(delete.vertex) {
       refuse_if_indirect(news, news.origin(piece), [:moved, :redrawn])
