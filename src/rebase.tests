@@ -123,6 +123,14 @@ test "a conflict says who did what, and when" {
     == "vertex 1 was given a crease by bob in revision 2"
 }
 
+test "a split crease that someone has laid whole was moved, and not deleted" {
+  var session = after_bob([[upright()]])
+  expect send(edit session, "cy", 1, [move_crease(across, 0, 10, 100, 50)]) is none
+  for op in [commit([across]), move_crease(across, 0, 20, 100, 20), move_vertex(right, 100, 80)] {
+    expect ann_sends(edit session, 1, [op]) == "crease 3 was moved by cy in revision 3"
+  }
+}
+
 test "deleting a vertex spares an unseen crease that the author's own move has put it on" {
   var session = start()
   _ = send(edit session, "bob", 1, [upright()])
