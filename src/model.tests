@@ -411,6 +411,7 @@ fn Game.send(edit self, author: Str, base: Int, ops: List<Op>, edit tally: Tally
     :handled(:rejected(:conflict(conflict))) => {
       expect conflict.revision > base
       expect_true(conflict, @replicas[latest])
+      if conflict.event is :deleted { @expect_deleted(conflict) }
       tally.conflicts += 1
     }
     :handled(:rejected(:unknown(_))) =>
@@ -418,6 +419,15 @@ fn Game.send(edit self, author: Str, base: Int, ops: List<Op>, edit tally: Tally
     :handled(:rejected(problem)) => expect problem is not :too_large
     :skipped(_) => panic("it has the next number")
   }
+}
+
+// If any of a crease is left, it's only said to have been deleted by an edit that asked to delete.
+fn Game.expect_deleted(self, conflict: Conflict) {
+  :crease(id) = conflict.item else return
+  (_, blamed, _) = @sent.first_where(it => it.2 == :handled(:accepted(conflict.revision)))
+    else panic("no edit made that revision")
+  expect blamed.ops.any(op => op is :delete_vertex(_) | :delete_crease(_))
+    or @replicas[@latest()].lines.all((_, line) => not line.lineage.has(id))
 }
 
 fn play(take designer: Designer, rounds: Int, edit tally: Tally) {
