@@ -296,11 +296,15 @@ fn News.read_deletion(edit self, piece: CreaseId, source: Source) {
     @touched.add(span.from)
   }
 
+  // Laying a split crease deletes all of its pieces but one, which has been moved by now.
+  is_laid = @find(:crease(origin), :moved)?.revision == source.revision
   edit left = @remains_of(origin)
   left.pieces.swap_remove(piece)
-
-  // An author's own move of a split crease deletes all of its pieces but one.
-  if left.pieces.is_empty() or not source.is_own { @note(:crease(origin), :deleted, source) }
+  if left.pieces.is_empty() {
+    @note(:crease(origin), :deleted, source)
+  } else if not is_laid {
+    @note_unless_own(:crease(origin), :deleted, source)
+  }
 }
 
 fn News.merge(edit self, piece: CreaseId, kept: CreaseId) {
