@@ -147,6 +147,11 @@ test "a crease can't be laid or committed once the same edit has deleted any pie
   expect send(edit session, "ann", 2, [delete_vertex(VertexId(4)), op]) is some(:unknown(_))
 }
 
+test "a crease that the same edit has deleted is named by the id that the author knows" {
+  op = each(commit([across]), move_crease(across, 0, 10, 100, 10))
+  expect race([upright()], [delete_crease(across), op]) == "there's no crease 3"
+}
+
 test "a crease that has lost a piece can be deleted, but not committed" {
   var session = start()
   _ = send(edit session, "bob", 1, [upright()])
