@@ -414,8 +414,10 @@ fn Game.send(edit self, author: Str, base: Int, ops: List<Op>, edit tally: Tally
       if conflict.event is :deleted { @expect_deleted(conflict) }
       tally.conflicts += 1
     }
-    :handled(:rejected(:unknown(_))) =>
+    :handled(:rejected(:unknown(subject))) => {
       expect ops[..ops.size - 1].any(op => op is :delete_vertex(_) | :delete_crease(_))
+      expect ops[1..].any(op => op.items().has(subject.item))
+    }
     :handled(:rejected(problem)) => expect problem is not :too_large
     :skipped(_) => panic("it has the next number")
   }
