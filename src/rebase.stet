@@ -11,7 +11,7 @@ import ./unseen { shifts_commit, takes }
 pub data Rebased { ops: List<Op>, straightened: List<Run> }
 
 // Returns operations that do to today's pattern what these were meant to do to the old one.
-pub fn rebase(ops: [Op], take news: News, pattern: Pattern, edit budget: Budget) -> Rebased {
+pub fn rebase(ops: [Op], edit news: News, pattern: Pattern, edit budget: Budget) -> Rebased {
   claim if (old news).is_blank() and is_affordable_commit(ops, old budget) {
     succeeds
       and is_same_commit(ops, result.ops)
@@ -32,6 +32,13 @@ pub fn rebase(ops: [Op], take news: News, pattern: Pattern, edit budget: Budget)
     ops: rebased + straightened.flat_map(run => straightening.straighten(run, pattern)),
     straightened,
   }
+}
+
+// Returns the crease that the author's operations name, and that this piece stands for.
+pub fn named_crease(piece: CreaseId, ops: [Op], news: News) -> Item {
+  named = ops.flat_map(op => op.items())
+  named.last_where(item => item is :crease(crease) and news.origin(crease) == news.origin(piece))
+    else panic("only a crease that was named is laid or committed after its deletion")
 }
 
 spec fn is_affordable_commit(ops: [Op], budget: Budget) -> Bool {

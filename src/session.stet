@@ -10,8 +10,8 @@ import ./history { Background, History, Revision }
 import ./ids { Author, EditNumber, Item, RevisionNumber }
 import ./news
 import ./pattern { Pattern, Run }
-import ./problem { Event, Problem }
-import ./rebase { rebase }
+import ./problem { Event, Problem, Subject }
+import ./rebase { named_crease, rebase }
 import ./receipts { Digest, Outcome, Receipt, Receipts }
 import ./replica
 import ./safeguard
@@ -167,7 +167,12 @@ fn Session.try_out(self, author: Author, request: Edit) -> (Workspace, List<Run>
   if request.base > @history.latest { fail Problem.future_base }
   if request.base < @history.oldest_base { fail Problem.forgotten_base }
   var budget = Budget()
-  since_base = news.since(@history, request.base, author, @pattern)
-  rebased = rebase(request.ops, since_base, @pattern, edit budget)
-  (editor.perform(@pattern, rebased.ops, budget), rebased.straightened)
+  var since_base = news.since(@history, request.base, author, @pattern)
+  rebased = rebase(request.ops, edit since_base, @pattern, edit budget)
+  work = editor.perform(@pattern, rebased.ops, budget) catch problem {
+    :unknown(Subject { item: :crease(piece) }) = problem else fail problem
+    fail Problem.unknown(Subject { item: named_crease(piece, request.ops, since_base) })
+  }
+
+  (work, rebased.straightened)
 }
