@@ -1,16 +1,19 @@
 // Everyone waits while an edit is rebased, so that mustn't grow faster than the history does.
 import sim
+import ./budget { Budget }
 import ./editor { MoveCrease, Op }
 import ./geometry { Point }
-import ./helpers { delete_vertex, dot, line, move_vertex, spot }
-import ./ids { VertexId }
+import ./helpers { commit, delete_crease, delete_vertex, dot, line, move_crease, move_vertex, spot }
+import ./ids { CreaseId, VertexId }
+import ./news
+import ./rebase { rebase }
 import ./session { Edit, Session }
 
 const right = VertexId(2)
 const hub = VertexId(4)
 
-// A session, and an old base from which its history is hard to follow.
-data Stale { session: Session, base: Int }
+// A session, an old base from which its history is hard to follow, and a crease of that base.
+data Stale { session: Session, base: Int, crease: CreaseId }
 
 fn Stale.send(edit self, base: Int, ops: List<Op>) {
   request = Edit { number: @session.receipts.next_number("ann"), base, ops }
@@ -18,7 +21,7 @@ fn Stale.send(edit self, base: Int, ops: List<Op>) {
 }
 
 fn start() -> Stale {
-  var stale = Stale { session: Session.new(), base: 1 }
+  var stale = Stale { session: Session.new(), base: 1, crease: CreaseId(3) }
   stale.send(0, [line(0, 0, 100, 0), dot(spot(1, 1))])
   stale
 }
@@ -42,6 +45,7 @@ fn chain_of_merges(size: Int) -> Stale {
   var stale = start()
   for index in 0..size { stale.send(index + 1, [cut(index)]) }
   stale.base = size + 1
+  stale.crease = stale.session.pattern.creases_at(right)[0].0
   stale.send(stale.base, List.filled_by(size, index => cut(size + index)))
   for base in reverse 1..=stale.base { stale.send(base, [move_vertex(right, 1, 2 + base % 2)]) }
   stale
@@ -64,4 +68,30 @@ test "deleting a vertex with many pieces of one crease takes memory in proportio
 
 test "reading a chain of merges takes memory in proportion" {
   expect_proportion(chain_of_merges(60), chain_of_merges(240), [])
+}
+
+// The budget is in proportion too, so only work that isn't charged to it can grow faster.
+fn Stale.bytes_to_rebase(self, ops: [Op]) -> Int {
+  sim.bytes_allocated(() => {
+    var budget = Budget(steps: 100 * ops.size)
+    var unseen = news.since(@session.history, @base, "ann", @session.pattern)
+    _ = rebase(ops, edit unseen, @session.pattern, edit budget) catch :too_large {}
+  })
+}
+
+fn Stale.every_op(self) -> List<Op> {
+  vertices = [VertexId(1), right, hub]
+  vertices.map(vertex => move_vertex(vertex, 50, 50))
+    + vertices.map(delete_vertex)
+    + [move_crease(@crease, 0, 50, 100, 50), delete_crease(@crease), commit([@crease])]
+}
+
+test "no operation takes memory by the square to rebase, however often an edit repeats it" {
+  set_time_limit(120s)
+  for (small, large) in [(fan(60), fan(240)), (chain_of_merges(60), chain_of_merges(240))] {
+    for index, op in small.every_op() {
+      expect large.bytes_to_rebase(List.filled(240, large.every_op()[index]))
+        < 6 * small.bytes_to_rebase(List.filled(60, op))
+    }
+  }
 }
