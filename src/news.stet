@@ -327,8 +327,11 @@ fn News.merge(edit self, piece: CreaseId, kept: CreaseId) {
 
   @remains_of(part).pieces.swap_remove(piece)
   if @remains_of(part).pieces.is_empty() {
-    split_at = copy @remains_of(part).split_at
-    @remains_of(whole).split_at.add_all(split_at)
+    // The smaller set is added to the larger, or a chain of merges would copy it at every step.
+    var split_at = replace(edit @remains_of(part).split_at, Set())
+    edit left = @remains_of(whole)
+    if split_at.size > left.split_at.size { swap(edit split_at, edit left.split_at) }
+    left.split_at.add_all(split_at)
     @merges.push((part, whole))
     if @find_indirect(part, :moved) is some(move) {
       @note_indirect(whole, :moved, move.revision, move.author)

@@ -255,14 +255,17 @@ fn rebase_vertex_deletion(
   if news.find(:vertex(vertex), :deleted) is not none { return [] }
   refuse_if(news, :vertex(vertex), [:moved, :joined])
 
-  var ops = List<Op>()
+  var ops = List<Op>(), deleted = Set<CreaseId>()
   for (piece, _) in pattern.creases_at(vertex) {
     origin = news.origin(piece)
     if moved_creases.has(origin) { continue }
     refuse_if(news, :crease(origin), [:added, :moved, :committed])
 
-    // A crease that ended here goes whole, even if it has been split since.
-    if not news.was_split_at(origin, vertex) { ops.append(rebase_crease_deletion(origin, news)) }
+    // A crease that ended here goes whole, even if it has been split since. Many of its pieces may
+    // have been laid to this vertex, so it's only listed for the first.
+    if not news.was_split_at(origin, vertex) and deleted.add(origin) {
+      ops.append(rebase_crease_deletion(origin, news))
+    }
   }
 
   ops + [Op.delete_vertex(VertexSubject { vertex })]
