@@ -256,7 +256,14 @@ fn rebase_vertex_deletion(
   refuse_if(news, :vertex(vertex), [:moved, :joined])
 
   var ops = List<Op>(), deleted = Set<CreaseId>()
-  for (piece, _) in pattern.creases_at(vertex) {
+  attached = pattern.creases_at(vertex)
+  for done, (piece, _) in attached {
+    invariant every item: Item, event: Event {
+      if news.tells_of(item, event) and not is_among(item, moved_creases) {
+        not takes(ops, item, pattern) and attached[..done].all(row => item != :crease(row.0))
+      }
+    }
+
     origin = news.origin(piece)
     if moved_creases.has(origin) { continue }
     refuse_if(news, :crease(origin), [:added, :moved, :committed])
