@@ -1,4 +1,5 @@
 // Handles one connection. Clients only ever hear of what's safely on disk.
+import error
 import json
 import net
 import tasks
@@ -73,10 +74,21 @@ fn submit(author: Author, request: Edit, history_capacity: Size) -> Message {
     (state, _) => state.submit(author, request, history_capacity),
   ) catch e {
     Log.line("can't save an edit: {e}")
-    fail protocol.Error { code: :unavailable, message: "reconnect, and send the edit again" }
+    fail explain_unsaved(e)
   }
 
   protocol.answer_message(request.number, answer)
+}
+
+// A client is only told to resend if that could help.
+fn explain_unsaved(failure: error.Error) -> protocol.Error {
+  if not failure.was_rejected() {
+    protocol.Error { code: :unavailable, message: "reconnect, and send the edit again" }
+  } else if failure.server_kind() is :table_full {  // Only the table of names has a limit.
+    protocol.Error { code: :bad_request, message: "there's no room for another name to edit" }
+  } else {
+    protocol.Error { code: :bad_request, message: "the edit can't be saved" }
+  }
 }
 
 // The listener calls this whenever a connection ends, unless handle_connection returned normally.
