@@ -185,6 +185,16 @@ test "a resent edit isn't confirmed while the first is still being saved" {
   })
 }
 
+test "an answer doesn't wait for the edits that were sent after it" {
+  with_server(() => {
+    _ = join("ann", "ann")
+    set_disk_fault(:slow(1s))
+    lines = List.filled_by(20, i => edit_line(i + 1, [add_vertex(1000 * i, 0)]))
+    heard = send("ann", lines.join("\n"))
+    expect heard.has(accepted(1, 1)) and not heard.has(accepted(20, 20))
+  })
+}
+
 // This runs many times, with a crash, a power loss or a bad disk at each write in turn.
 test "whatever fails, an accepted edit is kept, and a resent one applies once" {
   with_server(() => {
