@@ -39,6 +39,7 @@ fn converse(edit connection: listener.Connection, history_capacity: Size) {
   loop {
     :edit(request) = next_request(edit connection, edit client)
       else fail protocol.Error { code: :bad_request, message: "hello can only be sent once" }
+    connection.flush()  // Output is held back while requests are queued, and an edit can be slow.
     answer = submit(name, request, history_capacity)
     client.catch_up(edit connection)  // An answer comes after the revisions that it's about.
     connection.send(answer.line())
