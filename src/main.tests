@@ -287,6 +287,27 @@ test "a client that stops reading holds up nobody, and then gets a new snapshot"
   })
 }
 
+test "a client that's overtaken while it catches up goes on from its new snapshot" {
+  scenarios.run(main, settings: ["--listen", "127.0.0.1:8090", "--history", "1600"], () => {
+    for name in ["ann", "slow"] { _ = join(name, name) }
+    dots = List.filled_by(3200, i => add_vertex(300_000 * i, 5000))
+
+    // Once its own edit is saved, it has two revisions to read, and the first fills its socket.
+    set_disk_fault(:slow(1s))
+    _ = write_bytes("ann", edit_line(1, dots[..1500]) + "\n", 100ms)
+    _ = write_bytes("slow", edit_line(1, []) + "\n", 100ms)
+    wait(10s)
+    _ = receive("ann")
+    expect send("ann", edit_line(2, dots[1500..], base: 2)).last() == accepted(2, 3)
+
+    heard = receive("slow")
+    expect heard[0].starts_with(`{"type":"revision","revision":1,`)
+    expect heard[1..] == [join("new", "new")[1], accepted(1, 2)]
+    revision = send("ann", edit_line(3, [], base: 3))[0]
+    expect receive("slow") == [revision]
+  })
+}
+
 test "nobody hears of an edit that couldn't be saved" {
   with_server(() => {
     for name in ["ann", "bob"] { _ = join(name, name) }

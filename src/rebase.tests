@@ -530,6 +530,21 @@ test "creases that a drag has joined only in part can't be taken for one another
   }
 }
 
+test "a crease that was joined to part of another can't be bent at that one's end" {
+  var session = after_bob([[move_vertex(right, 70, 50)], [dot(spot(50, 50))]])
+  [near, far] = [0, 70].map(x => crease_at(session.pattern, x, 50, 50, 50)) else never
+
+  // Ann lays the far half on past its end, and cuts it off there, so her drag leaves a stub out.
+  expect send(edit session, "ann", 3, [move_crease(far, 50, 50, 100, 50), dot(spot(80, 50))])
+    is none
+  gap = crease_at(session.pattern, 70, 50, 80, 50)
+  expect send(edit session, "ann", 4, [delete_crease(gap)]) is none
+  expect ann_sends(edit session, 2, [move_vertex(left, 0, 10), dot(spot(35, 30))])
+    == "0,10-35,30 35,30-70,50 80,50-100,50"
+  expect ann_sends(edit session, 3, [move_vertex(right, 70, 90)])
+    == "crease {Int(near)} was moved by ann in revision 6"
+}
+
 test "a vertex can be dragged onto a crease that someone has laid away from it" {
   expect race([move_crease(across, 0, 10, 100, 10)], [move_vertex(right, 50, 10)])
     == "0,10-50,10 50,10-100,10"

@@ -47,6 +47,15 @@ test "a crossing can't pinch two creases into one" {
   expect edited(fan, [far]).creases.size() == 7
 }
 
+test "a crossing can't be rounded to where it touches an older vertex" {
+  // The crease is just over 100 units from both vertices, and the first crossing rounds to 100.
+  slope = drawn([join(:at(Point { x: 0, y: 5100 }), :at(Point { x: 10_000, y: 5101 }))])
+  [near, far] =
+    [4000, 6000].map(x => join(:at(Point { x, y: 5000 }), :at(Point { x, y: 9000 }))) else never
+  expect edited(slope, [near]) fails Problem.too_close(Place { at: Point { x: 4000, y: 5100 } })
+  expect edited(slope, [far]).creases.size() == 4
+}
+
 test "three creases through a point that isn't whole share one vertex" {
   medians = [line(0, 0, 50, 50), line(100, 0, 0, 50), line(0, 100, 50, 0)]
   together = drawn(medians)
