@@ -545,6 +545,22 @@ test "a crease that was joined to part of another can't be bent at that one's en
     == "crease {Int(near)} was moved by ann in revision 6"
 }
 
+test "a partly joined crease can't be bent at an end that it had left when it was joined" {
+  var session = in_thirds()
+  near = crease_at(session.pattern, 0, 50, 30, 50)
+  joint = vertex_at(session.pattern, 60, 50)
+
+  // The first drag takes the line away from the joint, and the second puts part of it back.
+  author = each("ann", "cy")
+  away = [move_vertex(right, 100, 85), dot(spot(80, 75)), dot(spot(90, 80))]
+  expect send(edit session, author, 2, away) is none
+  gap = crease_at(session.pattern, 80, 75, 90, 80)
+  expect send(edit session, author, 4, [delete_crease(gap)]) is none
+  expect send(edit session, author, 1, [move_vertex(left, 20, 0), dot(spot(40, 25))]) is none
+  expect ann_sends(edit session, 3, [move_vertex(joint, 60, 10)])
+    == "crease {Int(near)} was moved by {author} in revision 6"
+}
+
 test "a vertex can be dragged onto a crease that someone has laid away from it" {
   expect race([move_crease(across, 0, 10, 100, 10)], [move_vertex(right, 50, 10)])
     == "0,10-50,10 50,10-100,10"
