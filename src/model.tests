@@ -558,3 +558,18 @@ test "every rule holds in the rare sessions that long searches have found" {
   var tally = Tally {}
   play(designer(:reworked, u32(seed)), rounds, edit tally)
 }
+
+// In each, a drag has joined one crease to part of another.
+test "every rule holds for every stale edit of the rare merges that long searches have found" {
+  set_time_limit(120s)
+  var tally = Tally {}
+  game = play_alone(each(1725, 2100, 3314, 3502), 14, edit tally)
+  try_every_stale_edit(game, each("owner", "guest"), edit tally)
+}
+
+test "every rule holds for every stale edit after any merges" (seed: u32, is_owner: Bool) {
+  set_time_limit(120s)
+  var tally = Tally {}
+  game = play_alone(seed, 14, edit tally)
+  try_every_stale_edit(game, if is_owner { "owner" } else { "guest" }, edit tally)
+}
