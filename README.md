@@ -43,7 +43,7 @@ An *end* below is `{"vertex":ID}`, or `{"at":POINT}` for the vertex at that poin
 
 Rebasing applies an operation on a crease to all the pieces that it has been split into, lets an end follow its vertex, and drops the deletion of what's already gone. "Someone" means someone else, so your own earlier edits aren't in your way. A crease also counts as moved when someone moves a vertex at an end of it, or of any of its pieces.
 
-If a crease ended at a moved vertex in the base, still does, and has been split since, the whole crease follows, straight, and is split anew. It's laid as `move_crease` would lay it, with the same changes and conflicts, and the vertices that it was split at stay. If that joins several creases that you know and leaves some of one out, they all count as moved, even by your own edit.
+If a crease ended at a moved vertex in the base, still does, and has been split since, the whole crease follows, straight, and is split anew. It's laid as `move_crease` would lay it, with the same changes and conflicts, and the vertices that it was split at stay. If that joins several creases that you know and leaves some of one out, they all count as moved, even by your own edit. None of them can then be dragged at a vertex that you know as an end of any such crease.
 
 A conflict names a crease by the id that you knew, if you knew it, and comes before a vertex that wouldn't fold flat.
 

@@ -117,6 +117,23 @@ fn Reading.is_partial(self, merger: Merger) -> Bool {
   known.any(ids => ids != known[0]) and known.any(ids => merger.left_out.any(id => ids.has(id)))
 }
 
+// An end of any crease that has been joined in part counts as an end of them all.
+fn Reading.mind_partly_joined(edit self, vertex: VertexId) {
+  var joined = Set<CreaseId>()
+  for lines in [@now.lines, @now.past] {
+    for _, line in lines {
+      if line.mergers.any(merger => @is_partial(merger)) { joined.extend(@known_as(line)) }
+    }
+  }
+
+  if not joined.any(crease => @knows_end(crease, vertex)) { return }
+  for crease in @now.lines_at(vertex).flat_map(id => @known_as(@now.lines[id])) {
+    if joined.has(crease) {
+      @mind_crease(crease, [:deleted, :moved, :committed, :redrawn])
+    }
+  }
+}
+
 fn Reading.mind_anchors(edit self, anchors: [Anchor]) {
   for anchor in anchors {
     if anchor is :vertex(vertex) and not @now.dots.has(vertex) { @mind_vertex(vertex, [:deleted]) }
@@ -162,6 +179,7 @@ fn Reading.move_vertex(edit self, vertex: VertexId, to: Point) {
   if @now.dots.get(vertex)?.at != to {
     @mind_vertex(vertex, [:deleted, :moved])
     @dragged.add(vertex)
+    @mind_partly_joined(vertex)
     for id in @now.lines_at(vertex) {
       if not @now.lines[id].is_committed { continue }
       for crease in @known_as(@now.lines[id]) { @mind_crease(crease, [:committed]) }

@@ -563,7 +563,7 @@ test "every rule holds in the rare sessions that long searches have found" {
 test "every rule holds for every stale edit of the rare merges that long searches have found" {
   set_time_limit(120s)
   var tally = Tally {}
-  game = play_alone(each(1725, 2100, 3314, 3502), 14, edit tally)
+  game = play_alone(each(1324, 1725, 2100, 3314, 3502), 14, edit tally)
   try_every_stale_edit(game, each("owner", "guest"), edit tally)
 }
 

@@ -27,6 +27,11 @@ pub type News {
   indirect_events: Map<(CreaseId, Event), Conflict> = Map(),
   merged_commits: Map<CreaseId, Conflict> = Map(),
 
+  // The creases that drags have joined only in part, and the known ends of them all. There's no
+  // telling any more which end goes with which of them.
+  mixed: Set<CreaseId> = Set(),
+  mixed_ends: Set<VertexId> = Set(),
+
   // No change names a crease that's dragged or drawn over. So a crease is checked against what has
   // happened at its ends when it leaves them, or else once all of the history has been read.
   spans: Map<CreaseId, Span> = Map(),
@@ -78,7 +83,11 @@ fn News.finish(edit self, pattern: Pattern) {
   for (part, whole) in @merges.reversed() { @origins[part] = @origin(whole) }
 
   // It keeps the ends of all that went into it, even one that it had left when it was merged.
-  for (crease, end) in @known_ends.keys() { @known_ends.add((@origin(crease), end)) }
+  @mixed = Set.of(@mixed.map(crease => @origin(crease)))
+  for (crease, end) in @known_ends.keys() {
+    @known_ends.add((@origin(crease), end))
+    if @mixed.has(@origin(crease)) { @mixed_ends.add(end) }
+  }
 
   for vertex in @touched.keys() {
     for (id, crease) in pattern.creases_at(vertex) {
@@ -175,6 +184,10 @@ pub fn News.is_end_of_split(self, crease: CreaseId, vertex: VertexId) -> Bool {
     and @known_ends.has((crease, vertex))
 }
 
+pub fn News.is_end_of_mixed(self, crease: CreaseId, vertex: VertexId) -> Bool {
+  @mixed.has(crease) and @mixed_ends.has(vertex)
+}
+
 // Returns the latest such event, if there was one.
 pub fn News.find(self, item: Item, event: Event) -> Conflict? {
   filed_under = if item is :crease(crease) { Item.crease(@origin(crease)) } else { item }
@@ -233,6 +246,7 @@ fn News.note_straightening(edit self, run: Run, source: Source) {
     and counts.any(
       (origin, count) => @remains.get(origin) is some(left) and left.pieces.size > count
     )
+  if is_partial { @mixed.extend(counts.keys()) }
   if source.is_own and not is_partial { return }
   for origin, _ in counts {
     @note_indirect(origin, :moved, source.revision, source.author)
@@ -316,11 +330,7 @@ fn News.merge(edit self, piece: CreaseId, kept: CreaseId) {
   }
 
   (part, whole) = (@origin(piece), @origin(kept))
-  span = @lift(piece) else panic("the run gave its ends")
-  for end in [span.from, span.to] {
-    if @known_ends.has((part, end)) { @known_ends.add((whole, end)) }
-  }
-
+  _ = @lift(piece)
   if (@find(:crease(part), :committed) else @find_merged_commit(part)) is some(commit) {
     @merged_commits[whole] = commit
   }

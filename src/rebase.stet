@@ -141,7 +141,6 @@ fn refuse_all_indirect(ops: [Op], news: News, pattern: Pattern) -> Set<VertexId>
   dragged
 }
 
-// A split crease that follows its end is laid anew, so it conflicts as move_crease does.
 fn runs_to_straighten(
   dragged: Set<VertexId>,
   ops: [Op],
@@ -158,12 +157,17 @@ fn runs_to_straighten(
 
   var runs = List<Run>()
   for crease, drag in straightening.find_drags(dragged, ops, news, pattern) {
-    refuse_if(news, :crease(crease), [:deleted, :moved, :committed])
-    refuse_if_indirect(news, crease, [:moved, :redrawn])
+    refuse_following(crease, news)
     runs.append(drag.runs(pattern, edit budget))
   }
 
   runs
+}
+
+// A split crease that follows its end is laid anew, so it conflicts as move_crease does.
+fn refuse_following(crease: CreaseId, news: News) {
+  refuse_if(news, :crease(crease), [:deleted, :moved, :committed])
+  refuse_if_indirect(news, crease, [:moved, :redrawn])
 }
 
 fn rebase_one(
@@ -296,8 +300,10 @@ fn refuse_indirect(op: Op, news: News, pattern: Pattern) {
   match op {
     :add_vertex(_) | :add_crease(_) => {}
     :move_vertex(move) => for (piece, crease) in pattern.creases_at(move.vertex) {
+      origin = news.origin(piece)
+      if news.is_end_of_mixed(origin, move.vertex) { refuse_following(origin, news) }
       if not crease.is_committed { continue }
-      refuse_if(news, :crease(news.origin(piece)), [:committed])
+      refuse_if(news, :crease(origin), [:committed])
       if news.find_merged_commit(piece) is some(conflict) { fail Problem.conflict(conflict) }
     }
     :delete_vertex(delete) => for (piece, _) in pattern.creases_at(delete.vertex) {
