@@ -482,6 +482,15 @@ test "a crease that has been merged into another still counts as split" {
     == "crease {Int(near)} was moved by cy in revision 4"
 }
 
+test "a merged crease isn't said to have suffered what its neighbour did before the merge" {
+  var session = after_bob([[dot(spot(50, 50))], [dot(spot(20, 50))]])
+  far = crease_at(session.pattern, 50, 50, 100, 50)
+  expect send(edit session, "bob", 3, [delete_vertex(left)]) is none
+  expect send(edit session, "bob", 1, [move_vertex(right, 100, 80)]) is none
+  expect ann_sends(edit session, 2, [commit([far])])
+    == "crease {Int(far)} was moved by bob in revision 5"
+}
+
 // Revision 2 has the crease in two pieces, and revision 3 in three, from 0 to 30 to 60 to 100.
 fn in_thirds() -> Session { after_bob([[dot(spot(30, 50))], [dot(spot(60, 50))]]) }
 
