@@ -559,11 +559,21 @@ test "every rule holds in the rare sessions that long searches have found" {
   play(designer(:reworked, u32(seed)), rounds, edit tally)
 }
 
-// In each, a drag has joined one crease to part of another.
+// In each, a drag has joined a crease to part of another, or to one that had been worked on.
 test "every rule holds for every stale edit of the rare merges that long searches have found" {
   set_time_limit(120s)
   var tally = Tally {}
-  game = play_alone(each(1324, 1725, 2100, 3314, 3502), 14, edit tally)
+  (seed, rounds) = each(
+    (1324, 14),
+    (1725, 14),
+    (2100, 14),
+    (3314, 14),
+    (3502, 14),
+    (5324, 16),
+    (6496, 16),
+    (8943, 16),
+  )
+  game = play_alone(u32(seed), rounds, edit tally)
   try_every_stale_edit(game, each("owner", "guest"), edit tally)
 }
 
