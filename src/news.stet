@@ -21,6 +21,7 @@ pub type News {
   added: Set<Item> = Set(),
   origins: Map<CreaseId, CreaseId> = Map(),
   merges: List<(CreaseId, CreaseId)> = [],
+  merged_by: Map<CreaseId, Source> = Map(),       // the drag that joined each to its origin
   known_ends: Set<(CreaseId, VertexId)> = Set(),  // from the base, or the author's own edits since
   remains: Map<CreaseId, Remains> = Map(),
   events: Map<(Item, Event), Conflict> = Map(),
@@ -80,7 +81,10 @@ fn News.finish(edit self, pattern: Pattern) {
   claim @keeps_notes_of(old self) and @keeps_whole(old self)
 
   // What a crease was merged into may have been merged in its turn.
-  for (part, whole) in @merges.reversed() { @origins[part] = @origin(whole) }
+  for (part, whole) in @merges.reversed() {
+    @origins[part] = @origin(whole)
+    if @merged_by.get(whole) is some(drag) { @merged_by[part] = drag }
+  }
 
   // It keeps the ends of all that went into it, even one that it had left when it was merged.
   @mixed = Set.of(@mixed.map(crease => @origin(crease)))
@@ -191,13 +195,32 @@ pub fn News.is_end_of_mixed(self, crease: CreaseId, vertex: VertexId) -> Bool {
 // Returns the latest such event, if there was one.
 pub fn News.find(self, item: Item, event: Event) -> Conflict? {
   filed_under = if item is :crease(crease) { Item.crease(@origin(crease)) } else { item }
-  Conflict { ..try @events.get((filed_under, event)), item }
+  @retell(try @events.get((filed_under, event)), item)
 }
 
 // Returns the latest time that someone dragged an end of any piece of the crease (`moved`), or drew
 // over any of it (`redrawn`).
 pub fn News.find_indirect(self, crease: CreaseId, event: Event) -> Conflict? {
-  Conflict { ..try @indirect_events.get((@origin(crease), event)), item: :crease(crease) }
+  latest = try @indirect_events.get((@origin(crease), event))
+
+  // A merge may have passed this on from the crease itself.
+  if @indirect_events.get((crease, event)) is some(own) and own.revision == latest.revision {
+    return own
+  }
+
+  @retell(latest, :crease(crease))
+}
+
+// Tells of an event of the item's origin as the item's own. If it only became part of that crease
+// afterward, then what happened to it was the drag that joined them.
+fn News.retell(self, conflict: Conflict, item: Item) -> Conflict {
+  if item is :crease(crease)
+      and @merged_by.get(crease) is some(drag)
+      and conflict.revision < drag.revision {
+    return Conflict { item, event: :moved, revision: drag.revision, author: drag.author }
+  }
+
+  Conflict { ..conflict, item }
 }
 
 // Returns someone's commit of another crease, if any of that has since been merged into this one.
@@ -231,7 +254,7 @@ fn News.read_revision(edit self, revision: Revision, source: Source) {
         @lay(link, source)
       }
       :crease_deleted(deleted) if merged_into.has(deleted.crease) =>
-        @merge(deleted.crease, merged_into[deleted.crease])
+        @merge(deleted.crease, merged_into[deleted.crease], source)
       else => @read(change, source)
     }
   }
@@ -321,7 +344,7 @@ fn News.read_deletion(edit self, piece: CreaseId, source: Source) {
   }
 }
 
-fn News.merge(edit self, piece: CreaseId, kept: CreaseId) {
+fn News.merge(edit self, piece: CreaseId, kept: CreaseId, source: Source) {
   claim @keeps_notes_of(old self)
   claim every item: Item {
     if (old self).is_whole(item) and item != :crease(piece) and item != :crease(kept) {
@@ -346,6 +369,8 @@ fn News.merge(edit self, piece: CreaseId, kept: CreaseId) {
     if @find_indirect(part, :moved) is some(move) {
       @note_indirect(whole, :moved, move.revision, move.author)
     }
+
+    @merged_by[part] = source
   }
 }
 
