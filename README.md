@@ -61,7 +61,7 @@ A conflict names a crease by the id that you knew, if you knew it, and comes bef
 - `accepted` has the `revision` that the edit made, which is on disk.
 - `rejected` has a `message` for people, and a `problem` of one of the kinds below. Nothing has changed.
 - `skipped` has a `reason`, and uses up no number. It's `out_of_order` if an earlier number is missing, `number_reused` if other operations had that number, or `answer_forgotten` if the edit was handled before your last 1,000.
-- `error` has no number, and closes the connection. Its `code` is `bad_request`, or `unavailable` if you should reconnect and resend.
+- `error` has no number, and closes the connection. Its `code` is `unavailable` if you should reconnect and resend, or `bad_request` if that wouldn't help.
 
 | `kind` | Means |
 |-|-|
@@ -70,9 +70,9 @@ A conflict names a crease by the id that you knew, if you knew it, and comes bef
 | `unknown` | The base had no such `item`, or the edit had already deleted it |
 | `zero_length`, `too_close`, `overlap` | `at` this point, a crease would have no length, two vertices would touch, or one existing crease would lie on another |
 | `future_base`, `forgotten_base` | The base is after the latest revision, or before the history that's kept |
-| `too_large`, `full` | The edit would take more than a few seconds, or the pattern would be over its limit |
+| `too_large`, `full` | The edit is over the limit on work, which usually comes to a few seconds, or the pattern would be over its limit |
 
-**Limits.** A client's line can have 1 MiB. There can be 100,000 vertices, 100,000 creases and 100,000 names. The history keeps 500,000 revisions and changes, or as many as `--history N` says.
+**Limits.** A client's line can have 1 MiB. There can be 100,000 vertices, 100,000 creases and 100,000 names that have edited. After that a new name can watch, but its edit is a `bad_request`. The history keeps 500,000 revisions and changes, or as many as `--history N` says.
 
 A draft or a new vertex is refused as `unequal_angles` if splitting a committed crease would bend it by more than 0.005 degrees, which puts the sums 0.01 apart. So a vertex that's the full 100 units off the crease's line has to be about 1,150,000 units from the crease's nearer end, and up to twice that if the crease is short. One that's closer to the line can be nearer in proportion. There's less room if a vertex at an end of the crease has already used some of its tolerance.
 
@@ -86,17 +86,18 @@ These hold of every edit:
 - **The first answer again.** An edit that has the next number is accepted or rejected. While it's among its author's last 1,000, sending it again gets the same answer.
 - **Whole or not at all.** A rejected or skipped edit leaves the pattern and the history as they were, and an accepted one makes exactly one revision. That the revision does all that was asked is only tested, apart from the next case.
 - **Not just refusing.** An edit that's one `commit` of up to 100 creases, from the latest revision, is accepted if the pattern would fold flat. It commits those creases and changes nothing else. That other good edits are accepted is only tested.
-- **Unseen work, in part.** After rebasing, no operation moves or deletes a vertex that someone else has moved since the base. Nor does one lay or delete a crease that they have drawn, laid or committed since, or drag an end of one that they have committed. That's only proved of a crease that has been in one piece since the base. Split creases, those that someone dragged or drew over, and that the editor does no more than the operations say, are only tested.
+- **Unseen work, in part.** After rebasing, no operation moves or deletes a vertex that someone else has moved since the base. Nor does one lay or delete a crease that they have drawn, laid or committed since, or drag an end of one that they have committed. That's only proved of a crease that has been neither split nor merged with another since the base. Those that have, those that someone dragged or drew over, and that the editor does no more than the operations say, are only tested.
 - **Straight creases, in part.** The pieces that are laid as one when a crease follows its end are an unbroken chain. Finding the creases that would bend, and following them to their far ends, is only tested.
 - The search for a vertex that wouldn't fold flat only names one that really wouldn't.
 - The tests for touching and crossing never overflow, anywhere on the sheet.
 
-The proofs take the store's word for what its tables do. They say nothing of an edit that panics, which saves nothing and ends its connection.
+The proofs take the store's word for what its tables do. They say nothing of an edit that panics, or that the store refuses, as it does one from a name past the limit. Such an edit saves nothing, and ends its connection.
 
 **Checked at run time.** Before any change is saved, the flat-folding test is run again on every inner vertex whose committed creases it altered. That check finds them by comparing the tables, and shares no search with the editor.
 
 **Only tested.** Splitting, and the rest of rebasing and conflicts (rules 6 to 8 in NOTES.md), are tested by examples, and by random edits against a plain model.
 - The model works out each edit's conflicts and its drawing from the rules above. An edit with a conflict has to be told of one. Any other has to be accepted and leave that drawing, however stale it is, unless the drawing has the problem that's named. Where points are about 100 units apart, the model takes the server's word for `too_close`, `overlap` and flat folding.
 - Apart from those rules, it checks that no unseen work was removed, that no unseen commit was shifted, and that no drag added a bend to a crease, even if its author had already worked from a later base.
+- After random splits and merges of one crease, it tries each operation on each vertex and crease, from every base.
 
-That accepted edits and their numbers survive crashes and disk faults is tested by simulation. A script runs the built server with a crowd of clients, a kill, and the largest pattern.
+That accepted edits and their numbers survive crashes and disk faults is tested by simulation. Scripts run the built server with a crowd of clients, a kill, the largest pattern and the most names. That rebasing takes memory in proportion to the history is tested on two awkward histories.
