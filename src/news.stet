@@ -86,8 +86,9 @@ fn News.finish(edit self, pattern: Pattern) {
     if @merged_by.get(whole) is some(drag) { @merged_by[part] = drag }
   }
 
-  // It keeps the ends of all that went into it, even one that it had left when it was merged.
   @mixed = Set.of(@mixed.map(crease => @origin(crease)))
+
+  // It keeps the ends of all that went into it, even one that it had left when it was merged.
   for (crease, end) in @known_ends.keys() {
     @known_ends.add((@origin(crease), end))
     if @mixed.has(@origin(crease)) { @mixed_ends.add(end) }
