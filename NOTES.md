@@ -1,13 +1,10 @@
 # Notes
 
 ## Open questions
-- **Does a crease that I drew or laid since my base count as one that I saw straight?** Here it does, since I know what I've sent. So if it has been split and I drag its end, it follows whole, like a crease of the base.
 - **Should dragging an unsplit draft conflict if someone has drawn over it?** Here it doesn't, since nothing is removed. But if their line went on past the draft's end, only the part that lies on the draft follows.
-- **What should an id stand for once my own drag has joined only part of that crease to another?** It can happen if I go back to an older base after cutting a gap in a crease. Here I'm told of a conflict, though the edit was mine, since a guess could take a line that I didn't name.
-- **Should committing a crease that's already committed, or adding a vertex where there is one, count as work?** Here it changes nothing, so someone's stale edit can still delete that crease or vertex. Drawing over a crease does count, and these could too.
+- **Should committing a crease that's already committed count as work?** Here it changes nothing, so someone's stale edit can still delete that crease. Drawing over a crease does count, and this could too.
 - **Should a stale `delete_vertex` take the rest of a crease whose nearest piece has gone?** Here it only takes creases that still reach the vertex, so the far part of one that I saw ending there stays. It could go, or be a conflict.
 - **Should a stale drag conflict if someone has already dragged that vertex to the same point, and bent a split crease by it?** Here it's accepted and changes nothing, so their bend stays in a crease that I saw straight.
-- **Should there be a limit on what one client can use up?** Here there's none. Names are kept for good, so anyone can take all 100,000 in under a minute, and no newcomer can edit after that. Everyone also waits for a large edit: deleting 15,000 creases that span the sheet is within the limit on work, and took 18 s.
 
 ## What must always hold
 1. Wherever committed creases meet inside the sheet, they fold flat: there's an even number of them, and the alternating angles have equal sums.
@@ -23,10 +20,13 @@
 - Creases have no mountain or valley direction.
 - There are two ways to move a crease. `move_crease` lifts it and leaves its old vertices and its neighbours behind, and moving its vertices drags the neighbours along.
 - If an edit has several conflicts, one that comes from someone's drag, from drawing over a crease or from the edit's own drag is only named if there's no other kind.
+- A crease that I drew or laid since my base counts as one that I knew, and saw straight.
 - A crease that follows its end straight was `moved`, to anyone who hadn't seen that. The id of any of its former pieces then stands for the whole crease.
 - If I name such a piece, and what's in my way happened to another piece before they were joined, I'm told of the drag that joined them.
+- Creases that my own drag partly joined conflict, though the edit was mine, since a guess could take a line that I didn't name.
 - A crease that follows straight doesn't get back a part that I had deleted myself. The part that's still attached to the dragged vertex follows.
 - If my own edits have taken such a crease on past the vertex that I drag, it bends there, and each side is straight. If I've laid one of its pieces across it, it follows the straightest way through the crossing.
+- Adding a vertex where there is one doesn't count as work, so someone's stale edit can still delete or move it.
 - A point that a client gives within 100 units of the sheet's edge is put on the edge.
 - A point that touches two vertices may stand for either.
 - A committed crease can be moved or deleted, if every vertex still folds flat. It stays committed when it's moved, and can't be made a draft again. So a split crease that's laid whole is committed if I had committed any piece of it.
@@ -37,3 +37,4 @@
 - An accepted edit makes a revision even if rebasing left it nothing to change.
 - If several vertices wouldn't fold flat, the one with the lowest id is named.
 - Connections with the same name are one author, and share its edit numbers.
+- There are no quotas, since everyone on the network is trusted.

@@ -70,9 +70,11 @@ A conflict names a crease by the id that you knew, if you knew it, and comes bef
 | `unknown` | The base had no such `item`, or the edit had already deleted it |
 | `zero_length`, `too_close`, `overlap` | `at` this point, a crease would have no length, two vertices would touch, or one existing crease would lie on another |
 | `future_base`, `forgotten_base` | The base is after the latest revision, or before the history that's kept |
-| `too_large`, `full` | The edit is over the limit on work, which usually comes to a few seconds, or the pattern would be over its limit |
+| `too_large`, `full` | The edit is over the limit on work, or the pattern would be over its limit |
 
 **Limits.** A client's line can have 1 MiB. There can be 100,000 vertices, 100,000 creases and 100,000 names that have edited. After that a new name can watch, but its edit is a `bad_request`. The history keeps 500,000 revisions and changes, or as many as `--history N` says.
+
+There are no quotas. Names are kept for good, so one client can use them all up, and then no newcomer can edit. Everyone waits for a large edit, which can take well over a few seconds: deleting 15,000 creases that span the sheet is allowed, and has taken 18 s.
 
 A draft or a new vertex is refused as `unequal_angles` if splitting a committed crease would bend it by more than 0.005 degrees, which puts the sums 0.01 apart. So a vertex that's the full 100 units off the crease's line has to be about 1,150,000 units from the crease's nearer end, and up to twice that if the crease is short. One that's closer to the line can be nearer in proportion. There's less room if a vertex at an end of the crease has already used some of its tolerance.
 

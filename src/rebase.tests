@@ -94,6 +94,11 @@ test "doing what someone has just done is no conflict" {
   }
 }
 
+test "adding a vertex where there is one doesn't count as work" {
+  expect race([dot(spot(0, 50))], [delete_vertex(left)]) == ""
+  expect race([dot(spot(0, 50))], [move_vertex(left, 0, 30)]) == "0,30-100,50"
+}
+
 test "a conflict says who did what, and when" {
   moved = move_crease(across, 0, 10, 100, 10)
   for ann in [move_vertex(left, 0, 70), delete_vertex(left)] {
