@@ -33,6 +33,12 @@ fn ann_sends(edit session: Session, base: Int, ops: [Op]) -> Text {
   send(edit session, "ann", base, ops)?.explanation() else picture(session.pattern)
 }
 
+// Ann's edit is accepted, and its revision is empty.
+fn expect_no_change(edit session: Session, base: Int, op: Op) {
+  expect send(edit session, "ann", base, [op]) is none
+  expect session.history.get(session.history.latest)?.changes.size == 0
+}
+
 // Returns the session after these edits of Bob's, each of which has the latest base.
 fn after_bob(edits: [List<Op>]) -> Session {
   var session = start()
@@ -355,6 +361,18 @@ test "a line that's drawn where a crease used to be isn't drawn over it" {
   twice = [delete_crease(far), line(50, 50, 100, 50), line(50, 50, 100, 50)]
   expect send(edit session, "bob", 2, twice) is none
   expect ann_sends(edit session, 1, [delete_crease(across)]) == "50,50-100,50"
+}
+
+test "a drag can't take half of a line that someone has drawn over the crease" {
+  var session = Session.new()
+  expect send(edit session, "ann", 0, [line(0, 0, 50, 50)]) is none
+  expect send(edit session, "bob", 1, [line(0, 0, 100, 100)]) is none
+  for op in [move_vertex(left, 0, 30), move_vertex(right, 50, 30)] {
+    expect ann_sends(edit session, 1, [op]) == "crease 3 was drawn over by bob in revision 2"
+  }
+
+  expect_no_change(edit session, 1, move_vertex(left, 0, 0))
+  expect ann_sends(edit session, 2, [move_vertex(left, 0, 30)]) == "0,30-50,50 50,50-100,100"
 }
 
 // ## Dragging a crease that has been split
