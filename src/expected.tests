@@ -57,6 +57,12 @@ fn Reading.known_as(self, line: Line) -> List<CreaseId> {
   if known.is_empty() { [line.stroke()] } else { known }
 }
 
+// Returns each crease that the author saw or has drawn since, if any of it is left.
+fn Reading.known_creases(self) -> List<CreaseId> {
+  creases = Set.of(@now.lines.values().flat_map(line => @known_as(line))).keys()
+  creases.filter(id => @seen.lines.has(id) or @family(id)[0].marks[0].author == @author)
+}
+
 // Returns all that the crease has been, including the pieces that are gone.
 fn Reading.family(self, crease: CreaseId) -> List<Line> {
   @now.lines.filter_map((_, line) => if line.lineage.has(crease) { line } else { none })
@@ -84,6 +90,19 @@ fn Reading.knows_end(self, crease: CreaseId, vertex: VertexId) -> Bool {
 
   @family(crease).flat_map(line => line.layings).any(laying => {
     laying.author == @author and laying.revision > @base and laying.ends.has(vertex)
+  })
+}
+
+fn Reading.reaches(self, crease: CreaseId, vertex: VertexId) -> Bool {
+  @now.lines.any((_, line) => line.ends_at(vertex) and line.lineage.has(crease))
+}
+
+// Returns who has laid any of the crease since the base, or made it follow a drag straight.
+fn Reading.laid_by(self, crease: CreaseId) -> List<Text> {
+  @family(crease).flat_map(line => {
+    drawn_in = line.marks[0].revision
+    line.layings.filter(it => it.revision > max(@base, drawn_in)).map(it => it.author)
+      + line.mergers.filter(it => it.mark.revision > @base).map(it => it.mark.author)
   })
 }
 
@@ -134,6 +153,15 @@ fn Reading.mind_partly_joined(edit self, vertex: VertexId) {
   }
 }
 
+fn Reading.mind_drawn_over(edit self, vertex: VertexId) {
+  for crease in @known_creases() {
+    if @reaches(crease, vertex)
+        or (@knows_end(crease, vertex) and not @laid_by(crease).has(@author)) {
+      @mind_crease(crease, [:redrawn])
+    }
+  }
+}
+
 fn Reading.mind_anchors(edit self, anchors: [Anchor]) {
   for anchor in anchors {
     if anchor is :vertex(vertex) and not @now.dots.has(vertex) { @mind_vertex(vertex, [:deleted]) }
@@ -180,6 +208,7 @@ fn Reading.move_vertex(edit self, vertex: VertexId, to: Point) {
     @mind_vertex(vertex, [:deleted, :moved])
     @dragged.add(vertex)
     @mind_partly_joined(vertex)
+    @mind_drawn_over(vertex)
     for id in @now.lines_at(vertex) {
       if not @now.lines[id].is_committed { continue }
       for crease in @known_as(@now.lines[id]) { @mind_crease(crease, [:committed]) }

@@ -120,6 +120,17 @@ fn expect_straight(drag: Drag, after: Replica, edit tally: Tally) {
   }
 }
 
+// No line that the author saw is dragged, if someone has drawn over it since.
+fn expect_none_drawn_over(drag: Drag, author: Str, base: Int) {
+  for id in drag.vertices.flat_map(vertex => drag.before.lines_at(vertex)) {
+    line = drag.before.lines[id]
+    if not line.lineage.any(crease => drag.seen.lines.has(crease)) { continue }
+    for mark in line.marks.filter(it => it.event is :redrawn) {
+      expect mark.revision <= base or mark.author == author
+    }
+  }
+}
+
 fn is_inside(at: Point) -> Bool { [at.x, at.y].all(it => 0 < it < 1_000_000_000) }
 
 fn bearing(from: Point, to: Point) -> F64 {
@@ -329,6 +340,24 @@ fn Designer.rework(edit self, seen: Replica, crease: CreaseId) -> Op {
   }
 }
 
+// Reworks a crease too, but more often draws over it, commits it or cuts a piece off.
+fn Designer.meddle(edit self, seen: Replica) -> Op {
+  crease = @rng.choice(seen.lines.keys()) else panic("there's no crease")
+  line = seen.lines[crease]
+  match @rng.below(12) {
+    0..=2 => dot(seen.middle(line))
+    3 => join(:vertex(line.from), :at(seen.middle(line)))
+    4 => join(:vertex(line.to), :vertex(line.from))
+    5 => commit([crease])
+    6 if seen.lines.size > 1 => if @rng.below(2) == 0 {
+      delete_crease(crease)
+    } else {
+      delete_vertex(line.from)
+    }
+    else => @rework(seen, crease)
+  }
+}
+
 fn Replica.middle(self, line: Line) -> Point {
   (a, b) = (@dots[line.from].at, @dots[line.to].at)
   Point { x: (a.x + b.x) / 2, y: (a.y + b.y) / 2 }
@@ -401,6 +430,7 @@ fn Game.send(edit self, author: Str, base: Int, ops: List<Op>, edit tally: Tally
       }
 
       expect_straight(drag, replica, edit tally)
+      expect_none_drawn_over(drag, author, base)
       expect_drawn(should, replica)
       expect_creases_only_meet_at_vertices(replica)
       tally.folded_vertices += expect_flat(replica)
@@ -467,6 +497,21 @@ fn play_alone(seed: u32, rounds: Int, edit tally: Tally) -> Game {
     }
 
     game.send("owner", base, [op], edit tally)
+  }
+
+  game
+}
+
+// Two designers do everything that can be done to one crease, mostly from the latest base.
+fn play_together(seed: u32, rounds: Int, edit tally: Tally) -> Game {
+  var game = Game { is_exact: true }, hand = designer(:reworked, seed)
+  game.send("owner", 0, [helpers.line(0, 0, 100, 0), dot(helpers.spot(0, 70))], edit tally)
+  for _ in 0..rounds {
+    base = if hand.rng.below(4) == 0 { 1 + hand.rng.below(game.latest()) } else { game.latest() }
+    seen = game.replicas[base]
+    if seen.lines.is_empty() { break }
+    ops = List.filled_by(if hand.rng.below(4) == 0 { 2 } else { 1 }, _ => hand.meddle(seen))
+    game.send(if hand.rng.below(4) == 0 { "owner" } else { "guest" }, base, ops, edit tally)
   }
 
   game
@@ -581,5 +626,19 @@ test "every rule holds for every stale edit after any merges" (seed: u32, is_own
   set_time_limit(120s)
   var tally = Tally {}
   game = play_alone(seed, 14, edit tally)
+  try_every_stale_edit(game, if is_owner { "owner" } else { "guest" }, edit tally)
+}
+
+test "every rule holds for every stale edit of a crease that two designers have worked on" {
+  set_time_limit(120s)
+  var tally = Tally {}
+  game = play_together(u32(each(0..150)), 6, edit tally)
+  for author in ["owner", "guest"] { try_every_stale_edit(game, author, edit tally) }
+}
+
+test "every rule holds for every stale edit after any work of two" (seed: u32, is_owner: Bool) {
+  set_time_limit(120s)
+  var tally = Tally {}
+  game = play_together(seed, 10, edit tally)
   try_every_stale_edit(game, if is_owner { "owner" } else { "guest" }, edit tally)
 }
