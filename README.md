@@ -34,7 +34,7 @@ An *end* below is `{"vertex":ID}`, or `{"at":POINT}` for the vertex at that poin
 | `op` | Members | Does | Conflicts if, since the base |
 |-|-|-|-|
 | `add_vertex` | `at` | Adds a vertex, unless one is there | |
-| `move_vertex` | `vertex`, `to` | Moves it, and its creases follow | It was deleted, or someone moved it, or committed a crease at it. There's no conflict if it's already at that point |
+| `move_vertex` | `vertex`, `to` | Moves it, and its creases follow | It was deleted, or someone moved it, committed a crease at it, or drew over any of a crease that you knew to end there. There's no conflict if it's already at that point |
 | `delete_vertex` | `vertex` | Deletes it and its creases | Someone moved it, or added, moved, committed or drew over a crease at it |
 | `add_crease` | the ends `from`, `to` | Adds a draft, wherever there's no crease yet | An end was deleted |
 | `move_crease` | `crease`, the ends `from`, `to` | Lays it between other ends | An end or any of the crease was deleted, or someone moved, committed or drew over it |
@@ -44,6 +44,8 @@ An *end* below is `{"vertex":ID}`, or `{"at":POINT}` for the vertex at that poin
 Rebasing applies an operation on a crease to all the pieces that it has been split into, lets an end follow its vertex, and drops the deletion of what's already gone. "Someone" means someone else, so your own earlier edits aren't in your way. A crease also counts as moved when someone moves a vertex at an end of it, or of any of its pieces.
 
 If a crease ended at a moved vertex in the base, still does, and has been split since, the whole crease follows, straight, and is split anew. It's laid as `move_crease` would lay it, with the same changes and conflicts, and the vertices that it was split at stay. If that joins several creases that you know and leaves some of one out, they all count as moved, even by your own edit. None of them can then be dragged at a vertex that you know as an end of any such crease.
+
+A crease that you knew, and that someone has drawn over, stops a drag of any vertex that it now reaches. It also stops one at an end that it has left, unless you laid it yourself or all of it is gone.
 
 A conflict names a crease by the id that you knew, if you knew it, and comes before a vertex that wouldn't fold flat.
 

@@ -93,6 +93,12 @@ fn Reading.knows_end(self, crease: CreaseId, vertex: VertexId) -> Bool {
   })
 }
 
+// The id of any crease that has been merged stands for all that it was merged with, ends and all.
+fn Reading.is_end(self, crease: CreaseId, vertex: VertexId) -> Bool {
+  lines = @now.lines.values().filter(line => line.lineage.has(crease))
+  lines.flat_map(line => @known_as(line)).any(id => @knows_end(id, vertex))
+}
+
 fn Reading.reaches(self, crease: CreaseId, vertex: VertexId) -> Bool {
   @now.lines.any((_, line) => line.ends_at(vertex) and line.lineage.has(crease))
 }
@@ -155,8 +161,7 @@ fn Reading.mind_partly_joined(edit self, vertex: VertexId) {
 
 fn Reading.mind_drawn_over(edit self, vertex: VertexId) {
   for crease in @known_creases() {
-    if @reaches(crease, vertex)
-        or (@knows_end(crease, vertex) and not @laid_by(crease).has(@author)) {
+    if @reaches(crease, vertex) or (@is_end(crease, vertex) and not @laid_by(crease).has(@author)) {
       @mind_crease(crease, [:redrawn])
     }
   }

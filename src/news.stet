@@ -21,12 +21,14 @@ pub type News {
   added: Set<Item> = Set(),
   origins: Map<CreaseId, CreaseId> = Map(),
   merges: List<(CreaseId, CreaseId)> = [],
-  merged_by: Map<CreaseId, Source> = Map(),       // the drag that joined each to its origin
+  merged_by: Map<CreaseId, Source> = Map(),  // the drag that joined each to its origin
   known_ends: Set<(CreaseId, VertexId)> = Set(),  // from the base, or the author's own edits since
+  ending_at: Map<VertexId, List<CreaseId>> = Map(),  // the same, for the origins that are left
   remains: Map<CreaseId, Remains> = Map(),
   events: Map<(Item, Event), Conflict> = Map(),
   indirect_events: Map<(CreaseId, Event), Conflict> = Map(),
-  merged_commits: Map<CreaseId, Conflict> = Map(),
+  merged_events: Map<(CreaseId, Event), Conflict> = Map(),
+  laid_by_author: Set<CreaseId> = Set(),
 
   // The creases that drags have joined only in part, and the known ends of them all. There's no
   // telling any more which end goes with which of them.
@@ -87,6 +89,7 @@ fn News.finish(edit self, pattern: Pattern) {
   }
 
   @mixed = Set.of(@mixed.map(crease => @origin(crease)))
+  @laid_by_author = Set.of(@laid_by_author.map(crease => @origin(crease)))
 
   // It keeps the ends of all that went into it, even one that it had left when it was merged.
   for (crease, end) in @known_ends.keys() {
@@ -98,6 +101,12 @@ fn News.finish(edit self, pattern: Pattern) {
     for (id, crease) in pattern.creases_at(vertex) {
       @learn_ends(crease.link(id))
       @check_ends(id)
+    }
+  }
+
+  for (crease, end) in @known_ends {
+    if @origin(crease) == crease and not @is_gone(crease) {
+      @ending_at.get_or_insert(end, []).push(crease)
     }
   }
 }
@@ -169,6 +178,18 @@ pub fn News.pieces(self, crease: CreaseId) -> List<CreaseId> {
   if @remains.get(origin) is some(left) { left.pieces.keys() } else { [origin] }
 }
 
+fn News.is_gone(self, origin: CreaseId) -> Bool {
+  @remains.get(origin) is some(left) and left.pieces.is_empty()
+}
+
+// Returns the creases that the author knows to end at the vertex, whether or not they still reach
+// it. Those that are gone are left out, and so may be those that nothing has happened to.
+pub fn News.creases_ending_at(self, vertex: VertexId) -> List<CreaseId> {
+  @ending_at.get(vertex) else []
+}
+
+pub fn News.was_laid_by_author(self, origin: CreaseId) -> Bool { @laid_by_author.has(origin) }
+
 // Records that the edit being rebased has moved a crease, which leaves just its first piece.
 pub fn News.make_whole(edit self, crease: CreaseId) {
   claim every item: Item, event: Event {
@@ -224,9 +245,10 @@ fn News.retell(self, conflict: Conflict, item: Item) -> Conflict {
   Conflict { ..conflict, item }
 }
 
-// Returns someone's commit of another crease, if any of that has since been merged into this one.
-pub fn News.find_merged_commit(self, crease: CreaseId) -> Conflict? {
-  @merged_commits.get(@origin(crease))
+// Returns a time that someone `committed` or drew over (`redrawn`) another crease, if any of that
+// has since been merged into this one.
+pub fn News.find_merged(self, crease: CreaseId, event: Event) -> Conflict? {
+  @merged_events.get((@origin(crease), event))
 }
 
 fn News.read_revision(edit self, revision: Revision, source: Source) {
@@ -271,6 +293,7 @@ fn News.note_straightening(edit self, run: Run, source: Source) {
       (origin, count) => @remains.get(origin) is some(left) and left.pieces.size > count
     )
   if is_partial { @mixed.extend(counts.keys()) }
+  if source.is_own { @laid_by_author.extend(counts.keys()) }
   if source.is_own and not is_partial { return }
   for origin, _ in counts {
     @note_indirect(origin, :moved, source.revision, source.author)
@@ -312,6 +335,7 @@ fn News.read(edit self, change: Change, source: Source) {
       // Taking it to have kept both can cause a conflict, but never a bend.
       if @lift(link.crease) is none or source.is_own { @know_ends(link) }
       @lay(link, source)
+      if source.is_own { @laid_by_author.add(@origin(link.crease)) }
       @note_unless_own(:crease(@origin(link.crease)), :moved, source)
     }
     :crease_committed(committed) => {
@@ -355,8 +379,12 @@ fn News.merge(edit self, piece: CreaseId, kept: CreaseId, source: Source) {
 
   (part, whole) = (@origin(piece), @origin(kept))
   _ = @lift(piece)
-  if (@find(:crease(part), :committed) else @find_merged_commit(part)) is some(commit) {
-    @merged_commits[whole] = commit
+  if (@find(:crease(part), :committed) else @find_merged(part, :committed)) is some(commit) {
+    @merged_events[(whole, :committed)] = commit
+  }
+
+  if (@find_indirect(part, :redrawn) else @find_merged(part, :redrawn)) is some(drawing) {
+    @merged_events[(whole, :redrawn)] = drawing
   }
 
   @remains_of(part).pieces.swap_remove(piece)

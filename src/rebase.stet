@@ -28,6 +28,7 @@ pub fn rebase(ops: [Op], edit news: News, pattern: Pattern, edit budget: Budget)
   rebased = rebase_each(ops, edit news, pattern, edit budget)
   dragged = refuse_all_indirect(ops, news, pattern)
   straightened = runs_to_straighten(dragged, rebased, news, pattern, edit budget)
+  for vertex in dragged { refuse_drawn_over(vertex, news, pattern) }
   Rebased {
     ops: rebased + straightened.flat_map(run => straightening.straighten(run, pattern)),
     straightened,
@@ -170,6 +171,18 @@ fn refuse_following(crease: CreaseId, news: News) {
   refuse_if_indirect(news, crease, [:moved, :redrawn])
 }
 
+// A drag would carry off part of any line that was drawn over a crease. Someone's new draft may be
+// dragged all the same, and a crease that the author has laid elsewhere isn't in their way.
+fn refuse_drawn_over(vertex: VertexId, news: News, pattern: Pattern) {
+  attached = pattern.creases_at(vertex).map(((piece, _)) => news.origin(piece))
+  known = attached.filter(crease => news.find(:crease(crease), :added) is none)
+    + news.creases_ending_at(vertex).filter(crease => not news.was_laid_by_author(crease))
+  for crease in known {
+    drawing = news.find_indirect(crease, :redrawn) else news.find_merged(crease, :redrawn)
+    if drawing is some(conflict) { fail Problem.conflict(conflict) }
+  }
+}
+
 fn rebase_one(
   op: Op,
   news: News,
@@ -304,7 +317,7 @@ fn refuse_indirect(op: Op, news: News, pattern: Pattern) {
       if news.is_end_of_mixed(origin, move.vertex) { refuse_following(origin, news) }
       if not crease.is_committed { continue }
       refuse_if(news, :crease(origin), [:committed])
-      if news.find_merged_commit(piece) is some(conflict) { fail Problem.conflict(conflict) }
+      if news.find_merged(piece, :committed) is some(conflict) { fail Problem.conflict(conflict) }
     }
     :delete_vertex(delete) => for (piece, _) in pattern.creases_at(delete.vertex) {
       refuse_if_indirect(news, news.origin(piece), [:moved, :redrawn])

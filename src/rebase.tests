@@ -375,6 +375,38 @@ test "a drag can't take half of a line that someone has drawn over the crease" {
   expect ann_sends(edit session, 2, [move_vertex(left, 0, 30)]) == "0,30-50,50 50,50-100,100"
 }
 
+test "a crease that was drawn over stops a drag at its old end, and at one that it has been given" {
+  var session =
+    after_bob([[dot(spot(0, 10))], [move_crease(across, 0, 10, 100, 50)], [line(0, 10, 100, 50)]])
+  expect ann_sends(edit session, 2, [move_vertex(each(left, VertexId(4)), 0, 30)])
+    == "crease 3 was drawn over by bob in revision 4"
+}
+
+test "a crease that was drawn over stops no drag if it's gone, or one had laid it elsewhere" {
+  var session = after_bob([[line(each(0, 20), 50, 100, 50)]])
+  expect send(edit session, "bob", 1, [delete_crease(across)]) is none
+  expect ann_sends(edit session, 1, [move_vertex(left, 0, 30)]) == ""
+
+  session = start()
+  expect send(edit session, "ann", 1, [move_crease(across, 0, 10, 100, 10)]) is none
+  expect send(edit session, "bob", 2, [line(0, 10, 100, 10)]) is none
+  expect ann_sends(edit session, 1, [move_vertex(left, 0, 30)]) == "0,10-100,10"
+}
+
+test "a piece that was drawn over still stops a drag after it has been merged into another" {
+  var session = after_bob([[dot(spot(50, 50))], [line(50, 50, 100, 50)]])
+  far = crease_at(session.pattern, 50, 50, 100, 50)
+  expect send(edit session, "bob", 1, [move_vertex(left, 0, 10)]) is none
+  expect ann_sends(edit session, 2, [move_vertex(right, 100, 80)])
+    == "crease {Int(far)} was drawn over by bob in revision 3"
+}
+
+test "a drag is told of a commit before a line that was drawn over, whichever vertex has it" {
+  var session = after_bob([[line(0, 10, 100, 10)], [line(0, 50, 100, 50), commit([CreaseId(6)])]])
+  expect ann_sends(edit session, 2, [move_vertex(left, 0, 60), move_vertex(VertexId(4), 0, 20)])
+    == "crease 6 was committed by bob in revision 3"
+}
+
 // ## Dragging a crease that has been split
 
 test "a crease that has been split unseen follows its ends straight" {
