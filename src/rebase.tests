@@ -702,6 +702,27 @@ test "someone's unseen crease isn't straightened, even if one has worked on it f
     == "0,70-40,40 0,70-100,50 40,40-60,20"
 }
 
+// ## Dragging a vertex to where someone has already put it
+
+test "the same drag conflicts if theirs only moved an end piece of the crease" {
+  drag = move_vertex(right, 100, 80)
+  var session = after_bob([[upright()], [drag]])
+  expect ann_sends(edit session, 1, [drag]) == "crease 3 was moved by bob in revision 3"
+  expect_no_change(edit session, 2, drag)
+}
+
+test "the same drag changes nothing if theirs took the whole crease along" {
+  drag = move_vertex(right, 100, 80)
+  var session = start()
+  for op in each([upright(), drag], [drag, upright()]) {
+    expect send(edit session, "bob", 1, [op]) is none
+  }
+
+  expect_no_change(edit session, 1, drag)
+}
+
+// ## Saved histories
+
 test "a history that was saved without backgrounds shows the same races" {
   (bob, ann, event) = each(
     (move_vertex(left, 0, 30), delete_crease(across), Event.moved),
