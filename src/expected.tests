@@ -1,6 +1,6 @@
 // What README.md says that an edit should do, however stale it is. This goes by the marks on the
 // model's copy, and uses nothing of the server's news, rebasing or editor.
-import ./client { distance, Line, Mark, Merger, Replica }
+import ./client { distance, Joint, Line, Mark, Merger, Replica }
 import ./editor { Anchor, Op }
 import ./geometry { Point }
 import ./ids { CreaseId, Item, VertexId }
@@ -20,11 +20,12 @@ pub data Expected {
   straightened: List<List<CreaseId>> = [],
 }
 
-// `seen` is the copy at the base, and `now` is the latest. `laid` has the creases that the edit
-// has moved so far, and the one stroke that each has become.
+// Of the copies at each revision, `seen` is the one at the base, and `now` is the latest. `laid`
+// has the creases that the edit has moved so far, and the one stroke that each has become.
 type Reading {
   author: Text,
   base: Int,
+  copies: [Replica],
   seen: read Replica,
   now: read Replica,
   out: Expected,
@@ -34,7 +35,9 @@ type Reading {
   next_id: Int = 1_000_000,
 }
 
-pub fn of(ops: [Op], author: Str, base: Int, seen: Replica, now: Replica) -> Expected {
+pub fn of(ops: [Op], author: Str, base: Int, copies: [Replica]) -> Expected {
+  seen = copies[base]
+  now = copies[copies.size - 1]
   out = Expected {
     dots: Map.of(now.dots.keys(), id => (id, now.dots[id].at)),
     strokes: Map.of(now.lines.keys(), id => {
@@ -43,7 +46,7 @@ pub fn of(ops: [Op], author: Str, base: Int, seen: Replica, now: Replica) -> Exp
     }),
   }
 
-  var reading = Reading { author, base, seen, now, out }
+  var reading = Reading { author, base, copies, seen, now, out }
   for op in ops { reading.carry_out(op) }
   for vertex in copy reading.dragged { reading.straighten_from(vertex) }
   reading.out
@@ -95,8 +98,7 @@ fn Reading.knows_end(self, crease: CreaseId, vertex: VertexId) -> Bool {
 
 // The id of any crease that has been merged stands for all that it was merged with, ends and all.
 fn Reading.is_end(self, crease: CreaseId, vertex: VertexId) -> Bool {
-  lines = @now.lines.values().filter(line => line.lineage.has(crease))
-  lines.flat_map(line => @known_as(line)).any(id => @knows_end(id, vertex))
+  @family(crease).flat_map(line => @known_as(line)).any(id => @knows_end(id, vertex))
 }
 
 fn Reading.reaches(self, crease: CreaseId, vertex: VertexId) -> Bool {
@@ -142,8 +144,9 @@ fn Reading.is_partial(self, merger: Merger) -> Bool {
   known.any(ids => ids != known[0]) and known.any(ids => merger.left_out.any(id => ids.has(id)))
 }
 
-// An end of any crease that has been joined in part counts as an end of them all.
-fn Reading.mind_partly_joined(edit self, vertex: VertexId) {
+// Returns the creases that have been joined in part, if the vertex is an end of any of them. It
+// then counts as an end of them all.
+fn Reading.partly_joined_at(self, vertex: VertexId) -> Set<CreaseId> {
   var joined = Set<CreaseId>()
   for lines in [@now.lines, @now.past] {
     for _, line in lines {
@@ -151,7 +154,11 @@ fn Reading.mind_partly_joined(edit self, vertex: VertexId) {
     }
   }
 
-  if not joined.any(crease => @knows_end(crease, vertex)) { return }
+  if joined.any(crease => @knows_end(crease, vertex)) { joined } else { Set() }
+}
+
+fn Reading.mind_partly_joined(edit self, vertex: VertexId) {
+  joined = @partly_joined_at(vertex)
   for crease in @now.lines_at(vertex).flat_map(id => @known_as(@now.lines[id])) {
     if joined.has(crease) {
       @mind_crease(crease, [:deleted, :moved, :committed, :redrawn])
@@ -165,6 +172,36 @@ fn Reading.mind_drawn_over(edit self, vertex: VertexId) {
       @mind_crease(crease, [:redrawn])
     }
   }
+}
+
+// Someone's drag of the vertex is in the way of the same drag, unless it took whole creases along.
+fn Reading.mind_end_pieces(edit self, vertex: VertexId) {
+  joined = @partly_joined_at(vertex)
+  for mark in @now.dots[vertex].marks.filter(it => it.event is :moved and it.revision > @base) {
+    for line in @copies[mark.revision].lines.values().filter(it => it.ends_at(vertex)) {
+      // The vertex has only landed on this one.
+      if line.splits.has(Joint { revision: mark.revision, vertex }) { continue }
+      for crease in @known_as(line) {
+        if joined.has(crease) or (@is_end(crease, vertex) and @was_piece(line, mark.revision)) {
+          @mind(:crease(crease), [mark], [:moved])
+        }
+      }
+    }
+  }
+}
+
+// Whether the line was less than a whole crease, before this revision split anything. It was if it
+// had been cut off since it was last laid, or if there was more of the crease.
+fn Reading.was_piece(self, line: Line, revision: Int) -> Bool {
+  laid = line.layings.map(it => it.revision) + line.mergers.map(it => it.mark.revision)
+  was_cut = line.splits.any(
+    joint => @base < joint.revision < revision and laid.all(it => it <= joint.revision)
+  )
+
+  known = @known_as(line)
+  kin = @copies[revision].lines.values().filter(it => known.any(id => it.lineage.has(id)))
+  sources = kin.map(it => it.lineage.filter(id => @copies[revision - 1].lines.has(id)))
+  was_cut or Set.of(sources).size > 1
 }
 
 fn Reading.mind_anchors(edit self, anchors: [Anchor]) {
@@ -209,7 +246,9 @@ fn Reading.carry_out(edit self, op: Op) {
 }
 
 fn Reading.move_vertex(edit self, vertex: VertexId, to: Point) {
-  if @now.dots.get(vertex)?.at != to {
+  if @now.dots.get(vertex)?.at == to {
+    @mind_end_pieces(vertex)
+  } else {
     @mind_vertex(vertex, [:deleted, :moved])
     @dragged.add(vertex)
     @mind_partly_joined(vertex)

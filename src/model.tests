@@ -131,6 +131,23 @@ fn expect_none_drawn_over(drag: Drag, author: Str, base: Int) {
   }
 }
 
+// A drag that others had already made leaves each line that its author saw at the vertex straight,
+// unless something else has moved it.
+fn expect_not_bent_by_others(move: MoveVertex, drag: Drag, author: Str, base: Int) {
+  MoveVertex { vertex, to } = move
+  found = drag.before.dots[vertex]
+  if found.at != to { return }
+  for crease in drag.seen.lines_at(vertex) {
+    lines = drag.before.lines.values().filter(line => line.lineage.has(crease))
+    moves =
+      lines.flat_map(line => line.marks).filter(it => it.event is :moved and it.revision > base)
+    if moves.any(mark => mark.author == author or not found.marks.has(mark)) { continue }
+    for part in drag.before.straight_parts(crease, vertex) {
+      expect drag.before.next_along(crease, part[part.size - 1]).all(next => part.has(next))
+    }
+  }
+}
+
 fn is_inside(at: Point) -> Bool { [at.x, at.y].all(it => 0 < it < 1_000_000_000) }
 
 fn bearing(from: Point, to: Point) -> F64 {
@@ -400,7 +417,7 @@ fn Game.latest(self) -> Int { @replicas.size - 1 }
 fn Game.send(edit self, author: Str, base: Int, ops: List<Op>, edit tally: Tally) {
   latest = @latest()
   request = Edit { number: @session.receipts.next_number(author), base, ops }
-  should = expected.of(ops, author, base, @replicas[base], @replicas[latest])
+  should = expected.of(ops, author, base, @replicas)
   answer = @session.submit(author, request)
   @sent.push((author, request, answer))
 
@@ -431,6 +448,10 @@ fn Game.send(edit self, author: Str, base: Int, ops: List<Op>, edit tally: Tally
 
       expect_straight(drag, replica, edit tally)
       expect_none_drawn_over(drag, author, base)
+      for op in ops {
+        if op is :move_vertex(move) { expect_not_bent_by_others(move, drag, author, base) }
+      }
+
       expect_drawn(should, replica)
       expect_creases_only_meet_at_vertices(replica)
       tally.folded_vertices += expect_flat(replica)
@@ -525,6 +546,9 @@ fn try_every_stale_edit(game: Game, author: Str, edit tally: Tally) {
     var ops = List<Op>()
     for vertex, _ in seen.dots {
       ops.extend([:move_vertex(MoveVertex { vertex, to: elsewhere }), delete_vertex(vertex)])
+      if game.replicas[game.latest()].dots.get(vertex) is some(found) {
+        ops.push(:move_vertex(MoveVertex { vertex, to: found.at }))
+      }
     }
 
     for crease, _ in seen.lines {
