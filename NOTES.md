@@ -3,7 +3,6 @@
 ## Open questions
 - **Should committing a crease that's already committed count as work?** Here it changes nothing, so someone's stale edit can still delete that crease. Drawing over a crease does count, and this could too.
 - **Should a stale `delete_vertex` take the rest of a crease whose nearest piece has gone?** Here it only takes creases that still reach the vertex, so the far part of one that I saw ending there stays. It could go, or be a conflict.
-- **Should a stale drag conflict if someone has already dragged that vertex to the same point, and bent a split crease by it?** Here it's accepted and changes nothing, so their bend stays in a crease that I saw straight.
 
 ## What must always hold
 1. Wherever committed creases meet inside the sheet, they fold flat: there's an even number of them, and the alternating angles have equal sums.
@@ -13,7 +12,7 @@
 5. Once I'm told that my edit was accepted, a crash doesn't lose it.
 6. Creases only ever meet at a vertex.
 7. My edit never undoes work of someone else's that I hadn't seen. It never removes a line that they drew, moved or committed without my seeing it, shifts one that they committed, or drags a crease that I knew if they have drawn over it, whichever operations we used. I'm told of the conflict instead.
-8. Rebasing never puts a bend in a crease that I saw straight and moved.
+8. Rebasing never puts a bend in a crease that I saw straight and moved. Nor is my drag accepted if someone else's drag of that vertex has bent it.
 
 ## Other rules that a user would notice
 - Creases have no mountain or valley direction.
@@ -25,6 +24,7 @@
 - Creases that my own drag partly joined conflict, though the edit was mine, since a guess could take a line that I didn't name.
 - A crease that follows straight doesn't get back a part that I had deleted myself. The part that's still attached to the dragged vertex follows.
 - If my own edits have taken such a crease on past the vertex that I drag, it bends there, and each side is straight. If I've laid one of its pieces across it, it follows the straightest way through the crossing.
+- Someone's drag of an end piece stops my drag to the same point even if the crease has been straightened or deleted since, and I'm told of the last such drag. A piece that's alone because the rest was deleted is still only a piece, until it's laid or follows straight.
 - Adding a vertex where there is one doesn't count as work, so someone's stale edit can still delete or move it.
 - A point that a client gives within 100 units of the sheet's edge is put on the edge.
 - A point that touches two vertices may stand for either.

@@ -34,7 +34,7 @@ An *end* below is `{"vertex":ID}`, or `{"at":POINT}` for the vertex at that poin
 | `op` | Members | Does | Conflicts if, since the base |
 |-|-|-|-|
 | `add_vertex` | `at` | Adds a vertex, unless one is there | |
-| `move_vertex` | `vertex`, `to` | Moves it, and its creases follow | It was deleted, or someone moved it, committed a crease at it, or drew over any of a crease that you knew to end there. There's no conflict if it's already at that point |
+| `move_vertex` | `vertex`, `to` | Moves it, and its creases follow | It was deleted, or someone moved it, committed a crease at it, or drew over any of a crease that you knew to end there. If it's already at that point, the only conflict is that someone's drag of it `moved` just an end piece of a crease that you knew whole |
 | `delete_vertex` | `vertex` | Deletes it and its creases | Someone moved it, or added, moved, committed or drew over a crease at it |
 | `add_crease` | the ends `from`, `to` | Adds a draft, wherever there's no crease yet | An end was deleted |
 | `move_crease` | `crease`, the ends `from`, `to` | Lays it between other ends | An end or any of the crease was deleted, or someone moved, committed or drew over it |

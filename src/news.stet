@@ -6,14 +6,22 @@ import ./problem { Conflict, Event }
 import ./unseen
 
 // What's left of a crease that has been split or deleted, and the vertices that it was split at.
-data Remains { pieces: Set<CreaseId>, split_at: Set<VertexId> = Set() }
+data Remains {
+  pieces: Set<CreaseId>,
+  split_at: Set<VertexId> = Set(),
+  shrunk_in: RevisionNumber = 0,  // the last revision to delete a piece
+}
 
 // The ends that a crease or a piece has had since a revision, which is 0 if it was in the base.
-data Span { from: VertexId, to: VertexId, since: RevisionNumber = 0 }
+// `is_cut` says that it got them by a split.
+data Span { from: VertexId, to: VertexId, since: RevisionNumber = 0, is_cut: Bool = false }
 
 fn Span.unordered_ends(self) -> (Int, Int) {
   (min(Int(@from), Int(@to)), max(Int(@from), Int(@to)))
 }
+
+// Someone's drag of a vertex, which moved a crease or just a piece of it.
+data Pull { vertex: VertexId, move: Conflict, crease: CreaseId, is_piece: Bool }
 
 // What happens to a piece is filed under its origin, which is the crease as the author knows it.
 // If a drag has merged several creases that the author knows, one is the origin of them all.
@@ -40,6 +48,10 @@ pub type News {
   spans: Map<CreaseId, Span> = Map(),
   redrawn: Map<(Int, Int), Source> = Map(),
   touched: Set<VertexId> = Set(),
+
+  // A pull is a bend if it moved just a piece, at an end that the author knows.
+  pulls: List<Pull> = [],
+  bends: Map<VertexId, Conflict> = Map(),
 }
 
 // The revision that's being read, and whether it's by the author that the news is for.
@@ -101,6 +113,15 @@ fn News.finish(edit self, pattern: Pattern) {
     for (id, crease) in pattern.creases_at(vertex) {
       @learn_ends(crease.link(id))
       @check_ends(id)
+      @note_pulls(id)
+    }
+  }
+
+  for Pull { vertex, move, crease, is_piece } in @pulls {
+    origin = @origin(crease)
+    is_bend = (is_piece and @known_ends.has((origin, vertex))) or @is_end_of_mixed(origin, vertex)
+    if is_bend and move.revision > (@bends.get(vertex)?.revision else 0) {
+      @bends[vertex] = Conflict { ..move, item: :crease(crease) }
     }
   }
 
@@ -251,6 +272,10 @@ pub fn News.find_merged(self, crease: CreaseId, event: Event) -> Conflict? {
   @merged_events.get((@origin(crease), event))
 }
 
+// Returns the latest time that someone's drag of the vertex moved only an end piece of a crease
+// that the author knows whole.
+pub fn News.find_bend(self, vertex: VertexId) -> Conflict? { @bends.get(vertex) }
+
 fn News.read_revision(edit self, revision: Revision, source: Source) {
   claim @has_read(old self, revision, revision.changes.size, source)
 
@@ -264,6 +289,13 @@ fn News.read_revision(edit self, revision: Revision, source: Source) {
       @learn_ends(piece)
       merged_into[piece.crease] = run[0].crease
     }
+  }
+
+  // If this revision lays or deletes a piece, its own drags leave no bend in it. But they'd hide
+  // the earlier ones.
+  for change in revision.changes.value {
+    if change is :crease_moved(link) { @note_pulls(link.crease) }
+    if change is :crease_deleted(deleted) { @note_pulls(deleted.crease) }
   }
 
   // Clients are told that a straightened crease was moved and its other pieces deleted. But all
@@ -362,6 +394,7 @@ fn News.read_deletion(edit self, piece: CreaseId, source: Source) {
   is_laid = @find(:crease(origin), :moved)?.revision == source.revision
   edit left = @remains_of(origin)
   left.pieces.swap_remove(piece)
+  left.shrunk_in = source.revision
   if left.pieces.is_empty() {
     @note(:crease(origin), :deleted, source)
   } else if not is_laid {
@@ -411,6 +444,7 @@ fn News.read_split(edit self, split: Split, source: Source) {
 
   Split { crease, pieces } = split
   @learn_ends(Link { crease, from: pieces[0].from, to: pieces[pieces.size - 1].to })
+  @note_pulls(crease)
   _ = @lift(crease)
   origin = @origin(crease)
   @remains_of(origin).pieces.swap_remove(crease)
@@ -422,7 +456,7 @@ fn News.read_split(edit self, split: Split, source: Source) {
 
     @added.add(:crease(piece.crease))
     @origins[piece.crease] = origin
-    @lay(piece, source)
+    @lay(piece, source, is_cut: true)
     @remains_of(origin).pieces.add(piece.crease)
     if index > 0 {
       @remains_of(origin).split_at.add(piece.from)
@@ -445,8 +479,8 @@ fn News.know_ends(edit self, link: Link) {
   for end in [link.from, link.to] { @known_ends.add((origin, end)) }
 }
 
-fn News.lay(edit self, link: Link, source: Source) {
-  @spans[link.crease] = Span { from: link.from, to: link.to, since: source.revision }
+fn News.lay(edit self, link: Link, source: Source, is_cut: Bool = false) {
+  @spans[link.crease] = Span { from: link.from, to: link.to, since: source.revision, is_cut }
 }
 
 // A crease of the base that's deleted whole has no span, and nothing left to lose.
@@ -468,6 +502,19 @@ fn News.check_ends(edit self, piece: CreaseId) {
 
   if @redrawn.get(span.unordered_ends()) is some(source) and source.revision >= span.since {
     @note_indirect(origin, :redrawn, source.revision, source.author)
+  }
+}
+
+// A piece that's laid in the revision of a drag ends up at the vertex's new place, so it counts.
+fn News.note_pulls(edit self, piece: CreaseId) {
+  span = @spans.get(piece) else return
+  crease = @origin(piece)
+  for vertex in [span.from, span.to] {
+    move = @find(:vertex(vertex), :moved) else continue
+    if move.revision < span.since or (move.revision == span.since and span.is_cut) { continue }
+    had_more = @remains.get(crease) is some(left)
+      and (left.pieces.size > 1 or left.shrunk_in > move.revision)
+    @pulls.push(Pull { vertex, move, crease, is_piece: span.is_cut or had_more })
   }
 }
 

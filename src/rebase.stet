@@ -29,6 +29,7 @@ pub fn rebase(ops: [Op], edit news: News, pattern: Pattern, edit budget: Budget)
   dragged = refuse_all_indirect(ops, news, pattern)
   straightened = runs_to_straighten(dragged, rebased, news, pattern, edit budget)
   for vertex in dragged { refuse_drawn_over(vertex, news, pattern) }
+  for op in ops { refuse_bend(op, news) }
   Rebased {
     ops: rebased + straightened.flat_map(run => straightening.straighten(run, pattern)),
     straightened,
@@ -180,6 +181,13 @@ fn refuse_drawn_over(vertex: VertexId, news: News, pattern: Pattern) {
   for crease in known {
     drawing = news.find_indirect(crease, :redrawn) else news.find_merged(crease, :redrawn)
     if drawing is some(conflict) { fail Problem.conflict(conflict) }
+  }
+}
+
+// Even if someone has made the same drag, theirs may have bent what this one would keep straight.
+fn refuse_bend(op: Op, news: News) {
+  if op is :move_vertex(move) and news.find_bend(move.vertex) is some(conflict) {
+    fail Problem.conflict(conflict)
   }
 }
 

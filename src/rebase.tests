@@ -721,6 +721,37 @@ test "the same drag changes nothing if theirs took the whole crease along" {
   expect_no_change(edit session, 1, drag)
 }
 
+test "the same drag is told of the last one that moved only a piece, whatever came after" {
+  drag = move_vertex(right, 100, 80)
+  var session = after_bob([[upright()], [move_vertex(right, 100, 60)], [drag]])
+  (base, op) =
+    each((4, line(70, 0, 70, 100)), (4, delete_vertex(left)), (1, move_vertex(left, 0, 0)))
+  expect send(edit session, "bob", base, [op]) is none
+  expect ann_sends(edit session, 1, [drag]) == "crease 3 was moved by bob in revision 4"
+}
+
+test "an end piece is still only that if it follows straight, or the rest has been deleted" {
+  drag = move_vertex(right, 100, 80)
+  (op, base) = each((dot(spot(70, 50)), 2), (delete_vertex(left), 3))
+  var session = after_bob([[upright()], [op]])
+  expect send(edit session, "bob", base, [drag]) is none
+  expect ann_sends(edit session, 1, [drag]) == "crease 3 was moved by bob in revision 4"
+}
+
+test "the same drag changes nothing if the crease was whole at the time, or the bend is one's own" {
+  drag = move_vertex(right, 100, 80)
+  var session = after_bob([[upright(), drag], [move_vertex(left, 0, 10)]])
+  expect_no_change(edit session, 1, drag)
+
+  session = after_bob([[upright()]])
+  expect send(edit session, "bob", 1, [drag, move_crease(across, 0, 10, 100, 80)]) is none
+  expect_no_change(edit session, 1, drag)
+
+  session = after_bob([[upright()]])
+  expect send(edit session, "ann", 2, [drag]) is none
+  expect_no_change(edit session, 1, drag)
+}
+
 // ## Saved histories
 
 test "a history that was saved without backgrounds shows the same races" {
