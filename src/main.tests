@@ -272,6 +272,38 @@ test "half of a line that was drawn over a crease can't be taken unseen, after a
   })
 }
 
+test "a second commit changes nothing, and protects the crease after a restart too" {
+  with_server(() => {
+    _ = join("ann", "ann")
+    across = add_crease(point(0, 500_000_000), point(1_000_000_000, 500_000_000))
+    commit = `{"op":"commit","creases":[3]}`
+    for base, op in [across, commit] { _ = send("ann", edit_line(base + 1, [op], base)) }
+    _ = join("bob", "bob")
+    expect send("bob", edit_line(1, [commit], base: 1))
+      == [`{"type":"revision","revision":3,"author":"bob","number":1,"changes":[]}`, accepted(1, 3)]
+
+    power_loss()
+    start([])
+
+    _ = join("after", "ann")
+    delete = `{"op":"delete_crease","crease":3}`
+    lay = `{"op":"move_crease","crease":3,"from":{"at":{"x":0,"y":200000000}},`
+      + `"to":{"at":{"x":1000000000,"y":200000000}}}`
+    drag = `{"op":"move_vertex","vertex":2,"to":{"x":1000000000,"y":800000000}}`
+    conflict =
+      `{"type":"rejected","number":NUMBER,"problem":{"kind":"conflict","item":{"crease":3},`
+        + `"event":"committed","revision":3,"author":"bob"},`
+        + `"message":"crease 3 was committed by bob in revision 3"}`
+    for i, op in [delete, lay, `{"op":"delete_vertex","vertex":1}`, drag] {
+      expect send("after", edit_line(i + 3, [op], base: 2))
+        == [conflict.replace("NUMBER", "{i + 3}")]
+    }
+
+    expect send("after", edit_line(7, [commit], base: 2)).last() == accepted(7, 4)
+    expect send("after", edit_line(8, [delete], base: 3)).last() == accepted(8, 5)
+  })
+}
+
 test "a client that stops reading holds up nobody, and then gets a new snapshot" {
   scenarios.run(main, settings: ["--listen", "127.0.0.1:8090", "--history", "0"], () => {
     for name in ["ann", "slow"] { _ = join(name, name) }
