@@ -143,6 +143,16 @@ pub fn Replica.follow(edit self, change: Change, author: Str, revision: Int) -> 
   []
 }
 
+// A commit is work on all of each crease that it names, whether or not that changes anything. Call
+// it before the changes.
+pub fn Replica.approve(edit self, creases: [CreaseId], author: Str, revision: Int) {
+  for id in @lines.keys() {
+    if creases.any(crease => @lines[id].lineage.has(crease)) {
+      @lines[id].marks.push(Mark { author, revision, event: :committed })
+    }
+  }
+}
+
 // Makes these pieces one line, which is how a split crease follows its end. Call it before the
 // changes, which say that one of them was moved and the rest deleted.
 pub fn Replica.merge(edit self, pieces: [CreaseId], author: Str, revision: Int) {

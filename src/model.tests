@@ -426,6 +426,10 @@ fn Game.send(edit self, author: Str, base: Int, ops: List<Op>, edit tally: Tally
     :handled(:accepted(revision)) => {
       expect should.conflicts.is_empty() and should.mistake is none
       var replica = copy @replicas[latest]
+      for op in ops {
+        if op is :commit(named) { replica.approve(named.creases, author, revision) }
+      }
+
       for pieces in should.straightened { replica.merge(pieces, author, revision) }
       changes = (@session.history.get(revision) else panic("no revision")).changes.value
       for change in changes {
