@@ -1,7 +1,6 @@
 # Notes
 
 ## Open questions
-- **Should committing a crease that's already committed count as work?** Here it changes nothing, so someone's stale edit can still delete that crease. Drawing over a crease does count, and this could too.
 - **Should a stale `delete_vertex` take the rest of a crease whose nearest piece has gone?** Here it only takes creases that still reach the vertex, so the far part of one that I saw ending there stays. It could go, or be a conflict.
 
 ## What must always hold
@@ -11,7 +10,7 @@
 4. We all end up with the same pattern, even after reconnecting.
 5. Once I'm told that my edit was accepted, a crash doesn't lose it.
 6. Creases only ever meet at a vertex.
-7. My edit never undoes work of someone else's that I hadn't seen. It never removes a line that they drew, moved or committed without my seeing it, shifts one that they committed, or drags a crease that I knew if they have drawn over it, whichever operations we used. I'm told of the conflict instead.
+7. My edit never undoes work of someone else's that I hadn't seen. It never removes a line that they drew, moved or committed without my seeing it, shifts one that they committed, or drags a crease that I knew if they have drawn over it, whichever operations we used, and whoever committed it first. I'm told of the conflict instead.
 8. Rebasing never puts a bend in a crease that I saw straight and moved. Nor is my drag accepted if someone else's drag of that vertex has bent it.
 
 ## Other rules that a user would notice

@@ -39,7 +39,7 @@ An *end* below is `{"vertex":ID}`, or `{"at":POINT}` for the vertex at that poin
 | `add_crease` | the ends `from`, `to` | Adds a draft, wherever there's no crease yet | An end was deleted |
 | `move_crease` | `crease`, the ends `from`, `to` | Lays it between other ends | An end or any of the crease was deleted, or someone moved, committed or drew over it |
 | `delete_crease` | `crease` | Deletes it, and leaves its vertices | Someone moved, committed or drew over it |
-| `commit` | `creases` | Commits them together | Any of one was deleted, or someone moved it |
+| `commit` | `creases` | Commits them together. One that's committed already doesn't change, but counts as committed by you too | Any of one was deleted, or someone moved it |
 
 Rebasing applies an operation on a crease to all the pieces that it has been split into, lets an end follow its vertex, and drops the deletion of what's already gone. "Someone" means someone else, so your own earlier edits aren't in your way. A crease also counts as moved when someone moves a vertex at an end of it, or of any of its pieces.
 
@@ -74,7 +74,7 @@ A conflict names a crease by the id that you knew, if you knew it, and comes bef
 | `future_base`, `forgotten_base` | The base is after the latest revision, or before the history that's kept |
 | `too_large`, `full` | The edit is over the limit on work, or the pattern would be over its limit |
 
-**Limits.** A client's line can have 1 MiB. There can be 100,000 vertices, 100,000 creases and 100,000 names that have edited. After that a new name can watch, but its edit is a `bad_request`. The history keeps 500,000 revisions and changes, or as many as `--history N` says.
+**Limits.** A client's line can have 1 MiB. There can be 100,000 vertices, 100,000 creases and 100,000 names that have edited. After that a new name can watch, but its edit is a `bad_request`. The history keeps 500,000 revisions and changes, or as many as `--history N` says. Committing a crease again counts toward that as a change does.
 
 There are no quotas. Names are kept for good, so one client can use them all up, and then no newcomer can edit. Everyone waits for a large edit, which can take well over a few seconds: deleting 15,000 creases that span the sheet is allowed, and has taken 18 s.
 

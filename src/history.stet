@@ -1,13 +1,14 @@
 // The accepted edits, in order.
 import server/store
-import ./ids { Author, EditNumber, RevisionNumber }
+import ./ids { Author, CreaseId, EditNumber, RevisionNumber }
 import ./pattern { Change, Link, Run }
 
 // What rebasing needs to know of a revision, and can't tell from its changes. Clients aren't sent
 // it.
 pub data Background {
-  lifted: List<Link> = [],       // The ends that each crease had before it was laid elsewhere.
+  lifted: List<Link> = [],  // The ends that each crease had before it was laid elsewhere.
   straightened: List<Run> = [],  // Each was merged into its first piece, to follow a moved vertex.
+  recommitted: List<CreaseId> = [],  // It committed these, though they were committed already.
 }
 
 // The lists are frozen so that every connection can send a revision without a copy.
@@ -20,7 +21,7 @@ pub data Revision {
 
 pub const default_capacity = 500_000
 
-// `size` counts the revisions that are kept, and their changes.
+// `size` counts the revisions that are kept, their changes, and the creases that they recommitted.
 pub type History {
   revisions: store.Table<Int, Revision> = store.Table(),
   pub readonly latest: RevisionNumber = 0,
@@ -60,4 +61,4 @@ pub fn History.add(edit self, take revision: Revision, capacity: Size) {
   }
 }
 
-fn Revision.size(self) -> Int { 1 + @changes.size }
+fn Revision.size(self) -> Int { 1 + @changes.size + @background.recommitted.size }

@@ -172,15 +172,16 @@ spec fn News.keeps_whole(self, earlier: News) -> Bool {
   }
 }
 
-// Whether the news has kept what it had, and added what someone else did in the first `count` of
-// the revision's changes.
+// Whether the news has kept what it had, and added what someone else recommitted in the revision,
+// or did in the first `count` of its changes.
 spec fn News.has_read(self, earlier: News, revision: Revision, count: Int, source: Source) -> Bool {
   @keeps_notes_of(earlier) and every item: Item {
     if earlier.is_whole(item) and not unseen.cuts(revision, item) {
       @is_whole(item) and every event: Event {
         if not source.is_own
-            and revision.changes.value.first_items(count)
-              .any(change => unseen.does(change, item, event)) {
+            and (unseen.recommits(revision, item, event)
+              or revision.changes.value.first_items(count)
+                .any(change => unseen.does(change, item, event))) {
           @has_noted(item, event)
         }
       }
@@ -278,6 +279,10 @@ pub fn News.find_bend(self, vertex: VertexId) -> Conflict? { @bends.get(vertex) 
 
 fn News.read_revision(edit self, revision: Revision, source: Source) {
   claim @has_read(old self, revision, revision.changes.size, source)
+
+  for crease in revision.background.recommitted {
+    @note_unless_own(:crease(@origin(crease)), :committed, source)
+  }
 
   for link in revision.background.lifted { @learn_ends(link) }
   var merged_into = Map<CreaseId, CreaseId>()

@@ -327,6 +327,25 @@ test "an unseen commit of a piece still stops a drag after the piece has been me
   expect ann_sends(edit session, 5, [move_vertex(far, 100, 30)]) == "0,10-100,30"
 }
 
+test "a second commit protects every piece of the crease, and only what it names" {
+  var session = after_bob([[commit([across]), line(0, 10, 100, 10)], [upright()]])
+  expect send(edit session, "cy", 2, [commit([across])]) is none
+  for x in [0, 100] {
+    half = crease_at(session.pattern, x, 50, 50, 50)
+    expect ann_sends(edit session, 3, [delete_crease(half)])
+      == "crease {Int(half)} was committed by cy in revision 4"
+  }
+
+  expect send(edit session, "ann", 2, [delete_crease(CreaseId(6))]) is none
+}
+
+test "laying a committed crease whole isn't a second commit" {
+  var session = after_bob([[commit([across])], [upright()]])
+  expect send(edit session, "bob", 2, [move_vertex(right, 100, 80)]) is none
+  expect ann_sends(edit session, 2, [delete_crease(across)])
+    == "crease 3 was moved by bob in revision 4"
+}
+
 // ## A crease that someone has drawn over
 
 test "a crease that someone has drawn over unseen can be committed, but not deleted" {

@@ -7,9 +7,9 @@ import ./budget { Budget }
 import ./editor { Op }
 import ./flatness
 import ./history { Background, History, Revision }
-import ./ids { Author, EditNumber, Item, RevisionNumber }
+import ./ids { Author, CreaseId, EditNumber, Item, RevisionNumber }
 import ./news
-import ./pattern { Pattern, Run }
+import ./pattern { Pattern }
 import ./problem { Event, Problem, Subject }
 import ./rebase { named_crease, rebase }
 import ./receipts { Digest, Outcome, Receipt, Receipts }
@@ -141,20 +141,20 @@ spec fn Session.remembers(self, author: Author, request: Edit, outcome: Outcome)
 }
 
 fn Session.attempt(edit self, author: Author, request: Edit, history_capacity: Size) -> Outcome {
-  (work, straightened) = @try_out(author, request) catch problem { return :rejected(problem) }
+  (work, background) = @try_out(author, request) catch problem { return :rejected(problem) }
   @pattern = work.pattern
   revision = Revision {
     author,
     edit_number: request.number,
     changes: Frozen.of(work.changes),
-    background: Frozen.of(Background { lifted: work.lifted, straightened }),
+    background: Frozen.of(background),
   }
 
   @history.add(revision, history_capacity)
   :accepted(@history.latest)
 }
 
-fn Session.try_out(self, author: Author, request: Edit) -> (Workspace, List<Run>) {
+fn Session.try_out(self, author: Author, request: Edit) -> (Workspace, Background) {
   // **Unseen work.** The editor is never asked to undo what someone else has done since the base.
   claim before editor.perform(_, ops, _) {
     every item: Item, event: Event {
@@ -174,5 +174,21 @@ fn Session.try_out(self, author: Author, request: Edit) -> (Workspace, List<Run>
     fail Problem.unknown(Subject { item: named_crease(piece, request.ops, since_base) })
   }
 
-  (work, rebased.straightened)
+  background = Background {
+    lifted: work.lifted,
+    straightened: rebased.straightened,
+    recommitted: recommitted_by(rebased.ops, @pattern),
+  }
+
+  (work, background)
+}
+
+// A commit is its author's work even where it changes nothing.
+fn recommitted_by(ops: [Op], before: Pattern) -> List<CreaseId> {
+  var named = Set<CreaseId>()
+  for op in ops {
+    if op is :commit(commit) { named.extend(commit.creases) }
+  }
+
+  named.keys().filter(crease => before.crease(crease).is_committed)
 }

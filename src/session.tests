@@ -1,6 +1,6 @@
 import ./editor { AddVertex }
 import ./geometry { Point }
-import ./helpers { line }
+import ./helpers { commit, line }
 import ./pattern { CreaseSubject }
 
 fn add_vertex(number: Int, x: Int) -> Edit {
@@ -67,4 +67,15 @@ test "an edit is rebased from as far back as the history goes" {
     == :handled(:rejected(:forgotten_base))
   expect session.submit("bob", Edit { number: 2, base: 3, ops: [] }) == :handled(:accepted(6))
   expect session.submit("ann", add_vertex(1, 1000)) == :handled(:accepted(1))
+}
+
+test "a second commit takes up room in the history, once for each crease" {
+  var session = Session {}
+  twice = [commit([CreaseId(3)]), commit([CreaseId(3)])]
+  _ = session.submit("ann", Edit { number: 1, base: 0, ops: [line(0, 0, 100, 100)] })
+  for number in 2..=6 {
+    _ = session.submit("ann", Edit { number, base: number - 1, ops: twice }, history_capacity: 4)
+  }
+
+  expect session.history.latest == 6 and session.history.oldest_base == 4
 }

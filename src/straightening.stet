@@ -134,7 +134,7 @@ pub fn straighten(run: Run, pattern: Pattern) -> List<Op> {
 }
 
 // Lays the first piece between these ends, in place of them all. A committed crease can't be made a
-// draft again, so it's committed if any of them was.
+// draft again, so it's committed if any of them was. A needless commit would count as work.
 pub fn lay_whole(pieces: [CreaseId], from: Anchor, to: Anchor, pattern: Pattern) -> List<Op> {
   claim every op in result {
     match op {
@@ -145,7 +145,8 @@ pub fn lay_whole(pieces: [CreaseId], from: Anchor, to: Anchor, pattern: Pattern)
   }
 
   var ops: List<Op> = [:move_crease(MoveCrease { crease: pieces[0], from, to })]
-  if pieces[1..].any(piece => pattern.crease(piece).is_committed) {
+  if pieces[1..].any(piece => pattern.crease(piece).is_committed)
+      and not pattern.crease(pieces[0]).is_committed {
     ops.push(:commit(Commit { creases: [pieces[0]] }))
   }
 

@@ -19,8 +19,13 @@ pub spec fn is_work_of_others(
   not was_cut(history, base, last, item) and any number in base + 1..=last {
     history.get(number) is some(revision)
       and revision.author != reader
-      and revision.changes.value.any(change => does(change, item, event))
+      and (revision.changes.value.any(change => does(change, item, event))
+        or recommits(revision, item, event))
   }
+}
+
+pub spec fn recommits(revision: Revision, item: Item, event: Event) -> Bool {
+  item is :crease(crease) and event is :committed and revision.background.recommitted.has(crease)
 }
 
 pub spec fn does(change: Change, item: Item, event: Event) -> Bool {
