@@ -771,6 +771,37 @@ test "the same drag changes nothing if the crease was whole at the time, or the 
   expect_no_change(edit session, 1, drag)
 }
 
+// ## Deleting a vertex that its crease has left
+
+// Bob has cut the crease, and then deleted its left piece or that piece's end.
+fn with_stub() -> Session {
+  after_bob([[upright()], [each(delete_crease(CreaseId(10)), delete_vertex(left))]])
+}
+
+test "deleting a crease's end takes what's left of it, though the nearest piece has gone" {
+  var session = with_stub()
+  expect send(edit session, "ann", 1, [delete_vertex(left)]) is none
+  expect session.pattern.creases.all().keys() == [CreaseId(8), CreaseId(9)]
+  expect session.pattern.vertices.all().keys().map(id => Int(id)) == [2, 4, 5, 7]
+}
+
+test "deleting a piece's end leaves the other piece, if one knew them apart" {
+  var session = with_stub()
+  expect ann_sends(edit session, 2, [delete_vertex(left)]) == "50,0-50,50 50,50-50,100 50,50-100,50"
+}
+
+test "what's left of a crease has the conflicts of deleting it" {
+  (op, told) = each((line(60, 50, 80, 50), "drawn over"), (move_vertex(right, 100, 80), "moved"))
+  var session = with_stub()
+  expect send(edit session, "bob", 3, [op]) is none
+  expect ann_sends(edit session, 1, [delete_vertex(left)])
+    == "crease 3 was {told} by bob in revision 4"
+}
+
+test "deleting a vertex leaves a crease that has been laid elsewhere" {
+  expect race([move_crease(across, 0, 20, 100, 20)], [delete_vertex(left)]) == "0,20-100,20"
+}
+
 // ## Saved histories
 
 test "a history that was saved without backgrounds shows the same races" {
