@@ -231,10 +231,7 @@ fn Reading.carry_out(edit self, op: Op) {
       @lay(pieces, from, to)
       for crease in @known_as(@now.lines[pieces[0]]) { @laid[crease] = pieces[0] }
     }
-    :delete_crease(delete) => if not @pieces(delete.crease).is_empty() {
-      @mind_crease(delete.crease, [:moved, :committed, :redrawn])
-      for piece in @pieces(delete.crease) { @out.strokes.swap_remove(piece) }
-    }
+    :delete_crease(delete) => @delete_crease(delete.crease)
     :commit(commit) => for crease in commit.creases {
       @mind_crease(crease, [:deleted, :moved])
       pieces = @pieces(crease)
@@ -262,7 +259,19 @@ fn Reading.move_vertex(edit self, vertex: VertexId, to: Point) {
   if @place(:vertex(vertex)) is not none { @out.dots[vertex] = to }
 }
 
+fn Reading.delete_crease(edit self, crease: CreaseId) {
+  if @pieces(crease).is_empty() { return }
+  @mind_crease(crease, [:moved, :committed, :redrawn])
+  for piece in @pieces(crease) { @out.strokes.swap_remove(piece) }
+}
+
 fn Reading.delete_vertex(edit self, vertex: VertexId) {
+  for crease in @known_creases() {
+    is_elsewhere =
+      @laid.has(crease) or not (@reaches(crease, vertex) or @laid_by(crease).is_empty())
+    if @is_end(crease, vertex) and not is_elsewhere { @delete_crease(crease) }
+  }
+
   if not @now.dots.has(vertex) { return }
   @mind_vertex(vertex, [:moved, :joined])
   for id in @now.lines_at(vertex) {

@@ -148,6 +148,18 @@ fn expect_not_bent_by_others(move: MoveVertex, drag: Drag, author: Str, base: In
   }
 }
 
+// Nothing is left of a line that the author saw at a deleted vertex, unless it has been laid since.
+fn expect_no_stub(vertex: VertexId, seen: Replica, after: Replica, base: Int) {
+  for crease in seen.lines_at(vertex) {
+    family = (after.lines.values() + after.past.values()).filter(line => line.lineage.has(crease))
+    was_laid = family.any(line => {
+      line.layings.any(it => it.revision > base) or line.mergers.any(it => it.mark.revision > base)
+    })
+
+    expect was_laid or after.lines.all((_, line) => not line.lineage.has(crease))
+  }
+}
+
 fn is_inside(at: Point) -> Bool { [at.x, at.y].all(it => 0 < it < 1_000_000_000) }
 
 fn bearing(from: Point, to: Point) -> F64 {
@@ -454,6 +466,7 @@ fn Game.send(edit self, author: Str, base: Int, ops: List<Op>, edit tally: Tally
       expect_none_drawn_over(drag, author, base)
       for op in ops {
         if op is :move_vertex(move) { expect_not_bent_by_others(move, drag, author, base) }
+        if op is :delete_vertex(delete) { expect_no_stub(delete.vertex, drag.seen, replica, base) }
       }
 
       expect_drawn(should, replica)
