@@ -1,7 +1,8 @@
 # Notes
 
 ## Open questions
-- **Should a stale `delete_vertex` take the rest of a crease whose nearest piece has gone?** Here it only takes creases that still reach the vertex, so the far part of one that I saw ending there stays. It could go, or be a conflict.
+- **Should a drag conflict over a crease that was drawn over, if all of it has since been deleted?** Here it doesn't, since no part of their line is left to bend, and a revision doesn't say where a deleted crease ended.
+- **Should deleting a vertex take the rest of a crease that I laid to it since my base?** Here it's left once its nearest piece has gone, like any crease that has been laid, although I knew it to end there.
 
 ## What must always hold
 1. Wherever committed creases meet inside the sheet, they fold flat: there's an even number of them, and the alternating angles have equal sums.
@@ -12,6 +13,7 @@
 6. Creases only ever meet at a vertex.
 7. My edit never undoes work of someone else's that I hadn't seen. It never removes a line that they drew, moved or committed without my seeing it, shifts one that they committed, or drags a crease that I knew if they have drawn over it, whichever operations we used, and whoever committed it first. I'm told of the conflict instead.
 8. Rebasing never puts a bend in a crease that I saw straight and moved. Nor is my drag accepted if someone else's drag of that vertex has bent it.
+9. When my deletion of a vertex is accepted, nothing is left of a crease that I knew to end there, unless it has been laid elsewhere.
 
 ## Other rules that a user would notice
 - Creases have no mountain or valley direction.
@@ -23,6 +25,7 @@
 - Creases that my own drag partly joined conflict, though the edit was mine, since a guess could take a line that I didn't name.
 - A crease that follows straight doesn't get back a part that I had deleted myself. The part that's still attached to the dragged vertex follows.
 - If my own edits have taken such a crease on past the vertex that I drag, it bends there, and each side is straight. If I've laid one of its pieces across it, it follows the straightest way through the crossing.
+- If my own edits have taken a crease on past its end and I delete that vertex, all of the crease goes, with any others that my drags have joined to it.
 - Someone's drag of an end piece stops my drag to the same point even if the crease has been straightened or deleted since, and I'm told of the last such drag. A piece that's alone because the rest was deleted is still only a piece, until it's laid or follows straight.
 - Adding a vertex where there is one doesn't count as work, so someone's stale edit can still delete or move it.
 - A point that a client gives within 100 units of the sheet's edge is put on the edge.

@@ -35,7 +35,7 @@ An *end* below is `{"vertex":ID}`, or `{"at":POINT}` for the vertex at that poin
 |-|-|-|-|
 | `add_vertex` | `at` | Adds a vertex, unless one is there | |
 | `move_vertex` | `vertex`, `to` | Moves it, and its creases follow | It was deleted, or someone moved it, committed a crease at it, or drew over any of a crease that you knew to end there. If it's already at that point, the only conflict is that someone's drag of it `moved` just an end piece of a crease that you knew whole |
-| `delete_vertex` | `vertex` | Deletes it and its creases | Someone moved it, or added, moved, committed or drew over a crease at it |
+| `delete_vertex` | `vertex` | Deletes it and its creases | Someone moved it, or added, moved, committed or drew over a crease that would go with it |
 | `add_crease` | the ends `from`, `to` | Adds a draft, wherever there's no crease yet | An end was deleted |
 | `move_crease` | `crease`, the ends `from`, `to` | Lays it between other ends | An end or any of the crease was deleted, or someone moved, committed or drew over it |
 | `delete_crease` | `crease` | Deletes it, and leaves its vertices | Someone moved, committed or drew over it |
@@ -46,6 +46,8 @@ Rebasing applies an operation on a crease to all the pieces that it has been spl
 If a crease ended at a moved vertex in the base, still does, and has been split since, the whole crease follows, straight, and is split anew. It's laid as `move_crease` would lay it, with the same changes and conflicts, and the vertices that it was split at stay. If that joins several creases that you know and leaves some of one out, they all count as moved, even by your own edit. None of them can then be dragged at a vertex that you know as an end of any such crease.
 
 A crease that you knew, and that someone has drawn over, stops a drag of any vertex that it now reaches. It also stops one at an end that it has left, unless you laid it yourself or all of it is gone.
+
+Deleting a vertex takes all that's left of each crease that you knew to end there, even if its nearest piece or the vertex itself has been deleted. But a crease that no longer reaches the vertex is left alone, with no conflict, if any of it has been laid since the base or has followed a drag straight.
 
 A conflict names a crease by the id that you knew, if you knew it, and comes before a vertex that wouldn't fold flat.
 
@@ -99,9 +101,9 @@ The proofs take the store's word for what its tables do. They say nothing of an 
 
 **Checked at run time.** Before any change is saved, the flat-folding test is run again on every inner vertex whose committed creases it altered. That check finds them by comparing the tables, and shares no search with the editor.
 
-**Only tested.** Splitting, and the rest of rebasing and conflicts (rules 6 to 8 in NOTES.md), are tested by examples, and by random edits against a plain model.
+**Only tested.** Splitting, and the rest of rebasing and conflicts (rules 6 to 9 in NOTES.md), are tested by examples, and by random edits against a plain model.
 - The model works out each edit's conflicts and its drawing from the rules above. An edit with a conflict has to be told of one. Any other has to be accepted and leave that drawing, however stale it is, unless the drawing has the problem that's named. Where points are about 100 units apart, the model takes the server's word for `too_close`, `overlap` and flat folding.
-- Apart from those rules, it checks that no unseen work was removed, that no unseen commit was shifted, and that no drag added a bend to a crease, even if its author had already worked from a later base.
-- After random splits and merges of one crease, it tries each operation on each vertex and crease, from every base.
+- Apart from those rules, it checks that no unseen work was removed, that no unseen commit was shifted, that no line that was drawn over was dragged unseen, and that no deleted vertex left a stub. It also checks that no drag added a bend to a crease, even if its author had already worked from a later base, and that none was accepted after someone's same drag had made one.
+- After random work on one crease, by one designer or two, it tries each operation on each vertex and crease, from every base.
 
-That accepted edits and their numbers survive crashes and disk faults is tested by simulation. Scripts run the built server with a crowd of clients, a kill, the largest pattern and the most names. That rebasing takes memory in proportion to the history is tested on two awkward histories.
+That accepted edits and their numbers survive crashes and disk faults is tested by simulation. Scripts run the built server with a crowd of clients, a kill, the largest pattern and the most names. That rebasing takes memory in proportion to the history is tested on three awkward histories.

@@ -39,6 +39,20 @@ fn fan(size: Int) -> Stale {
   stale
 }
 
+// Many creases of the base ended at the hub, and they've all been laid away from it.
+fn deserted_hub(size: Int) -> Stale {
+  var stale = fan(size)
+  stale.base = 3
+  pieces = stale.session.pattern.creases_at(hub)
+  stale.crease = pieces[0].0
+  stale.send(3, pieces.map(((crease, piece)) => {
+    to = Point { x: piece.from.at.x, y: 5000 }
+    Op.move_crease(MoveCrease { crease, from: :vertex(piece.from.vertex), to: :at(to) })
+  }))
+
+  stale
+}
+
 // A crease that was split many times has been merged into its neighbour, that into the next, and
 // so on.
 fn chain_of_merges(size: Int) -> Stale {
@@ -88,7 +102,11 @@ fn Stale.every_op(self) -> List<Op> {
 
 test "no operation takes memory by the square to rebase, however often an edit repeats it" {
   set_time_limit(120s)
-  for (small, large) in [(fan(60), fan(240)), (chain_of_merges(60), chain_of_merges(240))] {
+  for (small, large) in [
+    (fan(60), fan(240)),
+    (deserted_hub(60), deserted_hub(240)),
+    (chain_of_merges(60), chain_of_merges(240)),
+  ] {
     for index, op in small.every_op() {
       expect large.bytes_to_rebase(List.filled(240, large.every_op()[index]))
         < 6 * small.bytes_to_rebase(List.filled(60, op))

@@ -263,12 +263,13 @@ test "half of a line that was drawn over a crease can't be taken unseen, after a
       `{"type":"rejected","number":NUMBER,"problem":{"kind":"conflict","item":{"crease":3},`
         + `"event":"redrawn","revision":2,"author":"bob"},`
         + `"message":"crease 3 was drawn over by bob in revision 2"}`
-    for i, op in [delete, move, `{"op":"delete_vertex","vertex":1}`] {
+    drag = `{"op":"move_vertex","vertex":1,"to":{"x":0,"y":300000000}}`
+    for i, op in [delete, move, `{"op":"delete_vertex","vertex":1}`, drag] {
       expect send("after", edit_line(i + 2, [op], base: 1))
         == [conflict.replace("NUMBER", "{i + 2}")]
     }
 
-    expect send("after", edit_line(5, [delete], base: 2)).last() == accepted(5, 3)
+    expect send("after", edit_line(6, [delete], base: 2)).last() == accepted(6, 3)
   })
 }
 
@@ -301,6 +302,28 @@ test "a second commit changes nothing, and protects the crease after a restart t
 
     expect send("after", edit_line(7, [commit], base: 2)).last() == accepted(7, 4)
     expect send("after", edit_line(8, [delete], base: 3)).last() == accepted(8, 5)
+  })
+}
+
+test "a crease that was cut before a restart isn't left bent, or as a stub" {
+  with_server(() => {
+    across = add_crease(point(0, 5000), point(9000, 5000))
+    drag = `{"op":"move_vertex","vertex":2,"to":{"x":9000,"y":8000}}`
+    delete = `{"op":"delete_vertex","vertex":1}`
+    (op, heard) = each(
+      (drag, `"message":"crease 3 was moved by bob in revision 3"}`),
+      (delete, `"changes":[{"change":"crease_deleted","crease":6}]}`),
+    )
+    _ = join("bob", "bob")
+    for base, next in [across, add_vertex(4000, 5000), op] {
+      _ = send("bob", edit_line(base + 1, [next], base))
+    }
+
+    power_loss()
+    start([])
+
+    _ = join("ann", "ann")
+    expect send("ann", edit_line(1, [op], base: 1))[0].ends_with(heard)
   })
 }
 

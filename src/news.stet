@@ -36,6 +36,7 @@ pub type News {
   events: Map<(Item, Event), Conflict> = Map(),
   indirect_events: Map<(CreaseId, Event), Conflict> = Map(),
   merged_events: Map<(CreaseId, Event), Conflict> = Map(),
+  laid: Set<CreaseId> = Set(),  // by move_crease, or to follow a drag straight
   laid_by_author: Set<CreaseId> = Set(),
 
   // The creases that drags have joined only in part, and the known ends of them all. There's no
@@ -210,6 +211,8 @@ pub fn News.creases_ending_at(self, vertex: VertexId) -> List<CreaseId> {
   @ending_at.get(vertex) else []
 }
 
+pub fn News.was_laid(self, origin: CreaseId) -> Bool { @laid.has(origin) }
+
 pub fn News.was_laid_by_author(self, origin: CreaseId) -> Bool { @laid_by_author.has(origin) }
 
 // Records that the edit being rebased has moved a crease, which leaves just its first piece.
@@ -330,7 +333,7 @@ fn News.note_straightening(edit self, run: Run, source: Source) {
       (origin, count) => @remains.get(origin) is some(left) and left.pieces.size > count
     )
   if is_partial { @mixed.extend(counts.keys()) }
-  if source.is_own { @laid_by_author.extend(counts.keys()) }
+  for origin, _ in counts { @note_laying(origin, source) }
   if source.is_own and not is_partial { return }
   for origin, _ in counts {
     @note_indirect(origin, :moved, source.revision, source.author)
@@ -372,7 +375,7 @@ fn News.read(edit self, change: Change, source: Source) {
       // Taking it to have kept both can cause a conflict, but never a bend.
       if @lift(link.crease) is none or source.is_own { @know_ends(link) }
       @lay(link, source)
-      if source.is_own { @laid_by_author.add(@origin(link.crease)) }
+      @note_laying(@origin(link.crease), source)
       @note_unless_own(:crease(@origin(link.crease)), :moved, source)
     }
     :crease_committed(committed) => {
@@ -521,6 +524,11 @@ fn News.note_pulls(edit self, piece: CreaseId) {
       and (left.pieces.size > 1 or left.shrunk_in > move.revision)
     @pulls.push(Pull { vertex, move, crease, is_piece: span.is_cut or had_more })
   }
+}
+
+fn News.note_laying(edit self, origin: CreaseId, source: Source) {
+  @laid.add(origin)
+  if source.is_own { @laid_by_author.add(origin) }
 }
 
 fn News.note_indirect(

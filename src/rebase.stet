@@ -96,6 +96,7 @@ fn rebase_each(ops: [Op], edit news: News, pattern: Pattern, edit budget: Budget
     budget.spend(steps_per_search * adjusted.sum(each => each.items().size))
     if op is :delete_vertex(delete) {
       budget.spend(pattern.creases_at(delete.vertex).size)
+      budget.spend(news.creases_ending_at(delete.vertex).size)
       deleted_vertices.add(delete.vertex)
     }
 
@@ -277,30 +278,35 @@ fn rebase_vertex_deletion(
     }
   }
 
-  if news.find(:vertex(vertex), :deleted) is not none { return [] }
-  refuse_if(news, :vertex(vertex), [:moved, :joined])
+  is_gone = news.find(:vertex(vertex), :deleted) is not none
+  if not is_gone { refuse_if(news, :vertex(vertex), [:moved, :joined]) }
 
   var ops = List<Op>(), deleted = Set<CreaseId>()
-  attached = pattern.creases_at(vertex)
-  for done, (piece, _) in attached {
+  creases = creases_taken_by(vertex, news, pattern)
+  for done, origin in creases {
     invariant every item: Item, event: Event {
       if news.tells_of(item, event) and not is_among(item, moved_creases) {
-        not takes(ops, item, pattern) and attached[..done].all(row => item != :crease(row.0))
+        not takes(ops, item, pattern) and creases[..done].all(crease => item != :crease(crease))
       }
     }
 
-    origin = news.origin(piece)
     if moved_creases.has(origin) { continue }
     refuse_if(news, :crease(origin), [:added, :moved, :committed])
 
     // A crease that ended here goes whole, even if it has been split since. Many of its pieces may
     // have been laid to this vertex, so it's only listed for the first.
-    if not news.was_split_at(origin, vertex) and deleted.add(origin) {
-      ops.append(rebase_crease_deletion(origin, news))
-    }
+    ended_here = not news.was_split_at(origin, vertex) or news.is_end_of_split(origin, vertex)
+    if ended_here and deleted.add(origin) { ops.append(rebase_crease_deletion(origin, news)) }
   }
 
-  ops + [Op.delete_vertex(VertexSubject { vertex })]
+  if is_gone { ops } else { ops + [Op.delete_vertex(VertexSubject { vertex })] }
+}
+
+// Returns the creases that deleting the vertex takes any of: those at it, and those that the author
+// knows to end there and that nobody has laid since, even if they no longer reach it.
+fn creases_taken_by(vertex: VertexId, news: News, pattern: Pattern) -> List<CreaseId> {
+  pattern.creases_at(vertex).map(((piece, _)) => news.origin(piece))
+    + news.creases_ending_at(vertex).filter(crease => not news.was_laid(crease))
 }
 
 fn rebase_crease_deletion(crease: CreaseId, news: News) -> List<Op> {
@@ -327,8 +333,8 @@ fn refuse_indirect(op: Op, news: News, pattern: Pattern) {
       refuse_if(news, :crease(origin), [:committed])
       if news.find_merged(piece, :committed) is some(conflict) { fail Problem.conflict(conflict) }
     }
-    :delete_vertex(delete) => for (piece, _) in pattern.creases_at(delete.vertex) {
-      refuse_if_indirect(news, news.origin(piece), [:moved, :redrawn])
+    :delete_vertex(delete) => for crease in creases_taken_by(delete.vertex, news, pattern) {
+      refuse_if_indirect(news, crease, [:moved, :redrawn])
     }
     :move_crease(move) => refuse_if_indirect(news, move.crease, [:moved, :redrawn])
     :delete_crease(delete) => {

@@ -802,6 +802,42 @@ test "deleting a vertex leaves a crease that has been laid elsewhere" {
   expect race([move_crease(across, 0, 20, 100, 20)], [delete_vertex(left)]) == "0,20-100,20"
 }
 
+test "a crease that has left the vertex is left alone if any of it was laid, or followed straight" {
+  var session = with_stub()
+  (base, op) =
+    each((3, move_crease(CreaseId(11), 50, 50, 100, 80)), (1, move_vertex(right, 100, 80)))
+  expect send(edit session, "bob", 3, [dot(spot(70, 50))]) is none
+  expect send(edit session, "bob", base, [op]) is none
+  before = picture(session.pattern)
+  expect ann_sends(edit session, 1, [delete_vertex(left)]) == before
+}
+
+test "what's left of a crease can't be taken if someone has committed it" {
+  // It's along the edge, where one piece can be committed by itself.
+  var session = after_bob([[move_crease(across, 0, 0, 100, 0)], [dot(spot(50, 0))]])
+  corner = vertex_at(session.pattern, 0, 0)
+  far = crease_at(session.pattern, 50, 0, 100, 0)
+  expect send(edit session, "bob", 3, [delete_vertex(corner), commit([far])]) is none
+  expect ann_sends(edit session, 2, [delete_vertex(corner)])
+    == "crease 3 was committed by bob in revision 4"
+}
+
+test "a crease that one has drawn since the base leaves no stub either" {
+  var session = start()
+  expect send(edit session, "ann", 1, [line(0, 50, 40, 10)]) is none
+  expect send(edit session, "bob", 2, [dot(spot(20, 30))]) is none
+  expect send(edit session, "bob", 3, [delete_vertex(left)]) is none
+  expect ann_sends(edit session, 1, [delete_vertex(left)]) == ""
+}
+
+test "a crease goes whole if one has put its old end back on it" {
+  var session = after_bob([[dot(spot(30, 50)), dot(spot(80, 50))]])
+  near = crease_at(session.pattern, 0, 50, 30, 50)
+  expect send(edit session, "bob", 2, [delete_crease(near)]) is none
+  expect send(edit session, "ann", 1, [move_vertex(left, 50, 50)]) is none
+  expect ann_sends(edit session, 1, [delete_vertex(left)]) == ""
+}
+
 // ## Saved histories
 
 test "a history that was saved without backgrounds shows the same races" {
