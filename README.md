@@ -92,7 +92,7 @@ These hold of every edit:
 - **The first answer again.** An edit that has the next number is accepted or rejected. While it's among its author's last 1,000, sending it again gets the same answer.
 - **Whole or not at all.** A rejected or skipped edit leaves the pattern and the history as they were, and an accepted one makes exactly one revision. That the revision does all that was asked is only tested, apart from the next case.
 - **Not just refusing.** An edit that's one `commit` of up to 100 creases, from the latest revision, is accepted if the pattern would fold flat. It commits those creases and changes nothing else. That other good edits are accepted is only tested.
-- **Unseen work, in part.** After rebasing, no operation moves or deletes a vertex that someone else has moved since the base. Nor does one lay or delete a crease that they have drawn, laid or committed since, or drag an end of one that they have committed. That's only proved of a crease that has been neither split nor merged with another since the base. Those that have, those that someone dragged or drew over, and that the editor does no more than the operations say, are only tested.
+- **Unseen work, in part.** After rebasing, no operation moves or deletes a vertex that someone else has moved since the base. Nor does one lay or delete a crease that they have drawn, laid or committed since, or drag an end of one that they have committed. That's only proved of a crease that has been neither split nor merged with another since the base. Those that have, those that someone dragged or drew over, that a second commit is saved with its revision, and that the editor does no more than the operations say, are only tested.
 - **Straight creases, in part.** The pieces that are laid as one when a crease follows its end are an unbroken chain. Finding the creases that would bend, and following them to their far ends, is only tested.
 - The search for a vertex that wouldn't fold flat only names one that really wouldn't.
 - The tests for touching and crossing never overflow, anywhere on the sheet.

@@ -283,10 +283,7 @@ pub fn News.find_bend(self, vertex: VertexId) -> Conflict? { @bends.get(vertex) 
 fn News.read_revision(edit self, revision: Revision, source: Source) {
   claim @has_read(old self, revision, revision.changes.size, source)
 
-  for crease in revision.background.recommitted {
-    @note_unless_own(:crease(@origin(crease)), :committed, source)
-  }
-
+  @read_recommits(revision.background.recommitted, source)
   for link in revision.background.lifted { @learn_ends(link) }
   var merged_into = Map<CreaseId, CreaseId>()
   for run in revision.background.straightened {
@@ -320,6 +317,19 @@ fn News.read_revision(edit self, revision: Revision, source: Source) {
         @merge(deleted.crease, merged_into[deleted.crease], source)
       else => @read(change, source)
     }
+  }
+}
+
+fn News.read_recommits(edit self, creases: [CreaseId], source: Source) {
+  claim @keeps_notes_of(old self) and @keeps_whole(old self)
+  claim every crease in creases {
+    if not source.is_own and (old self).is_whole(:crease(crease)) {
+      @has_noted(:crease(crease), :committed)
+    }
+  }
+
+  for crease in creases {
+    @note_unless_own(:crease(@origin(crease)), :committed, source)
   }
 }
 
