@@ -167,15 +167,20 @@ def the_largest_pattern_is_drawn_committed_and_kept():
     assert ann.edit([line(0, y, SHEET, y) for y in marks]) == "accepted"
     for half in (marks[:112], marks[112:]):
         assert ann.edit([line(x, 0, x, SHEET) for x in half]) == "accepted"
-    assert ann.edit([{"op": "commit", "creases": list(ann.creases)}]) == "accepted"
+    commit = {"op": "commit", "creases": list(ann.creases)}
+    assert ann.edit([commit]) == "accepted"
     assert ann.edit([line(1000 * i, 1000, 1000 * i, 2000) for i in range(1, 97)]) == "accepted"
     assert len(ann.creases) == 100_000
     assert ann.edit([line(1000, 5000, 2000, 5000)]) == "full"
     watcher.expect_same_as(ann)
+    stale = ann.prepare([{"op": "delete_crease", "crease": commit["creases"][-1]}])
+    assert watcher.edit([commit]) == "accepted"
 
     stop_server()
     start_server("large")
-    ann.expect_same_as(Client("latecomer"))
+    watcher.expect_same_as(Client("latecomer"))
+    ann.connect()
+    assert ann.submit(stale) == "conflict"
     stop_server()
 
 
