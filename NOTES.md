@@ -11,7 +11,7 @@
 4. We all end up with the same pattern, even after reconnecting.
 5. Once I'm told that my edit was accepted, a crash doesn't lose it.
 6. Creases only ever meet at a vertex.
-7. My edit never undoes work of someone else's that I hadn't seen. It never removes a line that they drew, moved or committed without my seeing it, shifts one that they committed, or drags a crease that I knew if they have drawn over it, whichever operations we used, and whoever committed it first. I'm told of the conflict instead.
+7. My edit never undoes work of someone else's that I hadn't seen. It never removes a line that they drew, moved or committed without my seeing it, shifts one that they committed, or drags a crease that I knew if they have drawn over it, whichever operations we used. Their commit counts whoever committed it first. I'm told of the conflict instead.
 8. Rebasing never puts a bend in a crease that I saw straight and moved. Nor is my drag accepted if someone else's drag of that vertex has bent it.
 9. When my deletion of a vertex is accepted, nothing is left of a crease that I knew to end there, unless it has been laid elsewhere.
 
@@ -26,7 +26,7 @@
 - A crease that follows straight doesn't get back a part that I had deleted myself. The part that's still attached to the dragged vertex follows.
 - If my own edits have taken such a crease on past the vertex that I drag, it bends there, and each side is straight. If I've laid one of its pieces across it, it follows the straightest way through the crossing.
 - If my own edits have taken a crease on past its end and I delete that vertex, all of the crease goes, with any others that my drags have joined to it.
-- Someone's drag of an end piece stops my drag to the same point even if the crease has been straightened or deleted since, and I'm told of the last such drag. A piece that's alone because the rest was deleted is still only a piece, until it's laid or follows straight.
+- Someone's drag of an end piece stops my drag to the same point even if the crease has been straightened or deleted since, and I'm told of the last such drag. A piece that's alone because the rest was deleted is still only a piece, until it's laid or follows straight. Creases that were partly joined always count as pieces.
 - Adding a vertex where there is one doesn't count as work, so someone's stale edit can still delete or move it.
 - A point that a client gives within 100 units of the sheet's edge is put on the edge.
 - A point that touches two vertices may stand for either.

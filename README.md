@@ -103,7 +103,7 @@ The proofs take the store's word for what its tables do. They say nothing of an 
 
 **Only tested.** Splitting, and the rest of rebasing and conflicts (rules 6 to 9 in NOTES.md), are tested by examples, and by random edits against a plain model.
 - The model works out each edit's conflicts and its drawing from the rules above. An edit with a conflict has to be told of one. Any other has to be accepted and leave that drawing, however stale it is, unless the drawing has the problem that's named. Where points are about 100 units apart, the model takes the server's word for `too_close`, `overlap` and flat folding.
-- Apart from those rules, it checks that no unseen work was removed, that no unseen commit was shifted, that no line that was drawn over was dragged unseen, and that no deleted vertex left a stub. It also checks that no drag added a bend to a crease, even if its author had already worked from a later base, and that none was accepted after someone's same drag had made one.
+- Apart from those rules, it checks that no unseen work was removed, that no unseen commit was shifted, that no line that was drawn over was dragged unseen, and that no deleted vertex left a stub of a crease that nobody had laid. It also checks that no drag added a bend to a crease, even if its author had already worked from a later base, and that none was accepted after someone's same drag had made one.
 - After random work on one crease, by one designer or two, it tries each operation on each vertex and crease, from every base.
 
 That accepted edits and their numbers survive crashes and disk faults is tested by simulation. Scripts run the built server with a crowd of clients, a kill, the largest pattern and the most names. That rebasing takes memory in proportion to the history is tested on three awkward histories.
