@@ -1,8 +1,8 @@
 # Notes
 
 ## Open questions
-- **Should a drag conflict over a crease that was drawn over, if all of it has since been deleted?** Here it doesn't, since no part of their line is left to bend, and a revision doesn't say where a deleted crease ended.
-- **Should deleting a vertex take the rest of a crease that I laid to it since my base?** Here it's left once its nearest piece has gone, like any crease that has been laid, although I knew it to end there.
+- **Does "the same fold" mean the one that the crease has now, or the one that someone chose?** Here it's the one that it has now. They only differ if I've since overruled them from a later base, and then my stale `assign` of their fold conflicts.
+- **Should a line that I draw conflict with someone's unseen choice of `unassigned` under it?** Here it doesn't, and the crease takes my line's fold, since no mountain or valley is lost. An `assign` would conflict.
 
 ## What must always hold
 1. Wherever committed creases meet inside the sheet, they fold flat: there's an even number of them, and the alternating angles have equal sums.
@@ -13,10 +13,12 @@
 6. Creases only ever meet at a vertex.
 7. My edit never undoes work of someone else's that I hadn't seen. It never removes a line that they drew, moved or committed without my seeing it, shifts one that they committed, or drags a crease that I knew if they have drawn over it, whichever operations we used. Their commit counts whoever committed it first. I'm told of the conflict instead.
 8. Rebasing never puts a bend in a crease that I saw straight and moved. Nor is my drag accepted if someone else's drag of that vertex has bent it.
-9. When my deletion of a vertex is accepted, nothing is left of a crease that I knew to end there, unless it has been laid elsewhere.
+9. When my deletion of a vertex is accepted, nothing is left of a crease that I knew to end there, unless it has been laid since my base.
+10. Wherever committed creases meet inside the sheet and all are assigned, the paper folds flat there with those mountains and valleys.
+11. My edit never changes or removes a mountain or valley that someone else set without my seeing it.
+12. We all see the same folds, even after reconnecting.
 
 ## Other rules that a user would notice
-- Creases have no mountain or valley direction.
 - There are two ways to move a crease. `move_crease` lifts it and leaves its old vertices and its neighbours behind, and moving its vertices drags the neighbours along.
 - If an edit has several conflicts, one that comes from someone's drag, from drawing over a crease or from the edit's own drag is only named if there's no other kind.
 - A crease that I drew or laid since my base counts as one that I knew, and saw straight.
@@ -27,15 +29,22 @@
 - If my own edits have taken such a crease on past the vertex that I drag, it bends there, and each side is straight. If I've laid one of its pieces across it, it follows the straightest way through the crossing.
 - If my own edits have taken a crease on past its end and I delete that vertex, all of the crease goes, with any others that my drags have joined to it.
 - Someone's drag of an end piece stops my drag to the same point even if the crease has been straightened or deleted since, and I'm told of the last such drag. A piece that's alone because the rest was deleted is still only a piece, until it's laid or follows straight. Creases that were partly joined always count as pieces.
+- A drag doesn't conflict over a crease that was drawn over, if all of it has since been deleted.
+- Deleting a vertex leaves the rest of a crease that I laid to it since my base, once its nearest piece has gone.
 - Adding a vertex where there is one doesn't count as work, so someone's stale edit can still delete or move it.
 - A point that a client gives within 100 units of the sheet's edge is put on the edge.
 - A point that touches two vertices may stand for either.
 - A committed crease can be moved or deleted, if every vertex still folds flat. It stays committed when it's moved, and can't be made a draft again. So a split crease that's laid whole is committed if I had committed any piece of it.
+- Pieces that are laid as one have the folds that the edit has given them so far. A drag lays them after the last operation, and a drawn line meets the folds under it then too.
+- Following a drag straight isn't assigning, even if the joined crease takes a piece's fold. But if `move_crease` gives the piece that it keeps another piece's fold, that counts as assigning it.
+- A drawn mountain or valley is `assigned`, and not `redrawn`, to someone who would delete, lay or drag the crease under it.
+- Someone's assignment of a far piece of their own new crease doesn't stop my drag of its near end.
 - Pieces aren't joined again when the crease that split them goes. Their vertex stays until someone deletes it.
 - A move never merges two vertices or two creases. It's rejected, as is a new vertex that would pinch two creases into one.
-- Once an edit has deleted any piece of a crease, the rest of that edit can't lay or commit the crease. It's `unknown`.
+- Once an edit has deleted any piece of a crease, the rest of that edit can't lay, commit or assign the crease. It's `unknown`.
 - An edit can't name a vertex or a crease that it adds itself, so a crease is drawn in one edit and committed in a later one.
 - An accepted edit makes a revision even if rebasing left it nothing to change.
+- A vertex with no committed creases passes the checks on folds.
 - If several vertices wouldn't fold flat, the one with the lowest id is named.
 - Connections with the same name are one author, and share its edit numbers.
 - There are no quotas, since everyone on the network is trusted.
