@@ -1,7 +1,7 @@
 // The random model's copy of the pattern, which remembers who did what to each part of it.
 import ./geometry { Point }
 import ./ids { CreaseId, VertexId }
-import ./pattern { Change }
+import ./pattern { Change, Fold }
 import ./problem { Event }
 
 // Who did what to a vertex or a line, and in which revision.
@@ -28,6 +28,7 @@ pub data Line {
   splits: List<Joint> = [],
   mergers: List<Merger> = [],
   is_merging: Bool = false,
+  fold: Fold = :unassigned,
 }
 
 pub fn Line.stroke(self) -> CreaseId { @lineage[0] }
@@ -106,6 +107,7 @@ pub fn Replica.follow(edit self, change: Change, author: Str, revision: Int) -> 
       @lines[committed.crease] = Line { ..line, is_committed: true, marks }
       return line.marks.filter(it => it.event is not :redrawn)
     }
+    :crease_assigned(assigned) => @lines[assigned.crease].fold = assigned.fold
     :crease_split(split) => {
       line = @remove(split.crease)
       joints = split.pieces[1..].map(piece => Joint { revision, vertex: piece.from })

@@ -5,7 +5,7 @@ import ./flatness
 import ./folding
 import ./geometry { Point }
 import ./ids { CreaseId, Item, VertexId }
-import ./pattern { CreaseSubject, is_commit, Link, Pattern, Vertex, VertexSubject }
+import ./pattern { CreaseSubject, Fold, is_commit, Link, Pattern, Vertex, VertexSubject }
 import ./problem { Place, Problem, Subject }
 import ./replica
 import ./splitting
@@ -23,6 +23,7 @@ pub data MoveVertex { vertex: VertexId, to: Point }
 pub data AddCrease { from: Anchor, to: Anchor }
 pub data MoveCrease { crease: CreaseId, from: Anchor, to: Anchor }
 pub data Commit { creases: List<CreaseId> }
+pub data Assign { creases: List<CreaseId>, fold: Fold }
 
 pub type Op =
   | add_vertex(AddVertex)
@@ -32,6 +33,7 @@ pub type Op =
   | move_crease(MoveCrease)
   | delete_crease(CreaseSubject)
   | commit(Commit)
+  | assign(Assign)
 
 pub Op is Json { tag = :member("op") }
 
@@ -98,7 +100,8 @@ pub fn Op.items(self) -> List<Item> {
     :add_crease(add) => add.from.items() + add.to.items()
     :move_crease(move) => [Item.crease(move.crease)] + move.from.items() + move.to.items()
     :delete_crease(delete) => [:crease(delete.crease)]
-    :commit(commit) => commit.creases.map(id => Item.crease(id))
+    :commit(Commit { creases }) | :assign(Assign { creases, .. }) =>
+      creases.map(id => Item.crease(id))
   }
 }
 
@@ -143,6 +146,7 @@ fn carry_out(edit work: Workspace, op: Op) {
     }
     :delete_crease(delete) => work.apply(:crease_deleted(delete))
     :commit(commit) => commit_creases(edit work, commit.creases)
+    :assign(assign) => for crease in assign.creases { work.assign(crease, assign.fold) }
   }
 }
 

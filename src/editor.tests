@@ -1,6 +1,6 @@
 import ./helpers {
-  crease_at, delete_crease, delete_vertex, dot, drawn, edited, join, line, move_crease, move_vertex,
-  picture, spot, vertex_at,
+  assign, commit, crease_at, delete_crease, delete_vertex, dot, drawn, edited, join, line,
+  move_crease, move_vertex, picture, spot, vertex_at,
 }
 
 test "creases share the vertex where their ends meet" {
@@ -72,6 +72,23 @@ test "deleting a vertex deletes its creases, and deleting a crease leaves its ve
     Subject { item: :vertex(middle) }
   )
   expect edited(without_vertex, [delete_crease(crease)]) fails Problem.unknown(_)
+}
+
+test "a crease keeps its fold when it's committed, laid, dragged or split" {
+  crease = CreaseId(3)
+  pattern = edited(drawn([line(0, 50, 100, 50)]), [assign([crease], :valley)])
+  expect picture(edited(pattern, [commit([crease])])) == "0,50-100,50V"
+  expect picture(edited(pattern, [move_crease(crease, 0, 20, 100, 20)])) == "0,20-100,20V"
+  expect picture(edited(pattern, [move_vertex(VertexId(2), 100, 80)])) == "0,50-100,80V"
+  expect picture(edited(pattern, [dot(spot(30, 50))])) == "0,50-30,50V 30,50-100,50V"
+  expect picture(edited(pattern, [assign([crease], :unassigned)])) == "0,50-100,50"
+}
+
+test "only a fold that differs is a change" {
+  pattern = drawn([line(0, 50, 100, 50)])
+  twice = [CreaseId(3), CreaseId(3)]
+  expect perform(pattern, [assign(twice, :unassigned)]).changes.is_empty()
+  expect perform(pattern, [assign(twice, :valley)]).changes.size == 1
 }
 
 test "an edit stops when it has used up its budget" {

@@ -4,9 +4,16 @@ import ./client { distance, Joint, Line, Mark, Merger, Replica }
 import ./editor { Anchor, Op }
 import ./geometry { Point }
 import ./ids { CreaseId, Item, VertexId }
+import ./pattern { Fold }
 import ./problem { Conflict, Event, Place, Problem, Subject }
 
-pub data Stroke { from: VertexId, to: VertexId, is_committed: Bool, is_new: Bool = false }
+pub data Stroke {
+  from: VertexId,
+  to: VertexId,
+  is_committed: Bool,
+  fold: Fold,
+  is_new: Bool = false,
+}
 
 pub fn Stroke.ends_at(self, vertex: VertexId) -> Bool { @from == vertex or @to == vertex }
 
@@ -42,7 +49,10 @@ pub fn of(ops: [Op], author: Str, base: Int, copies: [Replica]) -> Expected {
     dots: Map.of(now.dots.keys(), id => (id, now.dots[id].at)),
     strokes: Map.of(now.lines.keys(), id => {
       line = now.lines[id]
-      (id, Stroke { from: line.from, to: line.to, is_committed: line.is_committed })
+      (
+        id,
+        Stroke { from: line.from, to: line.to, is_committed: line.is_committed, fold: line.fold },
+      )
     }),
   }
 
@@ -220,7 +230,13 @@ fn Reading.carry_out(edit self, op: Op) {
     :add_crease(add) => {
       @mind_anchors([add.from, add.to])
       (from, to) = @place_ends(add.from, add.to) else return
-      @out.strokes[CreaseId(@new_id())] = Stroke { from, to, is_committed: false, is_new: true }
+      @out.strokes[CreaseId(@new_id())] = Stroke {
+        from,
+        to,
+        is_committed: false,
+        fold: :unassigned,
+        is_new: true,
+      }
     }
     :move_crease(move) => {
       @mind_anchors([move.from, move.to])
@@ -237,6 +253,13 @@ fn Reading.carry_out(edit self, op: Op) {
       pieces = @pieces(crease)
       if @has_strokes(pieces) {
         for piece in pieces { @out.strokes[piece].is_committed = true }
+      }
+    }
+    :assign(assign) => for crease in assign.creases {
+      @mind_crease(crease, [:deleted, :moved])
+      pieces = @pieces(crease)
+      if @has_strokes(pieces) {
+        for piece in pieces { @out.strokes[piece].fold = assign.fold }
       }
     }
   }
@@ -347,8 +370,9 @@ fn Replica.cosine(self, from: VertexId, joint: VertexId, to: VertexId) -> F64 {
 // Replaces the pieces with one stroke.
 fn Reading.lay(edit self, pieces: [CreaseId], from: VertexId, to: VertexId) {
   is_committed = pieces.any(piece => @out.strokes[piece].is_committed)
+  fold = @out.strokes[pieces[0]].fold
   for piece in pieces { @out.strokes.swap_remove(piece) }
-  @out.strokes[pieces[0]] = Stroke { from, to, is_committed }
+  @out.strokes[pieces[0]] = Stroke { from, to, is_committed, fold }
 }
 
 // ## What an operation names

@@ -4,7 +4,7 @@ import json { Json }
 import server/listener
 import ./history { Revision }
 import ./ids { CreaseId, RevisionNumber, VertexId }
-import ./pattern { Vertex }
+import ./pattern { Fold, Vertex }
 import ./session { database, Session }
 
 // A message can take many megabytes, so it's encoded and sent in parts of about this size.
@@ -13,7 +13,13 @@ const part_size = 16 << 10
 // `revision` is the latest one that the client has been sent.
 pub type Feed { pub readonly revision: RevisionNumber }
 
-data SnapshotCrease is Json { crease: CreaseId, from: VertexId, to: VertexId, committed: Bool }
+data SnapshotCrease is Json {
+  crease: CreaseId,
+  from: VertexId,
+  to: VertexId,
+  committed: Bool,
+  fold: Fold,
+}
 
 pub fn start(edit connection: listener.Connection) -> Feed {
   state = database.state()
@@ -55,6 +61,7 @@ fn send_snapshot(edit connection: listener.Connection, state: Session) {
       from: crease.from.vertex,
       to: crease.to.vertex,
       committed: crease.is_committed,
+      fold: crease.fold,
     })
   }
 

@@ -1,8 +1,8 @@
 // Short ways to write edits, for the other tests.
-import ./editor { AddCrease, AddVertex, Anchor, Commit, MoveCrease, MoveVertex, Op }
+import ./editor { AddCrease, AddVertex, Anchor, Assign, Commit, MoveCrease, MoveVertex, Op }
 import ./geometry { Point }
 import ./ids { CreaseId, VertexId }
-import ./pattern { CreaseSubject, Pattern, VertexSubject }
+import ./pattern { CreaseSubject, Fold, Pattern, VertexSubject }
 
 // Most tests draw on a grid of 100 by 100 squares.
 pub const square = 10_000_000
@@ -29,6 +29,10 @@ pub fn delete_crease(crease: CreaseId) -> Op { :delete_crease(CreaseSubject { cr
 
 pub fn commit(creases: [CreaseId]) -> Op { :commit(Commit { creases: copy creases }) }
 
+pub fn assign(creases: [CreaseId], fold: Fold) -> Op {
+  :assign(Assign { creases: copy creases, fold })
+}
+
 pub fn commit_all(pattern: Pattern) -> Op { commit(pattern.creases.all().keys()) }
 
 pub fn edited(pattern: Pattern, ops: [Op]) -> Pattern { editor.perform(pattern, ops).pattern }
@@ -47,14 +51,20 @@ pub fn crease_at(pattern: Pattern, x1: Int, y1: Int, x2: Int, y2: Int) -> Crease
   found?.0 else panic("there's no such crease")
 }
 
-// Lists the creases, as in "0,0-50,50 50,50-100,100".
+// Lists the creases, as in "0,0-50,50 50,50-100,100". A mountain ends in M, and a valley in V.
 pub fn picture(pattern: Pattern) -> Text {
   creases = pattern.creases.all().values().map(crease => {
     ends = [crease.from.at, crease.to.at].map(at => (nearest(at.x), nearest(at.y))).sorted()
-    (ends[0], ends[1])
+    (ends[0], ends[1], letter(crease.fold))
   })
 
-  creases.sorted().map(((a, b)) => "{a.0},{a.1}-{b.0},{b.1}").join(" ")
+  creases.sorted().map(((a, b, fold)) => "{a.0},{a.1}-{b.0},{b.1}{fold}").join(" ")
+}
+
+table letter(fold: Fold) -> Str {
+  :mountain   => "M"
+  :valley     => "V"
+  :unassigned => ""
 }
 
 fn nearest(coordinate: Int) -> Int { (coordinate + square / 2) / square }

@@ -100,8 +100,8 @@ test "each kind of change, and a snapshot of what they leave, is sent as README.
       == `{"type":"snapshot","revision":3,"vertices":[`
         + `{"vertex":1,"at":{"x":0,"y":0}},{"vertex":4,"at":{"x":0,"y":8000}},`
         + `{"vertex":5,"at":{"x":4000,"y":0}}],"creases":[`
-        + `{"crease":6,"from":4,"to":5,"committed":true},`
-        + `{"crease":8,"from":1,"to":5,"committed":false}]}`
+        + `{"crease":6,"from":4,"to":5,"committed":true,"fold":"unassigned"},`
+        + `{"crease":8,"from":1,"to":5,"committed":false,"fold":"unassigned"}]}`
   })
 }
 
@@ -324,6 +324,49 @@ test "a crease that was cut before a restart isn't left bent, or as a stub" {
 
     _ = join("ann", "ann")
     expect send("ann", edit_line(1, [op], base: 1))[0].ends_with(heard)
+  })
+}
+
+// As revision 1, Ann draws crease 3 across the sheet, from vertex 1 to vertex 2.
+fn start_across() {
+  for name in ["ann", "bob"] { _ = join(name, name) }
+  _ = send("ann", edit_line(1, [add_crease(point(0, half), point(2 * half, half))]))
+}
+
+const half = 500_000_000
+
+fn assign(creases: Str, fold: Str) -> Text {
+  "\{\"op\":\"assign\",\"creases\":[{creases}],\"fold\":\"{fold}\"}"
+}
+
+test "a fold is broadcast, inherited by the crease's pieces, and kept across a restart" {
+  with_server(() => {
+    start_across()
+    revision = `{"type":"revision","revision":2,"author":"ann","number":2,"changes":[`
+      + `{"change":"crease_assigned","crease":3,"fold":"mountain"}]}`
+    expect send("ann", edit_line(2, [assign("3", "mountain")], base: 1))
+      == [revision, accepted(2, 2)]
+    expect receive("bob").last() == revision
+    _ = send("bob", edit_line(1, [add_crease(point(half, 0), point(half, 2 * half))], base: 2))
+
+    power_loss()
+    start([])
+    expect join("late", "late")[1].ends_with(
+      `"creases":[{"crease":8,"from":4,"to":7,"committed":false,"fold":"unassigned"},`
+        + `{"crease":9,"from":7,"to":5,"committed":false,"fold":"unassigned"},`
+        + `{"crease":10,"from":1,"to":7,"committed":false,"fold":"mountain"},`
+        + `{"crease":11,"from":7,"to":2,"committed":false,"fold":"mountain"}]}`
+    )
+  })
+}
+
+test "a fold can only be mountain, valley or unassigned" {
+  with_server(() => {
+    start_across()
+    op = `{"op":"assign","creases":[3]`
+    fold = each(`"flat"`, `"Mountain"`, `""`, "null", "0", `["valley"]`, `{"valley":[]}`)
+    expect send("ann", edit_line(2, [op + `,"fold":` + fold + "}"], base: 1))[0]
+      .starts_with(`{"type":"error","code":"bad_request",`)
   })
 }
 

@@ -393,6 +393,7 @@ fn News.read(edit self, change: Change, source: Source) {
     }
     :crease_split(split) => @read_split(split, source)
     :crease_deleted(deleted) => @read_deletion(deleted.crease, source)
+    :crease_assigned(_) => {}
   }
 }
 

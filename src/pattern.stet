@@ -7,8 +7,10 @@ import ./replica { Replica }
 
 pub data Vertex is Json { vertex: VertexId, at: Point }
 
+pub type Fold = mountain | valley | unassigned
+
 // A crease keeps the positions of its ends, so that it can be indexed by where it lies.
-pub data Crease { from: Vertex, to: Vertex, is_committed: Bool }
+pub data Crease { from: Vertex, to: Vertex, is_committed: Bool, fold: Fold = :unassigned }
 
 pub fn Crease.segment(self) -> Segment { Segment { from: @from.at, to: @to.at } }
 
@@ -38,22 +40,24 @@ pub fn Link.flipped(self) -> Link { Link { ..self, from: @to, to: @from } }
 // Pieces of a crease that follow one another, in order. Each starts where the one before it ends.
 pub type Run = List<Link>
 
-// The pieces replace the crease, go in order along it, and are committed if it was.
+// The pieces replace the crease, go in order along it, have its fold, and are committed if it was.
 pub data Split { crease: CreaseId, pieces: List<Link> }
 
 pub data VertexSubject { vertex: VertexId }
 pub data CreaseSubject { crease: CreaseId }
+pub data Assignment { crease: CreaseId, fold: Fold }
 
 // One step from a pattern to the next. Clients are sent these, and repeat them on their own copies.
 pub type Change =
   | vertex_added(Vertex)
   | vertex_moved(Vertex)
   | vertex_deleted(VertexSubject)  // Its creases have been deleted first.
-  | crease_added(Link)             // It's a draft.
+  | crease_added(Link)             // It's an unassigned draft.
   | crease_committed(CreaseSubject)
   | crease_moved(Link)
   | crease_split(Split)
   | crease_deleted(CreaseSubject)
+  | crease_assigned(Assignment)
 
 pub Change is Json { tag = :member("change") }
 
@@ -170,6 +174,7 @@ pub fn Pattern.refolded_by(self, change: Change) -> List<VertexId> {
     :crease_moved(link) => @refolded_by_replacing(link.crease, [link])
     :crease_split(split) => @refolded_by_replacing(split.crease, split.pieces)
     :crease_deleted(subject) => @crease(subject.crease).folded_ends()
+    :crease_assigned(assigned) => @crease(assigned.crease).folded_ends()
   }
 }
 
@@ -203,7 +208,7 @@ pub fn Pattern.apply(edit self, change: Change) {
       if not @creases_at(vertex).is_empty() { panic("its creases are deleted first") }
       @vertices.remove(vertex)
     }
-    :crease_added(link) => @add_crease(link, is_committed: false)
+    :crease_added(link) => @add_crease(link, is_committed: false, fold: :unassigned)
     :crease_committed(CreaseSubject { crease }) => {
       @creases.put(crease, Crease { ..@crease(crease), is_committed: true })
     }
@@ -215,17 +220,20 @@ pub fn Pattern.apply(edit self, change: Change) {
       })
     }
     :crease_split(Split { crease, pieces }) => {
-      is_committed = @crease(crease).is_committed
+      Crease { is_committed, fold, .. } = @crease(crease)
       @creases.remove(crease)
-      @add_pieces(pieces, is_committed)
+      @add_pieces(pieces, is_committed, fold)
     }
     :crease_deleted(CreaseSubject { crease }) => @creases.remove(crease)
+    :crease_assigned(Assignment { crease, fold }) => {
+      @creases.put(crease, Crease { ..@crease(crease), fold })
+    }
   }
 }
 
-fn Pattern.add_pieces(edit self, pieces: [Link], is_committed: Bool) {
+fn Pattern.add_pieces(edit self, pieces: [Link], is_committed: Bool, fold: Fold) {
   claim every replica: Replica {
-    if replica.shows(old self) { replica.with_lines(pieces, is_committed).shows(self) }
+    if replica.shows(old self) { replica.with_lines(pieces, is_committed, fold).shows(self) }
   }
 
   claim if (old self).is_joined_up() { @is_joined_up() }
@@ -235,12 +243,12 @@ fn Pattern.add_pieces(edit self, pieces: [Link], is_committed: Bool) {
     }
   }
 
-  for piece in pieces { @add_crease(piece, is_committed) }
+  for piece in pieces { @add_crease(piece, is_committed, fold) }
 }
 
-fn Pattern.add_crease(edit self, link: Link, is_committed: Bool) {
+fn Pattern.add_crease(edit self, link: Link, is_committed: Bool, fold: Fold) {
   claim every replica: Replica {
-    if replica.shows(old self) { replica.with_line(link, is_committed).shows(self) }
+    if replica.shows(old self) { replica.with_line(link, is_committed, fold).shows(self) }
   }
 
   claim if (old self).is_joined_up() { @is_joined_up() }
@@ -254,6 +262,7 @@ fn Pattern.add_crease(edit self, link: Link, is_committed: Bool) {
     from: @vertex(link.from),
     to: @vertex(link.to),
     is_committed,
+    fold,
   })
 
   @next_id = Int(link.crease) + 1

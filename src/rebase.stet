@@ -1,6 +1,6 @@
 // Adjusts an edit for what was accepted after its author last looked. README.md has the rules.
 import ./budget { Budget, steps_per_search }
-import ./editor { Commit, MoveVertex, Op }
+import ./editor { Assign, Commit, MoveVertex, Op }
 import ./ids { CreaseId, Item, VertexId }
 import ./news { News }
 import ./pattern { CreaseSubject, Pattern, Run, VertexSubject }
@@ -40,7 +40,7 @@ pub fn rebase(ops: [Op], edit news: News, pattern: Pattern, edit budget: Budget)
 pub fn named_crease(piece: CreaseId, ops: [Op], news: News) -> Item {
   named = ops.flat_map(op => op.items())
   named.last_where(item => item is :crease(crease) and news.origin(crease) == news.origin(piece))
-    else panic("only a crease that was named is laid or committed after its deletion")
+    else panic("only a crease that was named is laid, committed or assigned after its deletion")
 }
 
 spec fn is_affordable_commit(ops: [Op], budget: Budget) -> Bool {
@@ -243,6 +243,10 @@ fn rebase_one(
       for item in op.items() { refuse_if(news, item, [:deleted, :moved]) }
       [:commit(Commit { creases: all_pieces(commit.creases, news) })]
     }
+    :assign(assign) => {
+      for item in op.items() { refuse_if(news, item, [:deleted, :moved]) }
+      [:assign(Assign { ..assign, creases: all_pieces(assign.creases, news) })]
+    }
   }
 }
 
@@ -342,7 +346,9 @@ fn refuse_indirect(op: Op, news: News, pattern: Pattern) {
         refuse_if_indirect(news, delete.crease, [:moved, :redrawn])
       }
     }
-    :commit(commit) => for crease in commit.creases { refuse_if_indirect(news, crease, [:moved]) }
+    :commit(Commit { creases }) | :assign(Assign { creases, .. }) => {
+      for crease in creases { refuse_if_indirect(news, crease, [:moved]) }
+    }
   }
 }
 

@@ -1,7 +1,7 @@
 import ./editor { MoveCrease }
 import ./helpers {
-  commit, commit_all, crease_at, delete_crease, delete_vertex, dot, drawn, join, line, move_crease,
-  move_vertex, picture, spot, vertex_at,
+  assign, commit, commit_all, crease_at, delete_crease, delete_vertex, dot, drawn, join, line,
+  move_crease, move_vertex, picture, spot, vertex_at,
 }
 import ./history { Background, History, Revision }
 import ./problem { Conflict }
@@ -836,6 +836,30 @@ test "a crease goes whole if one has put its old end back on it" {
   expect send(edit session, "bob", 2, [delete_crease(near)]) is none
   expect send(edit session, "ann", 1, [move_vertex(left, 50, 50)]) is none
   expect ann_sends(edit session, 1, [delete_vertex(left)]) == ""
+}
+
+// ## Assigning
+
+test "an assignment takes in every piece" {
+  expect race([upright()], [assign([across], :mountain)])
+    == "0,50-50,50M 50,0-50,50 50,50-50,100 50,50-100,50M"
+}
+
+test "an assignment has the conflicts of a commit" {
+  valley = assign([across], :valley)
+  expect race([delete_crease(across)], [valley]) == "crease 3 was deleted by bob in revision 2"
+  for bob in [move_crease(across, 0, 10, 100, 10), move_vertex(left, 0, 30)] {
+    expect race([bob], [valley]) == "crease 3 was moved by bob in revision 2"
+  }
+
+  expect race([line(0, 50, 100, 50)], [valley]) == "0,50-100,50V"
+  expect race([upright()], [delete_vertex(left), valley]) == "there's no crease 3"
+  expect race([upright()], [assign([CreaseId(10)], :valley)]) == "there's no crease 10"
+}
+
+test "commits and assignments don't conflict with each other" {
+  expect race([commit([across])], [assign([across], :valley)]) == "0,50-100,50V"
+  expect race([assign([across], :valley)], [commit([across])]) == "0,50-100,50V"
 }
 
 // ## Saved histories

@@ -34,7 +34,8 @@ fn disturbed_creases(edit work: Workspace) -> Set<CreaseId> {
     match change {
       :vertex_added(placed) | :vertex_moved(placed) => _ = vertices.add(placed.vertex)
       :crease_added(link) | :crease_moved(link) => _ = creases.add(link.crease)
-      :vertex_deleted(_) | :crease_committed(_) | :crease_split(_) | :crease_deleted(_) => {}
+      :vertex_deleted(_) | :crease_split(_) | :crease_deleted(_) => {}
+      :crease_committed(_) | :crease_assigned(_) => {}
     }
   }
 

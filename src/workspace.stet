@@ -3,7 +3,7 @@
 import ./budget { Budget, steps_per_cell, steps_per_row, steps_per_search }
 import ./geometry { Cell, Point, Segment }
 import ./ids { CreaseId, VertexId }
-import ./pattern { Change, Crease, have_same_folds, Link, Pattern, Vertex }
+import ./pattern { Assignment, Change, Crease, Fold, have_same_folds, Link, Pattern, Vertex }
 import ./replica
 
 pub type Workspace {
@@ -51,6 +51,10 @@ pub fn Workspace.apply(edit self, take change: Change) {
   @changes.push(change)
 }
 
+pub fn Workspace.assign(edit self, crease: CreaseId, fold: Fold) {
+  if @pattern.crease(crease).fold != fold { @apply(:crease_assigned(Assignment { crease, fold })) }
+}
+
 fn Workspace.cost(self, change: Change) -> Int {
   match change {
     :vertex_added(_) | :vertex_deleted(_) => steps_per_row
@@ -63,6 +67,7 @@ fn Workspace.cost(self, change: Change) -> Int {
     :crease_split(split) =>
       @cost_to_lift(split.crease) + split.pieces.sum(piece => @cost_to_lay(piece))
     :crease_committed(subject) | :crease_deleted(subject) => @cost_to_lift(subject.crease)
+    :crease_assigned(assigned) => @cost_to_lift(assigned.crease)
   }
 }
 

@@ -51,6 +51,7 @@ class Client:
             self.revision = message["revision"]
             self.vertices = {v["vertex"]: v["at"] for v in message["vertices"]}
             self.creases = {c["crease"]: (c["from"], c["to"], c["committed"]) for c in message["creases"]}
+            self.folds = {c["crease"]: c["fold"] for c in message["creases"]}
         elif message["type"] == "revision":
             self.revision += 1
             assert message["revision"] == self.revision
@@ -66,17 +67,21 @@ class Client:
             del self.vertices[change["vertex"]]
         elif kind == "crease_added":
             self.creases[crease] = (change["from"], change["to"], False)
+            self.folds[crease] = "unassigned"
         elif kind == "crease_moved":
             self.creases[crease] = (change["from"], change["to"], self.creases[crease][2])
         elif kind == "crease_committed":
             self.creases[crease] = self.creases[crease][:2] + (True,)
+        elif kind == "crease_assigned":
+            self.folds[crease] = change["fold"]
         elif kind == "crease_split":
-            committed = self.creases.pop(crease)[2]
+            committed, fold = self.creases.pop(crease)[2], self.folds.pop(crease)
             for piece in change["pieces"]:
                 self.creases[piece["crease"]] = (piece["from"], piece["to"], committed)
+                self.folds[piece["crease"]] = fold
         else:
             assert kind == "crease_deleted"
-            del self.creases[crease]
+            del self.creases[crease], self.folds[crease]
 
     def prepare(self, ops):
         self.number += 1
@@ -96,7 +101,7 @@ class Client:
     def expect_same_as(self, other):
         while self.revision < other.revision:
             self.receive()
-        assert (self.vertices, self.creases) == (other.vertices, other.creases)
+        assert (self.vertices, self.creases, self.folds) == (other.vertices, other.creases, other.folds)
 
 
 def point(x, y):
@@ -118,6 +123,7 @@ def random_op(rng, client):
         {"op": "move_crease", "crease": crease, "from": {"vertex": vertex}, "to": {"at": point(a, b)}},
         {"op": "delete_crease", "crease": crease},
         {"op": "commit", "creases": [crease]},
+        {"op": "assign", "creases": [crease], "fold": rng.choice(["mountain", "valley", "unassigned"])},
     ])
 
 
