@@ -3,8 +3,9 @@
 import ./angles { Direction }
 import ./geometry { Point }
 import ./ids { CreaseId, VertexId }
+import ./layers { Ray }
 import ./pattern { Crease, have_same_folds, Pattern }
-import ./problem { OddCreases, Problem, UnequalAngles }
+import ./problem { OddCreases, Problem, UnequalAngles, WrongFoldCount }
 
 // Whether committed creases fold flat at every vertex inside the sheet.
 pub spec fn is_flat(pattern: Pattern) -> Bool {
@@ -16,13 +17,21 @@ pub spec fn is_flat_at(pattern: Pattern, id: VertexId) -> Bool {
   at = pattern.vertices.row(id) else return true
   if at.x == 0 or at.x == 1_000_000_000 or at.y == 0 or at.y == 1_000_000_000 { return true }
   every folds: List<(CreaseId, Crease)> {
-    if are_folds_at(folds, pattern, id) { angles.fold_flat(directions_of(folds, id, at).sorted()) }
+    if are_folds_at(folds, pattern, id) {
+      angles.fold_flat(directions_of(folds, id, at).sorted())
+        and layers.fold_flat(layers.in_order(rays_of(folds, id, at)))
+    }
   }
 }
 
 pub spec fn directions_of(folds: [(CreaseId, Crease)], id: VertexId, at: Point) -> [Direction] {
+  rays_of(folds, id, at).map(ray => ray.0)
+}
+
+pub spec fn rays_of(folds: [(CreaseId, Crease)], id: VertexId, at: Point) -> [Ray] {
   folds.map(((_, crease)) => {
-    angles.direction(at, if crease.from.vertex == id { crease.to.at } else { crease.from.at })
+    far_end = if crease.from.vertex == id { crease.to.at } else { crease.from.at }
+    (angles.direction(at, far_end), crease.fold)
   })
 }
 
@@ -43,7 +52,8 @@ pub spec fn is_true_of(problem: Problem, pattern: Pattern) -> Bool {
 pub spec fn names(problem: Problem, pattern: Pattern, id: VertexId) -> Bool {
   match problem {
     :odd_creases(OddCreases { vertex, at, .. })
-      | :unequal_angles(UnequalAngles { vertex, at, .. }) =>
+      | :unequal_angles(UnequalAngles { vertex, at, .. })
+      | :wrong_fold_count(WrongFoldCount { vertex, at, .. }) =>
         pattern.vertices.row(id) == at and (vertex is none or vertex == id)
     else => false
   }
@@ -65,8 +75,10 @@ pub proof fn order_is_ignored(
 ) {
   require are_folds_at(one, pattern, id), are_folds_at(other, pattern, id)
   claim directions_of(one, id, at).sorted() == directions_of(other, id, at).sorted()
+  claim layers.in_order(rays_of(one, id, at)) == layers.in_order(rays_of(other, id, at))
 
   // Each list has every fold once, so they only differ in their order.
   prove is_permutation(one, other)
+  prove is_permutation(rays_of(one, id, at), rays_of(other, id, at))
   prove is_permutation(directions_of(one, id, at), directions_of(other, id, at))
 }

@@ -1,9 +1,10 @@
 // Finds the vertices where an edit would stop the pattern from folding flat.
 import ./angles
-import ./flatness { are_folds_at, directions_of, is_flat_at, is_true_of, names }
+import ./flatness { are_folds_at, directions_of, is_flat_at, is_true_of, names, rays_of }
 import ./ids { CreaseId, VertexId }
+import ./layers
 import ./pattern { Crease, Pattern }
-import ./problem { OddCreases, Problem, UnequalAngles }
+import ./problem { OddCreases, Problem, UnequalAngles, WrongFoldCount }
 
 // Tests these vertices of `after`. The others have to fold flat already.
 pub fn first_problem(before: Pattern, after: Pattern, vertices: Set<VertexId>) -> Problem? {
@@ -26,11 +27,13 @@ fn problem_at(before: Pattern, after: Pattern, id: VertexId) -> Problem? {
   if at.is_on_edge() { return none }
 
   committed = after.creases_at(id).filter(((_, crease)) => crease.is_committed)
-  directions = committed.map(((_, crease)) => angles.direction(at, crease.far_end(id).at))
+  rays = committed.map(((_, crease)) => (angles.direction(at, crease.far_end(id).at), crease.fold))
+  directions = rays.map(ray => ray.0)
   prove are_folds_at(committed, after, id)
   prove every folds: List<(CreaseId, Crease)> {
     if are_folds_at(folds, after, id) {
       directions_of(folds, id, at).sorted() == directions.sorted()
+        and layers.in_order(rays_of(folds, id, at)) == layers.in_order(rays)
     }
   } by {
     flatness.order_is_ignored(folds, committed, after, id, at)
@@ -39,7 +42,11 @@ fn problem_at(before: Pattern, after: Pattern, id: VertexId) -> Problem? {
   // A vertex that a rejected edit added never comes to exist, so only its position names it.
   vertex: VertexId? = if before.vertices.has(id) { id } else { none }
   match angles.judge(directions.sorted()) {
-    :flat => none
+    :flat => match layers.judge(layers.in_order(rays)) {
+      :flat => none
+      :wrong_count(mountains, valleys) =>
+        :wrong_fold_count(WrongFoldCount { vertex, at, mountains, valleys })
+    }
     :odd => :odd_creases(OddCreases { vertex, at, count: directions.size })
     :unequal(nanodegrees) => :unequal_angles(UnequalAngles { vertex, at, nanodegrees })
   }

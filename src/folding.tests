@@ -1,8 +1,8 @@
 import ./editor { Op }
 import ./geometry { Point, sheet_size }
 import ./helpers {
-  commit, commit_all, crease_at, delete_crease, delete_vertex, dot, drawn, edited, join, line,
-  move_crease, move_vertex, picture, spot, vertex_at,
+  assign, commit, commit_all, crease_at, delete_crease, delete_vertex, dot, drawn, edited, join,
+  line, move_crease, move_vertex, picture, spot, vertex_at,
 }
 
 // Four creases that meet in the middle, with angles of 45, 45, 135 and 135 degrees.
@@ -97,4 +97,61 @@ test "a draft is refused if its split would bend a committed crease past the tol
     expect (rejection(pattern, [draft]) is some(:unequal_angles(_))) == not is_flat
     expect (rejection(pattern, [draft]) is none) == is_flat
   }
+}
+
+// ## Mountains and valleys
+
+// Creases 8 and 9 go up the middle, and 10 and 11 across it. They meet at vertex 7.
+fn cross() -> Pattern {
+  edited(drawn([line(0, 50, 100, 50)]), [line(50, 0, 50, 100)])
+}
+
+fn mountains(ids: [Int]) -> Op { assign(ids.map(id => CreaseId(id)), :mountain) }
+
+fn valleys(ids: [Int]) -> Op { assign(ids.map(id => CreaseId(id)), :valley) }
+
+fn wrong_count(vertex: VertexId?, at: Point, mountains: Size, valleys: Size) -> Problem {
+  :wrong_fold_count(WrongFoldCount { vertex, at, mountains, valleys })
+}
+
+test "mountains and valleys have to differ in number by two, or still be able to" {
+  var pattern = committed(cross())
+  expect rejection(pattern, [mountains([8, 9, 10, 11])])
+    == wrong_count(VertexId(7), spot(50, 50), 4, 0)
+  expect rejection(pattern, [valleys([8, 9, 10, 11])])
+    == wrong_count(VertexId(7), spot(50, 50), 0, 4)
+  pattern = edited(pattern, [mountains([8, 10, 11])])
+  pattern = edited(pattern, [valleys([9])])
+  expect rejection(pattern, [valleys([8])]) == wrong_count(VertexId(7), spot(50, 50), 2, 2)
+  expect rejection(pattern, [valleys([8]), mountains([9])]) is none
+}
+
+test "too many mountains are refused while another crease is still unassigned" {
+  pattern = committed(edited(cross(), [line(0, 0, 100, 100), line(0, 100, 100, 0)]))
+  creases = pattern.creases.all().keys()
+  expect rejection(pattern, [assign(creases[..5], :mountain)]) is none
+  expect rejection(pattern, [assign(creases[..6], :mountain)])
+    == wrong_count(VertexId(7), spot(50, 50), 6, 0)
+}
+
+test "the folds of drafts only count once they're committed" {
+  pattern = edited(cross(), [mountains([8, 9, 10, 11])])
+  expect rejection(pattern, [commit_all(pattern)]) == wrong_count(VertexId(7), spot(50, 50), 4, 0)
+  expect rejection(pattern, [commit([CreaseId(10), CreaseId(11)]), valleys([8, 9])]) is none
+}
+
+test "the folds are checked after a deletion too, and only once the angles fold flat" {
+  pattern = edited(committed(cross()), [mountains([8, 10, 11]), valleys([9])])
+  deletions = [10, 11].map(id => delete_crease(CreaseId(id)))
+  expect rejection(pattern, deletions) == wrong_count(VertexId(7), spot(50, 50), 1, 1)
+  expect rejection(pattern, deletions[..1]) == odd_at(pattern, 50, 50, 3)
+  expect rejection(pattern, [mountains([9]), move_vertex(VertexId(1), 0, 40)])
+    is some(:unequal_angles(_))
+}
+
+test "any folds can meet on the sheet's edge, until their vertex leaves it" {
+  pattern = committed(drawn([line(0, 0, 50, 0), line(50, 0, 100, 0)]))
+  folded = edited(pattern, [mountains([3]), valleys([5])])
+  lift = [(1, 0), (2, 50), (4, 100)].map(((id, x)) => move_vertex(VertexId(id), x, 30))
+  expect rejection(folded, lift) == wrong_count(VertexId(2), spot(50, 30), 1, 1)
 }

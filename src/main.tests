@@ -360,6 +360,24 @@ test "a fold is broadcast, inherited by the crease's pieces, and kept across a r
   })
 }
 
+test "a wrong count of folds is rejected with its vertex, and again after a restart" {
+  with_server(() => {
+    start_across()
+    _ = send("bob", edit_line(1, [add_crease(point(half, 0), point(half, 2 * half))], base: 1))
+    _ = send("ann", edit_line(2, [`{"op":"commit","creases":[8,9,10,11]}`], base: 2))
+    line = edit_line(3, [assign("8,9,10,11", "mountain")], base: 3)
+    rejected = `{"type":"rejected","number":3,"problem":{"kind":"wrong_fold_count","vertex":7,`
+      + `"at":{"x":500000000,"y":500000000},"mountains":4,"valleys":0},"message":`
+      + `"vertex 7 at (500000000, 500000000) wouldn't fold flat with 4 mountains and 0 valleys"}`
+    expect send("ann", line) == [rejected]
+
+    power_loss()
+    start([])
+    _ = join("after", "ann")
+    expect send("after", line) == [rejected]
+  })
+}
+
 test "a fold can only be mountain, valley or unassigned" {
   with_server(() => {
     start_across()

@@ -11,6 +11,8 @@ pub data OddCreases { vertex: VertexId?, at: Point, count: Size }
 // `nanodegrees` is how far apart the two alternating sums are.
 pub data UnequalAngles { vertex: VertexId?, at: Point, nanodegrees: Int }
 
+pub data WrongFoldCount { vertex: VertexId?, at: Point, mountains: Size, valleys: Size }
+
 // Something that can happen to a vertex or a crease without an author's knowing.
 pub table Event | phrase: Str {
   added         | "added"
@@ -35,6 +37,7 @@ pub type Problem =
   | overlap(Place)
   | too_large
   | full
+  | wrong_fold_count(WrongFoldCount)
 
 pub Problem is Json { tag = :member("kind") }
 
@@ -58,6 +61,9 @@ pub fn Problem.explanation(self) -> Text {
     :overlap(Place { at }) => "one crease would lie on another, starting at {position(at)}"
     :too_large => "the edit is too much work to do at once"
     :full => "the pattern would have too many vertices or creases"
+    :wrong_fold_count(WrongFoldCount { vertex, at, mountains, valleys }) => {
+      "{vertex_label(vertex, at)} wouldn't fold flat with {mountains.with_noun("mountain", "mountains")} and {valleys.with_noun("valley", "valleys")}"
+    }
   }
 }
 

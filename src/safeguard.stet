@@ -3,6 +3,7 @@
 // instead, and uses nothing of folding.stet, so that one slip can't get past both.
 import ./angles
 import ./ids { VertexId }
+import ./layers
 import ./pattern { Pattern }
 
 // `before` has to fold flat, since only the vertices whose committed creases differ are looked at.
@@ -26,13 +27,13 @@ fn is_flat_at(pattern: Pattern, id: VertexId) -> Bool {
   at = pattern.vertices.get(id) else return true
   if at.is_on_edge() { return true }
 
-  var directions = List<angles.Direction>()
+  var rays = List<layers.Ray>()
   for (_, crease) in pattern.creases_at(id) {
     if not crease.is_committed { continue }
     other = if crease.to.vertex == id { crease.from.vertex } else { crease.to.vertex }
-    directions.push(angles.direction(at, pattern.vertex(other).at))
+    rays.push((angles.direction(at, pattern.vertex(other).at), crease.fold))
   }
 
-  directions.sort()
-  angles.judge(directions) is :flat
+  rays = layers.in_order(rays)
+  angles.judge(rays.map(ray => ray.0)) is :flat and layers.judge(rays) is :flat
 }

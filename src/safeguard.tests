@@ -1,7 +1,7 @@
 import ./geometry { Point }
 import ./helpers { commit, crease_at, dot, drawn, edited, line, spot, vertex_at }
 import ./ids { CreaseId }
-import ./pattern { Change, CreaseSubject, Link, Split, Vertex }
+import ./pattern { Assignment, Change, CreaseSubject, Link, Split, Vertex }
 
 // A committed crease across the sheet in two halves, a draft from its middle, and a spare vertex.
 fn start() -> Pattern {
@@ -56,4 +56,20 @@ test "a committed crease can only be split on its line" {
 
   split = Change.crease_split(Split { crease, pieces })
   expect allows(pattern, [moved(pattern, 20, 20, at), split]) == is_allowed
+}
+
+test "a committed crease can only have a fold that suits its vertex, and a draft can have any" {
+  pattern = start()
+  [left, right, draft] =
+    [(0, 50), (100, 50), (50, 0)].map(((x, y)) => crease_at(pattern, x, y, 50, 50)) else never
+  mountain = Change.crease_assigned(Assignment { crease: left, fold: :mountain })
+  expect allows(pattern, [
+    mountain,
+    :crease_assigned(Assignment { crease: right, fold: :mountain }),
+  ])
+  expect allows(pattern, [mountain, :crease_assigned(Assignment { crease: draft, fold: :valley })])
+  expect not allows(pattern, [
+    mountain,
+    :crease_assigned(Assignment { crease: right, fold: :valley }),
+  ])
 }
