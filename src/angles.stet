@@ -3,10 +3,10 @@
 import ./geometry { Point }
 
 pub const degree = 1_000_000_000
-const full_turn = 360 * degree
+pub const full_turn = 360 * degree
 
-// How far apart the two alternating sums may be.
-const tolerance = degree / 100
+// How far apart the two alternating sums may be, or two angles that count as equal.
+pub const tolerance = degree / 100
 
 pub type Direction = Int where 0 <= it < full_turn
 

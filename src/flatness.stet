@@ -5,7 +5,7 @@ import ./geometry { Point }
 import ./ids { CreaseId, VertexId }
 import ./layers { Ray }
 import ./pattern { Crease, have_same_folds, Pattern }
-import ./problem { OddCreases, Problem, UnequalAngles, WrongFoldCount }
+import ./problem { Collision, OddCreases, Problem, UnequalAngles, WrongFoldCount }
 
 // Whether committed creases fold flat at every vertex inside the sheet.
 pub spec fn is_flat(pattern: Pattern) -> Bool {
@@ -53,7 +53,8 @@ pub spec fn names(problem: Problem, pattern: Pattern, id: VertexId) -> Bool {
   match problem {
     :odd_creases(OddCreases { vertex, at, .. })
       | :unequal_angles(UnequalAngles { vertex, at, .. })
-      | :wrong_fold_count(WrongFoldCount { vertex, at, .. }) =>
+      | :wrong_fold_count(WrongFoldCount { vertex, at, .. })
+      | :paper_collides(Collision { vertex, at }) =>
         pattern.vertices.row(id) == at and (vertex is none or vertex == id)
     else => false
   }

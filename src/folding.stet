@@ -4,7 +4,7 @@ import ./flatness { are_folds_at, directions_of, is_flat_at, is_true_of, names, 
 import ./ids { CreaseId, VertexId }
 import ./layers
 import ./pattern { Crease, Pattern }
-import ./problem { OddCreases, Problem, UnequalAngles, WrongFoldCount }
+import ./problem { Collision, OddCreases, Problem, UnequalAngles, WrongFoldCount }
 
 // Tests these vertices of `after`. The others have to fold flat already.
 pub fn first_problem(before: Pattern, after: Pattern, vertices: Set<VertexId>) -> Problem? {
@@ -46,6 +46,7 @@ fn problem_at(before: Pattern, after: Pattern, id: VertexId) -> Problem? {
       :flat => none
       :wrong_count(mountains, valleys) =>
         :wrong_fold_count(WrongFoldCount { vertex, at, mountains, valleys })
+      :collides => :paper_collides(Collision { vertex, at })
     }
     :odd => :odd_creases(OddCreases { vertex, at, count: directions.size })
     :unequal(nanodegrees) => :unequal_angles(UnequalAngles { vertex, at, nanodegrees })

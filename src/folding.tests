@@ -155,3 +155,51 @@ test "any folds can meet on the sheet's edge, until their vertex leaves it" {
   lift = [(1, 0), (2, 50), (4, 100)].map(((id, x)) => move_vertex(VertexId(id), x, 30))
   expect rejection(folded, lift) == wrong_count(VertexId(2), spot(50, 30), 1, 1)
 }
+
+// Committed creases from vertex 1, in the middle. They're numbered 3, 5, 7 and so on.
+fn star(ends: [(Int, Int)]) -> Pattern {
+  committed(drawn(ends.map(((x, y)) => line(50, 50, x, y))))
+}
+
+// Makes these creases valleys, and the rest mountains.
+fn with_valleys(pattern: Pattern, ids: [Int]) -> List<Op> {
+  [assign(pattern.creases.all().keys(), :mountain), valleys(ids)]
+}
+
+fn collision() -> Problem {
+  :paper_collides(Collision { vertex: VertexId(1), at: spot(50, 50) })
+}
+
+test "the smallest angle has to lie between a mountain and a valley" {
+  pattern = star([(100, 50), (100, 100), (0, 100), (50, 0)])
+  for valley in [3, 5] {
+    expect rejection(pattern, with_valleys(pattern, [valley])) is none
+  }
+
+  for valley in [7, 9] {
+    expect rejection(pattern, with_valleys(pattern, [valley])) == collision()
+  }
+
+  // While a crease is unassigned, only the numbers are checked.
+  expect rejection(pattern, [mountains([3, 5, 7])]) is none
+}
+
+test "the paper mustn't pass through itself after the first angle is folded away either" {
+  pattern = star([(100, 50), (100, 100), (50, 100), (0, 100), (0, 50), (50, 0)])
+  expect rejection(pattern, with_valleys(pattern, [3, 7])) is none
+  expect rejection(pattern, with_valleys(pattern, [7, 13])) == collision()
+}
+
+test "a drag can make the paper pass through itself" {
+  pattern = star([(100, 50), (100, 100), (0, 100), (50, 0)])
+  folded = edited(pattern, with_valleys(pattern, [3]))
+
+  // The smallest angle comes to lie between creases 5 and 7.
+  drags = [
+    move_vertex(VertexId(4), 50, 100),
+    move_vertex(VertexId(6), 0, 100),
+    move_vertex(VertexId(8), 0, 0),
+  ]
+  expect rejection(pattern, drags) is none
+  expect rejection(folded, drags) == collision()
+}

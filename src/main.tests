@@ -378,6 +378,21 @@ test "a wrong count of folds is rejected with its vertex, and again after a rest
   })
 }
 
+test "paper that would pass through itself is rejected with its vertex" {
+  with_server(() => {
+    _ = join("ann", "ann")
+    ends = [point(2 * half, half), point(2 * half, 2 * half), point(0, 2 * half), point(half, 0)]
+    _ = send("ann", edit_line(1, ends.map(end => add_crease(point(half, half), end))))
+    _ = send("ann", edit_line(2, [`{"op":"commit","creases":[3,5,7,9]}`], base: 1))
+    expect send("ann", edit_line(3, [assign("3,5,9", "mountain"), assign("7", "valley")], base: 2))
+      == [
+        `{"type":"rejected","number":3,"problem":{"kind":"paper_collides","vertex":1,`
+          + `"at":{"x":500000000,"y":500000000}},"message":`
+          + `"the paper would pass through itself at vertex 1 at (500000000, 500000000)"}`,
+      ]
+  })
+}
+
 test "a fold can only be mountain, valley or unassigned" {
   with_server(() => {
     start_across()

@@ -12,6 +12,7 @@ pub data OddCreases { vertex: VertexId?, at: Point, count: Size }
 pub data UnequalAngles { vertex: VertexId?, at: Point, nanodegrees: Int }
 
 pub data WrongFoldCount { vertex: VertexId?, at: Point, mountains: Size, valleys: Size }
+pub data Collision { vertex: VertexId?, at: Point }
 
 // Something that can happen to a vertex or a crease without an author's knowing.
 pub table Event | phrase: Str {
@@ -38,6 +39,7 @@ pub type Problem =
   | too_large
   | full
   | wrong_fold_count(WrongFoldCount)
+  | paper_collides(Collision)
 
 pub Problem is Json { tag = :member("kind") }
 
@@ -63,6 +65,9 @@ pub fn Problem.explanation(self) -> Text {
     :full => "the pattern would have too many vertices or creases"
     :wrong_fold_count(WrongFoldCount { vertex, at, mountains, valleys }) => {
       "{vertex_label(vertex, at)} wouldn't fold flat with {mountains.with_noun("mountain", "mountains")} and {valleys.with_noun("valley", "valleys")}"
+    }
+    :paper_collides(Collision { vertex, at }) => {
+      "the paper would pass through itself at {vertex_label(vertex, at)}"
     }
   }
 }
