@@ -20,7 +20,7 @@ pub type Anchor = vertex(VertexId) | at(Point)
 
 pub data AddVertex { at: Point }
 pub data MoveVertex { vertex: VertexId, to: Point }
-pub data AddCrease { from: Anchor, to: Anchor }
+pub data AddCrease { from: Anchor, to: Anchor, fold: Fold? = none }
 pub data MoveCrease { crease: CreaseId, from: Anchor, to: Anchor }
 pub data Commit { creases: List<CreaseId> }
 pub data Assign { creases: List<CreaseId>, fold: Fold }
@@ -36,6 +36,9 @@ pub type Op =
   | assign(Assign)
 
 pub Op is Json { tag = :member("op") }
+
+// A line with no fold is written without one, so it has the digest that older receipts hold.
+pub AddCrease is Json { null_is_none = false }
 
 // Returns the edited pattern, with the changes that made it. Creases are only split and checked
 // after the last operation, so how they lie in between doesn't matter.
@@ -138,7 +141,9 @@ fn carry_out(edit work: Workspace, op: Op) {
     }
     :add_crease(add) => {
       (from, to) = find_ends(edit work, add.from, add.to)
-      work.apply(:crease_added(Link { crease: CreaseId(work.pattern.next_id), from, to }))
+      crease = CreaseId(work.pattern.next_id)
+      work.apply(:crease_added(Link { crease, from, to }))
+      if add.fold is some(fold) and fold is not :unassigned { work.assign(crease, fold) }
     }
     :move_crease(move) => {
       (from, to) = find_ends(edit work, move.from, move.to)

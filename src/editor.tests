@@ -1,6 +1,6 @@
 import ./helpers {
-  assign, commit, crease_at, delete_crease, delete_vertex, dot, drawn, edited, join, line,
-  move_crease, move_vertex, picture, spot, vertex_at,
+  assign, commit, crease_at, delete_crease, delete_vertex, dot, drawn, edited, folded_line, join,
+  line, move_crease, move_vertex, picture, spot, vertex_at,
 }
 
 test "creases share the vertex where their ends meet" {
@@ -89,6 +89,44 @@ test "only a fold that differs is a change" {
   twice = [CreaseId(3), CreaseId(3)]
   expect perform(pattern, [assign(twice, :unassigned)]).changes.is_empty()
   expect perform(pattern, [assign(twice, :valley)]).changes.size == 1
+}
+
+test "all of a drawn line gets its fold, and so does any unassigned crease under it" {
+  pattern = drawn([line(20, 50, 40, 50), line(70, 0, 70, 100)])
+  expect picture(edited(pattern, [folded_line(30, 50, 100, 50, :valley)]))
+    == "20,50-30,50 30,50-40,50V 40,50-70,50V 70,0-70,50 70,50-70,100 70,50-100,50V"
+}
+
+test "a line leaves the fold under it alone, unless it's the opposite one" {
+  half = folded_line(0, 50, 50, 50, :mountain)
+
+  // It's the same whether the lines are drawn in turn, or together in either order.
+  draw = each(0..3)
+  for (whole, expected) in [
+    (line(0, 50, 100, 50), "0,50-50,50M 50,50-100,50"),
+    (folded_line(0, 50, 100, 50, :unassigned), "0,50-50,50M 50,50-100,50"),
+    (folded_line(100, 50, 0, 50, :mountain), "0,50-50,50M 50,50-100,50M"),
+    (folded_line(0, 50, 100, 50, :valley), "{Problem.mixed_folds(Place { at: spot(25, 50) })}"),
+  ] {
+    outcome = picture(match draw {
+      0 => edited(drawn([half]), [whole])
+      1 => drawn([half, whole])
+      else => drawn([whole, half])
+    }) catch problem {
+      "{problem}"
+    }
+
+    expect outcome == expected
+  }
+}
+
+test "a drawn line meets the creases under it as the whole edit leaves them" {
+  pattern = drawn([folded_line(0, 50, 100, 50, :mountain)])
+  valley = folded_line(0, 20, 100, 20, :valley)
+  lay = move_crease(CreaseId(3), 0, 20, 100, 20)
+  expect edited(pattern, [valley, lay]) fails Problem.mixed_folds(Place { at: spot(50, 20) })
+  expect picture(edited(pattern, [valley, lay, assign([CreaseId(3)], :unassigned)]))
+    == "0,20-100,20V"
 }
 
 test "an edit stops when it has used up its budget" {

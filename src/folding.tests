@@ -1,8 +1,8 @@
 import ./editor { Op }
 import ./geometry { Point, sheet_size }
 import ./helpers {
-  assign, commit, commit_all, crease_at, delete_crease, delete_vertex, dot, drawn, edited, join,
-  line, move_crease, move_vertex, picture, spot, vertex_at,
+  assign, commit, commit_all, crease_at, delete_crease, delete_vertex, dot, drawn, edited,
+  folded_line, join, line, move_crease, move_vertex, picture, spot, vertex_at,
 }
 
 // Four creases that meet in the middle, with angles of 45, 45, 135 and 135 degrees.
@@ -147,6 +147,13 @@ test "the folds are checked after a deletion too, and only once the angles fold 
   expect rejection(pattern, deletions[..1]) == odd_at(pattern, 50, 50, 3)
   expect rejection(pattern, [mountains([9]), move_vertex(VertexId(1), 0, 40)])
     is some(:unequal_angles(_))
+}
+
+test "a line that's drawn over a committed crease has to suit its vertices" {
+  pattern = edited(committed(cross()), [mountains([8, 10, 11])])
+  expect rejection(pattern, [folded_line(50, 50, 50, 100, :valley)]) is none
+  expect rejection(pattern, [folded_line(50, 50, 50, 100, :mountain)])
+    == wrong_count(VertexId(7), spot(50, 50), 4, 0)
 }
 
 test "any folds can meet on the sheet's edge, until their vertex leaves it" {

@@ -37,6 +37,10 @@ fn cross(origin: Point, a: Point, b: Point) -> Int {
 
 pub data Segment { from: Point, to: Point }
 
+pub fn Segment.middle(self) -> Point {
+  Point { x: (@from.x + @to.x) / 2, y: (@from.y + @to.y) / 2 }
+}
+
 // A number that grows as a point moves along the segment.
 pub fn Segment.progress(self, point: Point) -> Int { dot(@from, @to, point) }
 

@@ -15,6 +15,10 @@ pub fn join(from: Anchor, to: Anchor) -> Op { :add_crease(AddCrease { from, to }
 
 pub fn line(x1: Int, y1: Int, x2: Int, y2: Int) -> Op { join(:at(spot(x1, y1)), :at(spot(x2, y2))) }
 
+pub fn folded_line(x1: Int, y1: Int, x2: Int, y2: Int, fold: Fold) -> Op {
+  :add_crease(AddCrease { from: :at(spot(x1, y1)), to: :at(spot(x2, y2)), fold })
+}
+
 pub fn move_vertex(vertex: VertexId, x: Int, y: Int) -> Op {
   :move_vertex(MoveVertex { vertex, to: spot(x, y) })
 }

@@ -393,10 +393,34 @@ test "paper that would pass through itself is rejected with its vertex" {
   })
 }
 
+fn draw_folded(from: Str, to: Str, fold: Str) -> Text {
+  "{add_crease(from, to).trim_suffix("}")},\"fold\":\"{fold}\"}"
+}
+
+test "a drawn line's fold is broadcast, and the opposite one can't be drawn over it" {
+  with_server(() => {
+    for name in ["bob", "ann"] { _ = join(name, name) }
+    left = point(0, half)
+    expect send("ann", edit_line(1, [draw_folded(left, point(half, half), "mountain")]))[0]
+      .ends_with(
+        `{"change":"crease_added","crease":3,"from":1,"to":2},`
+          + `{"change":"crease_assigned","crease":3,"fold":"mountain"}]}`
+      )
+
+    expect send("bob", edit_line(1, [draw_folded(left, point(2 * half, half), "valley")])).last()
+      == `{"type":"rejected","number":1,"problem":{"kind":"mixed_folds",`
+        + `"at":{"x":250000000,"y":500000000}},`
+        + `"message":"a crease would be both a mountain and a valley at (250000000, 500000000)"}`
+  })
+}
+
 test "a fold can only be mountain, valley or unassigned" {
   with_server(() => {
     start_across()
-    op = `{"op":"assign","creases":[3]`
+    op = each(
+      `{"op":"assign","creases":[3]`,
+      `{"op":"add_crease","from":{"vertex":1},"to":{"vertex":2}`,
+    )
     fold = each(`"flat"`, `"Mountain"`, `""`, "null", "0", `["valley"]`, `{"valley":[]}`)
     expect send("ann", edit_line(2, [op + `,"fold":` + fold + "}"], base: 1))[0]
       .starts_with(`{"type":"error","code":"bad_request",`)

@@ -9,6 +9,19 @@ pub data Vertex is Json { vertex: VertexId, at: Point }
 
 pub type Fold = mountain | valley | unassigned
 
+// Returns the fold that two lines have once they're one, or none for a mountain and a valley.
+pub fn Fold.joined(self, other: Fold) -> Fold? {
+  claim (result is none) == ([self, other].has(:mountain) and [self, other].has(:valley))
+
+  // No mountain or valley is lost, and none is made up.
+  claim if result is some(fold) {
+    [self, other].has(fold) and [self, other].all(each => each == fold or each is :unassigned)
+  }
+
+  if self is :unassigned { return other }
+  if other is :unassigned or other == self { self } else { none }
+}
+
 // A crease keeps the positions of its ends, so that it can be indexed by where it lies.
 pub data Crease { from: Vertex, to: Vertex, is_committed: Bool, fold: Fold = :unassigned }
 

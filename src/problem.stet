@@ -40,6 +40,7 @@ pub type Problem =
   | full
   | wrong_fold_count(WrongFoldCount)
   | paper_collides(Collision)
+  | mixed_folds(Place)
 
 pub Problem is Json { tag = :member("kind") }
 
@@ -69,6 +70,7 @@ pub fn Problem.explanation(self) -> Text {
     :paper_collides(Collision { vertex, at }) => {
       "the paper would pass through itself at {vertex_label(vertex, at)}"
     }
+    :mixed_folds(Place { at }) => "a crease would be both a mountain and a valley at {position(at)}"
   }
 }
 

@@ -1,7 +1,7 @@
 import ./editor { MoveCrease }
 import ./helpers {
-  assign, commit, commit_all, crease_at, delete_crease, delete_vertex, dot, drawn, join, line,
-  move_crease, move_vertex, picture, spot, vertex_at,
+  assign, commit, commit_all, crease_at, delete_crease, delete_vertex, dot, drawn, folded_line,
+  join, line, move_crease, move_vertex, picture, spot, vertex_at,
 }
 import ./history { Background, History, Revision }
 import ./problem { Conflict }
@@ -855,6 +855,17 @@ test "an assignment has the conflicts of a commit" {
   expect race([line(0, 50, 100, 50)], [valley]) == "0,50-100,50V"
   expect race([upright()], [delete_vertex(left), valley]) == "there's no crease 3"
   expect race([upright()], [assign([CreaseId(10)], :valley)]) == "there's no crease 10"
+}
+
+test "lines that are drawn at once share their folds, unless those are opposite" {
+  mountain = folded_line(0, 20, 50, 20, :mountain)
+  valley = folded_line(0, 20, 100, 20, :valley)
+  expect race([mountain], [valley])
+    == "a crease would be both a mountain and a valley at (250000000, 200000000)"
+  expect race([mountain], [folded_line(0, 20, 100, 20, :mountain)])
+    == "0,20-50,20M 0,50-100,50 50,20-100,20M"
+  expect race([mountain], [line(0, 20, 100, 20)]) == "0,20-50,20M 0,50-100,50 50,20-100,20"
+  expect race([line(0, 20, 50, 20)], [valley]) == "0,20-50,20V 0,50-100,50 50,20-100,20V"
 }
 
 test "commits and assignments don't conflict with each other" {

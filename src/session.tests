@@ -1,6 +1,6 @@
 import ./editor { AddVertex }
 import ./geometry { Point }
-import ./helpers { commit, line }
+import ./helpers { commit, line, move_crease }
 import ./pattern { CreaseSubject }
 
 fn add_vertex(number: Int, x: Int) -> Edit {
@@ -19,6 +19,13 @@ test "an edit that's resent with a newer base is still the same edit" {
   var session = Session {}
   _ = session.submit("ann", add_vertex(1, 1000))
   expect session.submit("ann", Edit { ..add_vertex(1, 1000), base: 1 }) == :handled(:accepted(1))
+}
+
+test "an edit that was answered before there were folds has the same digest now" {
+  ops = [line(0, 0, 1, 1), move_crease(CreaseId(3), 0, 0, 1, 1)]
+  ends = `"from":{"at":{"x":0,"y":0}},"to":{"at":{"x":10000000,"y":10000000}}}`
+  text = `[{"op":"add_crease",` + ends + `,{"op":"move_crease","crease":3,` + ends + "]"
+  expect Edit { number: 1, base: 0, ops }.digest() == sha256.sha256(text)
 }
 
 test "a different edit under a used number isn't taken for a resent one" {

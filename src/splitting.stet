@@ -76,19 +76,29 @@ fn split_at_vertices(edit work: Workspace, take queue: List<CreaseId>) -> List<C
   finished
 }
 
-// Drawing over a crease adds nothing. But two creases that were there before are never merged,
-// since one designer's crease would vanish into another's.
+// Drawing over a crease adds nothing but its fold. Two creases that were there before are never
+// merged, since one designer's crease would vanish into another's.
 fn drop_duplicate(edit work: Workspace, id: CreaseId) {
   crease = work.pattern.creases.get(id) else return
   for other in work.creases_between(crease.from.vertex, crease.to.vertex) {
     if other == id { continue }
-    if work.is_newly_drawn(id) {
-      return work.apply(:crease_deleted(CreaseSubject { crease: id }))
-    }
+    if work.is_newly_drawn(id) { return sink_into(edit work, id, other) }
 
     if not work.is_newly_drawn(other) { fail Problem.overlap(Place { at: crease.from.at }) }
-    work.apply(:crease_deleted(CreaseSubject { crease: other }))
+    sink_into(edit work, other, id)
   }
+}
+
+// Deletes a line that was just drawn, and gives its mountain or valley to the crease under it.
+fn sink_into(edit work: Workspace, drawn: CreaseId, under: CreaseId) {
+  (line, crease) = (work.pattern.crease(drawn), work.pattern.crease(under))
+  if line.fold is not :unassigned {
+    fold = line.fold.joined(crease.fold)
+      else fail Problem.mixed_folds(Place { at: crease.segment().middle() })
+    work.assign(under, fold)
+  }
+
+  work.apply(:crease_deleted(CreaseSubject { crease: drawn }))
 }
 
 // Adds a vertex wherever one of these creases crosses another, and returns the creases to split.
