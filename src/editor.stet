@@ -21,9 +21,12 @@ pub type Anchor = vertex(VertexId) | at(Point)
 pub data AddVertex { at: Point }
 pub data MoveVertex { vertex: VertexId, to: Point }
 pub data AddCrease { from: Anchor, to: Anchor, fold: Fold? = none }
-pub data MoveCrease { crease: CreaseId, from: Anchor, to: Anchor }
 pub data Commit { creases: List<CreaseId> }
 pub data Assign { creases: List<CreaseId>, fold: Fold }
+
+// Only rebasing gives `joins`, which are the other pieces that the crease is laid in place of.
+pub data MoveCrease { crease: CreaseId, from: Anchor, to: Anchor, joins: List<CreaseId> = [] }
+pub MoveCrease is Json { skip joins }
 
 pub type Op =
   | add_vertex(AddVertex)
@@ -61,7 +64,7 @@ pub fn perform(before: Pattern, ops: [Op], take budget: Budget = Budget()) -> Wo
     }
 
     check_known(before, op)  // What the edit adds can't be named, since its ids would be guesses.
-    carry_out(edit work, op)
+    carry_out(edit work, op, before)
   }
 
   splitting.settle(edit work)
@@ -118,7 +121,7 @@ fn check_known(pattern: Pattern, op: Op) {
   }
 }
 
-fn carry_out(edit work: Workspace, op: Op) {
+fn carry_out(edit work: Workspace, op: Op, before: Pattern) {
   // An earlier operation may have deleted what this one names. Deleting it again is harmless, and
   // happens when a selection has both a vertex and its creases.
   check_known(work.pattern, op) catch problem {
@@ -148,11 +151,30 @@ fn carry_out(edit work: Workspace, op: Op) {
     :move_crease(move) => {
       (from, to) = find_ends(edit work, move.from, move.to)
       work.apply(:crease_moved(Link { crease: move.crease, from, to }))
+      work.assign(move.crease, joined_fold(move, work.pattern, before))
     }
     :delete_crease(delete) => work.apply(:crease_deleted(delete))
     :commit(commit) => commit_creases(edit work, commit.creases)
     :assign(assign) => for crease in assign.creases { work.assign(crease, assign.fold) }
   }
+}
+
+// A mixed piece is pointed out where it lay before the edit, which is where its author can see it.
+fn joined_fold(move: MoveCrease, pattern: Pattern, before: Pattern) -> Fold {
+  // No piece's mountain or valley is lost.
+  claim if succeeds {
+    every piece in move.joins + [move.crease] {
+      pattern.creases.row(piece) is some(row) and (row.fold == result or row.fold is :unassigned)
+    }
+  }
+
+  var fold = pattern.crease(move.crease).fold
+  for piece in move.joins {
+    fold = fold.joined(pattern.crease(piece).fold)
+      else fail Problem.mixed_folds(Place { at: before.crease(piece).segment().middle() })
+  }
+
+  fold
 }
 
 fn commit_creases(edit work: Workspace, creases: [CreaseId]) {

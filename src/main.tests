@@ -479,6 +479,9 @@ test "a bad line closes the connection, and the lines after it aren't run" {
     bad_line = each(
       edit_line(1, [add_vertex(-1, 0)]),
       edit_line(0, []),
+      edit_line(1, [
+        `{"op":"move_crease","crease":3,"from":{"vertex":1},"to":{"vertex":2},"joins":[]}`,
+      ]),
       `{"type":"hello","name":"x"}`,
       "fold",
     )

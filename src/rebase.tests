@@ -873,6 +873,46 @@ test "commits and assignments don't conflict with each other" {
   expect race([assign([across], :valley)], [commit([across])]) == "0,50-100,50V"
 }
 
+// ## Laying pieces that have folds
+
+// The pieces that `upright` cuts the crease into.
+const left_piece = CreaseId(10)
+const right_piece = CreaseId(11)
+
+// Bob has cut the crease, and Ann has made this edit of its pieces as revision 3.
+fn with_folds(ops: [Op]) -> Session {
+  var session = after_bob([[upright()]])
+  expect send(edit session, "ann", 2, ops) is none
+  session
+}
+
+test "pieces that are laid as one take the mountain or valley that any of them had" {
+  (op, expected) = each(
+    (move_vertex(right, 100, 80), "0,50-50,65M 50,0-50,50 50,50-50,65 50,65-50,100 50,65-100,80M"),
+    (move_crease(across, 60, 0, 60, 100), "50,0-50,50 50,50-50,100 60,0-60,100M"),
+  )
+  for pieces in [[left_piece][..], [right_piece][..], [left_piece, right_piece][..]] {
+    var session = with_folds([assign(pieces, :mountain)])
+    expect ann_sends(edit session, 1, [op]) == expected
+  }
+}
+
+test "a mountain and a valley can't be laid as one, unless the edit has assigned them anew" {
+  op = each(move_vertex(right, 100, 80), move_crease(across, 60, 0, 60, 100))
+  var session = with_folds([assign([left_piece], :mountain), assign([right_piece], :valley)])
+  expect send(edit session, "ann", 1, [op]) == :mixed_folds(problem.Place { at: spot(75, 50) })
+  expect send(edit session, "ann", 1, [assign([across], :valley), op]) is none
+  expect not picture(session.pattern).contains("M")
+}
+
+test "a conflict comes before mixed folds, whichever operation has it" {
+  op = each(move_crease(across, 60, 0, 60, 100), folded_line(0, 50, 50, 50, :valley))
+  var session = with_folds([assign([left_piece], :mountain), assign([right_piece], :valley)])
+  _ = send(edit session, "bob", 3, [line(0, 50, 50, 50)])
+  expect ann_sends(edit session, 1, [op, move_vertex(left, 0, 30)])
+    == "crease 3 was drawn over by bob in revision 4"
+}
+
 // ## Saved histories
 
 test "a history that was saved without backgrounds shows the same races" {
