@@ -151,7 +151,8 @@ fn carry_out(edit work: Workspace, op: Op, before: Pattern) {
     :move_crease(move) => {
       (from, to) = find_ends(edit work, move.from, move.to)
       work.apply(:crease_moved(Link { crease: move.crease, from, to }))
-      work.assign(move.crease, joined_fold(move, work.pattern, before))
+      fold = joined_fold(move, work.pattern, before)
+      if fold != work.pattern.crease(move.crease).fold { work.assign(move.crease, fold) }
     }
     :delete_crease(delete) => work.apply(:crease_deleted(delete))
     :commit(commit) => commit_creases(edit work, commit.creases)

@@ -3,7 +3,9 @@ import sim
 import ./budget { Budget }
 import ./editor { MoveCrease, Op }
 import ./geometry { Point }
-import ./helpers { commit, delete_crease, delete_vertex, dot, line, move_crease, move_vertex, spot }
+import ./helpers {
+  assign, commit, delete_crease, delete_vertex, dot, line, move_crease, move_vertex, spot,
+}
 import ./ids { CreaseId, VertexId }
 import ./news
 import ./rebase { rebase }
@@ -98,6 +100,7 @@ fn Stale.every_op(self) -> List<Op> {
   vertices.map(vertex => move_vertex(vertex, 50, 50))
     + vertices.map(delete_vertex)
     + [move_crease(@crease, 0, 50, 100, 50), delete_crease(@crease), commit([@crease])]
+    + [assign([@crease], :valley)]
 }
 
 test "no operation takes memory by the square to rebase, however often an edit repeats it" {

@@ -9,6 +9,7 @@ pub data Background {
   lifted: List<Link> = [],  // The ends that each crease had before it was laid elsewhere.
   straightened: List<Run> = [],  // Each was merged into its first piece, to follow a moved vertex.
   recommitted: List<CreaseId> = [],  // It committed these, though they were committed already.
+  reassigned: List<CreaseId> = [],  // It gave these the folds that they had. It split none of them.
 }
 
 // The lists are frozen so that every connection can send a revision without a copy.
@@ -21,7 +22,8 @@ pub data Revision {
 
 pub const default_capacity = 500_000
 
-// `size` counts the revisions that are kept, their changes, and the creases that they recommitted.
+// `size` counts the revisions that are kept, their changes, and the creases that they recommitted
+// or reassigned.
 pub type History {
   revisions: store.Table<Int, Revision> = store.Table(),
   pub readonly latest: RevisionNumber = 0,
@@ -61,4 +63,6 @@ pub fn History.add(edit self, take revision: Revision, capacity: Size) {
   }
 }
 
-fn Revision.size(self) -> Int { 1 + @changes.size + @background.recommitted.size }
+fn Revision.size(self) -> Int {
+  1 + @changes.size + @background.recommitted.size + @background.reassigned.size
+}

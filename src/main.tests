@@ -414,6 +414,42 @@ test "a drawn line's fold is broadcast, and the opposite one can't be drawn over
   })
 }
 
+test "a second assignment changes nothing, and protects the crease after a restart too" {
+  with_server(() => {
+    start_across()
+    _ = send("bob", edit_line(1, [assign("3", "valley")], base: 1))
+    expect send("ann", edit_line(2, [assign("3", "valley")], base: 1))[1..]
+      == [`{"type":"revision","revision":3,"author":"ann","number":2,"changes":[]}`, accepted(2, 3)]
+
+    power_loss()
+    start([])
+
+    _ = join("after", "bob")
+    expect send("after", edit_line(2, [`{"op":"delete_crease","crease":3}`], base: 2)) == [
+      `{"type":"rejected","number":2,"problem":{"kind":"conflict","item":{"crease":3},`
+        + `"event":"assigned","revision":3,"author":"ann"},`
+        + `"message":"crease 3 was assigned by ann in revision 3"}`,
+    ]
+  })
+}
+
+test "of two designers who choose opposite folds at once, one is told of the conflict" {
+  with_server(() => {
+    start_across()
+    (names, folds) = (["bob", "cy"], ["mountain", "valley"])
+    _ = join("cy", "cy")
+    answers = simulate(only: [], () => {
+      tasks.map_index(2, i => {
+        send(names[i], edit_line(1, [assign("3", folds[i])], base: 1)).last() else "no answer"
+      })
+    })
+
+    winner = answers.find(accepted(1, 2)) else panic("neither was accepted")
+    expect answers[1 - winner].contains("crease 3 was assigned by {names[winner]} in revision 2")
+    expect join("late", "late")[1].ends_with("\"fold\":\"{folds[winner]}\"}]}")
+  })
+}
+
 test "a fold can only be mountain, valley or unassigned" {
   with_server(() => {
     start_across()

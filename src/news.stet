@@ -36,7 +36,8 @@ pub type News {
   events: Map<(Item, Event), Conflict> = Map(),
   indirect_events: Map<(CreaseId, Event), Conflict> = Map(),
   merged_events: Map<(CreaseId, Event), Conflict> = Map(),
-  laid: Set<CreaseId> = Set(),  // by move_crease, or to follow a drag straight
+  assignments: Map<CreaseId, Conflict> = Map(),  // the latest of someone else's, for each piece
+  laid: Set<CreaseId> = Set(),                   // by move_crease, or to follow a drag straight
   laid_by_author: Set<CreaseId> = Set(),
 
   // The creases that drags have joined only in part, and the known ends of them all. There's no
@@ -82,6 +83,7 @@ pub fn since(history: History, base: RevisionNumber, reader: Author, pattern: Pa
     revision = history.get(number) else panic("the base was checked")
     source = Source { revision: number, author: revision.author, is_own: revision.author == reader }
     news.read_revision(revision, source)
+    for piece in revision.background.reassigned { news.note_assignment(piece, source) }
   }
 
   news.finish(pattern)
@@ -276,6 +278,17 @@ pub fn News.find_merged(self, crease: CreaseId, event: Event) -> Conflict? {
   @merged_events.get((@origin(crease), event))
 }
 
+// Returns the latest time that someone assigned this very piece, or a crease that it came from.
+pub fn News.find_assignment(self, piece: CreaseId) -> Conflict? { @assignments.get(piece) }
+
+// Tells of a piece's assignment to an author who named this crease. If the piece was another crease
+// at the time, then what happened to theirs was the drag that joined them.
+pub fn News.retell_assignment(self, assignment: Conflict, named: CreaseId) -> Conflict {
+  if assignment.item == :crease(@origin(named)) { return @retell(assignment, :crease(named)) }
+  if assignment.item == :crease(named) { return assignment }
+  @find_indirect(named, :moved) else assignment
+}
+
 // Returns the latest time that someone's drag of the vertex moved only an end piece of a crease
 // that the author knows whole.
 pub fn News.find_bend(self, vertex: VertexId) -> Conflict? { @bends.get(vertex) }
@@ -303,8 +316,8 @@ fn News.read_revision(edit self, revision: Revision, source: Source) {
     if change is :crease_deleted(deleted) { @note_pulls(deleted.crease) }
   }
 
-  // Clients are told that a straightened crease was moved and its other pieces deleted. But all
-  // that its author did was to drag it.
+  // Clients are told that a straightened crease was moved and its other pieces deleted, and it may
+  // have taken their fold as it moved. But all that its author did was to drag it.
   for done, change in revision.changes.value {
     invariant @has_read(old self, revision, done, source)
 
@@ -313,6 +326,10 @@ fn News.read_revision(edit self, revision: Revision, source: Source) {
         _ = @lift(link.crease)
         @lay(link, source)
       }
+      :crease_assigned(assigned)
+        if merged_into.has(assigned.crease)
+          and revision.changes.value.get(done - 1) is some(:crease_moved(link))
+          and link.crease == assigned.crease => {}
       :crease_deleted(deleted) if merged_into.has(deleted.crease) =>
         @merge(deleted.crease, merged_into[deleted.crease], source)
       else => @read(change, source)
@@ -393,7 +410,7 @@ fn News.read(edit self, change: Change, source: Source) {
     }
     :crease_split(split) => @read_split(split, source)
     :crease_deleted(deleted) => @read_deletion(deleted.crease, source)
-    :crease_assigned(_) => {}
+    :crease_assigned(assigned) => @note_assignment(assigned.crease, source)
   }
 }
 
@@ -439,6 +456,7 @@ fn News.merge(edit self, piece: CreaseId, kept: CreaseId, source: Source) {
     @merged_events[(whole, :redrawn)] = drawing
   }
 
+  @pass_on_assignment(piece, kept)
   @remains_of(part).pieces.swap_remove(piece)
   if @remains_of(part).pieces.is_empty() {
     // The smaller set is added to the larger, or a chain of merges would copy it at every step.
@@ -475,6 +493,7 @@ fn News.read_split(edit self, split: Split, source: Source) {
 
     @added.add(:crease(piece.crease))
     @origins[piece.crease] = origin
+    @pass_on_assignment(crease, piece.crease)
     @lay(piece, source, is_cut: true)
     @remains_of(origin).pieces.add(piece.crease)
     if index > 0 {
@@ -534,6 +553,20 @@ fn News.note_pulls(edit self, piece: CreaseId) {
     had_more = @remains.get(crease) is some(left)
       and (left.pieces.size > 1 or left.shrunk_in > move.revision)
     @pulls.push(Pull { vertex, move, crease, is_piece: span.is_cut or had_more })
+  }
+}
+
+fn News.note_assignment(edit self, piece: CreaseId, source: Source) {
+  if source.is_own { return }
+  item = Item.crease(@origin(piece))
+  @note(item, :assigned, source)
+  @assignments[piece] = @events[(item, :assigned)]
+}
+
+fn News.pass_on_assignment(edit self, piece: CreaseId, heir: CreaseId) {
+  assignment = @assignments.get(piece) else return
+  if assignment.revision > (@assignments.get(heir)?.revision else 0) {
+    @assignments[heir] = assignment
   }
 }
 

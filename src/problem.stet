@@ -22,6 +22,7 @@ pub table Event | phrase: Str {
   committed     | "committed"
   joined        | "given a crease"
   redrawn       | "drawn over"
+  assigned      | "assigned"
 }
 
 pub data Conflict { item: Item, event: Event, revision: RevisionNumber, author: Author }

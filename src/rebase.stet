@@ -169,7 +169,7 @@ fn runs_to_straighten(
 
 // A split crease that follows its end is laid anew, so it conflicts as move_crease does.
 fn refuse_following(crease: CreaseId, news: News) {
-  refuse_if(news, :crease(crease), [:deleted, :moved, :committed])
+  refuse_if(news, :crease(crease), [:deleted, :moved, :committed, :assigned])
   refuse_if_indirect(news, crease, [:moved, :redrawn])
 }
 
@@ -230,7 +230,7 @@ fn rebase_one(
     }
     :move_crease(move) => {
       for item in op.items() { refuse_if(news, item, [:deleted]) }
-      refuse_if(news, :crease(move.crease), [:moved, :committed])
+      refuse_if(news, :crease(move.crease), [:moved, :committed, :assigned])
 
       // The crease is whole again where it's laid, so the first piece stands for all of them. If
       // the edit has deleted one, that goes first, and the editor refuses to lay it.
@@ -245,7 +245,9 @@ fn rebase_one(
     }
     :assign(assign) => {
       for item in op.items() { refuse_if(news, item, [:deleted, :moved]) }
-      [:assign(Assign { ..assign, creases: all_pieces(assign.creases, news) })]
+      pieces = all_pieces(assign.creases, news)
+      refuse_overruling(assign, pieces, news, pattern)
+      [:assign(Assign { ..assign, creases: pieces })]
     }
   }
 }
@@ -257,6 +259,17 @@ fn all_pieces(creases: [CreaseId], news: News) -> List<CreaseId> {
 
   origins = Set.of(creases.map(crease => news.origin(crease)))
   origins.keys().flat_map(origin => news.pieces(origin))
+}
+
+// An assignment can't change a piece that someone else has assigned unseen.
+fn refuse_overruling(assign: Assign, pieces: [CreaseId], news: News, pattern: Pattern) {
+  for piece in pieces {
+    theirs = news.find_assignment(piece) else continue
+    if pattern.crease(piece).fold == assign.fold { continue }
+    named = assign.creases.first_where(crease => news.origin(crease) == news.origin(piece))
+      else panic("each piece comes from a crease that was named")
+    fail Problem.conflict(news.retell_assignment(theirs, named))
+  }
 }
 
 fn is_at_any(piece: CreaseId, vertices: Set<VertexId>, pattern: Pattern) -> Bool {
@@ -295,7 +308,7 @@ fn rebase_vertex_deletion(
     }
 
     if moved_creases.has(origin) { continue }
-    refuse_if(news, :crease(origin), [:added, :moved, :committed])
+    refuse_if(news, :crease(origin), [:added, :moved, :committed, :assigned])
 
     // A crease that ended here goes whole, even if it has been split since. Many of its pieces may
     // have been laid to this vertex, so it's only listed for the first.
@@ -315,7 +328,10 @@ fn creases_taken_by(vertex: VertexId, news: News, pattern: Pattern) -> List<Crea
 
 fn rebase_crease_deletion(crease: CreaseId, news: News) -> List<Op> {
   pieces = news.pieces(crease)
-  if not pieces.is_empty() { refuse_if(news, :crease(crease), [:moved, :committed]) }
+  if not pieces.is_empty() {
+    refuse_if(news, :crease(crease), [:moved, :committed, :assigned])
+  }
+
   pieces.map(piece => Op.delete_crease(CreaseSubject { crease: piece }))
 }
 
@@ -333,9 +349,12 @@ fn refuse_indirect(op: Op, news: News, pattern: Pattern) {
     :move_vertex(move) => for (piece, crease) in pattern.creases_at(move.vertex) {
       origin = news.origin(piece)
       if news.is_end_of_mixed(origin, move.vertex) { refuse_following(origin, news) }
-      if not crease.is_committed { continue }
-      refuse_if(news, :crease(origin), [:committed])
-      if news.find_merged(piece, :committed) is some(conflict) { fail Problem.conflict(conflict) }
+      if crease.is_committed {
+        refuse_if(news, :crease(origin), [:committed])
+        if news.find_merged(piece, :committed) is some(conflict) { fail Problem.conflict(conflict) }
+      }
+
+      if news.find_assignment(piece) is some(conflict) { fail Problem.conflict(conflict) }
     }
     :delete_vertex(delete) => for crease in creases_taken_by(delete.vertex, news, pattern) {
       refuse_if_indirect(news, crease, [:moved, :redrawn])

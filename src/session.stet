@@ -178,6 +178,7 @@ fn Session.try_out(self, author: Author, request: Edit) -> (Workspace, Backgroun
     lifted: work.lifted,
     straightened: rebased.straightened,
     recommitted: recommitted_by(rebased.ops, @pattern),
+    reassigned: work.reassigned.keys(),
   }
 
   (work, background)

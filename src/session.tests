@@ -1,7 +1,7 @@
 import ./editor { AddVertex }
 import ./geometry { Point }
-import ./helpers { commit, line, move_crease }
-import ./pattern { CreaseSubject }
+import ./helpers { assign, commit, line, move_crease }
+import ./pattern { CreaseSubject, Fold }
 
 fn add_vertex(number: Int, x: Int) -> Edit {
   Edit { number, base: 0, ops: [:add_vertex(AddVertex { at: Point { x, y: 0 } })] }
@@ -82,6 +82,18 @@ test "a second commit takes up room in the history, once for each crease" {
   _ = session.submit("ann", Edit { number: 1, base: 0, ops: [line(0, 0, 100, 100)] })
   for number in 2..=6 {
     _ = session.submit("ann", Edit { number, base: number - 1, ops: twice }, history_capacity: 4)
+  }
+
+  expect session.history.latest == 6 and session.history.oldest_base == 4
+}
+
+test "an assignment takes up the same room in the history, whether or not it changes anything" {
+  var session = Session {}
+  folds: [Fold; 2] = [:valley, each(Fold.valley, Fold.mountain)]
+  _ = session.submit("ann", Edit { number: 1, base: 0, ops: [line(0, 0, 100, 100)] })
+  for number in 2..=6 {
+    ops: List<Op> = [assign([CreaseId(3)], folds[number % 2])]
+    _ = session.submit("ann", Edit { number, base: number - 1, ops }, history_capacity: 4)
   }
 
   expect session.history.latest == 6 and session.history.oldest_base == 4

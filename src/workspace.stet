@@ -9,8 +9,9 @@ import ./replica
 pub type Workspace {
   pub readonly pattern: Pattern,
   pub readonly changes: List<Change> = [],
-  pub readonly lifted: List<Link> = [],          // The ends that each moved crease had.
-  pub readonly refolded: Set<VertexId> = Set(),  // Those whose committed creases were altered.
+  pub readonly lifted: List<Link> = [],            // The ends that each moved crease had.
+  pub readonly refolded: Set<VertexId> = Set(),    // Those whose committed creases were altered.
+  pub readonly reassigned: Set<CreaseId> = Set(),  // Those that were given the folds they had.
   pub readonly budget: Budget,
   newly_drawn: Set<CreaseId> = Set(),
   pub readonly start: ProofOnly<Pattern>,
@@ -46,13 +47,22 @@ pub fn Workspace.apply(edit self, take change: Change) {
     for piece in split.pieces { @newly_drawn.add(piece.crease) }
   }
 
+  if change is :crease_split(split) and @reassigned.swap_remove(split.crease) {
+    for piece in split.pieces { @reassigned.add(piece.crease) }
+  }
+
   @refolded.extend(@pattern.refolded_by(change))
   @pattern.apply(change)
   @changes.push(change)
 }
 
+// An assignment is its author's work even where it changes nothing.
 pub fn Workspace.assign(edit self, crease: CreaseId, fold: Fold) {
-  if @pattern.crease(crease).fold != fold { @apply(:crease_assigned(Assignment { crease, fold })) }
+  if @pattern.crease(crease).fold == fold {
+    @reassigned.add(crease)
+  } else {
+    @apply(:crease_assigned(Assignment { crease, fold }))
+  }
 }
 
 fn Workspace.cost(self, change: Change) -> Int {
