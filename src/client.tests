@@ -60,9 +60,9 @@ pub fn Replica.follow(edit self, change: Change, author: Str, revision: Int) -> 
       dragged = @lines_at(placed.vertex)
       for id in dragged { @lines[id].marks.push(moved) }
 
-      // Anyone may drag a draft, but a commit approves a line where it lies.
+      // Anyone may drag a draft, but a commit or an assignment is of a line where it lies.
       return marks.filter(it => it.event is not :joined)
-        + dragged.flat_map(id => @lines[id].marks.filter(it => it.event is :committed))
+        + dragged.flat_map(id => @lines[id].marks.filter(it => it.event is :committed | :assigned))
     }
     :vertex_deleted(deleted) => {
       gone = @dots.swap_remove(deleted.vertex) else panic("no vertex")
@@ -105,9 +105,19 @@ pub fn Replica.follow(edit self, change: Change, author: Str, revision: Int) -> 
       line = @lines[committed.crease]
       marks = line.marks + [Mark { ..added, event: :committed }]
       @lines[committed.crease] = Line { ..line, is_committed: true, marks }
-      return line.marks.filter(it => it.event is not :redrawn)
+      return line.marks.filter(it => it.event is not :redrawn | :assigned)
     }
-    :crease_assigned(assigned) => @lines[assigned.crease].fold = assigned.fold
+    :crease_assigned(assigned) => {
+      edit line = @lines[assigned.crease]
+      was = replace(edit line.fold, assigned.fold)
+      expect was != assigned.fold
+      if line.layings.any(laying => laying.revision == revision)
+          and not line.mergers.any(it => it.mark.revision == revision) {
+        line.marks.push(Mark { ..added, event: :assigned })
+      }
+
+      if was is not :unassigned { return line.marks.filter(it => it.event is :assigned) }
+    }
     :crease_split(split) => {
       line = @remove(split.crease)
       joints = split.pieces[1..].map(piece => Joint { revision, vertex: piece.from })
@@ -135,6 +145,9 @@ pub fn Replica.follow(edit self, change: Change, author: Str, revision: Int) -> 
       if line.marks.has(added) {
         for id in @lines_at(line.from).filter(id => @lines[id].ends_at(line.to)) {
           @lines[id].marks.push(Mark { ..added, event: :redrawn })
+          if line.fold is not :unassigned {
+            @lines[id].marks.push(Mark { ..added, event: :assigned })
+          }
         }
       }
 
@@ -145,13 +158,11 @@ pub fn Replica.follow(edit self, change: Change, author: Str, revision: Int) -> 
   []
 }
 
-// A commit is work on all of each crease that it names, whether or not that changes anything. Call
-// it before the changes.
-pub fn Replica.approve(edit self, creases: [CreaseId], author: Str, revision: Int) {
+// A commit or an assignment is work on all of each crease that it names, whether or not that
+// changes anything. Call it before the changes.
+pub fn Replica.approve(edit self, creases: [CreaseId], mark: Mark) {
   for id in @lines.keys() {
-    if creases.any(crease => @lines[id].lineage.has(crease)) {
-      @lines[id].marks.push(Mark { author, revision, event: :committed })
-    }
+    if creases.any(crease => @lines[id].lineage.has(crease)) { @lines[id].marks.push(mark) }
   }
 }
 

@@ -25,6 +25,8 @@ pub data Expected {
   conflicts: List<Conflict> = [],
   mistake: Problem? = none,
   straightened: List<List<CreaseId>> = [],
+  laid_as: Map<CreaseId, CreaseId> = Map(),  // the stroke that each laid piece has become
+  mixed: List<CreaseId> = [],                // pieces that can't be laid as one
 }
 
 // Of the copies at each revision, `seen` is the one at the base, and `now` is the latest. `laid`
@@ -171,7 +173,7 @@ fn Reading.mind_partly_joined(edit self, vertex: VertexId) {
   joined = @partly_joined_at(vertex)
   for crease in @now.lines_at(vertex).flat_map(id => @known_as(@now.lines[id])) {
     if joined.has(crease) {
-      @mind_crease(crease, [:deleted, :moved, :committed, :redrawn])
+      @mind_crease(crease, [:deleted, :moved, :committed, :redrawn, :assigned])
     }
   }
 }
@@ -234,13 +236,13 @@ fn Reading.carry_out(edit self, op: Op) {
         from,
         to,
         is_committed: false,
-        fold: :unassigned,
+        fold: add.fold else :unassigned,
         is_new: true,
       }
     }
     :move_crease(move) => {
       @mind_anchors([move.from, move.to])
-      @mind_crease(move.crease, [:deleted, :moved, :committed, :redrawn])
+      @mind_crease(move.crease, [:deleted, :moved, :committed, :redrawn, :assigned])
       pieces = @pieces(move.crease)
       if pieces.is_empty() or not @has_strokes(pieces) { return }
       (from, to) = @place_ends(move.from, move.to) else return
@@ -261,6 +263,10 @@ fn Reading.carry_out(edit self, op: Op) {
       if @has_strokes(pieces) {
         for piece in pieces { @out.strokes[piece].fold = assign.fold }
       }
+
+      for piece in pieces.filter(id => @now.lines[id].fold != assign.fold) {
+        @mind(:crease(crease), @now.lines[piece].marks, [:assigned])
+      }
     }
   }
 }
@@ -274,8 +280,11 @@ fn Reading.move_vertex(edit self, vertex: VertexId, to: Point) {
     @mind_partly_joined(vertex)
     @mind_drawn_over(vertex)
     for id in @now.lines_at(vertex) {
-      if not @now.lines[id].is_committed { continue }
-      for crease in @known_as(@now.lines[id]) { @mind_crease(crease, [:committed]) }
+      line = @now.lines[id]
+      for crease in @known_as(line) {
+        if line.is_committed { @mind_crease(crease, [:committed]) }
+        @mind(:crease(crease), line.marks, [:assigned])
+      }
     }
   }
 
@@ -284,7 +293,7 @@ fn Reading.move_vertex(edit self, vertex: VertexId, to: Point) {
 
 fn Reading.delete_crease(edit self, crease: CreaseId) {
   if @pieces(crease).is_empty() { return }
-  @mind_crease(crease, [:moved, :committed, :redrawn])
+  @mind_crease(crease, [:moved, :committed, :redrawn, :assigned])
   for piece in @pieces(crease) { @out.strokes.swap_remove(piece) }
 }
 
@@ -299,7 +308,7 @@ fn Reading.delete_vertex(edit self, vertex: VertexId) {
   @mind_vertex(vertex, [:moved, :joined])
   for id in @now.lines_at(vertex) {
     for crease in @known_as(@now.lines[id]) {
-      @mind_crease(crease, [:added, :moved, :committed, :redrawn])
+      @mind_crease(crease, [:added, :moved, :committed, :redrawn, :assigned])
 
       // A crease that ends here goes whole.
       if @laid.has(crease) or @joints(crease).has(vertex) { continue }
@@ -323,7 +332,7 @@ fn Reading.straighten_from(edit self, vertex: VertexId) {
     }
 
     for crease in known {
-      @mind_crease(crease, [:deleted, :moved, :committed, :redrawn])
+      @mind_crease(crease, [:deleted, :moved, :committed, :redrawn, :assigned])
     }
 
     if @followed.has(first) { continue }
@@ -370,8 +379,18 @@ fn Replica.cosine(self, from: VertexId, joint: VertexId, to: VertexId) -> F64 {
 // Replaces the pieces with one stroke.
 fn Reading.lay(edit self, pieces: [CreaseId], from: VertexId, to: VertexId) {
   is_committed = pieces.any(piece => @out.strokes[piece].is_committed)
-  fold = @out.strokes[pieces[0]].fold
-  for piece in pieces { @out.strokes.swap_remove(piece) }
+  folds = pieces.map(piece => @out.strokes[piece].fold)
+  if folds.has(:mountain) and folds.has(:valley) {
+    @note_mistake(:mixed_folds(Place { at: @now.dots[@now.lines[pieces[0]].from].at }))
+    @out.mixed.extend(pieces)
+  }
+
+  fold = folds.first_where(it => it is not :unassigned) else :unassigned
+  for piece in pieces {
+    @out.strokes.swap_remove(piece)
+    @out.laid_as[piece] = pieces[0]
+  }
+
   @out.strokes[pieces[0]] = Stroke { from, to, is_committed, fold }
 }
 

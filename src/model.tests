@@ -2,11 +2,12 @@
 // The checks are slow and plain, and use nothing of the server's geometry or its indexes.
 import random
 import ./client { distance, do_cross, Line, Mark, Replica, squared_distance, turn }
-import ./editor { Anchor, MoveCrease, MoveVertex, Op }
+import ./editor { AddCrease, Anchor, MoveCrease, MoveVertex, Op }
 import ./expected { Expected, Stroke }
 import ./geometry { Point }
-import ./helpers { commit, delete_crease, delete_vertex, dot, join }
+import ./helpers { assign, commit, delete_crease, delete_vertex, dot, join }
 import ./ids { CreaseId, VertexId }
+import ./pattern { Fold }
 import ./problem { Conflict, Problem }
 import ./session { Edit, Session }
 
@@ -19,8 +20,8 @@ fn expect_same(replica: Replica, session: Session) {
   for id, found in replica.dots { expect pattern.vertices.get(id) == found.at }
   for id, line in replica.lines {
     crease = pattern.crease(id)
-    expect (crease.from.vertex, crease.to.vertex, crease.is_committed)
-      == (line.from, line.to, line.is_committed)
+    expect (crease.from.vertex, crease.to.vertex, crease.is_committed, crease.fold)
+      == (line.from, line.to, line.is_committed, line.fold)
     expect (crease.from.at, crease.to.at) == (replica.dots[line.from].at, replica.dots[line.to].at)
   }
 }
@@ -177,18 +178,51 @@ fn gap(take bearings: List<F64>) -> F64 {
   (sums[0] - sums[1]).abs()
 }
 
+// Whether the ticket's rule on numbers allows these folds at a vertex.
+fn has_fair_counts(folds: [Fold]) -> Bool {
+  [mountains, valleys] =
+    [Fold.mountain, Fold.valley].map(fold => folds.count(it => it == fold)) else never
+  2 * max(mountains, valleys) <= folds.size + 2
+    and (folds.is_empty() or folds.has(:unassigned) or (mountains - valleys).abs() == 2)
+}
+
+// Whether creases with these bearings and folds would make the paper pass through itself.
+fn collides(rays: [(F64, Fold)]) -> Bool {
+  if rays.any(ray => ray.1 is :unassigned) { return false }
+  sorted = rays.sorted_by(ray => ray.0)
+  var folds = sorted.map(ray => ray.1)
+  var gaps =
+    List.filled_by(rays.size, i => (sorted.get(i + 1)?.0 else sorted[0].0 + 360.0) - sorted[i].0)
+  var turns = 0
+  while folds.size > 2 and turns < folds.size {
+    if folds[1] != folds[2] and gaps[1] <= min(gaps[0], gaps[2]) + 0.01 {
+      gaps = [gaps[0] + gaps[2] - gaps[1]] + gaps[3..]
+      folds.remove_range(1, 3)
+      turns = 0
+    } else {
+      gaps = gaps[1..] + gaps[..1]
+      folds = folds[1..] + folds[..1]
+      turns += 1
+    }
+  }
+
+  folds.size > 2
+}
+
 // Returns how many vertices inside the sheet have committed creases.
 fn expect_flat(replica: Replica) -> Int {
   var checked = 0
   for id, centre in replica.dots {
     if not is_inside(centre.at) { continue }
-    var bearings = List<F64>()
+    var rays = List<(F64, Fold)>()
     for _, line in replica.lines {
       if not line.is_committed or (line.from != id and line.to != id) { continue }
       far = replica.dots[if line.from == id { line.to } else { line.from }].at
-      bearings.push(bearing(centre.at, far))
+      rays.push((bearing(centre.at, far), line.fold))
     }
 
+    expect has_fair_counts(rays.map(ray => ray.1)) and not collides(rays)
+    bearings = rays.map(ray => ray.0)
     expect bearings.size % 2 == 0 and gap(bearings) < 0.010_001
     if not bearings.is_empty() { checked += 1 }
   }
@@ -199,11 +233,11 @@ fn expect_flat(replica: Replica) -> Int {
 // ## What each edit should do
 
 // Whether the point is on the stroke, or would be but for the bends that splitting leaves.
-fn Expected.is_on(self, stroke: Stroke, point: Point) -> Bool {
+fn Expected.is_on(self, stroke: Stroke, point: Point, slack: F64 = 1000.0) -> Bool {
   (a, b) = (@dots[stroke.from], @dots[stroke.to])
   length = distance(a, b)
-  F64(turn(a, b, point).abs()) <= 1000.0 * length
-    and max(distance(a, point), distance(b, point)) <= length + 1000.0
+  F64(turn(a, b, point).abs()) <= slack * length
+    and max(distance(a, point), distance(b, point)) <= length + slack
 }
 
 // The pattern is the expected one with its strokes split, and has nothing else.
@@ -244,6 +278,22 @@ fn expect_drawn(should: Expected, replica: Replica) {
   }
 }
 
+// Each line keeps the mountain or valley of the stroke that it's a piece of, and otherwise has that
+// of any new stroke that covers it. Only on an exact grid is it certain which ones do.
+fn expect_folds(should: Expected, replica: Replica, is_exact: Bool) {
+  drawn = should.strokes.values().filter(stroke => stroke.is_new)
+  for _, line in replica.lines {
+    ends = [line.from, line.to].map(end => replica.dots[end].at)
+    kept = line.lineage.filter_map(id => should.strokes.get(should.laid_as.get(id) else id)?.fold)
+    near = drawn.filter(stroke => ends.all(end => should.is_on(stroke, end)))
+    expect kept.has(line.fold) or near.any(stroke => stroke.fold == line.fold)
+
+    over =
+      near.filter(stroke => is_exact and ends.all(end => should.is_on(stroke, end, slack: 5.0)))
+    expect (kept + over.map(it => it.fold)).all(fold => fold == line.fold or fold is :unassigned)
+  }
+}
+
 fn Replica.connects(self, lines: [CreaseId], from: VertexId, to: VertexId) -> Bool {
   var reached: List<VertexId> = [from], done = 0
   while reached.get(done) is some(vertex) {
@@ -272,6 +322,25 @@ fn Expected.has(self, problem: Problem) -> Bool {
     :odd_creases(odd) =>
       is_inside(odd.at) and @bearings(odd.at).size == odd.count and odd.count % 2 == 1
     :unequal_angles(unequal) => is_inside(unequal.at) and gap(@bearings(unequal.at)) > 0.009
+    :wrong_fold_count(wrong) => {
+      folds = @rays(wrong.at).map(ray => ray.1)
+      is_inside(wrong.at)
+        and not has_fair_counts(folds)
+        and wrong.mountains == folds.count(it => it is :mountain)
+        and wrong.valleys == folds.count(it => it is :valley)
+    }
+    :paper_collides(collision) => {
+      rays = @rays(collision.at)
+      is_inside(collision.at) and has_fair_counts(rays.map(ray => ray.1)) and collides(rays)
+    }
+    :mixed_folds(place) => {
+      there = @strokes.values().filter(stroke => @is_on(stroke, place.at))
+      there.any(
+        drawn => drawn.is_new and there.any(under => {
+          [drawn.fold, under.fold].has(:mountain) and [drawn.fold, under.fold].has(:valley)
+        })
+      )
+    }
     else => false
   }
 }
@@ -292,21 +361,35 @@ fn Expected.crossings(self, stroke: Stroke) -> List<Point> {
 }
 
 // Returns the directions in which committed strokes leave the point.
-fn Expected.bearings(self, at: Point) -> List<F64> {
-  folds = @strokes.values().filter(stroke => stroke.is_committed and @is_on(stroke, at))
-  ends = folds.flat_map(stroke => [@dots[stroke.from], @dots[stroke.to]])
-  ends.filter(end => end != at).map(end => bearing(at, end))
+fn Expected.bearings(self, at: Point) -> List<F64> { @rays(at).map(ray => ray.0) }
+
+// The same, with their folds. An unassigned one has that of any line that's drawn over it there.
+fn Expected.rays(self, at: Point) -> List<(F64, Fold)> {
+  leaving = @strokes.values().filter(stroke => @is_on(stroke, at)).flat_map(stroke => {
+    [@dots[stroke.from], @dots[stroke.to]]
+      .filter(end => end != at)
+      .map(end => (bearing(at, end), stroke))
+  })
+
+  leaving.filter(it => it.1.is_committed).map(((way, _)) => {
+    along = leaving.filter(it => (it.0 - way).to_radians().cos() > 0.999_999_999)
+    (way, along.map(it => it.1.fold).first_where(fold => fold is not :unassigned) else :unassigned)
+  })
 }
 
-fn expect_fair(problem: Problem, should: Expected, is_exact: Bool) {
+fn expect_fair(problem: Problem, should: Expected, before: Replica, is_exact: Bool) {
   if not should.conflicts.is_empty() {
     expect problem is :conflict(conflict) and should.conflicts.has(conflict)
   } else if should.mistake is some(:unknown(_)) {
     expect problem is :unknown(_)
+  } else if should.mistake is some(:mixed_folds(_)) {
+    expect problem is :mixed_folds(place)
+      and should.mixed.any(id => { before.middle(before.lines[id]) == place.at })
   } else if should.mistake is some(mistake) {
     expect problem == mistake
   } else {
     expect problem is :too_close(_) | :overlap(_) | :odd_creases(_) | :unequal_angles(_)
+      or problem is :mixed_folds(_) | :wrong_fold_count(_) | :paper_collides(_)
     expect should.has(problem) or not is_exact
   }
 }
@@ -314,7 +397,13 @@ fn expect_fair(problem: Problem, should: Expected, is_exact: Bool) {
 // ## Random edits
 
 // Points are on a grid of 7 by 7, so that they often line up, and may be off by up to `jitter`.
-type Designer { rng: random.Rng, spacing: Int, jitter: Int, is_reworking: Bool }
+type Designer {
+  rng: random.Rng,
+  spacing: Int,
+  jitter: Int,
+  is_reworking: Bool,
+  has_folds: Bool = false,
+}
 
 fn Designer.coordinate(edit self) -> Int {
   min(@rng.below(7) * @spacing + @rng.below(@jitter + 1), 1_000_000_000)
@@ -350,6 +439,19 @@ fn Designer.op(edit self, seen: Replica) -> Op {
     9 | 10 => @slide(seen, seen.lines[crease])
     11 => join(:at(seen.dots[seen.lines[crease].to].at), :vertex(seen.lines[crease].from))
     else => edge_to_edge
+  }
+}
+
+// Returns the operation as it is, unless this designer uses folds. Then it may be an assignment
+// instead, and a line may have a fold.
+fn Designer.with_folds(edit self, op: Op, seen: Replica) -> Op {
+  if not @has_folds { return op }
+  fold = Fold.all[@rng.below(3)]
+  if @rng.below(3) == 0 and @rng.choice(seen.lines.keys()) is some(id) { return assign([id], fold) }
+  if op is :add_crease(add) and @rng.below(4) > 0 {
+    :add_crease(AddCrease { ..add, fold })
+  } else {
+    op
   }
 }
 
@@ -413,11 +515,16 @@ data Tally {
   straight_joints: Int = 0,
   straight_after_later_base: Int = 0,
   accepted_stale: Int = 0,
+  assigned_conflicts: Int = 0,
+  mixed_folds: Int = 0,
+  wrong_counts: Int = 0,
+  collisions: Int = 0,
 }
 
 // The server's state, the model's copy at each revision, and every edit that has been sent.
 type Game {
   is_exact: Bool,
+  has_folds: Bool = false,
   session: Session = Session.new(),
   replicas: List<Replica> = [Replica {}],
   sent: List<(Text, Edit, session.Answer)> = [],
@@ -433,13 +540,22 @@ fn Game.send(edit self, author: Str, base: Int, ops: List<Op>, edit tally: Tally
   answer = @session.submit(author, request)
   @sent.push((author, request, answer))
 
-  if answer is :handled(:rejected(problem)) { expect_fair(problem, should, @is_exact) }
+  if answer is :handled(:rejected(problem)) {
+    expect_fair(problem, should, @replicas[latest], @is_exact)
+  }
+
   match answer {
     :handled(:accepted(revision)) => {
       expect should.conflicts.is_empty() and should.mistake is none
       var replica = copy @replicas[latest]
       for op in ops {
-        if op is :commit(named) { replica.approve(named.creases, author, revision) }
+        if op is :commit(named) {
+          replica.approve(named.creases, Mark { author, revision, event: :committed })
+        }
+
+        if op is :assign(named) {
+          replica.approve(named.creases, Mark { author, revision, event: :assigned })
+        }
       }
 
       for pieces in should.straightened { replica.merge(pieces, author, revision) }
@@ -470,6 +586,7 @@ fn Game.send(edit self, author: Str, base: Int, ops: List<Op>, edit tally: Tally
       }
 
       expect_drawn(should, replica)
+      expect_folds(should, replica, @is_exact)
       expect_creases_only_meet_at_vertices(replica)
       tally.folded_vertices += expect_flat(replica)
       tally.accepted += 1
@@ -481,11 +598,15 @@ fn Game.send(edit self, author: Str, base: Int, ops: List<Op>, edit tally: Tally
       expect_true(conflict, @replicas[latest])
       if conflict.event is :deleted { @expect_deleted(conflict) }
       tally.conflicts += 1
+      if conflict.event is :assigned { tally.assigned_conflicts += 1 }
     }
     :handled(:rejected(:unknown(subject))) => {
       expect ops[..ops.size - 1].any(op => op is :delete_vertex(_) | :delete_crease(_))
       expect ops[1..].any(op => op.items().has(subject.item))
     }
+    :handled(:rejected(:mixed_folds(_))) => tally.mixed_folds += 1
+    :handled(:rejected(:wrong_fold_count(_))) => tally.wrong_counts += 1
+    :handled(:rejected(:paper_collides(_))) => tally.collisions += 1
     :handled(:rejected(problem)) => expect problem is not :too_large
     :skipped(_) => panic("it has the next number")
   }
@@ -508,7 +629,8 @@ fn play(take designer: Designer, rounds: Int, edit tally: Tally) {
     author = "designer-{if is_main { 0 } else { designer.rng.below(3) }}"
     base = max(game.latest() - designer.rng.below(6), 0)
     count = 1 + designer.rng.below(if designer.is_reworking { 3 } else { 2 })
-    ops = List.filled_by(count, _ => designer.op(game.replicas[base]))
+    seen = game.replicas[base]
+    ops = List.filled_by(count, _ => designer.with_folds(designer.op(seen), seen))
     game.send(author, base, ops, edit tally)
 
     (sender, earlier, first_answer) = game.sent[designer.rng.below(game.sent.size)]
@@ -519,8 +641,8 @@ fn play(take designer: Designer, rounds: Int, edit tally: Tally) {
 
 // One designer splits, commits and drags a crease from older and newer bases, which keeps merging
 // its pieces. It starts along the sheet's edge, where a piece can be committed by itself.
-fn play_alone(seed: u32, rounds: Int, edit tally: Tally) -> Game {
-  var game = Game { is_exact: true }, owner = designer(:reworked, seed)
+fn play_alone(seed: u32, rounds: Int, edit tally: Tally, has_folds: Bool = false) -> Game {
+  var game = Game { is_exact: true, has_folds }, owner = designer(:reworked, seed, has_folds)
   game.send("owner", 0, [helpers.line(0, 0, 100, 0)], edit tally)
   game.send("owner", 1, [dot(helpers.spot(50, 0))], edit tally)
   for _ in 0..rounds {
@@ -534,25 +656,53 @@ fn play_alone(seed: u32, rounds: Int, edit tally: Tally) -> Game {
       else => dot(seen.middle(seen.lines[crease]))
     }
 
-    game.send("owner", base, [op], edit tally)
+    game.send("owner", base, [owner.with_folds(op, seen)], edit tally)
   }
 
   game
 }
 
 // Two designers do everything that can be done to one crease, mostly from the latest base.
-fn play_together(seed: u32, rounds: Int, edit tally: Tally) -> Game {
-  var game = Game { is_exact: true }, hand = designer(:reworked, seed)
+fn play_together(seed: u32, rounds: Int, edit tally: Tally, has_folds: Bool = false) -> Game {
+  var game = Game { is_exact: true, has_folds }, hand = designer(:reworked, seed, has_folds)
   game.send("owner", 0, [helpers.line(0, 0, 100, 0), dot(helpers.spot(0, 70))], edit tally)
   for _ in 0..rounds {
     base = if hand.rng.below(4) == 0 { 1 + hand.rng.below(game.latest()) } else { game.latest() }
     seen = game.replicas[base]
     if seen.lines.is_empty() { break }
-    ops = List.filled_by(if hand.rng.below(4) == 0 { 2 } else { 1 }, _ => hand.meddle(seen))
+    ops = List.filled_by(
+      if hand.rng.below(4) == 0 { 2 } else { 1 },
+      _ => hand.with_folds(hand.meddle(seen), seen),
+    )
     game.send(if hand.rng.below(4) == 0 { "owner" } else { "guest" }, base, ops, edit tally)
   }
 
   game
+}
+
+// Two designers choose the folds of eight committed creases that meet in the middle, by assigning
+// them and by drawing over them. Now and then they delete two.
+fn play_star(seed: u32, rounds: Int, edit tally: Tally) {
+  var game = Game { is_exact: true }, hand = designer(:exact, seed, has_folds: true)
+  ends = [(100, 50), (100, 75), (100, 100), (0, 100), (0, 50), (0, 0), (100, 0), (100, 25)]
+  game.send("owner", 0, ends.map(((x, y)) => helpers.line(50, 50, x, y)), edit tally)
+  game.send("owner", 1, [helpers.commit_all(game.session.pattern)], edit tally)
+  for _ in 0..rounds {
+    base = max(game.latest() - hand.rng.below(2), 2)
+    seen = game.replicas[base]
+    ops = List.filled_by(2, _ => {
+      crease = hand.rng.choice(seen.lines.keys()) else panic("the star is never all deleted")
+      line = seen.lines[crease]
+      fold = Fold.all[hand.rng.below(2)]
+      match hand.rng.below(6) {
+        0 if seen.lines.size > 4 => delete_crease(crease)
+        1 => Op.add_crease(AddCrease { from: :vertex(line.from), to: :vertex(line.to), fold })
+        else => assign([crease], fold)
+      }
+    })
+
+    game.send("designer-{hand.rng.below(2)}", base, ops, edit tally)
+  }
 }
 
 // Tries each operation on each vertex and crease, from every base. A race that needs one of these
@@ -571,6 +721,7 @@ fn try_every_stale_edit(game: Game, author: Str, edit tally: Tally) {
     for crease, _ in seen.lines {
       lay = helpers.move_crease(crease, 0, 95, 45, 100)
       ops.extend([lay, delete_crease(crease), commit([crease])])
+      if game.has_folds { ops.extend(Fold.all.map(fold => assign([crease], fold))) }
     }
 
     for op in ops {
@@ -583,14 +734,14 @@ fn try_every_stale_edit(game: Game, author: Str, edit tally: Tally) {
 // With a small spacing or some jitter, things are about as far apart as the snap distance.
 type Style = exact | nearly_aligned | crowded | reworked
 
-fn designer(style: Style, seed: u32) -> Designer {
+fn designer(style: Style, seed: u32, has_folds: Bool = false) -> Designer {
   (spacing, jitter) = match style {
     :exact | :reworked => (166_666_667, 0)
     :nearly_aligned => (166_666_667, 250)
     :crowded => (150, 60)
   }
 
-  Designer { rng: random.new(seed), spacing, jitter, is_reworking: style is :reworked }
+  Designer { rng: random.new(seed), spacing, jitter, is_reworking: style is :reworked, has_folds }
 }
 
 test "every rule holds after any edits" (style: Style, seed: u32) {
@@ -682,4 +833,63 @@ test "every rule holds for every stale edit after any work of two" (seed: u32, i
   var tally = Tally {}
   game = play_together(seed, 10, edit tally)
   try_every_stale_edit(game, if is_owner { "owner" } else { "guest" }, edit tally)
+}
+
+// ## With mountains and valleys
+
+test "every rule holds after any edits with folds" (style: Style, seed: u32) {
+  set_time_limit(120s)
+  var tally = Tally {}
+  play(designer(style, seed, has_folds: true), 20, edit tally)
+}
+
+test "every rule holds through many short sessions, which race over folds" {
+  set_time_limit(120s)
+  var tally = Tally {}
+  style = each(Style.exact, Style.reworked)
+  for seed in 0..300 {
+    play(designer(style, u32(seed), has_folds: true), 12, edit tally)
+  }
+
+  expect tally.accepted > 1500 and tally.assigned_conflicts > 50 and tally.mixed_folds > 0
+}
+
+test "every rule holds while designers choose the folds at one vertex" {
+  set_time_limit(120s)
+  var tally = Tally {}
+  for seed in 0..40 { play_star(u32(seed), 40, edit tally) }
+  expect tally.accepted > 400 and tally.wrong_counts > 100 and tally.collisions > 20
+}
+
+test "every rule holds for every stale edit of a crease whose pieces have had folds" {
+  set_time_limit(120s)
+  var tally = Tally {}
+  seed = u32(each(0..60))
+  for game in [
+    play_alone(seed, 10, edit tally, has_folds: true),
+    play_together(seed, 7, edit tally, has_folds: true),
+  ] {
+    for author in ["owner", "guest"] { try_every_stale_edit(game, author, edit tally) }
+  }
+}
+
+test "every rule holds for every stale edit after any work with folds" (
+  seed: u32,
+  is_alone: Bool,
+  is_owner: Bool,
+) {
+  set_time_limit(120s)
+  var tally = Tally {}
+  game = if is_alone {
+    play_alone(seed, 14, edit tally, has_folds: true)
+  } else {
+    play_together(seed, 10, edit tally, has_folds: true)
+  }
+
+  try_every_stale_edit(game, if is_owner { "owner" } else { "guest" }, edit tally)
+}
+
+test "every rule holds where a mountain runs all but along an unassigned crease" {
+  var tally = Tally {}
+  play(designer(:reworked, 2227, has_folds: true), 14, edit tally)
 }
