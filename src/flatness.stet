@@ -29,6 +29,8 @@ pub spec fn directions_of(folds: [(CreaseId, Crease)], id: VertexId, at: Point) 
 }
 
 pub spec fn rays_of(folds: [(CreaseId, Crease)], id: VertexId, at: Point) -> [Ray] {
+  claim result.size == folds.size
+
   folds.map(((_, crease)) => {
     far_end = if crease.from.vertex == id { crease.to.at } else { crease.from.at }
     (angles.direction(at, far_end), crease.fold)

@@ -6,7 +6,12 @@ import ./pattern { Fold }
 pub type Ray = (Direction, Fold)
 
 // Sorts the rays around their vertex. No two different ones tie, so the creases' ids don't matter.
-pub fn in_order(rays: [Ray]) -> List<Ray> { rays.sorted_by(ray => (ray.0, Int(ray.1))) }
+pub fn in_order(rays: [Ray]) -> List<Ray> {
+  claim is_permutation(result, rays)
+  claim every i in 1..result.size { result[i - 1].0 <= result[i].0 }
+
+  rays.sorted_by(ray => (ray.0, Int(ray.1)))
+}
 
 pub type Verdict = flat | wrong_count(mountains: Size, valleys: Size) | collides
 
@@ -18,6 +23,11 @@ pub fn judge(rays: [Ray]) -> Verdict {
   }
 
   claim (result is :wrong_count(_, _)) == not (rays.is_empty() or has_right_counts(rays))
+
+  // A straight line can't turn from a mountain into a valley, and nothing else is wrong with one.
+  claim if rays is [(_, one), (_, other)] {
+    (result is :flat) == (one == other or one is :unassigned or other is :unassigned)
+  }
 
   mountains = rays.count(ray => ray.1 is :mountain)
   valleys = rays.count(ray => ray.1 is :valley)
@@ -58,10 +68,14 @@ fn fold_away(take ring: List<Sector>) -> Bool {
       continue
     }
 
+    spec unfolded = ring
+    prove range_list(0, ring.size).find_where(i => can_fold(ring, i)) == at
+    prove folds_away(ring) == folds_away(folded(ring, at))
     wrapped = max(at + 3 - ring.size, 0)
     ring[at] = (before + after - angle, before_fold)
     ring.remove_range(at + 1, at + 3 - wrapped)
     ring.remove_range(0, wrapped)
+    prove ring == folded(unfolded, at)
 
     // Of the angles that were passed over, only those near the new one need another look.
     at = max(at - wrapped - 2, 0)

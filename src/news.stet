@@ -83,7 +83,7 @@ pub fn since(history: History, base: RevisionNumber, reader: Author, pattern: Pa
     revision = history.get(number) else panic("the base was checked")
     source = Source { revision: number, author: revision.author, is_own: revision.author == reader }
     news.read_revision(revision, source)
-    for piece in revision.background.reassigned { news.note_assignment(piece, source) }
+    news.read_reassignments(revision.background.reassigned, source)
   }
 
   news.finish(pattern)
@@ -145,12 +145,14 @@ pub spec fn News.is_blank(self) -> Bool {
 
 // Whether the news has work that mustn't be undone, where rebasing will look for it.
 pub spec fn News.tells_of(self, item: Item, event: Event) -> Bool {
-  is_work = event is :moved or (item is :crease(_) and event is :added | :committed)
+  is_work = event is :moved or (item is :crease(_) and event is :added | :committed | :assigned)
   is_work and @has_noted(item, event) and @is_whole(item)
 }
 
 spec fn News.has_noted(self, item: Item, event: Event) -> Bool {
-  @events.has((item, event)) and (event is not :added or @added.has(item))
+  @events.has((item, event))
+    and (event is not :added or @added.has(item))
+    and (event is not :assigned or (item is :crease(crease) and @assignments.has(crease)))
 }
 
 spec fn News.keeps_notes_of(self, earlier: News) -> Bool {
@@ -348,6 +350,17 @@ fn News.read_recommits(edit self, creases: [CreaseId], source: Source) {
   for crease in creases {
     @note_unless_own(:crease(@origin(crease)), :committed, source)
   }
+}
+
+fn News.read_reassignments(edit self, pieces: [CreaseId], source: Source) {
+  claim @keeps_notes_of(old self) and @keeps_whole(old self)
+  claim every piece in pieces {
+    if not source.is_own and (old self).is_whole(:crease(piece)) {
+      @has_noted(:crease(piece), :assigned)
+    }
+  }
+
+  for piece in pieces { @note_assignment(piece, source) }
 }
 
 // A run can join several creases that the author knows. If it leaves some of one out, their ids no

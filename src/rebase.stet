@@ -6,7 +6,7 @@ import ./news { News }
 import ./pattern { CreaseSubject, Pattern, Run, VertexSubject }
 import ./problem { Event, Problem, Subject }
 import ./straightening
-import ./unseen { shifts_commit, takes }
+import ./unseen { drags, refolds, shifts_commit, takes }
 
 pub data Rebased { ops: List<Op>, straightened: List<Run> }
 
@@ -70,9 +70,12 @@ fn rebase_each(ops: [Op], edit news: News, pattern: Pattern, edit budget: Budget
     }
   }
 
+  claim if succeeds { spares_folds(result, old news, pattern) }
+
   var rebased = List<Op>(), moved_creases = Set<CreaseId>(), deleted_vertices = Set<VertexId>()
   for done, op in ops {
     invariant rebased.all(each => each is not :move_vertex(_) or ops.has(each))
+    invariant spares_folds(rebased, old news, pattern)
     invariant every item: Item, event: Event {
       if (old news).tells_of(item, event) {
         news.tells_of(item, event)
@@ -110,6 +113,12 @@ fn rebase_each(ops: [Op], edit news: News, pattern: Pattern, edit budget: Budget
   rebased
 }
 
+spec fn spares_folds(ops: [Op], news: News, pattern: Pattern) -> Bool {
+  every crease: CreaseId {
+    if news.tells_of(:crease(crease), :assigned) { not refolds(ops, crease, pattern) }
+  }
+}
+
 spec fn is_among(item: Item, creases: Set<CreaseId>) -> Bool {
   item is :crease(crease) and creases.has(crease)
 }
@@ -123,12 +132,23 @@ fn refuse_all_indirect(ops: [Op], news: News, pattern: Pattern) -> Set<VertexId>
     }
   }
 
+  claim every crease: CreaseId {
+    if succeeds and news.tells_of(:crease(crease), :assigned) { not drags(ops, crease, pattern) }
+  }
+
   var dragged = Set<VertexId>()
   for done, op in ops {
     invariant every crease: CreaseId {
       if news.tells_of(:crease(crease), :committed) {
         not shifts_commit(ops[..done], crease, pattern)
           and every vertex in dragged { pattern.fold_at(vertex, crease) is none }
+      }
+    }
+
+    invariant every crease: CreaseId {
+      if news.tells_of(:crease(crease), :assigned) {
+        not drags(ops[..done], crease, pattern)
+          and every vertex in dragged { not is_at(crease, vertex, pattern) }
       }
     }
 
@@ -142,6 +162,10 @@ fn refuse_all_indirect(ops: [Op], news: News, pattern: Pattern) -> Set<VertexId>
   }
 
   dragged
+}
+
+spec fn is_at(crease: CreaseId, vertex: VertexId, pattern: Pattern) -> Bool {
+  pattern.creases.row(crease) is some(row) and row.ends_at(vertex)
 }
 
 fn runs_to_straighten(
@@ -204,6 +228,8 @@ fn rebase_one(
     result.all(each => each is not :move_vertex(_) or each == op)
   }
 
+  claim if succeeds { spares_folds(result, news, pattern) }
+
   claim every item: Item, event: Event {
     if succeeds
         and news.tells_of(item, event)
@@ -263,6 +289,12 @@ fn all_pieces(creases: [CreaseId], news: News) -> List<CreaseId> {
 
 // An assignment can't change a piece that someone else has assigned unseen.
 fn refuse_overruling(assign: Assign, pieces: [CreaseId], news: News, pattern: Pattern) {
+  claim every piece in pieces {
+    if succeeds and news.tells_of(:crease(piece), :assigned) {
+      pattern.creases.row(piece)?.fold == assign.fold
+    }
+  }
+
   for piece in pieces {
     theirs = news.find_assignment(piece) else continue
     if pattern.crease(piece).fold == assign.fold { continue }
@@ -288,7 +320,7 @@ fn rebase_vertex_deletion(
   pattern: Pattern,
   moved_creases: Set<CreaseId>,
 ) -> List<Op> {
-  claim if succeeds { result.all(op => op is not :move_vertex(_)) }
+  claim if succeeds { result.all(op => op is not :move_vertex(_) | :assign(_)) }
   claim every item: Item, event: Event {
     if succeeds and news.tells_of(item, event) and not is_among(item, moved_creases) {
       not takes(result, item, pattern)
@@ -341,6 +373,12 @@ fn refuse_indirect(op: Op, news: News, pattern: Pattern) {
   claim every crease: CreaseId {
     if succeeds and op is :move_vertex(move) and news.tells_of(:crease(crease), :committed) {
       pattern.fold_at(move.vertex, crease) is none
+    }
+  }
+
+  claim every crease: CreaseId {
+    if succeeds and op is :move_vertex(move) and news.tells_of(:crease(crease), :assigned) {
+      not is_at(crease, move.vertex, pattern)
     }
   }
 

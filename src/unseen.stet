@@ -20,12 +20,17 @@ pub spec fn is_work_of_others(
     history.get(number) is some(revision)
       and revision.author != reader
       and (revision.changes.value.any(change => does(change, item, event))
-        or recommits(revision, item, event))
+        or recommits(revision, item, event)
+        or reassigns(revision, item, event))
   }
 }
 
 pub spec fn recommits(revision: Revision, item: Item, event: Event) -> Bool {
   item is :crease(crease) and event is :committed and revision.background.recommitted.has(crease)
+}
+
+pub spec fn reassigns(revision: Revision, item: Item, event: Event) -> Bool {
+  item is :crease(crease) and event is :assigned and revision.background.reassigned.has(crease)
 }
 
 pub spec fn does(change: Change, item: Item, event: Event) -> Bool {
@@ -34,6 +39,7 @@ pub spec fn does(change: Change, item: Item, event: Event) -> Bool {
     :crease_added(link) => item == :crease(link.crease) and event is :added
     :crease_moved(link) => item == :crease(link.crease) and event is :moved
     :crease_committed(subject) => item == :crease(subject.crease) and event is :committed
+    :crease_assigned(assigned) => item == :crease(assigned.crease) and event is :assigned
     else => false
   }
 }
@@ -61,6 +67,9 @@ pub spec fn is_piece(item: Item, pieces: [Link]) -> Bool {
 pub spec fn undoes(ops: [Op], item: Item, event: Event, pattern: Pattern) -> Bool {
   takes(ops, item, pattern)
     or (item is :crease(crease) and event is :committed and shifts_commit(ops, crease, pattern))
+    or (item is :crease(crease)
+      and event is :assigned
+      and (drags(ops, crease, pattern) or refolds(ops, crease, pattern)))
 }
 
 // Whether an operation would move or delete the item. A vertex takes its creases when it's deleted.
@@ -83,6 +92,25 @@ pub spec fn shifts_commit(ops: [Op], crease: CreaseId, pattern: Pattern) -> Bool
     op => op is :move_vertex(move)
       and is_elsewhere(move, pattern)
       and pattern.fold_at(move.vertex, crease) is not none
+  )
+}
+
+// Whether an operation would drag one of the crease's ends.
+pub spec fn drags(ops: [Op], crease: CreaseId, pattern: Pattern) -> Bool {
+  ops.any(
+    op => op is :move_vertex(move)
+      and is_elsewhere(move, pattern)
+      and pattern.creases.row(crease) is some(row)
+      and row.ends_at(move.vertex)
+  )
+}
+
+// Whether an operation would assign the crease another fold.
+pub spec fn refolds(ops: [Op], crease: CreaseId, pattern: Pattern) -> Bool {
+  ops.any(
+    op => op is :assign(assign)
+      and assign.creases.has(crease)
+      and pattern.creases.row(crease)?.fold != assign.fold
   )
 }
 
