@@ -25,16 +25,15 @@ pub spec fn is_flat_at(pattern: Pattern, id: VertexId) -> Bool {
 }
 
 pub spec fn directions_of(folds: [(CreaseId, Crease)], id: VertexId, at: Point) -> [Direction] {
-  rays_of(folds, id, at).map(ray => ray.0)
+  folds.map(((_, crease)) => direction_of(crease, id, at))
 }
 
 pub spec fn rays_of(folds: [(CreaseId, Crease)], id: VertexId, at: Point) -> [Ray] {
-  claim result.size == folds.size
+  folds.map(((_, crease)) => (direction_of(crease, id, at), crease.fold))
+}
 
-  folds.map(((_, crease)) => {
-    far_end = if crease.from.vertex == id { crease.to.at } else { crease.from.at }
-    (angles.direction(at, far_end), crease.fold)
-  })
+spec fn direction_of(crease: Crease, id: VertexId, at: Point) -> Direction {
+  angles.direction(at, if crease.from.vertex == id { crease.to.at } else { crease.from.at })
 }
 
 // Whether the list has each of the committed creases at the vertex once, and nothing else.
@@ -77,11 +76,13 @@ pub proof fn order_is_ignored(
   at: Point,
 ) {
   require are_folds_at(one, pattern, id), are_folds_at(other, pattern, id)
+  require one.size <= Size.max_items(), other.size <= Size.max_items()
   claim directions_of(one, id, at).sorted() == directions_of(other, id, at).sorted()
   claim layers.in_order(rays_of(one, id, at)) == layers.in_order(rays_of(other, id, at))
 
   // Each list has every fold once, so they only differ in their order.
   prove is_permutation(one, other)
-  prove is_permutation(rays_of(one, id, at), rays_of(other, id, at))
+
+  layers.has_one_order(rays_of(one, id, at), rays_of(other, id, at))
   prove is_permutation(directions_of(one, id, at), directions_of(other, id, at))
 }

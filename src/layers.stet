@@ -13,6 +13,17 @@ pub fn in_order(rays: [Ray]) -> List<Ray> {
   rays.sorted_by(ray => (ray.0, Int(ray.1)))
 }
 
+pub proof fn has_one_order(one: [Ray], other: [Ray]) {
+  require is_permutation(one, other), one.size <= Size.max_items(), other.size <= Size.max_items()
+  claim in_order(one) == in_order(other)
+
+  permutation_sorted(
+    in_order(one),
+    in_order(other),
+    (a, b) => a.0 < b.0 or (a.0 == b.0 and Int(a.1) < Int(b.1)),
+  )
+}
+
 pub type Verdict = flat | wrong_count(mountains: Size, valleys: Size) | collides
 
 // The rays have to be in order.
