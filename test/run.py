@@ -112,6 +112,10 @@ def line(x1, y1, x2, y2):
     return {"op": "add_crease", "from": {"at": point(x1, y1)}, "to": {"at": point(x2, y2)}}
 
 
+def assign(creases, fold):
+    return {"op": "assign", "creases": list(creases), "fold": fold}
+
+
 def random_op(rng, client):
     a, b = rng.randrange(SHEET), rng.randrange(SHEET)
     if not client.creases or rng.random() < 0.3:
@@ -123,7 +127,7 @@ def random_op(rng, client):
         {"op": "move_crease", "crease": crease, "from": {"vertex": vertex}, "to": {"at": point(a, b)}},
         {"op": "delete_crease", "crease": crease},
         {"op": "commit", "creases": [crease]},
-        {"op": "assign", "creases": [crease], "fold": rng.choice(["mountain", "valley", "unassigned"])},
+        assign([crease], rng.choice(["mountain", "valley", "unassigned"])),
     ])
 
 
@@ -190,6 +194,29 @@ def the_largest_pattern_is_drawn_committed_and_kept():
     stop_server()
 
 
+def the_largest_pattern_is_assigned_and_kept():
+    start_server("large")  # as the last test left it
+    cy, di = Client("cy"), Client("di")
+
+    def is_valley(a, b):  # Every other piece of each upright line is, so each vertex has one.
+        return a["x"] == b["x"] and round(min(a["y"], b["y"]) * 224 / SHEET) % 2 == 0
+
+    valleys = {crease for crease, (a, b, _) in cy.creases.items() if is_valley(cy.vertices[a], cy.vertices[b])}
+    ops = [assign(valleys, "valley"), assign(cy.creases.keys() - valleys, "mountain")]
+    assert cy.edit([assign(cy.creases, "mountain")]) == "wrong_fold_count"
+    same, other = di.prepare(ops), di.prepare([assign(di.creases, "unassigned")])
+    assert cy.edit(ops) == "accepted"
+    assert di.submit(same) == "accepted"
+    assert Counter(cy.folds.values()) == {"valley": len(valleys), "mountain": 100_000 - len(valleys)}
+
+    stop_server()
+    start_server("large")
+    di.expect_same_as(Client("latecomer"))
+    di.connect()
+    assert di.submit(other) == "conflict"
+    stop_server()
+
+
 def the_most_vertices_are_allowed():
     start_server("dotted")
     ann = Client("ann")
@@ -237,6 +264,7 @@ def the_longest_lines_are_answered():
 try:
     a_crowd_agrees_after_a_kill()
     the_largest_pattern_is_drawn_committed_and_kept()
+    the_largest_pattern_is_assigned_and_kept()
     the_most_vertices_are_allowed()
     a_stale_drag_across_a_large_grid_stays_straight()
     the_longest_lines_are_answered()
