@@ -1,6 +1,6 @@
 # Shared crease pattern session
 
-A TCP server where origami designers edit one crease pattern together. It rebases concurrent edits, splits creases where they cross, and rejects an edit whose committed creases wouldn't fold flat at some vertex.
+A TCP server where origami designers edit one crease pattern together. It rebases concurrent edits, splits creases where they cross, and rejects an edit whose committed creases wouldn't fold flat at some vertex, with their mountains and valleys. It checks each vertex by itself, and not that the whole sheet folds.
 
     stet build
     tmp/main --listen 127.0.0.1:7000 --data data
@@ -25,7 +25,7 @@ Each message is one line of JSON. Here `>` marks what the client sends. Ann draw
 ## The protocol
 The sheet is a square, and coordinates are whole numbers from 0 to 1,000,000,000. Things within 100 units of each other touch. The two alternating sums of angles may differ by 0.01 degrees.
 
-**Connecting.** Send `hello`, with a name of up to 64 letters, digits, `.`, `-` or `_`. You get `welcome`, a `snapshot`, and then every later `revision` in order. A snapshot replaces your copy, and you get another if you fall too far behind. Its vertices have `vertex` and `at`, and its creases have `crease`, `from`, `to` and `committed`.
+**Connecting.** Send `hello`, with a name of up to 64 letters, digits, `.`, `-` or `_`. You get `welcome`, a `snapshot`, and then every later `revision` in order. A snapshot replaces your copy, and you get another if you fall too far behind. Its vertices have `vertex` and `at`, and its creases have `crease`, `from`, `to`, `committed` and `fold`.
 
 **Editing.** An `edit` has a `number`, the `base` revision that you saw, and `ops`. Each name numbers its edits from 1 with no gaps, and a rejected edit uses up its number. You needn't wait for an answer before you send the next edit, but keep reading. After reconnecting, resend the edits that had no answer. One that had already arrived gets its first answer again.
 
@@ -34,12 +34,13 @@ An *end* below is `{"vertex":ID}`, or `{"at":POINT}` for the vertex at that poin
 | `op` | Members | Does | Conflicts if, since the base |
 |-|-|-|-|
 | `add_vertex` | `at` | Adds a vertex, unless one is there | |
-| `move_vertex` | `vertex`, `to` | Moves it, and its creases follow | It was deleted, or someone moved it, committed a crease at it, or drew over any of a crease that you knew to end there. If it's already at that point, the only conflict is that someone's drag of it `moved` just an end piece of a crease that you knew whole |
-| `delete_vertex` | `vertex` | Deletes it and its creases | Someone moved it, or added, moved, committed or drew over a crease that would go with it |
-| `add_crease` | the ends `from`, `to` | Adds a draft, wherever there's no crease yet | An end was deleted |
-| `move_crease` | `crease`, the ends `from`, `to` | Lays it between other ends | An end or any of the crease was deleted, or someone moved, committed or drew over it |
-| `delete_crease` | `crease` | Deletes it, and leaves its vertices | Someone moved, committed or drew over it |
+| `move_vertex` | `vertex`, `to` | Moves it, and its creases follow | It was deleted, or someone moved it, committed or assigned a crease at it, or drew over any of a crease that you knew to end there. If it's already at that point, the only conflict is that someone's drag of it `moved` just an end piece of a crease that you knew whole |
+| `delete_vertex` | `vertex` | Deletes it and its creases | Someone moved it, or added, moved, committed, assigned or drew over a crease that would go with it |
+| `add_crease` | the ends `from`, `to`, and a `fold` if you like | Adds a draft, wherever there's no crease yet. All of the line gets its mountain or valley, and so does any unassigned crease under it | An end was deleted |
+| `move_crease` | `crease`, the ends `from`, `to` | Lays it between other ends | An end or any of the crease was deleted, or someone moved, committed, assigned or drew over it |
+| `delete_crease` | `crease` | Deletes it, and leaves its vertices | Someone moved, committed, assigned or drew over it |
 | `commit` | `creases` | Commits them together. One that's committed already doesn't change, but counts as committed by you too | Any of one was deleted, or someone moved it |
+| `assign` | `creases`, `fold` | Gives them that fold. One that has it already doesn't change, but counts as assigned by you too | As for `commit`, or it would change a part that someone assigned |
 
 Rebasing applies an operation on a crease to all the pieces that it has been split into, lets an end follow its vertex, and drops the deletion of what's already gone. "Someone" means someone else, so your own earlier edits aren't in your way. A crease also counts as moved when someone moves a vertex at an end of it, or of any of its pieces.
 
@@ -49,7 +50,17 @@ A crease that you knew, and that someone has drawn over, stops a drag of any ver
 
 Deleting a vertex takes all that's left of each crease that you knew to end there, even if its nearest piece or the vertex itself has been deleted. But a crease that no longer reaches the vertex is left alone, with no conflict, if any of it has been laid since the base or has followed a drag straight.
 
-A conflict names a crease by the id that you knew, if you knew it, and comes before a vertex that wouldn't fold flat.
+A conflict names a crease by the id that you knew, if you knew it, and comes before `mixed_folds` or a vertex that wouldn't fold flat.
+
+**Folds.** Every crease's `fold` is `mountain`, `valley` or `unassigned`, and any other value is a `bad_request`. A crease starts unassigned, keeps its fold when it's moved or committed, and passes it on to its pieces. Drawing a mountain or a valley counts as assigning it, and any crease under it. A line with no fold, or `unassigned`, leaves those alone. Pieces that are laid as one take the mountain or valley that any of them had.
+
+At each vertex inside the sheet, the committed creases have to pass these checks, in this order:
+1. They're even in number.
+2. The two alternating sums of their angles are equal.
+3. Neither mountains nor valleys are more than half of them plus one. If none is unassigned, the two differ in number by exactly two.
+4. If none is unassigned, the paper doesn't pass through itself. While more than two creases remain, some angle that's no larger than either neighbour has to lie between a mountain and a valley. The first such angle is folded away: those two creases go, and the three angles become the neighbours' sum less that one. Angles within 0.01 degrees count as equal.
+
+A pattern can pass at every vertex and still not fold, since distant parts of the sheet may get in each other's way. And one that has unassigned creases may have no way to assign them that passes.
 
 **Revisions.** Apply a revision's `changes` in order. Members named `from` and `to` are ids of vertices here.
 
@@ -57,9 +68,10 @@ A conflict names a crease by the id that you knew, if you knew it, and comes bef
 |-|-|
 | `vertex_added`, `vertex_moved` | `vertex`, `at` |
 | `vertex_deleted` | `vertex` |
-| `crease_added` (as a draft), `crease_moved` | `crease`, `from`, `to` |
+| `crease_added` (as an unassigned draft), `crease_moved` | `crease`, `from`, `to` |
 | `crease_committed`, `crease_deleted` | `crease` |
-| `crease_split` | `crease`, and the `pieces` that replace it. Each has `crease`, `from` and `to`, and is committed if the crease was |
+| `crease_assigned` | `crease`, `fold` |
+| `crease_split` | `crease`, and the `pieces` that replace it. Each has `crease`, `from` and `to`, has the crease's fold, and is committed if the crease was |
 
 **Answers.** Each edit gets one, with its `number`, after the revisions that it refers to.
 - `accepted` has the `revision` that the edit made, which is on disk.
@@ -70,13 +82,15 @@ A conflict names a crease by the id that you knew, if you knew it, and comes bef
 | `kind` | Means |
 |-|-|
 | `odd_creases`, `unequal_angles` | The `vertex` that's `at` this point wouldn't fold flat. It has no id if the edit added it. `count` is its creases, and `nanodegrees` is how far apart the sums are |
-| `conflict` | The `item` was `added`, `moved`, `deleted`, `committed`, `joined` by a crease, or `redrawn` by a line over any of it (the `event`), by that `author` in that `revision` |
+| `wrong_fold_count`, `paper_collides` | Its folds would fail check 3 or check 4. It's named in the same way, and the first has the numbers of `mountains` and `valleys` |
+| `mixed_folds` | A mountain would be drawn over a valley or the reverse, or they'd be laid as one crease. `at` is the middle of that part, or of one of the pieces before it's laid |
+| `conflict` | The `item` was `added`, `moved`, `deleted`, `committed`, `assigned`, `joined` by a crease, or `redrawn` by a line over any of it (the `event`), by that `author` in that `revision` |
 | `unknown` | The base had no such `item`, or the edit had already deleted it |
 | `zero_length`, `too_close`, `overlap` | `at` this point, a crease would have no length, two vertices would touch, or one existing crease would lie on another |
 | `future_base`, `forgotten_base` | The base is after the latest revision, or before the history that's kept |
 | `too_large`, `full` | The edit is over the limit on work, or the pattern would be over its limit |
 
-**Limits.** A client's line can have 1 MiB. There can be 100,000 vertices, 100,000 creases and 100,000 names that have edited. After that a new name can watch, but its edit is a `bad_request`. The history keeps 500,000 revisions and changes, or as many as `--history N` says. Committing a crease again counts toward that as a change does.
+**Limits.** A client's line can have 1 MiB. There can be 100,000 vertices, 100,000 creases and 100,000 names that have edited. After that a new name can watch, but its edit is a `bad_request`. The history keeps 500,000 revisions and changes, or as many as `--history N` says. Committing a crease again, or assigning it the fold that it has, counts toward that as a change does.
 
 There are no quotas. Names are kept for good, so one client can use them all up, and then no newcomer can edit. Everyone waits for a large edit, which can take well over a few seconds: deleting 15,000 creases that span the sheet is allowed, and has taken 18 s.
 
@@ -84,16 +98,17 @@ A draft or a new vertex is refused as `unequal_angles` if splitting a committed 
 
 ## What's proved
 These hold of every change that the server saves, whatever code makes it:
-- **Flat folding.** The blank sheet folds flat, and so does every pattern that follows from one that did: at each vertex inside the sheet, the committed creases are even in number and the alternating sums are within 0.01 degrees. Working out a direction from two points is only tested.
-- **The same pattern for everyone.** The pattern only changes along with one new revision, whose changes turn any copy of the old pattern into the new one. A revision is never rewritten. Sending snapshots and revisions to clients, as JSON and in order, is only tested.
+- **Flat folding.** The blank sheet folds flat, and so does every pattern that follows from one that did: at each vertex inside the sheet, the committed creases are even in number, the alternating sums are within 0.01 degrees, and the folds pass checks 3 and 4. Working out a direction from two points is only tested. So is that real paper folds just when those checks pass, by trying every way to stack it at vertices of up to 8 creases.
+- **The same pattern for everyone.** The pattern only changes along with one new revision, whose changes turn any copy of the old pattern into the new one, folds and all. A revision is never rewritten. Sending snapshots and revisions to clients, as JSON and in order, is only tested.
 
 These hold of every edit:
 - **Once only.** An edit changes nothing unless it has its author's next number. It then uses that number up, and nobody's numbers go back, so a resent edit can't apply twice.
 - **The first answer again.** An edit that has the next number is accepted or rejected. While it's among its author's last 1,000, sending it again gets the same answer.
 - **Whole or not at all.** A rejected or skipped edit leaves the pattern and the history as they were, and an accepted one makes exactly one revision. That the revision does all that was asked is only tested, apart from the next case.
 - **Not just refusing.** An edit that's one `commit` of up to 100 creases, from the latest revision, is accepted if the pattern would fold flat. It commits those creases and changes nothing else. That other good edits are accepted is only tested.
-- **Unseen work, in part.** After rebasing, no operation moves or deletes a vertex that someone else has moved since the base. Nor does one lay or delete a crease that they have drawn, laid or committed since, or drag an end of one that they have committed. That's only proved of a crease that has been neither split nor merged with another since the base. Those that have, those that someone dragged or drew over, that a second commit is saved with its revision, and that the editor does no more than the operations say, are only tested.
+- **Unseen work, in part.** After rebasing, no operation moves or deletes a vertex that someone else has moved since the base. Nor does one lay or delete a crease that they have drawn, laid, committed or assigned since, drag an end of one that they have committed or assigned, or `assign` another fold to one that they have assigned. That's only proved of a crease that has been neither split nor merged with another since the base. Those that have, those that someone dragged or drew over, that a second commit or assignment is saved with its revision, and that the editor does no more than the operations say, are only tested.
 - **Straight creases, in part.** The pieces that are laid as one when a crease follows its end are an unbroken chain. Finding the creases that would bend, and following them to their far ends, is only tested.
+- **Mixing, in part.** The fold that's worked out for pieces that are laid as one, or for a line and the crease under it, never replaces a mountain or a valley of theirs. Finding those creases, and giving them that fold, is only tested.
 - The search for a vertex that wouldn't fold flat only names one that really wouldn't.
 - The tests for touching and crossing never overflow, anywhere on the sheet.
 
@@ -101,9 +116,9 @@ The proofs take the store's word for what its tables do. They say nothing of an 
 
 **Checked at run time.** Before any change is saved, the flat-folding test is run again on every inner vertex whose committed creases it altered. That check finds them by comparing the tables, and shares no search with the editor.
 
-**Only tested.** Splitting, and the rest of rebasing and conflicts (rules 6 to 9 in NOTES.md), are tested by examples, and by random edits against a plain model.
-- The model works out each edit's conflicts and its drawing from the rules above. An edit with a conflict has to be told of one. Any other has to be accepted and leave that drawing, however stale it is, unless the drawing has the problem that's named. Where points are about 100 units apart, the model takes the server's word for `too_close`, `overlap` and flat folding.
-- Apart from those rules, it checks that no unseen work was removed, that no unseen commit was shifted, that no line that was drawn over was dragged unseen, and that no deleted vertex left a stub of a crease that nobody had laid. It also checks that no drag added a bend to a crease, even if its author had already worked from a later base, and that none was accepted after someone's same drag had made one.
+**Only tested.** Splitting, and the rest of rebasing and conflicts (rules 6 to 9 and 11 in NOTES.md), are tested by examples, and by random edits against a plain model.
+- The model works out each edit's conflicts, its drawing and its folds from the rules above. An edit with a conflict has to be told of one. Any other has to be accepted and leave that drawing, however stale it is, unless the drawing has the problem that's named. Where points are about 100 units apart, the model takes the server's word for `too_close`, `overlap`, a drawn line's `mixed_folds` and flat folding.
+- Apart from those rules, it checks that no unseen work was removed, that no unseen commit or assignment was shifted, that no unseen mountain or valley was changed, that no line that was drawn over was dragged unseen, and that no deleted vertex left a stub of a crease that nobody had laid. It also checks that no drag added a bend to a crease, even if its author had already worked from a later base, and that none was accepted after someone's same drag had made one.
 - After random work on one crease, by one designer or two, it tries each operation on each vertex and crease, from every base.
 
 That accepted edits and their numbers survive crashes and disk faults is tested by simulation. Scripts run the built server with a crowd of clients, a kill, the largest pattern and the most names. That rebasing takes memory in proportion to the history is tested on three awkward histories.
