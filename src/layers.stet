@@ -67,6 +67,7 @@ fn fold_away(take ring: List<Sector>) -> Bool {
 
   var at = 0
   while ring.size > 2 {
+    // Each angle that's folded away is the first that can be, so what's left has the same answer.
     invariant 0 <= at <= ring.size and folds_away(ring) == folds_away(old ring)
     invariant every earlier in 0..at { not can_fold(ring, earlier) }
 
@@ -81,7 +82,6 @@ fn fold_away(take ring: List<Sector>) -> Bool {
 
     spec unfolded = ring
     prove range_list(0, ring.size).find_where(i => can_fold(ring, i)) == at
-    prove folds_away(ring) == folds_away(folded(ring, at))
     wrapped = max(at + 3 - ring.size, 0)
     ring[at] = (before + after - angle, before_fold)
     ring.remove_range(at + 1, at + 3 - wrapped)

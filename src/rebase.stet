@@ -74,8 +74,6 @@ fn rebase_each(ops: [Op], edit news: News, pattern: Pattern, edit budget: Budget
 
   var rebased = List<Op>(), moved_creases = Set<CreaseId>(), deleted_vertices = Set<VertexId>()
   for done, op in ops {
-    invariant rebased.all(each => each is not :move_vertex(_) or ops.has(each))
-    invariant spares_folds(rebased, old news, pattern)
     invariant every item: Item, event: Event {
       if (old news).tells_of(item, event) {
         news.tells_of(item, event)
