@@ -893,3 +893,8 @@ test "every rule holds where a mountain runs all but along an unassigned crease"
   var tally = Tally {}
   play(designer(:reworked, 2227, has_folds: true), 14, edit tally)
 }
+
+test "every rule holds where a later drag once hid the one that bent a crease" {
+  var tally = Tally {}
+  try_every_stale_edit(play_alone(2462, 16, edit tally, has_folds: true), "guest", edit tally)
+}

@@ -52,6 +52,7 @@ pub type News {
   touched: Set<VertexId> = Set(),
 
   // A pull is a bend if it moved just a piece, at an end that the author knows.
+  moves: Map<VertexId, List<Conflict>> = Map(),  // everyone else's drags, in order
   pulls: List<Pull> = [],
   bends: Map<VertexId, Conflict> = Map(),
 }
@@ -401,7 +402,10 @@ fn News.read(edit self, change: Change, source: Source) {
     :vertex_added(added) => _ = @added.add(:vertex(added.vertex))
     :vertex_moved(moved) => {
       @note_unless_own(:vertex(moved.vertex), :moved, source)
-      if not source.is_own { @touched.add(moved.vertex) }
+      if not source.is_own {
+        @touched.add(moved.vertex)
+        @moves.get_or_insert(moved.vertex, []).push(@events[(:vertex(moved.vertex), :moved)])
+      }
     }
     :vertex_deleted(deleted) => @note(:vertex(deleted.vertex), :deleted, source)
     :crease_added(link) => {
@@ -560,12 +564,18 @@ fn News.check_ends(edit self, piece: CreaseId) {
 fn News.note_pulls(edit self, piece: CreaseId) {
   span = @spans.get(piece) else return
   crease = @origin(piece)
+  shrunk_in = @remains.get(crease)?.shrunk_in else 0
+  has_more = @remains.get(crease) is some(left) and left.pieces.size > 1
   for vertex in [span.from, span.to] {
-    move = @find(:vertex(vertex), :moved) else continue
-    if move.revision < span.since or (move.revision == span.since and span.is_cut) { continue }
-    had_more = @remains.get(crease) is some(left)
-      and (left.pieces.size > 1 or left.shrunk_in > move.revision)
-    @pulls.push(Pull { vertex, move, crease, is_piece: span.is_cut or had_more })
+    moves = @moves.get(vertex) else continue
+
+    // The last drag may have taken all that was left, and mustn't hide one from before that.
+    for count in [moves.partition_point(move => move.revision < shrunk_in), moves.size] {
+      move = moves.get(count - 1) else continue
+      if move.revision < span.since or (move.revision == span.since and span.is_cut) { continue }
+      is_piece = span.is_cut or has_more or shrunk_in > move.revision
+      @pulls.push(Pull { vertex, move, crease, is_piece })
+    }
   }
 }
 

@@ -758,6 +758,16 @@ test "an end piece is still only that if it follows straight, or the rest has be
   expect ann_sends(edit session, 1, [drag]) == "crease 3 was moved by bob in revision 4"
 }
 
+test "a drag that bent a crease still counts after the rest is deleted and the piece is dragged on" {
+  var session = after_bob([[dot(spot(50, 50))], [move_crease(CreaseId(6), 50, 50, 100, 50)]])
+  for op in [move_vertex(right, 100, 80), delete_crease(CreaseId(5)), move_vertex(right, 100, 90)] {
+    expect send(edit session, "bob", session.history.latest, [op]) is none
+  }
+
+  expect ann_sends(edit session, 1, [move_vertex(right, 100, 90)])
+    == "crease 3 was moved by bob in revision 4"
+}
+
 test "the same drag changes nothing if the crease was whole at the time, or the bend is one's own" {
   drag = move_vertex(right, 100, 80)
   var session = after_bob([[upright(), drag], [move_vertex(left, 0, 10)]])
