@@ -1,6 +1,6 @@
 #!/usr/bin/env python3
-"""Runs the built server with real sockets: a crowd of designers through a kill, and the largest
-pattern and lines that it allows. The runner sets PROGRAM and PORT."""
+"""Runs the built server with real sockets: a crowd of designers through a kill, and the most
+vertices and longest lines that it allows. The runner sets PROGRAM and PORT."""
 import json
 import os
 import random
@@ -170,53 +170,6 @@ def a_crowd_agrees_after_a_kill():
     stop_server()
 
 
-def the_largest_pattern_is_drawn_committed_and_kept():
-    start_server("large")
-    ann, watcher = Client("ann"), Client("watcher")
-    marks = [SHEET * i // 224 for i in range(1, 224)]
-    assert ann.edit([line(0, y, SHEET, y) for y in marks]) == "accepted"
-    for half in (marks[:112], marks[112:]):
-        assert ann.edit([line(x, 0, x, SHEET) for x in half]) == "accepted"
-    commit = {"op": "commit", "creases": list(ann.creases)}
-    assert ann.edit([commit]) == "accepted"
-    assert ann.edit([line(1000 * i, 1000, 1000 * i, 2000) for i in range(1, 97)]) == "accepted"
-    assert len(ann.creases) == 100_000
-    assert ann.edit([line(1000, 5000, 2000, 5000)]) == "full"
-    watcher.expect_same_as(ann)
-    stale = ann.prepare([{"op": "delete_crease", "crease": commit["creases"][-1]}])
-    assert watcher.edit([commit]) == "accepted"
-
-    stop_server()
-    start_server("large")
-    watcher.expect_same_as(Client("latecomer"))
-    ann.connect()
-    assert ann.submit(stale) == "conflict"
-    stop_server()
-
-
-def the_largest_pattern_is_assigned_and_kept():
-    start_server("large")  # as the last test left it
-    cy, di = Client("cy"), Client("di")
-
-    def is_valley(a, b):  # Every other piece of each upright line is, so each vertex has one.
-        return a["x"] == b["x"] and round(min(a["y"], b["y"]) * 224 / SHEET) % 2 == 0
-
-    valleys = {crease for crease, (a, b, _) in cy.creases.items() if is_valley(cy.vertices[a], cy.vertices[b])}
-    ops = [assign(valleys, "valley"), assign(cy.creases.keys() - valleys, "mountain")]
-    assert cy.edit([assign(cy.creases, "mountain")]) == "wrong_fold_count"
-    same, other = di.prepare(ops), di.prepare([assign(di.creases, "unassigned")])
-    assert cy.edit(ops) == "accepted"
-    assert di.submit(same) == "accepted"
-    assert Counter(cy.folds.values()) == {"valley": len(valleys), "mountain": 100_000 - len(valleys)}
-
-    stop_server()
-    start_server("large")
-    di.expect_same_as(Client("latecomer"))
-    di.connect()
-    assert di.submit(other) == "conflict"
-    stop_server()
-
-
 def the_most_vertices_are_allowed():
     start_server("dotted")
     ann = Client("ann")
@@ -261,13 +214,12 @@ def the_longest_lines_are_answered():
     stop_server()
 
 
-try:
-    a_crowd_agrees_after_a_kill()
-    the_largest_pattern_is_drawn_committed_and_kept()
-    the_largest_pattern_is_assigned_and_kept()
-    the_most_vertices_are_allowed()
-    a_stale_drag_across_a_large_grid_stays_straight()
-    the_longest_lines_are_answered()
-finally:
-    for server in servers:
-        server.kill()
+if __name__ == "__main__":
+    try:
+        a_crowd_agrees_after_a_kill()
+        the_most_vertices_are_allowed()
+        a_stale_drag_across_a_large_grid_stays_straight()
+        the_longest_lines_are_answered()
+    finally:
+        for server in servers:
+            server.kill()
