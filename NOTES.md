@@ -1,8 +1,8 @@
 # Notes
 
 ## Open questions
-- **Does "the same fold" mean the one that the crease has now, or the one that someone chose?** Here it's the one that it has now. They only differ if I've since overruled them from a later base, and then my stale `assign` of their fold conflicts.
-- **Should a line that I draw conflict with someone's unseen choice of `unassigned` under it?** Here it doesn't, and the crease takes my line's fold, since no mountain or valley is lost. An `assign` would conflict.
+- **Should my `join` conflict with someone's unseen commit, fold, drag or line on its two creases?** Here it does, as laying them would. The join deletes one crease and can shift the other, so rules 7 and 11 come first.
+- **Should I be told if someone has joined at the vertex that I delete?** Here I'm not. A join counts as laying its two creases, so my deletion is dropped and the line stays, as rule 9 allows.
 
 ## What must always hold
 1. Wherever committed creases meet inside the sheet, they fold flat: there's an even number of them, and the alternating angles have equal sums.
@@ -17,6 +17,8 @@
 10. Wherever committed creases meet inside the sheet and all are assigned, the paper folds flat there with those mountains and valleys.
 11. My edit never changes or removes a mountain or valley that someone else set without my seeing it.
 12. We all see the same folds, even after reconnecting.
+13. A join never takes away a corner, or a vertex that a third crease reaches.
+14. After a join, the crease runs all the way that its two pieces did.
 
 ## Other rules that a user would notice
 - There are two ways to move a crease. `move_crease` lifts it and leaves its old vertices and its neighbours behind, and moving its vertices drags the neighbours along.
@@ -37,9 +39,15 @@
 - A committed crease can be moved or deleted, if every vertex still folds flat. It stays committed when it's moved, and can't be made a draft again. So a split crease that's laid whole is committed if I had committed any piece of it.
 - Pieces that are laid as one have the folds that the edit has given them so far. A drag lays them after the last operation, and a drawn line meets the folds under it then too.
 - Following a drag straight isn't assigning, even if the joined crease takes a piece's fold. But if `move_crease` gives the piece that it keeps another piece's fold, that counts as assigning it.
+- "The same fold" is the one that the crease has now. So if I've overruled someone from a later base, my stale `assign` of their fold conflicts.
+- A line that I draw doesn't conflict with someone's unseen choice of `unassigned` under it, and the crease takes my line's fold. An `assign` would conflict.
 - A drawn mountain or valley is `assigned`, and not `redrawn`, to someone who would delete, lay or drag the crease under it.
 - Someone's assignment of a far piece of their own new crease doesn't stop my drag of its near end.
-- Pieces aren't joined again when the crease that split them goes. Their vertex stays until someone deletes it.
+- Pieces aren't joined again when the crease that split them goes. Their vertex stays until someone joins them there, or deletes it.
+- A vertex where the creases turn by a right angle or more is a corner, even if they're so short that it's within 100 units of the line.
+- A line that the same edit draws through a vertex doesn't reach it yet, so it doesn't stop a join there. It cuts the joined crease anew.
+- The rest of an edit can't lay, commit or assign the crease that its join took away, and deleting that crease or the vertex does nothing.
+- If a join gives the crease that it keeps the other's fold, or commits it, that counts as assigning or committing it.
 - A move never merges two vertices or two creases. It's rejected, as is a new vertex that would pinch two creases into one.
 - Once an edit has deleted any piece of a crease, the rest of that edit can't lay, commit or assign the crease. It's `unknown`.
 - An edit can't name a vertex or a crease that it adds itself, so a crease is drawn in one edit and committed in a later one.
