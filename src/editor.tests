@@ -1,13 +1,13 @@
 import ./helpers {
-  assign, commit, crease_at, delete_crease, delete_vertex, dot, drawn, edited, folded_line, join,
-  line, move_crease, move_vertex, picture, spot, vertex_at,
+  assign, commit, crease_at, delete_crease, delete_vertex, dot, drawn, edited, folded_line,
+  line_between, line, move_crease, move_vertex, picture, spot, vertex_at,
 }
 
 test "creases share the vertex where their ends meet" {
   pattern = drawn([line(10, 10, 50, 10), line(50, 10, 50, 50)])
   expect pattern.vertices.size() == 3
 
-  closed = edited(pattern, [join(:vertex(vertex_at(pattern, 50, 50)), :at(spot(10, 10)))])
+  closed = edited(pattern, [line_between(:vertex(vertex_at(pattern, 50, 50)), :at(spot(10, 10)))])
   expect closed.vertices.size() == 3 and picture(closed) == "10,10-50,10 10,10-50,50 50,10-50,50"
 }
 
@@ -20,7 +20,7 @@ test "a crease needs two different ends that exist" {
   expect drawn([line(10, 10, 10, 10)]) fails Problem.zero_length(Place { at: spot(10, 10) })
   expect drawn([
     dot(spot(5, 5)),
-    join(:vertex(VertexId(1)), :at(spot(10, 10))),
+    line_between(:vertex(VertexId(1)), :at(spot(10, 10))),
   ]) fails Problem.unknown(Subject { item: :vertex(VertexId(1)) })
 }
 

@@ -2,7 +2,7 @@ import ./editor { Op }
 import ./geometry { Point, sheet_size }
 import ./helpers {
   assign, commit, commit_all, crease_at, delete_crease, delete_vertex, dot, drawn, edited,
-  folded_line, join, line, move_crease, move_vertex, picture, spot, vertex_at,
+  folded_line, line_between, line, move_crease, move_vertex, picture, spot, vertex_at,
 }
 
 // Four creases that meet in the middle, with angles of 45, 45, 135 and 135 degrees.
@@ -76,7 +76,7 @@ test "a vertex that the rejected edit added is named by its position" {
 test "a rabbit ear folds flat, though its centre is irrational" {
   centre = Point { x: 292_893_219, y: 292_893_219 }
   ends = [spot(0, 0), spot(100, 0), spot(0, 100), Point { x: centre.x, y: 0 }]
-  pattern = drawn(ends.map(end => join(:at(centre), :at(end))))
+  pattern = drawn(ends.map(end => line_between(:at(centre), :at(end))))
   expect rejection(pattern, [commit_all(pattern)]) is none
 }
 
@@ -85,7 +85,7 @@ test "the sums may differ by a hundredth of a degree" {
   // loses.
   for (offset, is_flat) in [(43_600, true), (43_700, false)] {
     end = Point { x: sheet_size, y: sheet_size / 2 + offset }
-    pattern = drawn([line(0, 50, 50, 50), join(:at(spot(50, 50)), :at(end))])
+    pattern = drawn([line(0, 50, 50, 50), line_between(:at(spot(50, 50)), :at(end))])
     expect (rejection(pattern, [commit_all(pattern)]) is none) == is_flat
   }
 }
@@ -93,7 +93,7 @@ test "the sums may differ by a hundredth of a degree" {
 test "a draft is refused if its split would bend a committed crease past the tolerance" {
   pattern = committed(drawn([line(0, 50, 100, 50)]))
   for (x, is_flat) in [(1_150_000, true), (1_140_000, false)] {
-    draft = join(:at(Point { x, y: sheet_size / 2 + 100 }), :at(spot(50, 100)))
+    draft = line_between(:at(Point { x, y: sheet_size / 2 + 100 }), :at(spot(50, 100)))
     expect (rejection(pattern, [draft]) is some(:unequal_angles(_))) == not is_flat
     expect (rejection(pattern, [draft]) is none) == is_flat
   }

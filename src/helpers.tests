@@ -11,9 +11,11 @@ pub fn spot(x: Int, y: Int) -> Point { Point { x: x * square, y: y * square } }
 
 pub fn dot(at: Point) -> Op { :add_vertex(AddVertex { at }) }
 
-pub fn join(from: Anchor, to: Anchor) -> Op { :add_crease(AddCrease { from, to }) }
+pub fn line_between(from: Anchor, to: Anchor) -> Op { :add_crease(AddCrease { from, to }) }
 
-pub fn line(x1: Int, y1: Int, x2: Int, y2: Int) -> Op { join(:at(spot(x1, y1)), :at(spot(x2, y2))) }
+pub fn line(x1: Int, y1: Int, x2: Int, y2: Int) -> Op {
+  line_between(:at(spot(x1, y1)), :at(spot(x2, y2)))
+}
 
 pub fn folded_line(x1: Int, y1: Int, x2: Int, y2: Int, fold: Fold) -> Op {
   :add_crease(AddCrease { from: :at(spot(x1, y1)), to: :at(spot(x2, y2)), fold })

@@ -5,7 +5,7 @@ import ./client { distance, do_cross, Line, Mark, Replica, squared_distance, tur
 import ./editor { AddCrease, Anchor, MoveCrease, MoveVertex, Op }
 import ./expected { Expected, Stroke }
 import ./geometry { Point }
-import ./helpers { assign, commit, delete_crease, delete_vertex, dot, join }
+import ./helpers { assign, commit, delete_crease, delete_vertex, dot, line_between }
 import ./ids { CreaseId, VertexId }
 import ./pattern { Fold }
 import ./problem { Conflict, Problem }
@@ -418,9 +418,15 @@ fn Designer.anchor(edit self, seen: Replica) -> Anchor {
 
 fn Designer.op(edit self, seen: Replica) -> Op {
   edge_to_edge = if @rng.below(2) == 0 {
-    join(:at(Point { x: 0, y: @coordinate() }), :at(Point { x: 1_000_000_000, y: @coordinate() }))
+    line_between(
+      :at(Point { x: 0, y: @coordinate() }),
+      :at(Point { x: 1_000_000_000, y: @coordinate() }),
+    )
   } else {
-    join(:at(Point { x: @coordinate(), y: 0 }), :at(Point { x: @coordinate(), y: 1_000_000_000 }))
+    line_between(
+      :at(Point { x: @coordinate(), y: 0 }),
+      :at(Point { x: @coordinate(), y: 1_000_000_000 }),
+    )
   }
 
   vertex = @rng.choice(seen.dots.keys()) else return edge_to_edge
@@ -430,14 +436,14 @@ fn Designer.op(edit self, seen: Replica) -> Op {
     0 => dot(@point())
     1 => :move_vertex(MoveVertex { vertex, to: @point() })
     2 => delete_vertex(vertex)
-    3 => join(@anchor(seen), @anchor(seen))
+    3 => line_between(@anchor(seen), @anchor(seen))
     4 => :move_crease(MoveCrease { crease, from: @anchor(seen), to: @anchor(seen) })
     5 => delete_crease(crease)
     6 => commit([crease])
     7 | 8 =>
       commit(seen.lines.keys().filter(id => seen.lines[id].stroke() == seen.lines[crease].stroke()))
     9 | 10 => @slide(seen, seen.lines[crease])
-    11 => join(:at(seen.dots[seen.lines[crease].to].at), :vertex(seen.lines[crease].from))
+    11 => line_between(:at(seen.dots[seen.lines[crease].to].at), :vertex(seen.lines[crease].from))
     else => edge_to_edge
   }
 }
@@ -477,8 +483,8 @@ fn Designer.meddle(edit self, seen: Replica) -> Op {
   line = seen.lines[crease]
   match @rng.below(12) {
     0..=2 => dot(seen.middle(line))
-    3 => join(:vertex(line.from), :at(seen.middle(line)))
-    4 => join(:vertex(line.to), :vertex(line.from))
+    3 => line_between(:vertex(line.from), :at(seen.middle(line)))
+    4 => line_between(:vertex(line.to), :vertex(line.from))
     5 => commit([crease])
     6 if seen.lines.size > 1 => if @rng.below(2) == 0 {
       delete_crease(crease)

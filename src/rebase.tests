@@ -1,7 +1,7 @@
 import ./editor { MoveCrease }
 import ./helpers {
   assign, commit, commit_all, crease_at, delete_crease, delete_vertex, dot, drawn, folded_line,
-  join, line, move_crease, move_vertex, picture, spot, vertex_at,
+  line_between, line, move_crease, move_vertex, picture, spot, vertex_at,
 }
 import ./history { Background, History, Revision }
 import ./pattern { Fold }
@@ -85,7 +85,7 @@ test "a commit takes in every piece, however often the crease was split" {
 }
 
 test "a new crease follows a vertex that has moved" {
-  expect race([move_vertex(left, 0, 30)], [join(:vertex(left), :at(spot(50, 0)))])
+  expect race([move_vertex(left, 0, 30)], [line_between(:vertex(left), :at(spot(50, 0)))])
     == "0,30-50,0 0,30-100,50"
 }
 
@@ -112,7 +112,7 @@ test "a conflict says who did what, and when" {
     expect race([move_vertex(left, 0, 30)], [ann]) == "vertex 1 was moved by bob in revision 2"
   }
 
-  for ann in [move_vertex(left, 0, 70), join(:at(spot(5, 5)), :vertex(left))] {
+  for ann in [move_vertex(left, 0, 70), line_between(:at(spot(5, 5)), :vertex(left))] {
     expect race([delete_vertex(left)], [ann]) == "vertex 1 was deleted by bob in revision 2"
   }
 

@@ -1,6 +1,6 @@
 import ./editor
 import ./geometry { Point, sheet_size }
-import ./helpers { dot, drawn, edited, join, line, picture, spot }
+import ./helpers { dot, drawn, edited, line_between, line, picture, spot }
 import ./pattern { Pattern }
 import ./problem { Place, Problem }
 
@@ -27,8 +27,8 @@ test "drawing over a crease adds only what wasn't there" {
 }
 
 test "a crease that runs along another doesn't cross it by rounding" {
-  first = drawn([join(:at(spot(0, 0)), :at(Point { x: sheet_size, y: 333_333_333 }))])
-  over = join(
+  first = drawn([line_between(:at(spot(0, 0)), :at(Point { x: sheet_size, y: 333_333_333 }))])
+  over = line_between(
     :at(Point { x: 300_000_000, y: 100_000_001 }),
     :at(Point { x: 600_000_000, y: 199_999_999 }),
   )
@@ -38,10 +38,12 @@ test "a crease that runs along another doesn't cross it by rounding" {
 test "a crossing can't pinch two creases into one" {
   // They part by one unit in a thousand.
   fan = drawn(
-    [50_000_000, 51_000_000].map(y => join(:at(spot(0, 5)), :at(Point { x: sheet_size, y })))
+    [50_000_000, 51_000_000].map(
+      y => line_between(:at(spot(0, 5)), :at(Point { x: sheet_size, y }))
+    )
   )
   [near, far] = [60_000, 120_000].map(
-    x => join(:at(Point { x, y: 0 }), :at(Point { x, y: sheet_size }))
+    x => line_between(:at(Point { x, y: 0 }), :at(Point { x, y: sheet_size }))
   ) else never
   expect edited(fan, [near]) fails Problem.overlap(Place { at: spot(0, 5) })
   expect edited(fan, [far]).creases.size() == 7
@@ -49,9 +51,10 @@ test "a crossing can't pinch two creases into one" {
 
 test "a crossing can't be rounded to where it touches an older vertex" {
   // The crease is just over 100 units from both vertices, and the first crossing rounds to 100.
-  slope = drawn([join(:at(Point { x: 0, y: 5100 }), :at(Point { x: 10_000, y: 5101 }))])
-  [near, far] =
-    [4000, 6000].map(x => join(:at(Point { x, y: 5000 }), :at(Point { x, y: 9000 }))) else never
+  slope = drawn([line_between(:at(Point { x: 0, y: 5100 }), :at(Point { x: 10_000, y: 5101 }))])
+  [near, far] = [4000, 6000].map(
+    x => line_between(:at(Point { x, y: 5000 }), :at(Point { x, y: 9000 }))
+  ) else never
   expect edited(slope, [near]) fails Problem.too_close(Place { at: Point { x: 4000, y: 5100 } })
   expect edited(slope, [far]).creases.size() == 4
 }
