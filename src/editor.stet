@@ -5,6 +5,7 @@ import ./flatness
 import ./folding
 import ./geometry { Point }
 import ./ids { CreaseId, Item, VertexId }
+import ./joining
 import ./pattern { CreaseSubject, Fold, is_commit, Link, Pattern, Vertex, VertexSubject }
 import ./problem { Place, Problem, Subject }
 import ./replica
@@ -37,6 +38,7 @@ pub type Op =
   | delete_crease(CreaseSubject)
   | commit(Commit)
   | assign(Assign)
+  | join(VertexSubject)
 
 pub Op is Json { tag = :member("op") }
 
@@ -102,7 +104,7 @@ pub fn Op.items(self) -> List<Item> {
   match self {
     :add_vertex(_) => []
     :move_vertex(move) => [:vertex(move.vertex)]
-    :delete_vertex(delete) => [:vertex(delete.vertex)]
+    :delete_vertex(subject) | :join(subject) => [:vertex(subject.vertex)]
     :add_crease(add) => add.from.items() + add.to.items()
     :move_crease(move) => [Item.crease(move.crease)] + move.from.items() + move.to.items()
     :delete_crease(delete) => [:crease(delete.crease)]
@@ -123,9 +125,9 @@ fn check_known(pattern: Pattern, op: Op) {
 
 fn carry_out(edit work: Workspace, op: Op, before: Pattern) {
   // An earlier operation may have deleted what this one names. Deleting it again is harmless, and
-  // happens when a selection has both a vertex and its creases.
+  // happens when a selection has both a vertex and its creases. So is joining there.
   check_known(work.pattern, op) catch problem {
-    if op is :delete_vertex(_) | :delete_crease(_) { return }
+    if op is :delete_vertex(_) | :delete_crease(_) | :join(_) { return }
     fail problem
   }
 
@@ -157,6 +159,7 @@ fn carry_out(edit work: Workspace, op: Op, before: Pattern) {
     :delete_crease(delete) => work.apply(:crease_deleted(delete))
     :commit(commit) => commit_creases(edit work, commit.creases)
     :assign(assign) => for crease in assign.creases { work.assign(crease, assign.fold) }
+    :join(join) => joining.join(edit work, join.vertex)
   }
 }
 

@@ -268,6 +268,7 @@ fn Reading.carry_out(edit self, op: Op) {
         @mind(:crease(crease), @now.lines[piece].marks, [:assigned])
       }
     }
+    :join(_) => panic("the model's designers don't join yet")
   }
 }
 

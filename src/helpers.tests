@@ -39,6 +39,8 @@ pub fn assign(creases: [CreaseId], fold: Fold) -> Op {
   :assign(Assign { creases: copy creases, fold })
 }
 
+pub fn join_at(vertex: VertexId) -> Op { :join(VertexSubject { vertex }) }
+
 pub fn commit_all(pattern: Pattern) -> Op { commit(pattern.creases.all().keys()) }
 
 pub fn edited(pattern: Pattern, ops: [Op]) -> Pattern { editor.perform(pattern, ops).pattern }

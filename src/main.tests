@@ -463,6 +463,76 @@ test "a fold can only be mountain, valley or unassigned" {
   })
 }
 
+// Bob draws a guide across Ann's crease, and deletes it again. That's revision 3.
+fn start_with_leftover() {
+  start_across()
+  _ = send("bob", edit_line(1, [add_crease(point(half, 0), point(half, 2 * half))], base: 1))
+  clear = [8, 9].map(crease => "\{\"op\":\"delete_crease\",\"crease\":{crease}}")
+  _ = send("bob", edit_line(2, clear, base: 2))
+  _ = receive("ann")
+}
+
+const join_at_7 = `{"op":"join","vertex":7}`
+
+test "a join is broadcast as ordinary changes, and leaves one crease after a restart" {
+  with_server(() => {
+    start_with_leftover()
+    revision = `{"type":"revision","revision":4,"author":"ann","number":2,"changes":[`
+      + `{"change":"crease_deleted","crease":11},`
+      + `{"change":"crease_moved","crease":10,"from":1,"to":2},`
+      + `{"change":"vertex_deleted","vertex":7}]}`
+    expect send("ann", edit_line(2, [join_at_7], base: 3)) == [revision, accepted(2, 4)]
+    expect receive("bob") == [revision]
+
+    power_loss()
+    start([])
+    expect join("after", "ann")[1]
+      == `{"type":"snapshot","revision":4,"vertices":[`
+        + `{"vertex":1,"at":{"x":0,"y":500000000}},{"vertex":2,"at":{"x":1000000000,"y":500000000}},`
+        + `{"vertex":4,"at":{"x":500000000,"y":0}},{"vertex":5,"at":{"x":500000000,"y":1000000000}}],`
+        + `"creases":[{"crease":10,"from":1,"to":2,"committed":false,"fold":"unassigned"}]}`
+
+    drag = `{"op":"move_vertex","vertex":2,"to":{"x":1000000000,"y":800000000}}`
+    expect send("after", edit_line(3, [drag], base: 4))[0].ends_with(
+      `"changes":[{"change":"vertex_moved","vertex":2,"at":{"x":1000000000,"y":800000000}}]}`
+    )
+  })
+}
+
+test "a join where a guide still crosses is rejected with its vertex, and again after a restart" {
+  with_server(() => {
+    start_across()
+    _ = send("bob", edit_line(1, [add_crease(point(half, 0), point(half, 2 * half))], base: 1))
+    line = edit_line(2, [join_at_7], base: 2)
+    rejected = `{"type":"rejected","number":2,"problem":{"kind":"cannot_join","vertex":7,`
+      + `"at":{"x":500000000,"y":500000000},"count":4},"message":`
+      + `"vertex 7 at (500000000, 500000000) has 4 creases, and a join needs two"}`
+    expect send("ann", line).last() == rejected
+
+    power_loss()
+    start([])
+    _ = join("after", "ann")
+    expect send("after", line) == [rejected]
+  })
+}
+
+test "of two designers who join at a vertex at once, the second changes nothing" {
+  with_server(() => {
+    start_with_leftover()
+    lines = [("ann", 2), ("bob", 3)].map(
+      ((name, number)) => (name, edit_line(number, [join_at_7], base: 3))
+    )
+    heard = tasks.map(lines, ((name, line)) => send(name, line) + receive(name))
+    for replies in heard {
+      expect replies.count(reply => reply.starts_with(`{"type":"accepted"`)) == 1
+      expect replies.any(
+        reply => reply.starts_with(`{"type":"revision","revision":5,`)
+          and reply.ends_with(`"changes":[]}`)
+      )
+    }
+  })
+}
+
 test "a client that stops reading holds up nobody, and then gets a new snapshot" {
   scenarios.run(main, settings: ["--listen", "127.0.0.1:8090", "--history", "0"], () => {
     for name in ["ann", "slow"] { _ = join(name, name) }

@@ -13,6 +13,7 @@ pub data UnequalAngles { vertex: VertexId?, at: Point, nanodegrees: Int }
 
 pub data WrongFoldCount { vertex: VertexId?, at: Point, mountains: Size, valleys: Size }
 pub data Collision { vertex: VertexId?, at: Point }
+pub data CannotJoin { vertex: VertexId, at: Point, count: Size }
 
 // Something that can happen to a vertex or a crease without an author's knowing.
 pub table Event | phrase: Str {
@@ -42,6 +43,7 @@ pub type Problem =
   | wrong_fold_count(WrongFoldCount)
   | paper_collides(Collision)
   | mixed_folds(Place)
+  | cannot_join(CannotJoin)
 
 pub Problem is Json { tag = :member("kind") }
 
@@ -72,6 +74,12 @@ pub fn Problem.explanation(self) -> Text {
       "the paper would pass through itself at {vertex_label(vertex, at)}"
     }
     :mixed_folds(Place { at }) => "a crease would be both a mountain and a valley at {position(at)}"
+    :cannot_join(CannotJoin { vertex, at, count: 2 }) => {
+      "{vertex_label(vertex, at)} is a corner, so its creases can't be joined"
+    }
+    :cannot_join(CannotJoin { vertex, at, count }) => {
+      "{vertex_label(vertex, at)} has {count.with_noun("crease", "creases")}, and a join needs two"
+    }
   }
 }
 

@@ -73,6 +73,7 @@ fn rebase_each(ops: [Op], edit news: News, pattern: Pattern, edit budget: Budget
   claim if succeeds { spares_folds(result, old news, pattern) }
 
   var rebased = List<Op>(), moved_creases = Set<CreaseId>(), deleted_vertices = Set<VertexId>()
+  var joined_vertices = Set<VertexId>()
   for done, op in ops {
     invariant every item: Item, event: Event {
       if (old news).tells_of(item, event) {
@@ -91,6 +92,10 @@ fn rebase_each(ops: [Op], edit news: News, pattern: Pattern, edit budget: Budget
     for item in op.items() {
       if news.is_unseen(item) { fail Problem.unknown(Subject { item }) }
     }
+
+    // A join takes its vertex away, and the creases don't end there any more.
+    if op is :delete_vertex(delete) and joined_vertices.has(delete.vertex) { continue }
+    if op is :join(join) and pattern.vertices.has(join.vertex) { joined_vertices.add(join.vertex) }
 
     // One short operation can stand for very many pieces.
     adjusted = rebase_one(op, news, pattern, moved_creases, deleted_vertices)
@@ -273,6 +278,7 @@ fn rebase_one(
       refuse_overruling(assign, pieces, news, pattern)
       [:assign(Assign { ..assign, creases: pieces })]
     }
+    :join(join) => if news.find(:vertex(join.vertex), :deleted) is none { [op] } else { [] }
   }
 }
 
@@ -381,7 +387,7 @@ fn refuse_indirect(op: Op, news: News, pattern: Pattern) {
   }
 
   match op {
-    :add_vertex(_) | :add_crease(_) => {}
+    :add_vertex(_) | :add_crease(_) | :join(_) => {}
     :move_vertex(move) => for (piece, crease) in pattern.creases_at(move.vertex) {
       origin = news.origin(piece)
       if news.is_end_of_mixed(origin, move.vertex) { refuse_following(origin, news) }

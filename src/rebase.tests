@@ -1,7 +1,7 @@
 import ./editor { MoveCrease }
 import ./helpers {
   assign, commit, commit_all, crease_at, delete_crease, delete_vertex, dot, drawn, folded_line,
-  line_between, line, move_crease, move_vertex, picture, spot, vertex_at,
+  join_at, line_between, line, move_crease, move_vertex, picture, spot, vertex_at,
 }
 import ./history { Background, History, Revision }
 import ./pattern { Fold }
@@ -1048,6 +1048,28 @@ test "an unseen assignment of a piece still stops a drag after it has been merge
     == "crease 11 was assigned by ann in revision 3"
   expect send(edit session, "bob", 2, [assign([left_piece], :valley)])?.explanation()
     == "crease 10 was moved by ann in revision 4"
+}
+
+// ## Joining
+
+// The vertex that `upright` cuts the crease at.
+const leftover = VertexId(7)
+
+// Bob has cut the crease and deleted his guide, which is revision 3, and then made these edits.
+fn with_leftover(edits: [List<Op>] = []) -> Session {
+  clear = [8, 9].map(id => delete_crease(CreaseId(id)))
+  after_bob([[upright()], clear] + edits)
+}
+
+test "a join is dropped if its vertex has gone since the base" {
+  var session = with_leftover([[each(join_at(leftover), delete_vertex(leftover))]])
+  expect_no_change(edit session, 3, join_at(leftover))
+  expect ann_sends(edit session, 4, [join_at(leftover)]) == "there's no vertex 7"
+}
+
+test "deleting a vertex that the same edit has joined at leaves the crease" {
+  var session = with_leftover()
+  expect ann_sends(edit session, 3, [join_at(leftover), delete_vertex(leftover)]) == "0,50-100,50"
 }
 
 // ## Saved histories

@@ -75,7 +75,7 @@ pub spec fn undoes(ops: [Op], item: Item, event: Event, pattern: Pattern) -> Boo
 // Whether an operation would move or delete the item. A vertex takes its creases when it's deleted.
 pub spec fn takes(ops: [Op], item: Item, pattern: Pattern) -> Bool {
   ops.any(op => match op {
-    :add_vertex(_) | :add_crease(_) | :commit(_) | :assign(_) => false
+    :add_vertex(_) | :add_crease(_) | :commit(_) | :assign(_) | :join(_) => false
     :move_vertex(move) => item == :vertex(move.vertex) and is_elsewhere(move, pattern)
     :delete_vertex(delete) => match item {
       :vertex(vertex) => vertex == delete.vertex

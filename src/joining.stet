@@ -1,0 +1,40 @@
+// Makes one crease of two that meet in a straight line, and takes away the vertex between them.
+import ./geometry { Segment }
+import ./ids { CreaseId, VertexId }
+import ./pattern { Crease, CreaseSubject, Link, VertexSubject }
+import ./problem { CannotJoin, Place, Problem }
+import ./workspace { Workspace }
+
+pub fn join(edit work: Workspace, vertex: VertexId) {
+  ((kept, first), (gone, second)) = find_pair(edit work, vertex)
+  fold = first.fold.joined(second.fold)
+    else fail Problem.mixed_folds(Place { at: second.segment().middle() })
+
+  work.apply(:crease_deleted(CreaseSubject { crease: gone }))
+  work.apply(:crease_moved(extended(first.link(kept), vertex, second.far_end(vertex).vertex)))
+  if fold != first.fold { work.assign(kept, fold) }
+  if second.is_committed and not first.is_committed {
+    work.apply(:crease_committed(CreaseSubject { crease: kept }))
+  }
+
+  work.apply(:vertex_deleted(VertexSubject { vertex }))
+}
+
+// Returns the two creases at the vertex, with the lower id first.
+fn find_pair(edit work: Workspace, vertex: VertexId) -> ((CreaseId, Crease), (CreaseId, Crease)) {
+  at = work.pattern.vertex(vertex).at
+  creases = work.creases_at(vertex)
+  if creases is [one, other] {
+    across = Segment { from: one.1.far_end(vertex).at, to: other.1.far_end(vertex).at }
+    if across.passes_through(at) {
+      return if Int(one.0) < Int(other.0) { (one, other) } else { (other, one) }
+    }
+  }
+
+  fail Problem.cannot_join(CannotJoin { vertex, at, count: creases.size })
+}
+
+// The crease keeps its direction.
+fn extended(link: Link, end: VertexId, to: VertexId) -> Link {
+  if link.from == end { Link { ..link, from: to } } else { Link { ..link, to } }
+}
