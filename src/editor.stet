@@ -6,6 +6,7 @@ import ./folding
 import ./geometry { Point }
 import ./ids { CreaseId, Item, VertexId }
 import ./joining
+import ./news { News }
 import ./pattern { CreaseSubject, Fold, is_commit, Link, Pattern, Vertex, VertexSubject }
 import ./problem { Place, Problem, Subject }
 import ./replica
@@ -46,8 +47,14 @@ pub Op is Json { tag = :member("op") }
 pub AddCrease is Json { null_is_none = false }
 
 // Returns the edited pattern, with the changes that made it. Creases are only split and checked
-// after the last operation, so how they lie in between doesn't matter.
-pub fn perform(before: Pattern, ops: [Op], take budget: Budget = Budget()) -> Workspace {
+// after the last operation, so how they lie in between doesn't matter. Rebasing can't tell which
+// creases a join will meet, so that's checked against the news here.
+pub fn perform(
+  before: Pattern,
+  ops: [Op],
+  take budget: Budget = Budget(),
+  news: News = News.new(),
+) -> Workspace {
   claim if succeeds { replica.leads_to(before, result.changes, result.pattern) }
   claim if succeeds and flatness.is_flat(before) { flatness.is_flat(result.pattern) }
   spec can_afford = (old budget).steps_left >= 100 * max_steps_per_commit
@@ -66,7 +73,7 @@ pub fn perform(before: Pattern, ops: [Op], take budget: Budget = Budget()) -> Wo
     }
 
     check_known(before, op)  // What the edit adds can't be named, since its ids would be guesses.
-    carry_out(edit work, op, before)
+    carry_out(edit work, op, before, news)
   }
 
   splitting.settle(edit work)
@@ -123,7 +130,7 @@ fn check_known(pattern: Pattern, op: Op) {
   }
 }
 
-fn carry_out(edit work: Workspace, op: Op, before: Pattern) {
+fn carry_out(edit work: Workspace, op: Op, before: Pattern, news: News) {
   // An earlier operation may have deleted what this one names. Deleting it again is harmless, and
   // happens when a selection has both a vertex and its creases. So is joining there.
   check_known(work.pattern, op) catch problem {
@@ -159,7 +166,7 @@ fn carry_out(edit work: Workspace, op: Op, before: Pattern) {
     :delete_crease(delete) => work.apply(:crease_deleted(delete))
     :commit(commit) => commit_creases(edit work, commit.creases)
     :assign(assign) => for crease in assign.creases { work.assign(crease, assign.fold) }
-    :join(join) => joining.join(edit work, join.vertex)
+    :join(join) => joining.join(edit work, join.vertex, news)
   }
 }
 

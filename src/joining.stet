@@ -1,12 +1,15 @@
 // Makes one crease of two that meet in a straight line, and takes away the vertex between them.
 import ./geometry { Segment }
 import ./ids { CreaseId, VertexId }
+import ./news { News }
 import ./pattern { Crease, CreaseSubject, Link, VertexSubject }
 import ./problem { CannotJoin, Place, Problem }
+import ./rebase
 import ./workspace { Workspace }
 
-pub fn join(edit work: Workspace, vertex: VertexId) {
+pub fn join(edit work: Workspace, vertex: VertexId, news: News) {
   ((kept, first), (gone, second)) = find_pair(edit work, vertex)
+  rebase.refuse_join(vertex, [kept, gone], news)
   fold = first.fold.joined(second.fold)
     else fail Problem.mixed_folds(Place { at: second.segment().middle() })
 

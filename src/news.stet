@@ -57,6 +57,8 @@ pub type News {
   bends: Map<VertexId, Conflict> = Map(),
 }
 
+pub fn News.new() -> News { News {} }
+
 // The revision that's being read, and whether it's by the author that the news is for.
 data Source { revision: RevisionNumber, author: Author, is_own: Bool }
 

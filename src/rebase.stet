@@ -200,6 +200,18 @@ fn refuse_following(crease: CreaseId, news: News) {
   refuse_if_indirect(news, crease, [:moved, :redrawn])
 }
 
+// A join deletes its vertex and lays its two pieces as one, so it conflicts as those would.
+pub fn refuse_join(vertex: VertexId, pieces: [CreaseId], news: News) {
+  refuse_if(news, :vertex(vertex), [:moved])
+  for piece in pieces {
+    refuse_if(news, :crease(news.origin(piece)), [:added, :moved, :committed, :assigned])
+  }
+
+  for piece in pieces {
+    refuse_if_indirect(news, news.origin(piece), [:moved, :redrawn])
+  }
+}
+
 // A drag would carry off part of any line that was drawn over a crease. Someone's new draft may be
 // dragged all the same, and a crease that the author has laid elsewhere isn't in their way.
 fn refuse_drawn_over(vertex: VertexId, news: News, pattern: Pattern) {

@@ -1072,6 +1072,57 @@ test "deleting a vertex that the same edit has joined at leaves the crease" {
   expect ann_sends(edit session, 3, [join_at(leftover), delete_vertex(leftover)]) == "0,50-100,50"
 }
 
+test "a join conflicts with unseen work on its vertex, or on either crease" {
+  (piece, x, end) = each((left_piece, 0, left), (right_piece, 100, right))
+  (bob, told) = each(
+    (move_vertex(leftover, 60, 50), "vertex 7 was moved"),
+    (move_crease(piece, 50, 50, x, 50), "crease {Int(piece)} was moved"),
+    (move_vertex(end, (x + 50) / 2, 50), "crease {Int(piece)} was moved"),
+    (commit([piece, left_piece, right_piece]), "crease 10 was committed"),
+    (assign([piece], :valley), "crease {Int(piece)} was assigned"),
+    (assign([piece], :unassigned), "crease {Int(piece)} was assigned"),
+    (line(50, 50, x, 50), "crease {Int(piece)} was drawn over"),
+  )
+  var session = with_leftover([[bob]])
+  expect ann_sends(edit session, 3, [join_at(leftover)]) == "{told} by bob in revision 4"
+  expect send(edit session, "bob", 3, [join_at(leftover)]) is none
+}
+
+test "a join can't take in a line that someone has drawn unseen" {
+  var session = with_leftover([[delete_crease(right_piece)], [line(50, 50, 80, 50)]])
+  expect ann_sends(edit session, 3, [join_at(leftover)])
+    == "crease 13 was added by bob in revision 5"
+}
+
+test "a vertex that can't be joined any more is told of as that, whoever spoiled it" {
+  (bob, told) = each(
+    (line(50, 50, 70, 0), "has 3 creases, and a join needs two"),
+    (delete_crease(left_piece), "has 1 crease, and a join needs two"),
+    (move_vertex(right, 100, 80), "is a corner, so its creases can't be joined"),
+  )
+  var session = with_leftover([[bob]])
+  expect ann_sends(edit session, 3, [join_at(leftover)])
+    == "vertex 7 at (500000000, 500000000) {told}"
+}
+
+test "a join's conflict comes before its mixed folds" {
+  var session = with_leftover([[assign([left_piece], :mountain)], [assign([right_piece], :valley)]])
+  expect ann_sends(edit session, 4, [join_at(leftover)])
+    == "crease 11 was assigned by bob in revision 5"
+}
+
+test "a stale join takes the nearest pieces, and a guide that has gone isn't in its way" {
+  var session = with_leftover([[dot(spot(80, 50))]])
+  expect ann_sends(edit session, 3, [join_at(leftover)]) == "0,50-80,50 80,50-100,50"
+
+  session = with_leftover([[upright()], [13, 14].map(id => delete_crease(CreaseId(id)))])
+  expect ann_sends(edit session, 3, [join_at(leftover)]) == "0,50-100,50"
+
+  session = with_leftover()
+  expect ann_sends(edit session, 2, [delete_crease(CreaseId(8)), join_at(leftover)])
+    == "0,50-100,50"
+}
+
 // ## Saved histories
 
 test "a history that was saved without backgrounds shows the same races" {
