@@ -1,15 +1,17 @@
 // The accepted edits, in order.
 import server/store
 import ./ids { Author, CreaseId, EditNumber, RevisionNumber }
-import ./pattern { Change, Link, Run }
+import ./pattern { Change, Join, Link, Run }
 
 // What rebasing needs to know of a revision, and can't tell from its changes. Clients aren't sent
 // it.
 pub data Background {
-  lifted: List<Link> = [],  // The ends that each crease had before it was laid elsewhere.
+  // The ends that each crease had before it was laid elsewhere, or joined.
+  lifted: List<Link> = [],
   straightened: List<Run> = [],  // Each was merged into its first piece, to follow a moved vertex.
   recommitted: List<CreaseId> = [],  // It committed these, though they were committed already.
   reassigned: List<CreaseId> = [],  // It gave these the folds that they had. It split none of them.
+  joins: List<Join> = [],
 }
 
 // The lists are frozen so that every connection can send a revision without a copy.

@@ -2,7 +2,7 @@
 import ./geometry { Segment }
 import ./ids { CreaseId, VertexId }
 import ./news { News }
-import ./pattern { Crease, CreaseSubject, Link, VertexSubject }
+import ./pattern { Crease, CreaseSubject, Join, Link, VertexSubject }
 import ./problem { CannotJoin, Place, Problem }
 import ./rebase
 import ./workspace { Workspace }
@@ -13,6 +13,7 @@ pub fn join(edit work: Workspace, vertex: VertexId, news: News) {
   fold = first.fold.joined(second.fold)
     else fail Problem.mixed_folds(Place { at: second.segment().middle() })
 
+  work.note_join(Join { kept, gone })
   work.apply(:crease_deleted(CreaseSubject { crease: gone }))
   work.apply(:crease_moved(extended(first.link(kept), vertex, second.far_end(vertex).vertex)))
   if fold != first.fold { work.assign(kept, fold) }

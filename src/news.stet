@@ -13,8 +13,14 @@ data Remains {
 }
 
 // The ends that a crease or a piece has had since a revision, which is 0 if it was in the base.
-// `is_cut` says that it got them by a split.
-data Span { from: VertexId, to: VertexId, since: RevisionNumber = 0, is_cut: Bool = false }
+// `is_cut` says that it got them by a split, and `is_joined` by a join.
+data Span {
+  from: VertexId,
+  to: VertexId,
+  since: RevisionNumber = 0,
+  is_cut: Bool = false,
+  is_joined: Bool = false,
+}
 
 fn Span.unordered_ends(self) -> (Int, Int) {
   (min(Int(@from), Int(@to)), max(Int(@from), Int(@to)))
@@ -24,12 +30,13 @@ fn Span.unordered_ends(self) -> (Int, Int) {
 data Pull { vertex: VertexId, move: Conflict, crease: CreaseId, is_piece: Bool }
 
 // What happens to a piece is filed under its origin, which is the crease as the author knows it.
-// If a drag has merged several creases that the author knows, one is the origin of them all.
+// If a drag or a join has merged several creases that the author knows, one is the origin of them
+// all.
 pub type News {
   added: Set<Item> = Set(),
   origins: Map<CreaseId, CreaseId> = Map(),
   merges: List<(CreaseId, CreaseId)> = [],
-  merged_by: Map<CreaseId, Source> = Map(),  // the drag that joined each to its origin
+  merged_by: Map<CreaseId, Source> = Map(),  // the drag or join that tied each to its origin
   known_ends: Set<(CreaseId, VertexId)> = Set(),  // from the base, or the author's own edits since
   ending_at: Map<VertexId, List<CreaseId>> = Map(),  // the same, for the origins that are left
   remains: Map<CreaseId, Remains> = Map(),
@@ -37,10 +44,11 @@ pub type News {
   indirect_events: Map<(CreaseId, Event), Conflict> = Map(),
   merged_events: Map<(CreaseId, Event), Conflict> = Map(),
   assignments: Map<CreaseId, Conflict> = Map(),  // the latest of someone else's, for each piece
-  laid: Set<CreaseId> = Set(),                   // by move_crease, or to follow a drag straight
+  laid: Set<CreaseId> = Set(),                   // by move_crease or a join, or to follow straight
   laid_by_author: Set<CreaseId> = Set(),
+  joins: Map<CreaseId, Source> = Map(),  // the latest that has made each origin's id misleading
 
-  // The creases that drags have joined only in part, and the known ends of them all. There's no
+  // The creases that have been joined only in part, and the known ends of them all. There's no
   // telling any more which end goes with which of them.
   mixed: Set<CreaseId> = Set(),
   mixed_ends: Set<VertexId> = Set(),
@@ -144,6 +152,7 @@ pub spec fn News.is_blank(self) -> Bool {
     and @remains.is_empty()
     and @events.is_empty()
     and @indirect_events.is_empty()
+    and @joins.is_empty()
 }
 
 // Whether the news has work that mustn't be undone, where rebasing will look for it.
@@ -265,6 +274,13 @@ pub fn News.find_indirect(self, crease: CreaseId, event: Event) -> Conflict? {
   @retell(latest, :crease(crease))
 }
 
+// Returns the latest join of the crease to another, unless that was the author's own and took in
+// all of both. To the author, the crease was `moved`.
+pub fn News.find_join(self, crease: CreaseId) -> Conflict? {
+  Source { revision, author, .. } = try @joins.get(@origin(crease))
+  Conflict { item: :crease(crease), event: :moved, revision, author }
+}
+
 // Tells of an event of the item's origin as the item's own. If it only became part of that crease
 // afterward, then what happened to it was the drag that joined them.
 fn News.retell(self, conflict: Conflict, item: Item) -> Conflict {
@@ -314,6 +330,13 @@ fn News.read_revision(edit self, revision: Revision, source: Source) {
     }
   }
 
+  var joined_to = Map<CreaseId, CreaseId>()
+  for join in revision.background.joins {
+    invariant are_cut(joined_to, revision)
+
+    joined_to[join.gone] = join.kept
+  }
+
   // If this revision lays or deletes a piece, its own drags leave no bend in it. But they'd hide
   // the earlier ones.
   for change in revision.changes.value {
@@ -322,11 +345,16 @@ fn News.read_revision(edit self, revision: Revision, source: Source) {
   }
 
   // Clients are told that a straightened crease was moved and its other pieces deleted, and it may
-  // have taken their fold as it moved. But all that its author did was to drag it.
+  // have taken their fold as it moved. But all that its author did was to drag it. A join's
+  // deletion and move are read together too.
   for done, change in revision.changes.value {
     invariant @has_read(old self, revision, done, source)
 
     match change {
+      :crease_deleted(deleted) if joined_to.has(deleted.crease) => {}
+      :crease_moved(link)
+        if revision.changes.value.get(done - 1) is some(:crease_deleted(gone))
+          and joined_to.get(gone.crease) == link.crease => @read_join(gone.crease, link, source)
       :crease_moved(link) if merged_into.has(link.crease) => {
         _ = @lift(link.crease)
         @lay(link, source)
@@ -381,6 +409,51 @@ fn News.note_straightening(edit self, run: Run, source: Source) {
   for origin, _ in counts {
     @note_indirect(origin, :moved, source.revision, source.author)
   }
+}
+
+// To an author who knows the two pieces as one crease, a join only takes back a split.
+fn News.read_join(edit self, gone: CreaseId, kept: Link, source: Source) {
+  claim @keeps_notes_of(old self)
+  claim every item: Item {
+    if (old self).is_whole(item) and item != :crease(gone) and item != :crease(kept.crease) {
+      @is_whole(item)
+    }
+  }
+
+  origins = [@origin(gone), @origin(kept.crease)]
+  for piece in [gone, kept.crease] { _ = @lift(piece) }
+  if origins[0] != origins[1] { @note_join(origins, source) }
+  @merge(gone, kept.crease, source)
+  @spans[kept.crease] = Span {
+    from: kept.from,
+    to: kept.to,
+    since: source.revision,
+    is_joined: true,
+  }
+}
+
+fn News.note_join(edit self, origins: [CreaseId], source: Source) {
+  is_partial = origins.any(origin => @remains.get(origin) is some(left) and left.pieces.size > 1)
+  if is_partial { @mixed.extend(origins) }
+
+  // What someone did to one crease isn't filed under the other, so the join stands for it. That
+  // stops another join too, which a join by itself doesn't.
+  hides_work = origins.any(origin => @has_work(origin))
+  for origin in origins {
+    @note_laying(origin, source)
+    if hides_work {
+      @note_indirect(origin, :moved, source.revision, source.author)
+    }
+
+    if hides_work or is_partial or not source.is_own { @joins[origin] = source }
+  }
+}
+
+// Whether someone else has done anything to the crease so far, other than to split or join it.
+fn News.has_work(self, origin: CreaseId) -> Bool {
+  Event.all.any(
+    event => @events.has((:crease(origin), event)) or @indirect_events.has((origin, event))
+  )
 }
 
 spec fn are_cut(merged_into: Map<CreaseId, CreaseId>, revision: Revision) -> Bool {
@@ -488,6 +561,7 @@ fn News.merge(edit self, piece: CreaseId, kept: CreaseId, source: Source) {
       @note_indirect(whole, :moved, move.revision, move.author)
     }
 
+    if @joins.has(part) or @joins.has(whole) { @joins[whole] = source }
     @merged_by[part] = source
   }
 }
@@ -551,8 +625,10 @@ fn News.check_ends(edit self, piece: CreaseId) {
   origin = @origin(piece)
 
   // A revision moves its vertices before it splits anything, so it drags none of its own pieces.
+  // But it may drag a crease that it has just joined.
   for end in [span.from, span.to] {
-    if @find(:vertex(end), :moved) is some(move) and move.revision > span.since {
+    if @find(:vertex(end), :moved) is some(move)
+        and (move.revision > span.since or (move.revision == span.since and span.is_joined)) {
       @note_indirect(origin, :moved, move.revision, move.author)
     }
   }

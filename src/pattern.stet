@@ -53,6 +53,9 @@ pub fn Link.flipped(self) -> Link { Link { ..self, from: @to, to: @from } }
 // Pieces of a crease that follow one another, in order. Each starts where the one before it ends.
 pub type Run = List<Link>
 
+// Two creases that a join has made one. It deletes one, and its very next change lays the other.
+pub data Join { kept: CreaseId, gone: CreaseId }
+
 // The pieces replace the crease, go in order along it, have its fold, and are committed if it was.
 pub data Split { crease: CreaseId, pieces: List<Link> }
 

@@ -197,10 +197,11 @@ fn runs_to_straighten(
 // A split crease that follows its end is laid anew, so it conflicts as move_crease does.
 fn refuse_following(crease: CreaseId, news: News) {
   refuse_if(news, :crease(crease), [:deleted, :moved, :committed, :assigned])
-  refuse_if_indirect(news, crease, [:moved, :redrawn])
+  refuse_if_indirect_or_joined(news, crease, [:moved, :redrawn])
 }
 
-// A join deletes its vertex and lays its two pieces as one, so it conflicts as those would.
+// A join deletes its vertex and lays its two pieces as one, so it conflicts as those would. But
+// another join isn't in its way.
 pub fn refuse_join(vertex: VertexId, pieces: [CreaseId], news: News) {
   refuse_if(news, :vertex(vertex), [:moved])
   for piece in pieces {
@@ -213,11 +214,13 @@ pub fn refuse_join(vertex: VertexId, pieces: [CreaseId], news: News) {
 }
 
 // A drag would carry off part of any line that was drawn over a crease. Someone's new draft may be
-// dragged all the same, and a crease that the author has laid elsewhere isn't in their way.
+// dragged all the same, unless it has been joined to another. A crease that the author has laid
+// elsewhere isn't in their way.
 fn refuse_drawn_over(vertex: VertexId, news: News, pattern: Pattern) {
   attached = pattern.creases_at(vertex).map(((piece, _)) => news.origin(piece))
-  known = attached.filter(crease => news.find(:crease(crease), :added) is none)
-    + news.creases_ending_at(vertex).filter(crease => not news.was_laid_by_author(crease))
+  known = attached.filter(
+    crease => news.find(:crease(crease), :added) is none or news.find_join(crease) is not none
+  ) + news.creases_ending_at(vertex).filter(crease => not news.was_laid_by_author(crease))
   for crease in known {
     drawing = news.find_indirect(crease, :redrawn) else news.find_merged(crease, :redrawn)
     if drawing is some(conflict) { fail Problem.conflict(conflict) }
@@ -411,18 +414,24 @@ fn refuse_indirect(op: Op, news: News, pattern: Pattern) {
       if news.find_assignment(piece) is some(conflict) { fail Problem.conflict(conflict) }
     }
     :delete_vertex(delete) => for crease in creases_taken_by(delete.vertex, news, pattern) {
-      refuse_if_indirect(news, crease, [:moved, :redrawn])
+      refuse_if_indirect_or_joined(news, crease, [:moved, :redrawn])
     }
-    :move_crease(move) => refuse_if_indirect(news, move.crease, [:moved, :redrawn])
+    :move_crease(move) => refuse_if_indirect_or_joined(news, move.crease, [:moved, :redrawn])
     :delete_crease(delete) => {
       if not news.pieces(delete.crease).is_empty() {
-        refuse_if_indirect(news, delete.crease, [:moved, :redrawn])
+        refuse_if_indirect_or_joined(news, delete.crease, [:moved, :redrawn])
       }
     }
     :commit(Commit { creases }) | :assign(Assign { creases, .. }) => {
-      for crease in creases { refuse_if_indirect(news, crease, [:moved]) }
+      for crease in creases { refuse_if_indirect_or_joined(news, crease, [:moved]) }
     }
   }
+}
+
+// Once a crease is joined to another, an operation on it could take a line that wasn't named.
+fn refuse_if_indirect_or_joined(news: News, crease: CreaseId, events: [Event]) {
+  refuse_if_indirect(news, crease, events)
+  if news.find_join(crease) is some(conflict) { fail Problem.conflict(conflict) }
 }
 
 fn refuse_if_indirect(news: News, crease: CreaseId, events: [Event]) {

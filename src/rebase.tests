@@ -1123,6 +1123,106 @@ test "a stale join takes the nearest pieces, and a guide that has gone isn't in 
     == "0,50-100,50"
 }
 
+// ## A crease that has been joined
+
+// Each way to name the piece, or to take it with its end.
+fn uses_of(piece: CreaseId, end: VertexId) -> List<Op> {
+  [
+    delete_crease(piece),
+    move_crease(piece, 0, 10, 100, 10),
+    commit([piece]),
+    assign([piece], :valley),
+    delete_vertex(end),
+  ]
+}
+
+test "to someone who knew them apart, creases that have been joined were moved" {
+  (piece, end) = each((left_piece, left), (right_piece, right))
+  var session = with_leftover([[join_at(leftover)]])
+  for op in uses_of(piece, end) {
+    expect ann_sends(edit session, 3, [op]).ends_with("was moved by bob in revision 4")
+  }
+
+  expect ann_sends(edit session, 3, [delete_crease(piece)])
+    == "crease {Int(piece)} was moved by bob in revision 4"
+  expect ann_sends(edit session, 3, [move_vertex(leftover, 50, 80)])
+    == "vertex 7 was deleted by bob in revision 4"
+  expect_no_change(edit session, 3, delete_vertex(leftover))
+  expect ann_sends(edit session, 3, [move_vertex(right, 100, 80)]) == "0,50-100,80"
+}
+
+test "to someone who knew the crease whole, a join only takes back a split" {
+  op = each(uses_of(across, right) + [move_vertex(right, 100, 80)])
+  var session = with_leftover([[join_at(leftover)]])
+  expect ann_sends(edit session, 1, [op]) == race([], [op])
+}
+
+test "after one's own join, either id stands for the whole crease" {
+  (piece, end) = each((left_piece, left), (right_piece, right))
+  for index, op in uses_of(piece, end) + [move_vertex(right, 100, 80)] {
+    var session = with_leftover()
+    expect send(edit session, "ann", 3, [join_at(leftover)]) is none
+    expect send(edit session, "bob", 4, [dot(spot(20, 50))]) is none
+    whole = (uses_of(across, end) + [move_vertex(right, 100, 80)])[index]
+    expect ann_sends(edit session, 3, [op]) == race([dot(spot(20, 50))], [whole])
+  }
+}
+
+test "designers can join at different vertices of a crease at once" {
+  var session = after_bob([[25, 50, 75].map(x => dot(spot(x, 50)))])
+  for (author, vertex) in [("bob", each(4, 5, 6)), ("cy", 6), ("ann", 4), ("ann", 5)] {
+    expect send(edit session, author, 2, [join_at(VertexId(vertex))]) is none
+  }
+
+  expect picture(session.pattern) == "0,50-100,50"
+}
+
+test "a join doesn't hide the work that went into it, even if it was one's own" {
+  joiner = each("ann", "bob")
+  work = each(assign([right_piece], :unassigned), line(50, 50, 100, 50), move_vertex(right, 90, 50))
+  var session = with_leftover([[dot(spot(20, 50))], [work]])
+  expect send(edit session, joiner, 5, [join_at(leftover)]) is none
+
+  near = crease_at(session.pattern, 0, 50, 20, 50)
+  expect send(edit session, "ann", 4, [join_at(vertex_at(session.pattern, 20, 50))])
+    is some(:conflict(_))
+  for piece in [CreaseId(Int(near) + 1), right_piece] {
+    expect send(edit session, "ann", 4, [delete_crease(piece)]) is some(:conflict(_))
+  }
+}
+
+test "a fold that was chosen again still stops a drag after the same edit has joined it away" {
+  var session = with_leftover([[assign([right_piece], :unassigned), join_at(leftover)]])
+  expect ann_sends(edit session, 3, [move_vertex(left, 0, 30)])
+    == "crease 10 was assigned by bob in revision 4"
+}
+
+test "a drag counts if it comes after a join in the same edit" {
+  var session = with_leftover([[join_at(leftover), move_vertex(right, 100, 80)]])
+  expect ann_sends(edit session, 1, [delete_crease(across)])
+    == "crease 3 was moved by bob in revision 4"
+}
+
+test "creases that have been joined only in part can't be taken for one another, or bent" {
+  joiner = each("ann", "cy")
+  var session = with_leftover([[dot(spot(80, 50))]])
+  expect send(edit session, joiner, 3, [join_at(leftover)]) is none
+  drags = [move_vertex(left, 0, 30), move_vertex(right, 100, 80)]
+  for op in uses_of(left_piece, left) + uses_of(right_piece, right) + drags {
+    expect ann_sends(edit session, 3, [op]).ends_with("was moved by {joiner} in revision 5")
+  }
+}
+
+test "deleting a crease's end leaves no stub, though what was left has been joined" {
+  var session = after_bob([[30, 60].map(x => dot(spot(x, 50)))])
+  ops = [
+    delete_crease(crease_at(session.pattern, 0, 50, 30, 50)),
+    join_at(vertex_at(session.pattern, 60, 50)),
+  ]
+  expect send(edit session, "bob", 2, ops) is none
+  expect ann_sends(edit session, 1, [delete_vertex(left)]) == ""
+}
+
 // ## Saved histories
 
 test "a history that was saved without backgrounds shows the same races" {

@@ -179,6 +179,7 @@ fn Session.try_out(self, author: Author, request: Edit) -> (Workspace, Backgroun
     straightened: rebased.straightened,
     recommitted: recommitted_by(rebased.ops, @pattern),
     reassigned: work.reassigned.keys(),
+    joins: work.joins,
   }
 
   (work, background)

@@ -54,6 +54,9 @@ pub spec fn was_cut(history: History, base: Int, last: Int, item: Item) -> Bool 
 pub spec fn cuts(revision: Revision, item: Item) -> Bool {
   revision.changes.value.any(change => change is :crease_split(split) and involves(split, item))
     or revision.background.straightened.any(run => is_piece(item, run))
+    or revision.background.joins.any(
+      join => item == :crease(join.kept) or item == :crease(join.gone)
+    )
 }
 
 pub spec fn involves(split: Split, item: Item) -> Bool {

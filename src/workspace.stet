@@ -3,15 +3,16 @@
 import ./budget { Budget, steps_per_cell, steps_per_row, steps_per_search }
 import ./geometry { Cell, Point, Segment }
 import ./ids { CreaseId, VertexId }
-import ./pattern { Assignment, Change, Crease, Fold, have_same_folds, Link, Pattern, Vertex }
+import ./pattern { Assignment, Change, Crease, Fold, have_same_folds, Join, Link, Pattern, Vertex }
 import ./replica
 
 pub type Workspace {
   pub readonly pattern: Pattern,
   pub readonly changes: List<Change> = [],
-  pub readonly lifted: List<Link> = [],            // The ends that each moved crease had.
+  pub readonly lifted: List<Link> = [],            // The ends that each moved or joined crease had.
   pub readonly refolded: Set<VertexId> = Set(),    // Those whose committed creases were altered.
   pub readonly reassigned: Set<CreaseId> = Set(),  // Those that were given the folds they had.
+  pub readonly joins: List<Join> = [],
   pub readonly budget: Budget,
   newly_drawn: Set<CreaseId> = Set(),
   pub readonly start: ProofOnly<Pattern>,
@@ -42,7 +43,7 @@ pub fn Workspace.apply(edit self, take change: Change) {
 
   @budget.spend(@cost(change))
   if change is :crease_added(link) { @newly_drawn.add(link.crease) }
-  if change is :crease_moved(link) { @lifted.push(@pattern.crease(link.crease).link(link.crease)) }
+  if change is :crease_moved(link) { @note_ends(link.crease) }
   if change is :crease_split(split) and @newly_drawn.has(split.crease) {
     for piece in split.pieces { @newly_drawn.add(piece.crease) }
   }
@@ -63,6 +64,18 @@ pub fn Workspace.assign(edit self, crease: CreaseId, fold: Fold) {
   } else {
     @apply(:crease_assigned(Assignment { crease, fold }))
   }
+}
+
+// Call it before the join's changes.
+pub fn Workspace.note_join(edit self, join: Join) {
+  @joins.push(join)
+  @note_ends(join.gone)
+  if @reassigned.swap_remove(join.gone) { @reassigned.add(join.kept) }
+}
+
+// The changes themselves give the ends of a line that this edit drew.
+fn Workspace.note_ends(edit self, id: CreaseId) {
+  if not @newly_drawn.has(id) { @lifted.push(@pattern.crease(id).link(id)) }
 }
 
 fn Workspace.cost(self, change: Change) -> Int {
