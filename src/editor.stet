@@ -73,6 +73,7 @@ pub fn perform(
     }
 
     check_known(before, op)  // What the edit adds can't be named, since its ids would be guesses.
+    joining.refuse_guess(edit work, op)
     carry_out(edit work, op, before, news)
   }
 

@@ -1,4 +1,5 @@
 // Makes one crease of two that meet in a straight line, and takes away the vertex between them.
+import ./editor { MoveVertex, Op }
 import ./geometry { Segment }
 import ./ids { CreaseId, VertexId }
 import ./news { News }
@@ -13,7 +14,8 @@ pub fn join(edit work: Workspace, vertex: VertexId, news: News) {
   fold = first.fold.joined(second.fold)
     else fail Problem.mixed_folds(Place { at: second.segment().middle() })
 
-  work.note_join(Join { kept, gone })
+  doubt = [kept, gone].filter_map(id => work.doubts.get(id) else news.find_reshaping(id)).first()
+  work.note_join(Join { kept, gone }, doubt)
   work.apply(:crease_deleted(CreaseSubject { crease: gone }))
   work.apply(:crease_moved(extended(first.link(kept), vertex, second.far_end(vertex).vertex)))
   if fold != first.fold { work.assign(kept, fold) }
@@ -22,6 +24,25 @@ pub fn join(edit work: Workspace, vertex: VertexId, news: News) {
   }
 
   work.apply(:vertex_deleted(VertexSubject { vertex }))
+}
+
+// If a crease has been split or joined since the base, a join of it doesn't make the crease that
+// its author expects. The rest of the edit could then bend that, or take too much or too little.
+pub fn refuse_guess(edit work: Workspace, op: Op) {
+  if work.doubts.is_empty() { return }
+  creases: List<CreaseId> = match op {
+    :add_vertex(_) | :add_crease(_) | :join(_) => []
+    :move_vertex(MoveVertex { vertex, .. }) | :delete_vertex(VertexSubject { vertex }) =>
+      work.creases_at(vertex).map(((id, _)) => id)
+    :move_crease(move) => [move.crease] + move.joins
+    :delete_crease(delete) => [delete.crease]
+    :commit(commit) => commit.creases
+    :assign(assign) => assign.creases
+  }
+
+  for id in creases {
+    if work.doubts.get(id) is some(conflict) { fail Problem.conflict(conflict) }
+  }
 }
 
 // Returns the two creases at the vertex, with the lower id first.

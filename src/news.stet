@@ -40,6 +40,7 @@ pub type News {
   known_ends: Set<(CreaseId, VertexId)> = Set(),  // from the base, or the author's own edits since
   ending_at: Map<VertexId, List<CreaseId>> = Map(),  // the same, for the origins that are left
   remains: Map<CreaseId, Remains> = Map(),
+  splits: Map<CreaseId, Conflict> = Map(),  // the latest of each origin, by anyone
   events: Map<(Item, Event), Conflict> = Map(),
   indirect_events: Map<(CreaseId, Event), Conflict> = Map(),
   merged_events: Map<(CreaseId, Event), Conflict> = Map(),
@@ -279,6 +280,11 @@ pub fn News.find_indirect(self, crease: CreaseId, event: Event) -> Conflict? {
 pub fn News.find_join(self, crease: CreaseId) -> Conflict? {
   Source { revision, author, .. } = try @joins.get(@origin(crease))
   Conflict { item: :crease(crease), event: :moved, revision, author }
+}
+
+// Returns a join or a split that keeps the piece from being just the crease that the author knows.
+pub fn News.find_reshaping(self, piece: CreaseId) -> Conflict? {
+  @find_join(@origin(piece)) else @splits.get(@origin(piece))
 }
 
 // Tells of an event of the item's origin as the item's own. If it only became part of that crease
@@ -562,6 +568,7 @@ fn News.merge(edit self, piece: CreaseId, kept: CreaseId, source: Source) {
     }
 
     if @joins.has(part) or @joins.has(whole) { @joins[whole] = source }
+    if @splits.get(part) is some(split) { @splits[whole] = split }
     @merged_by[part] = source
   }
 }
@@ -578,6 +585,13 @@ fn News.read_split(edit self, split: Split, source: Source) {
   _ = @lift(crease)
   origin = @origin(crease)
   @remains_of(origin).pieces.swap_remove(crease)
+  @splits[origin] = Conflict {
+    item: :vertex(pieces[0].to),
+    event: :joined,
+    revision: source.revision,
+    author: source.author,
+  }
+
   for index, piece in pieces {
     invariant @keeps_notes_of(old self)
     invariant every item: Item {

@@ -1223,6 +1223,38 @@ test "deleting a crease's end leaves no stub, though what was left has been join
   expect ann_sends(edit session, 1, [delete_vertex(left)]) == ""
 }
 
+test "an edit can't go on to use a crease that it has joined, if that was split unseen" {
+  (piece, end) = each((left_piece, left), (right_piece, right))
+  var session = with_leftover([[dot(spot(each(20, 80), 50))]])
+  for op in uses_of(piece, end) + [move_vertex(end, 60, 80)] {
+    expect ann_sends(edit session, 3, [join_at(leftover), op])
+      == "vertex 12 was given a crease by bob in revision 4"
+  }
+
+  // What comes first, or is done to another crease, is no guess.
+  ops = [
+    assign([left_piece, right_piece], :valley),
+    join_at(leftover),
+    delete_vertex(VertexId(4)),
+    move_vertex(VertexId(5), 0, 0),
+  ]
+  expect send(edit session, "ann", 3, ops) is none and session.pattern.creases.size() == 2
+}
+
+test "a drag that would straighten a crease can't go with a join of it" {
+  var session = with_leftover([[dot(spot(80, 50))]])
+  for drag in [move_vertex(right, 100, 80), move_vertex(leftover, 40, 50)] {
+    expect ann_sends(edit session, 3, [drag, join_at(leftover)])
+      == "vertex 12 was given a crease by bob in revision 4"
+  }
+}
+
+test "an edit can't use its own join to take a crease that someone has joined on" {
+  var session = after_bob([[30, 60].map(x => dot(spot(x, 50))), [join_at(VertexId(4))]])
+  expect ann_sends(edit session, 2, [join_at(VertexId(5)), delete_vertex(right)])
+    == "crease 6 was moved by bob in revision 3"
+}
+
 // ## Saved histories
 
 test "a history that was saved without backgrounds shows the same races" {

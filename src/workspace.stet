@@ -4,6 +4,7 @@ import ./budget { Budget, steps_per_cell, steps_per_row, steps_per_search }
 import ./geometry { Cell, Point, Segment }
 import ./ids { CreaseId, VertexId }
 import ./pattern { Assignment, Change, Crease, Fold, have_same_folds, Join, Link, Pattern, Vertex }
+import ./problem { Conflict }
 import ./replica
 
 pub type Workspace {
@@ -13,6 +14,7 @@ pub type Workspace {
   pub readonly refolded: Set<VertexId> = Set(),    // Those whose committed creases were altered.
   pub readonly reassigned: Set<CreaseId> = Set(),  // Those that were given the folds they had.
   pub readonly joins: List<Join> = [],
+  pub readonly doubts: Map<CreaseId, Conflict> = Map(),  // joined, but not as the author expects
   pub readonly budget: Budget,
   newly_drawn: Set<CreaseId> = Set(),
   pub readonly start: ProofOnly<Pattern>,
@@ -67,8 +69,12 @@ pub fn Workspace.assign(edit self, crease: CreaseId, fold: Fold) {
 }
 
 // Call it before the join's changes.
-pub fn Workspace.note_join(edit self, join: Join) {
+pub fn Workspace.note_join(edit self, join: Join, doubt: Conflict?) {
   @joins.push(join)
+  if doubt is some(conflict) {
+    for id in [join.kept, join.gone] { @doubts[id] = conflict }
+  }
+
   @note_ends(join.gone)
   if @reassigned.swap_remove(join.gone) { @reassigned.add(join.kept) }
 }
