@@ -1,19 +1,20 @@
 // The random model's copy of the pattern, which remembers who did what to each part of it.
 import ./geometry { Point }
 import ./ids { CreaseId, VertexId }
-import ./pattern { Change, Fold }
+import ./pattern { Change, Fold, Link }
 import ./problem { Event }
 
 // Who did what to a vertex or a line, and in which revision.
 pub data Mark { author: Text, revision: Int, event: Event }
 pub data Dot { at: Point, marks: List<Mark> }
 
-// When a line was drawn or laid between two vertices, and when it was split at one.
-pub data Laying { author: Text, revision: Int, ends: List<VertexId> }
+// When a line was drawn or laid between two vertices, and when it was split at one. `drew` is
+// the id that it was drawn with.
+pub data Laying { author: Text, revision: Int, ends: List<VertexId>, drew: CreaseId? = none }
 pub data Joint { revision: Int, vertex: VertexId }
 
-// A drag that made several lines one. It has the lineage of each, and the ids that other lines
-// still came from.
+// A drag or a join that made several lines one. It has the lineage of each, and the ids that other
+// lines still came from.
 pub data Merger { mark: Mark, lineages: List<List<CreaseId>>, left_out: List<CreaseId> }
 
 // `lineage` goes from the crease that was first drawn, through its pieces, to this one. A piece
@@ -27,6 +28,7 @@ pub data Line {
   layings: List<Laying>,
   splits: List<Joint> = [],
   mergers: List<Merger> = [],
+  joins: List<Merger> = [],
   is_merging: Bool = false,
   fold: Fold = :unassigned,
 }
@@ -80,7 +82,7 @@ pub fn Replica.follow(edit self, change: Change, author: Str, revision: Int) -> 
         is_committed: false,
         lineage: [link.crease],
         marks: [added],
-        layings: [Laying { author, revision, ends: [link.from, link.to] }],
+        layings: [Laying { author, revision, ends: [link.from, link.to], drew: link.crease }],
       }
     }
     :crease_moved(link) => {
@@ -111,7 +113,8 @@ pub fn Replica.follow(edit self, change: Change, author: Str, revision: Int) -> 
       edit line = @lines[assigned.crease]
       was = replace(edit line.fold, assigned.fold)
       expect was != assigned.fold
-      if line.layings.any(laying => laying.revision == revision)
+      if (line.layings.any(laying => laying.revision == revision)
+            or line.joins.any(it => it.mark.revision == revision))
           and not line.mergers.any(it => it.mark.revision == revision) {
         line.marks.push(Mark { ..added, event: :assigned })
       }
@@ -169,6 +172,30 @@ pub fn Replica.approve(edit self, creases: [CreaseId], mark: Mark) {
 // Makes these pieces one line, which is how a split crease follows its end. Call it before the
 // changes, which say that one of them was moved and the rest deleted.
 pub fn Replica.merge(edit self, pieces: [CreaseId], author: Str, revision: Int) {
+  merger = @unite(pieces, author, revision)
+  for id in pieces {
+    @lines[id].mergers.push(merger)
+    @lines[id].is_merging = true
+  }
+}
+
+// Follows the two changes that begin a join, and returns the marks of the work on both lines.
+pub fn Replica.join(
+  edit self,
+  gone: CreaseId,
+  kept: Link,
+  author: Str,
+  revision: Int,
+) -> List<Mark> {
+  merger = @unite([kept.crease, gone], author, revision)
+  _ = @remove(gone)
+  line = @lines[kept.crease]
+  @lines[kept.crease] = Line { ..line, from: kept.from, to: kept.to, joins: line.joins + [merger] }
+  line.marks
+}
+
+// Gives each piece the past of them all.
+fn Replica.unite(edit self, pieces: [CreaseId], author: Str, revision: Int) -> Merger {
   lines = pieces.map(id => @lines[id])
   others = @lines.filter_map((id, line) => if pieces.has(id) { none } else { line })
   merger = Merger {
@@ -184,10 +211,12 @@ pub fn Replica.merge(edit self, pieces: [CreaseId], author: Str, revision: Int) 
       marks: Set.of(lines.flat_map(line => line.marks)).keys(),
       layings: Set.of(lines.flat_map(line => line.layings)).keys(),
       splits: Set.of(lines.flat_map(line => line.splits)).keys(),
-      mergers: Set.of(lines.flat_map(line => line.mergers)).keys() + [merger],
-      is_merging: true,
+      mergers: Set.of(lines.flat_map(line => line.mergers)).keys(),
+      joins: Set.of(lines.flat_map(line => line.joins)).keys(),
     }
   }
+
+  merger
 }
 
 fn Replica.remove(edit self, id: CreaseId) -> Line {

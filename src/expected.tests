@@ -1,11 +1,11 @@
 // What README.md says that an edit should do, however stale it is. This goes by the marks on the
 // model's copy, and uses nothing of the server's news, rebasing or editor.
-import ./client { distance, Joint, Line, Mark, Merger, Replica }
+import ./client { distance, Joint, Line, Mark, Merger, Replica, squared_distance, turn }
 import ./editor { Anchor, Op }
 import ./geometry { Point }
 import ./ids { CreaseId, Item, VertexId }
 import ./pattern { Fold }
-import ./problem { Conflict, Event, Place, Problem, Subject }
+import ./problem { CannotJoin, Conflict, Event, Place, Problem, Subject }
 
 pub data Stroke {
   from: VertexId,
@@ -18,12 +18,15 @@ pub data Stroke {
 pub fn Stroke.ends_at(self, vertex: VertexId) -> Bool { @from == vertex or @to == vertex }
 
 // The pattern as the operations leave it, before any crease is split. If there are conflicts, the
-// author has to be told of one of them, and otherwise of the mistake, if there is one.
+// author has to be told of one of them, and otherwise of the mistake, if there is one. They may be
+// told of an excuse instead.
 pub data Expected {
   dots: Map<VertexId, Point>,
   strokes: Map<CreaseId, Stroke>,
   conflicts: List<Conflict> = [],
+  excuses: List<Conflict> = [],
   mistake: Problem? = none,
+  joined_at: List<VertexId> = [],
   straightened: List<List<CreaseId>> = [],
   laid_as: Map<CreaseId, CreaseId> = Map(),  // the stroke that each laid piece has become
   mixed: List<CreaseId> = [],                // pieces that can't be laid as one
@@ -41,6 +44,8 @@ type Reading {
   laid: Map<CreaseId, CreaseId> = Map(),
   dragged: Set<VertexId> = Set(),
   followed: Set<CreaseId> = Set(),
+  asked_to_join: Set<VertexId> = Set(),
+  doubts: Map<CreaseId, List<Conflict>> = Map(),  // for creases that were joined in another shape
   next_id: Int = 1_000_000,
 }
 
@@ -66,16 +71,23 @@ pub fn of(ops: [Op], author: Str, base: Int, copies: [Replica]) -> Expected {
 
 // ## A crease as the author knows it
 
-// Returns the line's ids in the base, or the id that it was drawn with if that was later.
-fn Reading.known_as(self, line: Line) -> List<CreaseId> {
-  known = line.lineage.filter(id => @seen.lines.has(id))
-  if known.is_empty() { [line.stroke()] } else { known }
+// Returns the line's ids in the base, and those that any of it has been drawn with since.
+fn Reading.known_as(self, line: Line) -> List<CreaseId> { @known_in(line.lineage) }
+
+fn Reading.known_in(self, lineage: [CreaseId]) -> List<CreaseId> {
+  lineage.filter(id => @seen.lines.has(id) or @drawn_by(id) is not none)
+}
+
+// Returns who drew the crease, if that was since the base.
+fn Reading.drawn_by(self, crease: CreaseId) -> Text? {
+  line = @now.lines.get(crease) else @now.past[crease]
+  line.layings.first_where(it => it.drew == crease and it.revision > @base)?.author
 }
 
 // Returns each crease that the author saw or has drawn since, if any of it is left.
 fn Reading.known_creases(self) -> List<CreaseId> {
   creases = Set.of(@now.lines.values().flat_map(line => @known_as(line))).keys()
-  creases.filter(id => @seen.lines.has(id) or @family(id)[0].marks[0].author == @author)
+  creases.filter(id => @seen.lines.has(id) or @drawn_by(id) == @author)
 }
 
 // Returns all that the crease has been, including the pieces that are gone.
@@ -99,7 +111,7 @@ fn Reading.joints(self, crease: CreaseId) -> List<VertexId> {
 fn Reading.knows_end(self, crease: CreaseId, vertex: VertexId) -> Bool {
   if @seen.lines.get(crease) is some(line) {
     if line.ends_at(vertex) { return true }
-  } else if @family(crease)[0].marks[0].author != @author {
+  } else if @drawn_by(crease) != @author {
     return false
   }
 
@@ -117,13 +129,24 @@ fn Reading.reaches(self, crease: CreaseId, vertex: VertexId) -> Bool {
   @now.lines.any((_, line) => line.ends_at(vertex) and line.lineage.has(crease))
 }
 
-// Returns who has laid any of the crease since the base, or made it follow a drag straight.
+// Returns who has laid any of the crease since the base, made it follow a drag straight, or joined
+// it to another.
 fn Reading.laid_by(self, crease: CreaseId) -> List<Text> {
   @family(crease).flat_map(line => {
-    drawn_in = line.marks[0].revision
-    line.layings.filter(it => it.revision > max(@base, drawn_in)).map(it => it.author)
+    line.layings.filter(it => it.revision > @base and it.drew is none).map(it => it.author)
       + line.mergers.filter(it => it.mark.revision > @base).map(it => it.mark.author)
+      + @joins_of(line).map(it => it.mark.author)
   })
+}
+
+// Returns the line's joins since the base, other than those that only took back a split.
+fn Reading.joins_of(self, line: Line) -> List<Merger> {
+  line.joins.filter(join => join.mark.revision > @base and @was_apart(join))
+}
+
+fn Reading.was_apart(self, merger: Merger) -> Bool {
+  known = merger.lineages.map(lineage => Set.of(@known_in(lineage)))
+  known.any(ids => ids != known[0])
 }
 
 // ## Conflicts
@@ -142,6 +165,29 @@ fn Reading.mind_vertex(edit self, vertex: VertexId, events: [Event]) {
 }
 
 fn Reading.mind_crease(edit self, crease: CreaseId, events: [Event]) {
+  @mind_work(crease, events)
+  if not events.has(:moved) { return }
+  @out.conflicts.append(@joins_in_the_way(crease))
+
+  // If it was joined to part of another, the author may be told of work on the rest of that, or
+  // that they've deleted the part that was left out.
+  certain = @out.conflicts.size
+  @mind(
+    :crease(crease),
+    @family(crease).flat_map(line => line.marks),
+    events.filter(it => it is :deleted),
+    own_too: true,
+  )
+  for line in @family(crease).filter(line => @joins_of(line).any(join => @is_partial(join))) {
+    marks = @known_as(line).flat_map(id => @family(id)).flat_map(kin => kin.marks)
+    @mind(:crease(crease), marks, events)
+  }
+
+  maybe = @out.conflicts.split_off(certain)
+  if @is_partly_joined(crease) { @out.excuses.append(maybe) }
+}
+
+fn Reading.mind_work(edit self, crease: CreaseId, events: [Event]) {
   marks = @family(crease).flat_map(line => line.marks)
   @mind(:crease(crease), marks, events)
   if @pieces(crease).is_empty() { @mind(:crease(crease), marks, [:deleted], own_too: true) }
@@ -150,10 +196,51 @@ fn Reading.mind_crease(edit self, crease: CreaseId, events: [Event]) {
   }
 }
 
-// Whether the drag joined creases that the author knows apart, and left some of one out.
+// Whether it joined creases that the author knows apart, and left some of one out.
 fn Reading.is_partial(self, merger: Merger) -> Bool {
-  known = merger.lineages.map(lineage => Set.of(lineage.filter(id => @seen.lines.has(id))))
-  known.any(ids => ids != known[0]) and known.any(ids => merger.left_out.any(id => ids.has(id)))
+  @was_apart(merger)
+    and merger.lineages.any(lineage => @known_in(lineage).any(id => merger.left_out.has(id)))
+}
+
+// A join has moved the crease, unless it was the author's own, of two whole creases that nobody
+// else had worked on. The author may then be told of anything that has merged it.
+fn Reading.joins_in_the_way(self, crease: CreaseId) -> List<Conflict> {
+  joins = @family(crease).flat_map(line => @joins_of(line))
+  if joins.all(
+    join => join.mark.author == @author and not @is_partial(join) and not @hides_work(join)
+  ) {
+    return []
+  }
+
+  @all_merges(crease)
+}
+
+// After a join of only part of it, the crease's marks include those of lines that are far from it.
+// So all but the first `certain` conflicts are only excuses.
+fn Reading.excuse_if_partly_joined(edit self, crease: CreaseId, certain: Int) {
+  if @is_partly_joined(crease) { @out.excuses.append(@out.conflicts.split_off(certain)) }
+}
+
+fn Reading.is_partly_joined(self, crease: CreaseId) -> Bool {
+  @family(crease).any(line => @joins_of(line).any(join => @is_partial(join)))
+}
+
+fn Reading.all_merges(self, crease: CreaseId) -> List<Conflict> {
+  marks = @family(crease).flat_map(line => line.joins + line.mergers).map(it => it.mark)
+  marks.filter(it => it.revision > @base).map(it => Conflict {
+    item: :crease(crease),
+    event: :moved,
+    revision: it.revision,
+    author: it.author,
+  })
+}
+
+// Whether someone else had worked on either crease by the revision of the join.
+fn Reading.hides_work(self, join: Merger) -> Bool {
+  marks = @known_in(join.lineages.flat_map(it => it))
+    .flat_map(id => @family(id))
+    .flat_map(line => line.marks)
+  marks.any(it => it.author != @author and @base < it.revision <= join.mark.revision)
 }
 
 // Returns the creases that have been joined in part, if the vertex is an end of any of them. It
@@ -162,7 +249,9 @@ fn Reading.partly_joined_at(self, vertex: VertexId) -> Set<CreaseId> {
   var joined = Set<CreaseId>()
   for lines in [@now.lines, @now.past] {
     for _, line in lines {
-      if line.mergers.any(merger => @is_partial(merger)) { joined.extend(@known_as(line)) }
+      if (line.mergers + @joins_of(line)).any(merger => @is_partial(merger)) {
+        joined.extend(@known_as(line))
+      }
     }
   }
 
@@ -181,7 +270,9 @@ fn Reading.mind_partly_joined(edit self, vertex: VertexId) {
 fn Reading.mind_drawn_over(edit self, vertex: VertexId) {
   for crease in @known_creases() {
     if @reaches(crease, vertex) or (@is_end(crease, vertex) and not @laid_by(crease).has(@author)) {
+      certain = @out.conflicts.size
       @mind_crease(crease, [:redrawn])
+      if not @knows_end(crease, vertex) { @excuse_if_partly_joined(crease, certain) }
     }
   }
 }
@@ -205,7 +296,8 @@ fn Reading.mind_end_pieces(edit self, vertex: VertexId) {
 // Whether the line was less than a whole crease, before this revision split anything. It was if it
 // had been cut off since it was last laid, or if there was more of the crease.
 fn Reading.was_piece(self, line: Line, revision: Int) -> Bool {
-  laid = line.layings.map(it => it.revision) + line.mergers.map(it => it.mark.revision)
+  laid =
+    line.layings.map(it => it.revision) + (line.mergers + line.joins).map(it => it.mark.revision)
   was_cut = line.splits.any(
     joint => @base < joint.revision < revision and laid.all(it => it <= joint.revision)
   )
@@ -268,7 +360,7 @@ fn Reading.carry_out(edit self, op: Op) {
         @mind(:crease(crease), @now.lines[piece].marks, [:assigned])
       }
     }
-    :join(_) => panic("the model's designers don't join yet")
+    :join(join) => @join(join.vertex)
   }
 }
 
@@ -289,16 +381,21 @@ fn Reading.move_vertex(edit self, vertex: VertexId, to: Point) {
     }
   }
 
+  @mind_doubts(@strokes_at(vertex))
   if @place(:vertex(vertex)) is not none { @out.dots[vertex] = to }
 }
 
 fn Reading.delete_crease(edit self, crease: CreaseId) {
+  if @is_partly_joined(crease) { @out.excuses.append(@all_merges(crease)) }
   if @pieces(crease).is_empty() { return }
   @mind_crease(crease, [:moved, :committed, :redrawn, :assigned])
+  @mind_doubts(@pieces(crease))
   for piece in @pieces(crease) { @out.strokes.swap_remove(piece) }
 }
 
 fn Reading.delete_vertex(edit self, vertex: VertexId) {
+  if @asked_to_join.has(vertex) { return }
+  @mind_doubts(@strokes_at(vertex))
   for crease in @known_creases() {
     is_elsewhere =
       @laid.has(crease) or not (@reaches(crease, vertex) or @laid_by(crease).is_empty())
@@ -321,11 +418,92 @@ fn Reading.delete_vertex(edit self, vertex: VertexId) {
   @out.dots.swap_remove(vertex)
 }
 
+// The two strokes at the vertex become the one with the lower id, if they're in a straight line.
+fn Reading.join(edit self, vertex: VertexId) {
+  at = @out.dots.get(vertex) else return
+  @asked_to_join.add(vertex)
+  ids = @strokes_at(vertex)
+  ends = ids.map(id => if @out.strokes[id].from == vertex {
+    @out.strokes[id].to
+  } else {
+    @out.strokes[id].from
+  })
+
+  if not (ends is [from, to] and touches(at, @out.dots[from], @out.dots[to])) {
+    return @note_mistake(:cannot_join(CannotJoin { vertex, at, count: ids.size }))
+  }
+
+  if @out.mistake is none { @mind_join(vertex, ids) }
+  if ids.any(id => @out.strokes[id].fold is :mountain)
+      and ids.any(id => @out.strokes[id].fold is :valley) {
+    far = @out.dots[ends[1]]
+    return @note_mistake(:mixed_folds(Place {
+      at: Point { x: (at.x + far.x) / 2, y: (at.y + far.y) / 2 },
+    }))
+  }
+
+  is_new = @out.strokes[ids[0]].is_new
+  @lay(ids, ends[0], ends[1])
+  @out.strokes[ids[0]].is_new = is_new
+  @out.dots.swap_remove(vertex)
+  @out.joined_at.push(vertex)
+}
+
+fn touches(point: Point, a: Point, b: Point) -> Bool {
+  squared_distance(point, a) + squared_distance(point, b) < squared_distance(a, b)
+    and F64(turn(a, b, point).abs()) / distance(a, b) <= 100.0
+}
+
+// A join conflicts with work on any of either crease, and always with work on the pieces
+// themselves.
+fn Reading.mind_join(edit self, vertex: VertexId, ids: [CreaseId]) {
+  events: List<Event> = [:added, :moved, :committed, :redrawn, :assigned]
+  @mind_vertex(vertex, [:moved])
+  var doubts = ids.flat_map(id => @doubts.get(id) else [])
+  for id in ids {
+    line = @now.lines.get(id) else continue
+    for crease in @known_as(line) {
+      doubts.append(@joins_in_the_way(crease) + @splits_of(crease))
+      joins = @family(crease).flat_map(kin => @joins_of(kin))
+      certain = @out.conflicts.size
+      @mind_work(crease, events)
+      if joins.any(join => @hides_work(join)) { @out.conflicts.append(@all_merges(crease)) }
+      @excuse_if_partly_joined(crease, certain)
+      @mind(:crease(crease), line.marks, events)
+    }
+  }
+
+  for id in ids { @doubts[id] = doubts }
+}
+
+fn Reading.splits_of(self, crease: CreaseId) -> List<Conflict> {
+  splits = @family(crease).flat_map(line => line.splits).filter(it => it.revision > @base)
+  splits.flat_map(split => {
+    marks = (@now.dots.get(split.vertex) else @now.past_dots[split.vertex]).marks
+    marks.filter(it => it.revision == split.revision).map(it => Conflict {
+      item: :vertex(split.vertex),
+      event: :joined,
+      revision: it.revision,
+      author: it.author,
+    })
+  })
+}
+
+fn Reading.mind_doubts(edit self, ids: [CreaseId]) {
+  if @out.mistake is none {
+    @out.conflicts.append(ids.flat_map(id => @doubts.get(id) else []))
+  }
+}
+
+fn Reading.strokes_at(self, vertex: VertexId) -> List<CreaseId> {
+  @out.strokes.keys().filter(id => @out.strokes[id].ends_at(vertex)).sorted_by(id => Int(id))
+}
+
 // Each split crease that the author knows to end at the vertex follows it, in one piece.
 fn Reading.straighten_from(edit self, vertex: VertexId) {
   for first in @now.lines_at(vertex) {
     known = @known_as(@now.lines[first])
-    if not @out.strokes.has(first)
+    if not (@out.strokes.has(first) or @doubts.has(first))
         or known.any(crease => @laid.has(crease))
         or known.all(crease => @joints(crease).is_empty())
         or not known.any(crease => @knows_end(crease, vertex)) {
@@ -338,7 +516,9 @@ fn Reading.straighten_from(edit self, vertex: VertexId) {
 
     if @followed.has(first) { continue }
     (run, end) = @follow(first, vertex, known)
-    if run.size > 1 {
+    if run.size > 1 and run.any(id => @doubts.has(id)) {
+      @mind_doubts(run)
+    } else if run.size > 1 {
       @lay(run, vertex, end)
       @out.straightened.push(run)
     }
@@ -353,7 +533,7 @@ fn Reading.follow(
   start: VertexId,
   known: [CreaseId],
 ) -> (List<CreaseId>, VertexId) {
-  pieces = @pieces(known[0]).filter(id => @out.strokes.has(id))
+  pieces = @pieces(known[0]).filter(id => @out.strokes.has(id) or @doubts.has(id))
   var run: List<CreaseId> = [first], behind = start, end = @now.lines[first].far_end(start)
   @followed.add(first)
   while not (@dragged.has(end) and known.any(crease => @knows_end(crease, end))) {
@@ -382,11 +562,15 @@ fn Reading.lay(edit self, pieces: [CreaseId], from: VertexId, to: VertexId) {
   is_committed = pieces.any(piece => @out.strokes[piece].is_committed)
   folds = pieces.map(piece => @out.strokes[piece].fold)
   if folds.has(:mountain) and folds.has(:valley) {
+    if @out.mistake is none or not @out.mixed.is_empty() { @out.mixed.extend(pieces) }
     @note_mistake(:mixed_folds(Place { at: @now.dots[@now.lines[pieces[0]].from].at }))
-    @out.mixed.extend(pieces)
   }
 
   fold = folds.first_where(it => it is not :unassigned) else :unassigned
+  for _, edit laid_as in @out.laid_as {
+    if pieces.has(laid_as) { laid_as = pieces[0] }
+  }
+
   for piece in pieces {
     @out.strokes.swap_remove(piece)
     @out.laid_as[piece] = pieces[0]
@@ -399,6 +583,7 @@ fn Reading.lay(edit self, pieces: [CreaseId], from: VertexId, to: VertexId) {
 // An earlier operation of the same edit may have deleted it.
 
 fn Reading.has_strokes(edit self, pieces: [CreaseId]) -> Bool {
+  @mind_doubts(pieces)
   gone = pieces.first_where(piece => not @out.strokes.has(piece)) else return true
   @note_mistake(:unknown(Subject { item: :crease(gone) }))
   false

@@ -4,10 +4,10 @@ import random
 import ./client { distance, do_cross, Line, Mark, Replica, squared_distance, turn }
 import ./editor { AddCrease, Anchor, MoveCrease, MoveVertex, Op }
 import ./expected { Expected, Stroke }
-import ./geometry { Point }
-import ./helpers { assign, commit, delete_crease, delete_vertex, dot, line_between }
+import ./geometry { Coordinate, Point }
+import ./helpers { assign, commit, delete_crease, delete_vertex, dot, join_at, line_between }
 import ./ids { CreaseId, VertexId }
-import ./pattern { Fold }
+import ./pattern { Change, Fold }
 import ./problem { Conflict, Problem }
 import ./session { Edit, Session }
 
@@ -32,7 +32,8 @@ fn expect_true(conflict: Conflict, replica: Replica) {
   stroke = (replica.lines.get(id) else replica.past[id]).stroke()
   mark = Mark { author: conflict.author, revision: conflict.revision, event: conflict.event }
   expect (replica.lines.values() + replica.past.values()).any(
-    line => line.stroke() == stroke and line.marks.has(mark)
+    line => line.lineage.has(stroke)
+      and (line.marks.has(mark) or line.joins.any(it => it.mark == mark))
   )
 }
 
@@ -154,7 +155,11 @@ fn expect_no_stub(vertex: VertexId, seen: Replica, after: Replica, base: Int) {
   for crease in seen.lines_at(vertex) {
     family = (after.lines.values() + after.past.values()).filter(line => line.lineage.has(crease))
     was_laid = family.any(line => {
-      line.layings.any(it => it.revision > base) or line.mergers.any(it => it.mark.revision > base)
+      line.layings.any(it => it.revision > base)
+        or line.mergers.any(it => it.mark.revision > base)
+        or line.joins.any(
+          it => it.mark.revision > base and not it.lineages.all(ids => ids.has(crease))
+        )
     })
 
     expect was_laid or after.lines.all((_, line) => not line.lineage.has(crease))
@@ -378,11 +383,12 @@ fn Expected.rays(self, at: Point) -> List<(F64, Fold)> {
 }
 
 fn expect_fair(problem: Problem, should: Expected, before: Replica, is_exact: Bool) {
+  if problem is :conflict(conflict) and should.excuses.has(conflict) { return }
   if not should.conflicts.is_empty() {
     expect problem is :conflict(conflict) and should.conflicts.has(conflict)
   } else if should.mistake is some(:unknown(_)) {
     expect problem is :unknown(_)
-  } else if should.mistake is some(:mixed_folds(_)) {
+  } else if not should.mixed.is_empty() {
     expect problem is :mixed_folds(place)
       and should.mixed.any(id => { before.middle(before.lines[id]) == place.at })
   } else if should.mistake is some(mistake) {
@@ -403,6 +409,7 @@ type Designer {
   jitter: Int,
   is_reworking: Bool,
   has_folds: Bool = false,
+  has_joins: Bool = false,
 }
 
 fn Designer.coordinate(edit self) -> Int {
@@ -458,6 +465,25 @@ fn Designer.with_folds(edit self, op: Op, seen: Replica) -> Op {
     :add_crease(AddCrease { ..add, fold })
   } else {
     op
+  }
+}
+
+// Returns the operation as it is, unless this designer joins. Then it may be a join instead, mostly
+// at a vertex with two creases, or a line that carries a crease on past its end.
+fn Designer.with_joins(edit self, op: Op, seen: Replica) -> Op {
+  if not @has_joins { return op }
+  joints = seen.dots.keys().filter(id => seen.lines_at(id).size == 2)
+  match @rng.below(16) {
+    0..=4 => join_at(@rng.choice(joints) else return op)
+    5 => join_at(@rng.choice(seen.dots.keys()) else return op)
+    6 => {
+      line = seen.lines[@rng.choice(seen.lines.keys()) else return op]
+      (a, b) = (seen.dots[line.from].at, seen.dots[line.to].at)
+      x = Coordinate.of(b.x + (b.x - a.x) / 4) else return op
+      y = Coordinate.of(b.y + (b.y - a.y) / 4) else return op
+      line_between(:vertex(line.to), :at(Point { x, y }))
+    }
+    else => op
   }
 }
 
@@ -525,12 +551,15 @@ data Tally {
   mixed_folds: Int = 0,
   wrong_counts: Int = 0,
   collisions: Int = 0,
+  joins: Int = 0,
+  stale_joins: Int = 0,
 }
 
 // The server's state, the model's copy at each revision, and every edit that has been sent.
 type Game {
   is_exact: Bool,
   has_folds: Bool = false,
+  has_joins: Bool = false,
   session: Session = Session.new(),
   replicas: List<Replica> = [Replica {}],
   sent: List<(Text, Edit, session.Answer)> = [],
@@ -566,10 +595,10 @@ fn Game.send(edit self, author: Str, base: Int, ops: List<Op>, edit tally: Tally
 
       for pieces in should.straightened { replica.merge(pieces, author, revision) }
       changes = (@session.history.get(revision) else panic("no revision")).changes.value
-      for change in changes {
-        undone = replica.follow(change, author, revision)
-        expect undone.all(mark => mark.revision <= base or mark.author == author)
-      }
+      undone = replica.follow_all(changes, should.joined_at, author, revision)
+      expect undone.all(mark => mark.revision <= base or mark.author == author)
+      tally.joins += should.joined_at.size
+      if base < latest { tally.stale_joins += should.joined_at.size }
 
       drag = Drag {
         vertices: changes.filter_map(it => if it is :vertex_moved(moved) {
@@ -607,7 +636,7 @@ fn Game.send(edit self, author: Str, base: Int, ops: List<Op>, edit tally: Tally
       if conflict.event is :assigned { tally.assigned_conflicts += 1 }
     }
     :handled(:rejected(:unknown(subject))) => {
-      expect ops[..ops.size - 1].any(op => op is :delete_vertex(_) | :delete_crease(_))
+      expect ops[..ops.size - 1].any(op => op is :delete_vertex(_) | :delete_crease(_) | :join(_))
       expect ops[1..].any(op => op.items().has(subject.item))
     }
     :handled(:rejected(:mixed_folds(_))) => tally.mixed_folds += 1
@@ -616,6 +645,37 @@ fn Game.send(edit self, author: Str, base: Int, ops: List<Op>, edit tally: Tally
     :handled(:rejected(problem)) => expect problem is not :too_large
     :skipped(_) => panic("it has the next number")
   }
+}
+
+// Returns the marks of the work that a revision undid or approved. A join's changes are found by
+// its vertex, which is deleted last. It doesn't matter to a join who had once drawn through that.
+fn Replica.follow_all(
+  edit self,
+  changes: [Change],
+  joined_at: [VertexId],
+  author: Str,
+  revision: Int,
+) -> List<Mark> {
+  starts = joined_at.map(vertex => {
+    end = changes.find_where(it => it is :vertex_deleted(deleted) and deleted.vertex == vertex)
+      else panic("the vertex is still there")
+    changes[..end].find_last_where(it => it is :crease_deleted(_)) else panic("both creases are")
+  })
+
+  var undone = List<Mark>()
+  for index, change in changes {
+    if starts.has(index) {
+      [:crease_deleted(gone), :crease_moved(kept), ..] =
+        changes[index..] else panic("no crease is kept")
+      undone.append(@join(gone.crease, kept, author, revision))
+    } else if not starts.has(index - 1) {
+      is_join = change is :vertex_deleted(deleted) and joined_at.has(deleted.vertex)
+      marks = @follow(change, author, revision)
+      undone.append(marks.filter(it => not (is_join and it.event is :joined)))
+    }
+  }
+
+  undone
 }
 
 // If any of a crease is left, it's only said to have been deleted by an edit that asked to delete.
@@ -636,7 +696,10 @@ fn play(take designer: Designer, rounds: Int, edit tally: Tally) {
     base = max(game.latest() - designer.rng.below(6), 0)
     count = 1 + designer.rng.below(if designer.is_reworking { 3 } else { 2 })
     seen = game.replicas[base]
-    ops = List.filled_by(count, _ => designer.with_folds(designer.op(seen), seen))
+    ops = List.filled_by(
+      count,
+      _ => designer.with_joins(designer.with_folds(designer.op(seen), seen), seen),
+    )
     game.send(author, base, ops, edit tally)
 
     (sender, earlier, first_answer) = game.sent[designer.rng.below(game.sent.size)]
@@ -711,6 +774,26 @@ fn play_star(seed: u32, rounds: Int, edit tally: Tally) {
   }
 }
 
+// Two designers cut a crease, join it up again and do all else to it, often from stale bases.
+fn play_tidying(seed: u32, rounds: Int, edit tally: Tally) -> Game {
+  var game = Game { is_exact: true, has_folds: seed % 2 == 0, has_joins: true }
+  var hand = Designer { ..designer(:reworked, seed, game.has_folds), has_joins: true }
+  game.send("owner", 0, [helpers.line(0, 0, 80, 0), dot(helpers.spot(0, 70))], edit tally)
+  game.send("owner", 1, [20, 50].map(x => dot(helpers.spot(x, 0))), edit tally)
+  for _ in 0..rounds {
+    base = if hand.rng.below(3) == 0 { 1 + hand.rng.below(game.latest()) } else { game.latest() }
+    seen = game.replicas[base]
+    if seen.lines.is_empty() { break }
+    ops = List.filled_by(
+      1 + hand.rng.below(2) * hand.rng.below(3),
+      _ => hand.with_joins(hand.with_folds(hand.meddle(seen), seen), seen),
+    )
+    game.send(if hand.rng.below(2) == 0 { "owner" } else { "guest" }, base, ops, edit tally)
+  }
+
+  game
+}
+
 // Tries each operation on each vertex and crease, from every base. A race that needs one of these
 // in particular is too rare to be left to chance.
 fn try_every_stale_edit(game: Game, author: Str, edit tally: Tally) {
@@ -719,6 +802,7 @@ fn try_every_stale_edit(game: Game, author: Str, edit tally: Tally) {
     var ops = List<Op>()
     for vertex, _ in seen.dots {
       ops.extend([:move_vertex(MoveVertex { vertex, to: elsewhere }), delete_vertex(vertex)])
+      if game.has_joins { ops.push(join_at(vertex)) }
       if game.replicas[game.latest()].dots.get(vertex) is some(found) {
         ops.push(:move_vertex(MoveVertex { vertex, to: found.at }))
       }
@@ -733,6 +817,21 @@ fn try_every_stale_edit(game: Game, author: Str, edit tally: Tally) {
     for op in ops {
       var trial = copy game
       trial.send(author, base, [op], edit tally)
+    }
+
+    // So is each operation after a join, and before it.
+    joints = seen.dots.keys().filter(id => game.has_joins and seen.lines_at(id).size == 2)
+    if joints.get(base % max(joints.size, 1)) is some(joint) {
+      for index, op in ops {
+        var trial = copy game
+        pair: List<Op> = [join_at(joint), op]
+        trial.send(
+          author,
+          base,
+          if (index + base) % 3 == 0 { pair.reversed() } else { pair },
+          edit tally,
+        )
+      }
     }
   }
 }
@@ -903,4 +1002,47 @@ test "every rule holds where a mountain runs all but along an unassigned crease"
 test "every rule holds where a later drag once hid the one that bent a crease" {
   var tally = Tally {}
   try_every_stale_edit(play_alone(2462, 16, edit tally, has_folds: true), "guest", edit tally)
+}
+
+// ## With joins
+
+test "every rule holds after any edits with joins" (style: Style, seed: u32, has_folds: Bool) {
+  set_time_limit(120s)
+  var tally = Tally {}
+  play(Designer { ..designer(style, seed, has_folds), has_joins: true }, 20, edit tally)
+}
+
+test "every rule holds through many short sessions, which race over joins" {
+  set_time_limit(120s)
+  var tally = Tally {}
+  for seed in 0..400 { _ = play_tidying(u32(seed), 12, edit tally) }
+  expect tally.joins > 400 and tally.stale_joins > 20 and tally.conflicts > 100
+}
+
+test "every rule holds for every stale edit of a crease that has been cut and joined" {
+  set_time_limit(120s)
+  var tally = Tally {}
+  game = play_tidying(u32(each(0..60)), 5, edit tally)
+  for author in ["owner", "guest"] { try_every_stale_edit(game, author, edit tally) }
+}
+
+test "every rule holds for every stale edit of the rare joins that long searches have found" {
+  set_time_limit(120s)
+  var tally = Tally {}
+  for seed in [780, 15_488] { _ = play_tidying(u32(seed), 14, edit tally) }
+  for (seed, author) in [
+    (5, "guest"),
+    (961_577_127, "owner"),
+    (2_095_213_144, "owner"),
+    (2_333_018_289, "guest"),
+  ] {
+    try_every_stale_edit(play_tidying(u32(seed), 8, edit tally), author, edit tally)
+  }
+}
+
+test "every rule holds for every stale edit after any joins" (seed: u32, is_owner: Bool) {
+  set_time_limit(120s)
+  var tally = Tally {}
+  game = play_tidying(seed, 8, edit tally)
+  try_every_stale_edit(game, if is_owner { "owner" } else { "guest" }, edit tally)
 }

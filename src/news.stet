@@ -252,6 +252,11 @@ pub fn News.is_end_of_split(self, crease: CreaseId, vertex: VertexId) -> Bool {
     and @known_ends.has((crease, vertex))
 }
 
+// If so, some of it may live on in another crease, though its own pieces have all gone.
+pub fn News.is_partly_joined(self, crease: CreaseId) -> Bool {
+  @mixed.has(@origin(crease)) and @joins.has(@origin(crease))
+}
+
 pub fn News.is_end_of_mixed(self, crease: CreaseId, vertex: VertexId) -> Bool {
   @mixed.has(crease) and @mixed_ends.has(vertex)
 }

@@ -25,8 +25,9 @@ pub fn rebase(ops: [Op], edit news: News, pattern: Pattern, edit budget: Budget)
   }
 
   // A conflict over what someone did to the very item comes first, whichever operation has it.
-  rebased = rebase_each(ops, edit news, pattern, edit budget)
-  dragged = refuse_all_indirect(ops, news, pattern)
+  asked = without_deletions_after_joins(ops, pattern)
+  rebased = rebase_each(asked, edit news, pattern, edit budget)
+  dragged = refuse_all_indirect(asked, news, pattern)
   straightened = runs_to_straighten(dragged, rebased, news, pattern, edit budget)
   for vertex in dragged { refuse_drawn_over(vertex, news, pattern) }
   for op in ops { refuse_bend(op, news) }
@@ -34,6 +35,20 @@ pub fn rebase(ops: [Op], edit news: News, pattern: Pattern, edit budget: Budget)
     ops: rebased + straightened.flat_map(run => straightening.straighten(run, pattern)),
     straightened,
   }
+}
+
+// A join takes its vertex away, so deleting that afterward mustn't take the creases that were
+// there.
+fn without_deletions_after_joins(ops: [Op], pattern: Pattern) -> List<Op> {
+  claim if ops is [:commit(_)] { result == ops }
+
+  var kept = List<Op>(), joined_at = Set<VertexId>()
+  for op in ops {
+    if op is :join(join) and pattern.vertices.has(join.vertex) { joined_at.add(join.vertex) }
+    if not (op is :delete_vertex(delete) and joined_at.has(delete.vertex)) { kept.push(op) }
+  }
+
+  kept
 }
 
 // Returns the crease that the author's operations name, and that this piece stands for.
@@ -73,7 +88,6 @@ fn rebase_each(ops: [Op], edit news: News, pattern: Pattern, edit budget: Budget
   claim if succeeds { spares_folds(result, old news, pattern) }
 
   var rebased = List<Op>(), moved_creases = Set<CreaseId>(), deleted_vertices = Set<VertexId>()
-  var joined_vertices = Set<VertexId>()
   for done, op in ops {
     invariant every item: Item, event: Event {
       if (old news).tells_of(item, event) {
@@ -92,10 +106,6 @@ fn rebase_each(ops: [Op], edit news: News, pattern: Pattern, edit budget: Budget
     for item in op.items() {
       if news.is_unseen(item) { fail Problem.unknown(Subject { item }) }
     }
-
-    // A join takes its vertex away, and the creases don't end there any more.
-    if op is :delete_vertex(delete) and joined_vertices.has(delete.vertex) { continue }
-    if op is :join(join) and pattern.vertices.has(join.vertex) { joined_vertices.add(join.vertex) }
 
     // One short operation can stand for very many pieces.
     adjusted = rebase_one(op, news, pattern, moved_creases, deleted_vertices)
@@ -418,7 +428,7 @@ fn refuse_indirect(op: Op, news: News, pattern: Pattern) {
     }
     :move_crease(move) => refuse_if_indirect_or_joined(news, move.crease, [:moved, :redrawn])
     :delete_crease(delete) => {
-      if not news.pieces(delete.crease).is_empty() {
+      if not news.pieces(delete.crease).is_empty() or news.is_partly_joined(delete.crease) {
         refuse_if_indirect_or_joined(news, delete.crease, [:moved, :redrawn])
       }
     }

@@ -1070,6 +1070,11 @@ test "a join is dropped if its vertex has gone since the base" {
 test "deleting a vertex that the same edit has joined at leaves the crease" {
   var session = with_leftover()
   expect ann_sends(edit session, 3, [join_at(leftover), delete_vertex(leftover)]) == "0,50-100,50"
+
+  // Nor does it have the conflicts of deleting them.
+  session = after_bob([[30, 60].map(x => dot(spot(x, 50))), [join_at(VertexId(4))]])
+  expect ann_sends(edit session, 2, [join_at(VertexId(5)), delete_vertex(VertexId(5))])
+    == "0,50-100,50"
 }
 
 test "a join conflicts with unseen work on its vertex, or on either crease" {
@@ -1211,6 +1216,12 @@ test "creases that have been joined only in part can't be taken for one another,
   for op in uses_of(left_piece, left) + uses_of(right_piece, right) + drags {
     expect ann_sends(edit session, 3, [op]).ends_with("was moved by {joiner} in revision 5")
   }
+}
+
+test "a crease isn't taken to be gone while a part of it lives on in another" {
+  var session = with_leftover([[dot(spot(80, 50))], [join_at(leftover)], [delete_vertex(right)]])
+  expect ann_sends(edit session, 3, [delete_crease(right_piece)])
+    == "crease 11 was moved by bob in revision 5"
 }
 
 test "deleting a crease's end leaves no stub, though what was left has been joined" {
