@@ -268,6 +268,16 @@ fn Reading.mind_partly_joined(edit self, vertex: VertexId) {
 }
 
 fn Reading.mind_drawn_over(edit self, vertex: VertexId) {
+  // A joined crease may be taken for one that the author knows, even if it's all someone's new
+  // draft.
+  known = @out.conflicts.size
+  for line in @now.lines_at(vertex)
+      .map(id => @now.lines[id])
+      .filter(it => not @joins_of(it).is_empty()) {
+    for crease in @known_as(line) { @mind_work(crease, [:redrawn]) }
+  }
+
+  @out.excuses.append(@out.conflicts.split_off(known))
   for crease in @known_creases() {
     if @reaches(crease, vertex) or (@is_end(crease, vertex) and not @laid_by(crease).has(@author)) {
       certain = @out.conflicts.size

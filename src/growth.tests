@@ -4,7 +4,7 @@ import ./budget { Budget }
 import ./editor { MoveCrease, Op }
 import ./geometry { Point }
 import ./helpers {
-  assign, commit, delete_crease, delete_vertex, dot, line, move_crease, move_vertex, spot,
+  assign, commit, delete_crease, delete_vertex, dot, join_at, line, move_crease, move_vertex, spot,
 }
 import ./ids { CreaseId, VertexId }
 import ./news
@@ -67,6 +67,15 @@ fn chain_of_merges(size: Int) -> Stale {
   stale
 }
 
+// Each piece of a crease has been joined to the one before it, starting with the last.
+fn chain_of_joins(size: Int) -> Stale {
+  var stale = start()
+  stale.send(1, List.filled_by(size, cut))
+  stale.base = 2
+  stale.send(2, List.filled_by(size, index => join_at(VertexId(4 + size - index))))
+  stale
+}
+
 fn Stale.bytes_to_submit(self, ops: List<Op>) -> Int {
   request = Edit { number: @session.receipts.next_number("ann"), base: @base, ops }
   var session = copy @session
@@ -86,6 +95,10 @@ test "reading a chain of merges takes memory in proportion" {
   expect_proportion(chain_of_merges(60), chain_of_merges(240), [])
 }
 
+test "reading a chain of joins takes memory in proportion" {
+  expect_proportion(chain_of_joins(60), chain_of_joins(240), [])
+}
+
 // The budget is in proportion too, so only work that isn't charged to it can grow faster.
 fn Stale.bytes_to_rebase(self, ops: [Op]) -> Int {
   sim.bytes_allocated(() => {
@@ -99,6 +112,7 @@ fn Stale.every_op(self) -> List<Op> {
   vertices = [VertexId(1), right, hub]
   vertices.map(vertex => move_vertex(vertex, 50, 50))
     + vertices.map(delete_vertex)
+    + vertices.map(join_at)
     + [move_crease(@crease, 0, 50, 100, 50), delete_crease(@crease), commit([@crease])]
     + [assign([@crease], :valley)]
 }

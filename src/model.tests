@@ -1035,6 +1035,7 @@ test "every rule holds for every stale edit of the rare joins that long searches
     (961_577_127, "owner"),
     (2_095_213_144, "owner"),
     (2_333_018_289, "guest"),
+    (3_873_942_323, "guest"),
   ] {
     try_every_stale_edit(play_tidying(u32(seed), 8, edit tally), author, edit tally)
   }
