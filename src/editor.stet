@@ -66,7 +66,10 @@ pub fn perform(
   for done, op in ops {
     invariant if ops is [:commit(commit)] {
       if done == 0 {
-        work.changes.is_empty() and identical(work.pattern, before) and work.budget == old budget
+        work.changes.is_empty()
+          and work.doubts.is_empty()
+          and identical(work.pattern, before)
+          and work.budget == old budget
       } else {
         work.has_only_commits() and is_commit(before, commit.creases, work.pattern)
       }

@@ -20,7 +20,7 @@ pub fn rebase(ops: [Op], edit news: News, pattern: Pattern, edit budget: Budget)
 
   claim every item: Item, event: Event {
     if succeeds and (old news).tells_of(item, event) {
-      not unseen.undoes(result.ops, item, event, pattern)
+      news.tells_of(item, event) and not unseen.undoes(result.ops, item, event, pattern)
     }
   }
 
@@ -213,6 +213,12 @@ fn refuse_following(crease: CreaseId, news: News) {
 // A join deletes its vertex and lays its two pieces as one, so it conflicts as those would. But
 // another join isn't in its way.
 pub fn refuse_join(vertex: VertexId, pieces: [CreaseId], news: News) {
+  claim every item: Item, event: Event {
+    if succeeds and news.tells_of(item, event) {
+      item != :vertex(vertex) and pieces.all(piece => item != :crease(piece))
+    }
+  }
+
   refuse_if(news, :vertex(vertex), [:moved])
   for piece in pieces {
     refuse_if(news, :crease(news.origin(piece)), [:added, :moved, :committed, :assigned])

@@ -155,11 +155,12 @@ fn Session.attempt(edit self, author: Author, request: Edit, history_capacity: S
 }
 
 fn Session.try_out(self, author: Author, request: Edit) -> (Workspace, Background) {
-  // **Unseen work.** The editor is never asked to undo what someone else has done since the base.
-  claim before editor.perform(_, ops, _) {
+  // **Unseen work.** The editor is never asked to undo what someone else has done since the base,
+  // and it's told of that work, for its joins to spare.
+  claim before editor.perform(_, ops, _, told) {
     every item: Item, event: Event {
       if unseen.is_work_of_others(@history, request.base, @history.latest, author, item, event) {
-        not unseen.undoes(ops, item, event, @pattern)
+        not unseen.undoes(ops, item, event, @pattern) and told.tells_of(item, event)
       }
     }
   }

@@ -2,7 +2,7 @@
 // it goes by the revisions themselves.
 import ./editor { MoveVertex, Op }
 import ./history { History, Revision }
-import ./ids { Author, CreaseId, Item }
+import ./ids { Author, CreaseId, Item, VertexId }
 import ./pattern { Change, Link, Pattern, Split }
 import ./problem { Event }
 
@@ -76,17 +76,23 @@ pub spec fn undoes(ops: [Op], item: Item, event: Event, pattern: Pattern) -> Boo
 }
 
 // Whether an operation would move or delete the item. A vertex takes its creases when it's deleted.
+// What a join takes depends on the operations before it, so joining.stet has that claim.
 pub spec fn takes(ops: [Op], item: Item, pattern: Pattern) -> Bool {
   ops.any(op => match op {
     :add_vertex(_) | :add_crease(_) | :commit(_) | :assign(_) | :join(_) => false
     :move_vertex(move) => item == :vertex(move.vertex) and is_elsewhere(move, pattern)
-    :delete_vertex(delete) => match item {
-      :vertex(vertex) => vertex == delete.vertex
-      :crease(crease) => pattern.creases.row(crease) is some(row) and row.ends_at(delete.vertex)
-    }
+    :delete_vertex(delete) => is_at_vertex(item, delete.vertex, pattern)
     :move_crease(move) => item == :crease(move.crease)
     :delete_crease(delete) => item == :crease(delete.crease)
   })
+}
+
+// Whether the item is the vertex, or one of its creases.
+pub spec fn is_at_vertex(item: Item, vertex: VertexId, pattern: Pattern) -> Bool {
+  match item {
+    :vertex(id) => id == vertex
+    :crease(crease) => pattern.creases.row(crease) is some(row) and row.ends_at(vertex)
+  }
 }
 
 // Whether the crease is committed, and an operation would drag one of its ends.
