@@ -22,10 +22,10 @@
 
 ## Other rules that a user would notice
 - There are two ways to move a crease. `move_crease` lifts it and leaves its old vertices and its neighbours behind, and moving its vertices drags the neighbours along.
-- If an edit has several conflicts, one that comes from someone's drag, from drawing over a crease or from the edit's own drag is only named if there's no other kind.
+- If an edit has several conflicts, one that comes from someone's drag or join, from drawing over a crease or from the edit's own drag or join is only named if there's no other kind.
 - A crease that I drew or laid since my base counts as one that I knew, and saw straight.
 - A crease that follows its end straight was `moved`, to anyone who hadn't seen that. The id of any of its former pieces then stands for the whole crease.
-- If I name such a piece, and what's in my way happened to another piece before they were joined, I'm told of the drag that joined them.
+- If I name such a piece, and what's in my way happened to another piece before they were joined, I'm told of the drag or join that made them one.
 - Creases that my own drag partly joined conflict, though the edit was mine, since a guess could take a line that I didn't name.
 - A crease that follows straight doesn't get back a part that I had deleted myself. The part that's still attached to the dragged vertex follows.
 - If my own edits have taken such a crease on past the vertex that I drag, it bends there, and each side is straight. If I've laid one of its pieces across it, it follows the straightest way through the crossing.
@@ -47,6 +47,9 @@
 - A vertex where the creases turn by a right angle or more is a corner, even if they're so short that it's within 100 units of the line.
 - A line that the same edit draws through a vertex doesn't reach it yet, so it doesn't stop a join there. It cuts the joined crease anew.
 - The rest of an edit can't lay, commit or assign the crease that its join took away, and deleting that crease or the vertex does nothing.
+- A join of creases that someone had worked on since my base stops my join of them too, and I may be told of that join and not of the work.
+- If a crease was joined in part, deleting it conflicts even when its own pieces have all gone, since some of it may live on in the other.
+- Someone's new draft that was drawn over stops my drag once it has been joined to another crease, as a crease that I knew would.
 - If a join gives the crease that it keeps the other's fold, or commits it, that counts as assigning or committing it.
 - A move never merges two vertices or two creases. It's rejected, as is a new vertex that would pinch two creases into one.
 - Once an edit has deleted any piece of a crease, the rest of that edit can't lay, commit or assign the crease. It's `unknown`.

@@ -41,16 +41,26 @@ An *end* below is `{"vertex":ID}`, or `{"at":POINT}` for the vertex at that poin
 | `delete_crease` | `crease` | Deletes it, and leaves its vertices | Someone moved, committed, assigned or drew over it |
 | `commit` | `creases` | Commits them together. One that's committed already doesn't change, but counts as committed by you too | Any of one was deleted, or someone moved it |
 | `assign` | `creases`, `fold` | Gives them that fold. One that has it already doesn't change, but counts as assigned by you too | As for `commit`, or it would change a part that someone assigned |
+| `join` | `vertex` | Deletes it, and makes its two creases one | Someone moved it, or added, moved, committed, assigned or drew over either crease |
 
-Rebasing applies an operation on a crease to all the pieces that it has been split into, lets an end follow its vertex, and drops the deletion of what's already gone. "Someone" means someone else, so your own earlier edits aren't in your way. A crease also counts as moved when someone moves a vertex at an end of it, or of any of its pieces.
+Rebasing applies an operation on a crease to all the pieces that it has been split into, lets an end follow its vertex, and drops a deletion or a join of what's already gone. "Someone" means someone else, so your own earlier edits aren't in your way. A crease also counts as moved when someone moves a vertex at an end of it, or of any of its pieces.
 
 If a crease ended at a moved vertex in the base, still does, and has been split since, the whole crease follows, straight, and is split anew. It's laid as `move_crease` would lay it, with the same changes and conflicts, and the vertices that it was split at stay. If that joins several creases that you know and leaves some of one out, they all count as moved, even by your own edit. None of them can then be dragged at a vertex that you know as an end of any such crease.
 
 A crease that you knew, and that someone has drawn over, stops a drag of any vertex that it now reaches. It also stops one at an end that it has left, unless you laid it yourself or all of it is gone.
 
-Deleting a vertex takes all that's left of each crease that you knew to end there, even if its nearest piece or the vertex itself has been deleted. But a crease that no longer reaches the vertex is left alone, with no conflict, if any of it has been laid since the base or has followed a drag straight.
+Deleting a vertex takes all that's left of each crease that you knew to end there, even if its nearest piece or the vertex itself has been deleted. But a crease that no longer reaches the vertex is left alone, with no conflict, if any of it has been laid since the base, joined to another, or has followed a drag straight.
 
-A conflict names a crease by the id that you knew, if you knew it, and comes before `mixed_folds` or a vertex that wouldn't fold flat.
+A conflict names a crease by the id that you knew, if you knew it, and comes before `mixed_folds` or a vertex that wouldn't fold flat. A join's conflicts are the exception: they're found when its turn comes, so a problem with an earlier operation is named first.
+
+**Joins.** A `join` is for a vertex that has exactly two creases when its turn in the edit comes, and touches the straight line between their far ends. At any other it's `cannot_join`, whoever made it so. The crease with the lower id is kept, and its end goes from the vertex to the other's far end. The two are laid as one, so it's committed if either was. The changes are the other's `crease_deleted`, the kept one's `crease_moved`, its `crease_assigned` and `crease_committed` if need be, and `vertex_deleted`.
+
+A join since your base matters to your edit in these ways:
+- If you knew the two pieces as one crease, the join only takes back a split, and is no conflict.
+- If you knew them apart, someone's join has `moved` them both. That doesn't stop a join at another vertex, or a drag of an end, unless the crease has also been split.
+- After your own join, either id stands for the whole crease. But they count as moved even by you if it left part of one out, or if someone had worked on either since the base.
+
+If a crease has been split since your base, a join takes only its nearest piece. If the same edit then uses either joined crease, drags or deletes one of its ends, or has to make it follow a drag straight, that's a conflict, even if the split was yours. It names a vertex that the crease was split at, as `joined` by a crease. The same goes for a crease that an earlier join has `moved`.
 
 **Folds.** Every crease's `fold` is `mountain`, `valley` or `unassigned`, and any other value is a `bad_request`. A crease starts unassigned, keeps its fold when it's moved or committed, and passes it on to its pieces. Drawing a mountain or a valley counts as assigning it, and any crease under it. A line with no fold, or `unassigned`, leaves those alone. Pieces that are laid as one take the mountain or valley that any of them had.
 
@@ -84,8 +94,9 @@ A pattern can pass at every vertex and still not fold, since distant parts of th
 | `odd_creases`, `unequal_angles` | The `vertex` that's `at` this point wouldn't fold flat. It has no id if the edit added it. `count` is its creases, and `nanodegrees` is how far apart the sums are |
 | `wrong_fold_count`, `paper_collides` | Its folds would fail check 3 or check 4. It's named in the same way, and the first has the numbers of `mountains` and `valleys` |
 | `mixed_folds` | A mountain would be drawn over a valley or the reverse, or they'd be laid as one crease. `at` is the middle of that part, or of one of the pieces before it's laid |
+| `cannot_join` | The `vertex` that's `at` this point is a corner, or the `count` of its creases isn't two |
 | `conflict` | The `item` was `added`, `moved`, `deleted`, `committed`, `assigned`, `joined` by a crease, or `redrawn` by a line over any of it (the `event`), by that `author` in that `revision` |
-| `unknown` | The base had no such `item`, or the edit had already deleted it |
+| `unknown` | The base had no such `item`, or the edit had already deleted it, perhaps by a join |
 | `zero_length`, `too_close`, `overlap` | `at` this point, a crease would have no length, two vertices would touch, or one existing crease would lie on another |
 | `future_base`, `forgotten_base` | The base is after the latest revision, or before the history that's kept |
 | `too_large`, `full` | The edit is over the limit on work, or the pattern would be over its limit |
@@ -106,8 +117,9 @@ These hold of every edit:
 - **The first answer again.** An edit that has the next number is accepted or rejected. While it's among its author's last 1,000, sending it again gets the same answer.
 - **Whole or not at all.** A rejected or skipped edit leaves the pattern and the history as they were, and an accepted one makes exactly one revision. That the revision does all that was asked is only tested, apart from the next case.
 - **Not just refusing.** An edit that's one `commit` of up to 100 creases, from the latest revision, is accepted if the pattern would fold flat. It commits those creases and changes nothing else. That other good edits are accepted is only tested.
-- **Unseen work, in part.** After rebasing, no operation moves or deletes a vertex that someone else has moved since the base. Nor does one lay or delete a crease that they have drawn, laid, committed or assigned since, drag an end of one that they have committed or assigned, or `assign` another fold to one that they have assigned. That's only proved of a crease that has been neither split nor merged with another since the base. Those that have, those that someone dragged or drew over, that a second commit or assignment is saved with its revision, and that the editor does no more than the operations say, are only tested.
+- **Unseen work, in part.** After rebasing, no operation moves or deletes a vertex that someone else has moved since the base. Nor does one lay or delete a crease that they have drawn, laid, committed or assigned since, drag an end of one that they have committed or assigned, or `assign` another fold to one that they have assigned. A join never takes such a vertex or crease either. That's only proved of a crease that has been neither split nor merged with another since the base. Those that have, those that someone dragged or drew over, that a second commit or assignment is saved with its revision, and that the editor does no more than the operations say, are only tested.
 - **Straight creases, in part.** The pieces that are laid as one when a crease follows its end are an unbroken chain. Finding the creases that would bend, and following them to their far ends, is only tested.
+- **Joins.** A join only takes a vertex that exactly two creases end at, where it's between their far ends and within 100 units of the line through them. It leaves the crease with the lower id running between those ends, with the fold and the commit of both, and changes no other crease or vertex. The search for its two creases never gives `cannot_join` at such a vertex. That's all of the pattern as it is just before and after the operation. That the rest of the edit, and the splitting that follows, leave the line whole is only tested.
 - **Mixing, in part.** The fold that's worked out for pieces that are laid as one, or for a line and the crease under it, never replaces a mountain or a valley of theirs. Finding those creases, and giving them that fold, is only tested.
 - The search for a vertex that wouldn't fold flat only names one that really wouldn't.
 - The tests for touching and crossing never overflow, anywhere on the sheet.
@@ -117,8 +129,8 @@ The proofs take the store's word for what its tables do. They say nothing of an 
 **Checked at run time.** Before any change is saved, the flat-folding test is run again on every inner vertex whose committed creases it altered. That check finds them by comparing the tables, and shares no search with the editor.
 
 **Only tested.** Splitting, and the rest of rebasing and conflicts (rules 6 to 9 and 11 in NOTES.md), are tested by examples, and by random edits against a plain model.
-- The model works out each edit's conflicts, its drawing and its folds from the rules above. An edit with a conflict has to be told of one. Any other has to be accepted and leave that drawing, however stale it is, unless the drawing has the problem that's named. Where points are about 100 units apart, the model takes the server's word for `too_close`, `overlap`, a drawn line's `mixed_folds` and flat folding.
+- The model works out each edit's conflicts, its drawing and its folds from the rules above. An edit with a conflict has to be told of one. Any other has to be accepted and leave that drawing, however stale it is, unless the drawing has the problem that's named. Where points are about 100 units apart, the model takes the server's word for `too_close`, `overlap`, a drawn line's `mixed_folds` and flat folding. It allows some conflicts that it doesn't demand: over the far pieces of creases that a join has taken in only in part, and over a drag of a joined crease that was drawn over.
 - Apart from those rules, it checks that no unseen work was removed, that no unseen commit or assignment was shifted, that no unseen mountain or valley was changed, that no line that was drawn over was dragged unseen, and that no deleted vertex left a stub of a crease that nobody had laid. It also checks that no drag added a bend to a crease, even if its author had already worked from a later base, and that none was accepted after someone's same drag had made one.
-- After random work on one crease, by one designer or two, it tries each operation on each vertex and crease, from every base.
+- After random work on one crease, by one designer or two, it tries each operation on each vertex and crease, from every base. Where there are joins, it also tries each in one edit with a join.
 
-That accepted edits and their numbers survive crashes and disk faults is tested by simulation. Scripts run the built server with a crowd of clients, a kill, the largest pattern and the most names. That rebasing takes memory in proportion to the history is tested on three awkward histories.
+That accepted edits and their numbers survive crashes and disk faults is tested by simulation. Scripts run the built server with a crowd of clients, a kill, the largest pattern, the joining of every crossing in a grid of that size, and the most names. That rebasing takes memory in proportion to the history is tested on four awkward histories.
