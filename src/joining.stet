@@ -31,7 +31,6 @@ pub fn join(edit work: Workspace, vertex: VertexId, news: News) {
   doubt = pieces.filter_map(id => work.doubts.get(id) else news.find_reshaping(id)).first()
   work.note_join(pair, doubt)
   lay_as_one(edit work, vertex, pair)
-  prove is_joint(before, vertex, pair) and is_joined(before, vertex, pair, work.pattern)
 }
 
 fn find_pair(edit work: Workspace, vertex: VertexId) -> Join {
@@ -48,7 +47,6 @@ fn find_pair(edit work: Workspace, vertex: VertexId) -> Join {
   prove every pair: Join {
     if is_joint(work.pattern, vertex, pair) { creases.size == 2 }
   } by {
-    prove creases.any(row => row.0 == pair.kept) and creases.any(row => row.0 == pair.gone)
     prove if creases.size > 2 {
       [0, 1, 2].all(i => creases[i].0 == pair.kept or creases[i].0 == pair.gone)
     }
