@@ -31,10 +31,18 @@ pub fn rebase(ops: [Op], edit news: News, pattern: Pattern, edit budget: Budget)
   straightened = runs_to_straighten(dragged, rebased, news, pattern, edit budget)
   for vertex in dragged { refuse_drawn_over(vertex, news, pattern) }
   for op in ops { refuse_bend(op, news) }
-  Rebased {
-    ops: rebased + straightened.flat_map(run => straightening.straighten(run, pattern)),
-    straightened,
+  following = straightened.flat_map(run => straightening.straighten(run, pattern))
+
+  // The proof is much quicker with each half of the operations taken by itself.
+  prove every item: Item, event: Event {
+    if (old news).tells_of(item, event) { not unseen.undoes(rebased, item, event, pattern) }
   }
+
+  prove every item: Item, event: Event {
+    if (old news).tells_of(item, event) { not unseen.undoes(following, item, event, pattern) }
+  }
+
+  Rebased { ops: rebased + following, straightened }
 }
 
 // A join takes its vertex away, so deleting that afterward mustn't take the creases that were
