@@ -48,7 +48,7 @@
 - A line that the same edit draws through a vertex doesn't reach it yet, so it doesn't stop a join there. It cuts the joined crease anew.
 - The rest of an edit can't lay, commit or assign the crease that its join took away, and deleting that crease or the vertex does nothing.
 - A join of creases that someone had worked on since my base stops my join of them too, and I may be told of that join and not of the work.
-- If a crease was joined in part, deleting it conflicts even when its own pieces have all gone, since some of it may live on in the other.
+- If a crease was joined in part, deleting it conflicts even when its own pieces have all gone, since some of it may live on in the other. A line that's then drawn over that part counts against the crease that was kept.
 - Someone's new draft that was drawn over stops my drag once it has been joined to another crease, as a crease that I knew would.
 - If a join gives the crease that it keeps the other's fold, or commits it, that counts as assigning or committing it.
 - A move never merges two vertices or two creases. It's rejected, as is a new vertex that would pinch two creases into one.

@@ -188,9 +188,10 @@ pub fn Replica.join(
   revision: Int,
 ) -> List<Mark> {
   merger = @unite([kept.crease, gone], author, revision)
+  for id in [kept.crease, gone] { @lines[id].joins.push(merger) }
   _ = @remove(gone)
   line = @lines[kept.crease]
-  @lines[kept.crease] = Line { ..line, from: kept.from, to: kept.to, joins: line.joins + [merger] }
+  @lines[kept.crease] = Line { ..line, from: kept.from, to: kept.to }
   line.marks
 }
 

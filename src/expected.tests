@@ -282,7 +282,12 @@ fn Reading.mind_drawn_over(edit self, vertex: VertexId) {
     if @reaches(crease, vertex) or (@is_end(crease, vertex) and not @laid_by(crease).has(@author)) {
       certain = @out.conflicts.size
       @mind_crease(crease, [:redrawn])
-      if not @knows_end(crease, vertex) { @excuse_if_partly_joined(crease, certain) }
+      @excuse_if_partly_joined(crease, certain)
+      if @knows_end(crease, vertex) {
+        left_out =
+          @family(crease).filter(line => not @joins_of(line).any(join => @is_partial(join)))
+        @mind(:crease(crease), left_out.flat_map(line => line.marks), [:redrawn])
+      }
     }
   }
 }

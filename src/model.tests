@@ -1029,13 +1029,14 @@ test "every rule holds for every stale edit of a crease that has been cut and jo
 test "every rule holds for every stale edit of the rare joins that long searches have found" {
   set_time_limit(120s)
   var tally = Tally {}
-  for seed in [780, 15_488] { _ = play_tidying(u32(seed), 14, edit tally) }
+  for seed in [780, 15_488, 96_429_122] { _ = play_tidying(u32(seed), 14, edit tally) }
   for (seed, author) in [
     (5, "guest"),
     (961_577_127, "owner"),
     (2_095_213_144, "owner"),
     (2_333_018_289, "guest"),
     (3_873_942_323, "guest"),
+    (633_782_290, "owner"),
   ] {
     try_every_stale_edit(play_tidying(u32(seed), 8, edit tally), author, edit tally)
   }
