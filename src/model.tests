@@ -679,12 +679,16 @@ fn Replica.follow_all(
 }
 
 // If any of a crease is left, it's only said to have been deleted by an edit that asked to delete.
+// Laying pieces whole deletes them too, and then what's left may be a part that was joined away.
 fn Game.expect_deleted(self, conflict: Conflict) {
   :crease(id) = conflict.item else return
   (_, blamed, _) = @sent.first_where(it => it.2 == :handled(:accepted(conflict.revision)))
     else panic("no edit made that revision")
+  has_laid = blamed.ops.any(op => op is :move_crease(_))
   expect blamed.ops.any(op => op is :delete_vertex(_) | :delete_crease(_))
-    or @replicas[@latest()].lines.all((_, line) => not line.lineage.has(id))
+    or @replicas[@latest()].lines.all((_, line) => {
+      not line.lineage.has(id) or (has_laid and not line.joins.is_empty())
+    })
 }
 
 fn play(take designer: Designer, rounds: Int, edit tally: Tally) {
@@ -1029,7 +1033,7 @@ test "every rule holds for every stale edit of a crease that has been cut and jo
 test "every rule holds for every stale edit of the rare joins that long searches have found" {
   set_time_limit(120s)
   var tally = Tally {}
-  for seed in [780, 15_488, 96_429_122] { _ = play_tidying(u32(seed), 14, edit tally) }
+  for seed in [780, 15_488, 393_262, 96_429_122] { _ = play_tidying(u32(seed), 14, edit tally) }
   for (seed, author) in [
     (5, "guest"),
     (961_577_127, "owner"),
