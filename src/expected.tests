@@ -101,6 +101,17 @@ fn Reading.pieces(self, crease: CreaseId) -> List<CreaseId> {
   @now.lines.keys().filter(id => @now.lines[id].lineage.has(crease))
 }
 
+// Returns the crease and all that it has been merged with, at any remove.
+fn Reading.kin(self, crease: CreaseId) -> List<CreaseId> {
+  var found: List<CreaseId> = [crease], done = 0
+  while found.get(done) is some(next) {
+    for id in @family(next).flat_map(line => @known_as(line)) { found.push_unique(id) }
+    done += 1
+  }
+
+  found
+}
+
 // Returns the vertices that the crease has been split at since the base.
 fn Reading.joints(self, crease: CreaseId) -> List<VertexId> {
   splits = @family(crease).flat_map(line => line.splits)
@@ -205,7 +216,7 @@ fn Reading.is_partial(self, merger: Merger) -> Bool {
 // A join has moved the crease, unless it was the author's own, of two whole creases that nobody
 // else had worked on. The author may then be told of anything that has merged it.
 fn Reading.joins_in_the_way(self, crease: CreaseId) -> List<Conflict> {
-  joins = @family(crease).flat_map(line => @joins_of(line))
+  joins = @kin(crease).flat_map(id => @family(id)).flat_map(line => @joins_of(line))
   if joins.all(
     join => join.mark.author == @author and not @is_partial(join) and not @hides_work(join)
   ) {

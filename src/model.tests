@@ -1041,6 +1041,7 @@ test "every rule holds for every stale edit of the rare joins that long searches
     (2_333_018_289, "guest"),
     (3_873_942_323, "guest"),
     (633_782_290, "owner"),
+    (1539, "guest"),
   ] {
     try_every_stale_edit(play_tidying(u32(seed), 8, edit tally), author, edit tally)
   }
