@@ -1042,6 +1042,7 @@ test "every rule holds for every stale edit of the rare joins that long searches
     (3_873_942_323, "guest"),
     (633_782_290, "owner"),
     (1539, "guest"),
+    (2061, "owner"),
   ] {
     try_every_stale_edit(play_tidying(u32(seed), 8, edit tally), author, edit tally)
   }

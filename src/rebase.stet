@@ -442,8 +442,10 @@ fn refuse_indirect(op: Op, news: News, pattern: Pattern) {
     }
     :move_crease(move) => refuse_if_indirect_or_joined(news, move.crease, [:moved, :redrawn])
     :delete_crease(delete) => {
-      if not news.pieces(delete.crease).is_empty() or news.is_partly_joined(delete.crease) {
+      if not news.pieces(delete.crease).is_empty() {
         refuse_if_indirect_or_joined(news, delete.crease, [:moved, :redrawn])
+      } else if news.is_partly_joined(delete.crease) {
+        refuse_if_joined(news, delete.crease)
       }
     }
     :commit(Commit { creases }) | :assign(Assign { creases, .. }) => {
@@ -452,9 +454,13 @@ fn refuse_indirect(op: Op, news: News, pattern: Pattern) {
   }
 }
 
-// Once a crease is joined to another, an operation on it could take a line that wasn't named.
 fn refuse_if_indirect_or_joined(news: News, crease: CreaseId, events: [Event]) {
   refuse_if_indirect(news, crease, events)
+  refuse_if_joined(news, crease)
+}
+
+// Once a crease is joined to another, an operation on it could take a line that wasn't named.
+fn refuse_if_joined(news: News, crease: CreaseId) {
   if news.find_join(crease) is some(conflict) { fail Problem.conflict(conflict) }
 }
 
