@@ -57,7 +57,7 @@ A conflict names a crease by the id that you knew, if you knew it, and comes bef
 
 A join since your base matters to your edit in these ways:
 - If you knew the two pieces as one crease, the join only takes back a split, and is no conflict.
-- If you knew them apart, someone's join has `moved` them both. That doesn't stop a join at another vertex, or a drag of an end, unless the crease has also been split.
+- If you knew them apart, someone's join has `moved` them both. That doesn't stop your join at another vertex. It only stops a drag of an end if the crease has also been split.
 - After your own join, either id stands for the whole crease. But they count as moved even by you if it left part of one out, or if someone had worked on either since the base.
 
 If a crease has been split since your base, a join takes only its nearest piece. If the same edit then uses either joined crease, drags or deletes one of its ends, or has to make it follow a drag straight, that's a conflict, even if the split was yours. It names a vertex that the crease was split at, as `joined` by a crease. The same goes for a crease that an earlier join has `moved`.

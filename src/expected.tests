@@ -180,22 +180,15 @@ fn Reading.mind_crease(edit self, crease: CreaseId, events: [Event]) {
   if not events.has(:moved) { return }
   @out.conflicts.append(@joins_in_the_way(crease))
 
-  // If it was joined to part of another, the author may be told of work on the rest of that, or
-  // that they've deleted the part that was left out.
+  // If it was joined to part of another, there's a conflict anyway. The author may be told of work
+  // on the rest of that one, or that they've deleted the part that was left out.
+  kin = @kin(crease)
+  if not kin.any(id => @is_partly_joined(id)) { return }
   certain = @out.conflicts.size
-  @mind(
-    :crease(crease),
-    @family(crease).flat_map(line => line.marks),
-    events.filter(it => it is :deleted),
-    own_too: true,
-  )
-  for line in @family(crease).filter(line => @joins_of(line).any(join => @is_partial(join))) {
-    marks = @known_as(line).flat_map(id => @family(id)).flat_map(kin => kin.marks)
-    @mind(:crease(crease), marks, events)
-  }
-
-  maybe = @out.conflicts.split_off(certain)
-  if @is_partly_joined(crease) { @out.excuses.append(maybe) }
+  marks = kin.flat_map(id => @family(id)).flat_map(line => line.marks)
+  @mind(:crease(crease), marks, Event.all)
+  @mind(:crease(crease), marks, [:deleted], own_too: true)
+  @out.excuses.append(@out.conflicts.split_off(certain))
 }
 
 fn Reading.mind_work(edit self, crease: CreaseId, events: [Event]) {

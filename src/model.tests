@@ -1033,7 +1033,10 @@ test "every rule holds for every stale edit of a crease that has been cut and jo
 test "every rule holds for every stale edit of the rare joins that long searches have found" {
   set_time_limit(120s)
   var tally = Tally {}
-  for seed in [780, 15_488, 393_262, 96_429_122] { _ = play_tidying(u32(seed), 14, edit tally) }
+  for seed in [780, 15_488, 38_650, 393_262, 96_429_122] {
+    _ = play_tidying(u32(seed), 14, edit tally)
+  }
+
   for (seed, author) in [
     (5, "guest"),
     (961_577_127, "owner"),
