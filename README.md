@@ -109,20 +109,28 @@ A draft or a new vertex is refused as `unequal_angles` if splitting a committed 
 
 ## What's proved
 These hold of every change that the server saves, whatever code makes it:
-- **Flat folding.** The blank sheet folds flat, and so does every pattern that follows from one that did: at each vertex inside the sheet, the committed creases are even in number, the alternating sums are within 0.01 degrees, and the folds pass checks 3 and 4. Working out a direction from two points is only tested. So is that real paper folds just when those checks pass, by trying every way to stack it at vertices of up to 8 creases.
+- **Flat folding.** The blank sheet folds flat, and no change spoils that. At each vertex inside the sheet, the committed creases pass all four checks above. Three things that this rests on are only tested: that creases which cross are given a vertex there, that a crease's direction is worked out correctly from its ends, and that real paper folds just when the checks pass. The last is tested by trying every way to stack it, at vertices of up to 8 creases.
 - **The same pattern for everyone.** The pattern only changes along with one new revision, whose changes turn any copy of the old pattern into the new one, folds and all. A revision is never rewritten. Sending snapshots and revisions to clients, as JSON and in order, is only tested.
 
 These hold of every edit:
 - **Once only.** An edit changes nothing unless it has its author's next number. It then uses that number up, and nobody's numbers go back, so a resent edit can't apply twice.
 - **The first answer again.** An edit that has the next number is accepted or rejected. While it's among its author's last 1,000, sending it again gets the same answer.
-- **Whole or not at all.** A rejected or skipped edit leaves the pattern and the history as they were, and an accepted one makes exactly one revision. That the revision does all that was asked is only tested, apart from the next case.
-- **Not just refusing.** An edit that's one `commit` of up to 100 creases, from the latest revision, is accepted if the pattern would fold flat. It commits those creases and changes nothing else. That other good edits are accepted is only tested.
-- **Unseen work, in part.** After rebasing, no operation moves or deletes a vertex that someone else has moved since the base. Nor does one lay or delete a crease that they have drawn, laid, committed or assigned since, drag an end of one that they have committed or assigned, or `assign` another fold to one that they have assigned. A join never takes such a vertex or crease either. That's only proved of a crease that has been neither split nor merged with another since the base. Those that have, those that someone dragged or drew over, that a second commit or assignment is saved with its revision, and that the editor does no more than the operations say, are only tested.
-- **Straight creases, in part.** The pieces that are laid as one when a crease follows its end are an unbroken chain. Finding the creases that would bend, and following them to their far ends, is only tested.
-- **Joins.** A join only takes a vertex that exactly two creases end at, where it's between their far ends and within 100 units of the line through them. It leaves the crease with the lower id running between those ends, with the fold and the commit of both, and changes no other crease or vertex. The search for its two creases never gives `cannot_join` at such a vertex. That's all of the pattern as it is just before and after the operation. That the rest of the edit, and the splitting that follows, leave the line whole is only tested.
-- **Mixing, in part.** The fold that's worked out for pieces that are laid as one, or for a line and the crease under it, never replaces a mountain or a valley of theirs. Finding those creases, and giving them that fold, is only tested.
-- The search for a vertex that wouldn't fold flat only names one that really wouldn't.
-- The tests for touching and crossing never overflow, anywhere on the sheet.
+- **Whole or not at all.** A rejected or skipped edit leaves the pattern and the history as they were, and an accepted one makes exactly one revision.
+- **A good commit is accepted.** An edit that's one `commit` of up to 100 creases, from the latest revision, is accepted if the pattern would fold flat. It commits those creases and changes nothing else.
+
+These hold of one step in an edit. That the steps add up to what you asked for and no more, and that other good edits are accepted, is only tested.
+- **Unseen work, in part.** Your edit shouldn't undo what someone else has done since your base (rules 7 and 11 in NOTES.md). It's proved that none of your operations, once rebased:
+  - moves, deletes or joins at a vertex that they moved;
+  - lays, deletes or joins a crease that they drew, laid, committed or assigned;
+  - drags an end of a crease that they committed or assigned;
+  - uses `assign` to change a fold that they assigned.
+
+  The proof leaves out any crease that has been split, joined or merged by a drag since your base, so it says nothing of rebasing past a join. There the rule has a known fault: your drag can shift a line that someone's join committed (REVIEWS.md). Also only tested are work that they did by dragging a crease or drawing over it, and that the server records a commit or an assignment that changed nothing.
+- **Joins.** A join only takes a vertex where exactly two creases end, and which lies between their far ends, within 100 units of the straight line. Such a vertex is never refused as `cannot_join`. The crease with the lower id then runs between those ends, with the fold and the commit of both, and nothing else changes. The two creases are those that are there when the join's turn comes, which may be only pieces of the ones that you saw.
+- **Straight creases, in part.** When a split crease follows your drag, the pieces that are laid as one form an unbroken chain. That every crease which would bend is found, and followed to its far end, is only tested.
+- **Mixing folds, in part.** When pieces are laid as one, or a line is drawn over a crease, the fold that's worked out for them keeps any mountain or valley that they had. Finding those creases, and giving them that fold, is only tested.
+- **The right vertex.** The check for flat folding only names a vertex that really wouldn't fold flat.
+- **No overflow.** The arithmetic for touching and crossing never overflows, anywhere on the sheet.
 
 The proofs take the store's word for what its tables do. They say nothing of an edit that panics, or that the store refuses, as it does one from a name past the limit. Such an edit saves nothing, and ends its connection.
 
