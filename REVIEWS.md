@@ -41,3 +41,46 @@ README.md or NOTES.md allows each of these, but a user could be hurt.
 - About 330,000 edits with points a few hundred units apart, at corners of the sheet and of the index's cells. Creases only ever met at vertices, and nothing panicked.
 - Bad JSON, extreme numbers and ids, repeated members, deep nesting, CRLF, a line with no end, HTTP, and bad names.
 - Eight connections with one name sending the same 200 edits at once, a second server on the same folder, `--history` of 0, 1 and 3, two idle minutes, and a kill and restart with a committed grid of nearly 100,000 creases.
+
+## 2027-01-07, a second look (8002240)
+This looks where the review above didn't. The code hasn't changed since, so its two bugs are still open. Coordinates are in millions, and each case starts on a fresh server. All were seen in the built program.
+
+### Bugs
+**3. A straight crease can't be committed, if two drafts cross it close together.**
+1. Ann draws (0, 0)–(1000, 700), which is crease 3, straight from edge to edge.
+2. Bob draws two guides, (563, 0)–(563, 1000) and (0, 773)–(1000, 100). They cross her line 889 units apart.
+3. Ann commits 3 with base 1, or its pieces 10, 22 and 23 with the latest base.
+
+- **Right answer:** accepted. It's the only committed crease, a straight line always folds flat, and SPEC.md says that drafts are exempt. Every point that they gave is exact, and nobody put a vertex off her line.
+- **What happened:** `unequal_angles`, "vertex 7 at (563000000, 394100000) would have alternating angles whose sums are 0.042 degrees apart". It's still refused once Bob has deleted both guides. Joining at 7 then lets it through, but nothing tells her that.
+- It comes up without being aimed at. Draw a triangular grid of lines 1/32 of the sheet apart, which can be committed, and 5 to 20 random guides across it. The grid's commit was then refused in 5 of 75 tries.
+- If Ann commits first, it's Bob's second guide that's refused. README.md allows that order, but says nothing of this one. On a committed grid of 1/64, 7 of 300 random guides were refused.
+
+**4. A stale deletion can remove a mountain that someone's unseen join set.** This is akin to bug 1, but needs no drag, and is against rule 11.
+1. Ann draws (0, 500)–(1000, 500), which is crease 3. With base 1, she draws a mountain over its left half, which splits it at vertex 4.
+2. Bob joins at 4, which makes the right half a mountain too.
+3. Still with base 1, Ann deletes 3.
+
+- **Right answer:** a `conflict`, as in the mirror image. If her mountain is over the right half, she's told "crease 3 was assigned by bob in revision 3".
+- **What happened:** it's accepted, and the whole mountain goes.
+- A stale `assign`, `move_crease` or `join` can also be accepted one way round and conflict the other, after a join that spread a fold. So can a `join` after one that spread a commit.
+
+### For the owner to decide
+- **Queued edits go on after one is rejected.** Ann draws (0, 500)–(1000, 500), and Bob draws (0, 200)–(1000, 200). Without seeing that, she sends two edits: lay her crease at y = 200, and delete its old end, vertex 1. The first is an `overlap`. The second is accepted, and takes the crease that she meant to keep. There's no undo.
+- **Two windows with one name aren't protected from each other.** In one, Ann commits crease 3 as a mountain. Her stale deletion from the other is accepted, with no warning.
+- **A drag that's sent in steps leaves a vertex at each step.** After "Bob cuts", Ann drags vertex 2 up in 100 steps, all with base 1. That leaves 100 spare vertices, and Bob's line in 102 pieces.
+- **One point off the sheet stops a whole queue.** An edit with x = −1 ends the connection as `bad_request`, and doesn't use up its number. The edits after it are `out_of_order` until the client replaces it.
+- **A slow link can't send a large edit.** One of 530 KB at 7 KB/s was cut off after about 60 s. README.md gives no time limit.
+- **A slow reader's edit waits behind the revisions that it's owed.** One that was about 800 behind saw 900 more accepted between sending its edit and having it applied.
+- **Swapping the data folder under a running server can lose an accepted edit.** With the folder moved away and a copy put in its place, one more edit was accepted before the server noticed. It was missing after a restart.
+- **A name can only have ASCII letters.** "José" is told that it "must be 1 to 64 letters, digits, dots, - or _".
+
+### Tried, with nothing else found
+- 60,000 random edits with no join, sent to this build and to the one from before joins. Every answer and pattern was the same.
+- Data saved by four earlier builds, after a stop and after a kill. The pattern opened unchanged, resent edits got their first answers, and stale edits from the old bases were all answered.
+- About 260,000 edits sent to two servers, with every line drawn the other way round on one. And about 230,000 where two earlier operations were one edit on one server and two on the other. The differences that I read were bugs 1 and 4, or follow from README.md and NOTES.md.
+- Square and triangular grids at random angles, and stars of up to 181 lines through a point between whole units. All could be committed. Nearly 600 guides across committed grids were deleted and joined away again.
+- 4,000 vertices of 10 to 18 assigned creases with many equal angles, against a search of every order of folding.
+- A fan of 6,000 creases, stale edits of a crease in 40,001 pieces, 1.5 million changes and then a kill, and a restart with another `--history`.
+- 3,000 watchers, one that stopped reading until it needed a new snapshot, half a line followed by someone's revision, a half-closed connection, and bad UTF-8.
+- Writes that fail as on a full disk, the store's files removed, replaced or emptied while in use, and the folder reached through a link.
