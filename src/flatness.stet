@@ -1,7 +1,6 @@
 // What it means for a whole pattern to fold flat. Only claims use this, and it goes by the rows
 // themselves, with no index and no list of what has changed.
 import ./angles { Direction }
-import ./geometry { Point }
 import ./ids { CreaseId, VertexId }
 import ./layers { Ray }
 import ./pattern { Crease, have_same_folds, Pattern }
@@ -18,22 +17,25 @@ pub spec fn is_flat_at(pattern: Pattern, id: VertexId) -> Bool {
   if at.x == 0 or at.x == 1_000_000_000 or at.y == 0 or at.y == 1_000_000_000 { return true }
   every folds: List<(CreaseId, Crease)> {
     if are_folds_at(folds, pattern, id) {
-      angles.fold_flat(directions_of(folds, id, at).sorted())
-        and layers.fold_flat(layers.in_order(rays_of(folds, id, at)))
+      angles.fold_flat(directions_of(folds, id).sorted())
+        and layers.fold_flat(layers.in_order(rays_of(folds, id)))
     }
   }
 }
 
-pub spec fn directions_of(folds: [(CreaseId, Crease)], id: VertexId, at: Point) -> [Direction] {
-  folds.map(((_, crease)) => direction_of(crease, id, at))
+pub spec fn directions_of(folds: [(CreaseId, Crease)], id: VertexId) -> [Direction] {
+  folds.map(((_, crease)) => direction_of(crease, id))
 }
 
-pub spec fn rays_of(folds: [(CreaseId, Crease)], id: VertexId, at: Point) -> [Ray] {
-  folds.map(((_, crease)) => (direction_of(crease, id, at), crease.fold))
+pub spec fn rays_of(folds: [(CreaseId, Crease)], id: VertexId) -> [Ray] {
+  folds.map(((_, crease)) => (direction_of(crease, id), crease.fold))
 }
 
-spec fn direction_of(crease: Crease, id: VertexId, at: Point) -> Direction {
-  angles.direction(at, if crease.from.vertex == id { crease.to.at } else { crease.from.at })
+// A piece has the direction of the line that it was cut from.
+spec fn direction_of(crease: Crease, id: VertexId) -> Direction {
+  from = crease.cut_from?.from else crease.from.at
+  to = crease.cut_from?.to else crease.to.at
+  if crease.from.vertex == id { angles.direction(from, to) } else { angles.direction(to, from) }
 }
 
 // Whether the list has each of the committed creases at the vertex once, and nothing else.
@@ -73,16 +75,15 @@ pub proof fn order_is_ignored(
   other: [(CreaseId, Crease)],
   pattern: Pattern,
   id: VertexId,
-  at: Point,
 ) {
   require are_folds_at(one, pattern, id), are_folds_at(other, pattern, id)
   require one.size <= Size.max_items(), other.size <= Size.max_items()
-  claim directions_of(one, id, at).sorted() == directions_of(other, id, at).sorted()
-  claim layers.in_order(rays_of(one, id, at)) == layers.in_order(rays_of(other, id, at))
+  claim directions_of(one, id).sorted() == directions_of(other, id).sorted()
+  claim layers.in_order(rays_of(one, id)) == layers.in_order(rays_of(other, id))
 
   // Each list has every fold once, so they only differ in their order.
   prove is_permutation(one, other)
 
-  layers.has_one_order(rays_of(one, id, at), rays_of(other, id, at))
-  prove is_permutation(directions_of(one, id, at), directions_of(other, id, at))
+  layers.has_one_order(rays_of(one, id), rays_of(other, id))
+  prove is_permutation(directions_of(one, id), directions_of(other, id))
 }

@@ -27,16 +27,16 @@ fn problem_at(before: Pattern, after: Pattern, id: VertexId) -> Problem? {
   if at.is_on_edge() { return none }
 
   committed = after.creases_at(id).filter(((_, crease)) => crease.is_committed)
-  rays = committed.map(((_, crease)) => (angles.direction(at, crease.far_end(id).at), crease.fold))
+  rays = committed.map(((_, crease)) => (crease.direction_from(id), crease.fold))
   directions = rays.map(ray => ray.0)
   prove are_folds_at(committed, after, id)
   prove every folds: List<(CreaseId, Crease)> {
     if are_folds_at(folds, after, id) {
-      directions_of(folds, id, at).sorted() == directions.sorted()
-        and layers.in_order(rays_of(folds, id, at)) == layers.in_order(rays)
+      directions_of(folds, id).sorted() == directions.sorted()
+        and layers.in_order(rays_of(folds, id)) == layers.in_order(rays)
     }
   } by {
-    flatness.order_is_ignored(folds, committed, after, id, at)
+    flatness.order_is_ignored(folds, committed, after, id)
   }
 
   // A vertex that a rejected edit added never comes to exist, so only its position names it.

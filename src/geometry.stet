@@ -56,6 +56,13 @@ pub fn Segment.passes_through(self, point: Point) -> Bool {
   area * area <= i128(snap_distance * snap_distance) * dot(@from, @to, @to)
 }
 
+// Whether rounding could explain how far the point is from the segment's line. It moves each point
+// by up to half a unit both ways, so it can put one √2 units from the line between two others.
+pub fn Segment.is_in_line_with(self, point: Point) -> Bool {
+  area = i128(cross(@from, @to, point))
+  area * area <= i128(2) * dot(@from, @to, @to)
+}
+
 // Whether the other segment's ends are on opposite sides of this one's line.
 fn Segment.separates(self, other: Segment) -> Bool {
   cross(@from, @to, other.from).sign() * cross(@from, @to, other.to).sign() < 0

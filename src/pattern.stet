@@ -1,6 +1,7 @@
 // The crease pattern, and the changes that it's made of.
 import json { Json }
 import server/store
+import ./angles { Direction }
 import ./geometry { Cell, Point, Segment }
 import ./ids { CreaseId, Item, VertexId }
 import ./replica { Replica }
@@ -23,9 +24,25 @@ pub fn Fold.joined(self, other: Fold) -> Fold? {
 }
 
 // A crease keeps the positions of its ends, so that it can be indexed by where it lies.
-pub data Crease { from: Vertex, to: Vertex, is_committed: Bool, fold: Fold = :unassigned }
+pub data Crease {
+  from: Vertex,
+  to: Vertex,
+  is_committed: Bool,
+  fold: Fold = :unassigned,
+  cut_from: Segment? = none,  // the line that it's a piece of, until it's laid or dragged
+}
 
 pub fn Crease.segment(self) -> Segment { Segment { from: @from.at, to: @to.at } }
+
+// Returns the line that gives the crease its direction. A piece's own ends are rounded, and each
+// crossing is found from the pieces that the last one left, so their errors would add up.
+pub fn Crease.course(self) -> Segment { @cut_from else @segment() }
+
+// Returns the direction in which the crease leaves this end.
+pub fn Crease.direction_from(self, vertex: VertexId) -> Direction {
+  Segment { from, to } = @course()
+  if @from.vertex == vertex { angles.direction(from, to) } else { angles.direction(to, from) }
+}
 
 pub fn Crease.far_end(self, vertex: VertexId) -> Vertex {
   if @from.vertex == vertex { @to } else { @from }
@@ -200,8 +217,9 @@ fn Pattern.refolded_by_replacing(self, id: CreaseId, links: [Link]) -> List<Vert
   crease.ends() + links.map(link => link.from) + links.map(link => link.to)
 }
 
-// This is the only way to alter a pattern, so a list of changes can't leave anything out.
-pub fn Pattern.apply(edit self, change: Change) {
+// This is the only way to alter a pattern, so a list of changes can't leave anything out. A
+// crease that's moved stops being a piece of a line, unless that's given as `cut_from`.
+pub fn Pattern.apply(edit self, change: Change, cut_from: Segment? = none) {
   // A client that repeats the change on its copy gets the same pattern.
   claim every replica: Replica {
     if replica.shows(old self) { replica.after(change).shows(self) }
@@ -224,7 +242,7 @@ pub fn Pattern.apply(edit self, change: Change) {
       if not @creases_at(vertex).is_empty() { panic("its creases are deleted first") }
       @vertices.remove(vertex)
     }
-    :crease_added(link) => @add_crease(link, is_committed: false, fold: :unassigned)
+    :crease_added(link) => @add_crease(link, is_committed: false, fold: :unassigned, cut_from: none)
     :crease_committed(CreaseSubject { crease }) => {
       @creases.put(crease, Crease { ..@crease(crease), is_committed: true })
     }
@@ -233,12 +251,13 @@ pub fn Pattern.apply(edit self, change: Change) {
         ..@crease(link.crease),
         from: @vertex(link.from),
         to: @vertex(link.to),
+        cut_from,
       })
     }
     :crease_split(Split { crease, pieces }) => {
-      Crease { is_committed, fold, .. } = @crease(crease)
+      whole = @crease(crease)
       @creases.remove(crease)
-      @add_pieces(pieces, is_committed, fold)
+      @add_pieces(pieces, whole)
     }
     :crease_deleted(CreaseSubject { crease }) => @creases.remove(crease)
     :crease_assigned(Assignment { crease, fold }) => {
@@ -247,22 +266,33 @@ pub fn Pattern.apply(edit self, change: Change) {
   }
 }
 
-fn Pattern.add_pieces(edit self, pieces: [Link], is_committed: Bool, fold: Fold) {
+fn Pattern.add_pieces(edit self, pieces: [Link], whole: Crease) {
   claim every replica: Replica {
-    if replica.shows(old self) { replica.with_lines(pieces, is_committed, fold).shows(self) }
+    if replica.shows(old self) {
+      replica.with_lines(pieces, whole.is_committed, whole.fold).shows(self)
+    }
   }
 
   claim if (old self).is_joined_up() { @is_joined_up() }
   claim every vertex: VertexId {
-    if not is_committed or pieces.all(piece => piece.from != vertex and piece.to != vertex) {
+    if not whole.is_committed or pieces.all(piece => piece.from != vertex and piece.to != vertex) {
       have_same_folds(old self, self, vertex)
     }
   }
 
-  for piece in pieces { @add_crease(piece, is_committed, fold) }
+  // A vertex that's further off than rounding would put it really bends the crease.
+  for piece in pieces {
+    is_in_line = [piece.from, piece.to].all(end => whole.segment().is_in_line_with(@vertex(end).at))
+    @add_crease(
+      piece,
+      whole.is_committed,
+      whole.fold,
+      if is_in_line { whole.course() } else { none },
+    )
+  }
 }
 
-fn Pattern.add_crease(edit self, link: Link, is_committed: Bool, fold: Fold) {
+fn Pattern.add_crease(edit self, link: Link, is_committed: Bool, fold: Fold, cut_from: Segment?) {
   claim every replica: Replica {
     if replica.shows(old self) { replica.with_line(link, is_committed, fold).shows(self) }
   }
@@ -279,6 +309,7 @@ fn Pattern.add_crease(edit self, link: Link, is_committed: Bool, fold: Fold) {
     to: @vertex(link.to),
     is_committed,
     fold,
+    cut_from,
   })
 
   @next_id = Int(link.crease) + 1
@@ -317,6 +348,7 @@ fn Pattern.move_vertex(edit self, moved: Vertex) {
       ..crease,
       from: @vertex(crease.from.vertex),
       to: @vertex(crease.to.vertex),
+      cut_from: none,
     })
   }
 }

@@ -22,7 +22,7 @@ pub fn keeps_flat(before: Pattern, after: Pattern) -> Bool {
   altered.all(id => is_flat_at(after, id))
 }
 
-// Positions come from the vertices, as a client's do, and not from the creases' copies of them.
+// A crease's ends come from the vertices, as a client's do, and not from its copies of them.
 fn is_flat_at(pattern: Pattern, id: VertexId) -> Bool {
   at = pattern.vertices.get(id) else return true
   if at.is_on_edge() { return true }
@@ -30,8 +30,10 @@ fn is_flat_at(pattern: Pattern, id: VertexId) -> Bool {
   var rays = List<layers.Ray>()
   for (_, crease) in pattern.creases_at(id) {
     if not crease.is_committed { continue }
-    other = if crease.to.vertex == id { crease.from.vertex } else { crease.to.vertex }
-    rays.push((angles.direction(at, pattern.vertex(other).at), crease.fold))
+    from = crease.cut_from?.from else pattern.vertex(crease.from.vertex).at
+    to = crease.cut_from?.to else pattern.vertex(crease.to.vertex).at
+    (near, far) = if crease.to.vertex == id { (to, from) } else { (from, to) }
+    rays.push((angles.direction(near, far), crease.fold))
   }
 
   rays = layers.in_order(rays)

@@ -38,7 +38,7 @@ pub fn Workspace.new(take pattern: Pattern, take budget: Budget) -> Workspace {
 // A bound on what it costs to commit one crease, even if that were in every cell.
 pub const max_steps_per_commit = 150_000
 
-pub fn Workspace.apply(edit self, take change: Change) {
+pub fn Workspace.apply(edit self, take change: Change, cut_from: Segment? = none) {
   claim if old change is :crease_committed(_) and old @budget.steps_left >= max_steps_per_commit {
     succeeds and @budget.steps_left >= old @budget.steps_left - max_steps_per_commit
   }
@@ -55,7 +55,7 @@ pub fn Workspace.apply(edit self, take change: Change) {
   }
 
   @refolded.extend(@pattern.refolded_by(change))
-  @pattern.apply(change)
+  @pattern.apply(change, cut_from)
   @changes.push(change)
 }
 
