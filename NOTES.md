@@ -19,6 +19,7 @@
 12. We all see the same folds, even after reconnecting.
 13. A join never takes away a corner, or a vertex that a third crease reaches.
 14. After a join, the crease runs all the way that its two pieces did.
+15. The rounding of a crossing never stops me from committing creases that fold flat.
 
 ## Other rules that a user would notice
 - There are two ways to move a crease. `move_crease` lifts it and leaves its old vertices and its neighbours behind, and moving its vertices drags the neighbours along.

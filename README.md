@@ -23,7 +23,7 @@ Each message is one line of JSON. Here `>` marks what the client sends. Ann draw
     {"type":"accepted","number":3,"revision":2}
 
 ## The protocol
-The sheet is a square, and coordinates are whole numbers from 0 to 1,000,000,000. Things within 100 units of each other touch. The two alternating sums of angles may differ by 0.01 degrees.
+The sheet is a square, and coordinates are whole numbers from 0 to 1,000,000,000. Things within 100 units of each other touch. The two alternating sums of angles may differ by 0.01 degrees, and by a little more where creases are very short (see Rounding).
 
 **Connecting.** Send `hello`, with a name of up to 64 letters, digits, `.`, `-` or `_`. You get `welcome`, a `snapshot`, and then every later `revision` in order. A snapshot replaces your copy, and you get another if you fall too far behind. Its vertices have `vertex` and `at`, and its creases have `crease`, `from`, `to`, `committed` and `fold`.
 
@@ -68,7 +68,11 @@ At each vertex inside the sheet, the committed creases have to pass these checks
 1. They're even in number.
 2. The two alternating sums of their angles are equal.
 3. Neither mountains nor valleys are more than half of them plus one. If none is unassigned, the two differ in number by exactly two.
-4. If none is unassigned, the paper doesn't pass through itself. While more than two creases remain, some angle that's no larger than either neighbour has to lie between a mountain and a valley. The first such angle is folded away: those two creases go, and the three angles become the neighbours' sum less that one. Angles within 0.01 degrees count as equal.
+4. If none is unassigned, the paper doesn't pass through itself. While more than two creases remain, some angle that's no larger than either neighbour has to lie between a mountain and a valley. The first such angle is folded away: those two creases go, and the three angles become the neighbours' sum less that one. Angles within the tolerance count as equal.
+
+**Rounding.** The *tolerance* at a vertex, for checks 2 and 4, is 0.01 degrees, plus 162 degrees divided by the length of each committed crease there. That's what putting the crease's ends at whole units could do to the sums. For one that's half as long as the sheet, it's less than a millionth of a degree.
+
+A crossing changes neither the angles nor the tolerance, since a piece is judged by the direction and the length of the crease that it was cut from. So are two such pieces once they're joined again. A piece goes by its own ends if it's laid or dragged, or if one of them is really off that crease, by more than the √2 units that rounding could explain.
 
 A pattern can pass at every vertex and still not fold, since distant parts of the sheet may get in each other's way. And one that has unassigned creases may have no way to assign them that passes.
 
@@ -105,11 +109,11 @@ A pattern can pass at every vertex and still not fold, since distant parts of th
 
 There are no quotas. Names are kept for good, so one client can use them all up, and then no newcomer can edit. Everyone waits for a large edit, which can take well over a few seconds: deleting 15,000 creases that span the sheet is allowed, and has taken 18 s.
 
-A draft or a new vertex is refused as `unequal_angles` if splitting a committed crease would bend it by more than 0.005 degrees, which puts the sums 0.01 apart. So a vertex that's the full 100 units off the crease's line has to be about 1,150,000 units from the crease's nearer end, and up to twice that if the crease is short. One that's closer to the line can be nearer in proportion. There's less room if a vertex at an end of the crease has already used some of its tolerance.
+A draft or a new vertex is refused as `unequal_angles` if splitting a committed crease would bend it by more than 0.005 degrees, which puts the sums 0.01 apart. So a vertex that's the full 100 units off the crease's line has to be about 1,130,000 units from the crease's nearer end, and up to twice that if the crease is short. One that's closer to the line can be nearer in proportion. There's less room if a vertex at an end of the crease has already used some of its tolerance.
 
 ## What's proved
 These hold of every change that the server saves, whatever code makes it:
-- **Flat folding.** The blank sheet folds flat, and no change spoils that. At each vertex inside the sheet, the committed creases pass all four checks above. Three things that this rests on are only tested: that creases which cross are given a vertex there, that a crease's direction is worked out correctly from its ends, and that real paper folds just when the checks pass. The last is tested by trying every way to stack it, at vertices of up to 8 creases.
+- **Flat folding.** The blank sheet folds flat, and no change spoils that. At each vertex inside the sheet, the committed creases pass all four checks above. Three things that this rests on are only tested: that creases which cross are given a vertex there, that a crease's direction and length are worked out correctly, from its ends or from the line that it was cut from, and that real paper folds just when the checks pass. The last is tested by trying every way to stack it, at vertices of up to 8 creases.
 - **The same pattern for everyone.** The pattern only changes along with one new revision, whose changes turn any copy of the old pattern into the new one, folds and all. A revision is never rewritten. Sending snapshots and revisions to clients, as JSON and in order, is only tested.
 
 These hold of every edit:

@@ -5,8 +5,13 @@ import ./geometry { Point }
 pub const degree = 1_000_000_000
 pub const full_turn = 360 * degree
 
-// How far apart the two alternating sums may be, or two angles that count as equal.
-pub const tolerance = degree / 100
+// Returns how far apart the two alternating sums may be, or two angles that count as equal, at a
+// vertex whose creases have these lengths. Rounding a crease's ends can turn it by √2 radians, or
+// 81 degrees, over its length. The angle on one side gains what the other loses, so that counts
+// twice.
+pub fn tolerance(lengths: [Int]) -> Size {
+  degree / 100 + lengths.sum(length => 162 * degree / max(length, 1))
+}
 
 pub type Direction = Int where 0 <= it < full_turn
 
@@ -21,17 +26,17 @@ pub fn direction(from: Point, to: Point) -> Direction {
 pub type Verdict = flat | odd | unequal(difference: Int)
 
 // Judges the creases that leave a vertex in these directions.
-pub fn judge(directions: [Direction]) -> Verdict {
+pub fn judge(directions: [Direction], tolerance: Size) -> Verdict {
   require directions.is_sorted()
 
   // **Flat folding.** Creases pass exactly when they're even in number, and the sums of alternate
-  // angles are within 0.01 degrees.
-  claim (result is :flat) == fold_flat(directions)
+  // angles are within the tolerance.
+  claim (result is :flat) == fold_flat(directions, tolerance)
   claim (result is :odd) == (directions.size % 2 == 1)
 
   // Paper can't fold along a line with a kink in it, and always can along a straight one.
   claim if directions.size == 2 {
-    (result is :flat) == (179_995_000_000 <= directions[1] - directions[0] <= 180_005_000_000)
+    (result is :flat) == (2 * (directions[1] - directions[0] - 180_000_000_000).abs() <= tolerance)
   }
 
   if directions.is_empty() { return :flat }
@@ -52,10 +57,10 @@ pub fn judge(directions: [Direction]) -> Verdict {
 }
 
 // The directions have to be in order.
-pub spec fn fold_flat(directions: [Direction]) -> Bool {
+pub spec fn fold_flat(directions: [Direction], tolerance: Int) -> Bool {
   pairs = directions.size / 2
   gap = (alternate_sum(directions, 0, pairs) - alternate_sum(directions, 1, pairs)).abs()
-  directions.size % 2 == 0 and gap <= 10_000_000
+  directions.size % 2 == 0 and gap <= tolerance
 }
 
 // The sum of `count` angles between neighbouring creases, taking every other one from `first` on.

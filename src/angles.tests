@@ -1,4 +1,6 @@
-fn in_degrees(directions: [Int]) -> Verdict { judge(directions.map(it => Direction(it * degree))) }
+fn in_degrees(directions: [Int]) -> Verdict {
+  judge(directions.map(it => Direction(it * degree)), degree / 100)
+}
 
 expect in_degrees([]) == :flat
 expect in_degrees([0, 120, 240]) == :odd
@@ -6,6 +8,9 @@ expect in_degrees([0, 90, 180, 270]) == :flat
 expect in_degrees([0, 30, 90, 240]) == :flat
 expect in_degrees([0, 30, 90, 241]) == :unequal(2 * degree)
 expect in_degrees([10, 70, 130, 190, 250, 310]) == :flat
+
+expect tolerance([]) == degree / 100
+expect tolerance([1000, 162_000]) == degree / 100 + 162 * degree / 1000 + degree / 1000
 
 test "directions run from the x axis toward the y axis" {
   centre = Point { x: 5, y: 5 }

@@ -1,6 +1,7 @@
 // What it means for a whole pattern to fold flat. Only claims use this, and it goes by the rows
 // themselves, with no index and no list of what has changed.
 import ./angles { Direction }
+import ./geometry { Segment }
 import ./ids { CreaseId, VertexId }
 import ./layers { Ray }
 import ./pattern { Crease, have_same_folds, Pattern }
@@ -17,8 +18,8 @@ pub spec fn is_flat_at(pattern: Pattern, id: VertexId) -> Bool {
   if at.x == 0 or at.x == 1_000_000_000 or at.y == 0 or at.y == 1_000_000_000 { return true }
   every folds: List<(CreaseId, Crease)> {
     if are_folds_at(folds, pattern, id) {
-      angles.fold_flat(directions_of(folds, id).sorted())
-        and layers.fold_flat(layers.in_order(rays_of(folds, id)))
+      angles.fold_flat(directions_of(folds, id).sorted(), tolerance_of(folds))
+        and layers.fold_flat(layers.in_order(rays_of(folds, id)), tolerance_of(folds))
     }
   }
 }
@@ -31,11 +32,21 @@ pub spec fn rays_of(folds: [(CreaseId, Crease)], id: VertexId) -> [Ray] {
   folds.map(((_, crease)) => (direction_of(crease, id), crease.fold))
 }
 
-// A piece has the direction of the line that it was cut from.
+// It's 0.01 degrees, and 162 degrees over the length of each crease's line.
+pub spec fn tolerance_of(folds: [(CreaseId, Crease)]) -> Int {
+  10_000_000 + folds.sum(((_, crease)) => play_of(crease))
+}
+
+spec fn play_of(crease: Crease) -> Int { 162_000_000_000 / max(line_of(crease).length(), 1) }
+
 spec fn direction_of(crease: Crease, id: VertexId) -> Direction {
-  from = crease.cut_from?.from else crease.from.at
-  to = crease.cut_from?.to else crease.to.at
+  Segment { from, to } = line_of(crease)
   if crease.from.vertex == id { angles.direction(from, to) } else { angles.direction(to, from) }
+}
+
+// A piece is judged by the line that it was cut from.
+spec fn line_of(crease: Crease) -> Segment {
+  crease.cut_from else Segment { from: crease.from.at, to: crease.to.at }
 }
 
 // Whether the list has each of the committed creases at the vertex once, and nothing else.
@@ -80,6 +91,7 @@ pub proof fn order_is_ignored(
   require one.size <= Size.max_items(), other.size <= Size.max_items()
   claim directions_of(one, id).sorted() == directions_of(other, id).sorted()
   claim layers.in_order(rays_of(one, id)) == layers.in_order(rays_of(other, id))
+  claim tolerance_of(one) == tolerance_of(other)
 
   // Each list has every fold once, so they only differ in their order.
   prove is_permutation(one, other)

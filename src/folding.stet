@@ -1,6 +1,8 @@
 // Finds the vertices where an edit would stop the pattern from folding flat.
 import ./angles
-import ./flatness { are_folds_at, directions_of, is_flat_at, is_true_of, names, rays_of }
+import ./flatness {
+  are_folds_at, directions_of, is_flat_at, is_true_of, names, rays_of, tolerance_of,
+}
 import ./ids { CreaseId, VertexId }
 import ./layers
 import ./pattern { Crease, Pattern }
@@ -29,11 +31,14 @@ fn problem_at(before: Pattern, after: Pattern, id: VertexId) -> Problem? {
   committed = after.creases_at(id).filter(((_, crease)) => crease.is_committed)
   rays = committed.map(((_, crease)) => (crease.direction_from(id), crease.fold))
   directions = rays.map(ray => ray.0)
+  tolerance = angles.tolerance(committed.map(((_, crease)) => crease.course().length()))
+  prove tolerance == tolerance_of(committed)
   prove are_folds_at(committed, after, id)
   prove every folds: List<(CreaseId, Crease)> {
     if are_folds_at(folds, after, id) {
       directions_of(folds, id).sorted() == directions.sorted()
         and layers.in_order(rays_of(folds, id)) == layers.in_order(rays)
+        and tolerance_of(folds) == tolerance
     }
   } by {
     flatness.order_is_ignored(folds, committed, after, id)
@@ -41,8 +46,8 @@ fn problem_at(before: Pattern, after: Pattern, id: VertexId) -> Problem? {
 
   // A vertex that a rejected edit added never comes to exist, so only its position names it.
   vertex: VertexId? = if before.vertices.has(id) { id } else { none }
-  match angles.judge(directions.sorted()) {
-    :flat => match layers.judge(layers.in_order(rays)) {
+  match angles.judge(directions.sorted(), tolerance) {
+    :flat => match layers.judge(layers.in_order(rays), tolerance) {
       :flat => none
       :wrong_count(mountains, valleys) =>
         :wrong_fold_count(WrongFoldCount { vertex, at, mountains, valleys })

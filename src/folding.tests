@@ -92,7 +92,7 @@ test "the sums may differ by a hundredth of a degree" {
 
 test "a draft is refused if its split would bend a committed crease past the tolerance" {
   pattern = committed(drawn([line(0, 50, 100, 50)]))
-  for (x, is_flat) in [(1_150_000, true), (1_140_000, false)] {
+  for (x, is_flat) in [(1_135_000, true), (1_125_000, false)] {
     draft = line_between(:at(Point { x, y: sheet_size / 2 + 100 }), :at(spot(50, 100)))
     expect (rejection(pattern, [draft]) is some(:unequal_angles(_))) == not is_flat
     expect (rejection(pattern, [draft]) is none) == is_flat

@@ -41,6 +41,8 @@ pub fn Segment.middle(self) -> Point {
   Point { x: (@from.x + @to.x) / 2, y: (@from.y + @to.y) / 2 }
 }
 
+pub fn Segment.length(self) -> Int { dot(@from, @to, @to).isqrt() }
+
 // A number that grows as a point moves along the segment.
 pub fn Segment.progress(self, point: Point) -> Int { dot(@from, @to, point) }
 

@@ -1,5 +1,5 @@
 // The conditions on the mountains and valleys at one vertex, whose angles already fold flat.
-import ./angles { Direction, full_turn, tolerance }
+import ./angles { Direction, full_turn }
 import ./pattern { Fold }
 
 // A committed crease, as it leaves the vertex.
@@ -27,8 +27,8 @@ pub proof fn has_one_order(one: [Ray], other: [Ray]) {
 pub type Verdict = flat | wrong_count(mountains: Size, valleys: Size) | collides
 
 // The rays have to be in order.
-pub fn judge(rays: [Ray]) -> Verdict {
-  claim (result is :flat) == fold_flat(rays)
+pub fn judge(rays: [Ray], tolerance: Size) -> Verdict {
+  claim (result is :flat) == fold_flat(rays, tolerance)
   claim if result is :wrong_count(mountains, valleys) {
     mountains == count(rays, :mountain) and valleys == count(rays, :valley)
   }
@@ -45,7 +45,7 @@ pub fn judge(rays: [Ray]) -> Verdict {
   if max(mountains, valleys) > rays.size / 2 + 1 { return :wrong_count(mountains, valleys) }
   if rays.is_empty() or rays.any(ray => ray.1 is :unassigned) { return :flat }
   if (mountains - valleys).abs() != 2 { return :wrong_count(mountains, valleys) }
-  if fold_away(sectors(rays)) { :flat } else { :collides }
+  if fold_away(sectors(rays), tolerance) { :flat } else { :collides }
 }
 
 // The angle from one crease to the next, and the fold of the first.
@@ -62,14 +62,15 @@ fn sectors(rays: [Ray]) -> List<Sector> {
 
 // Folds one angle away after another, and returns whether that gets down to two creases. An angle
 // is known by the sector before it.
-fn fold_away(take ring: List<Sector>) -> Bool {
-  claim result == folds_away(old ring)
+fn fold_away(take ring: List<Sector>, tolerance: Size) -> Bool {
+  claim result == folds_away(old ring, tolerance)
 
   var at = 0
   while ring.size > 2 {
     // Each angle that's folded away is the first that can be, so what's left has the same answer.
-    invariant 0 <= at <= ring.size and folds_away(ring) == folds_away(old ring)
-    invariant every earlier in 0..at { not can_fold(ring, earlier) }
+    invariant 0 <= at <= ring.size
+      and folds_away(ring, tolerance) == folds_away(old ring, tolerance)
+    invariant every earlier in 0..at { not can_fold(ring, earlier, tolerance) }
 
     if at == ring.size { return false }
     (before, before_fold) = ring[at]
@@ -81,7 +82,7 @@ fn fold_away(take ring: List<Sector>) -> Bool {
     }
 
     spec unfolded = ring
-    prove range_list(0, ring.size).find_where(i => can_fold(ring, i)) == at
+    prove range_list(0, ring.size).find_where(i => can_fold(ring, i, tolerance)) == at
     wrapped = max(at + 3 - ring.size, 0)
     ring[at] = (before + after - angle, before_fold)
     ring.remove_range(at + 1, at + 3 - wrapped)
@@ -97,9 +98,10 @@ fn fold_away(take ring: List<Sector>) -> Bool {
 
 // ## The rules
 
-pub spec fn fold_flat(rays: [Ray]) -> Bool {
+pub spec fn fold_flat(rays: [Ray], tolerance: Int) -> Bool {
   rays.is_empty()
-    or (has_right_counts(rays) and (count(rays, :unassigned) > 0 or folds_away(sectors_of(rays))))
+    or (has_right_counts(rays)
+      and (count(rays, :unassigned) > 0 or folds_away(sectors_of(rays), tolerance)))
 }
 
 // Maekawa's theorem. If some creases are unassigned, it has to be possible to meet it.
@@ -120,19 +122,19 @@ spec fn sectors_of(rays: [Ray]) -> [Sector] {
 }
 
 // Whether the paper stays out of its own way. Of the angles that can be folded away, the first is.
-spec fn folds_away(ring: [Sector]) -> Bool {
+spec fn folds_away(ring: [Sector], tolerance: Int) -> Bool {
   decreases ring.size
 
   if ring.size <= 2 { return true }
-  at = range_list(0, ring.size).find_where(i => can_fold(ring, i)) else return false
-  folds_away(folded(ring, at))
+  at = range_list(0, ring.size).find_where(i => can_fold(ring, i, tolerance)) else return false
+  folds_away(folded(ring, at), tolerance)
 }
 
 // Whether the angle after this sector lies between a mountain and a valley, and is no larger than
-// either neighbour, to within 0.01 degrees.
-spec fn can_fold(ring: [Sector], at: Int) -> Bool {
+// either neighbour, to within the tolerance.
+spec fn can_fold(ring: [Sector], at: Int, tolerance: Int) -> Bool {
   (before, middle, after) = (around(ring, at), around(ring, at + 1), around(ring, at + 2))
-  middle.1 != after.1 and middle.0 - before.0 <= 10_000_000 and middle.0 - after.0 <= 10_000_000
+  middle.1 != after.1 and middle.0 - before.0 <= tolerance and middle.0 - after.0 <= tolerance
 }
 
 // The angle's two creases go, and the three angles become the neighbours' sum less that one.

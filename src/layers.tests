@@ -4,7 +4,7 @@ import ./angles { degree }
 
 // Each crease is followed by its angle, in nanodegrees.
 fn verdict(folds: [Fold], gaps: [Int]) -> Verdict {
-  judge(List.filled_by(folds.size, i => (Direction(gaps[..i].sum()), folds[i])))
+  judge(List.filled_by(folds.size, i => (Direction(gaps[..i].sum()), folds[i])), degree / 100)
 }
 
 // Returns mountains and valleys, as the number's bits say.
@@ -87,7 +87,7 @@ test "angles within a hundredth of a degree count as equal" {
   }
 }
 
-test "a vertex with no committed creases passes" { expect judge([]) == :flat }
+test "a vertex with no committed creases passes" { expect judge([], degree / 100) == :flat }
 
 test "a vertex with very many creases is judged, wherever its valleys begin" {
   set_time_limit(120s)
@@ -99,5 +99,8 @@ test "a vertex with very many creases is judged, wherever its valleys begin" {
     if (i + count - start) % count < count / 2 - 1 { Fold.valley } else { Fold.mountain }
   })
 
-  expect judge(List.filled_by(count, i => (Direction(i * (full_turn / count)), folds[i]))) == :flat
+  expect judge(
+    List.filled_by(count, i => (Direction(i * (full_turn / count)), folds[i])),
+    degree / 100,
+  ) == :flat
 }

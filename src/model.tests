@@ -192,7 +192,7 @@ fn has_fair_counts(folds: [Fold]) -> Bool {
 }
 
 // Whether creases with these bearings and folds would make the paper pass through itself.
-fn collides(rays: [(F64, Fold)]) -> Bool {
+fn collides(rays: [(F64, Fold)], tolerance: F64 = 0.01) -> Bool {
   if rays.any(ray => ray.1 is :unassigned) { return false }
   sorted = rays.sorted_by(ray => ray.0)
   var folds = sorted.map(ray => ray.1)
@@ -200,7 +200,7 @@ fn collides(rays: [(F64, Fold)]) -> Bool {
     List.filled_by(rays.size, i => (sorted.get(i + 1)?.0 else sorted[0].0 + 360.0) - sorted[i].0)
   var turns = 0
   while folds.size > 2 and turns < folds.size {
-    if folds[1] != folds[2] and gaps[1] <= min(gaps[0], gaps[2]) + 0.01 {
+    if folds[1] != folds[2] and gaps[1] <= min(gaps[0], gaps[2]) + tolerance {
       gaps = [gaps[0] + gaps[2] - gaps[1]] + gaps[3..]
       folds.remove_range(1, 3)
       turns = 0
@@ -219,16 +219,19 @@ fn expect_flat(replica: Replica) -> Int {
   var checked = 0
   for id, centre in replica.dots {
     if not is_inside(centre.at) { continue }
-    var rays = List<(F64, Fold)>()
+    var rays = List<(F64, Fold)>(), tolerance = 0.010_001
     for _, line in replica.lines {
       if not line.is_committed or (line.from != id and line.to != id) { continue }
       far = replica.dots[if line.from == id { line.to } else { line.from }].at
       rays.push((bearing(centre.at, far), line.fold))
+
+      // A client only sees pieces, and each split may have turned one by rounding both its ends.
+      tolerance += F64(2 * line.lineage.size - 1) * 162.0 / distance(centre.at, far)
     }
 
-    expect has_fair_counts(rays.map(ray => ray.1)) and not collides(rays)
+    expect has_fair_counts(rays.map(ray => ray.1)) and not collides(rays, tolerance)
     bearings = rays.map(ray => ray.0)
-    expect bearings.size % 2 == 0 and gap(bearings) < 0.010_001
+    expect bearings.size % 2 == 0 and gap(bearings) < tolerance
     if not bearings.is_empty() { checked += 1 }
   }
 

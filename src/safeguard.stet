@@ -2,6 +2,7 @@
 // works out which vertices to test from the changes that it makes. This compares the tables
 // instead, and uses nothing of folding.stet, so that one slip can't get past both.
 import ./angles
+import ./geometry { Segment }
 import ./ids { VertexId }
 import ./layers
 import ./pattern { Pattern }
@@ -27,15 +28,18 @@ fn is_flat_at(pattern: Pattern, id: VertexId) -> Bool {
   at = pattern.vertices.get(id) else return true
   if at.is_on_edge() { return true }
 
-  var rays = List<layers.Ray>()
+  var rays = List<layers.Ray>(), lengths = List<Int>()
   for (_, crease) in pattern.creases_at(id) {
     if not crease.is_committed { continue }
     from = crease.cut_from?.from else pattern.vertex(crease.from.vertex).at
     to = crease.cut_from?.to else pattern.vertex(crease.to.vertex).at
     (near, far) = if crease.to.vertex == id { (to, from) } else { (from, to) }
     rays.push((angles.direction(near, far), crease.fold))
+    lengths.push(Segment { from, to }.length())
   }
 
   rays = layers.in_order(rays)
-  angles.judge(rays.map(ray => ray.0)) is :flat and layers.judge(rays) is :flat
+  tolerance = angles.tolerance(lengths)
+  angles.judge(rays.map(ray => ray.0), tolerance) is :flat
+    and layers.judge(rays, tolerance) is :flat
 }
