@@ -32,6 +32,7 @@ fn problem_at(before: Pattern, after: Pattern, id: VertexId) -> Problem? {
   rays = committed.map(((_, crease)) => (crease.direction_from(id), crease.fold))
   directions = rays.map(ray => ray.0)
   tolerance = angles.tolerance(committed.map(((_, crease)) => crease.course().length()))
+  prove rays == rays_of(committed, id) and directions == directions_of(committed, id)
   prove tolerance == tolerance_of(committed)
   prove are_folds_at(committed, after, id)
   prove every folds: List<(CreaseId, Crease)> {
