@@ -1266,6 +1266,61 @@ test "an edit can't use its own join to take a crease that someone has joined on
     == "crease 6 was moved by bob in revision 3"
 }
 
+// ## A join that passes on a fold or a commit
+
+// Ann has drawn a mountain over the half at this x, and Bob has joined the halves in revision 3.
+fn with_spread_mountain(x: Int) -> Session {
+  var session = start()
+  expect send(edit session, "ann", 1, [folded_line(x, 50, 50, 50, :mountain)]) is none
+  expect send(edit session, "bob", 2, [join_at(VertexId(4))]) is none
+  session
+}
+
+test "a join that spreads a mountain has assigned all of the crease, whichever half had it" {
+  var session = with_spread_mountain(each(0, 100))
+  for op in [
+    delete_crease(across),
+    assign([across], :valley),
+    move_crease(across, 0, 20, 100, 20),
+    delete_vertex(left),
+    move_vertex(right, 100, 80),
+  ] {
+    expect ann_sends(edit session, 1, [op]) == "crease 3 was assigned by bob in revision 3"
+  }
+
+  expect ann_sends(edit session, 1, [assign([across], :mountain)]) == "0,50-100,50M"
+}
+
+// The crease lies along the sheet's edge, where a piece can be committed by itself. It's cut at
+// these vertices, from 4 on, and Ann commits these pieces in revision 3.
+fn on_the_edge(cuts: [Int], pieces: [Int]) -> Session {
+  var session = Session.new()
+  expect send(edit session, "ann", 0, [line(0, 0, 100, 0)]) is none
+  expect send(edit session, "ann", 1, cuts.map(x => dot(spot(x, 0)))) is none
+  expect send(edit session, "ann", 2, [commit(pieces.map(id => CreaseId(id)))]) is none
+  session
+}
+
+test "a join that spreads a commit has committed all of the crease, whichever half had it" {
+  var session = on_the_edge([50], [each(5, 6)])
+  expect send(edit session, "bob", 3, [join_at(VertexId(4))]) is none
+  expect ann_sends(edit session, 3, [each(move_vertex(right, 100, 80), move_vertex(left, 0, 80))])
+    == "crease 5 was committed by bob in revision 4"
+}
+
+test "a join of two committed halves doesn't stop a drag" {
+  var session = on_the_edge([50], [5, 6])
+  expect send(edit session, "bob", 3, [join_at(VertexId(4))]) is none
+  expect ann_sends(edit session, 3, [move_vertex(right, 100, 80)]) == "0,0-100,80"
+}
+
+test "a join that spreads a commit stops a stale join, whichever half had it" {
+  var session = on_the_edge([30, 60], [each(6, 7)])
+  expect send(edit session, "bob", 3, [join_at(VertexId(4))]) is none
+  expect ann_sends(edit session, 3, [join_at(VertexId(5))])
+    == "crease 6 was committed by bob in revision 4"
+}
+
 // ## Saved histories
 
 test "a history that was saved without backgrounds shows the same races" {
