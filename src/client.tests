@@ -113,8 +113,7 @@ pub fn Replica.follow(edit self, change: Change, author: Str, revision: Int) -> 
       edit line = @lines[assigned.crease]
       was = replace(edit line.fold, assigned.fold)
       expect was != assigned.fold
-      if (line.layings.any(laying => laying.revision == revision)
-            or line.joins.any(it => it.mark.revision == revision))
+      if line.layings.any(laying => laying.revision == revision)
           and not line.mergers.any(it => it.mark.revision == revision) {
         line.marks.push(Mark { ..added, event: :assigned })
       }
@@ -188,10 +187,20 @@ pub fn Replica.join(
   revision: Int,
 ) -> List<Mark> {
   merger = @unite([kept.crease, gone], author, revision)
-  for id in [kept.crease, gone] { @lines[id].joins.push(merger) }
+  (line, other) = (@lines[kept.crease], @lines[gone])
+  for id in [kept.crease, gone] {
+    edit half = @lines[id]
+    half.joins.push(merger)
+
+    // If the halves differ, some of the sheet gets a fold or a commit from this join.
+    if line.fold != other.fold { half.marks.push(Mark { author, revision, event: :assigned }) }
+    if line.is_committed != other.is_committed {
+      half.marks.push(Mark { author, revision, event: :committed })
+    }
+  }
+
   _ = @remove(gone)
-  line = @lines[kept.crease]
-  @lines[kept.crease] = Line { ..line, from: kept.from, to: kept.to }
+  @lines[kept.crease] = Line { ..@lines[kept.crease], from: kept.from, to: kept.to }
   line.marks
 }
 

@@ -1033,6 +1033,22 @@ test "every rule holds for every stale edit of a crease that has been cut and jo
   for author in ["owner", "guest"] { try_every_stale_edit(game, author, edit tally) }
 }
 
+// The three pieces of a crease each get a fold, a commit or neither, and then two are joined.
+test "every rule holds for every stale edit after a join of any two pieces" {
+  set_time_limit(120s)
+  var tally = Tally {}, game = Game { is_exact: true, has_folds: true, has_joins: true }
+  game.send("owner", 0, [helpers.line(0, 0, 80, 0)], edit tally)
+  game.send("owner", 1, [20, 50].map(x => dot(helpers.spot(x, 0))), edit tally)
+  var work = List<Op>()
+  for id in game.session.pattern.creases.all().keys() {
+    if each(none, assign([id], :valley), commit([id])) is some(op) { work.push(op) }
+  }
+
+  game.send("owner", 2, work, edit tally)
+  game.send("guest", 3, [join_at(VertexId(each(4, 5)))], edit tally)
+  try_every_stale_edit(game, "owner", edit tally)
+}
+
 test "every rule holds for every stale edit of the rare joins that long searches have found" {
   set_time_limit(120s)
   var tally = Tally {}
