@@ -56,8 +56,9 @@ A conflict names a crease by the id that you knew, if you knew it, and comes bef
 **Joins.** A `join` is for a vertex that has exactly two creases when its turn in the edit comes, and touches the straight line between their far ends. At any other it's `cannot_join`, whoever made it so. The crease with the lower id is kept, and its end goes from the vertex to the other's far end. The two are laid as one, so it's committed if either was. The changes are the other's `crease_deleted`, the kept one's `crease_moved`, its `crease_assigned` and `crease_committed` if need be, and `vertex_deleted`.
 
 A join since your base matters to your edit in these ways:
-- If you knew the two pieces as one crease, the join only takes back a split, and is no conflict.
-- If you knew them apart, someone's join has `moved` them both. That doesn't stop your join at another vertex. It only stops a drag of an end if the crease has also been split.
+- If it gave either piece a fold or a commit that it lacked, its author has `assigned` or `committed` the whole joined crease, whichever id was kept. That stops all that such work does, including a drag or a join.
+- Otherwise, if you knew the two pieces as one crease, the join only takes back a split, and is no conflict.
+- If you knew them apart, someone's join has `moved` them both. By itself, that doesn't stop your join at another vertex, and it only stops a drag of an end if the crease has also been split.
 - After your own join, either id stands for the whole crease. But they count as moved even by you if it left part of one out, or if someone had worked on either since the base.
 
 If a crease has been split since your base, a join takes only its nearest piece. If the same edit then uses either joined crease, drags or deletes one of its ends, or has to make it follow a drag straight, that's a conflict, even if the split was yours. It names a vertex that the crease was split at, as `joined` by a crease. The same goes for a crease that an earlier join has `moved`.
@@ -129,7 +130,7 @@ These hold of one step in an edit. That the steps add up to what you asked for a
   - drags an end of a crease that they committed or assigned;
   - uses `assign` to change a fold that they assigned.
 
-  The proof leaves out any crease that has been split, joined or merged by a drag since your base, so it says nothing of rebasing past a join. There the rule has a known fault: your drag can shift a line that someone's join committed (REVIEWS.md). Also only tested are work that they did by dragging a crease or drawing over it, and that the server records a commit or an assignment that changed nothing.
+  The proof leaves out any crease that has been split, joined or merged by a drag since your base, so it says nothing of rebasing past a join. Also only tested are work that they did by dragging a crease or drawing over it, and that the server records a commit or an assignment that changed nothing.
 - **Joins.** A join only takes a vertex where exactly two creases end, and which lies between their far ends, within 100 units of the straight line. Such a vertex is never refused as `cannot_join`. The crease with the lower id then runs between those ends, with the fold and the commit of both, and nothing else changes. The two creases are those that are there when the join's turn comes, which may be only pieces of the ones that you saw.
 - **Straight creases, in part.** When a split crease follows your drag, the pieces that are laid as one form an unbroken chain. That every crease which would bend is found, and followed to its far end, is only tested.
 - **Mixing folds, in part.** When pieces are laid as one, or a line is drawn over a crease, the fold that's worked out for them keeps any mountain or valley that they had. Finding those creases, and giving them that fold, is only tested.

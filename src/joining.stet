@@ -60,7 +60,14 @@ fn find_pair(edit work: Workspace, vertex: VertexId) -> Join {
     }
 
     across = Segment { from: first.far_end(vertex).at, to: second.far_end(vertex).at }
-    if across.passes_through(at) { return Join { kept, gone } }
+    if across.passes_through(at) {
+      return Join {
+        kept,
+        gone,
+        passes_fold: first.fold != second.fold,
+        passes_commit: first.is_committed != second.is_committed,
+      }
+    }
   }
 
   fail Problem.cannot_join(CannotJoin { vertex, at, count: creases.size })
@@ -70,7 +77,7 @@ fn lay_as_one(edit work: Workspace, vertex: VertexId, pair: Join) {
   require pair.kept != pair.gone
   claim if succeeds { is_joined((old work).pattern, vertex, pair, work.pattern) }
 
-  Join { kept, gone } = pair
+  Join { kept, gone, .. } = pair
   (first, second) = (work.pattern.crease(kept), work.pattern.crease(gone))
   fold = first.fold.joined(second.fold)
     else fail Problem.mixed_folds(Place { at: second.segment().middle() })
@@ -116,7 +123,7 @@ pub fn refuse_guess(edit work: Workspace, op: Op) {
 
 // Whether just these two creases reach the vertex, and it's on the line between their far ends.
 spec fn is_joint(pattern: Pattern, vertex: VertexId, pair: Join) -> Bool {
-  Join { kept, gone } = pair
+  Join { kept, gone, .. } = pair
   at = pattern.vertices.row(vertex) else return false
   first = pattern.creases.row(kept) else return false
   second = pattern.creases.row(gone) else return false

@@ -1,7 +1,7 @@
 // What has happened since the revision that an author saw.
 import ./history { History, Revision }
 import ./ids { Author, CreaseId, Item, RevisionNumber, VertexId }
-import ./pattern { Change, Link, Pattern, Run, Split }
+import ./pattern { Change, Join, Link, Pattern, Run, Split }
 import ./problem { Conflict, Event }
 import ./unseen
 
@@ -341,11 +341,12 @@ fn News.read_revision(edit self, revision: Revision, source: Source) {
     }
   }
 
-  var joined_to = Map<CreaseId, CreaseId>()
+  var joins = Map<CreaseId, Join>()  // by the crease that's gone
   for join in revision.background.joins {
-    invariant are_cut(joined_to, revision)
+    invariant every _, each in joins { revision.background.joins.has(each) }
+    invariant every gone, each in joins { each.gone == gone }
 
-    joined_to[join.gone] = join.kept
+    joins[join.gone] = join
   }
 
   // If this revision lays or deletes a piece, its own drags leave no bend in it. But they'd hide
@@ -362,10 +363,11 @@ fn News.read_revision(edit self, revision: Revision, source: Source) {
     invariant @has_read(old self, revision, done, source)
 
     match change {
-      :crease_deleted(deleted) if joined_to.has(deleted.crease) => {}
+      :crease_deleted(deleted) if joins.has(deleted.crease) => {}
       :crease_moved(link)
         if revision.changes.value.get(done - 1) is some(:crease_deleted(gone))
-          and joined_to.get(gone.crease) == link.crease => @read_join(gone.crease, link, source)
+          and joins.get(gone.crease) is some(join)
+          and join.kept == link.crease => @read_join(join, link, source)
       :crease_moved(link) if merged_into.has(link.crease) => {
         _ = @lift(link.crease)
         @lay(link, source)
@@ -423,24 +425,24 @@ fn News.note_straightening(edit self, run: Run, source: Source) {
 }
 
 // To an author who knows the two pieces as one crease, a join only takes back a split.
-fn News.read_join(edit self, gone: CreaseId, kept: Link, source: Source) {
+fn News.read_join(edit self, join: Join, link: Link, source: Source) {
   claim @keeps_notes_of(old self)
   claim every item: Item {
-    if (old self).is_whole(item) and item != :crease(gone) and item != :crease(kept.crease) {
+    if (old self).is_whole(item) and item != :crease(join.gone) and item != :crease(join.kept) {
       @is_whole(item)
     }
   }
 
-  origins = [@origin(gone), @origin(kept.crease)]
-  for piece in [gone, kept.crease] { _ = @lift(piece) }
+  pieces = [join.gone, join.kept]
+  origins = pieces.map(piece => @origin(piece))
+  for piece in pieces { _ = @lift(piece) }
   if origins[0] != origins[1] { @note_join(origins, source) }
-  @merge(gone, kept.crease, source)
-  @spans[kept.crease] = Span {
-    from: kept.from,
-    to: kept.to,
-    since: source.revision,
-    is_joined: true,
-  }
+
+  // What it passes on is work on both, so it doesn't matter which of them is kept.
+  if join.passes_fold { @read_reassignments(pieces, source) }
+  if join.passes_commit { @read_recommits(pieces, source) }
+  @merge(join.gone, join.kept, source)
+  @spans[join.kept] = Span { from: link.from, to: link.to, since: source.revision, is_joined: true }
 }
 
 fn News.note_join(edit self, origins: [CreaseId], source: Source) {

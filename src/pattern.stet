@@ -71,7 +71,14 @@ pub fn Link.flipped(self) -> Link { Link { ..self, from: @to, to: @from } }
 pub type Run = List<Link>
 
 // Two creases that a join has made one. It deletes one, and its very next change lays the other.
-pub data Join { kept: CreaseId, gone: CreaseId }
+// The changes don't show what it passed on to the one that's gone, so this says if either got a
+// fold or a commit from the other.
+pub data Join {
+  kept: CreaseId,
+  gone: CreaseId,
+  passes_fold: Bool = false,
+  passes_commit: Bool = false,
+}
 
 // The pieces replace the crease, go in order along it, have its fold, and are committed if it was.
 pub data Split { crease: CreaseId, pieces: List<Link> }
