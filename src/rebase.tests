@@ -1321,6 +1321,71 @@ test "a join that spreads a commit stops a stale join, whichever half had it" {
     == "crease 6 was committed by bob in revision 4"
 }
 
+// Ann has made the left piece a mountain in revision 4, and this designer has then drawn a guide.
+fn with_mountain_and_guide(author: Str, x: Int) -> Session {
+  var session = with_leftover()
+  expect send(edit session, "ann", 3, [assign([left_piece], :mountain)]) is none
+  expect send(edit session, author, 4, [line(x, 0, x, 100)]) is none
+  session
+}
+
+test "a join can't pass a fold to only part of a crease, whoever split that" {
+  author = each("bob", "ann")
+  var session = with_mountain_and_guide(author, 75)
+  expect ann_sends(edit session, 4, [join_at(leftover)])
+    == "vertex 15 was given a crease by {author} in revision 5"
+}
+
+test "a join can't pass a commit to only part of a crease" {
+  var session = on_the_edge([50], [5])
+  expect send(edit session, "bob", 3, [dot(spot(75, 0))]) is none
+  expect ann_sends(edit session, 3, [join_at(VertexId(4))])
+    == "vertex 7 was given a crease by bob in revision 4"
+}
+
+test "a join goes past a split if it passes nothing to the crease that was split" {
+  var session = with_mountain_and_guide("bob", 25)
+  expect ann_sends(edit session, 4, [join_at(leftover)])
+    == "0,50-25,50M 25,0-25,50 25,50-25,100 25,50-100,50M"
+
+  session = with_leftover([[line(75, 0, 75, 100)]])
+  expect ann_sends(edit session, 3, [join_at(leftover)])
+    == "0,50-75,50 75,0-75,50 75,50-75,100 75,50-100,50"
+}
+
+test "a join goes past a split if none of the crease is left without its fold" {
+  var session = with_mountain_and_guide("bob", 75)
+  far = crease_at(session.pattern, 75, 50, 100, 50)
+  (author, op) = each(("ann", assign([far], :mountain)), ("bob", delete_crease(far)))
+  expect send(edit session, author, 5, [op]) is none
+  expect ann_sends(edit session, 4, [join_at(leftover)]).starts_with("0,50-75,50M")
+
+  session = with_mountain_and_guide("bob", 75)
+  expect ann_sends(edit session, 4, [assign([right_piece], :mountain), join_at(leftover)])
+    .ends_with("75,50-100,50M")
+
+  session = with_leftover([[assign([left_piece], :mountain)], [dot(spot(75, 50))]])
+  expect send(edit session, "bob", 5, [join_at(VertexId(12))]) is none
+  expect ann_sends(edit session, 4, [join_at(leftover)]) == "0,50-100,50M"
+}
+
+test "a fold can't reach only part of a crease by way of another join" {
+  // Creases 7 to 10 are in a row. The first is a mountain, and the third is then cut at vertex 11.
+  var session = after_bob([
+    [20, 40, 80].map(x => dot(spot(x, 50))),
+    [assign([CreaseId(7)], :mountain)],
+    [dot(spot(60, 50))],
+  ])
+
+  // Either of its pieces is joined to a neighbour first, in the same edit or in an earlier one.
+  var ops = [6, 5, 4][each(0, 1)..].map(vertex => join_at(VertexId(vertex)))
+  if each(none, "ann", "cy") is some(author) {
+    expect send(edit session, author, 3, [ops.remove(0)]) is none
+  }
+
+  expect ann_sends(edit session, 3, ops) == "vertex 11 was given a crease by bob in revision 4"
+}
+
 // ## Saved histories
 
 test "a history that was saved without backgrounds shows the same races" {
