@@ -452,7 +452,11 @@ fn Reading.join(edit self, vertex: VertexId) {
     return @note_mistake(:cannot_join(CannotJoin { vertex, at, count: ids.size }))
   }
 
-  if @out.mistake is none { @mind_join(vertex, ids) }
+  if @out.mistake is none {
+    @mind_join(vertex, ids)
+    for (taker, giver) in [(ids[0], ids[1]), (ids[1], ids[0])] { @mind_half_done(taker, giver) }
+  }
+
   if ids.any(id => @out.strokes[id].fold is :mountain)
       and ids.any(id => @out.strokes[id].fold is :valley) {
     far = @out.dots[ends[1]]
@@ -493,6 +497,31 @@ fn Reading.mind_join(edit self, vertex: VertexId, ids: [CreaseId]) {
   }
 
   for id in ids { @doubts[id] = doubts }
+}
+
+// Whatever one stroke gets from the other has to reach all of each crease that it has any of.
+fn Reading.mind_half_done(edit self, taker: CreaseId, giver: CreaseId) {
+  (had, given) = (@out.strokes[taker], @out.strokes[giver])
+  gets_fold = had.fold is :unassigned and given.fold is not :unassigned
+  gets_commit = given.is_committed and not had.is_committed
+  if not (gets_fold or gets_commit) { return }
+
+  parts = @now.lines.keys().filter(id => (@out.laid_as.get(id) else id) == taker)
+  for crease in parts.flat_map(id => @known_as(@now.lines[id])) {
+    // If it has been joined in part, all that it was joined to may be taken for it.
+    kin = @kin(crease)
+    if kin.any(id => @is_partly_joined(id)) {
+      @out.excuses.append(kin.flat_map(id => @splits_of(id)))
+    }
+
+    for piece in @pieces(crease).map(id => @out.laid_as.get(id) else id) {
+      rest = @out.strokes.get(piece) else continue
+      if piece != taker
+          and ((gets_fold and rest.fold != given.fold) or (gets_commit and not rest.is_committed)) {
+        @out.conflicts.append(@splits_of(crease))
+      }
+    }
+  }
 }
 
 fn Reading.splits_of(self, crease: CreaseId) -> List<Conflict> {

@@ -1049,6 +1049,36 @@ test "every rule holds for every stale edit after a join of any two pieces" {
   try_every_stale_edit(game, "owner", edit tally)
 }
 
+// Of five creases in a row, some have a fold or a commit. Two designers then cut and join them, and
+// one sends joins from before all that. This goes by places on the sheet, and not by any ids.
+test "joins leave each crease that their author saw with one fold, and all committed or none" (
+  seed: u32,
+) {
+  set_time_limit(120s)
+  var rng = random.new(seed), tally = Tally {}
+  var game = Game { is_exact: true, has_folds: true, has_joins: true }
+  game.send("owner", 0, [helpers.line(0, 0, 100, 0)], edit tally)
+  game.send("owner", 1, [20, 40, 60, 80].map(x => dot(helpers.spot(x, 0))), edit tally)
+  ids = game.session.pattern.creases.all().keys()
+  chosen = [0, 1].map(_ => ids.filter(_ => rng.below(4) == 0))
+  game.send("owner", 2, [assign(chosen[0], :valley), commit(chosen[1])], edit tally)
+
+  for _ in 0..8 {
+    ops = List.filled_by(1 + rng.below(3), _ => match rng.below(4) {
+      0 => dot(helpers.spot(20 * rng.below(5) + 1 + rng.below(19), 0))
+      else => join_at(VertexId(4 + rng.below(4)))
+    })
+
+    game.send(if rng.below(3) == 0 { "guest" } else { "owner" }, 3, ops, edit tally)
+    creases = game.session.pattern.creases.all().values()
+    for x in 0..5 {
+      (from, to) = (helpers.spot(20 * x, 0).x, helpers.spot(20 * x + 20, 0).x)
+      parts = creases.filter(it => it.from.at.x < to and it.to.at.x > from)
+      expect Set.of(parts.map(it => (it.fold, it.is_committed))).size == 1
+    }
+  }
+}
+
 test "every rule holds for every stale edit of the rare joins that long searches have found" {
   set_time_limit(120s)
   var tally = Tally {}
