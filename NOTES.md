@@ -21,6 +21,7 @@
 14. After a join, the crease runs all the way that its two pieces did.
 15. The rounding of a crossing never stops me from committing creases that fold flat.
 16. My edit never removes or shifts a line that someone's unseen join committed or assigned, whichever piece had the lower id.
+17. A join never passes a fold or a commit to only part of a crease that I saw whole.
 
 ## Other rules that a user would notice
 - There are two ways to move a crease. `move_crease` lifts it and leaves its old vertices and its neighbours behind, and moving its vertices drags the neighbours along.
@@ -53,6 +54,7 @@
 - If a crease was joined in part, deleting it conflicts even when its own pieces have all gone, since some of it may live on in the other. A line that's then drawn over that part counts against the crease that was kept.
 - Someone's new draft that was drawn over stops my drag once it has been joined to another crease, as a crease that I knew would.
 - A join that an earlier build saved only counts as assigning or committing if the crease that it kept got the fold or the commit, since nothing else was recorded.
+- Whether a join leaves a crease half done is judged when its turn comes, even if a later join in the edit would finish the job. Creases that have been joined in part count as one for this.
 - A move never merges two vertices or two creases. It's rejected, as is a new vertex that would pinch two creases into one.
 - Once an edit has deleted any piece of a crease, the rest of that edit can't lay, commit or assign the crease. It's `unknown`.
 - An edit can't name a vertex or a crease that it adds itself, so a crease is drawn in one edit and committed in a later one.

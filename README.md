@@ -41,7 +41,7 @@ An *end* below is `{"vertex":ID}`, or `{"at":POINT}` for the vertex at that poin
 | `delete_crease` | `crease` | Deletes it, and leaves its vertices | Someone moved, committed, assigned or drew over it |
 | `commit` | `creases` | Commits them together. One that's committed already doesn't change, but counts as committed by you too | Any of one was deleted, or someone moved it |
 | `assign` | `creases`, `fold` | Gives them that fold. One that has it already doesn't change, but counts as assigned by you too | As for `commit`, or it would change a part that someone assigned |
-| `join` | `vertex` | Deletes it, and makes its two creases one | Someone moved it, or added, moved, committed, assigned or drew over either crease |
+| `join` | `vertex` | Deletes it, and makes its two creases one | Someone moved it, or added, moved, committed, assigned or drew over either crease. Or it would pass a fold or a commit to only part of one, since anyone split it |
 
 Rebasing applies an operation on a crease to all the pieces that it has been split into, lets an end follow its vertex, and drops a deletion or a join of what's already gone. "Someone" means someone else, so your own earlier edits aren't in your way. A crease also counts as moved when someone moves a vertex at an end of it, or of any of its pieces.
 
@@ -61,7 +61,7 @@ A join since your base matters to your edit in these ways:
 - If you knew them apart, someone's join has `moved` them both. By itself, that doesn't stop your join at another vertex, and it only stops a drag of an end if the crease has also been split.
 - After your own join, either id stands for the whole crease. But they count as moved even by you if it left part of one out, or if someone had worked on either since the base.
 
-If a crease has been split since your base, a join takes only its nearest piece. If the same edit then uses either joined crease, drags or deletes one of its ends, or has to make it follow a drag straight, that's a conflict, even if the split was yours. It names a vertex that the crease was split at, as `joined` by a crease. The same goes for a crease that an earlier join has `moved`.
+If a crease has been split since your base, a join takes only its nearest piece. It's a conflict if that piece would get a fold or a commit, and some of the crease would be left without it. It's also one if the same edit then uses either joined crease, drags or deletes one of its ends, or has to make it follow a drag straight. Both hold even if the split was yours, and name a vertex that the crease was split at, as `joined` by a crease. The second also goes for a crease that an earlier join has `moved`.
 
 **Folds.** Every crease's `fold` is `mountain`, `valley` or `unassigned`, and any other value is a `bad_request`. A crease starts unassigned, keeps its fold when it's moved or committed, and passes it on to its pieces. Drawing a mountain or a valley counts as assigning it, and any crease under it. A line with no fold, or `unassigned`, leaves those alone. Pieces that are laid as one take the mountain or valley that any of them had.
 

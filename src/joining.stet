@@ -4,7 +4,7 @@ import ./geometry { Point, Segment }
 import ./ids { CreaseId, Item, VertexId }
 import ./news { News }
 import ./pattern { CreaseSubject, Join, Link, Pattern, VertexSubject }
-import ./problem { CannotJoin, Event, Place, Problem }
+import ./problem { CannotJoin, Conflict, Event, Place, Problem }
 import ./rebase
 import ./unseen
 import ./workspace { Workspace }
@@ -28,9 +28,34 @@ pub fn join(edit work: Workspace, vertex: VertexId, news: News) {
   pair = find_pair(edit work, vertex)
   pieces = [pair.kept, pair.gone]
   rebase.refuse_join(vertex, pieces, news)
-  doubt = pieces.filter_map(id => work.doubts.get(id) else news.find_reshaping(id)).first()
-  work.note_join(pair, doubt)
+  refuse_half_done(work, pair.kept, pair.gone, news)
+  refuse_half_done(work, pair.gone, pair.kept, news)
+  work.note_join(pair, find_doubt(work, pair.kept, news) else find_doubt(work, pair.gone, news))
   lay_as_one(edit work, vertex, pair)
+}
+
+// Returns a join or a split that keeps the piece from being what the author expects.
+fn find_doubt(work: Workspace, piece: CreaseId, news: News) -> Conflict? {
+  work.doubts.get(piece) else news.find_reshaping(piece)
+}
+
+// A join only takes the nearest piece of a split crease. So if that gets a fold or a commit, the
+// rest has to have it already.
+fn refuse_half_done(work: Workspace, taker: CreaseId, giver: CreaseId, news: News) {
+  (had, given) = (work.pattern.crease(taker), work.pattern.crease(giver))
+  gets_fold = had.fold is :unassigned and given.fold is not :unassigned
+  gets_commit = given.is_committed and not had.is_committed
+  if not (gets_fold or gets_commit) or find_doubt(work, taker, news) is none { return }
+
+  // The edit may have joined other creases to this one, and may have joined or deleted the rest.
+  for (piece, split) in news.split_along_with(work.joined.members(taker)) {
+    holder = work.joined.head(piece)
+    rest = work.pattern.creases.get(holder) else continue
+    if holder != taker
+        and ((gets_fold and rest.fold != given.fold) or (gets_commit and not rest.is_committed)) {
+      fail Problem.conflict(split)
+    }
+  }
 }
 
 fn find_pair(edit work: Workspace, vertex: VertexId) -> Join {

@@ -1,4 +1,5 @@
 // What has happened since the revision that an author saw.
+import ./groups { Groups }
 import ./history { History, Revision }
 import ./ids { Author, CreaseId, Item, RevisionNumber, VertexId }
 import ./pattern { Change, Join, Link, Pattern, Run, Split }
@@ -51,7 +52,7 @@ pub type News {
 
   // The creases that have been joined only in part, and the known ends of them all. There's no
   // telling any more which end goes with which of them.
-  mixed: Set<CreaseId> = Set(),
+  mixed: Groups = Groups.new(),
   mixed_ends: Set<VertexId> = Set(),
 
   // No change names a crease that's dragged or drawn over. So a crease is checked against what has
@@ -115,7 +116,6 @@ fn News.finish(edit self, pattern: Pattern) {
     if @merged_by.get(whole) is some(drag) { @merged_by[part] = drag }
   }
 
-  @mixed = Set.of(@mixed.map(crease => @origin(crease)))
   @laid_by_author = Set.of(@laid_by_author.map(crease => @origin(crease)))
 
   // It keeps the ends of all that went into it, even one that it had left when it was merged.
@@ -292,6 +292,21 @@ pub fn News.find_reshaping(self, piece: CreaseId) -> Conflict? {
   @find_join(@origin(piece)) else @splits.get(@origin(piece))
 }
 
+// Returns all the pieces of the split creases that these have any of, each with a split to tell of.
+// Creases that have been joined in part are taken as one, since either may hold some of the other.
+pub fn News.split_along_with(self, pieces: [CreaseId]) -> List<(CreaseId, Conflict)> {
+  var found = List<(CreaseId, Conflict)>(), done = Set<CreaseId>()
+  for origin in pieces.map(piece => @origin(piece)) {
+    if not done.add(@mixed.head(origin)) { continue }
+    kin = @mixed.members(origin).filter(crease => @origin(crease) == crease)
+    split =
+      @splits.get(origin) else kin.filter_map(crease => @splits.get(crease)).first() else continue
+    for piece in kin.flat_map(crease => @pieces(crease)) { found.push((piece, split)) }
+  }
+
+  found
+}
+
 // Tells of an event of the item's origin as the item's own. If it only became part of that crease
 // afterward, then what happened to it was the drag that joined them.
 fn News.retell(self, conflict: Conflict, item: Item) -> Conflict {
@@ -416,7 +431,10 @@ fn News.note_straightening(edit self, run: Run, source: Source) {
     and counts.any(
       (origin, count) => @remains.get(origin) is some(left) and left.pieces.size > count
     )
-  if is_partial { @mixed.extend(counts.keys()) }
+  if is_partial {
+    for origin, _ in counts { @mixed.tie(origin, @origin(run[0].crease)) }
+  }
+
   for origin, _ in counts { @note_laying(origin, source) }
   if source.is_own and not is_partial { return }
   for origin, _ in counts {
@@ -447,7 +465,7 @@ fn News.read_join(edit self, join: Join, link: Link, source: Source) {
 
 fn News.note_join(edit self, origins: [CreaseId], source: Source) {
   is_partial = origins.any(origin => @remains.get(origin) is some(left) and left.pieces.size > 1)
-  if is_partial { @mixed.extend(origins) }
+  if is_partial { @mixed.tie(origins[0], origins[1]) }
 
   // What someone did to one crease isn't filed under the other, so the join stands for it. That
   // stops another join too, which a join by itself doesn't.
@@ -574,6 +592,7 @@ fn News.merge(edit self, piece: CreaseId, kept: CreaseId, source: Source) {
       @note_indirect(whole, :moved, move.revision, move.author)
     }
 
+    if @mixed.has(part) { @mixed.tie(part, whole) }
     if @joins.has(part) or @joins.has(whole) { @joins[whole] = source }
     if @splits.get(part) is some(split) { @splits[whole] = split }
     @merged_by[part] = source

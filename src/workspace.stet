@@ -2,6 +2,7 @@
 // edit is rejected, the copy is dropped.
 import ./budget { Budget, steps_per_cell, steps_per_row, steps_per_search }
 import ./geometry { Cell, Point, Segment }
+import ./groups { Groups }
 import ./ids { CreaseId, VertexId }
 import ./pattern { Assignment, Change, Crease, Fold, have_same_folds, Join, Link, Pattern, Vertex }
 import ./problem { Conflict }
@@ -14,6 +15,7 @@ pub type Workspace {
   pub readonly refolded: Set<VertexId> = Set(),    // Those whose committed creases were altered.
   pub readonly reassigned: Set<CreaseId> = Set(),  // Those that were given the folds they had.
   pub readonly joins: List<Join> = [],
+  pub readonly joined: Groups = Groups.new(),  // Each is headed by the crease that's left.
   pub readonly doubts: Map<CreaseId, Conflict> = Map(),  // joined, but not as the author expects
   pub readonly budget: Budget,
   newly_drawn: Set<CreaseId> = Set(),
@@ -71,6 +73,7 @@ pub fn Workspace.assign(edit self, crease: CreaseId, fold: Fold) {
 // Call it before the join's changes.
 pub fn Workspace.note_join(edit self, join: Join, doubt: Conflict?) {
   @joins.push(join)
+  @joined.tie(join.gone, join.kept)
   if doubt is some(conflict) {
     for id in [join.kept, join.gone] { @doubts[id] = conflict }
   }
