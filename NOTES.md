@@ -1,9 +1,5 @@
 # Notes
 
-## Open questions
-- **Should my `join` conflict with someone's unseen commit, fold, drag or line on its two creases?** Here it does, as laying them would. The join deletes one crease and can shift the other, so rules 7 and 11 come first.
-- **Should I be told if someone has joined at the vertex that I delete?** Here I'm not. A join counts as laying its two creases, so my deletion is dropped and the line stays, as rule 9 allows.
-
 ## What must always hold
 1. Wherever committed creases meet inside the sheet, they fold flat: there's an even number of them, and the alternating angles have equal sums.
 2. My edit happens whole or not at all, and if it's rejected I'm told why.
@@ -47,6 +43,8 @@
 - A drawn mountain or valley is `assigned`, and not `redrawn`, to someone who would delete, lay or drag the crease under it.
 - Someone's assignment of a far piece of their own new crease doesn't stop my drag of its near end.
 - Pieces aren't joined again when the crease that split them goes. Their vertex stays until someone joins them there, or deletes it.
+- My `join` conflicts with someone's unseen commit, fold, drag or line on its two creases, as laying them would.
+- I'm not told if someone has joined at the vertex that I delete. A join counts as laying its two creases, so my deletion is dropped and the line stays, as rule 9 allows.
 - A vertex where the creases turn by a right angle or more is a corner, even if they're so short that it's within 100 units of the line.
 - A line that the same edit draws through a vertex doesn't reach it yet, so it doesn't stop a join there. It cuts the joined crease anew.
 - The rest of an edit can't lay, commit or assign the crease that its join took away, and deleting that crease or the vertex does nothing.
@@ -61,5 +59,13 @@
 - An accepted edit makes a revision even if rebasing left it nothing to change.
 - A vertex with no committed creases passes the checks on folds.
 - If several vertices wouldn't fold flat, the one with the lowest id is named.
-- Connections with the same name are one author, and share its edit numbers.
+- Connections with the same name are one author, and share its edit numbers. So they aren't protected from each other.
+- Someone's join can make my drag move more than I saw, since all of the joined crease swings.
+- A split that someone has taken back by a join still stops an edit that joins the crease and then uses it.
+- Edits that I've queued go on after one of them is rejected, and each is rebased from its own base.
+- A drag that's sent in steps from one base leaves the vertices that each step's crossings made.
+- A point that's off the sheet is a `bad_request`, and doesn't use up its edit's number.
+- A line has to arrive within 60 s of its start, and my edit waits until I've been sent the revisions that I'm owed.
+- A name's letters are ASCII.
+- If the data's journal is cut short, the server starts from what's left of it. The folder mustn't be swapped while it runs.
 - There are no quotas, since everyone on the network is trusted.
