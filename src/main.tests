@@ -1,4 +1,5 @@
 // These tests run the real main on a simulated network, disk and clock.
+import sim
 import tasks
 import server/scenarios {
   checkpoint, power_loss, send_sigterm, set_disk_fault, start, wait, write_bytes,
@@ -530,6 +531,53 @@ test "of two designers who join at a vertex at once, the second changes nothing"
           and reply.ends_with(`"changes":[]}`)
       )
     }
+  })
+}
+
+// The host draws 2,000 creases in revision 1, and does something to each of them in revision 2.
+fn set_up_backlog(work: fn(Int) -> Text) {
+  _ = join("host", "host")
+  creases = List.filled_by(2000, i => add_crease(point(i * 500_000, 0), point(i * 500_000, 9000)))
+  _ = send("host", edit_line(1, creases))
+  expect send("host", edit_line(2, List.filled_by(2000, work), base: 1)).last() == accepted(2, 2)
+}
+
+// Each designer sends these edits without waiting, all at the same time. Each edit adds a vertex.
+fn send_queues(names: [Str], first: Int, count: Size, base: Int) {
+  heard = tasks.map_index(names.size, who => {
+    lines = List.filled_by(count, i => {
+      edit_line(first + i, [add_vertex(1000 * (first + i), 10_000_000 * (who + 1))], base)
+    })
+
+    send(names[who], lines.join("\n"))
+  })
+
+  for who, name in names {
+    expect (heard[who] + receive(name)).count(line => line.contains(`"accepted"`)) == count
+  }
+}
+
+fn drag(vertex: Int, to: Str) -> Text {
+  "\{\"op\":\"move_vertex\",\"vertex\":{vertex},\"to\":{to}}"
+}
+
+test "once a queue is under way, its edits cost little more from an old base than a new one" {
+  set_time_limit(120s)
+  kind = each(0..3)
+  names = ["ann", "bob", "cy"][..each(1, 3)].map(name => name[..])
+  with_server(() => {
+    set_up_backlog(i => match kind {
+      0 => add_vertex(i * 500_000, 4000)
+      1 => drag(3 * i + 2, point(i * 500_000, 8000))
+      else => add_crease(point(i * 500_000, 0), point(i * 500_000, 4000))
+    })
+
+    for name in names { _ = join(name, name) }
+    set_disk_fault(:slow(10ms))  // so that one designer's edit comes while another's is being saved
+    from_new = sim.bytes_allocated(() => send_queues(names, 1, 10, base: 2))
+    send_queues(names, 11, 5, base: 1)
+    from_old = sim.bytes_allocated(() => send_queues(names, 16, 10, base: 1))
+    expect from_old < from_new * 5 / 4
   })
 }
 
