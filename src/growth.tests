@@ -103,8 +103,8 @@ test "reading a chain of joins takes memory in proportion" {
 fn Stale.bytes_to_rebase(self, ops: [Op]) -> Int {
   sim.bytes_allocated(() => {
     var budget = Budget(steps: 100 * ops.size)
-    var unseen = news.since(@session.history, @base, "ann", @session.pattern)
-    _ = rebase(ops, edit unseen, @session.pattern, edit budget) catch :too_large {}
+    unseen = news.since(@session.history, @base, "ann", @session.pattern)
+    _ = rebase(ops, unseen, @session.pattern, edit budget) catch :too_large {}
   })
 }
 

@@ -218,8 +218,17 @@ pub fn News.pieces(self, crease: CreaseId) -> List<CreaseId> {
   if @remains.get(origin) is some(left) { left.pieces.keys() } else { [origin] }
 }
 
-fn News.is_gone(self, origin: CreaseId) -> Bool {
-  @remains.get(origin) is some(left) and left.pieces.is_empty()
+// Returns the first of those pieces, without a copy of the rest.
+pub fn News.first_piece(self, crease: CreaseId) -> List<CreaseId> {
+  claim every piece in result { piece == crease or not @is_whole(:crease(piece)) }
+
+  left = @remains.get(@origin(crease)) else return @pieces(crease)
+  for piece in left.pieces { return [piece] }
+  []
+}
+
+pub fn News.is_gone(self, crease: CreaseId) -> Bool {
+  @remains.get(@origin(crease)) is some(left) and left.pieces.is_empty()
 }
 
 // Returns the creases that the author knows to end at the vertex, whether or not they still reach
@@ -231,15 +240,6 @@ pub fn News.creases_ending_at(self, vertex: VertexId) -> List<CreaseId> {
 pub fn News.was_laid(self, origin: CreaseId) -> Bool { @laid.has(origin) }
 
 pub fn News.was_laid_by_author(self, origin: CreaseId) -> Bool { @laid_by_author.has(origin) }
-
-// Records that the edit being rebased has moved a crease, which leaves just its first piece.
-pub fn News.make_whole(edit self, crease: CreaseId) {
-  claim every item: Item, event: Event {
-    if (old self).tells_of(item, event) { @tells_of(item, event) }
-  }
-
-  @remains[@origin(crease)] = Remains { pieces: Set.of(@pieces(crease).first_items(1)) }
-}
 
 pub fn News.was_split_at(self, crease: CreaseId, vertex: VertexId) -> Bool {
   @remains.get(crease) is some(left) and left.split_at.has(vertex)

@@ -11,22 +11,22 @@ import ./unseen { drags, refolds, shifts_commit, takes }
 pub data Rebased { ops: List<Op>, straightened: List<Run> }
 
 // Returns operations that do to today's pattern what these were meant to do to the old one.
-pub fn rebase(ops: [Op], edit news: News, pattern: Pattern, edit budget: Budget) -> Rebased {
-  claim if (old news).is_blank() and is_affordable_commit(ops, old budget) {
+pub fn rebase(ops: [Op], news: News, pattern: Pattern, edit budget: Budget) -> Rebased {
+  claim if news.is_blank() and is_affordable_commit(ops, old budget) {
     succeeds
       and is_same_commit(ops, result.ops)
       and budget.steps_left >= old budget.steps_left - 400
   }
 
   claim every item: Item, event: Event {
-    if succeeds and (old news).tells_of(item, event) {
-      news.tells_of(item, event) and not unseen.undoes(result.ops, item, event, pattern)
+    if succeeds and news.tells_of(item, event) {
+      not unseen.undoes(result.ops, item, event, pattern)
     }
   }
 
   // A conflict over what someone did to the very item comes first, whichever operation has it.
   asked = without_deletions_after_joins(ops, pattern)
-  rebased = rebase_each(asked, edit news, pattern, edit budget)
+  rebased = rebase_each(asked, news, pattern, edit budget)
   dragged = refuse_all_indirect(asked, news, pattern)
   straightened = runs_to_straighten(dragged, rebased, news, pattern, edit budget)
   for vertex in dragged { refuse_drawn_over(vertex, news, pattern) }
@@ -35,11 +35,11 @@ pub fn rebase(ops: [Op], edit news: News, pattern: Pattern, edit budget: Budget)
 
   // The proof is much quicker with each half of the operations taken by itself.
   prove every item: Item, event: Event {
-    if (old news).tells_of(item, event) { not unseen.undoes(rebased, item, event, pattern) }
+    if news.tells_of(item, event) { not unseen.undoes(rebased, item, event, pattern) }
   }
 
   prove every item: Item, event: Event {
-    if (old news).tells_of(item, event) { not unseen.undoes(following, item, event, pattern) }
+    if news.tells_of(item, event) { not unseen.undoes(following, item, event, pattern) }
   }
 
   Rebased { ops: rebased + following, straightened }
@@ -77,37 +77,29 @@ spec fn is_same_commit(ops: [Op], rebased: [Op]) -> Bool {
     and every id: CreaseId { given.creases.has(id) == asked.creases.has(id) }
 }
 
-fn rebase_each(ops: [Op], edit news: News, pattern: Pattern, edit budget: Budget) -> List<Op> {
-  spec is_plain = (old news).is_blank() and is_affordable_commit(ops, old budget)
+fn rebase_each(ops: [Op], news: News, pattern: Pattern, edit budget: Budget) -> List<Op> {
+  spec is_plain = news.is_blank() and is_affordable_commit(ops, old budget)
   claim if is_plain {
-    succeeds
-      and is_same_commit(ops, result)
-      and budget.steps_left >= old budget.steps_left - 400
-      and news.is_blank()
+    succeeds and is_same_commit(ops, result) and budget.steps_left >= old budget.steps_left - 400
   }
 
   claim if succeeds { result.all(op => op is not :move_vertex(_) or ops.has(op)) }
   claim every item: Item, event: Event {
-    if succeeds and (old news).tells_of(item, event) {
-      news.tells_of(item, event) and not takes(result, item, pattern)
-    }
+    if succeeds and news.tells_of(item, event) { not takes(result, item, pattern) }
   }
 
-  claim if succeeds { spares_folds(result, old news, pattern) }
+  claim if succeeds { spares_folds(result, news, pattern) }
 
   var rebased = List<Op>(), moved_creases = Set<CreaseId>(), deleted_vertices = Set<VertexId>()
   for done, op in ops {
     invariant every item: Item, event: Event {
-      if (old news).tells_of(item, event) {
-        news.tells_of(item, event)
-          and not takes(rebased, item, pattern)
-          and not is_among(item, moved_creases)
+      if news.tells_of(item, event) {
+        not takes(rebased, item, pattern) and not is_among(item, moved_creases)
       }
     }
 
     invariant if is_plain {
-      news.is_blank()
-        and budget.steps_left >= old budget.steps_left - 400 * done
+      budget.steps_left >= old budget.steps_left - 400 * done
         and if done == 0 { rebased.is_empty() } else { is_same_commit(ops, rebased) }
     }
 
@@ -125,10 +117,7 @@ fn rebase_each(ops: [Op], edit news: News, pattern: Pattern, edit budget: Budget
     }
 
     rebased.append(adjusted)
-    if op is :move_crease(move) {
-      moved_creases.add(news.origin(move.crease))
-      news.make_whole(move.crease)
-    }
+    if op is :move_crease(move) { moved_creases.add(news.origin(move.crease)) }
   }
 
   rebased
@@ -302,18 +291,18 @@ fn rebase_one(
 
       // The crease is whole again where it's laid, so the first piece stands for all of them. If
       // the edit has deleted one, that goes first, and the editor refuses to lay it.
-      pieces =
-        news.pieces(move.crease).sorted_by(piece => not is_at_any(piece, deleted_vertices, pattern))
+      pieces = pieces_left(move.crease, news, moved_creases)
+        .sorted_by(piece => not is_at_any(piece, deleted_vertices, pattern))
       straightening.lay_whole(pieces, move.from, move.to, pattern)
     }
-    :delete_crease(delete) => rebase_crease_deletion(delete.crease, news)
+    :delete_crease(delete) => rebase_crease_deletion(delete.crease, news, moved_creases)
     :commit(commit) => {
       for item in op.items() { refuse_if(news, item, [:deleted, :moved]) }
-      [:commit(Commit { creases: all_pieces(commit.creases, news) })]
+      [:commit(Commit { creases: all_pieces(commit.creases, news, moved_creases) })]
     }
     :assign(assign) => {
       for item in op.items() { refuse_if(news, item, [:deleted, :moved]) }
-      pieces = all_pieces(assign.creases, news)
+      pieces = all_pieces(assign.creases, news, moved_creases)
       refuse_overruling(assign, pieces, news, pattern)
       [:assign(Assign { ..assign, creases: pieces })]
     }
@@ -321,13 +310,22 @@ fn rebase_one(
   }
 }
 
-fn all_pieces(creases: [CreaseId], news: News) -> List<CreaseId> {
+// A crease that the edit has moved is whole again, and is just its first piece.
+fn pieces_left(crease: CreaseId, news: News, moved_creases: Set<CreaseId>) -> List<CreaseId> {
+  if moved_creases.has(news.origin(crease)) {
+    news.first_piece(crease)
+  } else {
+    news.pieces(crease)
+  }
+}
+
+fn all_pieces(creases: [CreaseId], news: News, moved_creases: Set<CreaseId>) -> List<CreaseId> {
   claim if news.is_blank() {
     result.size <= creases.size and every id: CreaseId { result.has(id) == creases.has(id) }
   }
 
   origins = Set.of(creases.map(crease => news.origin(crease)))
-  origins.keys().flat_map(origin => news.pieces(origin))
+  origins.keys().flat_map(origin => pieces_left(origin, news, moved_creases))
 }
 
 // An assignment can't change a piece that someone else has assigned unseen.
@@ -388,7 +386,9 @@ fn rebase_vertex_deletion(
     // A crease that ended here goes whole, even if it has been split since. Many of its pieces may
     // have been laid to this vertex, so it's only listed for the first.
     ended_here = not news.was_split_at(origin, vertex) or news.is_end_of_split(origin, vertex)
-    if ended_here and deleted.add(origin) { ops.append(rebase_crease_deletion(origin, news)) }
+    if ended_here and deleted.add(origin) {
+      ops.append(rebase_crease_deletion(origin, news, moved_creases))
+    }
   }
 
   if is_gone { ops } else { ops + [Op.delete_vertex(VertexSubject { vertex })] }
@@ -401,8 +401,8 @@ fn creases_taken_by(vertex: VertexId, news: News, pattern: Pattern) -> List<Crea
     + news.creases_ending_at(vertex).filter(crease => not news.was_laid(crease))
 }
 
-fn rebase_crease_deletion(crease: CreaseId, news: News) -> List<Op> {
-  pieces = news.pieces(crease)
+fn rebase_crease_deletion(crease: CreaseId, news: News, moved_creases: Set<CreaseId>) -> List<Op> {
+  pieces = pieces_left(crease, news, moved_creases)
   if not pieces.is_empty() {
     refuse_if(news, :crease(crease), [:moved, :committed, :assigned])
   }
@@ -442,7 +442,7 @@ fn refuse_indirect(op: Op, news: News, pattern: Pattern) {
     }
     :move_crease(move) => refuse_if_indirect_or_joined(news, move.crease, [:moved, :redrawn])
     :delete_crease(delete) => {
-      if not news.pieces(delete.crease).is_empty() {
+      if not news.is_gone(delete.crease) {
         refuse_if_indirect_or_joined(news, delete.crease, [:moved, :redrawn])
       } else if news.is_partly_joined(delete.crease) {
         refuse_if_joined(news, delete.crease)

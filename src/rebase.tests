@@ -1405,8 +1405,8 @@ test "a history that was saved without backgrounds shows the same races" {
   }
 
   var budget = Budget()
-  var unseen = news.since(saved, 1, "ann", session.pattern)
-  expect rebase([ann], edit unseen, session.pattern, edit budget) fails Problem.conflict(Conflict {
+  unseen = news.since(saved, 1, "ann", session.pattern)
+  expect rebase([ann], unseen, session.pattern, edit budget) fails Problem.conflict(Conflict {
     item: :crease(across),
     event,
     revision: 2,

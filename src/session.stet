@@ -168,8 +168,8 @@ fn Session.try_out(self, author: Author, request: Edit) -> (Workspace, Backgroun
   if request.base > @history.latest { fail Problem.future_base }
   if request.base < @history.oldest_base { fail Problem.forgotten_base }
   var budget = Budget()
-  var since_base = news.since(@history, request.base, author, @pattern)
-  rebased = rebase(request.ops, edit since_base, @pattern, edit budget)
+  since_base = news.since(@history, request.base, author, @pattern)
+  rebased = rebase(request.ops, since_base, @pattern, edit budget)
   work = editor.perform(@pattern, rebased.ops, budget, since_base) catch problem {
     :unknown(Subject { item: :crease(piece) }) = problem else fail problem
     fail Problem.unknown(Subject { item: named_crease(piece, request.ops, since_base) })

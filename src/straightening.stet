@@ -20,9 +20,10 @@ pub fn find_drags(
   claim if dragged.is_empty() { result.is_empty() }
   claim are_split(result, news)
 
-  var deleted = Set<Item>()
+  var deleted = Set<Item>(), laid = Set<CreaseId>()
   for op in ops {
     if op is :delete_vertex(_) | :delete_crease(_) { deleted.extend(op.items()) }
+    if op is :move_crease(move) { laid.add(news.origin(move.crease)) }  // It's whole again.
   }
 
   var drags = Map<CreaseId, Drag>()
@@ -33,7 +34,9 @@ pub fn find_drags(
       invariant are_split(drags, news)
 
       origin = news.origin(piece)
-      if not news.is_end_of_split(origin, vertex) or not survives(crease.link(piece), deleted) {
+      if laid.has(origin)
+          or not news.is_end_of_split(origin, vertex)
+          or not survives(crease.link(piece), deleted) {
         continue
       }
 
