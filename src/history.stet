@@ -65,6 +65,6 @@ pub fn History.add(edit self, take revision: Revision, capacity: Size) {
   }
 }
 
-fn Revision.size(self) -> Int {
+pub fn Revision.size(self) -> Int {
   1 + @changes.size + @background.recommitted.size + @background.reassigned.size
 }

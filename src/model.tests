@@ -7,6 +7,7 @@ import ./expected { Expected, Stroke }
 import ./geometry { Coordinate, Point }
 import ./helpers { assign, commit, delete_crease, delete_vertex, dot, join_at, line_between }
 import ./ids { CreaseId, VertexId }
+import ./news { News }
 import ./pattern { Change, Fold }
 import ./problem { Conflict, Problem }
 import ./session { Edit, Session }
@@ -801,26 +802,32 @@ fn play_tidying(seed: u32, rounds: Int, edit tally: Tally) -> Game {
   game
 }
 
-// Tries each operation on each vertex and crease, from every base. A race that needs one of these
-// in particular is too rare to be left to chance.
-fn try_every_stale_edit(game: Game, author: Str, edit tally: Tally) {
+// Returns each operation on each vertex and crease of the copy.
+fn Game.every_op(self, seen: Replica) -> List<Op> {
   elsewhere = helpers.spot(45, 100)
+  var ops = List<Op>()
+  for vertex, _ in seen.dots {
+    ops.extend([:move_vertex(MoveVertex { vertex, to: elsewhere }), delete_vertex(vertex)])
+    if @has_joins { ops.push(join_at(vertex)) }
+    if @replicas[@latest()].dots.get(vertex) is some(found) {
+      ops.push(:move_vertex(MoveVertex { vertex, to: found.at }))
+    }
+  }
+
+  for crease, _ in seen.lines {
+    lay = helpers.move_crease(crease, 0, 95, 45, 100)
+    ops.extend([lay, delete_crease(crease), commit([crease])])
+    if @has_folds { ops.extend(Fold.all.map(fold => assign([crease], fold))) }
+  }
+
+  ops
+}
+
+// Tries each of those, from every base. A race that needs one of them in particular is too rare to
+// be left to chance.
+fn try_every_stale_edit(game: Game, author: Str, edit tally: Tally) {
   for base, seen in game.replicas {
-    var ops = List<Op>()
-    for vertex, _ in seen.dots {
-      ops.extend([:move_vertex(MoveVertex { vertex, to: elsewhere }), delete_vertex(vertex)])
-      if game.has_joins { ops.push(join_at(vertex)) }
-      if game.replicas[game.latest()].dots.get(vertex) is some(found) {
-        ops.push(:move_vertex(MoveVertex { vertex, to: found.at }))
-      }
-    }
-
-    for crease, _ in seen.lines {
-      lay = helpers.move_crease(crease, 0, 95, 45, 100)
-      ops.extend([lay, delete_crease(crease), commit([crease])])
-      if game.has_folds { ops.extend(Fold.all.map(fold => assign([crease], fold))) }
-    }
-
+    ops = game.every_op(seen)
     for op in ops {
       var trial = copy game
       trial.send(author, base, [op], edit tally)
@@ -1105,4 +1112,49 @@ test "every rule holds for every stale edit after any joins" (seed: u32, is_owne
   var tally = Tally {}
   game = play_tidying(seed, 8, edit tally)
   try_every_stale_edit(game, if is_owner { "owner" } else { "guest" }, edit tally)
+}
+
+// ## With news that's kept from one edit to the next
+
+// Plays the game's edits again, and reads on after some of them.
+fn news_read_in_steps(game: Game, reader: Str, base: Int, edit rng: random.Rng) -> News {
+  var again = Session.new(), kept = News(reader, base)
+  for index, (author, request, _) in game.sent {
+    _ = again.submit(author, request)
+    if again.history.latest >= base and (rng.below(3) > 0 or index == game.sent.size - 1) {
+      kept.read_on(again.history, again.pattern)
+    }
+  }
+
+  kept
+}
+
+fn expect_kept_news_to_agree(seed: u32, reader: Str) {
+  var tally = Tally {}, rng = random.new(seed)
+  game = match seed % 3 {
+    0 => play_alone(seed, 14, edit tally, has_folds: true)
+    1 => play_together(seed, 10, edit tally, has_folds: true)
+    else => play_tidying(seed, 12, edit tally)
+  }
+
+  for base, seen in game.replicas {
+    kept = news_read_in_steps(game, reader, base, edit rng)
+    expect kept.is_for(reader, base, game.latest())
+    for op in game.every_op(seen) {
+      request = Edit { number: game.session.receipts.next_number(reader), base, ops: [op] }
+      var afresh = copy game.session, queued = copy game.session
+      expect queued.submit(reader, request, kept: kept) == afresh.submit(reader, request)
+      expect queued.history.get(game.latest() + 1) == afresh.history.get(game.latest() + 1)
+    }
+  }
+}
+
+test "news that's read in steps gives every stale edit the same answer and changes" {
+  set_time_limit(120s)
+  expect_kept_news_to_agree(u32(each(0..45)), each("owner", "guest"))
+}
+
+test "news that's read in steps agrees after any work" (seed: u32, is_owner: Bool) {
+  set_time_limit(120s)
+  expect_kept_news_to_agree(seed, if is_owner { "owner" } else { "guest" })
 }

@@ -28,18 +28,29 @@ fn Span.unordered_ends(self) -> (Int, Int) {
 }
 
 // Someone's drag of a vertex, which moved a crease or just a piece of it.
-data Pull { vertex: VertexId, move: Conflict, crease: CreaseId, is_piece: Bool }
+data Pull { move: Conflict, crease: CreaseId, is_piece: Bool }
+
+// The drag or join that made all that was left of a crease part of another.
+data Merger { whole: CreaseId, source: Source }
 
 // What happens to a piece is filed under its origin, which is the crease as the author knows it.
 // If a drag or a join has merged several creases that the author knows, one is the origin of them
 // all.
+//
+// A queue of edits reads on a few revisions at a time, so nothing here may go through all that has
+// been read. Nor may any answer depend on where the reading stopped along the way.
 pub type News {
+  pub readonly reader: Text,
+  pub readonly base: RevisionNumber,
+  pub readonly latest: RevisionNumber,  // the last revision that has been read
+  pub readonly size: Size = 0,          // of those revisions, as the history counts it
+
   added: Set<Item> = Set(),
-  origins: Map<CreaseId, CreaseId> = Map(),
-  merges: List<(CreaseId, CreaseId)> = [],
-  merged_by: Map<CreaseId, Source> = Map(),  // the drag or join that tied each to its origin
+  origins: Map<CreaseId, CreaseId> = Map(),  // as they were when each piece was cut
+  merged: Groups = Groups.new(),             // Each is headed by the origin of them all.
+  mergers: Map<CreaseId, Merger> = Map(),
   known_ends: Set<(CreaseId, VertexId)> = Set(),  // from the base, or the author's own edits since
-  ending_at: Map<VertexId, List<CreaseId>> = Map(),  // the same, for the origins that are left
+  ending_at: Map<VertexId, List<CreaseId>> = Map(),  // the same, by vertex
   remains: Map<CreaseId, Remains> = Map(),
   splits: Map<CreaseId, Conflict> = Map(),  // the latest of each origin, by anyone
   events: Map<(Item, Event), Conflict> = Map(),
@@ -50,110 +61,112 @@ pub type News {
   laid_by_author: Set<CreaseId> = Set(),
   joins: Map<CreaseId, Source> = Map(),  // the latest that has made each origin's id misleading
 
-  // The creases that have been joined only in part, and the known ends of them all. There's no
-  // telling any more which end goes with which of them.
+  // The creases that have been joined only in part. There's no telling any more which end goes with
+  // which of them.
   mixed: Groups = Groups.new(),
-  mixed_ends: Set<VertexId> = Set(),
 
   // No change names a crease that's dragged or drawn over. So a crease is checked against what has
-  // happened at its ends when it leaves them, or else once all of the history has been read.
+  // happened at its ends when it leaves them. One that's still there is checked whenever the
+  // reading stops, and what that finds is kept apart, in `standing_events`.
   spans: Map<CreaseId, Span> = Map(),
   redrawn: Map<(Int, Int), Source> = Map(),
-  touched: Set<VertexId> = Set(),
+  touched: Set<VertexId> = Set(),           // since the reading last stopped
+  touch_order: Map<VertexId, Int> = Map(),  // of all that were touched before that
+  standing_events: Map<(CreaseId, Event), Conflict> = Map(),
 
   // A pull is a bend if it moved just a piece, at an end that the author knows.
   moves: Map<VertexId, List<Conflict>> = Map(),  // everyone else's drags, in order
-  pulls: List<Pull> = [],
-  bends: Map<VertexId, Conflict> = Map(),
+  pulls: Map<VertexId, List<Pull>> = Map(),      // of the pieces that have left the vertex
 }
 
-pub fn News.new() -> News { News {} }
+// Returns news of which nothing has been read yet.
+pub fn News.new(reader: Str = "", base: RevisionNumber = 0) -> News {
+  claim every history: History { result.is_true_to(history) }
+
+  News { reader, base, latest: base }
+}
 
 // The revision that's being read, and whether it's by the author that the news is for.
 data Source { revision: RevisionNumber, author: Author, is_own: Bool }
 
 // `pattern` is today's.
 pub fn since(history: History, base: RevisionNumber, reader: Author, pattern: Pattern) -> News {
+  require base <= history.latest
   claim if base == history.latest { result.is_blank() }
-  claim every item: Item, event: Event {
-    if unseen.is_work_of_others(history, base, history.latest, reader, item, event) {
-      result.tells_of(item, event)
-    }
-  }
+  claim result.is_for(reader, base, history.latest) and result.is_true_to(history)
 
-  var news = News {}
-  for number in base + 1..history.latest + 1 {
-    invariant every item: Item {
-      news.is_whole(item) or unseen.was_cut(history, base, number - 1, item)
-    }
-
-    invariant every item: Item, event: Event {
-      if unseen.is_work_of_others(history, base, number - 1, reader, item, event) {
-        news.has_noted(item, event)
-      }
-    }
-
-    revision = history.get(number) else panic("the base was checked")
-    source = Source { revision: number, author: revision.author, is_own: revision.author == reader }
-    news.read_revision(revision, source)
-    news.read_reassignments(revision.background.reassigned, source)
-  }
-
-  news.finish(pattern)
+  var news = News(reader, base)
+  if base < history.latest { news.read_on(history, pattern) }
   news
 }
 
-fn News.finish(edit self, pattern: Pattern) {
-  claim if (old self).is_blank() and (old @merges).is_empty() and (old @touched).is_empty() {
-    @is_blank()
+pub fn News.is_for(self, reader: Str, base: RevisionNumber, latest: RevisionNumber) -> Bool {
+  @reader == reader and @base == base and @latest == latest
+}
+
+// Reads the revisions that the history has gained. `pattern` is today's.
+pub fn News.read_on(edit self, history: History, pattern: Pattern) {
+  require @latest <= history.latest
+  claim @is_for(old @reader, old @base, history.latest)
+  claim if (old self).is_true_to(history) { @is_true_to(history) }
+
+  while @latest < history.latest {
+    invariant @reader == old @reader and @base == old @base and @latest <= history.latest
+    invariant if (old self).is_true_to(history) { @is_true_to(history) }
+
+    number = @latest + 1
+    revision = history.get(number) else panic("the base was checked")
+    source = Source {
+      revision: number,
+      author: revision.author,
+      is_own: revision.author == @reader,
+    }
+
+    @read_revision(revision, source)
+    @read_reassignments(revision.background.reassigned, source)
+    @latest = number
+    @size += revision.size()
   }
 
+  @check_standing(pattern)
+}
+
+fn News.check_standing(edit self, pattern: Pattern) {
   claim @keeps_notes_of(old self) and @keeps_whole(old self)
 
-  // What a crease was merged into may have been merged in its turn.
-  for (part, whole) in @merges.reversed() {
-    @origins[part] = @origin(whole)
-    if @merged_by.get(whole) is some(drag) { @merged_by[part] = drag }
-  }
-
-  @laid_by_author = Set.of(@laid_by_author.map(crease => @origin(crease)))
-
-  // It keeps the ends of all that went into it, even one that it had left when it was merged.
-  for (crease, end) in @known_ends.keys() {
-    @known_ends.add((@origin(crease), end))
-    if @mixed.has(@origin(crease)) { @mixed_ends.add(end) }
-  }
-
-  for vertex in @touched.keys() {
+  for vertex in replace(edit @touched, Set()) {
+    if not @touch_order.has(vertex) { @touch_order[vertex] = @touch_order.size }
     for (id, crease) in pattern.creases_at(vertex) {
-      @learn_ends(crease.link(id))
-      @check_ends(id)
-      @note_pulls(id)
+      span = @spans.get(id) else Span { from: crease.from.vertex, to: crease.to.vertex }
+      for found in @events_at_ends(id, span) {
+        keep_latest(edit @standing_events, @origin(id), found)
+      }
     }
   }
+}
 
-  for Pull { vertex, move, crease, is_piece } in @pulls {
-    origin = @origin(crease)
-    is_bend = (is_piece and @known_ends.has((origin, vertex))) or @is_end_of_mixed(origin, vertex)
-    if is_bend and move.revision > (@bends.get(vertex)?.revision else 0) {
-      @bends[vertex] = Conflict { ..move, item: :crease(crease) }
+// Whether the news has all of the others' work that this history has, as far as it has read.
+pub spec fn News.is_true_to(self, history: History) -> Bool {
+  (every item: Item {
+    @is_whole(item) or unseen.was_cut(history, @base, @latest, item)
+  })
+    and every item: Item, event: Event {
+      if unseen.is_work_of_others(history, @base, @latest, @reader, item, event) {
+        @has_noted(item, event)
+      }
     }
-  }
-
-  for (crease, end) in @known_ends {
-    if @origin(crease) == crease and not @is_gone(crease) {
-      @ending_at.get_or_insert(end, []).push(crease)
-    }
-  }
 }
 
 pub spec fn News.is_blank(self) -> Bool {
   @added.is_empty()
     and @origins.is_empty()
+    and (every crease: CreaseId { not @merged.has(crease) })
     and @remains.is_empty()
     and @events.is_empty()
     and @indirect_events.is_empty()
+    and @standing_events.is_empty()
     and @joins.is_empty()
+    and @moves.is_empty()
 }
 
 // Whether the news has work that mustn't be undone, where rebasing will look for it.
@@ -178,7 +191,7 @@ spec fn News.keeps_notes_of(self, earlier: News) -> Bool {
 pub spec fn News.is_whole(self, item: Item) -> Bool {
   :crease(crease) = item else return true
   (every piece, origin in @origins { piece != crease and origin != crease })
-    and (every (part, whole) in @merges { part != crease and whole != crease })
+    and not @merged.has(crease)
     and every origin, left in @remains {
       if origin == crease { left.split_at.is_empty() } else { not left.pieces.has(crease) }
     }
@@ -209,7 +222,9 @@ spec fn News.has_read(self, earlier: News, revision: Revision, count: Int, sourc
 
 pub fn News.is_unseen(self, item: Item) -> Bool { @added.has(item) }
 
-pub fn News.origin(self, piece: CreaseId) -> CreaseId { @origins.get(piece) else piece }
+pub fn News.origin(self, piece: CreaseId) -> CreaseId {
+  @merged.head(@origins.get(piece) else piece)
+}
 
 pub fn News.pieces(self, crease: CreaseId) -> List<CreaseId> {
   claim every piece in result { piece == crease or not @is_whole(:crease(piece)) }
@@ -232,9 +247,20 @@ pub fn News.is_gone(self, crease: CreaseId) -> Bool {
 }
 
 // Returns the creases that the author knows to end at the vertex, whether or not they still reach
-// it. Those that are gone are left out, and so may be those that nothing has happened to.
+// it, and even if they're gone. Those that haven't been split or laid may be left out.
 pub fn News.creases_ending_at(self, vertex: VertexId) -> List<CreaseId> {
-  @ending_at.get(vertex) else []
+  known = @ending_at.get(vertex) else return []
+  known.sorted_by(crease => @origin(crease) != crease).map(crease => @origin(crease))
+}
+
+// An origin keeps the ends of all that went into it, even one that it had left when it was merged.
+fn News.knows_end(self, origin: CreaseId, vertex: VertexId) -> Bool {
+  @known_ends.has((origin, vertex))
+    or (@merged.has(origin) and @any_ending_at(vertex, crease => crease == origin))
+}
+
+fn News.any_ending_at(self, vertex: VertexId, test: fn(CreaseId) -> Bool) -> Bool {
+  @ending_at.get(vertex) is some(known) and known.any(crease => test(@origin(crease)))
 }
 
 pub fn News.was_laid(self, origin: CreaseId) -> Bool { @laid.has(origin) }
@@ -247,9 +273,7 @@ pub fn News.was_split_at(self, crease: CreaseId, vertex: VertexId) -> Bool {
 
 // Whether the crease has been split, and the author knows this vertex as one of its ends.
 pub fn News.is_end_of_split(self, crease: CreaseId, vertex: VertexId) -> Bool {
-  @remains.get(crease) is some(left)
-    and not left.split_at.is_empty()
-    and @known_ends.has((crease, vertex))
+  @remains.get(crease) is some(left) and not left.split_at.is_empty() and @knows_end(crease, vertex)
 }
 
 // If so, some of it may live on in another crease, though its own pieces have all gone.
@@ -258,7 +282,7 @@ pub fn News.is_partly_joined(self, crease: CreaseId) -> Bool {
 }
 
 pub fn News.is_end_of_mixed(self, crease: CreaseId, vertex: VertexId) -> Bool {
-  @mixed.has(crease) and @mixed_ends.has(vertex)
+  @mixed.has(crease) and @any_ending_at(vertex, other => @mixed.has(other))
 }
 
 // Returns the latest such event, if there was one.
@@ -270,7 +294,9 @@ pub fn News.find(self, item: Item, event: Event) -> Conflict? {
 // Returns the latest time that someone dragged an end of any piece of the crease (`moved`), or drew
 // over any of it (`redrawn`).
 pub fn News.find_indirect(self, crease: CreaseId, event: Event) -> Conflict? {
-  latest = try @indirect_events.get((@origin(crease), event))
+  key = (@origin(crease), event)
+  found = [@indirect_events.get(key), @standing_events.get(key)].filter_map(it => it)
+  latest = try found.max_by(it => it.revision)
 
   // A merge may have passed this on from the crease itself.
   if @indirect_events.get((crease, event)) is some(own) and own.revision == latest.revision {
@@ -311,12 +337,19 @@ pub fn News.split_along_with(self, pieces: [CreaseId]) -> List<(CreaseId, Confli
 // afterward, then what happened to it was the drag that joined them.
 fn News.retell(self, conflict: Conflict, item: Item) -> Conflict {
   if item is :crease(crease)
-      and @merged_by.get(crease) is some(drag)
+      and @last_merger(crease) is some(drag)
       and conflict.revision < drag.revision {
     return Conflict { item, event: :moved, revision: drag.revision, author: drag.author }
   }
 
   Conflict { ..conflict, item }
+}
+
+// What a crease was merged into may have been merged in its turn.
+fn News.last_merger(self, crease: CreaseId) -> Source? {
+  var last = try @mergers.get(crease)
+  while @mergers.get(last.whole) is some(next) { last = next }
+  last.source
 }
 
 // Returns a time that someone `committed` or drew over (`redrawn`) another crease, if any of that
@@ -338,7 +371,23 @@ pub fn News.retell_assignment(self, assignment: Conflict, named: CreaseId) -> Co
 
 // Returns the latest time that someone's drag of the vertex moved only an end piece of a crease
 // that the author knows whole.
-pub fn News.find_bend(self, vertex: VertexId) -> Conflict? { @bends.get(vertex) }
+pub fn News.find_bend(self, vertex: VertexId, pattern: Pattern) -> Conflict? {
+  if not @moves.has(vertex) { return none }
+
+  // If that drag bent several, it's told of the one that was touched first.
+  standing = pattern.creases_at(vertex).sorted_by(((_, crease)) => {
+    [crease.from.vertex, crease.to.vertex].filter_map(end => @touch_order.get(end)).min() else 0
+  })
+
+  pulls = (@pulls.get(vertex) else []) + standing.flat_map(((id, _)) => @pulls_at(vertex, id))
+  bends = pulls.filter(pull => {
+    origin = @origin(pull.crease)
+    (pull.is_piece and @knows_end(origin, vertex)) or @is_end_of_mixed(origin, vertex)
+  })
+
+  latest = try bends.min_by(pull => -pull.move.revision)
+  Conflict { ..latest.move, item: :crease(latest.crease) }
+}
 
 fn News.read_revision(edit self, revision: Revision, source: Source) {
   claim @has_read(old self, revision, revision.changes.size, source)
@@ -575,7 +624,7 @@ fn News.merge(edit self, piece: CreaseId, kept: CreaseId, source: Source) {
     @merged_events[(whole, :committed)] = commit
   }
 
-  if (@find_indirect(part, :redrawn) else @find_merged(part, :redrawn)) is some(drawing) {
+  if (@indirect_events.get((part, :redrawn)) else @find_merged(part, :redrawn)) is some(drawing) {
     @merged_events[(whole, :redrawn)] = drawing
   }
 
@@ -587,15 +636,16 @@ fn News.merge(edit self, piece: CreaseId, kept: CreaseId, source: Source) {
     edit left = @remains_of(whole)
     if split_at.size > left.split_at.size { swap(edit split_at, edit left.split_at) }
     left.split_at.add_all(split_at)
-    @merges.push((part, whole))
-    if @find_indirect(part, :moved) is some(move) {
+    if @indirect_events.get((part, :moved)) is some(move) {
       @note_indirect(whole, :moved, move.revision, move.author)
     }
 
     if @mixed.has(part) { @mixed.tie(part, whole) }
     if @joins.has(part) or @joins.has(whole) { @joins[whole] = source }
     if @splits.get(part) is some(split) { @splits[whole] = split }
-    @merged_by[part] = source
+    if @laid_by_author.has(part) { @laid_by_author.add(whole) }
+    @mergers[part] = Merger { whole, source }
+    @merged.tie(part, whole)
   }
 }
 
@@ -647,7 +697,9 @@ fn News.learn_ends(edit self, link: Link) {
 fn News.know_ends(edit self, link: Link) {
   origin = @origin(link.crease)
   if @events.has((:crease(origin), :added)) { return }
-  for end in [link.from, link.to] { @known_ends.add((origin, end)) }
+  for end in [link.from, link.to] {
+    if @known_ends.add((origin, end)) { @ending_at.get_or_insert(end, []).push(origin) }
+  }
 }
 
 fn News.lay(edit self, link: Link, source: Source, is_cut: Bool = false) {
@@ -662,39 +714,60 @@ fn News.lift(edit self, piece: CreaseId) -> Span? {
 
 fn News.check_ends(edit self, piece: CreaseId) {
   span = @spans.get(piece) else return
-  origin = @origin(piece)
+  for found in @events_at_ends(piece, span) {
+    keep_latest(edit @indirect_events, @origin(piece), found)
+  }
+}
+
+// Returns the latest times that someone dragged the piece or drew over it, while it had these ends.
+fn News.events_at_ends(self, piece: CreaseId, span: Span) -> List<Conflict> {
+  item = Item.crease(@origin(piece))
+  var found = List<Conflict>()
 
   // A revision moves its vertices before it splits anything, so it drags none of its own pieces.
   // But it may drag a crease that it has just joined.
   for end in [span.from, span.to] {
     if @find(:vertex(end), :moved) is some(move)
         and (move.revision > span.since or (move.revision == span.since and span.is_joined)) {
-      @note_indirect(origin, :moved, move.revision, move.author)
+      found.push(Conflict { ..move, item })
     }
   }
 
   if @redrawn.get(span.unordered_ends()) is some(source) and source.revision >= span.since {
-    @note_indirect(origin, :redrawn, source.revision, source.author)
+    found.push(Conflict { item, event: :redrawn, revision: source.revision, author: source.author })
+  }
+
+  found
+}
+
+fn News.note_pulls(edit self, piece: CreaseId) {
+  span = @spans.get(piece) else return
+  for vertex in [span.from, span.to] {
+    for pull in @pulls_at(vertex, piece) { @pulls.get_or_insert(vertex, []).push(pull) }
   }
 }
 
 // A piece that's laid in the revision of a drag ends up at the vertex's new place, so it counts.
-fn News.note_pulls(edit self, piece: CreaseId) {
-  span = @spans.get(piece) else return
+fn News.pulls_at(self, vertex: VertexId, piece: CreaseId) -> List<Pull> {
+  moves = @moves.get(vertex) else return []
+  span = @spans.get(piece) else return []
   crease = @origin(piece)
   shrunk_in = @remains.get(crease)?.shrunk_in else 0
   has_more = @remains.get(crease) is some(left) and left.pieces.size > 1
-  for vertex in [span.from, span.to] {
-    moves = @moves.get(vertex) else continue
 
-    // The last drag may have taken all that was left, and mustn't hide one from before that.
-    for count in [moves.partition_point(move => move.revision < shrunk_in), moves.size] {
-      move = moves.get(count - 1) else continue
-      if move.revision < span.since or (move.revision == span.since and span.is_cut) { continue }
-      is_piece = span.is_cut or has_more or shrunk_in > move.revision
-      @pulls.push(Pull { vertex, move, crease, is_piece })
-    }
+  // The last drag may have taken all that was left, and mustn't hide one from before that.
+  var pulls = List<Pull>()
+  for count in [moves.partition_point(move => move.revision < shrunk_in), moves.size] {
+    move = moves.get(count - 1) else continue
+    if move.revision < span.since or (move.revision == span.since and span.is_cut) { continue }
+    pulls.push(Pull {
+      move,
+      crease,
+      is_piece: span.is_cut or has_more or shrunk_in > move.revision,
+    })
   }
+
+  pulls
 }
 
 fn News.note_assignment(edit self, piece: CreaseId, source: Source) {
@@ -723,8 +796,22 @@ fn News.note_indirect(
   revision: RevisionNumber,
   author: Author,
 ) {
-  if @find_indirect(crease, event) is some(other) and other.revision >= revision { return }
-  @indirect_events[(crease, event)] = Conflict { item: :crease(crease), event, revision, author }
+  keep_latest(edit @indirect_events, crease, Conflict {
+    item: :crease(crease),
+    event,
+    revision,
+    author,
+  })
+}
+
+fn keep_latest(
+  edit events: Map<(CreaseId, Event), Conflict>,
+  origin: CreaseId,
+  conflict: Conflict,
+) {
+  if conflict.revision > (events.get((origin, conflict.event))?.revision else 0) {
+    events[(origin, conflict.event)] = conflict
+  }
 }
 
 fn News.remains_of(edit self, origin: CreaseId) -> edit Remains {

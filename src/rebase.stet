@@ -30,7 +30,7 @@ pub fn rebase(ops: [Op], news: News, pattern: Pattern, edit budget: Budget) -> R
   dragged = refuse_all_indirect(asked, news, pattern)
   straightened = runs_to_straighten(dragged, rebased, news, pattern, edit budget)
   for vertex in dragged { refuse_drawn_over(vertex, news, pattern) }
-  for op in ops { refuse_bend(op, news) }
+  refuse_bends(ops, news, pattern)
   following = straightened.flat_map(run => straightening.straighten(run, pattern))
 
   // The proof is much quicker with each half of the operations taken by itself.
@@ -233,7 +233,9 @@ fn refuse_drawn_over(vertex: VertexId, news: News, pattern: Pattern) {
   attached = pattern.creases_at(vertex).map(((piece, _)) => news.origin(piece))
   known = attached.filter(
     crease => news.find(:crease(crease), :added) is none or news.find_join(crease) is not none
-  ) + news.creases_ending_at(vertex).filter(crease => not news.was_laid_by_author(crease))
+  )
+    + news.creases_ending_at(vertex)
+      .filter(crease => not (news.is_gone(crease) or news.was_laid_by_author(crease)))
   for crease in known {
     drawing = news.find_indirect(crease, :redrawn) else news.find_merged(crease, :redrawn)
     if drawing is some(conflict) { fail Problem.conflict(conflict) }
@@ -241,9 +243,14 @@ fn refuse_drawn_over(vertex: VertexId, news: News, pattern: Pattern) {
 }
 
 // Even if someone has made the same drag, theirs may have bent what this one would keep straight.
-fn refuse_bend(op: Op, news: News) {
-  if op is :move_vertex(move) and news.find_bend(move.vertex) is some(conflict) {
-    fail Problem.conflict(conflict)
+fn refuse_bends(ops: [Op], news: News, pattern: Pattern) {
+  var checked = Set<VertexId>()
+  for op in ops {
+    if op is :move_vertex(move)
+        and checked.add(move.vertex)
+        and news.find_bend(move.vertex, pattern) is some(conflict) {
+      fail Problem.conflict(conflict)
+    }
   }
 }
 
@@ -398,7 +405,8 @@ fn rebase_vertex_deletion(
 // knows to end there and that nobody has laid since, even if they no longer reach it.
 fn creases_taken_by(vertex: VertexId, news: News, pattern: Pattern) -> List<CreaseId> {
   pattern.creases_at(vertex).map(((piece, _)) => news.origin(piece))
-    + news.creases_ending_at(vertex).filter(crease => not news.was_laid(crease))
+    + news.creases_ending_at(vertex)
+      .filter(crease => not (news.is_gone(crease) or news.was_laid(crease)))
 }
 
 fn rebase_crease_deletion(crease: CreaseId, news: News, moved_creases: Set<CreaseId>) -> List<Op> {

@@ -8,7 +8,7 @@ import ./editor { Op }
 import ./flatness
 import ./history { Background, History, Revision }
 import ./ids { Author, CreaseId, EditNumber, Item, RevisionNumber }
-import ./news
+import ./news { News }
 import ./pattern { Pattern }
 import ./problem { Event, Problem, Subject }
 import ./rebase { named_crease, rebase }
@@ -67,11 +67,14 @@ fn Edit.digest(self) -> Digest { sha256.sha256(json.encode(@ops)) }
 pub type SkipReason = out_of_order | number_reused | answer_forgotten
 pub type Answer = handled(Outcome) | skipped(SkipReason)
 
+// `kept` is news that the caller has already read from this history. It's used if it's up to date
+// and for this edit's author and base, and the answer is the same either way.
 pub fn Session.submit(
   edit self,
   author: Author,
   request: Edit,
   history_capacity: Size = history.default_capacity,
+  kept: News = News.new(),
 ) -> Answer {
   // **Once only.** An edit changes nothing unless it has its author's next number, and then it
   // uses that number up. Nobody's numbers go back.
@@ -130,7 +133,7 @@ pub fn Session.submit(
     }
   }
 
-  outcome = @attempt(author, request, history_capacity)
+  outcome = @attempt(author, request, history_capacity, kept)
   @receipts.add(author, Receipt { digest, outcome })
   :handled(outcome)
 }
@@ -140,8 +143,14 @@ spec fn Session.remembers(self, author: Author, request: Edit, outcome: Outcome)
     and @receipts.get(author, request.number) == Receipt { digest: request.digest(), outcome }
 }
 
-fn Session.attempt(edit self, author: Author, request: Edit, history_capacity: Size) -> Outcome {
-  (work, background) = @try_out(author, request) catch problem { return :rejected(problem) }
+fn Session.attempt(
+  edit self,
+  author: Author,
+  request: Edit,
+  history_capacity: Size,
+  kept: News,
+) -> Outcome {
+  (work, background) = @try_out(author, request, kept) catch problem { return :rejected(problem) }
   @pattern = work.pattern
   revision = Revision {
     author,
@@ -154,12 +163,15 @@ fn Session.attempt(edit self, author: Author, request: Edit, history_capacity: S
   :accepted(@history.latest)
 }
 
-fn Session.try_out(self, author: Author, request: Edit) -> (Workspace, Background) {
+fn Session.try_out(self, author: Author, request: Edit, kept: News) -> (Workspace, Background) {
   // **Unseen work.** The editor is never asked to undo what someone else has done since the base,
   // and it's told of that work, for its joins to spare.
   claim before editor.perform(_, ops, _, told) {
     every item: Item, event: Event {
-      if unseen.is_work_of_others(@history, request.base, @history.latest, author, item, event) {
+      if kept.is_true_to(@history)
+          and unseen.is_work_of_others(
+            @history, request.base, @history.latest, author, item, event,
+          ) {
         not unseen.undoes(ops, item, event, @pattern) and told.tells_of(item, event)
       }
     }
@@ -167,12 +179,19 @@ fn Session.try_out(self, author: Author, request: Edit) -> (Workspace, Backgroun
 
   if request.base > @history.latest { fail Problem.future_base }
   if request.base < @history.oldest_base { fail Problem.forgotten_base }
+  if request.base < @history.latest and kept.is_for(author, request.base, @history.latest) {
+    @work_out(request.ops, kept)
+  } else {
+    @work_out(request.ops, news.since(@history, request.base, author, @pattern))
+  }
+}
+
+fn Session.work_out(self, ops: [Op], since_base: News) -> (Workspace, Background) {
   var budget = Budget()
-  since_base = news.since(@history, request.base, author, @pattern)
-  rebased = rebase(request.ops, since_base, @pattern, edit budget)
+  rebased = rebase(ops, since_base, @pattern, edit budget)
   work = editor.perform(@pattern, rebased.ops, budget, since_base) catch problem {
     :unknown(Subject { item: :crease(piece) }) = problem else fail problem
-    fail Problem.unknown(Subject { item: named_crease(piece, request.ops, since_base) })
+    fail Problem.unknown(Subject { item: named_crease(piece, ops, since_base) })
   }
 
   background = Background {

@@ -76,6 +76,18 @@ test "an edit is rebased from as far back as the history goes" {
   expect session.submit("ann", add_vertex(1, 1000)) == :handled(:accepted(1))
 }
 
+test "news that's kept isn't used for another author or base, or once it's out of date" {
+  (reader, base, is_late) = each(("bob", 1, true), ("ann", 2, true), ("ann", 1, false))
+  var session = Session {}, kept = News(reader, base)
+  _ = session.submit("ann", Edit { number: 1, base: 0, ops: [line(0, 0, 100, 100)] })
+  if not is_late { kept.read_on(session.history, session.pattern) }
+  _ = session.submit("bob", Edit { number: 1, base: 1, ops: [commit([CreaseId(3)])] })
+  if is_late { kept.read_on(session.history, session.pattern) }
+
+  request = Edit { number: 2, base: 1, ops: [move_crease(CreaseId(3), 0, 5, 100, 5)] }
+  expect session.submit("ann", request, kept: kept) is :handled(:rejected(:conflict(_)))
+}
+
 test "a second commit takes up room in the history, once for each crease" {
   var session = Session {}
   twice = [commit([CreaseId(3)]), commit([CreaseId(3)])]
