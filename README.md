@@ -108,6 +108,8 @@ A pattern can pass at every vertex and still not fold, since distant parts of th
 
 **Limits.** A client's line can have 1 MiB. There can be 100,000 vertices, 100,000 creases and 100,000 names that have edited. After that a new name can watch, but its edit is a `bad_request`. The history keeps 500,000 revisions and changes, or as many as `--history N` says. Committing a crease again, or assigning it the fold that it has, counts toward that as a change does.
 
+A connection that sends edit after edit from one base only has the history since then read once, so a queue of offline work takes about as long as it would from the latest base. What was read is dropped when the base changes, or after 10 s of silence. The edits of long queues are saved one at a time, so many such queues at once are no quicker than one after another.
+
 There are no quotas. Names are kept for good, so one client can use them all up, and then no newcomer can edit. Everyone waits for a large edit, which can take well over a few seconds: deleting 15,000 creases that span the sheet is allowed, and has taken 18 s.
 
 A draft or a new vertex is refused as `unequal_angles` if splitting a committed crease would bend it by more than 0.005 degrees, which puts the sums 0.01 apart. So a vertex that's the full 100 units off the crease's line has to be about 1,130,000 units from the crease's nearer end, and up to twice that if the crease is short. One that's closer to the line can be nearer in proportion. There's less room if a vertex at an end of the crease has already used some of its tolerance.

@@ -3,10 +3,12 @@
 // A server where origami designers edit one crease pattern together. README.md has the protocol.
 import cli
 import net
+import semaphore
 import system
 import tasks
 import server/listener
 import server/saved_state
+import ./backlog
 import ./history
 import ./session { database }
 import ./talk
@@ -35,7 +37,8 @@ fn main() {
   system.private_file_modes()  // so that this machine's other users can't read what it saves
   options = cli.read<Options>("creases")
   data: Path = options.data?.path() else "data"
-  with saved_state.Store = database.open_in(data, saved_state.Options {}) {
+  with saved_state.Store = database.open_in(data, saved_state.Options {}),
+      backlog.Door = semaphore.Semaphore.new(1) {
     database.upkeep().run(() => run_listener(options.listen, options.history))
   }
 }

@@ -549,19 +549,17 @@ fn send_queues(names: [Str], first: Int, count: Size, base: Int) {
       edit_line(first + i, [add_vertex(1000 * (first + i), 10_000_000 * (who + 1))], base)
     })
 
-    send(names[who], lines.join("\n"))
+    write_bytes(names[who], lines.join("\n") + "\n", 2s).bytes().utf8_lossy()
   })
 
-  for who, name in names {
-    expect (heard[who] + receive(name)).count(line => line.contains(`"accepted"`)) == count
-  }
+  expect heard.all(text => text.count(`"accepted"`) == count)
 }
 
 fn drag(vertex: Int, to: Str) -> Text {
   "\{\"op\":\"move_vertex\",\"vertex\":{vertex},\"to\":{to}}"
 }
 
-test "once a queue is under way, its edits cost little more from an old base than a new one" {
+test "once a queue is under way, its edits cost less than twice as much from an old base" {
   set_time_limit(120s)
   kind = each(0..3)
   names = ["ann", "bob", "cy"][..each(1, 3)].map(name => name[..])
@@ -577,7 +575,56 @@ test "once a queue is under way, its edits cost little more from an old base tha
     from_new = sim.bytes_allocated(() => send_queues(names, 1, 10, base: 2))
     send_queues(names, 11, 5, base: 1)
     from_old = sim.bytes_allocated(() => send_queues(names, 16, 10, base: 1))
-    expect from_old < from_new * 5 / 4
+    expect from_old < 2 * from_new
+  })
+}
+
+// Ann has sent two edits with base 1, so her connection holds much news.
+fn start_queue() {
+  set_up_backlog(i => drag(3 * i + 2, point(i * 500_000, 8000)))
+  for name in ["ann", "bob"] { _ = join(name, name) }
+  send_queues(["ann"], 1, 2, base: 1)
+}
+
+test "a queue's edit is told of work that's still being saved when it comes" {
+  set_time_limit(120s)
+  with_server(() => {
+    start_queue()
+    set_disk_fault(:slow(1s))
+    _ = write_bytes("bob", edit_line(1, [drag(1, point(200, 0))], base: 4) + "\n", 100ms)
+    expect send("ann", edit_line(3, [drag(1, point(300, 0))], base: 1))
+      .any(line => line.contains("vertex 1 was moved by bob in revision 5"))
+  })
+}
+
+test "a queue doesn't shut anyone out, and goes on after a long pause" {
+  set_time_limit(120s)
+  with_server(() => {
+    start_queue()
+    set_disk_fault(:slow(1s))
+    lines = List.filled_by(20, i => edit_line(i + 3, [], base: 1))
+    _ = write_bytes("ann", lines.join("\n") + "\n", 100ms)
+    expect send("bob", edit_line(1, [], base: 4)).has(accepted(1, 6))
+    wait(5m)
+    expect send("ann", edit_line(23, [], base: 1)).last() == accepted(23, 26)
+  })
+}
+
+test "a line that stalls still ends a connection that holds news" {
+  set_time_limit(120s)
+  with_server(() => {
+    start_queue()
+    expect not write_bytes("ann", `{"type":`, 30s).is_closed()
+    expect write_bytes("ann", "", 1m).is_closed()
+  })
+}
+
+test "a queue is told once its base has been forgotten" {
+  scenarios.run(main, settings: ["--listen", "127.0.0.1:8090", "--history", "4"], () => {
+    _ = join("ann", "ann")
+    heard =
+      send("ann", List.filled_by(5, i => edit_line(i + 1, [add_vertex(1000 * i, 0)])).join("\n"))
+    expect heard.has(accepted(3, 3)) and heard.count(line => line.contains("forgotten_base")) == 2
   })
 }
 

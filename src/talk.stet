@@ -4,13 +4,16 @@ import json
 import net
 import tasks
 import server/listener
-import server/rules
+import ./backlog { Backlog }
 import ./feed { Feed }
 import ./ids { Author }
 import ./protocol { ErrorCode, Hello, Message, Request, Welcome }
 import ./session { database, Edit }
 
 const max_line_size = 1 << 20
+
+// A connection that's silent for this long gives up the news that it has kept, which can be large.
+const backlog_timeout = 10s
 
 pub const options: listener.Options = listener.Options {
   files_per_connection: 0,
@@ -34,20 +37,27 @@ fn converse(edit connection: listener.Connection, history_capacity: Size) {
   next_number = database.state().receipts.next_number(name)
   connection.send(Message.welcome(Welcome { next_number }).line())
 
-  var client = feed.start(edit connection)
-  connection.idle_timeout = forever  // A designer may only watch. TCP keepalive drops a dead one.
+  var client = feed.start(edit connection), queue = Backlog.new()
   loop {
-    :edit(request) = next_request(edit connection, edit client)
+    // A designer may only watch. TCP keepalive drops a dead one.
+    connection.idle_timeout = if queue.is_empty() { forever } else { backlog_timeout }
+    next = next_request(edit connection, edit client) else {
+      queue = Backlog.new()
+      continue
+    }
+
+    :edit(request) = next
       else fail protocol.Error { code: :bad_request, message: "hello can only be sent once" }
     connection.flush()  // Output is held back while requests are queued, and an edit can be slow.
-    answer = submit(name, request, history_capacity)
+    answer = submit(edit queue, name, request, history_capacity)
     client.catch_up(edit connection)  // An answer comes after the revisions that it's about.
     connection.send(answer.line())
   }
 }
 
-// Sends revisions as they're saved, until the client sends a line.
-fn next_request(edit connection: listener.Connection, edit client: Feed) -> Request {
+// Sends revisions as they're saved, until the client sends a line. Returns none if it's idle too
+// long.
+fn next_request(edit connection: listener.Connection, edit client: Feed) -> Request? {
   loop {
     client.catch_up(edit connection)
     sent = client.revision
@@ -56,8 +66,12 @@ fn next_request(edit connection: listener.Connection, edit client: Feed) -> Requ
     }
 
     connection.mark_idle()  // A shutdown doesn't wait for a connection that is between requests.
-    line = connection.read_line_or(max_line_size, news.key, () => news.is_due()) else continue
-    return parse(line)
+    line = connection.read_line_or(max_line_size, news.key, () => news.is_due()) catch :idle {
+      if connection.buffered_size() > 0 { fail listener.EndReason.idle }  // A line has stalled.
+      return none
+    }
+
+    return parse(line else continue)
   }
 }
 
@@ -69,13 +83,11 @@ fn parse(line: [u8]) -> Request {
   }
 }
 
-fn submit(author: Author, request: Edit, history_capacity: Size) -> Message {
-  answer = database.change(
-    rules.no_caller(),
-    (state, _) => state.submit(author, request, history_capacity),
-  ) catch e {
-    Log.line("can't save an edit: {e}")
-    fail explain_unsaved(e)
+fn submit(edit queue: Backlog, author: Author, request: Edit, history_capacity: Size) -> Message {
+  answer = queue.submit(author, request, history_capacity) catch e {
+    error.Error(failure) = e else fail listener.EndReason.aborted  // It was canceled as it waited.
+    Log.line("can't save an edit: {failure}")
+    fail explain_unsaved(failure)
   }
 
   protocol.answer_message(request.number, answer)

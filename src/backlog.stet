@@ -1,0 +1,53 @@
+// Saves a connection's edits. While they keep the same base, as a queue of offline work does, it
+// keeps the news since then, so that each edit only reads what's new.
+import semaphore
+import server/rules
+import ./ids { Author, RevisionNumber }
+import ./news { News }
+import ./session { Answer, database, Edit }
+
+// Every edit goes through this, and one that has much news holds it until it's saved.
+pub shared port Door = semaphore.Semaphore
+
+// Less than this takes about as long to read again as an edit takes to save.
+const much_news = 1_000
+
+pub type Backlog { last_base: RevisionNumber? = none, news: News = News.new() }
+
+pub fn Backlog.new() -> Backlog { Backlog {} }
+
+pub fn Backlog.is_empty(self) -> Bool { @news.size == 0 }
+
+pub fn Backlog.submit(edit self, author: Author, request: Edit, history_capacity: Size) -> Answer {
+  // Most bases are only used once, and then nothing is kept.
+  if request.base == @last_base { @read_on() } else { @news = News(author, request.base) }
+  @last_base = request.base
+  if @news.size < much_news {
+    semaphore.with_permit(Door, () => {})
+    return @save(author, request, history_capacity)
+  }
+
+  // A change can only use the news as it is, and what's still being saved can't be read from here.
+  // So this shuts other edits out, and waits for those that are ahead of it.
+  semaphore.with_permit(Door, () => {
+    database.change(rules.no_caller(), (_, _) => {})
+    @read_on()
+    @save(author, request, history_capacity)
+  })
+}
+
+fn Backlog.read_on(edit self) {
+  state = database.state()
+  if state.history.oldest_base <= @news.base <= state.history.latest {
+    @news.read_on(state.history, state.pattern)
+  } else {
+    @news = News(@news.reader, @news.base)  // The edit is rejected for its base.
+  }
+}
+
+fn Backlog.save(self, author: Author, request: Edit, history_capacity: Size) -> Answer {
+  database.change(
+    rules.no_caller(),
+    (state, _) => state.submit(author, request, history_capacity, @news),
+  )
+}
