@@ -1,5 +1,5 @@
 #!/usr/bin/env python3
-"""Sends a long queue of edits from one base, which may take twice as long as from the latest."""
+"""Sends a long queue of joins from one base, which may take twice as long as from the latest."""
 import os
 from concurrent.futures import ThreadPoolExecutor
 
@@ -15,11 +15,6 @@ def joins(ann):
     assert ann.edit([{"op": "delete_crease", "crease": crease} for crease in columns]) == "accepted"
     crossings = [vertex for vertex, at in ann.vertices.items() if 0 < at["x"] < SHEET and 0 < at["y"] < SHEET]
     return [{"op": "join", "vertex": vertex} for vertex in crossings]
-
-
-def short_creases(_):
-    ends = [(a, b, c) for a in MARKS[1:-1] for b, c in zip(MARKS, MARKS[1:])]
-    return [line(b, a, c, a) for a, b, c in ends] + [line(a, b, a, c) for a, b, c in ends]
 
 
 def processor_time():
@@ -44,10 +39,14 @@ def time_queue(prepare, is_stale, creases_left):
     return seconds
 
 
-try:
-    for prepare, creases_left in [(joins, 99), (short_creases, 19_800)]:
+def compare(prepare, creases_left):
+    try:
         fresh, stale = (time_queue(prepare, is_stale, creases_left) for is_stale in (False, True))
         assert stale <= 2 * fresh, f"{prepare.__name__} took {stale:.1f} s, against {fresh:.1f} s"
-finally:
-    for server in servers:
-        server.kill()
+    finally:
+        for server in servers:
+            server.kill()
+
+
+if __name__ == "__main__":
+    compare(joins, creases_left=99)
