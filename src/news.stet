@@ -147,14 +147,22 @@ fn News.check_standing(edit self, pattern: Pattern) {
 
 // Whether the news has all of the others' work that this history has, as far as it has read.
 pub spec fn News.is_true_to(self, history: History) -> Bool {
-  (every item: Item {
-    @is_whole(item) or unseen.was_cut(history, @base, @latest, item)
-  })
+  @base <= @latest
+    and (every item: Item {
+      @is_whole(item) or unseen.was_cut(history, @base, @latest, item)
+    })
     and every item: Item, event: Event {
       if unseen.is_work_of_others(history, @base, @latest, @reader, item, event) {
         @has_noted(item, event)
       }
     }
+}
+
+// News stays true as the history grows, until a revision that it has read is forgotten.
+pub proof fn stays_true(news: News, earlier: History, later: History) {
+  require news.is_true_to(earlier), news.latest <= earlier.latest, later.keeps_revisions_of(earlier)
+  require every number in news.base + 1..=news.latest { later.get(number) is not none }
+  claim news.is_true_to(later)
 }
 
 pub spec fn News.is_blank(self) -> Bool {
@@ -223,6 +231,8 @@ spec fn News.has_read(self, earlier: News, revision: Revision, count: Int, sourc
 pub fn News.is_unseen(self, item: Item) -> Bool { @added.has(item) }
 
 pub fn News.origin(self, piece: CreaseId) -> CreaseId {
+  claim result == piece or not (@is_whole(:crease(piece)) or @is_whole(:crease(result)))
+
   @merged.head(@origins.get(piece) else piece)
 }
 

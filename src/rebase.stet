@@ -319,6 +319,8 @@ fn rebase_one(
 
 // A crease that the edit has moved is whole again, and is just its first piece.
 fn pieces_left(crease: CreaseId, news: News, moved_creases: Set<CreaseId>) -> List<CreaseId> {
+  claim if news.is_blank() { result == [crease] }
+
   if moved_creases.has(news.origin(crease)) {
     news.first_piece(crease)
   } else {

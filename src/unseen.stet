@@ -2,7 +2,7 @@
 // it goes by the revisions themselves.
 import ./editor { MoveVertex, Op }
 import ./history { History, Revision }
-import ./ids { Author, CreaseId, Item, VertexId }
+import ./ids { CreaseId, Item, VertexId }
 import ./pattern { Change, Link, Pattern, Split }
 import ./problem { Event }
 
@@ -12,7 +12,7 @@ pub spec fn is_work_of_others(
   history: History,
   base: Int,
   last: Int,
-  reader: Author,
+  reader: Str,
   item: Item,
   event: Event,
 ) -> Bool {
