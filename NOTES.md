@@ -1,5 +1,8 @@
 # Notes
 
+## Open questions
+- **Should laying a split crease whole count as committing or assigning all of it, whichever piece had the commit or the fold, as a join does?** Here it only counts if the piece that's kept lacked it. So if Bob commits one half and then lays the crease whole from an older base, my drag of it is a conflict or not by which half he chose. Rule 16 only names joins, but rule 7 would have it conflict both ways.
+
 ## What must always hold
 1. Wherever committed creases meet inside the sheet, they fold flat: there's an even number of them, and the alternating angles have equal sums.
 2. My edit happens whole or not at all, and if it's rejected I'm told why.
@@ -34,6 +37,7 @@
 - Deleting a vertex leaves the rest of a crease that I laid to it since my base, once its nearest piece has gone.
 - Adding a vertex where there is one doesn't count as work, so someone's stale edit can still delete or move it.
 - A point that a client gives within 100 units of the sheet's edge is put on the edge.
+- A crease that passes within 100 units of a vertex is bent through it, even if that's where two guides cross. That isn't rounding, so close to another of the crease's vertices it can stop a commit.
 - A point that touches two vertices may stand for either.
 - A committed crease can be moved or deleted, if every vertex still folds flat. It stays committed when it's moved, and can't be made a draft again. So a split crease that's laid whole is committed if I had committed any piece of it.
 - Pieces that are laid as one have the folds that the edit has given them so far. A drag lays them after the last operation, and a drawn line meets the folds under it then too.

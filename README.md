@@ -108,7 +108,7 @@ A pattern can pass at every vertex and still not fold, since distant parts of th
 
 **Limits.** A client's line can have 1 MiB. There can be 100,000 vertices, 100,000 creases and 100,000 names that have edited. After that a new name can watch, but its edit is a `bad_request`. The history keeps 500,000 revisions and changes, or as many as `--history N` says. Committing a crease again, or assigning it the fold that it has, counts toward that as a change does.
 
-A connection that sends edit after edit from one base only has the history since then read once, so a queue of offline work takes about as long as it would from the latest base. What was read is dropped when the base changes, or after 10 s of silence. The edits of long queues are saved one at a time, so many such queues at once are no quicker than one after another.
+A connection that sends edit after edit from one base only has the history since then read once, so a queue of offline work takes about as long as it would from the latest base. What was read is dropped when the base changes, or after 10 s of silence. The edits of long queues are saved one at a time, so sending many such queues at once is no quicker than sending them in turn.
 
 There are no quotas. Names are kept for good, so one client can use them all up, and then no newcomer can edit. Everyone waits for a large edit, which can take well over a few seconds: deleting 15,000 creases that span the sheet is allowed, and has taken 18 s.
 
@@ -132,7 +132,7 @@ These hold of one step in an edit. That the steps add up to what you asked for a
   - drags an end of a crease that they committed or assigned;
   - uses `assign` to change a fold that they assigned.
 
-  The proof leaves out any crease that has been split, joined or merged by a drag since your base, so it says nothing of rebasing past a join. Also only tested are work that they did by dragging a crease or drawing over it, and that the server records a commit or an assignment that changed nothing.
+  The proof leaves out any crease that has been split, joined or merged by a drag since your base, so it says nothing of rebasing past a join. Also only tested are work that they did by dragging a crease or drawing over it, and that the server records a commit or an assignment that changed nothing. For a queue from one base, it's proved that what has been read stays true as the history grows and more is read. That the connection hands on just that, from one edit to the next, is only tested.
 - **Joins.** A join only takes a vertex where exactly two creases end, and which lies between their far ends, within 100 units of the straight line. Such a vertex is never refused as `cannot_join`. The crease with the lower id then runs between those ends, with the fold and the commit of both, and nothing else changes. The two creases are those that are there when the join's turn comes, which may be only pieces of the ones that you saw.
 - **Straight creases, in part.** When a split crease follows your drag, the pieces that are laid as one form an unbroken chain. That every crease which would bend is found, and followed to its far end, is only tested.
 - **Mixing folds, in part.** When pieces are laid as one, or a line is drawn over a crease, the fold that's worked out for them keeps any mountain or valley that they had. Finding those creases, and giving them that fold, is only tested.
@@ -143,9 +143,11 @@ The proofs take the store's word for what its tables do. They say nothing of an 
 
 **Checked at run time.** Before any change is saved, the flat-folding test is run again on every inner vertex whose committed creases it altered. That check finds them by comparing the tables, and shares no search with the editor.
 
-**Only tested.** Splitting, and the rest of rebasing and conflicts (rules 6 to 9 and 11 in NOTES.md), are tested by examples, and by random edits against a plain model.
-- The model works out each edit's conflicts, its drawing and its folds from the rules above. An edit with a conflict has to be told of one. Any other has to be accepted and leave that drawing, however stale it is, unless the drawing has the problem that's named. Where points are about 100 units apart, the model takes the server's word for `too_close`, `overlap`, a drawn line's `mixed_folds` and flat folding. It allows some conflicts that it doesn't demand: over the far pieces of creases that a join has taken in only in part, and over a drag of a joined crease that was drawn over.
+**Only tested.** Splitting, and the rest of rebasing and conflicts (rules 6 to 9, 11, 16 and 17 in NOTES.md), are tested by examples, and by random edits against a plain model.
+- The model works out each edit's conflicts, its drawing and its folds from the rules above. An edit with a conflict has to be told of one. Any other has to be accepted and leave that drawing, however stale it is, unless the drawing has the problem that's named. Where points are about 100 units apart, the model takes the server's word for `too_close`, `overlap`, a drawn line's `mixed_folds` and flat folding. It allows some conflicts that it doesn't demand: over the far pieces and the splits of creases that a join has taken in only in part, and over a drag of a joined crease that was drawn over.
 - Apart from those rules, it checks that no unseen work was removed, that no unseen commit or assignment was shifted, that no unseen mountain or valley was changed, that no line that was drawn over was dragged unseen, and that no deleted vertex left a stub of a crease that nobody had laid. It also checks that no drag added a bend to a crease, even if its author had already worked from a later base, and that none was accepted after someone's same drag had made one.
 - After random work on one crease, by one designer or two, it tries each operation on each vertex and crease, from every base. Where there are joins, it also tries each in one edit with a join.
 
-That accepted edits and their numbers survive crashes and disk faults is tested by simulation. Scripts run the built server with a crowd of clients, a kill, the largest pattern, the joining of every crossing in a grid of that size, and the most names. That rebasing takes memory in proportion to the history is tested on four awkward histories.
+That guides don't change a vertex's verdict (rule 15) is tested on random vertices, with up to 60 guides close by. That a queue's edits get the same answers as if each had read the history afresh is tested on the model's random sessions.
+
+That accepted edits and their numbers survive crashes and disk faults is tested by simulation. Scripts run the built server with a crowd of clients, a kill, the largest pattern, the joining of every crossing in a grid of that size, two long queues from one base, and the most names. That rebasing takes memory in proportion to the history is tested on four awkward histories.
