@@ -5,7 +5,7 @@ A TCP server where origami designers edit one crease pattern together. It rebase
     stet build
     tmp/main --listen 127.0.0.1:7000 --data data
 
-The pattern is saved in the folder `data`. There's no sign-in or encryption, so listen only where you trust everyone.
+The pattern is saved in the folder `data`, which mustn't be swapped while the server runs. If the journal there is cut short, the server starts from what's left of it. There's no sign-in or encryption, so listen only where you trust everyone.
 
 ## A session
 Each message is one line of JSON. Here `>` marks what the client sends. Ann draws a crease that stops in the middle of the sheet, fails to commit it, and then extends it to the far corner.
@@ -25,9 +25,9 @@ Each message is one line of JSON. Here `>` marks what the client sends. Ann draw
 ## The protocol
 The sheet is a square, and coordinates are whole numbers from 0 to 1,000,000,000. Things within 100 units of each other touch. The two alternating sums of angles may differ by 0.01 degrees, and by a little more where creases are very short (see Rounding).
 
-**Connecting.** Send `hello`, with a name of up to 64 letters, digits, `.`, `-` or `_`. You get `welcome`, a `snapshot`, and then every later `revision` in order. A snapshot replaces your copy, and you get another if you fall too far behind. Its vertices have `vertex` and `at`, and its creases have `crease`, `from`, `to`, `committed` and `fold`.
+**Connecting.** Send `hello`, with a name of 1 to 64 ASCII letters, digits, `.`, `-` or `_`. Connections with the same name are one author and share its edit numbers, so they aren't protected from each other. You get `welcome`, a `snapshot`, and then every later `revision` in order. A snapshot replaces your copy, and you get another if you fall too far behind. Its vertices have `vertex` and `at`, and its creases have `crease`, `from`, `to`, `committed` and `fold`.
 
-**Editing.** An `edit` has a `number`, the `base` revision that you saw, and `ops`. Each name numbers its edits from 1 with no gaps, and a rejected edit uses up its number. You needn't wait for an answer before you send the next edit, but keep reading. After reconnecting, resend the edits that had no answer. One that had already arrived gets its first answer again.
+**Editing.** An `edit` has a `number`, the `base` revision that you saw, and `ops`. Each name numbers its edits from 1 with no gaps, and a rejected edit uses up its number. You needn't wait for an answer before you send the next edit, but keep reading. Edits that you've queued go on after one of them is rejected, and each is rebased from its own base. After reconnecting, resend the edits that had no answer. One that had already arrived gets its first answer again.
 
 An *end* below is `{"vertex":ID}`, or `{"at":POINT}` for the vertex at that point, which is added if need be. Creases are split and checked after the edit's last operation.
 
@@ -37,7 +37,7 @@ An *end* below is `{"vertex":ID}`, or `{"at":POINT}` for the vertex at that poin
 | `move_vertex` | `vertex`, `to` | Moves it, and its creases follow | It was deleted, or someone moved it, committed or assigned a crease at it, or drew over any of a crease that you knew to end there. If it's already at that point, the only conflict is that someone's drag of it `moved` just an end piece of a crease that you knew whole |
 | `delete_vertex` | `vertex` | Deletes it and its creases | Someone moved it, or added, moved, committed, assigned or drew over a crease that would go with it |
 | `add_crease` | the ends `from`, `to`, and a `fold` if you like | Adds a draft, wherever there's no crease yet. All of the line gets its mountain or valley, and so does any unassigned crease under it | An end was deleted |
-| `move_crease` | `crease`, the ends `from`, `to` | Lays it between other ends | An end or any of the crease was deleted, or someone moved, committed, assigned or drew over it |
+| `move_crease` | `crease`, the ends `from`, `to` | Lays it between other ends, and leaves its old vertices and its neighbours behind | An end or any of the crease was deleted, or someone moved, committed, assigned or drew over it |
 | `delete_crease` | `crease` | Deletes it, and leaves its vertices | Someone moved, committed, assigned or drew over it |
 | `commit` | `creases` | Commits them together. One that's committed already doesn't change, but counts as committed by you too | Any of one was deleted, or someone moved it |
 | `assign` | `creases`, `fold` | Gives them that fold. One that has it already doesn't change, but counts as assigned by you too | As for `commit`, or it would change a part that someone assigned |
@@ -53,7 +53,9 @@ Deleting a vertex takes all that's left of each crease that you knew to end ther
 
 A conflict names a crease by the id that you knew, if you knew it, and comes before `mixed_folds` or a vertex that wouldn't fold flat. A join's conflicts are the exception: they're found when its turn comes, so a problem with an earlier operation is named first.
 
-**Joins.** A `join` is for a vertex that has exactly two creases when its turn in the edit comes, and touches the straight line between their far ends. At any other it's `cannot_join`, whoever made it so. The crease with the lower id is kept, and its end goes from the vertex to the other's far end. The two are laid as one, so it's committed if either was. The changes are the other's `crease_deleted`, the kept one's `crease_moved`, its `crease_assigned` and `crease_committed` if need be, and `vertex_deleted`.
+**A known limit.** The protection of unseen work has a gap. When someone lays a split crease whole, or it follows their drag straight, one piece's commit or fold spreads to all of it. That isn't counted as their work if the piece whose id is kept had it already, and a fold that spreads by a drag never is. So your stale drag of an end can be accepted, and shift a stretch that you didn't know had become committed, or a mountain or valley.
+
+**Joins.** Pieces aren't joined again when the crease that split them goes. Their vertex stays until someone joins them there, or deletes it. A `join` is for a vertex that has exactly two creases when its turn in the edit comes, and touches the straight line between their far ends. At any other it's `cannot_join`, whoever made it so. The crease with the lower id is kept, and its end goes from the vertex to the other's far end. The two are laid as one, so it's committed if either was. The changes are the other's `crease_deleted`, the kept one's `crease_moved`, its `crease_assigned` and `crease_committed` if need be, and `vertex_deleted`.
 
 A join since your base matters to your edit in these ways:
 - If it gave either piece a fold or a commit that it lacked, its author has `assigned` or `committed` the whole joined crease, whichever id was kept. That stops all that such work does, including a drag or a join.
@@ -65,7 +67,7 @@ If a crease has been split since your base, a join takes only its nearest piece.
 
 **Folds.** Every crease's `fold` is `mountain`, `valley` or `unassigned`, and any other value is a `bad_request`. A crease starts unassigned, keeps its fold when it's moved or committed, and passes it on to its pieces. Drawing a mountain or a valley counts as assigning it, and any crease under it. A line with no fold, or `unassigned`, leaves those alone. Pieces that are laid as one take the mountain or valley that any of them had.
 
-At each vertex inside the sheet, the committed creases have to pass these checks, in this order:
+At each vertex inside the sheet, the committed creases have to pass these checks, in this order. A vertex that has none passes them all.
 1. They're even in number.
 2. The two alternating sums of their angles are equal.
 3. Neither mountains nor valleys are more than half of them plus one. If none is unassigned, the two differ in number by exactly two.
@@ -106,11 +108,11 @@ A pattern can pass at every vertex and still not fold, since distant parts of th
 | `future_base`, `forgotten_base` | The base is after the latest revision, or before the history that's kept |
 | `too_large`, `full` | The edit is over the limit on work, or the pattern would be over its limit |
 
-**Limits.** A client's line can have 1 MiB. There can be 100,000 vertices, 100,000 creases and 100,000 names that have edited. After that a new name can watch, but its edit is a `bad_request`. The history keeps 500,000 revisions and changes, or as many as `--history N` says. Committing a crease again, or assigning it the fold that it has, counts toward that as a change does.
+**Limits.** A client's line can have 1 MiB, and has to arrive within 60 s of its start. A point that's off the sheet is a `bad_request`, and doesn't use up its edit's number. There can be 100,000 vertices, 100,000 creases and 100,000 names that have edited. After that a new name can watch, but its edit is a `bad_request`. The history keeps 500,000 revisions and changes, or as many as `--history N` says. Committing a crease again, or assigning it the fold that it has, counts toward that as a change does.
 
 A connection that sends edit after edit from one base only has the history since then read once, so a queue of offline work takes about as long as it would from the latest base. What was read is dropped when the base changes, or after 10 s of silence. The edits of long queues are saved one at a time, so sending many such queues at once is no quicker than sending them in turn.
 
-There are no quotas. Names are kept for good, so one client can use them all up, and then no newcomer can edit. Everyone waits for a large edit, which can take well over a few seconds: deleting 15,000 creases that span the sheet is allowed, and has taken 18 s.
+There are no quotas, since everyone on the network is trusted. Names are kept for good, so one client can use them all up, and then no newcomer can edit. Everyone waits for a large edit, which can take well over a few seconds: deleting 15,000 creases that span the sheet is allowed, and has taken 18 s.
 
 A draft or a new vertex is refused as `unequal_angles` if splitting a committed crease would bend it by more than 0.005 degrees, which puts the sums 0.01 apart. So a vertex that's the full 100 units off the crease's line has to be about 1,130,000 units from the crease's nearer end, and up to twice that if the crease is short. One that's closer to the line can be nearer in proportion. There's less room if a vertex at an end of the crease has already used some of its tolerance.
 
@@ -126,7 +128,7 @@ These hold of every edit:
 - **A good commit is accepted.** An edit that's one `commit` of up to 100 creases, from the latest revision, is accepted if the pattern would fold flat. It commits those creases and changes nothing else.
 
 These hold of one step in an edit. That the steps add up to what you asked for and no more, and that other good edits are accepted, is only tested.
-- **Unseen work, in part.** Your edit shouldn't undo what someone else has done since your base (rules 7 and 11 in NOTES.md). It's proved that none of your operations, once rebased:
+- **Unseen work, in part.** Your edit shouldn't undo what someone else has done since your base (rule 7 in NOTES.md). It's proved that none of your operations, once rebased:
   - moves, deletes or joins at a vertex that they moved;
   - lays, deletes or joins a crease that they drew, laid, committed or assigned;
   - drags an end of a crease that they committed or assigned;
@@ -143,11 +145,11 @@ The proofs take the store's word for what its tables do. They say nothing of an 
 
 **Checked at run time.** Before any change is saved, the flat-folding test is run again on every inner vertex whose committed creases it altered. That check finds them by comparing the tables, and shares no search with the editor.
 
-**Only tested.** Splitting, and the rest of rebasing and conflicts (rules 6 to 9, 11, 16 and 17 in NOTES.md), are tested by examples, and by random edits against a plain model.
+**Only tested.** Splitting, and the rest of rebasing and conflicts (rules 6 to 9 and 11 in NOTES.md), are tested by examples, and by random edits against a plain model.
 - The model works out each edit's conflicts, its drawing and its folds from the rules above. An edit with a conflict has to be told of one. Any other has to be accepted and leave that drawing, however stale it is, unless the drawing has the problem that's named. Where points are about 100 units apart, the model takes the server's word for `too_close`, `overlap`, a drawn line's `mixed_folds` and flat folding. It allows some conflicts that it doesn't demand: over the far pieces and the splits of creases that a join has taken in only in part, and over a drag of a joined crease that was drawn over.
 - Apart from those rules, it checks that no unseen work was removed, that no unseen commit or assignment was shifted, that no unseen mountain or valley was changed, that no line that was drawn over was dragged unseen, and that no deleted vertex left a stub of a crease that nobody had laid. It also checks that no drag added a bend to a crease, even if its author had already worked from a later base, and that none was accepted after someone's same drag had made one.
 - After random work on one crease, by one designer or two, it tries each operation on each vertex and crease, from every base. Where there are joins, it also tries each in one edit with a join.
 
-That guides don't change a vertex's verdict (rule 15) is tested on random vertices, with up to 60 guides close by. That a queue's edits get the same answers as if each had read the history afresh is tested on the model's random sessions.
+That guides don't change a vertex's verdict (rule 12) is tested on random vertices, with up to 60 guides close by. That a queue's edits get the same answers as if each had read the history afresh is tested on the model's random sessions.
 
 That accepted edits and their numbers survive crashes and disk faults is tested by simulation. Scripts run the built server with a crowd of clients, a kill, the largest pattern, the joining of every crossing in a grid of that size, two long queues from one base, and the most names. That rebasing takes memory in proportion to the history is tested on four awkward histories.
