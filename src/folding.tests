@@ -90,6 +90,14 @@ test "the sums may differ by a hundredth of a degree" {
   }
 }
 
+test "the sums may differ by more where the creases are very short" {
+  (x, is_flat) = each((2004, true), (2005, false))
+  ends = [Point { x: 0, y: 2000 }, Point { x: 1000, y: 1000 }, Point { x, y: 0 }]
+  pattern = drawn([0, 1].map(i => line_between(:at(ends[i]), :at(ends[i + 1]))))
+  problem = rejection(pattern, [commit([CreaseId(3), CreaseId(5)])])
+  expect if is_flat { problem is none } else { problem is some(:unequal_angles(_)) }
+}
+
 test "a draft is refused if its split would bend a committed crease past the tolerance" {
   pattern = committed(drawn([line(0, 50, 100, 50)]))
   for (x, is_flat) in [(1_135_000, true), (1_125_000, false)] {
@@ -189,6 +197,18 @@ test "the smallest angle has to lie between a mountain and a valley" {
 
   // While a crease is unassigned, only the numbers are checked.
   expect rejection(pattern, [mountains([3, 5, 7])]) is none
+}
+
+test "a vertex can be committed though no way to assign the rest of its creases passes" {
+  drafts = drawn([(100, 50), (100, 100), (0, 100), (50, 0)].map(((x, y)) => line(50, 50, x, y)))
+  pattern = edited(drafts, [mountains([3, 5]), commit_all(drafts)])
+  for same in [mountains([7, 9]), valleys([7, 9])] {
+    expect rejection(pattern, [same]) is some(:wrong_fold_count(_))
+  }
+
+  for (one, other) in [(7, 9), (9, 7)] {
+    expect rejection(pattern, [mountains([one]), valleys([other])]) == collision()
+  }
 }
 
 test "the paper mustn't pass through itself after the first angle is folded away either" {

@@ -693,6 +693,26 @@ test "a bad line closes the connection, and the lines after it aren't run" {
   })
 }
 
+test "a point that's off the sheet doesn't use up its edit's number" {
+  with_server(() => {
+    _ = join("before", "ann")
+    expect send("before", edit_line(1, [add_vertex(-1, 5)]))[0]
+      .starts_with(`{"type":"error","code":"bad_request",`)
+    expect join("after", "ann")[0] == `{"type":"welcome","next_number":1}`
+    expect send("after", edit_line(2, [add_vertex(5000, 5000)]))
+      == [`{"type":"skipped","number":2,"reason":"out_of_order"}`]
+    expect send("after", edit_line(1, [add_vertex(5000, 5000)])).last() == accepted(1, 1)
+  })
+}
+
+test "a name has 1 to 64 characters, and its letters are ASCII" {
+  with_server(() => {
+    expect join("longest", "a".repeat(64))[0] == `{"type":"welcome","next_number":1}`
+    expect join("other", each("a".repeat(65), "", "José"))[0]
+      .starts_with(`{"type":"error","code":"bad_request",`)
+  })
+}
+
 test "a connection has to begin with hello" {
   with_server(() => {
     expect send("ann", edit_line(1, []))

@@ -198,6 +198,13 @@ test "an author's own edits don't conflict with each other" {
   expect send(edit session, "ann", 1, [commit([across])]) is some(:conflict(_))
 }
 
+test "an edit from the same base goes on after one that was rejected" {
+  var session = after_bob([[line(0, 20, 100, 20)]])
+  expect send(edit session, "ann", 1, [move_crease(across, 0, 20, 100, 20)]) is some(:overlap(_))
+  expect send(edit session, "ann", 1, [delete_vertex(left)]) is none
+  expect session.pattern.creases.all().keys() == [CreaseId(6)]
+}
+
 test "an edit can only name what its base had" {
   var session = start()
   expect send(edit session, "ann", 0, [delete_crease(across)])
@@ -509,6 +516,16 @@ test "a crease stays straight through one's own earlier edits" {
   expect ann_sends(edit session, 2, [commit(halves)])
     == "0,50-50,70 50,0-50,50 50,50-50,55 50,55-50,60 50,60-50,70 50,70-50,100 50,70-100,90"
   expect session.pattern.creases.all().values().count(crease => crease.is_committed) == 2
+}
+
+test "a drag that's sent in steps leaves the vertices that each step's crossings made" {
+  var session = after_bob([[upright()]])
+  for y in [60, 70, 80] {
+    expect send(edit session, "ann", 1, [move_vertex(right, 100, y)]) is none
+  }
+
+  expect picture(session.pattern)
+    == "0,50-50,65 50,0-50,50 50,50-50,55 50,55-50,60 50,60-50,65 50,65-50,100 50,65-100,80"
 }
 
 test "a crease that one has drawn or laid since the base follows straight too" {
@@ -1384,6 +1401,33 @@ test "a fold can't reach only part of a crease by way of another join" {
   }
 
   expect ann_sends(edit session, 3, ops) == "vertex 11 was given a crease by bob in revision 4"
+}
+
+// ## Laying pieces whole, where only one had a commit or a fold
+// These show the known limit that README.md gives.
+
+test "laying a crease whole only counts as committing it if the piece that's kept was a draft" {
+  (half, told) = each((5, "0,30-100,80"), (6, "crease 5 was committed by bob in revision 4"))
+  var session = Session.new()
+  expect send(edit session, "ann", 0, [line(0, 0, 100, 0)]) is none
+  expect send(edit session, "ann", 1, [dot(spot(50, 0))]) is none
+  expect send(edit session, "bob", 2, [commit([CreaseId(half)])]) is none
+  op = each(move_vertex(left, 0, 30), move_crease(across, 0, 30, 100, 0))
+  expect send(edit session, "bob", 1, [op]) is none
+  expect ann_sends(edit session, 3, [move_vertex(right, 100, 80)]) == told
+}
+
+test "laying a crease whole only counts as assigning it if the piece that's kept had no fold" {
+  (x, told) = each((0, "0,10-100,80M"), (100, "crease 6 was assigned by bob in revision 3"))
+  var session = after_bob([[folded_line(x, 50, 50, 50, :mountain)]])
+  expect send(edit session, "bob", 1, [move_crease(across, 0, 10, 100, 50)]) is none
+  expect ann_sends(edit session, 2, [move_vertex(right, 100, 80)]) == told
+}
+
+test "a fold that spreads as its crease follows a drag isn't an assignment, whichever half had it" {
+  var session = after_bob([[folded_line(each(0, 100), 50, 50, 50, :mountain)]])
+  expect send(edit session, "bob", 1, [move_vertex(left, 0, 10)]) is none
+  expect ann_sends(edit session, 2, [move_vertex(right, 100, 80)]) == "0,10-100,80M"
 }
 
 // ## Saved histories
