@@ -1,13 +1,11 @@
 #!/usr/bin/env python3
-"""Fills the built server with as many names as it allows. The runner sets PROGRAM and PORT."""
+"""Fills the built server with as many names as it allows."""
 import json
-import os
 import socket
 import struct
-import subprocess
 from concurrent.futures import ThreadPoolExecutor
 
-PORT = int(os.environ["PORT"])
+from support.server import PORT, Server
 
 
 def answer_to(name, number=1):
@@ -24,10 +22,7 @@ def answer_to(name, number=1):
     return answer
 
 
-command = [os.environ["PROGRAM"], "--listen", f"127.0.0.1:{PORT}"]
-server = subprocess.Popen(command, stdout=subprocess.PIPE)
-try:
-    assert server.stdout.readline().startswith(b"listening")
+with Server():
     with ThreadPoolExecutor(32) as pool:
         answers = pool.map(answer_to, (f"designer-{i}" for i in range(100_000)))
         assert all(answer["type"] == "rejected" for answer in answers)
@@ -39,5 +34,3 @@ try:
         "message": "there's no room for another name to edit",
     }, answer
     assert answer_to("designer-0", number=2)["type"] == "rejected"
-finally:
-    server.kill()
