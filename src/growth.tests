@@ -4,7 +4,8 @@ import ./budget { Budget }
 import ./editor { MoveCrease, Op }
 import ./geometry { Point }
 import ./helpers {
-  assign, commit, delete_crease, delete_vertex, dot, join_at, line, move_crease, move_vertex, spot,
+  assign, commit, delete_crease, delete_vertex, dot, join_at, line, move_crease, move_vertex, send,
+  spot,
 }
 import ./ids { CreaseId, VertexId }
 import ./news
@@ -17,14 +18,14 @@ const hub = VertexId(4)
 // A session, an old base from which its history is hard to follow, and a crease of that base.
 data Stale { session: Session, base: Int, crease: CreaseId }
 
-fn Stale.send(edit self, base: Int, ops: List<Op>) {
-  request = Edit { number: @session.receipts.next_number("ann"), base, ops }
-  expect @session.submit("ann", request) is :handled(:accepted(_))
+// Adds an edit of Ann's to the history.
+fn Stale.add(edit self, base: Int, ops: List<Op>) {
+  expect send(edit @session, "ann", base, ops) is none
 }
 
 fn start() -> Stale {
   var stale = Stale { session: Session.new(), base: 1, crease: CreaseId(3) }
-  stale.send(0, [line(0, 0, 100, 0), dot(spot(1, 1))])
+  stale.add(0, [line(0, 0, 100, 0), dot(spot(1, 1))])
   stale
 }
 
@@ -33,8 +34,8 @@ fn cut(index: Int) -> Op { dot(Point { x: 10_000 * (index + 1), y: 0 }) }
 // Many pieces of one crease have been laid to the hub.
 fn fan(size: Int) -> Stale {
   var stale = start()
-  stale.send(1, List.filled_by(size, cut))
-  stale.send(2, stale.session.pattern.creases.all().to_list().map(((crease, piece)) => {
+  stale.add(1, List.filled_by(size, cut))
+  stale.add(2, stale.session.pattern.creases.all().to_list().map(((crease, piece)) => {
     Op.move_crease(MoveCrease { crease, from: :vertex(piece.from.vertex), to: :vertex(hub) })
   }))
 
@@ -47,7 +48,7 @@ fn deserted_hub(size: Int) -> Stale {
   stale.base = 3
   pieces = stale.session.pattern.creases_at(hub)
   stale.crease = pieces[0].0
-  stale.send(3, pieces.map(((crease, piece)) => {
+  stale.add(3, pieces.map(((crease, piece)) => {
     to = Point { x: piece.from.at.x, y: 5000 }
     Op.move_crease(MoveCrease { crease, from: :vertex(piece.from.vertex), to: :at(to) })
   }))
@@ -59,20 +60,20 @@ fn deserted_hub(size: Int) -> Stale {
 // so on.
 fn chain_of_merges(size: Int) -> Stale {
   var stale = start()
-  for index in 0..size { stale.send(index + 1, [cut(index)]) }
+  for index in 0..size { stale.add(index + 1, [cut(index)]) }
   stale.base = size + 1
   stale.crease = stale.session.pattern.creases_at(right)[0].0
-  stale.send(stale.base, List.filled_by(size, index => cut(size + index)))
-  for base in reverse 1..=stale.base { stale.send(base, [move_vertex(right, 1, 2 + base % 2)]) }
+  stale.add(stale.base, List.filled_by(size, index => cut(size + index)))
+  for base in reverse 1..=stale.base { stale.add(base, [move_vertex(right, 1, 2 + base % 2)]) }
   stale
 }
 
 // Each piece of a crease has been joined to the one before it, starting with the last.
 fn chain_of_joins(size: Int) -> Stale {
   var stale = start()
-  stale.send(1, List.filled_by(size, cut))
+  stale.add(1, List.filled_by(size, cut))
   stale.base = 2
-  stale.send(2, List.filled_by(size, index => join_at(VertexId(4 + size - index))))
+  stale.add(2, List.filled_by(size, index => join_at(VertexId(4 + size - index))))
   stale
 }
 

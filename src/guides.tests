@@ -2,11 +2,11 @@
 import random
 import ./editor { AddCrease, Op }
 import ./geometry { Point, sheet_size }
-import ./helpers { commit, delete_crease, join_at }
+import ./helpers { commit, delete_crease, join_at, send, send_fresh }
 import ./ids { CreaseId, VertexId }
 import ./pattern { Fold }
 import ./problem { Problem, UnequalAngles }
-import ./session { Edit, Session }
+import ./session { Session }
 
 const million = 1_000_000
 
@@ -18,30 +18,19 @@ fn stroke(from: Point, to: Point, fold: Fold = :unassigned) -> Op {
 
 fn upright(x: Int) -> Op { stroke(Point { x, y: 0 }, Point { x, y: sheet_size }) }
 
-// Returns why the edit was rejected, if it was. Its base is the latest, unless one is given.
-fn send(edit session: Session, author: Str, ops: [Op], base: Int? = none) -> Problem? {
-  number = session.receipts.next_number(author)
-  request = Edit { number, base: base else session.history.latest, ops: copy ops }
-  match session.submit(author, request) {
-    :handled(:accepted(_)) => none
-    :handled(:rejected(problem)) => problem
-    :skipped(_) => panic("it has the next number")
-  }
-}
-
 fn ann_draws(ops: [Op]) -> Session {
   var session = Session.new()
-  expect send(edit session, "ann", ops) is none
+  expect send_fresh(edit session, "ann", ops) is none
   session
 }
 
 // Each guide is an edit of its own.
 fn bob_draws(edit session: Session, guides: [Op]) {
-  for guide in guides { expect send(edit session, "bob", [guide]) is none }
+  for guide in guides { expect send_fresh(edit session, "bob", [guide]) is none }
 }
 
 fn ann_commits(edit session: Session, ids: [Int]) -> Problem? {
-  send(edit session, "ann", [commit(ids.map(id => CreaseId(id)))], base: 1)
+  send(edit session, "ann", 1, [commit(ids.map(id => CreaseId(id)))])
 }
 
 fn committed_count(session: Session) -> Int {
@@ -58,7 +47,7 @@ test "a straight crease can be committed after two guides have crossed it close 
   bob_draws(edit session, close_guides())
   if each(false, true) {
     guides = session.pattern.creases.all().keys().filter(id => not [10, 22, 23].has(Int(id)))
-    expect send(edit session, "bob", guides.map(delete_crease)) is none
+    expect send_fresh(edit session, "bob", guides.map(delete_crease)) is none
   }
 
   expect ann_commits(edit session, [3]) is none
@@ -163,17 +152,17 @@ fn any_guides(edit rng: random.Rng, centre: Point) -> List<Op> {
 // Commits every mountain and valley, and returns the kind of problem that this has, if any.
 fn verdict(edit session: Session) -> Text {
   rows = session.pattern.creases.all().to_list().filter(((_, it)) => it.fold is not :unassigned)
-  problem = send(edit session, "ann", [commit(rows.map(((id, _)) => id))]) else return "flat"
+  problem = send_fresh(edit session, "ann", [commit(rows.map(((id, _)) => id))]) else return "flat"
   copy "{problem}".cut('(').0
 }
 
 // Deletes the guides, and joins about half of what they cut.
 fn tidy_up(edit session: Session, edit rng: random.Rng, centre: Point) {
   guides = session.pattern.creases.all().to_list().filter(((_, it)) => it.fold is :unassigned)
-  expect send(edit session, "bob", guides.map(((id, _)) => delete_crease(id))) is none
+  expect send_fresh(edit session, "bob", guides.map(((id, _)) => delete_crease(id))) is none
   for (vertex, place) in session.pattern.vertices.all().to_list() {
     if place != centre and session.pattern.creases_at(vertex).size == 2 and rng.below(2) == 0 {
-      expect send(edit session, "bob", [join_at(vertex)]) is none
+      expect send_fresh(edit session, "bob", [join_at(vertex)]) is none
     }
   }
 }
@@ -190,7 +179,7 @@ fn expect_guides_not_to_matter(seed: u32, order: Order) -> Text {
   expected = verdict(edit plain)
 
   if order is :guides_first { bob_draws(edit guided, guides) }
-  expect send(edit guided, "ann", star.strokes()) is none
+  expect send_fresh(edit guided, "ann", star.strokes()) is none
   if order is :commit_first { expect verdict(edit guided) == expected }
   if order is not :guides_first { bob_draws(edit guided, guides) }
   expect verdict(edit guided) == expected

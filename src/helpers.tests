@@ -1,8 +1,10 @@
-// Short ways to write edits, for the other tests.
+// Short ways to write edits, send them and read the pattern, for the other tests.
 import ./editor { AddCrease, AddVertex, Anchor, Assign, Commit, MoveCrease, MoveVertex, Op }
 import ./geometry { Point }
 import ./ids { CreaseId, VertexId }
 import ./pattern { CreaseSubject, Fold, Pattern, VertexSubject }
+import ./problem { Problem }
+import ./session { Edit, Session }
 
 // Most tests draw on a grid of 100 by 100 squares.
 pub const square = 10_000_000
@@ -46,6 +48,22 @@ pub fn commit_all(pattern: Pattern) -> Op { commit(pattern.creases.all().keys())
 pub fn edited(pattern: Pattern, ops: [Op]) -> Pattern { editor.perform(pattern, ops).pattern }
 
 pub fn drawn(ops: [Op]) -> Pattern { edited(Pattern.new(), ops) }
+
+// Returns why the edit was rejected, if it was.
+pub fn send(edit session: Session, author: Str, base: Int, ops: [Op]) -> Problem? {
+  request = Edit { number: session.receipts.next_number(author), base, ops: copy ops }
+  match session.submit(author, request) {
+    :handled(:accepted(_)) => none
+    :handled(:rejected(problem)) => problem
+    :skipped(_) => panic("it has the next number")
+  }
+}
+
+// The same, for an author who has seen the latest revision.
+pub fn send_fresh(edit session: Session, author: Str, ops: [Op]) -> Problem? {
+  base = session.history.latest
+  send(edit session, author, base, ops)
+}
 
 pub fn vertex_at(pattern: Pattern, x: Int, y: Int) -> VertexId {
   rows = pattern.vertices.all().to_list()

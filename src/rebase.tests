@@ -1,62 +1,16 @@
 import ./editor { MoveCrease }
 import ./helpers {
   assign, commit, commit_all, crease_at, delete_crease, delete_vertex, dot, drawn, folded_line,
-  join_at, line_between, line, move_crease, move_vertex, picture, spot, vertex_at,
+  join_at, line_between, line, move_crease, move_vertex, picture, send, spot, vertex_at,
 }
 import ./history { Background, History, Revision }
 import ./pattern { Fold }
 import ./problem { Conflict }
-import ./session { Edit, Session }
-
-// Every test starts with this at revision 1: a crease across the sheet, with the ids below.
-fn start() -> Session {
-  var session = Session.new()
-  _ = send(edit session, "host", 0, [line(0, 50, 100, 50)])
-  session
+import ./session { Session }
+import ./stage {
+  across, after_bob, ann_sends, expect_no_change, left, left_piece, leftover, race, right,
+  right_piece, start, upright, with_leftover,
 }
-
-const left = VertexId(1)
-const right = VertexId(2)
-const across = CreaseId(3)
-
-// Returns why the edit was rejected, if it was.
-fn send(edit session: Session, author: Str, base: Int, ops: [Op]) -> Problem? {
-  request = Edit { number: session.receipts.next_number(author), base, ops: copy ops }
-  match session.submit(author, request) {
-    :handled(:accepted(_)) => none
-    :handled(:rejected(problem)) => problem
-    :skipped(_) => panic("it has the next number")
-  }
-}
-
-// Returns the pattern after Ann's edit, or what she's told.
-fn ann_sends(edit session: Session, base: Int, ops: [Op]) -> Text {
-  send(edit session, "ann", base, ops)?.explanation() else picture(session.pattern)
-}
-
-// Ann's edit is accepted, and its revision is empty.
-fn expect_no_change(edit session: Session, base: Int, op: Op) {
-  expect send(edit session, "ann", base, [op]) is none
-  expect session.history.get(session.history.latest)?.changes.size == 0
-}
-
-// Returns the session after these edits of Bob's, each of which has the latest base.
-fn after_bob(edits: [List<Op>]) -> Session {
-  var session = start()
-  for ops in edits {
-    expect send(edit session, "bob", session.history.latest, ops) is none
-  }
-
-  session
-}
-
-// Bob's edit arrives first, and Ann hasn't seen it. Returns the pattern, or what Ann is told.
-fn race(bob: [Op], ann: [Op]) -> Text {
-  var session = after_bob([copy bob])
-  ann_sends(edit session, 1, ann)
-}
-
-fn upright() -> Op { line(50, 0, 50, 100) }
 
 test "creases that are drawn at once are split where they cross" {
   expect race([upright()], [line(0, 20, 100, 20)])
@@ -903,10 +857,6 @@ test "commits and assignments don't conflict with each other" {
 
 // ## Laying pieces that have folds
 
-// The pieces that `upright` cuts the crease into.
-const left_piece = CreaseId(10)
-const right_piece = CreaseId(11)
-
 // Bob has cut the crease, and Ann has made this edit of its pieces as revision 3.
 fn with_folds(ops: [Op]) -> Session {
   var session = after_bob([[upright()]])
@@ -1068,15 +1018,6 @@ test "an unseen assignment of a piece still stops a drag after it has been merge
 }
 
 // ## Joining
-
-// The vertex that `upright` cuts the crease at.
-const leftover = VertexId(7)
-
-// Bob has cut the crease and deleted his guide, which is revision 3, and then made these edits.
-fn with_leftover(edits: [List<Op>] = []) -> Session {
-  clear = [8, 9].map(id => delete_crease(CreaseId(id)))
-  after_bob([[upright()], clear] + edits)
-}
 
 test "a join is dropped if its vertex has gone since the base" {
   var session = with_leftover([[each(join_at(leftover), delete_vertex(leftover))]])
