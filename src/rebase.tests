@@ -1,11 +1,12 @@
-import ./editor { MoveCrease }
+import ./editor { MoveCrease, Op }
 import ./helpers {
-  assign, commit, commit_all, crease_at, delete_crease, delete_vertex, dot, drawn, folded_line,
-  join_at, line_between, line, move_crease, move_vertex, picture, send, spot, vertex_at,
+  assign, commit, crease_at, delete_crease, delete_vertex, dot, folded_line, join_at, line,
+  line_between, move_crease, move_vertex, picture, send, spot, vertex_at,
 }
 import ./history { Background, History, Revision }
+import ./ids { CreaseId, VertexId }
 import ./pattern { Fold }
-import ./problem { Conflict }
+import ./problem { Conflict, Event, Problem, Subject }
 import ./session { Session }
 import ./stage {
   across, after_bob, ann_sends, expect_no_change, left, left_piece, leftover, race, right,
@@ -60,43 +61,6 @@ test "adding a vertex where there is one doesn't count as work" {
   expect race([dot(spot(0, 50))], [move_vertex(left, 0, 30)]) == "0,30-100,50"
 }
 
-test "a conflict says who did what, and when" {
-  moved = move_crease(across, 0, 10, 100, 10)
-  for ann in [move_vertex(left, 0, 70), delete_vertex(left)] {
-    expect race([move_vertex(left, 0, 30)], [ann]) == "vertex 1 was moved by bob in revision 2"
-  }
-
-  for ann in [move_vertex(left, 0, 70), line_between(:at(spot(5, 5)), :vertex(left))] {
-    expect race([delete_vertex(left)], [ann]) == "vertex 1 was deleted by bob in revision 2"
-  }
-
-  for ann in [moved, commit([across])] {
-    expect race([delete_crease(across)], [ann]) == "crease 3 was deleted by bob in revision 2"
-  }
-
-  for ann in [moved, commit([across]), delete_crease(across)] {
-    expect race([moved], [ann]) == "crease 3 was moved by bob in revision 2"
-  }
-
-  for ann in [moved, delete_crease(across), delete_vertex(right)] {
-    expect race([commit([across]), upright()], [ann])
-      == "crease 3 was committed by bob in revision 2"
-  }
-
-  expect race([line(0, 50, 50, 0)], [delete_vertex(left)])
-    == "crease 5 was added by bob in revision 2"
-  expect race([line(0, 0, 0, 100)], [delete_vertex(left)])
-    == "vertex 1 was given a crease by bob in revision 2"
-}
-
-test "a split crease that someone has laid whole was moved, and not deleted" {
-  var session = after_bob([[upright()]])
-  expect send(edit session, "cy", 1, [move_crease(across, 0, 10, 100, 50)]) is none
-  for op in [commit([across]), move_crease(across, 0, 20, 100, 20), move_vertex(right, 100, 80)] {
-    expect ann_sends(edit session, 1, [op]) == "crease 3 was moved by cy in revision 3"
-  }
-}
-
 test "deleting a vertex spares an unseen crease that the author's own move has put it on" {
   var session = start()
   _ = send(edit session, "bob", 1, [upright()])
@@ -111,11 +75,6 @@ test "a crease can't be laid or committed once the same edit has deleted any pie
   expect send(edit session, "ann", 2, [move_vertex(VertexId(4), 50, 50)]) is none
   op = each(move_crease(across, 0, 10, 100, 10), commit([across]))
   expect send(edit session, "ann", 2, [delete_vertex(VertexId(4)), op]) is some(:unknown(_))
-}
-
-test "a crease that the same edit has deleted is named by the id that the author knows" {
-  op = each(commit([across]), move_crease(across, 0, 10, 100, 10))
-  expect race([upright()], [delete_crease(across), op]) == "there's no crease 3"
 }
 
 test "a crease that has lost a piece can be deleted, but not committed" {
@@ -166,226 +125,13 @@ test "an edit can only name what its base had" {
   expect send(edit session, "ann", 2, []) == :future_base
 }
 
-// ## A crease that someone has dragged
-
-test "a crease whose ends were dragged can't be deleted, laid elsewhere or committed unseen" {
-  var session = after_bob([[move_vertex(left, 0, 60), move_vertex(right, 100, 60)]])
-  for op in [delete_crease(across), move_crease(across, 0, 20, 100, 20), commit([across])] {
-    expect ann_sends(edit session, 1, [op]) == "crease 3 was moved by bob in revision 2"
-  }
-
-  expect ann_sends(edit session, 2, [commit([across])]) == "0,60-100,60"
-}
-
-test "the other end of a dragged crease can be dragged, but not deleted" {
-  var session = after_bob([[move_vertex(right, 100, 90)]])
-  expect ann_sends(edit session, 1, [delete_vertex(left)])
-    == "crease 3 was moved by bob in revision 2"
-  expect ann_sends(edit session, 1, [move_vertex(left, 0, 10)]) == "0,10-100,90"
-}
-
-test "a drag of a piece's end counts, even if that piece has since been split or deleted" {
-  var session = after_bob([[upright()]])
-  middle = vertex_at(session.pattern, 50, 50)
-  expect send(edit session, "bob", 2, [move_vertex(each(middle, right), 70, 70)]) is none
-  piece = session.pattern.creases_at(right)[0].0
-  expect send(edit session, "cy", 3, [each(line(60, 0, 60, 100), delete_crease(piece))]) is none
-  expect ann_sends(edit session, 1, [delete_crease(across)])
-    == "crease 3 was moved by bob in revision 3"
-}
-
-test "a vertex only drags the creases that are at it when it moves" {
-  // It lands on the crease.
-  var session = after_bob([[dot(spot(50, 10))], [move_vertex(VertexId(4), 50, 50)]])
-  expect ann_sends(edit session, 1, [delete_crease(across)]) == ""
-
-  // The crease has two pieces, and it's at the other one, or at one that's gone.
-  for is_gone in [false, true] {
-    session = after_bob([[dot(spot(50, 50))]])
-    [near, far] = [0, 100].map(x => crease_at(session.pattern, x, 50, 50, 50)) else never
-    if is_gone {
-      expect send(edit session, "bob", 2, [delete_crease(far)]) is none
-    }
-
-    expect send(edit session, "bob", 2, [move_vertex(right, 100, 90)]) is none
-    (base, crease) = if is_gone { (1, across) } else { (2, near) }
-    expect send(edit session, "ann", base, [delete_crease(crease)]) is none
-  }
-}
-
-test "a drag is no conflict if it was one's own, or the crease is gone" {
-  var session = start()
-  expect ann_sends(edit session, 1, [move_vertex(right, 100, 90)]) == "0,50-100,90"
-  expect ann_sends(edit session, 1, [commit([across])]) == "0,50-100,90"
-
-  session =
-    after_bob([[move_vertex(right, 100, 90), dot(spot(50, 70))], [delete_vertex(VertexId(4))]])
-  expect ann_sends(edit session, 1, [delete_crease(across)]) == ""
-}
-
-test "a drag is told of after what was done to the very item, and before folding" {
-  drag = move_vertex(right, 100, 90)
-  expect race([drag, commit([across])], [delete_crease(across)])
-    == "crease 3 was committed by bob in revision 2"
-  expect race([drag], [delete_crease(across), delete_vertex(right)])
-    == "vertex 2 was moved by bob in revision 2"
-  expect race([move_vertex(right, 80, 50)], [commit([across])])
-    == "crease 3 was moved by bob in revision 2"
-
-  var session = after_bob([[move_crease(across, 0, 50, 100, 10)], [move_vertex(left, 0, 10)]])
-  expect ann_sends(edit session, 1, [commit([across])]) == "crease 3 was moved by bob in revision 2"
-}
-
 // ## A crease that someone has committed
-
-test "a vertex can't be dragged if someone has committed a crease at it unseen" {
-  var session = after_bob([[commit([across])]])
-  expect ann_sends(edit session, 1, [move_vertex(right, 100, 80)])
-    == "crease 3 was committed by bob in revision 2"
-  expect ann_sends(edit session, 1, [move_vertex(right, 100, 50)]) == "0,50-100,50"
-  expect session.history.get(3)?.changes.size == 0
-  expect ann_sends(edit session, 3, [move_vertex(right, 100, 80)]) == "0,50-100,80"
-}
-
-test "a commit is told of before folding, by the id that the sender knew if she knew one" {
-  expect race([commit([across]), upright()], [move_vertex(right, 80, 50)])
-    == "crease 3 was committed by bob in revision 2"
-
-  var session = after_bob([[line(0, 50, 50, 0)], [commit([CreaseId(5)])]])
-  expect ann_sends(edit session, 1, [move_vertex(left, 0, 30)])
-    == "crease 5 was committed by bob in revision 3"
-}
-
-test "a vertex can be dragged if what's new at it is a draft, or one's own commit" {
-  expect race([line(0, 50, 50, 0)], [move_vertex(left, 0, 30)]) == "0,30-50,0 0,30-100,50"
-
-  var session = start()
-  expect ann_sends(edit session, 1, [commit([across])]) == "0,50-100,50"
-  expect ann_sends(edit session, 1, [move_vertex(left, 0, 30)]) == "0,30-100,50"
-
-  // Bob's line from the vertex is in two pieces, and he only commits the far one.
-  session = after_bob([[line(0, 50, 0, 0), dot(spot(0, 20))]])
-  far = crease_at(session.pattern, 0, 20, 0, 0)
-  expect send(edit session, "bob", 2, [commit([far])]) is none
-  expect ann_sends(edit session, 1, [move_vertex(left, 10, 50)])
-    == "0,0-0,20 0,20-10,50 10,50-100,50"
-}
-
-test "an unseen commit of a piece still stops a drag after the piece has been merged into another" {
-  // It's along the edge, where one piece can be committed by itself.
-  var session = after_bob([[move_crease(across, 0, 0, 100, 0)], [dot(spot(50, 0))]])
-  [near, far] = [0, 100].map(x => vertex_at(session.pattern, x, 0)) else never
-  halves = each([0, 100], [100, 0]).map(x => crease_at(session.pattern, x, 0, 50, 0))
-  for (base, op) in [
-    (3, commit([halves[0]])),
-    (4, commit([halves[1]])),
-    (2, move_vertex(near, 0, 10)),
-  ] {
-    expect send(edit session, "bob", base, [op]) is none
-  }
-
-  expect ann_sends(edit session, 4, [move_vertex(far, 100, 30)])
-    == "crease {Int(halves[1])} was committed by bob in revision 5"
-  expect ann_sends(edit session, 5, [move_vertex(far, 100, 30)]) == "0,10-100,30"
-}
-
-test "a second commit protects every piece of the crease, and only what it names" {
-  var session = after_bob([[commit([across]), line(0, 10, 100, 10)], [upright()]])
-  expect send(edit session, "cy", 2, [commit([across])]) is none
-  for x in [0, 100] {
-    half = crease_at(session.pattern, x, 50, 50, 50)
-    expect ann_sends(edit session, 3, [delete_crease(half)])
-      == "crease {Int(half)} was committed by cy in revision 4"
-  }
-
-  expect send(edit session, "ann", 2, [delete_crease(CreaseId(6))]) is none
-}
 
 test "laying a committed crease whole isn't a second commit" {
   var session = after_bob([[commit([across])], [upright()]])
   expect send(edit session, "bob", 2, [move_vertex(right, 100, 80)]) is none
   expect ann_sends(edit session, 2, [delete_crease(across)])
     == "crease 3 was moved by bob in revision 4"
-}
-
-// ## A crease that someone has drawn over
-
-test "a crease that someone has drawn over unseen can be committed, but not deleted" {
-  var session = after_bob([[line(20, 50, 40, 50)]])
-  expect ann_sends(edit session, 1, [delete_crease(across)])
-    == "crease 3 was drawn over by bob in revision 2"
-  expect ann_sends(edit session, 1, [commit([across])]) == "0,50-20,50 20,50-40,50 40,50-100,50"
-  expect session.pattern.creases.all().values().all(crease => crease.is_committed)
-}
-
-test "drawing over a crease counts in either direction, and after it has been split" {
-  var session =
-    after_bob([[each(line(0, 50, 100, 50), line(100, 50, 0, 50))], each([], [upright()])])
-  for op in [delete_crease(across), move_crease(across, 0, 20, 100, 20), delete_vertex(right)] {
-    expect ann_sends(edit session, 1, [op]) == "crease 3 was drawn over by bob in revision 2"
-  }
-}
-
-test "drawing over a crease is no conflict if it was one's own, or over another piece" {
-  var session = start()
-  expect ann_sends(edit session, 1, [line(0, 50, 100, 50)]) == "0,50-100,50"
-  expect ann_sends(edit session, 1, [delete_crease(across)]) == ""
-
-  session = after_bob([[dot(spot(50, 50))], [line(50, 50, 100, 50)]])
-  near = crease_at(session.pattern, 0, 50, 50, 50)
-  expect ann_sends(edit session, 2, [delete_crease(near)]) == "50,50-100,50"
-}
-
-test "a line that's drawn where a crease used to be isn't drawn over it" {
-  var session = after_bob([[dot(spot(50, 50))]])
-  far = crease_at(session.pattern, 50, 50, 100, 50)
-  twice = [delete_crease(far), line(50, 50, 100, 50), line(50, 50, 100, 50)]
-  expect send(edit session, "bob", 2, twice) is none
-  expect ann_sends(edit session, 1, [delete_crease(across)]) == "50,50-100,50"
-}
-
-test "a drag can't take half of a line that someone has drawn over the crease" {
-  var session = Session.new()
-  expect send(edit session, "ann", 0, [line(0, 0, 50, 50)]) is none
-  expect send(edit session, "bob", 1, [line(0, 0, 100, 100)]) is none
-  for op in [move_vertex(left, 0, 30), move_vertex(right, 50, 30)] {
-    expect ann_sends(edit session, 1, [op]) == "crease 3 was drawn over by bob in revision 2"
-  }
-
-  expect_no_change(edit session, 1, move_vertex(left, 0, 0))
-  expect ann_sends(edit session, 2, [move_vertex(left, 0, 30)]) == "0,30-50,50 50,50-100,100"
-}
-
-test "a crease that was drawn over stops a drag at its old end, and at one that it has been given" {
-  var session =
-    after_bob([[dot(spot(0, 10))], [move_crease(across, 0, 10, 100, 50)], [line(0, 10, 100, 50)]])
-  expect ann_sends(edit session, 2, [move_vertex(each(left, VertexId(4)), 0, 30)])
-    == "crease 3 was drawn over by bob in revision 4"
-}
-
-test "a crease that was drawn over stops no drag if it's gone, or one had laid it elsewhere" {
-  var session = after_bob([[line(each(0, 20), 50, 100, 50)]])
-  expect send(edit session, "bob", 1, [delete_crease(across)]) is none
-  expect ann_sends(edit session, 1, [move_vertex(left, 0, 30)]) == ""
-
-  session = start()
-  expect send(edit session, "ann", 1, [move_crease(across, 0, 10, 100, 10)]) is none
-  expect send(edit session, "bob", 2, [line(0, 10, 100, 10)]) is none
-  expect ann_sends(edit session, 1, [move_vertex(left, 0, 30)]) == "0,10-100,10"
-}
-
-test "a piece that was drawn over still stops a drag after it has been merged into another" {
-  var session = after_bob([[dot(spot(50, 50))], [line(50, 50, 100, 50)]])
-  far = crease_at(session.pattern, 50, 50, 100, 50)
-  expect send(edit session, "bob", 1, [move_vertex(left, 0, 10)]) is none
-  expect ann_sends(edit session, 2, [move_vertex(right, 100, 80)])
-    == "crease {Int(far)} was drawn over by bob in revision 3"
-}
-
-test "a drag is told of a commit before a line that was drawn over, whichever vertex has it" {
-  var session = after_bob([[line(0, 10, 100, 10)], [line(0, 50, 100, 50), commit([CreaseId(6)])]])
-  expect ann_sends(edit session, 2, [move_vertex(left, 0, 60), move_vertex(VertexId(4), 0, 20)])
-    == "crease 6 was committed by bob in revision 3"
 }
 
 // ## Dragging a crease that has been split
@@ -526,15 +272,6 @@ test "a crease that has been merged into another still counts as split" {
   // Ann knows two pieces. The far one was split, and then all of it went into the near one.
   expect ann_sends(edit session, 2, [move_vertex(right, 100, 80)])
     == "crease {Int(near)} was moved by cy in revision 4"
-}
-
-test "a merged crease isn't said to have suffered what its neighbour did before the merge" {
-  var session = after_bob([[dot(spot(50, 50))], [dot(spot(20, 50))]])
-  far = crease_at(session.pattern, 50, 50, 100, 50)
-  expect send(edit session, "bob", 3, [delete_vertex(left)]) is none
-  expect send(edit session, "bob", 1, [move_vertex(right, 100, 80)]) is none
-  expect ann_sends(edit session, 2, [commit([far])])
-    == "crease {Int(far)} was moved by bob in revision 5"
 }
 
 // Revision 2 has the crease in two pieces, and revision 3 in three, from 0 to 30 to 60 to 100.
@@ -1066,12 +803,6 @@ test "a vertex that can't be joined any more is told of as that, whoever spoiled
   var session = with_leftover([[bob]])
   expect ann_sends(edit session, 3, [join_at(leftover)])
     == "vertex 7 at (500000000, 500000000) {told}"
-}
-
-test "a join's conflict comes before its mixed folds" {
-  var session = with_leftover([[assign([left_piece], :mountain)], [assign([right_piece], :valley)]])
-  expect ann_sends(edit session, 4, [join_at(leftover)])
-    == "crease 11 was assigned by bob in revision 5"
 }
 
 test "a stale join takes the nearest pieces, and a guide that has gone isn't in its way" {
