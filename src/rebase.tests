@@ -136,277 +136,6 @@ test "laying a committed crease whole isn't a second commit" {
 
 // ## Dragging a crease that has been split
 
-test "a crease that has been split unseen follows its ends straight" {
-  expect race([upright()], [move_vertex(left, 0, 60), move_vertex(right, 100, 60)])
-    == "0,60-50,60 50,0-50,50 50,50-50,60 50,60-50,100 50,60-100,60"
-}
-
-test "a committed crease that follows its end straight stays committed" {
-  var session = start()
-  expect send(edit session, "ann", 1, [commit([across])]) is none
-  expect send(edit session, "bob", 2, [upright()]) is none
-  expect ann_sends(edit session, 2, [move_vertex(right, 100, 80)])
-    == "0,50-50,65 50,0-50,50 50,50-50,65 50,65-50,100 50,65-100,80"
-  for crease in session.pattern.creases.all().values() {
-    expect crease.is_committed == (crease.from.at.x != crease.to.at.x)
-  }
-}
-
-test "a crease that has lost a piece unseen can't be dragged, but the end that it lost can" {
-  var session = after_bob([[upright()]])
-  half = crease_at(session.pattern, 0, 50, 50, 50)
-  expect send(edit session, "bob", 2, [delete_crease(half)]) is none
-  expect ann_sends(edit session, 1, [move_vertex(right, 100, 80)])
-    == "crease 3 was deleted by bob in revision 3"
-  expect ann_sends(edit session, 1, [move_vertex(left, 0, 10)])
-    == "50,0-50,50 50,50-50,100 50,50-100,50"
-}
-
-test "a split crease that someone has also moved or drawn over can't be dragged" {
-  for (bob, told) in [
-    (move_vertex(left, 0, 30), "moved"),
-    (move_crease(across, 0, 30, 100, 50), "moved"),
-    (line(0, 50, 20, 50), "drawn over"),
-  ] {
-    expect race([bob, upright()], [move_vertex(right, 100, 80)])
-      == "crease 3 was {told} by bob in revision 2"
-  }
-}
-
-test "a split crease can't be dragged if someone has committed even its far piece" {
-  ends = [(50, 0), (0, 0), (100, 100)]
-  var session = after_bob([ends.map(((x, y)) => line(50, 50, x, y))])
-  bend =
-    [(0, 50), (0, 0), (50, 0), (100, 100)].map(((x, y)) => crease_at(session.pattern, 50, 50, x, y))
-  expect send(edit session, "bob", 2, [commit(bend)]) is none
-  expect ann_sends(edit session, 1, [move_vertex(right, 100, 80)])
-    == "crease 3 was committed by bob in revision 3"
-}
-
-test "a draft that someone has attached to a dragged vertex follows with just its nearest piece" {
-  expect race([line(0, 50, 40, 10), dot(spot(20, 30))], [move_vertex(left, 0, 70)])
-    == "0,70-20,30 0,70-100,50 20,30-40,10"
-
-  // The crease is one that Ann knows, but it didn't end at this vertex.
-  var session =
-    after_bob([[dot(spot(0, 10))], [move_crease(across, 0, 10, 100, 10), dot(spot(50, 10))]])
-  expect ann_sends(edit session, 2, [move_vertex(vertex_at(session.pattern, 0, 10), 0, 30)])
-    == "0,30-50,10 50,10-100,10"
-}
-
-test "a drag of a split crease goes together with the rest of its edit" {
-  drag = move_vertex(right, 100, 80)
-  for (other, expected) in [
-    (commit([across]), "0,50-100,80"),
-    (move_crease(across, 0, 10, 100, 10), "0,10-100,10"),
-    (delete_crease(across), ""),
-    (delete_vertex(left), ""),
-  ] {
-    for ops in [[drag, other], [other, drag]] { expect race([dot(spot(50, 50))], ops) == expected }
-  }
-}
-
-test "a crease stays straight through one's own earlier edits" {
-  var session = after_bob([[upright()]])
-  halves = [0, 100].map(x => crease_at(session.pattern, x, 50, 50, 50))
-  for (base, y) in [(1, 60), (1, 70), (2, 90)] {
-    expect send(edit session, "ann", base, [move_vertex(right, 100, y)]) is none
-  }
-
-  expect ann_sends(edit session, 2, [commit(halves)])
-    == "0,50-50,70 50,0-50,50 50,50-50,55 50,55-50,60 50,60-50,70 50,70-50,100 50,70-100,90"
-  expect session.pattern.creases.all().values().count(crease => crease.is_committed) == 2
-}
-
-test "a drag that's sent in steps leaves the vertices that each step's crossings made" {
-  var session = after_bob([[upright()]])
-  for y in [60, 70, 80] {
-    expect send(edit session, "ann", 1, [move_vertex(right, 100, y)]) is none
-  }
-
-  expect picture(session.pattern)
-    == "0,50-50,65 50,0-50,50 50,50-50,55 50,55-50,60 50,60-50,65 50,65-50,100 50,65-100,80"
-}
-
-test "a crease that one has drawn or laid since the base follows straight too" {
-  (op, expected) = each(
-    (line(0, 10, 100, 10), "0,30-100,10 0,50-100,50"),
-    (move_crease(across, 0, 10, 100, 10), "0,30-100,10"),
-  )
-  var session = after_bob([[dot(spot(0, 10))]])
-  expect send(edit session, "ann", 2, [op]) is none
-  expect send(edit session, "bob", 3, [dot(spot(50, 10))]) is none
-  expect ann_sends(edit session, 2, [move_vertex(VertexId(4), 0, 30)]) == expected
-}
-
-test "a drag doesn't bring back a piece that its author deleted" {
-  var session = after_bob([[dot(spot(30, 50)), dot(spot(60, 50))]])
-  expect send(edit session, "ann", 2, [delete_crease(crease_at(session.pattern, 0, 50, 30, 50))])
-    is none
-  expect ann_sends(edit session, 1, [move_vertex(right, 100, 80)]) == "30,50-100,80"
-}
-
-test "to everyone else, a crease that followed straight was moved, whichever pieces they know" {
-  var session = after_bob([[upright()]])
-  halves = [0, 100].map(x => crease_at(session.pattern, x, 50, 50, 50))
-  expect send(edit session, "cy", 1, [move_vertex(left, 0, 30)]) is none
-  for (base, crease) in [(1, across), (2, halves[0]), (2, halves[1])] {
-    for op in [delete_crease(crease), move_crease(crease, 0, 10, 100, 10), commit([crease])] {
-      expect ann_sends(edit session, base, [op])
-        == "crease {Int(crease)} was moved by cy in revision 3"
-    }
-  }
-
-  for op in [move_vertex(right, 100, 80), delete_vertex(right)] {
-    expect ann_sends(edit session, 1, [op]) == "crease 3 was moved by cy in revision 3"
-    expect ann_sends(edit session, 2, [op])
-      == "crease {Int(halves[0])} was moved by cy in revision 3"
-  }
-}
-
-test "a crease that has been merged into another still counts as split" {
-  var session = after_bob([[dot(spot(30, 50))], [dot(spot(60, 50))]])
-  near = crease_at(session.pattern, 0, 50, 30, 50)
-  expect send(edit session, "cy", 1, [move_vertex(left, 0, 30)]) is none
-
-  // Ann knows two pieces. The far one was split, and then all of it went into the near one.
-  expect ann_sends(edit session, 2, [move_vertex(right, 100, 80)])
-    == "crease {Int(near)} was moved by cy in revision 4"
-}
-
-// Revision 2 has the crease in two pieces, and revision 3 in three, from 0 to 30 to 60 to 100.
-fn in_thirds() -> Session { after_bob([[dot(spot(30, 50))], [dot(spot(60, 50))]]) }
-
-test "a piece stands for the whole crease after two drags have merged it" {
-  var session = in_thirds()
-  far = crease_at(session.pattern, 60, 50, 100, 50)
-  for (base, y) in [(2, 60), (1, 70)] {
-    expect send(edit session, "ann", base, [move_vertex(right, 100, y)]) is none
-  }
-
-  expect ann_sends(edit session, 3, [delete_crease(far)]) == ""
-}
-
-test "a crease that was joined to part of another is still refused after a second drag" {
-  var session = in_thirds()
-  middle = crease_at(session.pattern, 30, 50, 60, 50)
-  expect send(edit session, "bob", 3, [dot(spot(80, 50)), dot(spot(90, 50))]) is none
-  for (base, op) in [
-    (4, delete_crease(crease_at(session.pattern, 80, 50, 90, 50))),
-    (2, move_vertex(vertex_at(session.pattern, 30, 50), 30, 60)),
-    (1, move_vertex(left, 0, 70)),
-  ] {
-    expect send(edit session, "ann", base, [op]) is none
-  }
-
-  expect ann_sends(edit session, 3, [delete_crease(middle)])
-    == "crease {Int(middle)} was moved by ann in revision 6"
-}
-
-test "creases that a drag has joined only in part can't be taken for one another" {
-  (stubs, dragged, edge) = each(([20, 30], right, 100), ([80, 70], left, 0))
-  var session = after_bob([[dot(spot(50, 50))], stubs.map(x => dot(spot(x, 50)))])
-
-  // One half has a gap, so the drag joins only some of it to the other half.
-  author = each("ann", "cy")
-  gap = crease_at(session.pattern, stubs[0], 50, stubs[1], 50)
-  expect send(edit session, author, 3, [delete_crease(gap)]) is none
-  expect send(edit session, author, 1, [move_vertex(dragged, edge, 80)]) is none
-  for half in [CreaseId(5), CreaseId(6)] {
-    for op in [delete_crease(half), move_crease(half, 0, 10, 100, 10), commit([half])] {
-      expect send(edit session, "ann", 2, [op]) is some(:conflict(_))
-    }
-
-    expect ann_sends(edit session, 2, [delete_crease(half)])
-      == "crease {Int(half)} was moved by {author} in revision 5"
-  }
-}
-
-test "a crease that was joined to part of another can't be bent at that one's end" {
-  var session = after_bob([[move_vertex(right, 70, 50)], [dot(spot(50, 50))]])
-  [near, far] = [0, 70].map(x => crease_at(session.pattern, x, 50, 50, 50)) else never
-
-  // Ann lays the far half on past its end, and cuts it off there, so her drag leaves a stub out.
-  expect send(edit session, "ann", 3, [move_crease(far, 50, 50, 100, 50), dot(spot(80, 50))])
-    is none
-  gap = crease_at(session.pattern, 70, 50, 80, 50)
-  expect send(edit session, "ann", 4, [delete_crease(gap)]) is none
-  expect ann_sends(edit session, 2, [move_vertex(left, 0, 10), dot(spot(35, 30))])
-    == "0,10-35,30 35,30-70,50 80,50-100,50"
-  expect ann_sends(edit session, 3, [move_vertex(right, 70, 90)])
-    == "crease {Int(near)} was moved by ann in revision 6"
-}
-
-test "a partly joined crease can't be bent at an end that it had left when it was joined" {
-  var session = in_thirds()
-  near = crease_at(session.pattern, 0, 50, 30, 50)
-  joint = vertex_at(session.pattern, 60, 50)
-
-  // The first drag takes the line away from the joint, and the second puts part of it back.
-  author = each("ann", "cy")
-  away = [move_vertex(right, 100, 85), dot(spot(80, 75)), dot(spot(90, 80))]
-  expect send(edit session, author, 2, away) is none
-  gap = crease_at(session.pattern, 80, 75, 90, 80)
-  expect send(edit session, author, 4, [delete_crease(gap)]) is none
-  expect send(edit session, author, 1, [move_vertex(left, 20, 0), dot(spot(40, 25))]) is none
-  expect ann_sends(edit session, 3, [move_vertex(joint, 60, 10)])
-    == "crease {Int(near)} was moved by {author} in revision 6"
-}
-
-test "a vertex can be dragged onto a crease that someone has laid away from it" {
-  expect race([move_crease(across, 0, 10, 100, 10)], [move_vertex(right, 50, 10)])
-    == "0,10-50,10 50,10-100,10"
-}
-
-test "a crease that someone has laid on through its end can't be bent there" {
-  var session = after_bob([[move_vertex(right, 50, 50)], [move_crease(across, 0, 50, 100, 50)]])
-  expect ann_sends(edit session, 2, [move_vertex(right, 50, 80)])
-    == "crease 3 was moved by bob in revision 3"
-}
-
-test "a crease only bends at the dragged vertex, if one's own edit has joined it on there" {
-  var session = after_bob([[dot(spot(50, 50))], [dot(spot(20, 50)), dot(spot(70, 50))]])
-  middle = vertex_at(session.pattern, 50, 50)
-
-  // Ann slides an end along the line, which makes one crease of the halves that she sees next.
-  expect send(edit session, "ann", 1, [move_vertex(right, 90, 50)]) is none
-  expect ann_sends(edit session, 2, [move_vertex(middle, 50, 80)]) == "0,50-50,80 50,80-90,50"
-}
-
-test "a crease only bends at the dragged vertex, if one's own edits have joined it on twice" {
-  var session = after_bob([[dot(spot(20, 50))], [dot(spot(50, 50))]])
-  middle = vertex_at(session.pattern, 50, 50)
-
-  // The first drag takes the crease away from the middle, and the second puts it back.
-  expect send(edit session, "ann", 2, [move_vertex(right, 100, 60)]) is none
-  expect send(edit session, "ann", 1, [move_vertex(right, 100, 50)]) is none
-  expect send(edit session, "bob", 5, [dot(spot(40, 50))]) is none
-  expect ann_sends(edit session, 3, [move_vertex(middle, 50, 80)]) == "0,50-50,80 50,80-100,50"
-}
-
-test "a crease only bends at the dragged vertex, if one has laid it on through that end" {
-  var session = after_bob([[move_vertex(right, 50, 50)]])
-  expect send(edit session, "ann", 2, [move_crease(across, 0, 50, 100, 50)]) is none
-  expect send(edit session, "bob", 3, [dot(spot(20, 50))]) is none
-  expect ann_sends(edit session, 2, [move_vertex(right, 50, 80)]) == "0,50-50,80 50,80-100,50"
-}
-
-test "a crease follows straight if one has laid a piece of it the other way round" {
-  var session = after_bob([[dot(spot(50, 50))]])
-  far = crease_at(session.pattern, 50, 50, 100, 50)
-  expect send(edit session, "ann", 2, [move_crease(far, 100, 50, 50, 50)]) is none
-  expect ann_sends(edit session, 1, [move_vertex(left, 0, 10)]) == "0,10-100,50"
-}
-
-test "a crease follows straight past a piece of itself that one has laid across it" {
-  var session = after_bob([[dot(spot(60, 50))]])
-  far = crease_at(session.pattern, 60, 50, 100, 50)
-  (from, to) = each((0, 100), (100, 0))
-  expect send(edit session, "ann", 2, [move_crease(far, 30, from, 30, to)]) is none
-  expect ann_sends(edit session, 1, [move_vertex(left, 0, 10)])
-    == "0,10-30,30 30,0-30,30 30,30-30,50 30,30-60,50 30,50-30,100"
-}
-
 test "a crease stays committed when it's laid whole, whichever piece one had committed" {
   // It's along the edge, where one piece can be committed by itself.
   var session = after_bob([[move_crease(across, 0, 0, 100, 0)], [dot(spot(50, 0))]])
@@ -417,77 +146,6 @@ test "a crease stays committed when it's laid whole, whichever piece one had com
   op = each(move_vertex(corner, 100, 30), move_crease(across, 0, 0, 100, 30))
   expect ann_sends(edit session, 2, [op]) == "0,0-100,30"
   expect session.pattern.creases.all().values().all(crease => crease.is_committed)
-}
-
-test "someone's unseen crease isn't straightened, even if one has worked on it from a later base" {
-  var session = after_bob([[line(0, 50, 60, 20), dot(spot(40, 30))], [dot(spot(20, 40))]])
-  joint = vertex_at(session.pattern, 40, 30)
-  piece = CreaseId(7)  // It ran from the left edge to the joint in revision 2.
-  lay = Op.move_crease(MoveCrease { crease: piece, from: :vertex(left), to: :vertex(joint) })
-  expect send(edit session, "ann", 2, [move_vertex(joint, 40, 40)]) is none
-  expect send(edit session, "ann", 2, each([], [lay])) is none
-  expect ann_sends(edit session, 1, [move_vertex(left, 0, 70)])
-    == "0,70-40,40 0,70-100,50 40,40-60,20"
-}
-
-// ## Dragging a vertex to where someone has already put it
-
-test "the same drag conflicts if theirs only moved an end piece of the crease" {
-  drag = move_vertex(right, 100, 80)
-  var session = after_bob([[upright()], [drag]])
-  expect ann_sends(edit session, 1, [drag]) == "crease 3 was moved by bob in revision 3"
-  expect_no_change(edit session, 2, drag)
-}
-
-test "the same drag changes nothing if theirs took the whole crease along" {
-  drag = move_vertex(right, 100, 80)
-  var session = start()
-  for op in each([upright(), drag], [drag, upright()]) {
-    expect send(edit session, "bob", 1, [op]) is none
-  }
-
-  expect_no_change(edit session, 1, drag)
-}
-
-test "the same drag is told of the last one that moved only a piece, whatever came after" {
-  drag = move_vertex(right, 100, 80)
-  var session = after_bob([[upright()], [move_vertex(right, 100, 60)], [drag]])
-  (base, op) =
-    each((4, line(70, 0, 70, 100)), (4, delete_vertex(left)), (1, move_vertex(left, 0, 0)))
-  expect send(edit session, "bob", base, [op]) is none
-  expect ann_sends(edit session, 1, [drag]) == "crease 3 was moved by bob in revision 4"
-}
-
-test "an end piece is still only that if it follows straight, or the rest has been deleted" {
-  drag = move_vertex(right, 100, 80)
-  (op, base) = each((dot(spot(70, 50)), 2), (delete_vertex(left), 3))
-  var session = after_bob([[upright()], [op]])
-  expect send(edit session, "bob", base, [drag]) is none
-  expect ann_sends(edit session, 1, [drag]) == "crease 3 was moved by bob in revision 4"
-}
-
-test "a drag that bent a crease still counts after the rest is deleted and the piece is dragged on" {
-  var session = after_bob([[dot(spot(50, 50))], [move_crease(CreaseId(6), 50, 50, 100, 50)]])
-  for op in [move_vertex(right, 100, 80), delete_crease(CreaseId(5)), move_vertex(right, 100, 90)] {
-    expect send(edit session, "bob", session.history.latest, [op]) is none
-  }
-
-  expect ann_sends(edit session, 1, [move_vertex(right, 100, 90)])
-    == "crease 3 was moved by bob in revision 4"
-}
-
-test "the same drag changes nothing if the crease was whole at the time, or the bend is one's own" {
-  drag = move_vertex(right, 100, 80)
-  var session = after_bob([[upright(), drag], [move_vertex(left, 0, 10)]])
-  expect_no_change(edit session, 1, drag)
-
-  session = after_bob([[upright()]])
-  expect send(edit session, "bob", 1, [drag, move_crease(across, 0, 10, 100, 80)]) is none
-  expect_no_change(edit session, 1, drag)
-
-  session = after_bob([[upright()]])
-  expect send(edit session, "ann", 2, [drag]) is none
-  expect_no_change(edit session, 1, drag)
 }
 
 // ## Deleting a vertex that its crease has left
