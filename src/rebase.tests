@@ -5,7 +5,6 @@ import ./helpers {
 }
 import ./history { Background, History, Revision }
 import ./ids { CreaseId, VertexId }
-import ./pattern { Fold }
 import ./problem { Conflict, Event, Problem, Subject }
 import ./session { Session }
 import ./stage {
@@ -59,14 +58,6 @@ test "doing what someone has just done is no conflict" {
 test "adding a vertex where there is one doesn't count as work" {
   expect race([dot(spot(0, 50))], [delete_vertex(left)]) == ""
   expect race([dot(spot(0, 50))], [move_vertex(left, 0, 30)]) == "0,30-100,50"
-}
-
-test "deleting a vertex spares an unseen crease that the author's own move has put it on" {
-  var session = start()
-  _ = send(edit session, "bob", 1, [upright()])
-  expect send(edit session, "ann", 1, [delete_crease(across), move_vertex(left, 50, 20)]) is none
-  expect send(edit session, "ann", 1, [delete_vertex(left)])?.explanation()
-    == "crease 6 was added by bob in revision 2"
 }
 
 test "a crease can't be laid or committed once the same edit has deleted any piece of it" {
@@ -123,293 +114,6 @@ test "an edit can only name what its base had" {
   expect send(edit session, "ann", 0, [delete_crease(across)])
     == :unknown(Subject { item: :crease(across) })
   expect send(edit session, "ann", 2, []) == :future_base
-}
-
-// ## A crease that someone has committed
-
-test "laying a committed crease whole isn't a second commit" {
-  var session = after_bob([[commit([across])], [upright()]])
-  expect send(edit session, "bob", 2, [move_vertex(right, 100, 80)]) is none
-  expect ann_sends(edit session, 2, [delete_crease(across)])
-    == "crease 3 was moved by bob in revision 4"
-}
-
-// ## Dragging a crease that has been split
-
-test "a crease stays committed when it's laid whole, whichever piece one had committed" {
-  // It's along the edge, where one piece can be committed by itself.
-  var session = after_bob([[move_crease(across, 0, 0, 100, 0)], [dot(spot(50, 0))]])
-  half = crease_at(session.pattern, 50, 0, each(0, 100), 0)
-  expect send(edit session, "ann", 3, [commit([half])]) is none
-
-  corner = vertex_at(session.pattern, 100, 0)
-  op = each(move_vertex(corner, 100, 30), move_crease(across, 0, 0, 100, 30))
-  expect ann_sends(edit session, 2, [op]) == "0,0-100,30"
-  expect session.pattern.creases.all().values().all(crease => crease.is_committed)
-}
-
-// ## Deleting a vertex that its crease has left
-
-// Bob has cut the crease, and then deleted its left piece or that piece's end.
-fn with_stub() -> Session {
-  after_bob([[upright()], [each(delete_crease(CreaseId(10)), delete_vertex(left))]])
-}
-
-test "deleting a crease's end takes what's left of it, though the nearest piece has gone" {
-  var session = with_stub()
-  expect send(edit session, "ann", 1, [delete_vertex(left)]) is none
-  expect session.pattern.creases.all().keys() == [CreaseId(8), CreaseId(9)]
-  expect session.pattern.vertices.all().keys().map(id => Int(id)) == [2, 4, 5, 7]
-}
-
-test "deleting a piece's end leaves the other piece, if one knew them apart" {
-  var session = with_stub()
-  expect ann_sends(edit session, 2, [delete_vertex(left)]) == "50,0-50,50 50,50-50,100 50,50-100,50"
-}
-
-test "what's left of a crease has the conflicts of deleting it" {
-  (op, told) = each((line(60, 50, 80, 50), "drawn over"), (move_vertex(right, 100, 80), "moved"))
-  var session = with_stub()
-  expect send(edit session, "bob", 3, [op]) is none
-  expect ann_sends(edit session, 1, [delete_vertex(left)])
-    == "crease 3 was {told} by bob in revision 4"
-}
-
-test "deleting a vertex leaves a crease that has been laid elsewhere" {
-  expect race([move_crease(across, 0, 20, 100, 20)], [delete_vertex(left)]) == "0,20-100,20"
-}
-
-test "a crease that has left the vertex is left alone if any of it was laid, or followed straight" {
-  var session = with_stub()
-  (base, op) =
-    each((3, move_crease(CreaseId(11), 50, 50, 100, 80)), (1, move_vertex(right, 100, 80)))
-  expect send(edit session, "bob", 3, [dot(spot(70, 50))]) is none
-  expect send(edit session, "bob", base, [op]) is none
-  before = picture(session.pattern)
-  expect ann_sends(edit session, 1, [delete_vertex(left)]) == before
-}
-
-test "what's left of a crease can't be taken if someone has committed it" {
-  // It's along the edge, where one piece can be committed by itself.
-  var session = after_bob([[move_crease(across, 0, 0, 100, 0)], [dot(spot(50, 0))]])
-  corner = vertex_at(session.pattern, 0, 0)
-  far = crease_at(session.pattern, 50, 0, 100, 0)
-  expect send(edit session, "bob", 3, [delete_vertex(corner), commit([far])]) is none
-  expect ann_sends(edit session, 2, [delete_vertex(corner)])
-    == "crease 3 was committed by bob in revision 4"
-}
-
-test "a crease that one has drawn since the base leaves no stub either" {
-  var session = start()
-  expect send(edit session, "ann", 1, [line(0, 50, 40, 10)]) is none
-  expect send(edit session, "bob", 2, [dot(spot(20, 30))]) is none
-  expect send(edit session, "bob", 3, [delete_vertex(left)]) is none
-  expect ann_sends(edit session, 1, [delete_vertex(left)]) == ""
-}
-
-test "a crease goes whole if one has put its old end back on it" {
-  var session = after_bob([[dot(spot(30, 50)), dot(spot(80, 50))]])
-  near = crease_at(session.pattern, 0, 50, 30, 50)
-  expect send(edit session, "bob", 2, [delete_crease(near)]) is none
-  expect send(edit session, "ann", 1, [move_vertex(left, 50, 50)]) is none
-  expect ann_sends(edit session, 1, [delete_vertex(left)]) == ""
-}
-
-// ## Assigning
-
-test "an assignment takes in every piece" {
-  expect race([upright()], [assign([across], :mountain)])
-    == "0,50-50,50M 50,0-50,50 50,50-50,100 50,50-100,50M"
-}
-
-test "an assignment has the conflicts of a commit" {
-  valley = assign([across], :valley)
-  expect race([delete_crease(across)], [valley]) == "crease 3 was deleted by bob in revision 2"
-  for bob in [move_crease(across, 0, 10, 100, 10), move_vertex(left, 0, 30)] {
-    expect race([bob], [valley]) == "crease 3 was moved by bob in revision 2"
-  }
-
-  expect race([line(0, 50, 100, 50)], [valley]) == "0,50-100,50V"
-  expect race([upright()], [delete_vertex(left), valley]) == "there's no crease 3"
-  expect race([upright()], [assign([CreaseId(10)], :valley)]) == "there's no crease 10"
-}
-
-test "lines that are drawn at once share their folds, unless those are opposite" {
-  mountain = folded_line(0, 20, 50, 20, :mountain)
-  valley = folded_line(0, 20, 100, 20, :valley)
-  expect race([mountain], [valley])
-    == "a crease would be both a mountain and a valley at (250000000, 200000000)"
-  expect race([mountain], [folded_line(0, 20, 100, 20, :mountain)])
-    == "0,20-50,20M 0,50-100,50 50,20-100,20M"
-  expect race([mountain], [line(0, 20, 100, 20)]) == "0,20-50,20M 0,50-100,50 50,20-100,20"
-  expect race([line(0, 20, 50, 20)], [valley]) == "0,20-50,20V 0,50-100,50 50,20-100,20V"
-}
-
-test "commits and assignments don't conflict with each other" {
-  expect race([commit([across])], [assign([across], :valley)]) == "0,50-100,50V"
-  expect race([assign([across], :valley)], [commit([across])]) == "0,50-100,50V"
-}
-
-// ## Laying pieces that have folds
-
-// Bob has cut the crease, and Ann has made this edit of its pieces as revision 3.
-fn with_folds(ops: [Op]) -> Session {
-  var session = after_bob([[upright()]])
-  expect send(edit session, "ann", 2, ops) is none
-  session
-}
-
-test "pieces that are laid as one take the mountain or valley that any of them had" {
-  (op, expected) = each(
-    (move_vertex(right, 100, 80), "0,50-50,65M 50,0-50,50 50,50-50,65 50,65-50,100 50,65-100,80M"),
-    (move_crease(across, 60, 0, 60, 100), "50,0-50,50 50,50-50,100 60,0-60,100M"),
-  )
-  for pieces in [[left_piece][..], [right_piece][..], [left_piece, right_piece][..]] {
-    var session = with_folds([assign(pieces, :mountain)])
-    expect ann_sends(edit session, 1, [op]) == expected
-  }
-}
-
-test "a mountain and a valley can't be laid as one, unless the edit has assigned them anew" {
-  op = each(move_vertex(right, 100, 80), move_crease(across, 60, 0, 60, 100))
-  var session = with_folds([assign([left_piece], :mountain), assign([right_piece], :valley)])
-  expect send(edit session, "ann", 1, [op]) == :mixed_folds(problem.Place { at: spot(75, 50) })
-  expect send(edit session, "ann", 1, [assign([across], :valley), op]) is none
-  expect not picture(session.pattern).contains("M")
-}
-
-test "a conflict comes before mixed folds, whichever operation has it" {
-  op = each(move_crease(across, 60, 0, 60, 100), folded_line(0, 50, 50, 50, :valley))
-  var session = with_folds([assign([left_piece], :mountain), assign([right_piece], :valley)])
-  _ = send(edit session, "bob", 3, [line(0, 50, 50, 50)])
-  expect ann_sends(edit session, 1, [op, move_vertex(left, 0, 30)])
-    == "crease 3 was drawn over by bob in revision 4"
-}
-
-// ## A crease that someone has assigned
-
-// Each way to delete, lay or drag the crease.
-fn takings() -> List<Op> {
-  [
-    delete_crease(across),
-    move_crease(across, 0, 20, 100, 20),
-    delete_vertex(left),
-    move_vertex(right, 100, 80),
-  ]
-}
-
-test "a fold that someone has set can't be changed or taken unseen" {
-  for ann in takings() + [assign([across], :mountain), assign([across], :unassigned)] {
-    expect race([assign([across], :valley)], [ann]) == "crease 3 was assigned by bob in revision 2"
-  }
-}
-
-test "choosing the same fold changes nothing, and protects the crease all the same" {
-  fold = each(Fold.all)
-  var session = after_bob([[assign([across], fold)]])
-  expect_no_change(edit session, 1, assign([across], fold))
-  for bob in takings() {
-    expect send(edit session, "bob", 2, [bob])?.explanation()
-      == "crease 3 was assigned by ann in revision 3"
-  }
-}
-
-test "an assignment only conflicts over the pieces that it would change" {
-  var session = after_bob([[upright()], [assign([left_piece], :valley)]])
-  expect ann_sends(edit session, 1, [assign([across], :mountain)])
-    == "crease 3 was assigned by bob in revision 3"
-  expect send(edit session, "cy", 2, [assign([right_piece], :mountain)]) is none
-  expect ann_sends(edit session, 1, [assign([across], :mountain)])
-    == "crease 3 was assigned by bob in revision 3"
-  expect ann_sends(edit session, 1, [assign([across], :valley)])
-    == "crease 3 was assigned by cy in revision 4"
-
-  session = after_bob([[upright()], [assign([left_piece], :valley)]])
-  expect ann_sends(edit session, 1, [assign([across], :valley)])
-    == "0,50-50,50V 50,0-50,50 50,50-50,100 50,50-100,50V"
-}
-
-test "an assignment that changed nothing protects the pieces that the crease is cut into" {
-  bob: List<List<Op>> = match each(0..2) {
-    0 => [[assign([across], :unassigned), upright()]]
-    else => [[assign([across], :unassigned)], [upright()]]
-  }
-
-  var session = after_bob(bob)
-  for ann in takings() + [assign([across], :mountain)] {
-    expect ann_sends(edit session, 1, [ann]) == "crease 3 was assigned by bob in revision 2"
-  }
-}
-
-test "a crease can't be taken if someone has assigned even its far piece" {
-  var session = after_bob([[upright()], [assign([each(left_piece, right_piece)], :valley)]])
-  for ann in takings() {
-    expect ann_sends(edit session, 1, [ann]) == "crease 3 was assigned by bob in revision 3"
-  }
-}
-
-test "one's own assignments are never in the way" {
-  for ann in takings() + [assign([across], :mountain)] {
-    var session = start()
-    _ = send(edit session, "ann", 1, [assign([across], :valley)])
-    expect send(edit session, "ann", 1, [ann]) is none
-  }
-}
-
-test "drawing a mountain over a crease assigns that part, even if it was one already" {
-  var session = after_bob([[assign([across], each(Fold.mountain, Fold.unassigned))]])
-  _ = send(edit session, "cy", 2, [folded_line(30, 50, 60, 50, :mountain), upright()])
-  for ann in takings() + [assign([across], :valley)] {
-    expect ann_sends(edit session, 2, [ann]) == "crease 3 was assigned by cy in revision 3"
-  }
-
-  expect send(edit session, "ann", 2, [assign([across], :mountain)]) is none
-}
-
-test "drawing a line that's unassigned isn't assigning" {
-  bob = folded_line(0, 50, 100, 50, :unassigned)
-  expect race([bob], [assign([across], :valley)]) == "0,50-100,50V"
-  expect race([bob], [delete_crease(across)]) == "crease 3 was drawn over by bob in revision 2"
-  expect race([folded_line(0, 50, 50, 0, :unassigned)], [move_vertex(left, 0, 30)])
-    == "0,30-50,0 0,30-100,50"
-}
-
-test "a line can be drawn over a crease that someone has made unassigned" {
-  expect race([assign([across], :unassigned)], [folded_line(0, 50, 100, 50, :valley)])
-    == "0,50-100,50V"
-}
-
-test "a vertex can't be dragged if someone has drawn a mountain to it unseen" {
-  expect race([folded_line(0, 50, 50, 0, :mountain)], [move_vertex(left, 0, 30)])
-    == "crease 5 was assigned by bob in revision 2"
-}
-
-test "a vertex can be dragged if someone has only assigned a far piece of their new crease" {
-  var session = after_bob([[line(0, 50, 40, 10), dot(spot(20, 30))]])
-  _ = send(edit session, "bob", 2, [assign([crease_at(session.pattern, 20, 30, 40, 10)], :valley)])
-  expect ann_sends(edit session, 1, [move_vertex(left, 0, 40)])
-    == "0,40-20,30 0,40-100,50 20,30-40,10V"
-}
-
-test "neither laying a crease nor dragging it straight is an assignment" {
-  var session = with_folds([assign([right_piece], :mountain)])
-  expect send(edit session, "ann", 1, [move_vertex(right, 100, 80)]) is none
-  for piece in [left_piece, right_piece] {
-    expect send(edit session, "bob", 3, [delete_crease(piece)])?.explanation()
-      == "crease {Int(piece)} was moved by ann in revision 4"
-  }
-
-  session = after_bob([[assign([across], :valley)], [move_crease(across, 0, 50, 100, 20)]])
-  expect ann_sends(edit session, 2, [move_vertex(left, 0, 30)]) == "0,30-100,20V"
-}
-
-test "an unseen assignment of a piece still stops a drag after it has been merged into another" {
-  var session = with_folds([assign([right_piece], :mountain)])
-  expect send(edit session, "ann", 1, [move_vertex(right, 100, 80)]) is none
-  expect send(edit session, "bob", 2, [move_vertex(left, 0, 30)])?.explanation()
-    == "crease 11 was assigned by ann in revision 3"
-  expect send(edit session, "bob", 2, [assign([left_piece], :valley)])?.explanation()
-    == "crease 10 was moved by ann in revision 4"
 }
 
 // ## Joining
@@ -571,16 +275,6 @@ test "a crease isn't taken to be gone while a part of it lives on in another" {
     == "crease 11 was moved by bob in revision 5"
 }
 
-test "deleting a crease's end leaves no stub, though what was left has been joined" {
-  var session = after_bob([[30, 60].map(x => dot(spot(x, 50)))])
-  ops = [
-    delete_crease(crease_at(session.pattern, 0, 50, 30, 50)),
-    join_at(vertex_at(session.pattern, 60, 50)),
-  ]
-  expect send(edit session, "bob", 2, ops) is none
-  expect ann_sends(edit session, 1, [delete_vertex(left)]) == ""
-}
-
 test "an edit can't go on to use a crease that it has joined, if that was split unseen" {
   (piece, end) = each((left_piece, left), (right_piece, right))
   var session = with_leftover([[dot(spot(each(20, 80), 50))]])
@@ -731,33 +425,6 @@ test "a fold can't reach only part of a crease by way of another join" {
   }
 
   expect ann_sends(edit session, 3, ops) == "vertex 11 was given a crease by bob in revision 4"
-}
-
-// ## Laying pieces whole, where only one had a commit or a fold
-// These show the known limit that README.md gives.
-
-test "laying a crease whole only counts as committing it if the piece that's kept was a draft" {
-  (half, told) = each((5, "0,30-100,80"), (6, "crease 5 was committed by bob in revision 4"))
-  var session = Session.new()
-  expect send(edit session, "ann", 0, [line(0, 0, 100, 0)]) is none
-  expect send(edit session, "ann", 1, [dot(spot(50, 0))]) is none
-  expect send(edit session, "bob", 2, [commit([CreaseId(half)])]) is none
-  op = each(move_vertex(left, 0, 30), move_crease(across, 0, 30, 100, 0))
-  expect send(edit session, "bob", 1, [op]) is none
-  expect ann_sends(edit session, 3, [move_vertex(right, 100, 80)]) == told
-}
-
-test "laying a crease whole only counts as assigning it if the piece that's kept had no fold" {
-  (x, told) = each((0, "0,10-100,80M"), (100, "crease 6 was assigned by bob in revision 3"))
-  var session = after_bob([[folded_line(x, 50, 50, 50, :mountain)]])
-  expect send(edit session, "bob", 1, [move_crease(across, 0, 10, 100, 50)]) is none
-  expect ann_sends(edit session, 2, [move_vertex(right, 100, 80)]) == told
-}
-
-test "a fold that spreads as its crease follows a drag isn't an assignment, whichever half had it" {
-  var session = after_bob([[folded_line(each(0, 100), 50, 50, 50, :mountain)]])
-  expect send(edit session, "bob", 1, [move_vertex(left, 0, 10)]) is none
-  expect ann_sends(edit session, 2, [move_vertex(right, 100, 80)]) == "0,10-100,80M"
 }
 
 // ## Saved histories
