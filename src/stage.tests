@@ -1,6 +1,9 @@
 // The sheet that most tests of rebasing and joining start from, and ways to race on it.
 import ./editor { Op }
-import ./helpers { delete_crease, line, picture, send, send_fresh }
+import ./helpers {
+  assign, commit, delete_crease, delete_vertex, dot, line, move_crease, picture, send, send_fresh,
+  spot,
+}
 import ./ids { CreaseId, VertexId }
 import ./session { Session }
 
@@ -54,4 +57,27 @@ pub fn clear_upright() -> List<Op> { [8, 9].map(id => delete_crease(CreaseId(id)
 // Bob has cut the crease and deleted his guide, which is revision 3, and then made these edits.
 pub fn with_leftover(edits: [List<Op>] = []) -> Session {
   after_bob([[upright()], clear_upright()] + edits)
+}
+
+// Each way to name the piece, or to take it with its end.
+pub fn uses_of(piece: CreaseId, end: VertexId) -> List<Op> {
+  [
+    delete_crease(piece),
+    move_crease(piece, 0, 10, 100, 10),
+    commit([piece]),
+    assign([piece], :valley),
+    delete_vertex(end),
+  ]
+}
+
+// ## Along the sheet's edge
+
+// The crease lies along the sheet's edge, where a piece can be committed by itself. It's cut at
+// these vertices, from 4 on, and Ann commits these pieces in revision 3.
+pub fn on_the_edge(cuts: [Int], pieces: [Int]) -> Session {
+  var session = Session.new()
+  expect send(edit session, "ann", 0, [line(0, 0, 100, 0)]) is none
+  expect send(edit session, "ann", 1, cuts.map(x => dot(spot(x, 0)))) is none
+  expect send(edit session, "ann", 2, [commit(pieces.map(id => CreaseId(id)))]) is none
+  session
 }

@@ -5,9 +5,9 @@ import ../helpers {
   picture, send, spot, vertex_at,
 }
 import ../ids { CreaseId }
+import ../problem { Place }
 import ../session { Session }
 import ../stage { across, after_bob, ann_sends, left, left_piece, right, right_piece, upright }
-import ../problem
 
 // Bob has cut the crease, and Ann has made this edit of its pieces as revision 3.
 fn with_folds(ops: [Op]) -> Session {
@@ -42,7 +42,7 @@ test "pieces that are laid as one take the mountain or valley that any of them h
 test "a mountain and a valley can't be laid as one, unless the edit has assigned them anew" {
   op = each(move_vertex(right, 100, 80), move_crease(across, 60, 0, 60, 100))
   var session = with_folds([assign([left_piece], :mountain), assign([right_piece], :valley)])
-  expect send(edit session, "ann", 1, [op]) == :mixed_folds(problem.Place { at: spot(75, 50) })
+  expect send(edit session, "ann", 1, [op]) == :mixed_folds(Place { at: spot(75, 50) })
   expect send(edit session, "ann", 1, [assign([across], :valley), op]) is none
   expect not picture(session.pattern).contains("M")
 }
