@@ -1,6 +1,9 @@
 // Three designers make random edits from stale copies, and each rule is checked after every one.
 // The checks are slow and plain, and use nothing of the server's geometry or its indexes.
+import codec
+import json
 import random
+import sha256
 import ./client { distance, do_cross, Line, Mark, Replica, squared_distance, turn }
 import ./editor { AddCrease, Anchor, MoveCrease, MoveVertex, Op }
 import ./expected { Expected, Stroke }
@@ -695,7 +698,7 @@ fn Game.expect_deleted(self, conflict: Conflict) {
     })
 }
 
-fn play(take designer: Designer, rounds: Int, edit tally: Tally) {
+fn play(take designer: Designer, rounds: Int, edit tally: Tally) -> Game {
   var game = Game { is_exact: designer.jitter == 0 }
   for _ in 0..rounds {
     // Someone who does most of the reworking is seldom stopped by a conflict.
@@ -714,6 +717,8 @@ fn play(take designer: Designer, rounds: Int, edit tally: Tally) {
     expect game.session.submit(sender, earlier) == first_answer
     expect_same(game.replicas[game.latest()], game.session)
   }
+
+  game
 }
 
 // One designer splits, commits and drags a crease from older and newer bases, which keeps merging
@@ -866,14 +871,14 @@ fn designer(style: Style, seed: u32, has_folds: Bool = false) -> Designer {
 test "every rule holds after any edits" (style: Style, seed: u32) {
   set_time_limit(120s)
   var tally = Tally {}
-  play(designer(style, seed), 20, edit tally)
+  _ = play(designer(style, seed), 20, edit tally)
 }
 
 test "every rule holds through long sessions, which have conflicts and folded vertices" {
   set_time_limit(120s)
   var tally = Tally {}
   for style in Style.all {
-    for seed in 0..3 { play(designer(style, u32(seed)), 80, edit tally) }
+    for seed in 0..3 { _ = play(designer(style, u32(seed)), 80, edit tally) }
   }
 
   expect tally.accepted > 200 and tally.conflicts > 10 and tally.folded_vertices > 100
@@ -883,7 +888,7 @@ test "every rule holds through long sessions, which have conflicts and folded ve
 test "every rule holds through many short sessions, which are full of races" {
   set_time_limit(120s)
   var tally = Tally {}
-  for seed in 0..400 { play(designer(:exact, u32(seed)), 10, edit tally) }
+  for seed in 0..400 { _ = play(designer(:exact, u32(seed)), 10, edit tally) }
   expect tally.accepted > 2000 and tally.conflicts > 200 and tally.straight_joints > 100
   expect tally.accepted_stale > 1500
 }
@@ -891,7 +896,7 @@ test "every rule holds through many short sessions, which are full of races" {
 test "every rule holds while someone reworks a few creases from older and newer bases" {
   set_time_limit(120s)
   var tally = Tally {}
-  for seed in 0..300 { play(designer(:reworked, u32(seed)), 16, edit tally) }
+  for seed in 0..300 { _ = play(designer(:reworked, u32(seed)), 16, edit tally) }
   expect tally.straight_after_later_base > 100
 }
 
@@ -900,37 +905,6 @@ test "every rule holds for every stale edit of a crease that has been split and 
   var tally = Tally {}
   game = play_alone(u32(each(0..150)), 6, edit tally)
   for author in ["owner", "guest"] { try_every_stale_edit(game, author, edit tally) }
-}
-
-test "every rule holds in the rare sessions that long searches have found" {
-  (seed, rounds) = each(
-    (104_876, 24),  // A crossing would pinch two creases into one.
-    (408_016, 9),   // An edit deletes part of a crease, and then lays it.
-    (301_583, 18),  // A drag joins one crease to part of another.
-    (427_194, 9),   // A crease is merged twice, and then dragged at an end that it used to have.
-    (510_197, 12),  // So is this one.
-    (808_031, 15),  // A vertex lands on a bent crease that used to end at it.
-  )
-  var tally = Tally {}
-  play(designer(:reworked, u32(seed)), rounds, edit tally)
-}
-
-// In each, a drag has joined a crease to part of another, or to one that had been worked on.
-test "every rule holds for every stale edit of the rare merges that long searches have found" {
-  set_time_limit(120s)
-  var tally = Tally {}
-  (seed, rounds) = each(
-    (1324, 14),
-    (1725, 14),
-    (2100, 14),
-    (3314, 14),
-    (3502, 14),
-    (5324, 16),
-    (6496, 16),
-    (8943, 16),
-  )
-  game = play_alone(u32(seed), rounds, edit tally)
-  try_every_stale_edit(game, each("owner", "guest"), edit tally)
 }
 
 test "every rule holds for every stale edit after any merges" (seed: u32, is_owner: Bool) {
@@ -959,7 +933,7 @@ test "every rule holds for every stale edit after any work of two" (seed: u32, i
 test "every rule holds after any edits with folds" (style: Style, seed: u32) {
   set_time_limit(120s)
   var tally = Tally {}
-  play(designer(style, seed, has_folds: true), 20, edit tally)
+  _ = play(designer(style, seed, has_folds: true), 20, edit tally)
 }
 
 test "every rule holds through many short sessions, which race over folds" {
@@ -967,7 +941,7 @@ test "every rule holds through many short sessions, which race over folds" {
   var tally = Tally {}
   style = each(Style.exact, Style.reworked)
   for seed in 0..300 {
-    play(designer(style, u32(seed), has_folds: true), 12, edit tally)
+    _ = play(designer(style, u32(seed), has_folds: true), 12, edit tally)
   }
 
   expect tally.accepted > 1500 and tally.assigned_conflicts > 50 and tally.mixed_folds > 0
@@ -1008,22 +982,12 @@ test "every rule holds for every stale edit after any work with folds" (
   try_every_stale_edit(game, if is_owner { "owner" } else { "guest" }, edit tally)
 }
 
-test "every rule holds where a mountain runs all but along an unassigned crease" {
-  var tally = Tally {}
-  play(designer(:reworked, 2227, has_folds: true), 14, edit tally)
-}
-
-test "every rule holds where a later drag once hid the one that bent a crease" {
-  var tally = Tally {}
-  try_every_stale_edit(play_alone(2462, 16, edit tally, has_folds: true), "guest", edit tally)
-}
-
 // ## With joins
 
 test "every rule holds after any edits with joins" (style: Style, seed: u32, has_folds: Bool) {
   set_time_limit(120s)
   var tally = Tally {}
-  play(Designer { ..designer(style, seed, has_folds), has_joins: true }, 20, edit tally)
+  _ = play(Designer { ..designer(style, seed, has_folds), has_joins: true }, 20, edit tally)
 }
 
 test "every rule holds through many short sessions, which race over joins" {
@@ -1086,27 +1050,6 @@ test "joins leave each crease that their author saw with one fold, and all commi
   }
 }
 
-test "every rule holds for every stale edit of the rare joins that long searches have found" {
-  set_time_limit(120s)
-  var tally = Tally {}
-  for seed in [780, 15_488, 38_650, 393_262, 96_429_122] {
-    _ = play_tidying(u32(seed), 14, edit tally)
-  }
-
-  for (seed, author) in [
-    (5, "guest"),
-    (961_577_127, "owner"),
-    (2_095_213_144, "owner"),
-    (2_333_018_289, "guest"),
-    (3_873_942_323, "guest"),
-    (633_782_290, "owner"),
-    (1539, "guest"),
-    (2061, "owner"),
-  ] {
-    try_every_stale_edit(play_tidying(u32(seed), 8, edit tally), author, edit tally)
-  }
-}
-
 test "every rule holds for every stale edit after any joins" (seed: u32, is_owner: Bool) {
   set_time_limit(120s)
   var tally = Tally {}
@@ -1157,4 +1100,78 @@ test "news that's read in steps gives every stale edit the same answer and chang
 test "news that's read in steps agrees after any work" (seed: u32, is_owner: Bool) {
   set_time_limit(120s)
   expect_kept_news_to_agree(seed, if is_owner { "owner" } else { "guest" })
+}
+
+// ## Rare sessions that long searches have found
+// A seed only plays its session while the generators draw their numbers in the same order. So each
+// is kept with a fingerprint of its edits.
+
+fn fingerprint(game: Game) -> Text {
+  edits = game.sent.map(((author, sent, _)) => "{author} {sent.base} {json.encode(sent.ops)}")
+  copy codec.hex(sha256.sha256(edits.join("\n"))).first_bytes(6)
+}
+
+test "every rule holds in the rare sessions of free editing" {
+  (seed, rounds, has_folds, known) = each(
+    (104_876, 24, false, "773171"),  // A crossing would pinch two creases into one.
+    (408_016, 9, false, "c4b80e"),   // An edit deletes part of a crease, and then lays it.
+    (301_583, 18, false, "1f4dd4"),  // A drag merges one crease with part of another.
+    // A crease is merged twice, and dragged at an end that it once had.
+    (427_194, 9, false, "22c1bd"),
+    (510_197, 12, false, "2ae0e4"),  // So is this one.
+    (808_031, 15, false, "765b76"),  // A vertex lands on a bent crease that used to end at it.
+    (2227, 14, true, "8df7b6"),      // A mountain runs all but along an unassigned crease.
+  )
+  var tally = Tally {}
+  expect fingerprint(play(designer(:reworked, u32(seed), has_folds), rounds, edit tally)) == known
+}
+
+// In each, a drag has merged a crease with part of another, or with one that had been worked on.
+test "every rule holds for every stale edit of the rare merges" {
+  set_time_limit(120s)
+  (seed, rounds, has_folds, known) = each(
+    (1324, 14, false, "87306f"),
+    (1725, 14, false, "10a948"),
+    (2100, 14, false, "325818"),
+    (3314, 14, false, "781c0f"),
+    (3502, 14, false, "65b955"),
+    (5324, 16, false, "cfb40e"),
+    (6496, 16, false, "21c43c"),
+    (8943, 16, false, "003458"),
+    (2462, 16, true, "2baf26"),  // A later drag once hid the one that bent a crease.
+  )
+  var tally = Tally {}
+  game = play_alone(u32(seed), rounds, edit tally, has_folds)
+  expect fingerprint(game) == known
+  try_every_stale_edit(game, each("owner", "guest"), edit tally)
+}
+
+test "every rule holds in the rare sessions of joining" {
+  (seed, known) = each(
+    (780, "7489bf"),
+    (15_488, "f1d174"),
+    (38_650, "a8457b"),
+    (393_262, "307f55"),
+    (96_429_122, "a89716"),
+  )
+  var tally = Tally {}
+  expect fingerprint(play_tidying(u32(seed), 14, edit tally)) == known
+}
+
+test "every rule holds for every stale edit of the rare joins" {
+  set_time_limit(120s)
+  (seed, author, known) = each(
+    (5, "guest", "b75517"),
+    (961_577_127, "owner", "f02cc0"),
+    (2_095_213_144, "owner", "791a52"),
+    (2_333_018_289, "guest", "265a8c"),
+    (3_873_942_323, "guest", "0c5715"),
+    (633_782_290, "owner", "9d51fa"),
+    (1539, "guest", "bfb7a3"),
+    (2061, "owner", "ad4a70"),
+  )
+  var tally = Tally {}
+  game = play_tidying(u32(seed), 8, edit tally)
+  expect fingerprint(game) == known
+  try_every_stale_edit(game, author, edit tally)
 }
