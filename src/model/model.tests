@@ -1,410 +1,25 @@
 // Three designers make random edits from stale copies, and each rule is checked after every one.
-// The checks are slow and plain, and use nothing of the server's geometry or its indexes.
 import codec
 import json
 import random
 import sha256
-import ./client { distance, do_cross, Line, Mark, Replica, squared_distance, turn }
-import ./editor { AddCrease, Anchor, MoveCrease, MoveVertex, Op }
-import ./expected { Expected, Stroke }
-import ./geometry { Coordinate, Point }
-import ./helpers { assign, commit, delete_crease, delete_vertex, dot, join_at, line_between }
-import ./ids { CreaseId, VertexId }
-import ./news { News }
-import ./pattern { Change, Fold }
-import ./problem { Conflict, Problem }
-import ./session { Edit, Session }
-
-// ## The rules
-
-fn expect_same(replica: Replica, session: Session) {
-  pattern = session.pattern
-  expect pattern.vertices.size() == replica.dots.size
-    and pattern.creases.size() == replica.lines.size
-  for id, found in replica.dots { expect pattern.vertices.get(id) == found.at }
-  for id, line in replica.lines {
-    crease = pattern.crease(id)
-    expect (crease.from.vertex, crease.to.vertex, crease.is_committed, crease.fold)
-      == (line.from, line.to, line.is_committed, line.fold)
-    expect (crease.from.at, crease.to.at) == (replica.dots[line.from].at, replica.dots[line.to].at)
-  }
+import ../editor { AddCrease, Anchor, MoveCrease, MoveVertex, Op }
+import ../geometry { Coordinate, Point }
+import ../helpers {
+  assign, commit, commit_all, delete_crease, delete_vertex, dot, join_at, line, line_between,
+  move_crease, spot,
 }
-
-// A conflict tells of something that was really done to the crease.
-fn expect_true(conflict: Conflict, replica: Replica) {
-  :crease(id) = conflict.item else return
-  stroke = (replica.lines.get(id) else replica.past[id]).stroke()
-  mark = Mark { author: conflict.author, revision: conflict.revision, event: conflict.event }
-  expect (replica.lines.values() + replica.past.values()).any(
-    line => line.lineage.has(stroke)
-      and (line.marks.has(mark) or line.joins.any(it => it.mark == mark))
-  )
-}
-
-fn expect_creases_only_meet_at_vertices(replica: Replica) {
-  points = replica.dots.values().map(found => found.at)
-  for i, point in points {
-    expect points[..i].all(other => distance(point, other) > 100.0)
-  }
-
-  ends = replica.lines.values().map(line => (replica.dots[line.from].at, replica.dots[line.to].at))
-  for i, (a, b) in ends {
-    expect a != b
-    for (c, d) in ends[..i] {
-      expect (a, b) != (c, d) and (a, b) != (d, c)
-      expect not do_cross(a, b, c, d)
-    }
-
-    for point in points {
-      // A point is between the ends if it sees them at an obtuse angle.
-      is_between = squared_distance(point, a) + squared_distance(point, b) < squared_distance(a, b)
-      if is_between { expect F64(turn(a, b, point).abs()) / distance(a, b) > 99.0 }
-    }
-  }
-}
-
-// A split can be off the line by the snap distance, and so can its neighbours.
-fn Replica.is_straight(self, from: VertexId, joint: VertexId, to: VertexId) -> Bool {
-  (a, b) = (@dots[from].at, @dots[to].at)
-  F64(turn(a, b, @dots[joint].at).abs()) / distance(a, b) < 1000.0
-}
-
-// Returns the vertices that pieces of the crease lead to from this one.
-fn Replica.next_along(self, crease: CreaseId, vertex: VertexId) -> List<VertexId> {
-  pieces = @lines_at(vertex).map(id => @lines[id]).filter(line => line.lineage.has(crease))
-  pieces.map(line => line.far_end(vertex))
-}
-
-// Returns the vertices along each part of the crease that leaves this one, for as far as it's
-// straight.
-fn Replica.straight_parts(self, crease: CreaseId, vertex: VertexId) -> List<List<VertexId>> {
-  @next_along(crease, vertex).map(second => {
-    var part: List<VertexId> = [vertex, second]
-    loop {
-      [behind, joint] = part.last_items(2) else never
-      ahead = @next_along(crease, joint)
-      part.push(
-        ahead.first_where(next => not part.has(next) and @is_straight(behind, joint, next))
-          else break
-      )
-    }
-
-    part
-  })
-}
-
-// An accepted edit, as the rule about bends sees it.
-type Drag {
-  vertices: List<VertexId>,
-  has_seen_more: Bool,
-  seen: read Replica,
-  before: read Replica,
-}
-
-// Each line that the author saw at a dragged vertex runs straight from there, through however many
-// pieces, to its end or to another dragged vertex. An author who has worked from a later base may
-// have bent it on purpose, but the drag adds no bend to theirs.
-fn expect_straight(drag: Drag, after: Replica, edit tally: Tally) {
-  for vertex in drag.vertices {
-    for crease in drag.seen.lines_at(vertex) {
-      // One that had left the vertex isn't dragged, even if the vertex lands on it.
-      if drag.before.next_along(crease, vertex).is_empty() { continue }
-
-      were_straight =
-        drag.before.straight_parts(crease, vertex).flat_map(part => part[..part.size - 1])
-      for part in after.straight_parts(crease, vertex) {
-        end = part[part.size - 1]
-        is_bent = after.next_along(crease, end).any(next => not part.has(next))
-        expect not is_bent
-          or drag.vertices.has(end)
-          or (drag.has_seen_more and not were_straight.has(end))
-
-        tally.straight_joints += part.size - 2
-        if drag.has_seen_more { tally.straight_after_later_base += part.size - 2 }
-      }
-    }
-  }
-}
-
-// No line that the author saw is dragged, if someone has drawn over it since.
-fn expect_none_drawn_over(drag: Drag, author: Str, base: Int) {
-  for id in drag.vertices.flat_map(vertex => drag.before.lines_at(vertex)) {
-    line = drag.before.lines[id]
-    if not line.lineage.any(crease => drag.seen.lines.has(crease)) { continue }
-    for mark in line.marks.filter(it => it.event is :redrawn) {
-      expect mark.revision <= base or mark.author == author
-    }
-  }
-}
-
-// A drag that others had already made leaves each line that its author saw at the vertex straight,
-// unless something else has moved it.
-fn expect_not_bent_by_others(move: MoveVertex, drag: Drag, author: Str, base: Int) {
-  MoveVertex { vertex, to } = move
-  found = drag.before.dots[vertex]
-  if found.at != to { return }
-  for crease in drag.seen.lines_at(vertex) {
-    lines = drag.before.lines.values().filter(line => line.lineage.has(crease))
-    moves =
-      lines.flat_map(line => line.marks).filter(it => it.event is :moved and it.revision > base)
-    if moves.any(mark => mark.author == author or not found.marks.has(mark)) { continue }
-    for part in drag.before.straight_parts(crease, vertex) {
-      expect drag.before.next_along(crease, part[part.size - 1]).all(next => part.has(next))
-    }
-  }
-}
-
-// Nothing is left of a line that the author saw at a deleted vertex, unless it has been laid since.
-fn expect_no_stub(vertex: VertexId, seen: Replica, after: Replica, base: Int) {
-  for crease in seen.lines_at(vertex) {
-    family = (after.lines.values() + after.past.values()).filter(line => line.lineage.has(crease))
-    was_laid = family.any(line => {
-      line.layings.any(it => it.revision > base)
-        or line.mergers.any(it => it.mark.revision > base)
-        or line.joins.any(
-          it => it.mark.revision > base and not it.lineages.all(ids => ids.has(crease))
-        )
-    })
-
-    expect was_laid or after.lines.all((_, line) => not line.lineage.has(crease))
-  }
-}
-
-fn is_inside(at: Point) -> Bool { [at.x, at.y].all(it => 0 < it < 1_000_000_000) }
-
-fn bearing(from: Point, to: Point) -> F64 {
-  F64(to.x - from.x).atan2(F64(to.y - from.y)).to_degrees()
-}
-
-// Returns how far apart the alternating sums of the angles between these bearings are.
-fn gap(take bearings: List<F64>) -> F64 {
-  bearings.sort_by(each => each)
-  var sums = [0.0, 0.0]
-  for i, each in bearings {
-    sums[i % 2] += (bearings.get(i + 1) else bearings[0] + 360.0) - each
-  }
-
-  (sums[0] - sums[1]).abs()
-}
-
-// Whether the ticket's rule on numbers allows these folds at a vertex.
-fn has_fair_counts(folds: [Fold]) -> Bool {
-  [mountains, valleys] =
-    [Fold.mountain, Fold.valley].map(fold => folds.count(it => it == fold)) else never
-  2 * max(mountains, valleys) <= folds.size + 2
-    and (folds.is_empty() or folds.has(:unassigned) or (mountains - valleys).abs() == 2)
-}
-
-// Whether creases with these bearings and folds would make the paper pass through itself.
-fn collides(rays: [(F64, Fold)], tolerance: F64 = 0.01) -> Bool {
-  if rays.any(ray => ray.1 is :unassigned) { return false }
-  sorted = rays.sorted_by(ray => ray.0)
-  var folds = sorted.map(ray => ray.1)
-  var gaps =
-    List.filled_by(rays.size, i => (sorted.get(i + 1)?.0 else sorted[0].0 + 360.0) - sorted[i].0)
-  var turns = 0
-  while folds.size > 2 and turns < folds.size {
-    if folds[1] != folds[2] and gaps[1] <= min(gaps[0], gaps[2]) + tolerance {
-      gaps = [gaps[0] + gaps[2] - gaps[1]] + gaps[3..]
-      folds.remove_range(1, 3)
-      turns = 0
-    } else {
-      gaps = gaps[1..] + gaps[..1]
-      folds = folds[1..] + folds[..1]
-      turns += 1
-    }
-  }
-
-  folds.size > 2
-}
-
-// Returns how many vertices inside the sheet have committed creases.
-fn expect_flat(replica: Replica) -> Int {
-  var checked = 0
-  for id, centre in replica.dots {
-    if not is_inside(centre.at) { continue }
-    var rays = List<(F64, Fold)>(), tolerance = 0.010_001
-    for _, line in replica.lines {
-      if not line.is_committed or (line.from != id and line.to != id) { continue }
-      far = replica.dots[if line.from == id { line.to } else { line.from }].at
-      rays.push((bearing(centre.at, far), line.fold))
-
-      // A client only sees pieces, and each split may have turned one by rounding both its ends.
-      tolerance += F64(2 * line.lineage.size - 1) * 162.0 / distance(centre.at, far)
-    }
-
-    expect has_fair_counts(rays.map(ray => ray.1)) and not collides(rays, tolerance)
-    bearings = rays.map(ray => ray.0)
-    expect bearings.size % 2 == 0 and gap(bearings) < tolerance
-    if not bearings.is_empty() { checked += 1 }
-  }
-
-  checked
-}
-
-// ## What each edit should do
-
-// Whether the point is on the stroke, or would be but for the bends that splitting leaves.
-fn Expected.is_on(self, stroke: Stroke, point: Point, slack: F64 = 1000.0) -> Bool {
-  (a, b) = (@dots[stroke.from], @dots[stroke.to])
-  length = distance(a, b)
-  F64(turn(a, b, point).abs()) <= slack * length
-    and max(distance(a, point), distance(b, point)) <= length + slack
-}
-
-// The pattern is the expected one with its strokes split, and has nothing else.
-fn expect_drawn(should: Expected, replica: Replica) {
-  places = Map.of(replica.dots.keys(), id => (replica.dots[id].at, id))
-  for id, at in should.dots {
-    expect places.get(at) is some(found) and (found == id or Int(id) > 1_000_000)
-  }
-
-  var unexplained = Set.of(replica.lines.keys()), changed = List<Stroke>()
-  for id, stroke in should.strokes {
-    if replica.lines.get(id) is some(line)
-        and (line.from, line.to, line.is_committed)
-          == (stroke.from, stroke.to, stroke.is_committed) {
-      unexplained.swap_remove(id)
-      continue
-    }
-
-    // What's drawn over a committed crease adds nothing, so a new stroke may run along one.
-    changed.push(stroke)
-    along = replica.lines.keys().filter(piece => {
-      line = replica.lines[piece]
-      (line.is_committed == stroke.is_committed or stroke.is_new)
-        and [line.from, line.to].all(end => should.is_on(stroke, replica.dots[end].at))
-    })
-
-    for piece in along {
-      if replica.lines[piece].is_committed == stroke.is_committed { unexplained.swap_remove(piece) }
-    }
-
-    expect replica.connects(along, places[should.dots[stroke.from]], places[should.dots[stroke.to]])
-  }
-
-  expect unexplained.is_empty()
-  placed = Set.of(should.dots.values())
-  for at, _ in places {
-    expect placed.has(at) or changed.count(stroke => should.is_on(stroke, at)) >= 2
-  }
-}
-
-// Each line keeps the mountain or valley of the stroke that it's a piece of, and otherwise has that
-// of any new stroke that covers it. Only on an exact grid is it certain which ones do.
-fn expect_folds(should: Expected, replica: Replica, is_exact: Bool) {
-  drawn = should.strokes.values().filter(stroke => stroke.is_new)
-  for _, line in replica.lines {
-    ends = [line.from, line.to].map(end => replica.dots[end].at)
-    kept = line.lineage.filter_map(id => should.strokes.get(should.laid_as.get(id) else id)?.fold)
-    near = drawn.filter(stroke => ends.all(end => should.is_on(stroke, end)))
-    expect kept.has(line.fold) or near.any(stroke => stroke.fold == line.fold)
-
-    over =
-      near.filter(stroke => is_exact and ends.all(end => should.is_on(stroke, end, slack: 5.0)))
-    expect (kept + over.map(it => it.fold)).all(fold => fold == line.fold or fold is :unassigned)
-  }
-}
-
-fn Replica.connects(self, lines: [CreaseId], from: VertexId, to: VertexId) -> Bool {
-  var reached: List<VertexId> = [from], done = 0
-  while reached.get(done) is some(vertex) {
-    for id in lines {
-      if @lines[id].ends_at(vertex) { reached.push_unique(@lines[id].far_end(vertex)) }
-    }
-
-    done += 1
-  }
-
-  reached.has(to)
-}
-
-// Whether the expected pattern really has this problem. Where things are about as far apart as the
-// snap distance, splitting can also cause one, so this is only asked of an exact grid.
-fn Expected.has(self, problem: Problem) -> Bool {
-  match problem {
-    :too_close(place) => @dots.count((_, at) => distance(at, place.at) <= 100.0) > 1
-    :overlap(place) => {
-      existing = @strokes.values().filter(stroke => not stroke.is_new and @is_on(stroke, place.at))
-
-      // A crossing adds a vertex, which can pinch two creases that leave at a very fine angle.
-      vertices = @dots.values() + existing.flat_map(stroke => @crossings(stroke))
-      vertices.any(at => at != place.at and existing.count(stroke => @is_on(stroke, at)) > 1)
-    }
-    :odd_creases(odd) =>
-      is_inside(odd.at) and @bearings(odd.at).size == odd.count and odd.count % 2 == 1
-    :unequal_angles(unequal) => is_inside(unequal.at) and gap(@bearings(unequal.at)) > 0.009
-    :wrong_fold_count(wrong) => {
-      folds = @rays(wrong.at).map(ray => ray.1)
-      is_inside(wrong.at)
-        and not has_fair_counts(folds)
-        and wrong.mountains == folds.count(it => it is :mountain)
-        and wrong.valleys == folds.count(it => it is :valley)
-    }
-    :paper_collides(collision) => {
-      rays = @rays(collision.at)
-      is_inside(collision.at) and has_fair_counts(rays.map(ray => ray.1)) and collides(rays)
-    }
-    :mixed_folds(place) => {
-      there = @strokes.values().filter(stroke => @is_on(stroke, place.at))
-      there.any(
-        drawn => drawn.is_new and there.any(under => {
-          [drawn.fold, under.fold].has(:mountain) and [drawn.fold, under.fold].has(:valley)
-        })
-      )
-    }
-    else => false
-  }
-}
-
-// Returns where other strokes cross this one.
-fn Expected.crossings(self, stroke: Stroke) -> List<Point> {
-  (a, b) = (@dots[stroke.from], @dots[stroke.to])
-  @strokes.filter_map((_, other) => {
-    (c, d) = (@dots[other.from], @dots[other.to])
-    if not do_cross(a, b, c, d) { return none }
-    part = F64(turn(c, d, a)) / (F64(turn(c, d, a)) - F64(turn(c, d, b)))
-    [x, y] = [(a.x, b.x), (a.y, b.y)].map(((from, to)) => {
-      (F64(from) + part * F64(to - from)).round().to_int_clamped(0, 1_000_000_000)
-    }) else never
-
-    Point { x, y }
-  })
-}
-
-// Returns the directions in which committed strokes leave the point.
-fn Expected.bearings(self, at: Point) -> List<F64> { @rays(at).map(ray => ray.0) }
-
-// The same, with their folds. An unassigned one has that of any line that's drawn over it there.
-fn Expected.rays(self, at: Point) -> List<(F64, Fold)> {
-  leaving = @strokes.values().filter(stroke => @is_on(stroke, at)).flat_map(stroke => {
-    [@dots[stroke.from], @dots[stroke.to]]
-      .filter(end => end != at)
-      .map(end => (bearing(at, end), stroke))
-  })
-
-  leaving.filter(it => it.1.is_committed).map(((way, _)) => {
-    along = leaving.filter(it => (it.0 - way).to_radians().cos() > 0.999_999_999)
-    (way, along.map(it => it.1.fold).first_where(fold => fold is not :unassigned) else :unassigned)
-  })
-}
-
-fn expect_fair(problem: Problem, should: Expected, before: Replica, is_exact: Bool) {
-  if problem is :conflict(conflict) and should.excuses.has(conflict) { return }
-  if not should.conflicts.is_empty() {
-    expect problem is :conflict(conflict) and should.conflicts.has(conflict)
-  } else if should.mistake is some(:unknown(_)) {
-    expect problem is :unknown(_)
-  } else if not should.mixed.is_empty() {
-    expect problem is :mixed_folds(place)
-      and should.mixed.any(id => { before.middle(before.lines[id]) == place.at })
-  } else if should.mistake is some(mistake) {
-    expect problem == mistake
-  } else {
-    expect problem is :too_close(_) | :overlap(_) | :odd_creases(_) | :unequal_angles(_)
-      or problem is :mixed_folds(_) | :wrong_fold_count(_) | :paper_collides(_)
-    expect should.has(problem) or not is_exact
-  }
+import ../ids { CreaseId, VertexId }
+import ../news { News }
+import ../pattern { Change, Fold }
+import ../problem { Conflict }
+import ../session { Edit, Session }
+import ./client { Line, Mark, Replica }
+import ./expected
+import ./outcome { expect_drawn, expect_fair, expect_folds, expect_true }
+import ./rules {
+  Drag, expect_creases_only_meet_at_vertices, expect_flat, expect_no_stub, expect_none_drawn_over,
+  expect_not_bent_by_others, expect_same, expect_straight,
 }
 
 // ## Random edits
@@ -528,11 +143,6 @@ fn Designer.meddle(edit self, seen: Replica) -> Op {
   }
 }
 
-fn Replica.middle(self, line: Line) -> Point {
-  (a, b) = (@dots[line.from].at, @dots[line.to].at)
-  Point { x: (a.x + b.x) / 2, y: (a.y + b.y) / 2 }
-}
-
 // Drags an end of the line. One that's on the sheet's edge stays there, so it still folds flat.
 fn Designer.slide(edit self, seen: Replica, line: Line) -> Op {
   vertex = if @rng.below(2) == 0 { line.from } else { line.to }
@@ -620,7 +230,9 @@ fn Game.send(edit self, author: Str, base: Int, ops: List<Op>, edit tally: Tally
         before: @replicas[latest],
       }
 
-      expect_straight(drag, replica, edit tally)
+      joints = expect_straight(drag, replica)
+      tally.straight_joints += joints
+      if drag.has_seen_more { tally.straight_after_later_base += joints }
       expect_none_drawn_over(drag, author, base)
       for op in ops {
         if op is :move_vertex(move) { expect_not_bent_by_others(move, drag, author, base) }
@@ -725,8 +337,8 @@ fn play(take designer: Designer, rounds: Int, edit tally: Tally) -> Game {
 // its pieces. It starts along the sheet's edge, where a piece can be committed by itself.
 fn play_alone(seed: u32, rounds: Int, edit tally: Tally, has_folds: Bool = false) -> Game {
   var game = Game { is_exact: true, has_folds }, owner = designer(:reworked, seed, has_folds)
-  game.send("owner", 0, [helpers.line(0, 0, 100, 0)], edit tally)
-  game.send("owner", 1, [dot(helpers.spot(50, 0))], edit tally)
+  game.send("owner", 0, [line(0, 0, 100, 0)], edit tally)
+  game.send("owner", 1, [dot(spot(50, 0))], edit tally)
   for _ in 0..rounds {
     base = if owner.rng.below(3) == 0 { 1 + owner.rng.below(game.latest()) } else { game.latest() }
     seen = game.replicas[base]
@@ -747,7 +359,7 @@ fn play_alone(seed: u32, rounds: Int, edit tally: Tally, has_folds: Bool = false
 // Two designers do everything that can be done to one crease, mostly from the latest base.
 fn play_together(seed: u32, rounds: Int, edit tally: Tally, has_folds: Bool = false) -> Game {
   var game = Game { is_exact: true, has_folds }, hand = designer(:reworked, seed, has_folds)
-  game.send("owner", 0, [helpers.line(0, 0, 100, 0), dot(helpers.spot(0, 70))], edit tally)
+  game.send("owner", 0, [line(0, 0, 100, 0), dot(spot(0, 70))], edit tally)
   for _ in 0..rounds {
     base = if hand.rng.below(4) == 0 { 1 + hand.rng.below(game.latest()) } else { game.latest() }
     seen = game.replicas[base]
@@ -767,8 +379,8 @@ fn play_together(seed: u32, rounds: Int, edit tally: Tally, has_folds: Bool = fa
 fn play_star(seed: u32, rounds: Int, edit tally: Tally) {
   var game = Game { is_exact: true }, hand = designer(:exact, seed, has_folds: true)
   ends = [(100, 50), (100, 75), (100, 100), (0, 100), (0, 50), (0, 0), (100, 0), (100, 25)]
-  game.send("owner", 0, ends.map(((x, y)) => helpers.line(50, 50, x, y)), edit tally)
-  game.send("owner", 1, [helpers.commit_all(game.session.pattern)], edit tally)
+  game.send("owner", 0, ends.map(((x, y)) => line(50, 50, x, y)), edit tally)
+  game.send("owner", 1, [commit_all(game.session.pattern)], edit tally)
   for _ in 0..rounds {
     base = max(game.latest() - hand.rng.below(2), 2)
     seen = game.replicas[base]
@@ -791,8 +403,8 @@ fn play_star(seed: u32, rounds: Int, edit tally: Tally) {
 fn play_tidying(seed: u32, rounds: Int, edit tally: Tally) -> Game {
   var game = Game { is_exact: true, has_folds: seed % 2 == 0, has_joins: true }
   var hand = Designer { ..designer(:reworked, seed, game.has_folds), has_joins: true }
-  game.send("owner", 0, [helpers.line(0, 0, 80, 0), dot(helpers.spot(0, 70))], edit tally)
-  game.send("owner", 1, [20, 50].map(x => dot(helpers.spot(x, 0))), edit tally)
+  game.send("owner", 0, [line(0, 0, 80, 0), dot(spot(0, 70))], edit tally)
+  game.send("owner", 1, [20, 50].map(x => dot(spot(x, 0))), edit tally)
   for _ in 0..rounds {
     base = if hand.rng.below(3) == 0 { 1 + hand.rng.below(game.latest()) } else { game.latest() }
     seen = game.replicas[base]
@@ -809,7 +421,7 @@ fn play_tidying(seed: u32, rounds: Int, edit tally: Tally) -> Game {
 
 // Returns each operation on each vertex and crease of the copy.
 fn Game.every_op(self, seen: Replica) -> List<Op> {
-  elsewhere = helpers.spot(45, 100)
+  elsewhere = spot(45, 100)
   var ops = List<Op>()
   for vertex, _ in seen.dots {
     ops.extend([:move_vertex(MoveVertex { vertex, to: elsewhere }), delete_vertex(vertex)])
@@ -820,7 +432,7 @@ fn Game.every_op(self, seen: Replica) -> List<Op> {
   }
 
   for crease, _ in seen.lines {
-    lay = helpers.move_crease(crease, 0, 95, 45, 100)
+    lay = move_crease(crease, 0, 95, 45, 100)
     ops.extend([lay, delete_crease(crease), commit([crease])])
     if @has_folds { ops.extend(Fold.all.map(fold => assign([crease], fold))) }
   }
@@ -1008,8 +620,8 @@ test "every rule holds for every stale edit of a crease that has been cut and jo
 test "every rule holds for every stale edit after a join of any two pieces" {
   set_time_limit(120s)
   var tally = Tally {}, game = Game { is_exact: true, has_folds: true, has_joins: true }
-  game.send("owner", 0, [helpers.line(0, 0, 80, 0)], edit tally)
-  game.send("owner", 1, [20, 50].map(x => dot(helpers.spot(x, 0))), edit tally)
+  game.send("owner", 0, [line(0, 0, 80, 0)], edit tally)
+  game.send("owner", 1, [20, 50].map(x => dot(spot(x, 0))), edit tally)
   var work = List<Op>()
   for id in game.session.pattern.creases.all().keys() {
     if each(none, assign([id], :valley), commit([id])) is some(op) { work.push(op) }
@@ -1028,22 +640,22 @@ test "joins leave each crease that their author saw with one fold, and all commi
   set_time_limit(120s)
   var rng = random.new(seed), tally = Tally {}
   var game = Game { is_exact: true, has_folds: true, has_joins: true }
-  game.send("owner", 0, [helpers.line(0, 0, 100, 0)], edit tally)
-  game.send("owner", 1, [20, 40, 60, 80].map(x => dot(helpers.spot(x, 0))), edit tally)
+  game.send("owner", 0, [line(0, 0, 100, 0)], edit tally)
+  game.send("owner", 1, [20, 40, 60, 80].map(x => dot(spot(x, 0))), edit tally)
   ids = game.session.pattern.creases.all().keys()
   chosen = [0, 1].map(_ => ids.filter(_ => rng.below(4) == 0))
   game.send("owner", 2, [assign(chosen[0], :valley), commit(chosen[1])], edit tally)
 
   for _ in 0..8 {
     ops = List.filled_by(1 + rng.below(3), _ => match rng.below(4) {
-      0 => dot(helpers.spot(20 * rng.below(5) + 1 + rng.below(19), 0))
+      0 => dot(spot(20 * rng.below(5) + 1 + rng.below(19), 0))
       else => join_at(VertexId(4 + rng.below(4)))
     })
 
     game.send(if rng.below(3) == 0 { "guest" } else { "owner" }, 3, ops, edit tally)
     creases = game.session.pattern.creases.all().values()
     for x in 0..5 {
-      (from, to) = (helpers.spot(20 * x, 0).x, helpers.spot(20 * x + 20, 0).x)
+      (from, to) = (spot(20 * x, 0).x, spot(20 * x + 20, 0).x)
       parts = creases.filter(it => it.from.at.x < to and it.to.at.x > from)
       expect Set.of(parts.map(it => (it.fold, it.is_committed))).size == 1
     }

@@ -1,8 +1,8 @@
 // The random model's copy of the pattern, which remembers who did what to each part of it.
-import ./geometry { Point }
-import ./ids { CreaseId, VertexId }
-import ./pattern { Change, Fold, Link }
-import ./problem { Event }
+import ../geometry { Point }
+import ../ids { CreaseId, VertexId }
+import ../pattern { Change, Fold, Link }
+import ../problem { Event }
 
 // Who did what to a vertex or a line, and in which revision.
 pub data Mark { author: Text, revision: Int, event: Event }
@@ -237,6 +237,11 @@ fn Replica.remove(edit self, id: CreaseId) -> Line {
 
 pub fn Replica.lines_at(self, vertex: VertexId) -> List<CreaseId> {
   @lines.keys().filter(id => @lines[id].ends_at(vertex)).sorted_by(id => Int(id))
+}
+
+pub fn Replica.middle(self, line: Line) -> Point {
+  (a, b) = (@dots[line.from].at, @dots[line.to].at)
+  Point { x: (a.x + b.x) / 2, y: (a.y + b.y) / 2 }
 }
 
 // ## Plain geometry
