@@ -3,157 +3,22 @@ import codec
 import json
 import random
 import sha256
-import ../editor { AddCrease, Anchor, MoveCrease, MoveVertex, Op }
-import ../geometry { Coordinate, Point }
+import ../editor { AddCrease, MoveVertex, Op }
 import ../helpers {
-  assign, commit, commit_all, delete_crease, delete_vertex, dot, join_at, line, line_between,
-  move_crease, spot,
+  assign, commit, commit_all, delete_crease, delete_vertex, dot, join_at, line, move_crease, spot,
 }
-import ../ids { CreaseId, VertexId }
+import ../ids { VertexId }
 import ../news { News }
 import ../pattern { Change, Fold }
 import ../problem { Conflict }
 import ../session { Edit, Session }
-import ./client { Line, Mark, Replica }
+import ./client { Mark, Replica }
+import ./designer { Designer, Style }
 import ./expected
 import ./outcome { expect_drawn, expect_fair, expect_folds, expect_true }
 import ./rules {
   Drag, expect_creases_only_meet_at_vertices, expect_flat, expect_no_stub, expect_none_drawn_over,
   expect_not_bent_by_others, expect_same, expect_straight,
-}
-
-// ## Random edits
-
-// Points are on a grid of 7 by 7, so that they often line up, and may be off by up to `jitter`.
-type Designer {
-  rng: random.Rng,
-  spacing: Int,
-  jitter: Int,
-  is_reworking: Bool,
-  has_folds: Bool = false,
-  has_joins: Bool = false,
-}
-
-fn Designer.coordinate(edit self) -> Int {
-  min(@rng.below(7) * @spacing + @rng.below(@jitter + 1), 1_000_000_000)
-}
-
-fn Designer.point(edit self) -> Point { Point { x: @coordinate(), y: @coordinate() } }
-
-fn Designer.anchor(edit self, seen: Replica) -> Anchor {
-  if @rng.below(2) == 0 and @rng.choice(seen.dots.keys()) is some(id) { return :vertex(id) }
-  :at(@point())
-}
-
-fn Designer.op(edit self, seen: Replica) -> Op {
-  edge_to_edge = if @rng.below(2) == 0 {
-    line_between(
-      :at(Point { x: 0, y: @coordinate() }),
-      :at(Point { x: 1_000_000_000, y: @coordinate() }),
-    )
-  } else {
-    line_between(
-      :at(Point { x: @coordinate(), y: 0 }),
-      :at(Point { x: @coordinate(), y: 1_000_000_000 }),
-    )
-  }
-
-  vertex = @rng.choice(seen.dots.keys()) else return edge_to_edge
-  crease = @rng.choice(seen.lines.keys()) else return edge_to_edge
-  if @is_reworking { return @rework(seen, crease) }
-  match @rng.below(14) {
-    0 => dot(@point())
-    1 => :move_vertex(MoveVertex { vertex, to: @point() })
-    2 => delete_vertex(vertex)
-    3 => line_between(@anchor(seen), @anchor(seen))
-    4 => :move_crease(MoveCrease { crease, from: @anchor(seen), to: @anchor(seen) })
-    5 => delete_crease(crease)
-    6 => commit([crease])
-    7 | 8 =>
-      commit(seen.lines.keys().filter(id => seen.lines[id].stroke() == seen.lines[crease].stroke()))
-    9 | 10 => @slide(seen, seen.lines[crease])
-    11 => line_between(:at(seen.dots[seen.lines[crease].to].at), :vertex(seen.lines[crease].from))
-    else => edge_to_edge
-  }
-}
-
-// Returns the operation as it is, unless this designer uses folds. Then it may be an assignment
-// instead, and a line may have a fold.
-fn Designer.with_folds(edit self, op: Op, seen: Replica) -> Op {
-  if not @has_folds { return op }
-  fold = Fold.all[@rng.below(3)]
-  if @rng.below(3) == 0 and @rng.choice(seen.lines.keys()) is some(id) { return assign([id], fold) }
-  if op is :add_crease(add) and @rng.below(4) > 0 {
-    :add_crease(AddCrease { ..add, fold })
-  } else {
-    op
-  }
-}
-
-// Returns the operation as it is, unless this designer joins. Then it may be a join instead, mostly
-// at a vertex with two creases, or a line that carries a crease on past its end.
-fn Designer.with_joins(edit self, op: Op, seen: Replica) -> Op {
-  if not @has_joins { return op }
-  joints = seen.dots.keys().filter(id => seen.lines_at(id).size == 2)
-  match @rng.below(16) {
-    0..=4 => join_at(@rng.choice(joints) else return op)
-    5 => join_at(@rng.choice(seen.dots.keys()) else return op)
-    6 => {
-      line = seen.lines[@rng.choice(seen.lines.keys()) else return op]
-      (a, b) = (seen.dots[line.from].at, seen.dots[line.to].at)
-      x = Coordinate.of(b.x + (b.x - a.x) / 4) else return op
-      y = Coordinate.of(b.y + (b.y - a.y) / 4) else return op
-      line_between(:vertex(line.to), :at(Point { x, y }))
-    }
-    else => op
-  }
-}
-
-// Works on the creases that there are, so that they're split, laid and dragged over and over.
-fn Designer.rework(edit self, seen: Replica, crease: CreaseId) -> Op {
-  line = seen.lines[crease]
-  middle = seen.middle(line)
-  match @rng.below(14) {
-    0..=3 => dot(middle)
-    4 => :move_crease(MoveCrease { crease, from: :vertex(line.to), to: :vertex(line.from) })
-    5 => :move_crease(MoveCrease { crease, from: :vertex(line.from), to: @anchor(seen) })
-    6 => :move_crease(MoveCrease { crease, from: @anchor(seen), to: @anchor(seen) })
-    7 => :move_vertex(MoveVertex { vertex: line.to, to: middle })
-    8 => commit([crease])
-    9 => if @rng.below(2) == 0 { delete_crease(crease) } else { delete_vertex(line.to) }
-    else => @slide(seen, line)
-  }
-}
-
-// Reworks a crease too, but more often draws over it, commits it or cuts a piece off.
-fn Designer.meddle(edit self, seen: Replica) -> Op {
-  crease = @rng.choice(seen.lines.keys()) else panic("there's no crease")
-  line = seen.lines[crease]
-  match @rng.below(12) {
-    0..=2 => dot(seen.middle(line))
-    3 => line_between(:vertex(line.from), :at(seen.middle(line)))
-    4 => line_between(:vertex(line.to), :vertex(line.from))
-    5 => commit([crease])
-    6 if seen.lines.size > 1 => if @rng.below(2) == 0 {
-      delete_crease(crease)
-    } else {
-      delete_vertex(line.from)
-    }
-    else => @rework(seen, crease)
-  }
-}
-
-// Drags an end of the line. One that's on the sheet's edge stays there, so it still folds flat.
-fn Designer.slide(edit self, seen: Replica, line: Line) -> Op {
-  vertex = if @rng.below(2) == 0 { line.from } else { line.to }
-  at = seen.dots[vertex].at
-  to = if at.x == 0 or at.x == 1_000_000_000 {
-    Point { x: at.x, y: @coordinate() }
-  } else {
-    Point { x: @coordinate(), y: at.y }
-  }
-
-  :move_vertex(MoveVertex { vertex, to })
 }
 
 // What a run came across, to show that the rules were put to the test.
@@ -311,18 +176,15 @@ fn Game.expect_deleted(self, conflict: Conflict) {
 }
 
 fn play(take designer: Designer, rounds: Int, edit tally: Tally) -> Game {
-  var game = Game { is_exact: designer.jitter == 0 }
+  var game = Game { is_exact: designer.style.jitter == 0 }
   for _ in 0..rounds {
     // Someone who does most of the reworking is seldom stopped by a conflict.
-    is_main = designer.is_reworking and designer.rng.below(4) > 0
+    is_main = designer.style is :reworked and designer.rng.below(4) > 0
     author = "designer-{if is_main { 0 } else { designer.rng.below(3) }}"
     base = max(game.latest() - designer.rng.below(6), 0)
-    count = 1 + designer.rng.below(if designer.is_reworking { 3 } else { 2 })
+    count = 1 + designer.rng.below(if designer.style is :reworked { 3 } else { 2 })
     seen = game.replicas[base]
-    ops = List.filled_by(
-      count,
-      _ => designer.with_joins(designer.with_folds(designer.op(seen), seen), seen),
-    )
+    ops = List.filled_by(count, _ => designer.vary(designer.op(seen), seen))
     game.send(author, base, ops, edit tally)
 
     (sender, earlier, first_answer) = game.sent[designer.rng.below(game.sent.size)]
@@ -336,7 +198,8 @@ fn play(take designer: Designer, rounds: Int, edit tally: Tally) -> Game {
 // One designer splits, commits and drags a crease from older and newer bases, which keeps merging
 // its pieces. It starts along the sheet's edge, where a piece can be committed by itself.
 fn play_alone(seed: u32, rounds: Int, edit tally: Tally, has_folds: Bool = false) -> Game {
-  var game = Game { is_exact: true, has_folds }, owner = designer(:reworked, seed, has_folds)
+  var game = Game { is_exact: true, has_folds }
+  var owner = Designer(:reworked, if has_folds { :folds } else { :plain }, seed)
   game.send("owner", 0, [line(0, 0, 100, 0)], edit tally)
   game.send("owner", 1, [dot(spot(50, 0))], edit tally)
   for _ in 0..rounds {
@@ -350,7 +213,7 @@ fn play_alone(seed: u32, rounds: Int, edit tally: Tally, has_folds: Bool = false
       else => dot(seen.middle(seen.lines[crease]))
     }
 
-    game.send("owner", base, [owner.with_folds(op, seen)], edit tally)
+    game.send("owner", base, [owner.vary(op, seen)], edit tally)
   }
 
   game
@@ -358,7 +221,8 @@ fn play_alone(seed: u32, rounds: Int, edit tally: Tally, has_folds: Bool = false
 
 // Two designers do everything that can be done to one crease, mostly from the latest base.
 fn play_together(seed: u32, rounds: Int, edit tally: Tally, has_folds: Bool = false) -> Game {
-  var game = Game { is_exact: true, has_folds }, hand = designer(:reworked, seed, has_folds)
+  var game = Game { is_exact: true, has_folds }
+  var hand = Designer(:reworked, if has_folds { :folds } else { :plain }, seed)
   game.send("owner", 0, [line(0, 0, 100, 0), dot(spot(0, 70))], edit tally)
   for _ in 0..rounds {
     base = if hand.rng.below(4) == 0 { 1 + hand.rng.below(game.latest()) } else { game.latest() }
@@ -366,7 +230,7 @@ fn play_together(seed: u32, rounds: Int, edit tally: Tally, has_folds: Bool = fa
     if seen.lines.is_empty() { break }
     ops = List.filled_by(
       if hand.rng.below(4) == 0 { 2 } else { 1 },
-      _ => hand.with_folds(hand.meddle(seen), seen),
+      _ => hand.vary(hand.meddle(seen), seen),
     )
     game.send(if hand.rng.below(4) == 0 { "owner" } else { "guest" }, base, ops, edit tally)
   }
@@ -377,7 +241,7 @@ fn play_together(seed: u32, rounds: Int, edit tally: Tally, has_folds: Bool = fa
 // Two designers choose the folds of eight committed creases that meet in the middle, by assigning
 // them and by drawing over them. Now and then they delete two.
 fn play_star(seed: u32, rounds: Int, edit tally: Tally) {
-  var game = Game { is_exact: true }, hand = designer(:exact, seed, has_folds: true)
+  var game = Game { is_exact: true }, hand = Designer(:exact, :folds, seed)
   ends = [(100, 50), (100, 75), (100, 100), (0, 100), (0, 50), (0, 0), (100, 0), (100, 25)]
   game.send("owner", 0, ends.map(((x, y)) => line(50, 50, x, y)), edit tally)
   game.send("owner", 1, [commit_all(game.session.pattern)], edit tally)
@@ -402,7 +266,7 @@ fn play_star(seed: u32, rounds: Int, edit tally: Tally) {
 // Two designers cut a crease, join it up again and do all else to it, often from stale bases.
 fn play_tidying(seed: u32, rounds: Int, edit tally: Tally) -> Game {
   var game = Game { is_exact: true, has_folds: seed % 2 == 0, has_joins: true }
-  var hand = Designer { ..designer(:reworked, seed, game.has_folds), has_joins: true }
+  var hand = Designer(:reworked, if game.has_folds { :folds_and_joins } else { :joins }, seed)
   game.send("owner", 0, [line(0, 0, 80, 0), dot(spot(0, 70))], edit tally)
   game.send("owner", 1, [20, 50].map(x => dot(spot(x, 0))), edit tally)
   for _ in 0..rounds {
@@ -411,7 +275,7 @@ fn play_tidying(seed: u32, rounds: Int, edit tally: Tally) -> Game {
     if seen.lines.is_empty() { break }
     ops = List.filled_by(
       1 + hand.rng.below(2) * hand.rng.below(3),
-      _ => hand.with_joins(hand.with_folds(hand.meddle(seen), seen), seen),
+      _ => hand.vary(hand.meddle(seen), seen),
     )
     game.send(if hand.rng.below(2) == 0 { "owner" } else { "guest" }, base, ops, edit tally)
   }
@@ -467,30 +331,17 @@ fn try_every_stale_edit(game: Game, author: Str, edit tally: Tally) {
   }
 }
 
-// With a small spacing or some jitter, things are about as far apart as the snap distance.
-type Style = exact | nearly_aligned | crowded | reworked
-
-fn designer(style: Style, seed: u32, has_folds: Bool = false) -> Designer {
-  (spacing, jitter) = match style {
-    :exact | :reworked => (166_666_667, 0)
-    :nearly_aligned => (166_666_667, 250)
-    :crowded => (150, 60)
-  }
-
-  Designer { rng: random.new(seed), spacing, jitter, is_reworking: style is :reworked, has_folds }
-}
-
 test "every rule holds after any edits" (style: Style, seed: u32) {
   set_time_limit(120s)
   var tally = Tally {}
-  _ = play(designer(style, seed), 20, edit tally)
+  _ = play(Designer(style, :plain, seed), 20, edit tally)
 }
 
 test "every rule holds through long sessions, which have conflicts and folded vertices" {
   set_time_limit(120s)
   var tally = Tally {}
   for style in Style.all {
-    for seed in 0..3 { _ = play(designer(style, u32(seed)), 80, edit tally) }
+    for seed in 0..3 { _ = play(Designer(style, :plain, u32(seed)), 80, edit tally) }
   }
 
   expect tally.accepted > 200 and tally.conflicts > 10 and tally.folded_vertices > 100
@@ -500,7 +351,10 @@ test "every rule holds through long sessions, which have conflicts and folded ve
 test "every rule holds through many short sessions, which are full of races" {
   set_time_limit(120s)
   var tally = Tally {}
-  for seed in 0..400 { _ = play(designer(:exact, u32(seed)), 10, edit tally) }
+  for seed in 0..400 {
+    _ = play(Designer(:exact, :plain, u32(seed)), 10, edit tally)
+  }
+
   expect tally.accepted > 2000 and tally.conflicts > 200 and tally.straight_joints > 100
   expect tally.accepted_stale > 1500
 }
@@ -508,7 +362,10 @@ test "every rule holds through many short sessions, which are full of races" {
 test "every rule holds while someone reworks a few creases from older and newer bases" {
   set_time_limit(120s)
   var tally = Tally {}
-  for seed in 0..300 { _ = play(designer(:reworked, u32(seed)), 16, edit tally) }
+  for seed in 0..300 {
+    _ = play(Designer(:reworked, :plain, u32(seed)), 16, edit tally)
+  }
+
   expect tally.straight_after_later_base > 100
 }
 
@@ -545,16 +402,14 @@ test "every rule holds for every stale edit after any work of two" (seed: u32, i
 test "every rule holds after any edits with folds" (style: Style, seed: u32) {
   set_time_limit(120s)
   var tally = Tally {}
-  _ = play(designer(style, seed, has_folds: true), 20, edit tally)
+  _ = play(Designer(style, :folds, seed), 20, edit tally)
 }
 
 test "every rule holds through many short sessions, which race over folds" {
   set_time_limit(120s)
   var tally = Tally {}
   style = each(Style.exact, Style.reworked)
-  for seed in 0..300 {
-    _ = play(designer(style, u32(seed), has_folds: true), 12, edit tally)
-  }
+  for seed in 0..300 { _ = play(Designer(style, :folds, u32(seed)), 12, edit tally) }
 
   expect tally.accepted > 1500 and tally.assigned_conflicts > 50 and tally.mixed_folds > 0
 }
@@ -599,7 +454,7 @@ test "every rule holds for every stale edit after any work with folds" (
 test "every rule holds after any edits with joins" (style: Style, seed: u32, has_folds: Bool) {
   set_time_limit(120s)
   var tally = Tally {}
-  _ = play(Designer { ..designer(style, seed, has_folds), has_joins: true }, 20, edit tally)
+  _ = play(Designer(style, if has_folds { :folds_and_joins } else { :joins }, seed), 20, edit tally)
 }
 
 test "every rule holds through many short sessions, which race over joins" {
@@ -735,7 +590,13 @@ test "every rule holds in the rare sessions of free editing" {
     (2227, 14, true, "8df7b6"),      // A mountain runs all but along an unassigned crease.
   )
   var tally = Tally {}
-  expect fingerprint(play(designer(:reworked, u32(seed), has_folds), rounds, edit tally)) == known
+  expect fingerprint(
+    play(
+      Designer(:reworked, if has_folds { :folds } else { :plain }, u32(seed)),
+      rounds,
+      edit tally,
+    )
+  ) == known
 }
 
 // In each, a drag has merged a crease with part of another, or with one that had been worked on.
