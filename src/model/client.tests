@@ -51,7 +51,7 @@ pub data Replica {
 
 // Returns the marks of the work that the change undid or approved, which its author has to have
 // seen. It goes by what happens to each line, whichever operation did that.
-pub fn Replica.follow(edit self, change: Change, author: Str, revision: Int) -> List<Mark> {
+fn Replica.follow(edit self, change: Change, author: Str, revision: Int) -> List<Mark> {
   added = Mark { author, revision, event: :added }
   moved = Mark { ..added, event: :moved }
   match change {
@@ -160,6 +160,37 @@ pub fn Replica.follow(edit self, change: Change, author: Str, revision: Int) -> 
   []
 }
 
+// Returns the marks of the work that a revision undid or approved. A join's changes are found by
+// its vertex, which is deleted last. It doesn't matter to a join who had once drawn through that.
+pub fn Replica.follow_all(
+  edit self,
+  changes: [Change],
+  joined_at: [VertexId],
+  author: Str,
+  revision: Int,
+) -> List<Mark> {
+  starts = joined_at.map(vertex => {
+    end = changes.find_where(it => it is :vertex_deleted(deleted) and deleted.vertex == vertex)
+      else panic("the vertex is still there")
+    changes[..end].find_last_where(it => it is :crease_deleted(_)) else panic("both creases are")
+  })
+
+  var undone = List<Mark>()
+  for index, change in changes {
+    if starts.has(index) {
+      [:crease_deleted(gone), :crease_moved(kept), ..] =
+        changes[index..] else panic("no crease is kept")
+      undone.append(@join(gone.crease, kept, author, revision))
+    } else if not starts.has(index - 1) {
+      is_join = change is :vertex_deleted(deleted) and joined_at.has(deleted.vertex)
+      marks = @follow(change, author, revision)
+      undone.append(marks.filter(it => not (is_join and it.event is :joined)))
+    }
+  }
+
+  undone
+}
+
 // A commit or an assignment is work on all of each crease that it names, whether or not that
 // changes anything. Call it before the changes.
 pub fn Replica.approve(edit self, creases: [CreaseId], mark: Mark) {
@@ -179,13 +210,7 @@ pub fn Replica.merge(edit self, pieces: [CreaseId], author: Str, revision: Int) 
 }
 
 // Follows the two changes that begin a join, and returns the marks of the work on both lines.
-pub fn Replica.join(
-  edit self,
-  gone: CreaseId,
-  kept: Link,
-  author: Str,
-  revision: Int,
-) -> List<Mark> {
+fn Replica.join(edit self, gone: CreaseId, kept: Link, author: Str, revision: Int) -> List<Mark> {
   merger = @unite([kept.crease, gone], author, revision)
   (line, other) = (@lines[kept.crease], @lines[gone])
   for id in [kept.crease, gone] {
