@@ -85,9 +85,9 @@ pub fn perform(
     fail Problem.full
   }
 
-  if folding.first_problem(before, work.pattern, work.refolded) is some(problem) { fail problem }
+  if folding.first_problem(before, work.pattern, work.to_check) is some(problem) { fail problem }
   prove every id: VertexId {
-    if flatness.is_flat(before) and not work.refolded.has(id) {
+    if flatness.is_flat(before) and not work.to_check.has(id) {
       flatness.is_flat_at(work.pattern, id)
     }
   } by {

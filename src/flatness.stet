@@ -4,7 +4,7 @@ import ./angles { Direction }
 import ./geometry { Segment }
 import ./ids { CreaseId, VertexId }
 import ./layers { Ray }
-import ./pattern { Crease, have_same_folds, Pattern }
+import ./pattern { Crease, have_same_committed, Pattern }
 import ./problem { Collision, OddCreases, Problem, UnequalAngles, WrongFoldCount }
 
 // Whether committed creases fold flat at every vertex inside the sheet.
@@ -16,25 +16,25 @@ pub spec fn is_flat(pattern: Pattern) -> Bool {
 pub spec fn is_flat_at(pattern: Pattern, id: VertexId) -> Bool {
   at = pattern.vertices.row(id) else return true
   if at.x == 0 or at.x == 1_000_000_000 or at.y == 0 or at.y == 1_000_000_000 { return true }
-  every folds: List<(CreaseId, Crease)> {
-    if are_folds_at(folds, pattern, id) {
-      angles.fold_flat(directions_of(folds, id).sorted(), tolerance_of(folds))
-        and layers.fold_flat(layers.in_order(rays_of(folds, id)), tolerance_of(folds))
+  every creases: List<(CreaseId, Crease)> {
+    if are_committed_at(creases, pattern, id) {
+      angles.fold_flat(directions_of(creases, id).sorted(), tolerance_of(creases))
+        and layers.fold_flat(layers.in_order(rays_of(creases, id)), tolerance_of(creases))
     }
   }
 }
 
-pub spec fn directions_of(folds: [(CreaseId, Crease)], id: VertexId) -> [Direction] {
-  folds.map(((_, crease)) => direction_of(crease, id))
+pub spec fn directions_of(creases: [(CreaseId, Crease)], id: VertexId) -> [Direction] {
+  creases.map(((_, crease)) => direction_of(crease, id))
 }
 
-pub spec fn rays_of(folds: [(CreaseId, Crease)], id: VertexId) -> [Ray] {
-  folds.map(((_, crease)) => (direction_of(crease, id), crease.fold))
+pub spec fn rays_of(creases: [(CreaseId, Crease)], id: VertexId) -> [Ray] {
+  creases.map(((_, crease)) => (direction_of(crease, id), crease.fold))
 }
 
 // It's 0.01 degrees, and 162 degrees over the length of each crease's line.
-pub spec fn tolerance_of(folds: [(CreaseId, Crease)]) -> Int {
-  10_000_000 + folds.sum(((_, crease)) => play_of(crease))
+pub spec fn tolerance_of(creases: [(CreaseId, Crease)]) -> Int {
+  10_000_000 + creases.sum(((_, crease)) => play_of(crease))
 }
 
 spec fn play_of(crease: Crease) -> Int { 162_000_000_000 / max(line_of(crease).length(), 1) }
@@ -50,11 +50,15 @@ spec fn line_of(crease: Crease) -> Segment {
 }
 
 // Whether the list has each of the committed creases at the vertex once, and nothing else.
-pub spec fn are_folds_at(folds: [(CreaseId, Crease)], pattern: Pattern, vertex: VertexId) -> Bool {
-  folds.all_distinct(row => row.0)
-    and (every (id, crease) in folds { pattern.fold_at(vertex, id) == crease })
+pub spec fn are_committed_at(
+  creases: [(CreaseId, Crease)],
+  pattern: Pattern,
+  vertex: VertexId,
+) -> Bool {
+  creases.all_distinct(row => row.0)
+    and (every (id, crease) in creases { pattern.committed_at(vertex, id) == crease })
     and every id: CreaseId {
-      if pattern.fold_at(vertex, id) is some(crease) { folds.has((id, crease)) }
+      if pattern.committed_at(vertex, id) is some(crease) { creases.has((id, crease)) }
     }
 }
 
@@ -77,7 +81,7 @@ pub spec fn names(problem: Problem, pattern: Pattern, id: VertexId) -> Bool {
 // ## Lemmas
 
 pub proof fn stays_flat(before: Pattern, after: Pattern, id: VertexId) {
-  require is_flat(before), after.is_joined_up(), have_same_folds(before, after, id)
+  require is_flat(before), after.is_joined_up(), have_same_committed(before, after, id)
   claim is_flat_at(after, id)
 }
 
@@ -87,13 +91,13 @@ pub proof fn order_is_ignored(
   pattern: Pattern,
   id: VertexId,
 ) {
-  require are_folds_at(one, pattern, id), are_folds_at(other, pattern, id)
+  require are_committed_at(one, pattern, id), are_committed_at(other, pattern, id)
   require one.size <= Size.max_items(), other.size <= Size.max_items()
   claim directions_of(one, id).sorted() == directions_of(other, id).sorted()
   claim layers.in_order(rays_of(one, id)) == layers.in_order(rays_of(other, id))
   claim tolerance_of(one) == tolerance_of(other)
 
-  // Each list has every fold once, so they only differ in their order.
+  // Each list has every crease once, so they only differ in their order.
   prove is_permutation(one, other)
 
   layers.has_one_order(rays_of(one, id), rays_of(other, id))

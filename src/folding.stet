@@ -1,7 +1,7 @@
 // Finds the vertices where an edit would stop the pattern from folding flat.
 import ./angles
 import ./flatness {
-  are_folds_at, directions_of, is_flat_at, is_true_of, names, rays_of, tolerance_of,
+  are_committed_at, directions_of, is_flat_at, is_true_of, names, rays_of, tolerance_of,
 }
 import ./ids { CreaseId, VertexId }
 import ./layers
@@ -34,15 +34,15 @@ fn problem_at(before: Pattern, after: Pattern, id: VertexId) -> Problem? {
   tolerance = angles.tolerance(committed.map(((_, crease)) => crease.course().length()))
   prove rays == rays_of(committed, id) and directions == directions_of(committed, id)
   prove tolerance == tolerance_of(committed)
-  prove are_folds_at(committed, after, id)
-  prove every folds: List<(CreaseId, Crease)> {
-    if are_folds_at(folds, after, id) {
-      directions_of(folds, id).sorted() == directions.sorted()
-        and layers.in_order(rays_of(folds, id)) == layers.in_order(rays)
-        and tolerance_of(folds) == tolerance
+  prove are_committed_at(committed, after, id)
+  prove every creases: List<(CreaseId, Crease)> {
+    if are_committed_at(creases, after, id) {
+      directions_of(creases, id).sorted() == directions.sorted()
+        and layers.in_order(rays_of(creases, id)) == layers.in_order(rays)
+        and tolerance_of(creases) == tolerance
     }
   } by {
-    flatness.order_is_ignored(folds, committed, after, id)
+    flatness.order_is_ignored(creases, committed, after, id)
   }
 
   // A vertex that a rejected edit added never comes to exist, so only its position names it.

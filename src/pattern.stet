@@ -54,7 +54,7 @@ pub spec fn Crease.ends_at(self, vertex: VertexId) -> Bool {
 
 fn Crease.ends(self) -> List<VertexId> { [@from.vertex, @to.vertex] }
 
-fn Crease.folded_ends(self) -> List<VertexId> {
+fn Crease.ends_if_committed(self) -> List<VertexId> {
   if @is_committed { @ends() } else { [] }
 }
 
@@ -144,13 +144,16 @@ pub spec fn Pattern.is_joined_up(self) -> Bool {
 }
 
 // Returns the crease, if it's committed and ends at the vertex.
-pub spec fn Pattern.fold_at(self, vertex: VertexId, id: CreaseId) -> Crease? {
+pub spec fn Pattern.committed_at(self, vertex: VertexId, id: CreaseId) -> Crease? {
   crease = try @creases.row(id)
   if crease.is_committed and crease.ends_at(vertex) { crease } else { none }
 }
 
-pub spec fn have_same_folds(one: Pattern, other: Pattern, vertex: VertexId) -> Bool {
-  every id: CreaseId { one.fold_at(vertex, id) == other.fold_at(vertex, id) }
+// Whether the same committed creases end at the vertex in both patterns.
+pub spec fn have_same_committed(one: Pattern, other: Pattern, vertex: VertexId) -> Bool {
+  every id: CreaseId {
+    one.committed_at(vertex, id) == other.committed_at(vertex, id)
+  }
 }
 
 // Whether these creases are committed in `after`, and nothing else differs.
@@ -204,21 +207,22 @@ pub fn Pattern.creases_at(self, vertex: VertexId) -> List<(CreaseId, Crease)> {
 
 // ## Changing
 
-// Returns the vertices whose committed creases the change would alter.
-pub fn Pattern.refolded_by(self, change: Change) -> List<VertexId> {
+// Returns the vertices to check for flat folding, since the change would alter their committed
+// creases.
+pub fn Pattern.to_check_after(self, change: Change) -> List<VertexId> {
   match change {
     :vertex_added(_) | :vertex_deleted(_) | :crease_added(_) => []
     :vertex_moved(moved) =>
-      @creases_at(moved.vertex).flat_map(((_, crease)) => crease.folded_ends())
+      @creases_at(moved.vertex).flat_map(((_, crease)) => crease.ends_if_committed())
     :crease_committed(subject) => @crease(subject.crease).ends()
-    :crease_moved(link) => @refolded_by_replacing(link.crease, [link])
-    :crease_split(split) => @refolded_by_replacing(split.crease, split.pieces)
-    :crease_deleted(subject) => @crease(subject.crease).folded_ends()
-    :crease_assigned(assigned) => @crease(assigned.crease).folded_ends()
+    :crease_moved(link) => @to_check_after_replacing(link.crease, [link])
+    :crease_split(split) => @to_check_after_replacing(split.crease, split.pieces)
+    :crease_deleted(subject) => @crease(subject.crease).ends_if_committed()
+    :crease_assigned(assigned) => @crease(assigned.crease).ends_if_committed()
   }
 }
 
-fn Pattern.refolded_by_replacing(self, id: CreaseId, links: [Link]) -> List<VertexId> {
+fn Pattern.to_check_after_replacing(self, id: CreaseId, links: [Link]) -> List<VertexId> {
   crease = @crease(id)
   if not crease.is_committed { return [] }
   crease.ends() + links.map(link => link.from) + links.map(link => link.to)
@@ -233,9 +237,9 @@ pub fn Pattern.apply(edit self, change: Change, cut_from: Segment? = none) {
   }
 
   claim if (old self).is_joined_up() { @is_joined_up() }
-  claim if (old self).is_joined_up() and (old self).refolded_by(change) returns refolded {
+  claim if (old self).is_joined_up() and (old self).to_check_after(change) returns to_check {
     every vertex: VertexId {
-      refolded.has(vertex) or have_same_folds(old self, self, vertex)
+      to_check.has(vertex) or have_same_committed(old self, self, vertex)
     }
   }
 
@@ -283,7 +287,7 @@ fn Pattern.add_pieces(edit self, pieces: [Link], whole: Crease) {
   claim if (old self).is_joined_up() { @is_joined_up() }
   claim every vertex: VertexId {
     if not whole.is_committed or pieces.all(piece => piece.from != vertex and piece.to != vertex) {
-      have_same_folds(old self, self, vertex)
+      have_same_committed(old self, self, vertex)
     }
   }
 
@@ -307,7 +311,7 @@ fn Pattern.add_crease(edit self, link: Link, is_committed: Bool, fold: Fold, cut
   claim if (old self).is_joined_up() { @is_joined_up() }
   claim every vertex: VertexId {
     if not is_committed or (link.from != vertex and link.to != vertex) {
-      have_same_folds(old self, self, vertex)
+      have_same_committed(old self, self, vertex)
     }
   }
 

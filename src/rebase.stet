@@ -151,7 +151,7 @@ fn refuse_all_indirect(ops: [Op], news: News, pattern: Pattern) -> Set<VertexId>
     invariant every crease: CreaseId {
       if news.tells_of(:crease(crease), :committed) {
         not shifts_commit(ops[..done], crease, pattern)
-          and every vertex in dragged { pattern.fold_at(vertex, crease) is none }
+          and every vertex in dragged { pattern.committed_at(vertex, crease) is none }
       }
     }
 
@@ -425,7 +425,7 @@ fn rebase_crease_deletion(crease: CreaseId, news: News, moved_creases: Set<Creas
 fn refuse_indirect(op: Op, news: News, pattern: Pattern) {
   claim every crease: CreaseId {
     if succeeds and op is :move_vertex(move) and news.tells_of(:crease(crease), :committed) {
-      pattern.fold_at(move.vertex, crease) is none
+      pattern.committed_at(move.vertex, crease) is none
     }
   }
 

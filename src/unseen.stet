@@ -100,7 +100,7 @@ pub spec fn shifts_commit(ops: [Op], crease: CreaseId, pattern: Pattern) -> Bool
   ops.any(
     op => op is :move_vertex(move)
       and is_elsewhere(move, pattern)
-      and pattern.fold_at(move.vertex, crease) is not none
+      and pattern.committed_at(move.vertex, crease) is not none
   )
 }
 

@@ -4,7 +4,9 @@ import ./budget { Budget, steps_per_cell, steps_per_row, steps_per_search }
 import ./geometry { Cell, Point, Segment }
 import ./groups { Groups }
 import ./ids { CreaseId, VertexId }
-import ./pattern { Assignment, Change, Crease, Fold, have_same_folds, Join, Link, Pattern, Vertex }
+import ./pattern {
+  Assignment, Change, Crease, Fold, have_same_committed, Join, Link, Pattern, Vertex,
+}
 import ./problem { Conflict }
 import ./replica
 
@@ -12,7 +14,7 @@ pub type Workspace {
   pub readonly pattern: Pattern,
   pub readonly changes: List<Change> = [],
   pub readonly lifted: List<Link> = [],            // The ends that each moved or joined crease had.
-  pub readonly refolded: Set<VertexId> = Set(),    // Those whose committed creases were altered.
+  pub readonly to_check: Set<VertexId> = Set(),    // Their committed creases were altered.
   pub readonly reassigned: Set<CreaseId> = Set(),  // Those that were given the folds they had.
   pub readonly joins: List<Join> = [],
   pub readonly joined: Groups = Groups.new(),  // Each is headed by the crease that's left.
@@ -24,10 +26,10 @@ pub type Workspace {
   // The changes leave nothing out.
   claim replica.leads_to(@start, @changes, @pattern)
 
-  // Nor do the refolded vertices.
+  // No committed crease has been altered at any vertex but those to check.
   claim if @start.is_joined_up() {
     @pattern.is_joined_up() and every vertex: VertexId {
-      @refolded.has(vertex) or have_same_folds(@start, @pattern, vertex)
+      @to_check.has(vertex) or have_same_committed(@start, @pattern, vertex)
     }
   }
 
@@ -56,7 +58,7 @@ pub fn Workspace.apply(edit self, take change: Change, cut_from: Segment? = none
     for piece in split.pieces { @reassigned.add(piece.crease) }
   }
 
-  @refolded.extend(@pattern.refolded_by(change))
+  @to_check.extend(@pattern.to_check_after(change))
   @pattern.apply(change, cut_from)
   @changes.push(change)
 }
