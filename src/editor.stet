@@ -26,9 +26,9 @@ pub data AddCrease { from: Anchor, to: Anchor, fold: Fold? = none }
 pub data Commit { creases: List<CreaseId> }
 pub data Assign { creases: List<CreaseId>, fold: Fold }
 
-// Only rebasing gives `joins`, which are the other pieces that the crease is laid in place of.
-pub data MoveCrease { crease: CreaseId, from: Anchor, to: Anchor, joins: List<CreaseId> = [] }
-pub MoveCrease is Json { skip joins }
+// Only rebasing gives `absorbs`, which are the other pieces that the crease is laid in place of.
+pub data MoveCrease { crease: CreaseId, from: Anchor, to: Anchor, absorbs: List<CreaseId> = [] }
+pub MoveCrease is Json { skip absorbs }
 
 pub type Op =
   | add_vertex(AddVertex)
@@ -164,7 +164,7 @@ fn carry_out(edit work: Workspace, op: Op, before: Pattern, news: News) {
     :move_crease(move) => {
       (from, to) = find_ends(edit work, move.from, move.to)
       work.apply(:crease_moved(Link { crease: move.crease, from, to }))
-      fold = joined_fold(move, work.pattern, before)
+      fold = merged_fold(move, work.pattern, before)
       if fold != work.pattern.crease(move.crease).fold { work.assign(move.crease, fold) }
     }
     :delete_crease(delete) => work.apply(:crease_deleted(delete))
@@ -175,17 +175,17 @@ fn carry_out(edit work: Workspace, op: Op, before: Pattern, news: News) {
 }
 
 // A mixed piece is pointed out where it lay before the edit, which is where its author can see it.
-fn joined_fold(move: MoveCrease, pattern: Pattern, before: Pattern) -> Fold {
+fn merged_fold(move: MoveCrease, pattern: Pattern, before: Pattern) -> Fold {
   // No piece's mountain or valley is lost.
   claim if succeeds {
-    every piece in move.joins + [move.crease] {
+    every piece in move.absorbs + [move.crease] {
       pattern.creases.row(piece) is some(row) and (row.fold == result or row.fold is :unassigned)
     }
   }
 
   var fold = pattern.crease(move.crease).fold
-  for piece in move.joins {
-    fold = fold.joined(pattern.crease(piece).fold)
+  for piece in move.absorbs {
+    fold = fold.merged_with(pattern.crease(piece).fold)
       else fail Problem.mixed_folds(Place { at: before.crease(piece).segment().middle() })
   }
 

@@ -10,7 +10,7 @@ import ./problem { Collision, OddCreases, Problem, UnequalAngles, WrongFoldCount
 // Whether committed creases fold flat at every vertex inside the sheet.
 pub spec fn is_flat(pattern: Pattern) -> Bool {
   opaque
-  pattern.is_joined_up() and every id: VertexId { is_flat_at(pattern, id) }
+  pattern.has_ends_in_place() and every id: VertexId { is_flat_at(pattern, id) }
 }
 
 pub spec fn is_flat_at(pattern: Pattern, id: VertexId) -> Bool {
@@ -81,7 +81,7 @@ pub spec fn names(problem: Problem, pattern: Pattern, id: VertexId) -> Bool {
 // ## Lemmas
 
 pub proof fn stays_flat(before: Pattern, after: Pattern, id: VertexId) {
-  require is_flat(before), after.is_joined_up(), have_same_committed(before, after, id)
+  require is_flat(before), after.has_ends_in_place(), have_same_committed(before, after, id)
   claim is_flat_at(after, id)
 }
 

@@ -104,7 +104,7 @@ fn lay_as_one(edit work: Workspace, vertex: VertexId, pair: Join) {
 
   Join { kept, gone, .. } = pair
   (first, second) = (work.pattern.crease(kept), work.pattern.crease(gone))
-  fold = first.fold.joined(second.fold)
+  fold = first.fold.merged_with(second.fold)
     else fail Problem.mixed_folds(Place { at: second.segment().middle() })
 
   work.apply(:crease_deleted(CreaseSubject { crease: gone }))
@@ -133,7 +133,7 @@ pub fn refuse_guess(edit work: Workspace, op: Op) {
     :add_vertex(_) | :add_crease(_) | :join(_) => []
     :move_vertex(MoveVertex { vertex, .. }) | :delete_vertex(VertexSubject { vertex }) =>
       work.creases_at(vertex).map(((id, _)) => id)
-    :move_crease(move) => [move.crease] + move.joins
+    :move_crease(move) => [move.crease] + move.absorbs
     :delete_crease(delete) => [delete.crease]
     :commit(commit) => commit.creases
     :assign(assign) => assign.creases
@@ -176,7 +176,7 @@ spec fn is_joined(before: Pattern, vertex: VertexId, pair: Join, after: Pattern)
   (whole.from.vertex, whole.to.vertex)
       == (if first.from.vertex == vertex { (ends.1, ends.0) } else { ends })
     and whole.is_committed == (first.is_committed or second.is_committed)
-    and first.fold.joined(second.fold) == whole.fold
+    and first.fold.merged_with(second.fold) == whole.fold
     and after.creases.row(pair.gone) is none
     and after.vertices.row(vertex) is none
     and (every id: CreaseId {

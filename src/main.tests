@@ -20,8 +20,8 @@ fn exchange(connection: Str, text: Str) -> List<Text> {
   write_bytes(connection, text, 5s).bytes().utf8_lossy().lines().map(line => copy line)
 }
 
-// Opens the named connection. Returns the welcome and the snapshot.
-fn join(connection: Str, name: Str) -> List<Text> {
+// Opens the named connection, and says hello. Returns the welcome and the snapshot.
+fn connect(connection: Str, name: Str) -> List<Text> {
   send(connection, `{"type":"hello","name":"NAME"}`.replace("NAME", name))
 }
 
@@ -48,9 +48,9 @@ const one_vertex = `{"type":"snapshot","revision":1,`
 
 test "a revision goes to its author before the answer, and to someone who has only been watching" {
   with_server(() => {
-    expect join("bob", "bob") == [`{"type":"welcome","next_number":1}`, blank_sheet]
+    expect connect("bob", "bob") == [`{"type":"welcome","next_number":1}`, blank_sheet]
     wait(5m)
-    _ = join("ann", "ann")
+    _ = connect("ann", "ann")
     revision = `{"type":"revision","revision":1,"author":"ann","number":1,"changes":[`
       + `{"change":"vertex_added","vertex":1,"at":{"x":5000,"y":7000}}]}`
     expect send("ann", edit_line(1, [add_vertex(5000, 7000)])) == [revision, accepted(1, 1)]
@@ -60,7 +60,7 @@ test "a revision goes to its author before the answer, and to someone who has on
 
 test "each kind of change, and a snapshot of what they leave, is sent as README.md says" {
   with_server(() => {
-    for name in ["ann", "bob", "watcher"] { _ = join(name, name) }
+    for name in ["ann", "bob", "watcher"] { _ = connect(name, name) }
     _ = send("ann", edit_line(1, [add_crease(point(0, 0), point(9000, 0)), add_vertex(0, 7000)]))
     _ = send("bob", edit_line(1, [`{"op":"commit","creases":[3]}`, add_vertex(4000, 0)], base: 1))
     _ = send(
@@ -97,7 +97,7 @@ test "each kind of change, and a snapshot of what they leave, is sent as README.
         + `{"change":"crease_added","crease":8,"from":1,"to":5}]}`,
     ]
 
-    expect join("late", "late")[1]
+    expect connect("late", "late")[1]
       == `{"type":"snapshot","revision":3,"vertices":[`
         + `{"vertex":1,"at":{"x":0,"y":0}},{"vertex":4,"at":{"x":0,"y":8000}},`
         + `{"vertex":5,"at":{"x":4000,"y":0}}],"creases":[`
@@ -108,10 +108,10 @@ test "each kind of change, and a snapshot of what they leave, is sent as README.
 
 test "an edit that's made while a snapshot is being sent follows that snapshot" {
   with_server(() => {
-    _ = join("ann", "ann")
+    _ = connect("ann", "ann")
     more_than_a_socket_holds = List.filled_by(2500, i => add_vertex(300_000 * i, 5000))
     _ = send("ann", edit_line(1, more_than_a_socket_holds))
-    snapshot = join("quick", "quick")[1]
+    snapshot = connect("quick", "quick")[1]
 
     start_of_it =
       write_bytes("slow", `{"type":"hello","name":"slow"}` + "\n", 0s).bytes().utf8_lossy()
@@ -125,7 +125,7 @@ test "an edit that's made while a snapshot is being sent follows that snapshot" 
 test "designers who edit at once are sent the same revisions in the same order" {
   with_server(() => {
     names = ["ann", "bob", "cy"]
-    for name in names { _ = join(name, name) }
+    for name in names { _ = connect(name, name) }
     early = simulate(only: [], () => {
       tasks.map_index(3, i => send(names[i], edit_line(1, [add_vertex(1000 * i, 0)])))
     })
@@ -141,9 +141,9 @@ test "designers who edit at once are sent the same revisions in the same order" 
 test "of two designers who move a vertex at once, one is told of the conflict" {
   with_server(() => {
     names = ["ann", "bob"]
-    _ = join("host", "host")
+    _ = connect("host", "host")
     _ = send("host", edit_line(1, [add_vertex(5000, 7000)]))
-    for name in names { _ = join(name, name) }
+    for name in names { _ = connect(name, name) }
     answers = simulate(only: [], () => {
       tasks.map_index(2, i => {
         move = `{"op":"move_vertex","vertex":1,"to":` + point(1000 * i, 0) + "}"
@@ -162,18 +162,18 @@ test "of two designers who move a vertex at once, one is told of the conflict" {
 test "an edit that's sent on two connections at once applies once" {
   with_server(() => {
     connections = ["first", "second"]
-    for connection in connections { _ = join(connection, "ann") }
+    for connection in connections { _ = connect(connection, "ann") }
     line = edit_line(1, [add_vertex(5000, 7000)])
     replies = simulate(only: [], () => tasks.map_index(2, i => send(connections[i], line)))
     expect replies.all(reply => reply.last() == accepted(1, 1))
-    expect join("third", "ann") == [`{"type":"welcome","next_number":2}`, one_vertex]
+    expect connect("third", "ann") == [`{"type":"welcome","next_number":2}`, one_vertex]
   })
 }
 
 test "a resent edit isn't confirmed while the first is still being saved" {
   with_server(() => {
     connections = ["first", "second"]
-    for connection in connections { _ = join(connection, "ann") }
+    for connection in connections { _ = connect(connection, "ann") }
     set_disk_fault(:slow(2s))
     line = edit_line(1, [add_vertex(5000, 7000)])
     for connection in connections {
@@ -188,7 +188,7 @@ test "a resent edit isn't confirmed while the first is still being saved" {
 
 test "an answer doesn't wait for the edits that were sent after it" {
   with_server(() => {
-    _ = join("ann", "ann")
+    _ = connect("ann", "ann")
     set_disk_fault(:slow(1s))
     lines = List.filled_by(20, i => edit_line(i + 1, [add_vertex(1000 * i, 0)]))
     heard = send("ann", lines.join("\n"))
@@ -199,24 +199,24 @@ test "an answer doesn't wait for the edits that were sent after it" {
 // This runs many times, with a crash, a power loss or a bad disk at each write in turn.
 test "whatever fails, an accepted edit is kept, and a resent one applies once" {
   with_server(() => {
-    _ = join("before", "ann")
+    _ = connect("before", "ann")
     line = edit_line(1, [add_vertex(5000, 7000)])
     was_accepted = simulate(() => send("before", line)).last() == accepted(1, 1)
 
-    snapshot = join("after", "ann")[1]
+    snapshot = connect("after", "ann")[1]
     expect snapshot == one_vertex or (snapshot == blank_sheet and not was_accepted)
     expect send("after", line).last() == accepted(1, 1)
 
     power_loss()
     start([])
-    expect join("last", "ann")[1] == one_vertex
+    expect connect("last", "ann")[1] == one_vertex
     expect send("last", line) == [accepted(1, 1)]
   })
 }
 
 test "a rejected edit leaves nothing behind, and gets the same answer after a restart" {
   with_server(() => {
-    for name in ["ann", "bob"] { _ = join(name, name) }
+    for name in ["ann", "bob"] { _ = connect(name, name) }
     line = edit_line(1, [add_vertex(5000, 7000), add_crease(point(0, 0), point(0, 0))])
     rejected = `{"type":"rejected","number":1,"problem":{"kind":"zero_length","at":{"x":0,"y":0}},`
       + `"message":"both ends of a crease would be at (0, 0)"}`
@@ -225,19 +225,19 @@ test "a rejected edit leaves nothing behind, and gets the same answer after a re
 
     power_loss()
     start([])
-    expect join("again", "ann") == [`{"type":"welcome","next_number":2}`, blank_sheet]
+    expect connect("again", "ann") == [`{"type":"welcome","next_number":2}`, blank_sheet]
     expect send("again", line) == [rejected]
   })
 }
 
 test "a commit that wouldn't fold flat is rejected with its vertex, after a restart too" {
   with_server(() => {
-    _ = join("before", "ann")
+    _ = connect("before", "ann")
     _ = send("before", edit_line(1, [add_crease(point(0, 0), point(9000, 9000))]))
     power_loss()
     start([])
 
-    _ = join("after", "ann")
+    _ = connect("after", "ann")
     expect send("after", edit_line(2, [`{"op":"commit","creases":[3]}`], base: 1)) == [
       `{"type":"rejected","number":2,"problem":{"kind":"odd_creases","vertex":2,`
         + `"at":{"x":9000,"y":9000},"count":1},`
@@ -249,14 +249,14 @@ test "a commit that wouldn't fold flat is rejected with its vertex, after a rest
 test "half of a line that was drawn over a crease can't be taken unseen, after a restart too" {
   with_server(() => {
     for name, far in Map.of_pairs([("ann", 500_000_000), ("bob", 1_000_000_000)]) {
-      _ = join(name, name)
+      _ = connect(name, name)
       _ = send(name, edit_line(1, [add_crease(point(0, 0), point(far, far))]))
     }
 
     power_loss()
     start([])
 
-    _ = join("after", "ann")
+    _ = connect("after", "ann")
     delete = `{"op":"delete_crease","crease":3}`
     move = `{"op":"move_crease","crease":3,"from":{"at":{"x":0,"y":200000000}},`
       + `"to":{"at":{"x":100000000,"y":1000000000}}}`
@@ -276,18 +276,18 @@ test "half of a line that was drawn over a crease can't be taken unseen, after a
 
 test "a second commit changes nothing, and protects the crease after a restart too" {
   with_server(() => {
-    _ = join("ann", "ann")
+    _ = connect("ann", "ann")
     across = add_crease(point(0, 500_000_000), point(1_000_000_000, 500_000_000))
     commit = `{"op":"commit","creases":[3]}`
     for base, op in [across, commit] { _ = send("ann", edit_line(base + 1, [op], base)) }
-    _ = join("bob", "bob")
+    _ = connect("bob", "bob")
     expect send("bob", edit_line(1, [commit], base: 1))
       == [`{"type":"revision","revision":3,"author":"bob","number":1,"changes":[]}`, accepted(1, 3)]
 
     power_loss()
     start([])
 
-    _ = join("after", "ann")
+    _ = connect("after", "ann")
     delete = `{"op":"delete_crease","crease":3}`
     lay = `{"op":"move_crease","crease":3,"from":{"at":{"x":0,"y":200000000}},`
       + `"to":{"at":{"x":1000000000,"y":200000000}}}`
@@ -315,7 +315,7 @@ test "a crease that was cut before a restart isn't left bent, or as a stub" {
       (drag, `"message":"crease 3 was moved by bob in revision 3"}`),
       (delete, `"changes":[{"change":"crease_deleted","crease":6}]}`),
     )
-    _ = join("bob", "bob")
+    _ = connect("bob", "bob")
     for base, next in [across, add_vertex(4000, 5000), op] {
       _ = send("bob", edit_line(base + 1, [next], base))
     }
@@ -323,14 +323,14 @@ test "a crease that was cut before a restart isn't left bent, or as a stub" {
     power_loss()
     start([])
 
-    _ = join("ann", "ann")
+    _ = connect("ann", "ann")
     expect send("ann", edit_line(1, [op], base: 1))[0].ends_with(heard)
   })
 }
 
 // As revision 1, Ann draws crease 3 across the sheet, from vertex 1 to vertex 2.
 fn start_across() {
-  for name in ["ann", "bob"] { _ = join(name, name) }
+  for name in ["ann", "bob"] { _ = connect(name, name) }
   _ = send("ann", edit_line(1, [add_crease(point(0, half), point(2 * half, half))]))
 }
 
@@ -352,7 +352,7 @@ test "a fold is broadcast, inherited by the crease's pieces, and kept across a r
 
     power_loss()
     start([])
-    expect join("late", "late")[1].ends_with(
+    expect connect("late", "late")[1].ends_with(
       `"creases":[{"crease":8,"from":4,"to":7,"committed":false,"fold":"unassigned"},`
         + `{"crease":9,"from":7,"to":5,"committed":false,"fold":"unassigned"},`
         + `{"crease":10,"from":1,"to":7,"committed":false,"fold":"mountain"},`
@@ -374,14 +374,14 @@ test "a wrong count of folds is rejected with its vertex, and again after a rest
 
     power_loss()
     start([])
-    _ = join("after", "ann")
+    _ = connect("after", "ann")
     expect send("after", line) == [rejected]
   })
 }
 
 test "paper that would pass through itself is rejected with its vertex" {
   with_server(() => {
-    _ = join("ann", "ann")
+    _ = connect("ann", "ann")
     ends = [point(2 * half, half), point(2 * half, 2 * half), point(0, 2 * half), point(half, 0)]
     _ = send("ann", edit_line(1, ends.map(end => add_crease(point(half, half), end))))
     _ = send("ann", edit_line(2, [`{"op":"commit","creases":[3,5,7,9]}`], base: 1))
@@ -400,7 +400,7 @@ fn draw_folded(from: Str, to: Str, fold: Str) -> Text {
 
 test "a drawn line's fold is broadcast, and the opposite one can't be drawn over it" {
   with_server(() => {
-    for name in ["bob", "ann"] { _ = join(name, name) }
+    for name in ["bob", "ann"] { _ = connect(name, name) }
     left = point(0, half)
     expect send("ann", edit_line(1, [draw_folded(left, point(half, half), "mountain")]))[0]
       .ends_with(
@@ -425,7 +425,7 @@ test "a second assignment changes nothing, and protects the crease after a resta
     power_loss()
     start([])
 
-    _ = join("after", "bob")
+    _ = connect("after", "bob")
     expect send("after", edit_line(2, [`{"op":"delete_crease","crease":3}`], base: 2)) == [
       `{"type":"rejected","number":2,"problem":{"kind":"conflict","item":{"crease":3},`
         + `"event":"assigned","revision":3,"author":"ann"},`
@@ -438,7 +438,7 @@ test "of two designers who choose opposite folds at once, one is told of the con
   with_server(() => {
     start_across()
     (names, folds) = (["bob", "cy"], ["mountain", "valley"])
-    _ = join("cy", "cy")
+    _ = connect("cy", "cy")
     answers = simulate(only: [], () => {
       tasks.map_index(2, i => {
         send(names[i], edit_line(1, [assign("3", folds[i])], base: 1)).last() else "no answer"
@@ -447,7 +447,7 @@ test "of two designers who choose opposite folds at once, one is told of the con
 
     winner = answers.find(accepted(1, 2)) else panic("neither was accepted")
     expect answers[1 - winner].contains("crease 3 was assigned by {names[winner]} in revision 2")
-    expect join("late", "late")[1].ends_with("\"fold\":\"{folds[winner]}\"}]}")
+    expect connect("late", "late")[1].ends_with("\"fold\":\"{folds[winner]}\"}]}")
   })
 }
 
@@ -487,7 +487,7 @@ test "a join is broadcast as ordinary changes, and leaves one crease after a res
 
     power_loss()
     start([])
-    expect join("after", "ann")[1]
+    expect connect("after", "ann")[1]
       == `{"type":"snapshot","revision":4,"vertices":[`
         + `{"vertex":1,"at":{"x":0,"y":500000000}},{"vertex":2,"at":{"x":1000000000,"y":500000000}},`
         + `{"vertex":4,"at":{"x":500000000,"y":0}},{"vertex":5,"at":{"x":500000000,"y":1000000000}}],`
@@ -512,7 +512,7 @@ test "a join where a guide still crosses is rejected with its vertex, and again 
 
     power_loss()
     start([])
-    _ = join("after", "ann")
+    _ = connect("after", "ann")
     expect send("after", line) == [rejected]
   })
 }
@@ -536,7 +536,7 @@ test "of two designers who join at a vertex at once, the second changes nothing"
 
 // The host draws 2,000 creases in revision 1, and does something to each of them in revision 2.
 fn set_up_backlog(work: fn(Int) -> Text) {
-  _ = join("host", "host")
+  _ = connect("host", "host")
   creases = List.filled_by(2000, i => add_crease(point(i * 500_000, 0), point(i * 500_000, 9000)))
   _ = send("host", edit_line(1, creases))
   expect send("host", edit_line(2, List.filled_by(2000, work), base: 1)).last() == accepted(2, 2)
@@ -570,7 +570,7 @@ test "once a queue is under way, its edits cost less than twice as much from an 
       else => add_crease(point(i * 500_000, 0), point(i * 500_000, 4000))
     })
 
-    for name in names { _ = join(name, name) }
+    for name in names { _ = connect(name, name) }
     set_disk_fault(:slow(10ms))  // so that one designer's edit comes while another's is being saved
     from_new = sim.bytes_allocated(() => send_queues(names, 1, 10, base: 2))
     send_queues(names, 11, 5, base: 1)
@@ -582,7 +582,7 @@ test "once a queue is under way, its edits cost less than twice as much from an 
 // Ann has sent two edits with base 1, so her connection holds much news.
 fn start_queue() {
   set_up_backlog(i => drag(3 * i + 2, point(i * 500_000, 8000)))
-  for name in ["ann", "bob"] { _ = join(name, name) }
+  for name in ["ann", "bob"] { _ = connect(name, name) }
   send_queues(["ann"], 1, 2, base: 1)
 }
 
@@ -621,7 +621,7 @@ test "a line that stalls still ends a connection that holds news" {
 
 test "a queue is told once its base has been forgotten" {
   scenarios.run(main, settings: ["--listen", "127.0.0.1:8090", "--history", "4"], () => {
-    _ = join("ann", "ann")
+    _ = connect("ann", "ann")
     heard =
       send("ann", List.filled_by(5, i => edit_line(i + 1, [add_vertex(1000 * i, 0)])).join("\n"))
     expect heard.has(accepted(3, 3)) and heard.count(line => line.contains("forgotten_base")) == 2
@@ -630,7 +630,7 @@ test "a queue is told once its base has been forgotten" {
 
 test "a client that stops reading holds up nobody, and then gets a new snapshot" {
   scenarios.run(main, settings: ["--listen", "127.0.0.1:8090", "--history", "0"], () => {
-    for name in ["ann", "slow"] { _ = join(name, name) }
+    for name in ["ann", "slow"] { _ = connect(name, name) }
     more_than_a_socket_holds = List.filled_by(1500, i => add_vertex(600_000 * i, 5000))
     for number, ops in [more_than_a_socket_holds, [add_vertex(0, 0)], [add_vertex(0, 9000)]] {
       expect send("ann", edit_line(number + 1, ops, base: number)).last()
@@ -639,13 +639,13 @@ test "a client that stops reading holds up nobody, and then gets a new snapshot"
 
     heard = receive("slow")
     expect heard.size == 2 and heard[0].starts_with(`{"type":"revision","revision":1,`)
-    expect heard[1] == join("new", "new")[1]
+    expect heard[1] == connect("new", "new")[1]
   })
 }
 
 test "a client that's overtaken while it catches up goes on from its new snapshot" {
   scenarios.run(main, settings: ["--listen", "127.0.0.1:8090", "--history", "1600"], () => {
-    for name in ["ann", "slow"] { _ = join(name, name) }
+    for name in ["ann", "slow"] { _ = connect(name, name) }
     dots = List.filled_by(3200, i => add_vertex(300_000 * i, 5000))
 
     // Once its own edit is saved, it has two revisions to read, and the first fills its socket.
@@ -658,7 +658,7 @@ test "a client that's overtaken while it catches up goes on from its new snapsho
 
     heard = receive("slow")
     expect heard[0].starts_with(`{"type":"revision","revision":1,`)
-    expect heard[1..] == [join("new", "new")[1], accepted(1, 2)]
+    expect heard[1..] == [connect("new", "new")[1], accepted(1, 2)]
     revision = send("ann", edit_line(3, [], base: 3))[0]
     expect receive("slow") == [revision]
   })
@@ -666,7 +666,7 @@ test "a client that's overtaken while it catches up goes on from its new snapsho
 
 test "nobody hears of an edit that couldn't be saved" {
   with_server(() => {
-    for name in ["ann", "bob"] { _ = join(name, name) }
+    for name in ["ann", "bob"] { _ = connect(name, name) }
     set_disk_fault(:full)
     expect send("ann", edit_line(1, [add_vertex(5000, 7000)]))
       == [`{"type":"error","code":"unavailable","message":"reconnect, and send the edit again"}`]
@@ -676,12 +676,12 @@ test "nobody hears of an edit that couldn't be saved" {
 
 test "a bad line closes the connection, and the lines after it aren't run" {
   with_server(() => {
-    _ = join("ann", "ann")
+    _ = connect("ann", "ann")
     bad_line = each(
       edit_line(1, [add_vertex(-1, 0)]),
       edit_line(0, []),
       edit_line(1, [
-        `{"op":"move_crease","crease":3,"from":{"vertex":1},"to":{"vertex":2},"joins":[]}`,
+        `{"op":"move_crease","crease":3,"from":{"vertex":1},"to":{"vertex":2},"absorbs":[]}`,
       ]),
       `{"type":"hello","name":"x"}`,
       "fold",
@@ -689,16 +689,16 @@ test "a bad line closes the connection, and the lines after it aren't run" {
     reply = write_bytes("ann", "{bad_line}\n{edit_line(1, [])}\n", 1s)
     expect reply.bytes().starts_with(`{"type":"error","code":"bad_request",`)
     expect reply.is_closed()
-    expect join("bob", "bob")[1] == blank_sheet
+    expect connect("bob", "bob")[1] == blank_sheet
   })
 }
 
 test "a point that's off the sheet doesn't use up its edit's number" {
   with_server(() => {
-    _ = join("before", "ann")
+    _ = connect("before", "ann")
     expect send("before", edit_line(1, [add_vertex(-1, 5)]))[0]
       .starts_with(`{"type":"error","code":"bad_request",`)
-    expect join("after", "ann")[0] == `{"type":"welcome","next_number":1}`
+    expect connect("after", "ann")[0] == `{"type":"welcome","next_number":1}`
     expect send("after", edit_line(2, [add_vertex(5000, 5000)]))
       == [`{"type":"skipped","number":2,"reason":"out_of_order"}`]
     expect send("after", edit_line(1, [add_vertex(5000, 5000)])).last() == accepted(1, 1)
@@ -707,8 +707,8 @@ test "a point that's off the sheet doesn't use up its edit's number" {
 
 test "a name has 1 to 64 characters, and its letters are ASCII" {
   with_server(() => {
-    expect join("longest", "a".repeat(64))[0] == `{"type":"welcome","next_number":1}`
-    expect join("other", each("a".repeat(65), "", "José"))[0]
+    expect connect("longest", "a".repeat(64))[0] == `{"type":"welcome","next_number":1}`
+    expect connect("other", each("a".repeat(65), "", "José"))[0]
       .starts_with(`{"type":"error","code":"bad_request",`)
   })
 }
@@ -722,7 +722,7 @@ test "a connection has to begin with hello" {
 
 test "a shutdown doesn't wait for an idle client" {
   with_server(() => {
-    _ = join("ann", "ann")
+    _ = connect("ann", "ann")
     since = checkpoint()
     send_sigterm()
     expect since.exit_codes() == [0]

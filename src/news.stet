@@ -61,9 +61,9 @@ pub type News {
   laid_by_author: Set<CreaseId> = Set(),
   joins: Map<CreaseId, Source> = Map(),  // the latest that has made each origin's id misleading
 
-  // The creases that have been joined only in part. There's no telling any more which end goes with
+  // The creases that have been merged only in part. There's no telling any more which end goes with
   // which of them.
-  mixed: Groups = Groups.new(),
+  partly_merged: Groups = Groups.new(),
 
   // No change names a crease that's dragged or drawn over. So a crease is checked against what has
   // happened at its ends when it leaves them. One that's still there is checked whenever the
@@ -288,11 +288,11 @@ pub fn News.is_end_of_split(self, crease: CreaseId, vertex: VertexId) -> Bool {
 
 // If so, some of it may live on in another crease, though its own pieces have all gone.
 pub fn News.is_partly_joined(self, crease: CreaseId) -> Bool {
-  @mixed.has(@origin(crease)) and @joins.has(@origin(crease))
+  @partly_merged.has(@origin(crease)) and @joins.has(@origin(crease))
 }
 
-pub fn News.is_end_of_mixed(self, crease: CreaseId, vertex: VertexId) -> Bool {
-  @mixed.has(crease) and @any_ending_at(vertex, other => @mixed.has(other))
+pub fn News.is_end_of_partly_merged(self, crease: CreaseId, vertex: VertexId) -> Bool {
+  @partly_merged.has(crease) and @any_ending_at(vertex, other => @partly_merged.has(other))
 }
 
 // Returns the latest such event, if there was one.
@@ -329,12 +329,12 @@ pub fn News.find_reshaping(self, piece: CreaseId) -> Conflict? {
 }
 
 // Returns all the pieces of the split creases that these have any of, each with a split to tell of.
-// Creases that have been joined in part are taken as one, since either may hold some of the other.
+// Creases that have been merged in part are taken as one, since either may hold some of the other.
 pub fn News.split_along_with(self, pieces: [CreaseId]) -> List<(CreaseId, Conflict)> {
   var found = List<(CreaseId, Conflict)>(), done = Set<CreaseId>()
   for origin in pieces.map(piece => @origin(piece)) {
-    if not done.add(@mixed.head(origin)) { continue }
-    kin = @mixed.members(origin).filter(crease => @origin(crease) == crease)
+    if not done.add(@partly_merged.head(origin)) { continue }
+    kin = @partly_merged.members(origin).filter(crease => @origin(crease) == crease)
     split =
       @splits.get(origin) else kin.filter_map(crease => @splits.get(crease)).first() else continue
     for piece in kin.flat_map(crease => @pieces(crease)) { found.push((piece, split)) }
@@ -344,7 +344,7 @@ pub fn News.split_along_with(self, pieces: [CreaseId]) -> List<(CreaseId, Confli
 }
 
 // Tells of an event of the item's origin as the item's own. If it only became part of that crease
-// afterward, then what happened to it was the drag that joined them.
+// afterward, then what happened to it was the drag or join that merged them.
 fn News.retell(self, conflict: Conflict, item: Item) -> Conflict {
   if item is :crease(crease)
       and @last_merger(crease) is some(drag)
@@ -372,7 +372,7 @@ pub fn News.find_merged(self, crease: CreaseId, event: Event) -> Conflict? {
 pub fn News.find_assignment(self, piece: CreaseId) -> Conflict? { @assignments.get(piece) }
 
 // Tells of a piece's assignment to an author who named this crease. If the piece was another crease
-// at the time, then what happened to theirs was the drag that joined them.
+// at the time, then what happened to theirs was the drag or join that merged them.
 pub fn News.retell_assignment(self, assignment: Conflict, named: CreaseId) -> Conflict {
   if assignment.item == :crease(@origin(named)) { return @retell(assignment, :crease(named)) }
   if assignment.item == :crease(named) { return assignment }
@@ -392,7 +392,7 @@ pub fn News.find_bend(self, vertex: VertexId, pattern: Pattern) -> Conflict? {
   pulls = (@pulls.get(vertex) else []) + standing.flat_map(((id, _)) => @pulls_at(vertex, id))
   bends = pulls.filter(pull => {
     origin = @origin(pull.crease)
-    (pull.is_piece and @knows_end(origin, vertex)) or @is_end_of_mixed(origin, vertex)
+    (pull.is_piece and @knows_end(origin, vertex)) or @is_end_of_partly_merged(origin, vertex)
   })
 
   latest = try bends.min_by(pull => -pull.move.revision)
@@ -481,7 +481,7 @@ fn News.read_reassignments(edit self, pieces: [CreaseId], source: Source) {
   for piece in pieces { @note_assignment(piece, source) }
 }
 
-// A run can join several creases that the author knows. If it leaves some of one out, their ids no
+// A run can merge several creases that the author knows. If it leaves some of one out, their ids no
 // longer stand for any one crease, and so even the author's own drag has moved them.
 fn News.note_straightening(edit self, run: Run, source: Source) {
   var counts = Map<CreaseId, Int>()
@@ -491,7 +491,7 @@ fn News.note_straightening(edit self, run: Run, source: Source) {
       (origin, count) => @remains.get(origin) is some(left) and left.pieces.size > count
     )
   if is_partial {
-    for origin, _ in counts { @mixed.tie(origin, @origin(run[0].crease)) }
+    for origin, _ in counts { @partly_merged.tie(origin, @origin(run[0].crease)) }
   }
 
   for origin, _ in counts { @note_laying(origin, source) }
@@ -524,7 +524,7 @@ fn News.read_join(edit self, join: Join, link: Link, source: Source) {
 
 fn News.note_join(edit self, origins: [CreaseId], source: Source) {
   is_partial = origins.any(origin => @remains.get(origin) is some(left) and left.pieces.size > 1)
-  if is_partial { @mixed.tie(origins[0], origins[1]) }
+  if is_partial { @partly_merged.tie(origins[0], origins[1]) }
 
   // What someone did to one crease isn't filed under the other, so the join stands for it. That
   // stops another join too, which a join by itself doesn't.
@@ -650,7 +650,7 @@ fn News.merge(edit self, piece: CreaseId, kept: CreaseId, source: Source) {
       @note_indirect(whole, :moved, move.revision, move.author)
     }
 
-    if @mixed.has(part) { @mixed.tie(part, whole) }
+    if @partly_merged.has(part) { @partly_merged.tie(part, whole) }
     if @joins.has(part) or @joins.has(whole) { @joins[whole] = source }
     if @splits.get(part) is some(split) { @splits[whole] = split }
     if @laid_by_author.has(part) { @laid_by_author.add(whole) }

@@ -11,7 +11,7 @@ pub data Vertex is Json { vertex: VertexId, at: Point }
 pub type Fold = mountain | valley | unassigned
 
 // Returns the fold that two lines have once they're one, or none for a mountain and a valley.
-pub fn Fold.joined(self, other: Fold) -> Fold? {
+pub fn Fold.merged_with(self, other: Fold) -> Fold? {
   claim (result is none) == ([self, other].has(:mountain) and [self, other].has(:valley))
 
   // No mountain or valley is lost, and none is made up.
@@ -58,7 +58,7 @@ fn Crease.ends_if_committed(self) -> List<VertexId> {
   if @is_committed { @ends() } else { [] }
 }
 
-// Says which two vertices a crease joins.
+// Says which two vertices a crease runs between.
 pub data Link { crease: CreaseId, from: VertexId, to: VertexId }
 
 pub fn Crease.link(self, id: CreaseId) -> Link {
@@ -134,7 +134,7 @@ pub Pattern is store.Tables
 pub fn Pattern.new() -> Pattern { Pattern {} }
 
 // Whether each crease's ends exist, and are where it says that they are.
-pub spec fn Pattern.is_joined_up(self) -> Bool {
+pub spec fn Pattern.has_ends_in_place(self) -> Bool {
   every id: CreaseId {
     if @creases.row(id) is some(crease) {
       @vertices.row(crease.from.vertex) == crease.from.at
@@ -236,8 +236,8 @@ pub fn Pattern.apply(edit self, change: Change, cut_from: Segment? = none) {
     if replica.shows(old self) { replica.after(change).shows(self) }
   }
 
-  claim if (old self).is_joined_up() { @is_joined_up() }
-  claim if (old self).is_joined_up() and (old self).to_check_after(change) returns to_check {
+  claim if (old self).has_ends_in_place() { @has_ends_in_place() }
+  claim if (old self).has_ends_in_place() and (old self).to_check_after(change) returns to_check {
     every vertex: VertexId {
       to_check.has(vertex) or have_same_committed(old self, self, vertex)
     }
@@ -284,7 +284,7 @@ fn Pattern.add_pieces(edit self, pieces: [Link], whole: Crease) {
     }
   }
 
-  claim if (old self).is_joined_up() { @is_joined_up() }
+  claim if (old self).has_ends_in_place() { @has_ends_in_place() }
   claim every vertex: VertexId {
     if not whole.is_committed or pieces.all(piece => piece.from != vertex and piece.to != vertex) {
       have_same_committed(old self, self, vertex)
@@ -308,7 +308,7 @@ fn Pattern.add_crease(edit self, link: Link, is_committed: Bool, fold: Fold, cut
     if replica.shows(old self) { replica.with_line(link, is_committed, fold).shows(self) }
   }
 
-  claim if (old self).is_joined_up() { @is_joined_up() }
+  claim if (old self).has_ends_in_place() { @has_ends_in_place() }
   claim every vertex: VertexId {
     if not is_committed or (link.from != vertex and link.to != vertex) {
       have_same_committed(old self, self, vertex)
@@ -333,7 +333,7 @@ fn Pattern.move_vertex(edit self, moved: Vertex) {
 
   claim every id: CreaseId { replica.line_in(self, id) == replica.line_in(old self, id) }
 
-  claim if (old self).is_joined_up() { @is_joined_up() }
+  claim if (old self).has_ends_in_place() { @has_ends_in_place() }
   claim every id: CreaseId {
     if not ((old @creases).row(id) is some(crease) and crease.ends_at(moved.vertex)) {
       @creases.row(id) == (old @creases).row(id)

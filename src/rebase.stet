@@ -439,7 +439,7 @@ fn refuse_indirect(op: Op, news: News, pattern: Pattern) {
     :add_vertex(_) | :add_crease(_) | :join(_) => {}
     :move_vertex(move) => for (piece, crease) in pattern.creases_at(move.vertex) {
       origin = news.origin(piece)
-      if news.is_end_of_mixed(origin, move.vertex) { refuse_following(origin, news) }
+      if news.is_end_of_partly_merged(origin, move.vertex) { refuse_following(origin, news) }
       if crease.is_committed {
         refuse_if(news, :crease(origin), [:committed])
         if news.find_merged(piece, :committed) is some(conflict) { fail Problem.conflict(conflict) }

@@ -93,7 +93,7 @@ fn drop_duplicate(edit work: Workspace, id: CreaseId) {
 fn sink_into(edit work: Workspace, drawn: CreaseId, under: CreaseId) {
   (line, crease) = (work.pattern.crease(drawn), work.pattern.crease(under))
   if line.fold is not :unassigned {
-    fold = line.fold.joined(crease.fold)
+    fold = line.fold.merged_with(crease.fold)
       else fail Problem.mixed_folds(Place { at: crease.segment().middle() })
     work.assign(under, fold)
   }

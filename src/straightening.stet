@@ -147,7 +147,9 @@ pub fn lay_whole(pieces: [CreaseId], from: Anchor, to: Anchor, pattern: Pattern)
     }
   }
 
-  var ops: List<Op> = [:move_crease(MoveCrease { crease: pieces[0], from, to, joins: pieces[1..] })]
+  var ops: List<Op> = [
+    :move_crease(MoveCrease { crease: pieces[0], from, to, absorbs: pieces[1..] }),
+  ]
   if pieces[1..].any(piece => pattern.crease(piece).is_committed)
       and not pattern.crease(pieces[0]).is_committed {
     ops.push(:commit(Commit { creases: [pieces[0]] }))

@@ -27,8 +27,8 @@ pub type Workspace {
   claim replica.leads_to(@start, @changes, @pattern)
 
   // No committed crease has been altered at any vertex but those to check.
-  claim if @start.is_joined_up() {
-    @pattern.is_joined_up() and every vertex: VertexId {
+  claim if @start.has_ends_in_place() {
+    @pattern.has_ends_in_place() and every vertex: VertexId {
       @to_check.has(vertex) or have_same_committed(@start, @pattern, vertex)
     }
   }

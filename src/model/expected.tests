@@ -200,7 +200,7 @@ fn Reading.mind_work(edit self, crease: CreaseId, events: [Event]) {
   }
 }
 
-// Whether it joined creases that the author knows apart, and left some of one out.
+// Whether it merged creases that the author knows apart, and left some of one out.
 fn Reading.is_partial(self, merger: Merger) -> Bool {
   @was_apart(merger)
     and merger.lineages.any(lineage => @known_in(lineage).any(id => merger.left_out.has(id)))
@@ -247,25 +247,25 @@ fn Reading.hides_work(self, join: Merger) -> Bool {
   marks.any(it => it.author != @author and @base < it.revision <= join.mark.revision)
 }
 
-// Returns the creases that have been joined in part, if the vertex is an end of any of them. It
+// Returns the creases that have been merged in part, if the vertex is an end of any of them. It
 // then counts as an end of them all.
-fn Reading.partly_joined_at(self, vertex: VertexId) -> Set<CreaseId> {
-  var joined = Set<CreaseId>()
+fn Reading.partly_merged_at(self, vertex: VertexId) -> Set<CreaseId> {
+  var merged = Set<CreaseId>()
   for lines in [@now.lines, @now.past] {
     for _, line in lines {
       if (line.mergers + @joins_of(line)).any(merger => @is_partial(merger)) {
-        joined.extend(@known_as(line))
+        merged.extend(@known_as(line))
       }
     }
   }
 
-  if joined.any(crease => @knows_end(crease, vertex)) { joined } else { Set() }
+  if merged.any(crease => @knows_end(crease, vertex)) { merged } else { Set() }
 }
 
-fn Reading.mind_partly_joined(edit self, vertex: VertexId) {
-  joined = @partly_joined_at(vertex)
+fn Reading.mind_partly_merged(edit self, vertex: VertexId) {
+  merged = @partly_merged_at(vertex)
   for crease in @now.lines_at(vertex).flat_map(id => @known_as(@now.lines[id])) {
-    if joined.has(crease) {
+    if merged.has(crease) {
       @mind_crease(crease, [:deleted, :moved, :committed, :redrawn, :assigned])
     }
   }
@@ -298,13 +298,13 @@ fn Reading.mind_drawn_over(edit self, vertex: VertexId) {
 
 // Someone's drag of the vertex is in the way of the same drag, unless it took whole creases along.
 fn Reading.mind_end_pieces(edit self, vertex: VertexId) {
-  joined = @partly_joined_at(vertex)
+  merged = @partly_merged_at(vertex)
   for mark in @now.dots[vertex].marks.filter(it => it.event is :moved and it.revision > @base) {
     for line in @copies[mark.revision].lines.values().filter(it => it.ends_at(vertex)) {
       // The vertex has only landed on this one.
       if line.splits.has(Joint { revision: mark.revision, vertex }) { continue }
       for crease in @known_as(line) {
-        if joined.has(crease) or (@is_end(crease, vertex) and @was_piece(line, mark.revision)) {
+        if merged.has(crease) or (@is_end(crease, vertex) and @was_piece(line, mark.revision)) {
           @mind(:crease(crease), [mark], [:moved])
         }
       }
@@ -389,7 +389,7 @@ fn Reading.move_vertex(edit self, vertex: VertexId, to: Point) {
   } else {
     @mind_vertex(vertex, [:deleted, :moved])
     @dragged.add(vertex)
-    @mind_partly_joined(vertex)
+    @mind_partly_merged(vertex)
     @mind_drawn_over(vertex)
     for id in @now.lines_at(vertex) {
       line = @now.lines[id]

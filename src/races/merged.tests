@@ -50,7 +50,7 @@ test "a piece stands for the whole crease after two drags have merged it" {
 
 // ## Creases that were merged only in part
 
-test "a crease that was joined to part of another is still refused after a second drag" {
+test "a crease that was merged with part of another is still refused after a second drag" {
   var session = in_thirds()
   middle = crease_at(session.pattern, 30, 50, 60, 50)
   expect send(edit session, "bob", 3, [dot(spot(80, 50)), dot(spot(90, 50))]) is none
@@ -66,11 +66,11 @@ test "a crease that was joined to part of another is still refused after a secon
     == "crease {Int(middle)} was moved by ann in revision 6"
 }
 
-test "creases that a drag has joined only in part can't be taken for one another" {
+test "creases that a drag has merged only in part can't be taken for one another" {
   (stubs, dragged, edge) = each(([20, 30], right, 100), ([80, 70], left, 0))
   var session = after_bob([[dot(spot(50, 50))], stubs.map(x => dot(spot(x, 50)))])
 
-  // One half has a gap, so the drag joins only some of it to the other half.
+  // One half has a gap, so the drag merges only some of it with the other half.
   author = each("ann", "cy")
   gap = crease_at(session.pattern, stubs[0], 50, stubs[1], 50)
   expect send(edit session, author, 3, [delete_crease(gap)]) is none
@@ -85,7 +85,7 @@ test "creases that a drag has joined only in part can't be taken for one another
   }
 }
 
-test "a crease that was joined to part of another can't be bent at that one's end" {
+test "a crease that was merged with part of another can't be bent at that one's end" {
   var session = after_bob([[move_vertex(right, 70, 50)], [dot(spot(50, 50))]])
   [near, far] = [0, 70].map(x => crease_at(session.pattern, x, 50, 50, 50)) else never
 
@@ -100,7 +100,7 @@ test "a crease that was joined to part of another can't be bent at that one's en
     == "crease {Int(near)} was moved by ann in revision 6"
 }
 
-test "a partly joined crease can't be bent at an end that it had left when it was joined" {
+test "a partly merged crease can't be bent at an end that it had left when it was merged" {
   var session = in_thirds()
   near = crease_at(session.pattern, 0, 50, 30, 50)
   joint = vertex_at(session.pattern, 60, 50)

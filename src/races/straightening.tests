@@ -159,7 +159,7 @@ test "someone's unseen crease isn't straightened, even if one has worked on it f
     == "0,70-40,40 0,70-100,50 40,40-60,20"
 }
 
-test "a crease only bends at the dragged vertex, if one's own edit has joined it on there" {
+test "a crease only bends at the dragged vertex, if one's own edit has merged it with another there" {
   var session = after_bob([[dot(spot(50, 50))], [dot(spot(20, 50)), dot(spot(70, 50))]])
   middle = vertex_at(session.pattern, 50, 50)
 
@@ -168,7 +168,7 @@ test "a crease only bends at the dragged vertex, if one's own edit has joined it
   expect ann_sends(edit session, 2, [move_vertex(middle, 50, 80)]) == "0,50-50,80 50,80-90,50"
 }
 
-test "a crease only bends at the dragged vertex, if one's own edits have joined it on twice" {
+test "a crease only bends at the dragged vertex, if one's own edits have merged it twice" {
   var session = after_bob([[dot(spot(20, 50))], [dot(spot(50, 50))]])
   middle = vertex_at(session.pattern, 50, 50)
 
