@@ -133,7 +133,7 @@ pub fn Session.submit(
     }
   }
 
-  outcome = @attempt(author, request, history_capacity, kept)
+  outcome = @accept_or_reject(author, request, history_capacity, kept)
   @receipts.add(author, Receipt { digest, outcome })
   :handled(outcome)
 }
@@ -143,14 +143,15 @@ spec fn Session.remembers(self, author: Author, request: Edit, outcome: Outcome)
     and @receipts.get(author, request.number) == Receipt { digest: request.digest(), outcome }
 }
 
-fn Session.attempt(
+// Makes the edit the next revision, unless it has a problem.
+fn Session.accept_or_reject(
   edit self,
   author: Author,
   request: Edit,
   history_capacity: Size,
   kept: News,
 ) -> Outcome {
-  (work, background) = @try_out(author, request, kept) catch problem { return :rejected(problem) }
+  (work, background) = @preview(author, request, kept) catch problem { return :rejected(problem) }
   @pattern = work.pattern
   revision = Revision {
     author,
@@ -163,7 +164,8 @@ fn Session.attempt(
   :accepted(@history.latest)
 }
 
-fn Session.try_out(self, author: Author, request: Edit, kept: News) -> (Workspace, Background) {
+// Returns what the edit would do, and changes nothing. This checks its base and finds its news.
+fn Session.preview(self, author: Author, request: Edit, kept: News) -> (Workspace, Background) {
   // **Unseen work.** The editor is never asked to undo what someone else has done since the base,
   // and it's told of that work, for its joins to spare.
   claim before editor.perform(_, ops, _, told) {
@@ -180,13 +182,13 @@ fn Session.try_out(self, author: Author, request: Edit, kept: News) -> (Workspac
   if request.base > @history.latest { fail Problem.future_base }
   if request.base < @history.oldest_base { fail Problem.forgotten_base }
   if request.base < @history.latest and kept.is_for(author, request.base, @history.latest) {
-    @work_out(request.ops, kept)
+    @rebase_and_perform(request.ops, kept)
   } else {
-    @work_out(request.ops, news.since(@history, request.base, author, @pattern))
+    @rebase_and_perform(request.ops, news.since(@history, request.base, author, @pattern))
   }
 }
 
-fn Session.work_out(self, ops: [Op], since_base: News) -> (Workspace, Background) {
+fn Session.rebase_and_perform(self, ops: [Op], since_base: News) -> (Workspace, Background) {
   var budget = Budget()
   rebased = rebase(ops, since_base, @pattern, edit budget)
   work = editor.perform(@pattern, rebased.ops, budget, since_base) catch problem {
