@@ -6,7 +6,8 @@ import ./ids { Author, RevisionNumber }
 import ./news { News }
 import ./session { Answer, database, Edit }
 
-// Every edit goes through this, and one that has much news holds it until it's saved.
+// An edit that has much news holds this until it's saved, which shuts other edits out. Its news is
+// only of use if no revision comes between the reading and the edit.
 pub shared port Door = semaphore.Semaphore
 
 // Less than this takes about as long to read again as an edit takes to save.
@@ -23,17 +24,28 @@ pub fn Backlog.submit(edit self, author: Author, request: Edit, history_capacity
   if request.base == @last_base { @read_on() } else { @news = News(author, request.base) }
   @last_base = request.base
   if @news.size < much_news {
-    semaphore.with_permit(Door, () => {})
+    wait_at_door()
     return @save(author, request, history_capacity)
   }
 
-  // A change can only use the news as it is, and what's still being saved can't be read from here.
-  // So this shuts other edits out, and waits for those that are ahead of it.
+  // A change can only use the news as it is, so that has to be up to date beforehand.
   semaphore.with_permit(Door, () => {
-    database.change(rules.no_caller(), (_, _) => {})
+    wait_for_earlier_edits()
     @read_on()
     @save(author, request, history_capacity)
   })
+}
+
+// Waits for any edit that has shut the others out. This one doesn't hold the door while it's saved,
+// so that ordinary edits can share a write to the disk.
+fn wait_at_door() {
+  semaphore.with_permit(Door, () => {})
+}
+
+// Edits that have passed the door may still be on their way to the disk, and `database.state()`
+// doesn't show them yet. Changes are saved in order, so an empty one returns once they've arrived.
+fn wait_for_earlier_edits() {
+  database.change(rules.no_caller(), (_, _) => {})
 }
 
 fn Backlog.read_on(edit self) {

@@ -23,7 +23,8 @@ pub fn keeps_flat(before: Pattern, after: Pattern) -> Bool {
   altered.all(id => is_flat_at(after, id))
 }
 
-// A crease's ends come from the vertices, as a client's do, and not from its copies of them.
+// A piece is judged by the line that it was cut from, which only the piece itself records. Any
+// other crease's ends come from the vertices, as a client's do, and not from its copies of them.
 fn is_flat_at(pattern: Pattern, id: VertexId) -> Bool {
   at = pattern.vertices.get(id) else return true
   if at.is_on_edge() { return true }

@@ -61,12 +61,12 @@ fn next_request(edit connection: listener.Connection, edit client: Feed) -> Requ
   loop {
     client.catch_up(edit connection)
     sent = client.revision
-    news = database.watch(state => state.history.latest > sent) catch _ {
+    watch = database.watch(state => state.history.latest > sent) catch _ {
       fail listener.EndReason.aborted
     }
 
     connection.mark_idle()  // A shutdown doesn't wait for a connection that is between requests.
-    line = connection.read_line_or(max_line_size, news.key, () => news.is_due()) catch :idle {
+    line = connection.read_line_or(max_line_size, watch.key, () => watch.is_due()) catch :idle {
       if connection.buffered_size() > 0 { fail listener.EndReason.idle }  // A line has stalled.
       return none
     }
