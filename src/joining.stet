@@ -108,8 +108,8 @@ fn lay_as_one(edit work: Workspace, vertex: VertexId, pair: Join) {
     else fail Problem.mixed_folds(Place { at: second.segment().middle() })
 
   work.apply(:crease_deleted(CreaseSubject { crease: gone }))
-  work.apply(
-    :crease_moved(extended(first.link(kept), vertex, second.far_end(vertex).vertex)),
+  work.lay_joined(
+    extended(first.link(kept), vertex, second.far_end(vertex).vertex),
     cut_from: if first.cut_from == second.cut_from { first.cut_from } else { none },
   )
   if fold != first.fold { work.assign(kept, fold) }

@@ -228,9 +228,8 @@ fn Pattern.to_check_after_replacing(self, id: CreaseId, links: [Link]) -> List<V
   crease.ends() + links.map(link => link.from) + links.map(link => link.to)
 }
 
-// This is the only way to alter a pattern, so a list of changes can't leave anything out. A
-// crease that's moved stops being a piece of a line, unless that's given as `cut_from`.
-pub fn Pattern.apply(edit self, change: Change, cut_from: Segment? = none) {
+// A crease that's moved stops being a piece of a line.
+pub fn Pattern.apply(edit self, change: Change) {
   // A client that repeats the change on its copy gets the same pattern.
   claim every replica: Replica {
     if replica.shows(old self) { replica.after(change).shows(self) }
@@ -257,14 +256,7 @@ pub fn Pattern.apply(edit self, change: Change, cut_from: Segment? = none) {
     :crease_committed(CreaseSubject { crease }) => {
       @creases.put(crease, Crease { ..@crease(crease), is_committed: true })
     }
-    :crease_moved(link) => {
-      @creases.put(link.crease, Crease {
-        ..@crease(link.crease),
-        from: @vertex(link.from),
-        to: @vertex(link.to),
-        cut_from,
-      })
-    }
+    :crease_moved(link) => @lay(link, cut_from: none)
     :crease_split(Split { crease, pieces }) => {
       whole = @crease(crease)
       @creases.remove(crease)
@@ -275,6 +267,17 @@ pub fn Pattern.apply(edit self, change: Change, cut_from: Segment? = none) {
       @creases.put(crease, Crease { ..@crease(crease), fold })
     }
   }
+}
+
+// Makes the change `crease_moved`, and says which line the crease is a piece of now. A join of two
+// pieces of one line needs that. Clients don't keep `cut_from`, so no change carries it.
+pub fn Pattern.lay(edit self, link: Link, cut_from: Segment?) {
+  @creases.put(link.crease, Crease {
+    ..@crease(link.crease),
+    from: @vertex(link.from),
+    to: @vertex(link.to),
+    cut_from,
+  })
 }
 
 fn Pattern.add_pieces(edit self, pieces: [Link], whole: Crease) {

@@ -23,7 +23,7 @@ pub type Workspace {
   newly_drawn: Set<CreaseId> = Set(),
   pub readonly start: ProofOnly<Pattern>,
 }
-  // The changes leave nothing out.
+  // The changes leave out nothing that a client keeps.
   claim replica.leads_to(@start, @changes, @pattern)
 
   // No committed crease has been altered at any vertex but those to check.
@@ -42,7 +42,7 @@ pub fn Workspace.new(take pattern: Pattern, take budget: Budget) -> Workspace {
 // A bound on what it costs to commit one crease, even if that were in every cell.
 pub const max_steps_per_commit = 150_000
 
-pub fn Workspace.apply(edit self, take change: Change, cut_from: Segment? = none) {
+pub fn Workspace.apply(edit self, take change: Change) {
   claim if old change is :crease_committed(_) and old @budget.steps_left >= max_steps_per_commit {
     succeeds and @budget.steps_left >= old @budget.steps_left - max_steps_per_commit
   }
@@ -59,7 +59,18 @@ pub fn Workspace.apply(edit self, take change: Change, cut_from: Segment? = none
   }
 
   @to_check.extend(@pattern.to_check_after(change))
-  @pattern.apply(change, cut_from)
+  @pattern.apply(change)
+  @changes.push(change)
+}
+
+// Lays the crease that a join keeps. Unlike any other that's moved, it may still be a piece of the
+// line that it was cut from.
+pub fn Workspace.lay_joined(edit self, link: Link, cut_from: Segment?) {
+  change = Change.crease_moved(link)
+  @budget.spend(@cost(change))
+  @note_ends(link.crease)
+  @to_check.extend(@pattern.to_check_after(change))
+  @pattern.lay(link, cut_from)
   @changes.push(change)
 }
 
