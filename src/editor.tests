@@ -1,3 +1,4 @@
+import ./geometry { Point }
 import ./helpers {
   assign, commit, crease_at, delete_crease, delete_vertex, dot, drawn, edited, folded_line,
   line_between, line, move_crease, move_vertex, picture, spot, vertex_at,

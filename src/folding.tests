@@ -1,9 +1,9 @@
-import ./editor { Op }
 import ./geometry { Point, sheet_size }
 import ./helpers {
   assign, commit, commit_all, crease_at, delete_crease, delete_vertex, dot, drawn, edited,
   folded_line, line_between, line, move_crease, move_vertex, picture, spot, vertex_at,
 }
+import ./operations { Op }
 
 // Four creases that meet in the middle, with angles of 45, 45, 135 and 135 degrees.
 fn birds_foot() -> Pattern {

@@ -1,7 +1,6 @@
 // Everyone waits while an edit is rebased, so that mustn't grow faster than the history does.
 import sim
 import ./budget { Budget }
-import ./editor { MoveCrease, Op }
 import ./geometry { Point }
 import ./helpers {
   assign, commit, delete_crease, delete_vertex, dot, join_at, line, move_crease, move_vertex, send,
@@ -9,6 +8,7 @@ import ./helpers {
 }
 import ./ids { CreaseId, VertexId }
 import ./news
+import ./operations { MoveCrease, Op }
 import ./rebase { rebase }
 import ./session { Edit, Session }
 

@@ -1,9 +1,9 @@
 // A guide's crossing is put at whole units, which bends a crease a little. That mustn't matter.
 import random
-import ./editor { AddCrease, Op }
 import ./geometry { Point, sheet_size }
 import ./helpers { commit, delete_crease, join_at, send, send_fresh }
 import ./ids { CreaseId, VertexId }
+import ./operations { AddCrease, Op }
 import ./pattern { Fold }
 import ./problem { Problem, UnequalAngles }
 import ./session { Session }

@@ -1,7 +1,8 @@
 // Short ways to write edits, send them and read the pattern, for the other tests.
-import ./editor { AddCrease, AddVertex, Anchor, Assign, Commit, MoveCrease, MoveVertex, Op }
+import ./editor
 import ./geometry { Point }
 import ./ids { CreaseId, VertexId }
+import ./operations { AddCrease, AddVertex, Anchor, Assign, Commit, MoveCrease, MoveVertex, Op }
 import ./pattern { CreaseSubject, Fold, Pattern, VertexSubject }
 import ./problem { Problem }
 import ./session { Edit, Session }

@@ -1,8 +1,8 @@
 // Makes one crease of two that meet in a straight line, and takes away the vertex between them.
-import ./editor { MoveVertex, Op }
 import ./geometry { Point, Segment }
 import ./ids { CreaseId, Item, VertexId }
 import ./news { News }
+import ./operations { MoveVertex, Op }
 import ./pattern { CreaseSubject, Join, Link, Pattern, VertexSubject }
 import ./problem { CannotJoin, Conflict, Event, Place, Problem }
 import ./rebase

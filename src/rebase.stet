@@ -1,8 +1,8 @@
 // Adjusts an edit for what was accepted after its author last looked. README.md has the rules.
 import ./budget { Budget, steps_per_search }
-import ./editor { Assign, Commit, MoveVertex, Op }
 import ./ids { CreaseId, Item, VertexId }
 import ./news { News }
+import ./operations { Assign, Commit, MoveVertex, Op }
 import ./pattern { CreaseSubject, Pattern, Run, VertexSubject }
 import ./problem { Event, Problem, Subject }
 import ./straightening

@@ -1,12 +1,12 @@
 // How an edit is adjusted for what its author hadn't seen. The tests in races/ take each kind of
 // work in turn.
-import ./editor { MoveCrease, Op }
 import ./helpers {
   commit, crease_at, delete_crease, delete_vertex, dot, line, line_between, move_crease,
   move_vertex, picture, send, spot, vertex_at,
 }
 import ./history { Background, History, Revision }
 import ./ids { CreaseId, VertexId }
+import ./operations { MoveCrease, Op }
 import ./problem { Conflict, Event, Problem, Subject }
 import ./stage { across, after_bob, ann_sends, left, race, right, start, upright }
 

@@ -4,11 +4,12 @@ import sha256
 import server/saved_state
 import server/store
 import ./budget { Budget }
-import ./editor { Op }
+import ./editor
 import ./flatness
 import ./history { Background, History, Revision }
 import ./ids { Author, CreaseId, EditNumber, Item, RevisionNumber }
 import ./news { News }
+import ./operations { Op }
 import ./pattern { Pattern }
 import ./problem { Event, Problem, Subject }
 import ./rebase { named_crease, rebase }

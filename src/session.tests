@@ -1,6 +1,6 @@
-import ./editor { AddVertex }
 import ./geometry { Point }
 import ./helpers { assign, commit, line, move_crease }
+import ./operations { AddVertex }
 import ./pattern { CreaseSubject, Fold }
 
 fn add_vertex(number: Int, x: Int) -> Edit {

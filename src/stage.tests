@@ -1,10 +1,10 @@
 // The sheet that most tests of rebasing and joining start from, and ways to race on it.
-import ./editor { Op }
 import ./helpers {
   assign, commit, delete_crease, delete_vertex, dot, line, move_crease, picture, send, send_fresh,
   spot,
 }
 import ./ids { CreaseId, VertexId }
+import ./operations { Op }
 import ./session { Session }
 
 // Revision 1 is a crease across the sheet, with the ids below.

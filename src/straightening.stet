@@ -2,9 +2,9 @@
 // the moved vertex would follow by itself, and the crease would bend where it was split.
 import ./angles
 import ./budget { Budget }
-import ./editor { Anchor, Commit, MoveCrease, Op }
 import ./ids { CreaseId, Item, VertexId }
 import ./news { News }
+import ./operations { Anchor, Commit, MoveCrease, Op }
 import ./pattern { CreaseSubject, Link, Pattern, Run }
 
 // `ends` are where the edit drags the crease, and `pieces` are those that it doesn't delete.

@@ -1,8 +1,8 @@
 // Work that an author hasn't seen, and the operations that would undo it. Only claims use this, and
 // it goes by the revisions themselves.
-import ./editor { MoveVertex, Op }
 import ./history { History, Revision }
 import ./ids { CreaseId, Item, VertexId }
+import ./operations { MoveVertex, Op }
 import ./pattern { Change, Link, Pattern, Split }
 import ./problem { Event }
 

@@ -1,10 +1,10 @@
 // Makes up operations for the random sessions. The rare seeds only play the sessions that they were
 // kept for while these draw their numbers in the same order.
 import random
-import ../editor { AddCrease, Anchor, MoveCrease, MoveVertex, Op }
 import ../geometry { Coordinate, Point }
 import ../helpers { assign, commit, delete_crease, delete_vertex, dot, join_at, line_between }
 import ../ids { CreaseId }
+import ../operations { AddCrease, Anchor, MoveCrease, MoveVertex, Op }
 import ../pattern { Fold }
 import ./client { Line, Replica }
 

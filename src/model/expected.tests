@@ -1,11 +1,11 @@
 // What README.md says that an edit should do, however stale it is. This goes by the marks on the
 // model's copy, and uses nothing of the server's news, rebasing or editor.
-import ./client { distance, Joint, Line, Mark, Merger, Replica, squared_distance, turn }
-import ../editor { Anchor, Op }
 import ../geometry { Point }
 import ../ids { CreaseId, Item, VertexId }
+import ../operations { Anchor, Op }
 import ../pattern { Fold }
 import ../problem { CannotJoin, Conflict, Event, Place, Problem, Subject }
+import ./client { distance, Joint, Line, Mark, Merger, Replica, squared_distance, turn }
 
 pub data Stroke {
   from: VertexId,

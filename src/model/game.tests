@@ -1,6 +1,6 @@
 // Sends edits to the server's session, and checks every answer and pattern against the model.
-import ../editor { MoveVertex, Op }
 import ../helpers { assign, commit, delete_crease, delete_vertex, join_at, move_crease, spot }
+import ../operations { MoveVertex, Op }
 import ../pattern { Change, Fold }
 import ../problem { Conflict, Problem }
 import ../session { Answer, Edit, Session }

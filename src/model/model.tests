@@ -4,9 +4,9 @@
 // and follows it on the copy in client.tests. It holds the result to rules.tests, and by way of
 // outcome.tests to what expected.tests works out.
 import random
-import ../editor { Op }
 import ../helpers { assign, commit, dot, join_at, line, spot }
 import ../ids { VertexId }
+import ../operations { Op }
 import ./designer { Features, Style }
 import ./game { Game, Tally }
 import ./stories { play, play_freely, play_star, Story }

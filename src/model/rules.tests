@@ -1,8 +1,8 @@
 // The rules that must always hold, as checks on the model's copy of the pattern. They're slow and
 // plain, and use nothing of the server's geometry or its indexes.
-import ../editor { MoveVertex }
 import ../geometry { Point }
 import ../ids { CreaseId, VertexId }
+import ../operations { MoveVertex }
 import ../pattern { Fold }
 import ../session { Session }
 import ./client { distance, do_cross, Replica, squared_distance, turn }

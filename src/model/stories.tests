@@ -1,7 +1,7 @@
 // The random sessions. The rare seeds only play the ones that they were kept for while these draw
 // their numbers in the same order.
-import ../editor { AddCrease, Op }
 import ../helpers { assign, commit, commit_all, delete_crease, dot, line, spot }
+import ../operations { AddCrease, Op }
 import ../pattern { Fold }
 import ./designer { Designer, Features, Style }
 import ./game { Game }

@@ -1,10 +1,10 @@
 // Stale assignments, and stale edits of a crease that someone has assigned.
-import ../editor { Op }
 import ../helpers {
   assign, commit, crease_at, delete_crease, delete_vertex, dot, folded_line, line, move_crease,
   move_vertex, send, spot,
 }
 import ../ids { CreaseId }
+import ../operations { Op }
 import ../pattern { Fold }
 import ../stage {
   across, after_bob, ann_sends, expect_no_change, left, left_piece, race, right, right_piece, start,

@@ -1,10 +1,10 @@
 // The commits and folds of pieces that are laid as one, by `move_crease` or to follow a drag.
-import ../editor { Op }
 import ../helpers {
   assign, commit, crease_at, delete_crease, dot, folded_line, line, move_crease, move_vertex,
   picture, send, spot, vertex_at,
 }
 import ../ids { CreaseId }
+import ../operations { Op }
 import ../problem { Place }
 import ../session { Session }
 import ../stage { across, after_bob, ann_sends, left, left_piece, right, right_piece, upright }

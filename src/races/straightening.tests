@@ -1,10 +1,10 @@
 // A stale drag of a crease that has been split, which has to follow it straight.
-import ../editor { MoveCrease, Op }
 import ../helpers {
   commit, crease_at, delete_crease, delete_vertex, dot, line, move_crease, move_vertex, picture,
   send, spot, vertex_at,
 }
 import ../ids { CreaseId, VertexId }
+import ../operations { MoveCrease, Op }
 import ../stage { across, after_bob, ann_sends, left, race, right, start, upright }
 
 test "a crease that has been split unseen follows its ends straight" {
