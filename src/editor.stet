@@ -3,6 +3,7 @@ import ./budget { Budget }
 import ./flatness
 import ./folding
 import ./ids { CreaseId, VertexId }
+import ./join_conflicts { Joins }
 import ./joining
 import ./news { News }
 import ./operations { AddVertex, Anchor, MoveCrease, MoveVertex, Op }
@@ -32,12 +33,12 @@ pub fn perform(
     succeeds and is_commit(before, commit.creases, result.pattern)
   }
 
-  var work = Workspace(copy before, budget)
+  var work = Workspace(copy before, budget), joins = Joins.new()
   for done, op in ops {
     invariant if ops is [:commit(commit)] {
       if done == 0 {
         work.changes.is_empty()
-          and work.doubts.is_empty()
+          and joins.doubts.is_empty()
           and identical(work.pattern, before)
           and work.budget == old budget
       } else {
@@ -46,8 +47,8 @@ pub fn perform(
     }
 
     check_known(before, op)  // What the edit adds can't be named, since its ids would be guesses.
-    joining.refuse_guess(edit work, op)
-    carry_out(edit work, op, before, news)
+    if joins.guess(op, edit work) is some(conflict) { fail Problem.conflict(conflict) }
+    carry_out(edit work, op, before, edit joins, news)
   }
 
   splitting.settle(edit work)
@@ -86,7 +87,7 @@ fn check_known(pattern: Pattern, op: Op) {
   }
 }
 
-fn carry_out(edit work: Workspace, op: Op, before: Pattern, news: News) {
+fn carry_out(edit work: Workspace, op: Op, before: Pattern, edit joins: Joins, news: News) {
   // An earlier operation may have deleted what this one names. Deleting it again is harmless, and
   // happens when a selection has both a vertex and its creases. So is joining there.
   check_known(work.pattern, op) catch problem {
@@ -122,7 +123,7 @@ fn carry_out(edit work: Workspace, op: Op, before: Pattern, news: News) {
     :delete_crease(delete) => work.apply(:crease_deleted(delete))
     :commit(commit) => commit_creases(edit work, commit.creases)
     :assign(assign) => for crease in assign.creases { work.assign(crease, assign.fold) }
-    :join(join) => joining.join(edit work, join.vertex, news)
+    :join(join) => joining.join(edit work, join.vertex, edit joins, news)
   }
 }
 

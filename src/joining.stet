@@ -1,15 +1,15 @@
 // Makes one crease of two that meet in a straight line, and takes away the vertex between them.
 import ./geometry { Point, Segment }
 import ./ids { CreaseId, Item, VertexId }
+import ./join_conflicts { Joins }
 import ./news { News }
-import ./operations { MoveVertex, Op }
 import ./pattern { CreaseSubject, Join, Link, Pattern, VertexSubject }
-import ./problem { CannotJoin, Conflict, Event, Place, Problem }
-import ./rebase
+import ./problem { CannotJoin, Event, Place, Problem }
 import ./unseen
 import ./workspace { Workspace }
 
-pub fn join(edit work: Workspace, vertex: VertexId, news: News) {
+// `joins` are those that the edit has made before this one.
+pub fn join(edit work: Workspace, vertex: VertexId, edit joins: Joins, news: News) {
   spec before = (old work).pattern
 
   // A join never takes away a corner, or a vertex that a third crease reaches. And afterward, the
@@ -26,36 +26,13 @@ pub fn join(edit work: Workspace, vertex: VertexId, news: News) {
   }
 
   pair = find_pair(edit work, vertex)
-  pieces = [pair.kept, pair.gone]
-  rebase.refuse_join(vertex, pieces, news)
-  refuse_half_done(work, pair.kept, pair.gone, news)
-  refuse_half_done(work, pair.gone, pair.kept, news)
-  work.note_join(pair, find_doubt(work, pair.kept, news) else find_doubt(work, pair.gone, news))
-  lay_as_one(edit work, vertex, pair)
-}
-
-// Returns a join or a split that keeps the piece from being what the author expects.
-fn find_doubt(work: Workspace, piece: CreaseId, news: News) -> Conflict? {
-  work.doubts.get(piece) else news.find_reshaping(piece)
-}
-
-// A join only takes the nearest piece of a split crease. So if that gets a fold or a commit, the
-// rest has to have it already.
-fn refuse_half_done(work: Workspace, taker: CreaseId, giver: CreaseId, news: News) {
-  (had, given) = (work.pattern.crease(taker), work.pattern.crease(giver))
-  gets_fold = had.fold is :unassigned and given.fold is not :unassigned
-  gets_commit = given.is_committed and not had.is_committed
-  if not (gets_fold or gets_commit) or find_doubt(work, taker, news) is none { return }
-
-  // The edit may have joined other creases to this one, and may have joined or deleted the rest.
-  for (piece, split) in news.split_along_with(work.joined.members(taker)) {
-    holder = work.joined.head(piece)
-    rest = work.pattern.creases.get(holder) else continue
-    if holder != taker
-        and ((gets_fold and rest.fold != given.fold) or (gets_commit and not rest.is_committed)) {
-      fail Problem.conflict(split)
-    }
+  if joins.in_the_way(vertex, pair, work.pattern, news) is some(conflict) {
+    fail Problem.conflict(conflict)
   }
+
+  joins.add(pair, news)
+  work.note_join(pair)
+  lay_as_one(edit work, vertex, pair)
 }
 
 fn find_pair(edit work: Workspace, vertex: VertexId) -> Join {
@@ -123,25 +100,6 @@ fn lay_as_one(edit work: Workspace, vertex: VertexId, pair: Join) {
 // The crease keeps its direction.
 fn extended(link: Link, end: VertexId, to: VertexId) -> Link {
   if link.from == end { Link { ..link, from: to } } else { Link { ..link, to } }
-}
-
-// If a crease has been split or joined since the base, a join of it doesn't make the crease that
-// its author expects. The rest of the edit could then bend that, or take too much or too little.
-pub fn refuse_guess(edit work: Workspace, op: Op) {
-  if work.doubts.is_empty() { return }
-  creases: List<CreaseId> = match op {
-    :add_vertex(_) | :add_crease(_) | :join(_) => []
-    :move_vertex(MoveVertex { vertex, .. }) | :delete_vertex(VertexSubject { vertex }) =>
-      work.creases_at(vertex).map(((id, _)) => id)
-    :move_crease(move) => [move.crease] + move.absorbs
-    :delete_crease(delete) => [delete.crease]
-    :commit(commit) => commit.creases
-    :assign(assign) => assign.creases
-  }
-
-  for id in creases {
-    if work.doubts.get(id) is some(conflict) { fail Problem.conflict(conflict) }
-  }
 }
 
 // ## What the claims mean

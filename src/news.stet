@@ -295,6 +295,21 @@ pub fn News.is_end_of_partly_merged(self, crease: CreaseId, vertex: VertexId) ->
   @partly_merged.has(crease) and @any_ending_at(vertex, other => @partly_merged.has(other))
 }
 
+// Returns the latest time that the first of these events happened to the item, of any that did.
+pub fn News.find_direct(self, item: Item, events: [Event]) -> Conflict? {
+  claim if result is none {
+    every event in events { not @tells_of(item, event) }
+  }
+
+  claim if @is_blank() { result is none }
+
+  for event in events {
+    if @find(item, event) is some(conflict) { return conflict }
+  }
+
+  none
+}
+
 // Returns the latest such event, if there was one.
 pub fn News.find(self, item: Item, event: Event) -> Conflict? {
   filed_under = if item is :crease(crease) { Item.crease(@origin(crease)) } else { item }
@@ -303,7 +318,15 @@ pub fn News.find(self, item: Item, event: Event) -> Conflict? {
 
 // Returns the latest time that someone dragged an end of any piece of the crease (`moved`), or drew
 // over any of it (`redrawn`).
-pub fn News.find_indirect(self, crease: CreaseId, event: Event) -> Conflict? {
+pub fn News.find_indirect(self, crease: CreaseId, events: [Event]) -> Conflict? {
+  for event in events {
+    if @latest_indirect(crease, event) is some(conflict) { return conflict }
+  }
+
+  none
+}
+
+fn News.latest_indirect(self, crease: CreaseId, event: Event) -> Conflict? {
   key = (@origin(crease), event)
   found = [@indirect_events.get(key), @standing_events.get(key)].filter_map(it => it)
   latest = try found.max_by(it => it.revision)
@@ -376,7 +399,7 @@ pub fn News.find_assignment(self, piece: CreaseId) -> Conflict? { @assignments.g
 pub fn News.retell_assignment(self, assignment: Conflict, named: CreaseId) -> Conflict {
   if assignment.item == :crease(@origin(named)) { return @retell(assignment, :crease(named)) }
   if assignment.item == :crease(named) { return assignment }
-  @find_indirect(named, :moved) else assignment
+  @find_indirect(named, [:moved]) else assignment
 }
 
 // Returns the latest time that someone's drag of the vertex moved only an end piece of a crease

@@ -207,25 +207,6 @@ fn refuse_following(crease: CreaseId, news: News) {
   refuse_if_indirect_or_joined(news, crease, [:moved, :redrawn])
 }
 
-// A join deletes its vertex and lays its two pieces as one, so it conflicts as those would. But
-// another join isn't in its way.
-pub fn refuse_join(vertex: VertexId, pieces: [CreaseId], news: News) {
-  claim every item: Item, event: Event {
-    if succeeds and news.tells_of(item, event) {
-      item != :vertex(vertex) and pieces.all(piece => item != :crease(piece))
-    }
-  }
-
-  refuse_if(news, :vertex(vertex), [:moved])
-  for piece in pieces {
-    refuse_if(news, :crease(news.origin(piece)), [:added, :moved, :committed, :assigned])
-  }
-
-  for piece in pieces {
-    refuse_if_indirect(news, news.origin(piece), [:moved, :redrawn])
-  }
-}
-
 // A drag would carry off part of any line that was drawn over a crease. Someone's new draft may be
 // dragged all the same, unless it has been joined to another. A crease that the author has laid
 // elsewhere isn't in their way.
@@ -237,7 +218,7 @@ fn refuse_drawn_over(vertex: VertexId, news: News, pattern: Pattern) {
     + news.creases_ending_at(vertex)
       .filter(crease => not (news.is_gone(crease) or news.was_laid_by_author(crease)))
   for crease in known {
-    drawing = news.find_indirect(crease, :redrawn) else news.find_merged(crease, :redrawn)
+    drawing = news.find_indirect(crease, [:redrawn]) else news.find_merged(crease, :redrawn)
     if drawing is some(conflict) { fail Problem.conflict(conflict) }
   }
 }
@@ -475,19 +456,9 @@ fn refuse_if_joined(news: News, crease: CreaseId) {
 }
 
 fn refuse_if_indirect(news: News, crease: CreaseId, events: [Event]) {
-  for event in events {
-    if news.find_indirect(crease, event) is some(conflict) { fail Problem.conflict(conflict) }
-  }
+  if news.find_indirect(crease, events) is some(conflict) { fail Problem.conflict(conflict) }
 }
 
 fn refuse_if(news: News, item: Item, events: [Event]) {
-  claim if succeeds {
-    every event in events { not news.tells_of(item, event) }
-  }
-
-  claim if news.is_blank() { succeeds }
-
-  for event in events {
-    if news.find(item, event) is some(conflict) { fail Problem.conflict(conflict) }
-  }
+  if news.find_direct(item, events) is some(conflict) { fail Problem.conflict(conflict) }
 }

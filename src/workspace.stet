@@ -2,12 +2,10 @@
 // edit is rejected, the copy is dropped.
 import ./budget { Budget, steps_per_cell, steps_per_row, steps_per_search }
 import ./geometry { Cell, Point, Segment }
-import ./groups { Groups }
 import ./ids { CreaseId, VertexId }
 import ./pattern {
   Assignment, Change, Crease, Fold, have_same_committed, Join, Link, Pattern, Vertex,
 }
-import ./problem { Conflict }
 import ./replica
 
 pub type Workspace {
@@ -17,8 +15,6 @@ pub type Workspace {
   pub readonly to_check: Set<VertexId> = Set(),    // Their committed creases were altered.
   pub readonly reassigned: Set<CreaseId> = Set(),  // Those that were given the folds they had.
   pub readonly joins: List<Join> = [],
-  pub readonly joined: Groups = Groups.new(),  // Each is headed by the crease that's left.
-  pub readonly doubts: Map<CreaseId, Conflict> = Map(),  // joined, but not as the author expects
   pub readonly budget: Budget,
   newly_drawn: Set<CreaseId> = Set(),
   pub readonly start: ProofOnly<Pattern>,
@@ -84,13 +80,8 @@ pub fn Workspace.assign(edit self, crease: CreaseId, fold: Fold) {
 }
 
 // Call it before the join's changes.
-pub fn Workspace.note_join(edit self, join: Join, doubt: Conflict?) {
+pub fn Workspace.note_join(edit self, join: Join) {
   @joins.push(join)
-  @joined.tie(join.gone, join.kept)
-  if doubt is some(conflict) {
-    for id in [join.kept, join.gone] { @doubts[id] = conflict }
-  }
-
   @note_ends(join.gone)
   if @reassigned.swap_remove(join.gone) { @reassigned.add(join.kept) }
 }
