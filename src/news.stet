@@ -346,6 +346,11 @@ pub fn News.find_join(self, crease: CreaseId) -> Conflict? {
   Conflict { item: :crease(crease), event: :moved, revision, author }
 }
 
+// Once a crease is joined to another, an operation on it could take a line that wasn't named.
+pub fn News.find_indirect_or_join(self, crease: CreaseId, events: [Event]) -> Conflict? {
+  @find_indirect(crease, events) else @find_join(crease)
+}
+
 // Returns a join or a split that keeps the piece from being just the crease that the author knows.
 pub fn News.find_reshaping(self, piece: CreaseId) -> Conflict? {
   @find_join(@origin(piece)) else @splits.get(@origin(piece))

@@ -1,10 +1,11 @@
 // Adjusts an edit for what was accepted after its author last looked. README.md has the rules.
 import ./budget { Budget, steps_per_search }
+import ./drag_conflicts { is_already_there, is_at }
 import ./ids { CreaseId, Item, VertexId }
 import ./news { News }
-import ./operations { Assign, Commit, MoveVertex, Op }
+import ./operations { Assign, Commit, Op }
 import ./pattern { CreaseSubject, Pattern, Run, VertexSubject }
-import ./problem { Event, Problem, Subject }
+import ./problem { Conflict, Event, Problem, Subject }
 import ./straightening
 import ./unseen { drags, refolds, shifts_commit, takes }
 
@@ -29,8 +30,8 @@ pub fn rebase(ops: [Op], news: News, pattern: Pattern, edit budget: Budget) -> R
   rebased = rebase_each(asked, news, pattern, edit budget)
   dragged = refuse_all_indirect(asked, news, pattern)
   straightened = runs_to_straighten(dragged, rebased, news, pattern, edit budget)
-  for vertex in dragged { refuse_drawn_over(vertex, news, pattern) }
-  refuse_bends(ops, news, pattern)
+  refuse(drag_conflicts.drawn_over(dragged, news, pattern))
+  refuse(drag_conflicts.bent(ops, news, pattern))
   following = straightened.flat_map(run => straightening.straighten(run, pattern))
 
   // The proof is much quicker with each half of the operations taken by itself.
@@ -43,6 +44,10 @@ pub fn rebase(ops: [Op], news: News, pattern: Pattern, edit budget: Budget) -> R
   }
 
   Rebased { ops: rebased + following, straightened }
+}
+
+fn refuse(found: Conflict?) {
+  if found is some(conflict) { fail Problem.conflict(conflict) }
 }
 
 // A join takes its vertex away, so deleting that afterward mustn't take the creases that were
@@ -174,10 +179,6 @@ fn refuse_all_indirect(ops: [Op], news: News, pattern: Pattern) -> Set<VertexId>
   dragged
 }
 
-spec fn is_at(crease: CreaseId, vertex: VertexId, pattern: Pattern) -> Bool {
-  pattern.creases.row(crease) is some(row) and row.ends_at(vertex)
-}
-
 fn runs_to_straighten(
   dragged: Set<VertexId>,
   ops: [Op],
@@ -194,45 +195,11 @@ fn runs_to_straighten(
 
   var runs = List<Run>()
   for crease, drag in straightening.find_drags(dragged, ops, news, pattern) {
-    refuse_following(crease, news)
+    refuse(drag_conflicts.of_following(crease, news))
     runs.append(drag.runs(pattern, edit budget))
   }
 
   runs
-}
-
-// A split crease that follows its end is laid anew, so it conflicts as move_crease does.
-fn refuse_following(crease: CreaseId, news: News) {
-  refuse_if(news, :crease(crease), [:deleted, :moved, :committed, :assigned])
-  refuse_if_indirect_or_joined(news, crease, [:moved, :redrawn])
-}
-
-// A drag would carry off part of any line that was drawn over a crease. Someone's new draft may be
-// dragged all the same, unless it has been joined to another. A crease that the author has laid
-// elsewhere isn't in their way.
-fn refuse_drawn_over(vertex: VertexId, news: News, pattern: Pattern) {
-  attached = pattern.creases_at(vertex).map(((piece, _)) => news.origin(piece))
-  known = attached.filter(
-    crease => news.find(:crease(crease), :added) is none or news.find_join(crease) is not none
-  )
-    + news.creases_ending_at(vertex)
-      .filter(crease => not (news.is_gone(crease) or news.was_laid_by_author(crease)))
-  for crease in known {
-    drawing = news.find_indirect(crease, [:redrawn]) else news.find_merged(crease, :redrawn)
-    if drawing is some(conflict) { fail Problem.conflict(conflict) }
-  }
-}
-
-// Even if someone has made the same drag, theirs may have bent what this one would keep straight.
-fn refuse_bends(ops: [Op], news: News, pattern: Pattern) {
-  var checked = Set<VertexId>()
-  for op in ops {
-    if op is :move_vertex(move)
-        and checked.add(move.vertex)
-        and news.find_bend(move.vertex, pattern) is some(conflict) {
-      fail Problem.conflict(conflict)
-    }
-  }
 }
 
 fn rebase_one(
@@ -262,10 +229,7 @@ fn rebase_one(
   match op {
     :add_vertex(_) => [op]
     :move_vertex(move) => {
-      if not is_already_there(move, pattern) {
-        refuse_if(news, :vertex(move.vertex), [:deleted, :moved])
-      }
-
+      refuse(drag_conflicts.of_vertex(move, news, pattern))
       [op]
     }
     :delete_vertex(delete) => rebase_vertex_deletion(delete.vertex, news, pattern, moved_creases)
@@ -338,10 +302,6 @@ fn refuse_overruling(assign: Assign, pieces: [CreaseId], news: News, pattern: Pa
 fn is_at_any(piece: CreaseId, vertices: Set<VertexId>, pattern: Pattern) -> Bool {
   crease = pattern.creases.get(piece) else return false
   vertices.has(crease.from.vertex) or vertices.has(crease.to.vertex)
-}
-
-fn is_already_there(move: MoveVertex, pattern: Pattern) -> Bool {
-  pattern.vertices.get(move.vertex) == move.to.snapped_to_edge()
 }
 
 // `moved_creases` have left the vertex earlier in the same edit.
@@ -418,16 +378,7 @@ fn refuse_indirect(op: Op, news: News, pattern: Pattern) {
 
   match op {
     :add_vertex(_) | :add_crease(_) | :join(_) => {}
-    :move_vertex(move) => for (piece, crease) in pattern.creases_at(move.vertex) {
-      origin = news.origin(piece)
-      if news.is_end_of_partly_merged(origin, move.vertex) { refuse_following(origin, news) }
-      if crease.is_committed {
-        refuse_if(news, :crease(origin), [:committed])
-        if news.find_merged(piece, :committed) is some(conflict) { fail Problem.conflict(conflict) }
-      }
-
-      if news.find_assignment(piece) is some(conflict) { fail Problem.conflict(conflict) }
-    }
+    :move_vertex(move) => refuse(drag_conflicts.of_attached(move.vertex, news, pattern))
     :delete_vertex(delete) => for crease in creases_taken_by(delete.vertex, news, pattern) {
       refuse_if_indirect_or_joined(news, crease, [:moved, :redrawn])
     }
