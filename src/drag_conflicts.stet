@@ -1,5 +1,5 @@
 // The conflicts of a drag, which is a `move_vertex`. They're here in the order that they're looked
-// for.
+// for, and conflicts.stet says where each comes among those of the edit's other operations.
 //
 // A drag to where the vertex already is changes nothing, so it can only have the last.
 import ./ids { CreaseId, VertexId }

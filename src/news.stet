@@ -243,14 +243,38 @@ pub fn News.pieces(self, crease: CreaseId) -> List<CreaseId> {
   if @remains.get(origin) is some(left) { left.pieces.keys() } else { [origin] }
 }
 
-// Returns the first of those pieces, without a copy of the rest.
-pub fn News.first_piece(self, crease: CreaseId) -> List<CreaseId> {
+// The same, partway through an edit. A crease that it has `laid` is whole again, and is just its
+// first piece.
+pub fn News.pieces_left(self, crease: CreaseId, laid: Set<CreaseId>) -> List<CreaseId> {
   claim every piece in result { piece == crease or not @is_whole(:crease(piece)) }
+  claim if @is_blank() { result == [crease] }
 
-  left = @remains.get(@origin(crease)) else return @pieces(crease)
-  for piece in left.pieces { return [piece] }
-  []
+  origin = @origin(crease)
+  if laid.has(origin) and @remains.get(origin) is some(left) {
+    for piece in left.pieces { return [piece] }  // without a copy of the rest
+  }
+
+  @pieces(crease)
 }
+
+// Returns the pieces that are left of these creases, each of them once.
+pub fn News.all_pieces(self, creases: [CreaseId], laid: Set<CreaseId>) -> List<CreaseId> {
+  claim if @is_blank() {
+    result.size <= creases.size and every id: CreaseId { result.has(id) == creases.has(id) }
+  }
+
+  origins = Set.of(creases.map(crease => @origin(crease)))
+  origins.keys().flat_map(origin => @pieces_left(origin, laid))
+}
+
+// Returns the creases that deleting the vertex takes any of: those at it, and those that the author
+// knows to end there and that nobody has laid since, even if they no longer reach it.
+pub fn News.creases_taken_by(self, vertex: VertexId, pattern: Pattern) -> List<CreaseId> {
+  pattern.creases_at(vertex).map(((piece, _)) => @origin(piece))
+    + @creases_ending_at(vertex).filter(crease => not (@is_gone(crease) or @laid.has(crease)))
+}
+
+pub fn News.was_deleted(self, vertex: VertexId) -> Bool { @events.has((:vertex(vertex), :deleted)) }
 
 pub fn News.is_gone(self, crease: CreaseId) -> Bool {
   @remains.get(@origin(crease)) is some(left) and left.pieces.is_empty()
@@ -272,8 +296,6 @@ fn News.knows_end(self, origin: CreaseId, vertex: VertexId) -> Bool {
 fn News.any_ending_at(self, vertex: VertexId, test: fn(CreaseId) -> Bool) -> Bool {
   @ending_at.get(vertex) is some(known) and known.any(crease => test(@origin(crease)))
 }
-
-pub fn News.was_laid(self, origin: CreaseId) -> Bool { @laid.has(origin) }
 
 pub fn News.was_laid_by_author(self, origin: CreaseId) -> Bool { @laid_by_author.has(origin) }
 
@@ -311,7 +333,7 @@ pub fn News.find_direct(self, item: Item, events: [Event]) -> Conflict? {
 }
 
 // Returns the latest such event, if there was one.
-pub fn News.find(self, item: Item, event: Event) -> Conflict? {
+fn News.find(self, item: Item, event: Event) -> Conflict? {
   filed_under = if item is :crease(crease) { Item.crease(@origin(crease)) } else { item }
   @retell(try @events.get((filed_under, event)), item)
 }

@@ -1,13 +1,14 @@
 // Adjusts an edit for what was accepted after its author last looked. README.md has the rules.
 import ./budget { Budget, steps_per_search }
-import ./drag_conflicts { is_already_there, is_at }
+import ./conflicts
+import ./drag_conflicts { is_already_there }
 import ./ids { CreaseId, Item, VertexId }
 import ./news { News }
 import ./operations { Assign, Commit, Op }
 import ./pattern { CreaseSubject, Pattern, Run, VertexSubject }
 import ./problem { Conflict, Event, Problem, Subject }
 import ./straightening
-import ./unseen { drags, refolds, shifts_commit, takes }
+import ./unseen { refolds, takes }
 
 pub data Rebased { ops: List<Op>, straightened: List<Run> }
 
@@ -25,10 +26,11 @@ pub fn rebase(ops: [Op], news: News, pattern: Pattern, edit budget: Budget) -> R
     }
   }
 
-  // A conflict over what someone did to the very item comes first, whichever operation has it.
+  // The order of these steps decides which conflict is named. conflicts.stet lists it.
   asked = without_deletions_after_joins(ops, pattern)
   rebased = rebase_each(asked, news, pattern, edit budget)
-  dragged = refuse_all_indirect(asked, news, pattern)
+  refuse(conflicts.indirect(asked, news, pattern))
+  dragged = dragged_vertices(asked, pattern)
   straightened = runs_to_straighten(dragged, rebased, news, pattern, edit budget)
   refuse(drag_conflicts.drawn_over(dragged, news, pattern))
   refuse(drag_conflicts.bent(ops, news, pattern))
@@ -95,11 +97,11 @@ fn rebase_each(ops: [Op], news: News, pattern: Pattern, edit budget: Budget) -> 
 
   claim if succeeds { spares_folds(result, news, pattern) }
 
-  var rebased = List<Op>(), moved_creases = Set<CreaseId>(), deleted_vertices = Set<VertexId>()
+  var rebased = List<Op>(), laid = Set<CreaseId>(), deleted_vertices = Set<VertexId>()
   for done, op in ops {
     invariant every item: Item, event: Event {
       if news.tells_of(item, event) {
-        not takes(rebased, item, pattern) and not is_among(item, moved_creases)
+        not takes(rebased, item, pattern) and not is_among(item, laid)
       }
     }
 
@@ -113,7 +115,7 @@ fn rebase_each(ops: [Op], news: News, pattern: Pattern, edit budget: Budget) -> 
     }
 
     // One short operation can stand for very many pieces.
-    adjusted = rebase_one(op, news, pattern, moved_creases, deleted_vertices)
+    adjusted = rebase_one(op, news, pattern, laid, deleted_vertices)
     budget.spend(steps_per_search * adjusted.sum(each => each.items().size))
     if op is :delete_vertex(delete) {
       budget.spend(pattern.creases_at(delete.vertex).size)
@@ -122,7 +124,7 @@ fn rebase_each(ops: [Op], news: News, pattern: Pattern, edit budget: Budget) -> 
     }
 
     rebased.append(adjusted)
-    if op is :move_crease(move) { moved_creases.add(news.origin(move.crease)) }
+    if op is :move_crease(move) { laid.add(news.origin(move.crease)) }
   }
 
   rebased
@@ -138,42 +140,10 @@ spec fn is_among(item: Item, creases: Set<CreaseId>) -> Bool {
   item is :crease(crease) and creases.has(crease)
 }
 
-// Returns the vertices that the operations drag.
-fn refuse_all_indirect(ops: [Op], news: News, pattern: Pattern) -> Set<VertexId> {
-  claim if news.is_blank() and ops is [:commit(_)] { succeeds and result.is_empty() }
-  claim every crease: CreaseId {
-    if succeeds and news.tells_of(:crease(crease), :committed) {
-      not shifts_commit(ops, crease, pattern)
-    }
-  }
-
-  claim every crease: CreaseId {
-    if succeeds and news.tells_of(:crease(crease), :assigned) { not drags(ops, crease, pattern) }
-  }
-
+fn dragged_vertices(ops: [Op], pattern: Pattern) -> Set<VertexId> {
   var dragged = Set<VertexId>()
-  for done, op in ops {
-    invariant every crease: CreaseId {
-      if news.tells_of(:crease(crease), :committed) {
-        not shifts_commit(ops[..done], crease, pattern)
-          and every vertex in dragged { pattern.committed_at(vertex, crease) is none }
-      }
-    }
-
-    invariant every crease: CreaseId {
-      if news.tells_of(:crease(crease), :assigned) {
-        not drags(ops[..done], crease, pattern)
-          and every vertex in dragged { not is_at(crease, vertex, pattern) }
-      }
-    }
-
-    // A vertex can have very many creases, so they're only looked at for its first move.
-    if op is :move_vertex(move)
-        and (is_already_there(move, pattern) or not dragged.add(move.vertex)) {
-      continue
-    }
-
-    refuse_indirect(op, news, pattern)
+  for op in ops {
+    if op is :move_vertex(move) and not is_already_there(move, pattern) { dragged.add(move.vertex) }
   }
 
   dragged
@@ -202,11 +172,12 @@ fn runs_to_straighten(
   runs
 }
 
+// Earlier operations of the edit have laid the creases in `laid` whole.
 fn rebase_one(
   op: Op,
   news: News,
   pattern: Pattern,
-  moved_creases: Set<CreaseId>,
+  laid: Set<CreaseId>,
   deleted_vertices: Set<VertexId>,
 ) -> List<Op> {
   claim if news.is_blank() and op is :commit(_) { succeeds and is_same_commit([op], result) }
@@ -219,83 +190,30 @@ fn rebase_one(
   claim every item: Item, event: Event {
     if succeeds
         and news.tells_of(item, event)
-        and not is_among(item, moved_creases)
+        and not is_among(item, laid)
         and op.items().all(named => not news.is_unseen(named)) {
       not takes(result, item, pattern)
         and not (op is :move_crease(move) and item == :crease(news.origin(move.crease)))
     }
   }
 
+  refuse(conflicts.direct(op, news, pattern, laid))
   match op {
-    :add_vertex(_) => [op]
-    :move_vertex(move) => {
-      refuse(drag_conflicts.of_vertex(move, news, pattern))
-      [op]
-    }
-    :delete_vertex(delete) => rebase_vertex_deletion(delete.vertex, news, pattern, moved_creases)
-    :add_crease(_) => {
-      for item in op.items() { refuse_if(news, item, [:deleted]) }
-      [op]
-    }
+    :add_vertex(_) | :move_vertex(_) | :add_crease(_) => [op]
+    :delete_vertex(delete) => vertex_deletion(delete.vertex, news, pattern, laid)
     :move_crease(move) => {
-      for item in op.items() { refuse_if(news, item, [:deleted]) }
-      refuse_if(news, :crease(move.crease), [:moved, :committed, :assigned])
-
       // The crease is whole again where it's laid, so the first piece stands for all of them. If
       // the edit has deleted one, that goes first, and the editor refuses to lay it.
-      pieces = pieces_left(move.crease, news, moved_creases)
+      pieces = news.pieces_left(move.crease, laid)
         .sorted_by(piece => not is_at_any(piece, deleted_vertices, pattern))
       straightening.lay_whole(pieces, move.from, move.to, pattern)
     }
-    :delete_crease(delete) => rebase_crease_deletion(delete.crease, news, moved_creases)
-    :commit(commit) => {
-      for item in op.items() { refuse_if(news, item, [:deleted, :moved]) }
-      [:commit(Commit { creases: all_pieces(commit.creases, news, moved_creases) })]
-    }
-    :assign(assign) => {
-      for item in op.items() { refuse_if(news, item, [:deleted, :moved]) }
-      pieces = all_pieces(assign.creases, news, moved_creases)
-      refuse_overruling(assign, pieces, news, pattern)
-      [:assign(Assign { ..assign, creases: pieces })]
-    }
-    :join(join) => if news.find(:vertex(join.vertex), :deleted) is none { [op] } else { [] }
-  }
-}
-
-// A crease that the edit has moved is whole again, and is just its first piece.
-fn pieces_left(crease: CreaseId, news: News, moved_creases: Set<CreaseId>) -> List<CreaseId> {
-  claim if news.is_blank() { result == [crease] }
-
-  if moved_creases.has(news.origin(crease)) {
-    news.first_piece(crease)
-  } else {
-    news.pieces(crease)
-  }
-}
-
-fn all_pieces(creases: [CreaseId], news: News, moved_creases: Set<CreaseId>) -> List<CreaseId> {
-  claim if news.is_blank() {
-    result.size <= creases.size and every id: CreaseId { result.has(id) == creases.has(id) }
-  }
-
-  origins = Set.of(creases.map(crease => news.origin(crease)))
-  origins.keys().flat_map(origin => pieces_left(origin, news, moved_creases))
-}
-
-// An assignment can't change a piece that someone else has assigned unseen.
-fn refuse_overruling(assign: Assign, pieces: [CreaseId], news: News, pattern: Pattern) {
-  claim every piece in pieces {
-    if succeeds and news.tells_of(:crease(piece), :assigned) {
-      pattern.creases.row(piece)?.fold == assign.fold
-    }
-  }
-
-  for piece in pieces {
-    theirs = news.find_assignment(piece) else continue
-    if pattern.crease(piece).fold == assign.fold { continue }
-    named = assign.creases.first_where(crease => news.origin(crease) == news.origin(piece))
-      else panic("each piece comes from a crease that was named")
-    fail Problem.conflict(news.retell_assignment(theirs, named))
+    :delete_crease(delete) => crease_deletion(delete.crease, news, laid)
+    :commit(commit) => [:commit(Commit { creases: news.all_pieces(commit.creases, laid) })]
+    :assign(assign) => [
+      :assign(Assign { ..assign, creases: news.all_pieces(assign.creases, laid) }),
+    ]
+    :join(join) => if news.was_deleted(join.vertex) { [] } else { [op] }
   }
 }
 
@@ -304,112 +222,25 @@ fn is_at_any(piece: CreaseId, vertices: Set<VertexId>, pattern: Pattern) -> Bool
   vertices.has(crease.from.vertex) or vertices.has(crease.to.vertex)
 }
 
-// `moved_creases` have left the vertex earlier in the same edit.
-fn rebase_vertex_deletion(
+fn vertex_deletion(
   vertex: VertexId,
   news: News,
   pattern: Pattern,
-  moved_creases: Set<CreaseId>,
+  laid: Set<CreaseId>,
 ) -> List<Op> {
-  claim if succeeds { result.all(op => op is not :move_vertex(_) | :assign(_)) }
-  claim every item: Item, event: Event {
-    if succeeds and news.tells_of(item, event) and not is_among(item, moved_creases) {
-      not takes(result, item, pattern)
-    }
-  }
-
-  is_gone = news.find(:vertex(vertex), :deleted) is not none
-  if not is_gone { refuse_if(news, :vertex(vertex), [:moved, :joined]) }
-
   var ops = List<Op>(), deleted = Set<CreaseId>()
-  creases = creases_taken_by(vertex, news, pattern)
-  for done, origin in creases {
-    invariant every item: Item, event: Event {
-      if news.tells_of(item, event) and not is_among(item, moved_creases) {
-        not takes(ops, item, pattern) and creases[..done].all(crease => item != :crease(crease))
-      }
-    }
-
-    if moved_creases.has(origin) { continue }
-    refuse_if(news, :crease(origin), [:added, :moved, :committed, :assigned])
-
+  for origin in news.creases_taken_by(vertex, pattern) {
     // A crease that ended here goes whole, even if it has been split since. Many of its pieces may
     // have been laid to this vertex, so it's only listed for the first.
     ended_here = not news.was_split_at(origin, vertex) or news.is_end_of_split(origin, vertex)
-    if ended_here and deleted.add(origin) {
-      ops.append(rebase_crease_deletion(origin, news, moved_creases))
+    if ended_here and not laid.has(origin) and deleted.add(origin) {
+      ops.append(crease_deletion(origin, news, laid))
     }
   }
 
-  if is_gone { ops } else { ops + [Op.delete_vertex(VertexSubject { vertex })] }
+  if news.was_deleted(vertex) { ops } else { ops + [Op.delete_vertex(VertexSubject { vertex })] }
 }
 
-// Returns the creases that deleting the vertex takes any of: those at it, and those that the author
-// knows to end there and that nobody has laid since, even if they no longer reach it.
-fn creases_taken_by(vertex: VertexId, news: News, pattern: Pattern) -> List<CreaseId> {
-  pattern.creases_at(vertex).map(((piece, _)) => news.origin(piece))
-    + news.creases_ending_at(vertex)
-      .filter(crease => not (news.is_gone(crease) or news.was_laid(crease)))
-}
-
-fn rebase_crease_deletion(crease: CreaseId, news: News, moved_creases: Set<CreaseId>) -> List<Op> {
-  pieces = pieces_left(crease, news, moved_creases)
-  if not pieces.is_empty() {
-    refuse_if(news, :crease(crease), [:moved, :committed, :assigned])
-  }
-
-  pieces.map(piece => Op.delete_crease(CreaseSubject { crease: piece }))
-}
-
-// Refuses a race in which one of the two designers reached a crease without naming it, by dragging
-// its end or drawing over it.
-fn refuse_indirect(op: Op, news: News, pattern: Pattern) {
-  claim every crease: CreaseId {
-    if succeeds and op is :move_vertex(move) and news.tells_of(:crease(crease), :committed) {
-      pattern.committed_at(move.vertex, crease) is none
-    }
-  }
-
-  claim every crease: CreaseId {
-    if succeeds and op is :move_vertex(move) and news.tells_of(:crease(crease), :assigned) {
-      not is_at(crease, move.vertex, pattern)
-    }
-  }
-
-  match op {
-    :add_vertex(_) | :add_crease(_) | :join(_) => {}
-    :move_vertex(move) => refuse(drag_conflicts.of_attached(move.vertex, news, pattern))
-    :delete_vertex(delete) => for crease in creases_taken_by(delete.vertex, news, pattern) {
-      refuse_if_indirect_or_joined(news, crease, [:moved, :redrawn])
-    }
-    :move_crease(move) => refuse_if_indirect_or_joined(news, move.crease, [:moved, :redrawn])
-    :delete_crease(delete) => {
-      if not news.is_gone(delete.crease) {
-        refuse_if_indirect_or_joined(news, delete.crease, [:moved, :redrawn])
-      } else if news.is_partly_joined(delete.crease) {
-        refuse_if_joined(news, delete.crease)
-      }
-    }
-    :commit(Commit { creases }) | :assign(Assign { creases, .. }) => {
-      for crease in creases { refuse_if_indirect_or_joined(news, crease, [:moved]) }
-    }
-  }
-}
-
-fn refuse_if_indirect_or_joined(news: News, crease: CreaseId, events: [Event]) {
-  refuse_if_indirect(news, crease, events)
-  refuse_if_joined(news, crease)
-}
-
-// Once a crease is joined to another, an operation on it could take a line that wasn't named.
-fn refuse_if_joined(news: News, crease: CreaseId) {
-  if news.find_join(crease) is some(conflict) { fail Problem.conflict(conflict) }
-}
-
-fn refuse_if_indirect(news: News, crease: CreaseId, events: [Event]) {
-  if news.find_indirect(crease, events) is some(conflict) { fail Problem.conflict(conflict) }
-}
-
-fn refuse_if(news: News, item: Item, events: [Event]) {
-  if news.find_direct(item, events) is some(conflict) { fail Problem.conflict(conflict) }
+fn crease_deletion(crease: CreaseId, news: News, laid: Set<CreaseId>) -> List<Op> {
+  news.pieces_left(crease, laid).map(piece => Op.delete_crease(CreaseSubject { crease: piece }))
 }
