@@ -3,7 +3,7 @@
 import semaphore
 import server/rules
 import ./ids { Author, RevisionNumber }
-import ./news { News }
+import ./news/news { News }
 import ./session { Answer, database, Edit }
 
 // An edit that has much news holds this until it's saved, which shuts other edits out. Its news is

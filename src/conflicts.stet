@@ -14,7 +14,7 @@
 // `rebase.rebase` runs all but the last, which `editor.perform` runs.
 import ./drag_conflicts { is_already_there, is_at }
 import ./ids { CreaseId, Item, VertexId }
-import ./news { News }
+import ./news/news { News }
 import ./operations { Assign, Commit, Op }
 import ./pattern { Pattern }
 import ./problem { Conflict, Event }

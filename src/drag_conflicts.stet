@@ -3,7 +3,7 @@
 //
 // A drag to where the vertex already is changes nothing, so it can only have the last.
 import ./ids { CreaseId, VertexId }
-import ./news { News }
+import ./news/news { News }
 import ./operations { MoveVertex, Op }
 import ./pattern { Pattern }
 import ./problem { Conflict }

@@ -5,7 +5,7 @@ import ./folding
 import ./ids { CreaseId, VertexId }
 import ./join_conflicts { Joins }
 import ./joining
-import ./news { News }
+import ./news/news { News }
 import ./operations { AddVertex, Anchor, MoveCrease, MoveVertex, Op }
 import ./pattern { CreaseSubject, Fold, is_commit, Link, Pattern, Vertex }
 import ./problem { Place, Problem, Subject }

@@ -7,7 +7,7 @@ import ./helpers {
   spot,
 }
 import ./ids { CreaseId, VertexId }
-import ./news
+import ./news/news
 import ./operations { MoveCrease, Op }
 import ./rebase { rebase }
 import ./session { Edit, Session }

@@ -2,7 +2,7 @@
 // editor asks for these as it goes, after rebasing has found no other conflict.
 import ./groups { Groups }
 import ./ids { CreaseId, Item, VertexId }
-import ./news { News }
+import ./news/news { News }
 import ./operations { MoveVertex, Op }
 import ./pattern { Join, Pattern, VertexSubject }
 import ./problem { Conflict, Event }

@@ -2,7 +2,7 @@
 import ./geometry { Point, Segment }
 import ./ids { CreaseId, Item, VertexId }
 import ./join_conflicts { Joins }
-import ./news { News }
+import ./news/news { News }
 import ./pattern { CreaseSubject, Join, Link, Pattern, VertexSubject }
 import ./problem { CannotJoin, Event, Place, Problem }
 import ./unseen

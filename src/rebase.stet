@@ -3,7 +3,7 @@ import ./budget { Budget, steps_per_search }
 import ./conflicts
 import ./drag_conflicts { is_already_there }
 import ./ids { CreaseId, Item, VertexId }
-import ./news { News }
+import ./news/news { News }
 import ./operations { Assign, Commit, Op }
 import ./pattern { CreaseSubject, Pattern, Run, VertexSubject }
 import ./problem { Conflict, Event, Problem, Subject }

@@ -8,7 +8,7 @@ import ./editor
 import ./flatness
 import ./history { Background, History, Revision }
 import ./ids { Author, CreaseId, EditNumber, Item, RevisionNumber }
-import ./news { News }
+import ./news/news { News }
 import ./operations { Op }
 import ./pattern { Pattern }
 import ./problem { Event, Problem, Subject }

@@ -3,7 +3,7 @@
 import ./angles
 import ./budget { Budget }
 import ./ids { CreaseId, Item, VertexId }
-import ./news { News }
+import ./news/news { News }
 import ./operations { Anchor, Commit, MoveCrease, Op }
 import ./pattern { CreaseSubject, Link, Pattern, Run }
 

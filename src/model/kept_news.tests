@@ -1,7 +1,7 @@
 // News that's kept from one edit to the next has to give the same answers as news that's read
 // afresh.
 import random
-import ../news { News }
+import ../news/news { News }
 import ../session { Edit, Session }
 import ./game { Game }
 import ./stories { play }

@@ -1,10 +1,11 @@
 // What has happened since the revision that an author saw.
-import ./groups { Groups }
-import ./history { History, Revision }
-import ./ids { Author, CreaseId, Item, RevisionNumber, VertexId }
-import ./pattern { Change, Join, Link, Pattern, Run, Split }
-import ./problem { Conflict, Event }
-import ./unseen
+import ../groups { Groups }
+import ../history { History, Revision }
+import ../ids { Author, CreaseId, Item, RevisionNumber, VertexId }
+import ../pattern { Change, Join, Link, Pattern, Run, Split }
+import ../problem { Conflict, Event }
+import ../unseen
+import ./deeds { Deeds }
 
 // What's left of a crease that has been split or deleted, and the vertices that it was split at.
 data Remains {
@@ -452,25 +453,37 @@ pub fn News.find_bend(self, vertex: VertexId, pattern: Pattern) -> Conflict? {
 fn News.read_revision(edit self, revision: Revision, source: Source) {
   claim @has_read(old self, revision, revision.changes.size, source)
 
+  @prepare_for(revision, source)
+  changes = revision.changes.value
+  deeds = Deeds(revision.background)
+  var done = 0
+  while done < changes.size {
+    invariant 0 <= done <= changes.size and @has_read(old self, revision, done, source)
+
+    (deed, count) = deeds.first(changes[done..])
+    match deed {
+      :plain => @read_change(changes[done], source)
+      :joined(join, link) => @read_join(join, link, source)
+      :followed(link) => {
+        _ = @lift(link.crease)
+        @lay(link, source)
+      }
+      :absorbed(piece, into) => @merge(piece, into, source)
+    }
+
+    done += count
+  }
+}
+
+// Notes what has to be judged by the creases as they were before the revision.
+fn News.prepare_for(edit self, revision: Revision, source: Source) {
+  claim @has_read(old self, revision, 0, source)
+
   @read_recommits(revision.background.recommitted, source)
   for link in revision.background.lifted { @learn_ends(link) }
-  var merged_into = Map<CreaseId, CreaseId>()
   for run in revision.background.straightened {
-    invariant are_cut(merged_into, revision)
-
     @note_straightening(run, source)
-    for piece in run {
-      @learn_ends(piece)
-      merged_into[piece.crease] = run[0].crease
-    }
-  }
-
-  var joins = Map<CreaseId, Join>()  // by the crease that's gone
-  for join in revision.background.joins {
-    invariant every _, each in joins { revision.background.joins.has(each) }
-    invariant every gone, each in joins { each.gone == gone }
-
-    joins[join.gone] = join
+    for piece in run { @learn_ends(piece) }
   }
 
   // If this revision lays or deletes a piece, its own drags leave no bend in it. But they'd hide
@@ -478,32 +491,6 @@ fn News.read_revision(edit self, revision: Revision, source: Source) {
   for change in revision.changes.value {
     if change is :crease_moved(link) { @note_pulls(link.crease) }
     if change is :crease_deleted(deleted) { @note_pulls(deleted.crease) }
-  }
-
-  // Clients are told that a straightened crease was moved and its other pieces deleted, and it may
-  // have taken their fold as it moved. But all that its author did was to drag it. A join's
-  // deletion and move are read together too.
-  for done, change in revision.changes.value {
-    invariant @has_read(old self, revision, done, source)
-
-    match change {
-      :crease_deleted(deleted) if joins.has(deleted.crease) => {}
-      :crease_moved(link)
-        if revision.changes.value.get(done - 1) is some(:crease_deleted(gone))
-          and joins.get(gone.crease) is some(join)
-          and join.kept == link.crease => @read_join(join, link, source)
-      :crease_moved(link) if merged_into.has(link.crease) => {
-        _ = @lift(link.crease)
-        @lay(link, source)
-      }
-      :crease_assigned(assigned)
-        if merged_into.has(assigned.crease)
-          and revision.changes.value.get(done - 1) is some(:crease_moved(link))
-          and link.crease == assigned.crease => {}
-      :crease_deleted(deleted) if merged_into.has(deleted.crease) =>
-        @merge(deleted.crease, merged_into[deleted.crease], source)
-      else => @read(change, source)
-    }
   }
 }
 
@@ -596,13 +583,7 @@ fn News.has_work(self, origin: CreaseId) -> Bool {
   )
 }
 
-spec fn are_cut(merged_into: Map<CreaseId, CreaseId>, revision: Revision) -> Bool {
-  every piece, kept in merged_into {
-    unseen.cuts(revision, :crease(piece)) and unseen.cuts(revision, :crease(kept))
-  }
-}
-
-fn News.read(edit self, change: Change, source: Source) {
+fn News.read_change(edit self, change: Change, source: Source) {
   claim @keeps_notes_of(old self)
   claim every item: Item {
     if (old self).is_whole(item)
