@@ -40,7 +40,7 @@ pub fn of_attached(vertex: VertexId, news: News, pattern: Pattern) -> Conflict? 
 
     if crease.is_committed {
       commit =
-        news.find_direct(:crease(origin), [:committed]) else news.find_merged(piece, :committed)
+        news.find_direct(:crease(origin), [:committed]) else news.find_inherited(piece, :committed)
       if commit is not none { return commit }
     }
 
@@ -72,7 +72,7 @@ pub fn drawn_over(vertices: Set<VertexId>, news: News, pattern: Pattern) -> Conf
     known = news.creases_ending_at(vertex)
       .filter(crease => not (news.is_gone(crease) or news.was_laid_by_author(crease)))
     for crease in attached + known {
-      drawing = news.find_indirect(crease, [:redrawn]) else news.find_merged(crease, :redrawn)
+      drawing = news.find_indirect(crease, [:redrawn]) else news.find_inherited(crease, :redrawn)
       if drawing is not none { return drawing }
     }
   }

@@ -6,6 +6,8 @@ import ../pattern { Change, Join, Link, Pattern, Run, Split }
 import ../problem { Conflict, Event }
 import ../unseen
 import ./deeds { Deeds }
+import ./ledger { Latest, Ledger }
+import ./source { Source }
 
 // What's left of a crease that has been split or deleted, and the vertices that it was split at.
 data Remains {
@@ -46,6 +48,7 @@ pub type News {
   pub readonly latest: RevisionNumber,  // the last revision that has been read
   pub readonly size: Size = 0,          // of those revisions, as the history counts it
 
+  ledger: Ledger = Ledger.new(),
   added: Set<Item> = Set(),
   origins: Map<CreaseId, CreaseId> = Map(),  // as they were when each piece was cut
   merged: Groups = Groups.new(),             // Each is headed by the origin of them all.
@@ -54,11 +57,7 @@ pub type News {
   ending_at: Map<VertexId, List<CreaseId>> = Map(),  // the same, by vertex
   remains: Map<CreaseId, Remains> = Map(),
   splits: Map<CreaseId, Conflict> = Map(),  // the latest of each origin, by anyone
-  events: Map<(Item, Event), Conflict> = Map(),
-  indirect_events: Map<(CreaseId, Event), Conflict> = Map(),
-  merged_events: Map<(CreaseId, Event), Conflict> = Map(),
-  assignments: Map<CreaseId, Conflict> = Map(),  // the latest of someone else's, for each piece
-  laid: Set<CreaseId> = Set(),                   // by move_crease or a join, or to follow straight
+  laid: Set<CreaseId> = Set(),              // by move_crease or a join, or to follow straight
   laid_by_author: Set<CreaseId> = Set(),
   joins: Map<CreaseId, Source> = Map(),  // the latest that has made each origin's id misleading
 
@@ -73,7 +72,7 @@ pub type News {
   redrawn: Map<(Int, Int), Source> = Map(),
   touched: Set<VertexId> = Set(),           // since the reading last stopped
   touch_order: Map<VertexId, Int> = Map(),  // of all that were touched before that
-  standing_events: Map<(CreaseId, Event), Conflict> = Map(),
+  standing_events: Latest = Latest.new(),
 
   // A pull is a bend if it moved just a piece, at an end that the author knows.
   moves: Map<VertexId, List<Conflict>> = Map(),  // everyone else's drags, in order
@@ -86,9 +85,6 @@ pub fn News.new(reader: Str = "", base: RevisionNumber = 0) -> News {
 
   News { reader, base, latest: base }
 }
-
-// The revision that's being read, and whether it's by the author that the news is for.
-data Source { revision: RevisionNumber, author: Author, is_own: Bool }
 
 // `pattern` is today's.
 pub fn since(history: History, base: RevisionNumber, reader: Author, pattern: Pattern) -> News {
@@ -139,9 +135,7 @@ fn News.check_standing(edit self, pattern: Pattern) {
     if not @touch_order.has(vertex) { @touch_order[vertex] = @touch_order.size }
     for (id, crease) in pattern.creases_at(vertex) {
       span = @spans.get(id) else Span { from: crease.from.vertex, to: crease.to.vertex }
-      for found in @events_at_ends(id, span) {
-        keep_latest(edit @standing_events, @origin(id), found)
-      }
+      for found in @events_at_ends(id, span) { @standing_events.add(@origin(id), found) }
     }
   }
 }
@@ -171,8 +165,7 @@ pub spec fn News.is_blank(self) -> Bool {
     and @origins.is_empty()
     and (every crease: CreaseId { not @merged.has(crease) })
     and @remains.is_empty()
-    and @events.is_empty()
-    and @indirect_events.is_empty()
+    and @ledger.is_blank()
     and @standing_events.is_empty()
     and @joins.is_empty()
     and @moves.is_empty()
@@ -185,9 +178,7 @@ pub spec fn News.tells_of(self, item: Item, event: Event) -> Bool {
 }
 
 spec fn News.has_noted(self, item: Item, event: Event) -> Bool {
-  @events.has((item, event))
-    and (event is not :added or @added.has(item))
-    and (event is not :assigned or (item is :crease(crease) and @assignments.has(crease)))
+  @ledger.has(item, event) and (event is not :added or @added.has(item))
 }
 
 spec fn News.keeps_notes_of(self, earlier: News) -> Bool {
@@ -275,7 +266,9 @@ pub fn News.creases_taken_by(self, vertex: VertexId, pattern: Pattern) -> List<C
     + @creases_ending_at(vertex).filter(crease => not (@is_gone(crease) or @laid.has(crease)))
 }
 
-pub fn News.was_deleted(self, vertex: VertexId) -> Bool { @events.has((:vertex(vertex), :deleted)) }
+pub fn News.was_deleted(self, vertex: VertexId) -> Bool {
+  @ledger.find_direct(:vertex(vertex), :deleted) is not none
+}
 
 pub fn News.is_gone(self, crease: CreaseId) -> Bool {
   @remains.get(@origin(crease)) is some(left) and left.pieces.is_empty()
@@ -336,7 +329,7 @@ pub fn News.find_direct(self, item: Item, events: [Event]) -> Conflict? {
 // Returns the latest such event, if there was one.
 fn News.find(self, item: Item, event: Event) -> Conflict? {
   filed_under = if item is :crease(crease) { Item.crease(@origin(crease)) } else { item }
-  @retell(try @events.get((filed_under, event)), item)
+  @retell(try @ledger.find_direct(filed_under, event), item)
 }
 
 // Returns the latest time that someone dragged an end of any piece of the crease (`moved`), or drew
@@ -350,12 +343,12 @@ pub fn News.find_indirect(self, crease: CreaseId, events: [Event]) -> Conflict? 
 }
 
 fn News.latest_indirect(self, crease: CreaseId, event: Event) -> Conflict? {
-  key = (@origin(crease), event)
-  found = [@indirect_events.get(key), @standing_events.get(key)].filter_map(it => it)
-  latest = try found.max_by(it => it.revision)
+  origin = @origin(crease)
+  found = [@ledger.find_indirect(origin, event), @standing_events.get(origin, event)]
+  latest = try found.filter_map(it => it).max_by(it => it.revision)
 
   // A merge may have passed this on from the crease itself.
-  if @indirect_events.get((crease, event)) is some(own) and own.revision == latest.revision {
+  if @ledger.find_indirect(crease, event) is some(own) and own.revision == latest.revision {
     return own
   }
 
@@ -365,8 +358,7 @@ fn News.latest_indirect(self, crease: CreaseId, event: Event) -> Conflict? {
 // Returns the latest join of the crease to another, unless that was the author's own and took in
 // all of both. To the author, the crease was `moved`.
 pub fn News.find_join(self, crease: CreaseId) -> Conflict? {
-  Source { revision, author, .. } = try @joins.get(@origin(crease))
-  Conflict { item: :crease(crease), event: :moved, revision, author }
+  (try @joins.get(@origin(crease))).did(:crease(crease), :moved)
 }
 
 // Once a crease is joined to another, an operation on it could take a line that wasn't named.
@@ -400,7 +392,7 @@ fn News.retell(self, conflict: Conflict, item: Item) -> Conflict {
   if item is :crease(crease)
       and @last_merger(crease) is some(drag)
       and conflict.revision < drag.revision {
-    return Conflict { item, event: :moved, revision: drag.revision, author: drag.author }
+    return drag.did(item, :moved)
   }
 
   Conflict { ..conflict, item }
@@ -415,12 +407,12 @@ fn News.last_merger(self, crease: CreaseId) -> Source? {
 
 // Returns a time that someone `committed` or drew over (`redrawn`) another crease, if any of that
 // has since been merged into this one.
-pub fn News.find_merged(self, crease: CreaseId, event: Event) -> Conflict? {
-  @merged_events.get((@origin(crease), event))
+pub fn News.find_inherited(self, crease: CreaseId, event: Event) -> Conflict? {
+  @ledger.find_inherited(@origin(crease), event)
 }
 
 // Returns the latest time that someone assigned this very piece, or a crease that it came from.
-pub fn News.find_assignment(self, piece: CreaseId) -> Conflict? { @assignments.get(piece) }
+pub fn News.find_assignment(self, piece: CreaseId) -> Conflict? { @ledger.find_assignment(piece) }
 
 // Tells of a piece's assignment to an author who named this crease. If the piece was another crease
 // at the time, then what happened to theirs was the drag or join that merged them.
@@ -503,7 +495,7 @@ fn News.read_recommits(edit self, creases: [CreaseId], source: Source) {
   }
 
   for crease in creases {
-    @note_unless_own(:crease(@origin(crease)), :committed, source)
+    @ledger.note_unless_own(:crease(@origin(crease)), :committed, source)
   }
 }
 
@@ -515,7 +507,7 @@ fn News.read_reassignments(edit self, pieces: [CreaseId], source: Source) {
     }
   }
 
-  for piece in pieces { @note_assignment(piece, source) }
+  for piece in pieces { @ledger.note_assignment(piece, @origin(piece), source) }
 }
 
 // A run can merge several creases that the author knows. If it leaves some of one out, their ids no
@@ -534,7 +526,7 @@ fn News.note_straightening(edit self, run: Run, source: Source) {
   for origin, _ in counts { @note_laying(origin, source) }
   if source.is_own and not is_partial { return }
   for origin, _ in counts {
-    @note_indirect(origin, :moved, source.revision, source.author)
+    @ledger.note_indirect(origin, source.did(:crease(origin), :moved))
   }
 }
 
@@ -565,22 +557,15 @@ fn News.note_join(edit self, origins: [CreaseId], source: Source) {
 
   // What someone did to one crease isn't filed under the other, so the join stands for it. That
   // stops another join too, which a join by itself doesn't.
-  hides_work = origins.any(origin => @has_work(origin))
+  hides_work = origins.any(origin => @ledger.has_work(origin))
   for origin in origins {
     @note_laying(origin, source)
     if hides_work {
-      @note_indirect(origin, :moved, source.revision, source.author)
+      @ledger.note_indirect(origin, source.did(:crease(origin), :moved))
     }
 
     if hides_work or is_partial or not source.is_own { @joins[origin] = source }
   }
-}
-
-// Whether someone else has done anything to the crease so far, other than to split or join it.
-fn News.has_work(self, origin: CreaseId) -> Bool {
-  Event.all.any(
-    event => @events.has((:crease(origin), event)) or @indirect_events.has((origin, event))
-  )
 }
 
 fn News.read_change(edit self, change: Change, source: Source) {
@@ -597,17 +582,17 @@ fn News.read_change(edit self, change: Change, source: Source) {
   match change {
     :vertex_added(added) => _ = @added.add(:vertex(added.vertex))
     :vertex_moved(moved) => {
-      @note_unless_own(:vertex(moved.vertex), :moved, source)
+      @ledger.note_unless_own(:vertex(moved.vertex), :moved, source)
       if not source.is_own {
         @touched.add(moved.vertex)
-        @moves.get_or_insert(moved.vertex, []).push(@events[(:vertex(moved.vertex), :moved)])
+        @moves.get_or_insert(moved.vertex, []).push(source.did(:vertex(moved.vertex), :moved))
       }
     }
-    :vertex_deleted(deleted) => @note(:vertex(deleted.vertex), :deleted, source)
+    :vertex_deleted(deleted) => @ledger.note(:vertex(deleted.vertex), :deleted, source)
     :crease_added(link) => {
       @added.add(:crease(link.crease))
       @lay(link, source)
-      @note_unless_own(:crease(link.crease), :added, source)
+      @ledger.note_unless_own(:crease(link.crease), :added, source)
       @know_ends(link)
     }
     :crease_moved(link) => {
@@ -616,14 +601,15 @@ fn News.read_change(edit self, change: Change, source: Source) {
       if @lift(link.crease) is none or source.is_own { @know_ends(link) }
       @lay(link, source)
       @note_laying(@origin(link.crease), source)
-      @note_unless_own(:crease(@origin(link.crease)), :moved, source)
+      @ledger.note_unless_own(:crease(@origin(link.crease)), :moved, source)
     }
     :crease_committed(committed) => {
-      @note_unless_own(:crease(@origin(committed.crease)), :committed, source)
+      @ledger.note_unless_own(:crease(@origin(committed.crease)), :committed, source)
     }
     :crease_split(split) => @read_split(split, source)
     :crease_deleted(deleted) => @read_deletion(deleted.crease, source)
-    :crease_assigned(assigned) => @note_assignment(assigned.crease, source)
+    :crease_assigned(assigned) =>
+      @ledger.note_assignment(assigned.crease, @origin(assigned.crease), source)
   }
 }
 
@@ -633,21 +619,21 @@ fn News.read_deletion(edit self, piece: CreaseId, source: Source) {
   origin = @origin(piece)
 
   // What's drawn over a crease is added, and then deleted in the same revision.
-  is_duplicate = @find(:crease(origin), :added)?.revision == source.revision
+  is_duplicate = @ledger.find_direct(:crease(origin), :added)?.revision == source.revision
   if @lift(piece) is some(span) and is_duplicate {
     @redrawn[span.unordered_ends()] = source
     @touched.add(span.from)
   }
 
   // Laying a split crease deletes all of its pieces but one, which has been moved by now.
-  is_laid = @find(:crease(origin), :moved)?.revision == source.revision
+  is_laid = @ledger.find_direct(:crease(origin), :moved)?.revision == source.revision
   edit left = @remains_of(origin)
   left.pieces.swap_remove(piece)
   left.shrunk_in = source.revision
   if left.pieces.is_empty() {
-    @note(:crease(origin), :deleted, source)
+    @ledger.note(:crease(origin), :deleted, source)
   } else if not is_laid {
-    @note_unless_own(:crease(origin), :deleted, source)
+    @ledger.note_unless_own(:crease(origin), :deleted, source)
   }
 }
 
@@ -661,15 +647,8 @@ fn News.merge(edit self, piece: CreaseId, kept: CreaseId, source: Source) {
 
   (part, whole) = (@origin(piece), @origin(kept))
   _ = @lift(piece)
-  if (@find(:crease(part), :committed) else @find_merged(part, :committed)) is some(commit) {
-    @merged_events[(whole, :committed)] = commit
-  }
-
-  if (@indirect_events.get((part, :redrawn)) else @find_merged(part, :redrawn)) is some(drawing) {
-    @merged_events[(whole, :redrawn)] = drawing
-  }
-
-  @pass_on_assignment(piece, kept)
+  @ledger.inherit(part, whole)
+  @ledger.pass_on_assignment(piece, kept)
   @remains_of(part).pieces.swap_remove(piece)
   if @remains_of(part).pieces.is_empty() {
     // The smaller set is added to the larger, or a chain of merges would copy it at every step.
@@ -677,10 +656,7 @@ fn News.merge(edit self, piece: CreaseId, kept: CreaseId, source: Source) {
     edit left = @remains_of(whole)
     if split_at.size > left.split_at.size { swap(edit split_at, edit left.split_at) }
     left.split_at.add_all(split_at)
-    if @indirect_events.get((part, :moved)) is some(move) {
-      @note_indirect(whole, :moved, move.revision, move.author)
-    }
-
+    @ledger.pass_on_drag(part, whole)
     if @partly_merged.has(part) { @partly_merged.tie(part, whole) }
     if @joins.has(part) or @joins.has(whole) { @joins[whole] = source }
     if @splits.get(part) is some(split) { @splits[whole] = split }
@@ -702,12 +678,7 @@ fn News.read_split(edit self, split: Split, source: Source) {
   _ = @lift(crease)
   origin = @origin(crease)
   @remains_of(origin).pieces.swap_remove(crease)
-  @splits[origin] = Conflict {
-    item: :vertex(pieces[0].to),
-    event: :joined,
-    revision: source.revision,
-    author: source.author,
-  }
+  @splits[origin] = source.did(:vertex(pieces[0].to), :joined)
 
   for index, piece in pieces {
     invariant @keeps_notes_of(old self)
@@ -717,12 +688,12 @@ fn News.read_split(edit self, split: Split, source: Source) {
 
     @added.add(:crease(piece.crease))
     @origins[piece.crease] = origin
-    @pass_on_assignment(crease, piece.crease)
+    @ledger.pass_on_assignment(crease, piece.crease)
     @lay(piece, source, is_cut: true)
     @remains_of(origin).pieces.add(piece.crease)
     if index > 0 {
       @remains_of(origin).split_at.add(piece.from)
-      @note_unless_own(:vertex(piece.from), :joined, source)
+      @ledger.note_unless_own(:vertex(piece.from), :joined, source)
     }
   }
 }
@@ -737,7 +708,7 @@ fn News.learn_ends(edit self, link: Link) {
 // The author doesn't know a crease that someone else has drawn since the base.
 fn News.know_ends(edit self, link: Link) {
   origin = @origin(link.crease)
-  if @events.has((:crease(origin), :added)) { return }
+  if @ledger.find_direct(:crease(origin), :added) is not none { return }
   for end in [link.from, link.to] {
     if @known_ends.add((origin, end)) { @ending_at.get_or_insert(end, []).push(origin) }
   }
@@ -755,9 +726,7 @@ fn News.lift(edit self, piece: CreaseId) -> Span? {
 
 fn News.check_ends(edit self, piece: CreaseId) {
   span = @spans.get(piece) else return
-  for found in @events_at_ends(piece, span) {
-    keep_latest(edit @indirect_events, @origin(piece), found)
-  }
+  for found in @events_at_ends(piece, span) { @ledger.note_indirect(@origin(piece), found) }
 }
 
 // Returns the latest times that someone dragged the piece or drew over it, while it had these ends.
@@ -775,7 +744,7 @@ fn News.events_at_ends(self, piece: CreaseId, span: Span) -> List<Conflict> {
   }
 
   if @redrawn.get(span.unordered_ends()) is some(source) and source.revision >= span.since {
-    found.push(Conflict { item, event: :redrawn, revision: source.revision, author: source.author })
+    found.push(source.did(item, :redrawn))
   }
 
   found
@@ -811,64 +780,11 @@ fn News.pulls_at(self, vertex: VertexId, piece: CreaseId) -> List<Pull> {
   pulls
 }
 
-fn News.note_assignment(edit self, piece: CreaseId, source: Source) {
-  if source.is_own { return }
-  item = Item.crease(@origin(piece))
-  @note(item, :assigned, source)
-  @assignments[piece] = @events[(item, :assigned)]
-}
-
-fn News.pass_on_assignment(edit self, piece: CreaseId, heir: CreaseId) {
-  assignment = @assignments.get(piece) else return
-  if assignment.revision > (@assignments.get(heir)?.revision else 0) {
-    @assignments[heir] = assignment
-  }
-}
-
 fn News.note_laying(edit self, origin: CreaseId, source: Source) {
   @laid.add(origin)
   if source.is_own { @laid_by_author.add(origin) }
 }
 
-fn News.note_indirect(
-  edit self,
-  crease: CreaseId,
-  event: Event,
-  revision: RevisionNumber,
-  author: Author,
-) {
-  keep_latest(edit @indirect_events, crease, Conflict {
-    item: :crease(crease),
-    event,
-    revision,
-    author,
-  })
-}
-
-fn keep_latest(
-  edit events: Map<(CreaseId, Event), Conflict>,
-  origin: CreaseId,
-  conflict: Conflict,
-) {
-  if conflict.revision > (events.get((origin, conflict.event))?.revision else 0) {
-    events[(origin, conflict.event)] = conflict
-  }
-}
-
 fn News.remains_of(edit self, origin: CreaseId) -> edit Remains {
   @remains.get_or_insert_by(origin, () => Remains { pieces: Set.of([origin]) })
-}
-
-// Authors know what they've sent, so they can send several edits without waiting for the answers.
-fn News.note_unless_own(edit self, item: Item, event: Event, source: Source) {
-  if not source.is_own { @note(item, event, source) }
-}
-
-fn News.note(edit self, item: Item, event: Event, source: Source) {
-  @events[(item, event)] = Conflict {
-    item,
-    event,
-    revision: source.revision,
-    author: source.author,
-  }
 }
