@@ -31,7 +31,7 @@ pub fn direct(op: Op, news: News, pattern: Pattern, laid: Set<CreaseId>) -> Conf
     :add_crease(_) => of_named(op, news, [:deleted])
     :move_crease(move) => of_named(op, news, [:deleted])
       else news.find_direct(:crease(move.crease), [:moved, :committed, :assigned])
-    :delete_crease(delete) if news.is_gone(delete.crease) => none
+    :delete_crease(delete) if news.lineage.is_gone(delete.crease) => none
     :delete_crease(delete) =>
       news.find_direct(:crease(delete.crease), [:moved, :committed, :assigned])
     :commit(_) => of_named(op, news, [:deleted, :moved])
@@ -60,7 +60,7 @@ fn of_vertex_deletion(
   }
 
   // A crease that the edit has laid has left the vertex.
-  for crease in news.creases_taken_by(vertex, pattern) {
+  for crease in news.lineage.creases_taken_by(vertex, pattern) {
     if not laid.has(crease)
         and news.find_direct(:crease(crease), [:added, :moved, :committed, :assigned])
           is some(conflict) {
@@ -73,11 +73,12 @@ fn of_vertex_deletion(
 
 // An assignment can't change a piece that someone else has assigned unseen.
 fn overruled(assign: Assign, news: News, pattern: Pattern, laid: Set<CreaseId>) -> Conflict? {
-  for piece in news.all_pieces(assign.creases, laid) {
+  for piece in news.lineage.all_pieces(assign.creases, laid) {
     theirs = news.find_assignment(piece) else continue
     if pattern.crease(piece).fold == assign.fold { continue }
-    named = assign.creases.first_where(crease => news.origin(crease) == news.origin(piece))
-      else panic("each piece comes from a crease that was named")
+    named = assign.creases.first_where(
+      crease => news.lineage.origin(crease) == news.lineage.origin(piece)
+    ) else panic("each piece comes from a crease that was named")
     return news.retell_assignment(theirs, named)
   }
 
@@ -134,11 +135,12 @@ fn indirect_of(op: Op, news: News, pattern: Pattern) -> Conflict? {
     :add_vertex(_) | :add_crease(_) | :join(_) => none
     :move_vertex(move) => drag_conflicts.of_attached(move.vertex, news, pattern)
     :delete_vertex(delete) =>
-      of_each(news.creases_taken_by(delete.vertex, pattern), news, [:moved, :redrawn])
+      of_each(news.lineage.creases_taken_by(delete.vertex, pattern), news, [:moved, :redrawn])
     :move_crease(move) => news.find_indirect_or_join(move.crease, [:moved, :redrawn])
-    :delete_crease(delete) if not news.is_gone(delete.crease) =>
+    :delete_crease(delete) if not news.lineage.is_gone(delete.crease) =>
       news.find_indirect_or_join(delete.crease, [:moved, :redrawn])
-    :delete_crease(delete) if news.is_partly_joined(delete.crease) => news.find_join(delete.crease)
+    :delete_crease(delete) if news.lineage.is_partly_joined(delete.crease) =>
+      news.lineage.find_join(delete.crease)
     :delete_crease(_) => none
     :commit(Commit { creases }) | :assign(Assign { creases, .. }) =>
       of_each(creases, news, [:moved])

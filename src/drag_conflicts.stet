@@ -33,8 +33,9 @@ pub fn of_attached(vertex: VertexId, news: News, pattern: Pattern) -> Conflict? 
   }
 
   for (piece, crease) in pattern.creases_at(vertex) {
-    origin = news.origin(piece)
-    if news.is_end_of_partly_merged(origin, vertex) and of_following(origin, news) is some(found) {
+    origin = news.lineage.origin(piece)
+    if news.lineage.is_end_of_partly_merged(origin, vertex)
+        and of_following(origin, news) is some(found) {
       return found
     }
 
@@ -65,12 +66,16 @@ pub fn of_following(crease: CreaseId, news: News) -> Conflict? {
 // elsewhere isn't in their way.
 pub fn drawn_over(vertices: Set<VertexId>, news: News, pattern: Pattern) -> Conflict? {
   for vertex in vertices {
-    attached = pattern.creases_at(vertex).map(((piece, _)) => news.origin(piece)).filter(crease => {
-      news.find_direct(:crease(crease), [:added]) is none or news.find_join(crease) is not none
-    })
+    attached = pattern.creases_at(vertex)
+      .map(((piece, _)) => news.lineage.origin(piece))
+      .filter(crease => {
+        news.find_direct(:crease(crease), [:added]) is none
+          or news.lineage.find_join(crease) is not none
+      })
 
-    known = news.creases_ending_at(vertex)
-      .filter(crease => not (news.is_gone(crease) or news.was_laid_by_author(crease)))
+    known = news.lineage.creases_ending_at(vertex).filter(
+      crease => not (news.lineage.is_gone(crease) or news.lineage.was_laid_by_author(crease))
+    )
     for crease in attached + known {
       drawing = news.find_indirect(crease, [:redrawn]) else news.find_inherited(crease, :redrawn)
       if drawing is not none { return drawing }

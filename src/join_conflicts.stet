@@ -67,7 +67,7 @@ pub fn Joins.guess(self, op: Op, edit work: Workspace) -> Conflict? {
 // A join deletes its vertex and lays its two pieces as one, so it conflicts as those would. But
 // another join isn't in its way.
 fn unseen_work(vertex: VertexId, pair: Join, news: News) -> Conflict? {
-  (kept, gone) = (news.origin(pair.kept), news.origin(pair.gone))
+  (kept, gone) = (news.lineage.origin(pair.kept), news.lineage.origin(pair.gone))
   news.find_direct(:vertex(vertex), [:moved])
     else news.find_direct(:crease(kept), [:added, :moved, :committed, :assigned])
     else news.find_direct(:crease(gone), [:added, :moved, :committed, :assigned])
@@ -90,7 +90,7 @@ fn Joins.half_done(
   if not (gets_fold or gets_commit) or @doubt(taker, news) is none { return none }
 
   // The edit may have joined other creases to this one, and may have joined or deleted the rest.
-  for (piece, split) in news.split_along_with(@joined.members(taker)) {
+  for (piece, split) in news.lineage.split_along_with(@joined.members(taker)) {
     holder = @joined.head(piece)
     rest = pattern.creases.get(holder) else continue
     if holder != taker
@@ -104,5 +104,5 @@ fn Joins.half_done(
 
 // Returns a join or a split that keeps the piece from being what the author expects.
 fn Joins.doubt(self, piece: CreaseId, news: News) -> Conflict? {
-  @doubts.get(piece) else news.find_reshaping(piece)
+  @doubts.get(piece) else news.lineage.find_reshaping(piece)
 }

@@ -3,6 +3,7 @@ import ./budget { Budget, steps_per_search }
 import ./conflicts
 import ./drag_conflicts { is_already_there }
 import ./ids { CreaseId, Item, VertexId }
+import ./news/lineage { Lineage }
 import ./news/news { News }
 import ./operations { Assign, Commit, Op }
 import ./pattern { CreaseSubject, Pattern, Run, VertexSubject }
@@ -67,10 +68,11 @@ fn without_deletions_after_joins(ops: [Op], pattern: Pattern) -> List<Op> {
 }
 
 // Returns the crease that the author's operations name, and that this piece stands for.
-pub fn named_crease(piece: CreaseId, ops: [Op], news: News) -> Item {
+pub fn named_crease(piece: CreaseId, ops: [Op], lineage: Lineage) -> Item {
   named = ops.flat_map(op => op.items())
-  named.last_where(item => item is :crease(crease) and news.origin(crease) == news.origin(piece))
-    else panic("only a crease that was named is laid, committed or assigned after its deletion")
+  named.last_where(
+    item => item is :crease(crease) and lineage.origin(crease) == lineage.origin(piece)
+  ) else panic("only a crease that was named is laid, committed or assigned after its deletion")
 }
 
 spec fn is_affordable_commit(ops: [Op], budget: Budget) -> Bool {
@@ -111,7 +113,7 @@ fn rebase_each(ops: [Op], news: News, pattern: Pattern, edit budget: Budget) -> 
     }
 
     for item in op.items() {
-      if news.is_unseen(item) { fail Problem.unknown(Subject { item }) }
+      if news.lineage.is_unseen(item) { fail Problem.unknown(Subject { item }) }
     }
 
     // One short operation can stand for very many pieces.
@@ -119,12 +121,12 @@ fn rebase_each(ops: [Op], news: News, pattern: Pattern, edit budget: Budget) -> 
     budget.spend(steps_per_search * adjusted.sum(each => each.items().size))
     if op is :delete_vertex(delete) {
       budget.spend(pattern.creases_at(delete.vertex).size)
-      budget.spend(news.creases_ending_at(delete.vertex).size)
+      budget.spend(news.lineage.creases_ending_at(delete.vertex).size)
       deleted_vertices.add(delete.vertex)
     }
 
     rebased.append(adjusted)
-    if op is :move_crease(move) { laid.add(news.origin(move.crease)) }
+    if op is :move_crease(move) { laid.add(news.lineage.origin(move.crease)) }
   }
 
   rebased
@@ -159,12 +161,12 @@ fn runs_to_straighten(
   claim if dragged.is_empty() { succeeds and result.is_empty() and budget == old budget }
   claim if succeeds {
     every run in result {
-      every piece in run { not news.is_whole(:crease(piece.crease)) }
+      every piece in run { not news.lineage.is_whole(:crease(piece.crease)) }
     }
   }
 
   var runs = List<Run>()
-  for crease, drag in straightening.find_drags(dragged, ops, news, pattern) {
+  for crease, drag in straightening.find_drags(dragged, ops, news.lineage, pattern) {
     refuse(drag_conflicts.of_following(crease, news))
     runs.append(drag.runs(pattern, edit budget))
   }
@@ -191,9 +193,9 @@ fn rebase_one(
     if succeeds
         and news.tells_of(item, event)
         and not is_among(item, laid)
-        and op.items().all(named => not news.is_unseen(named)) {
+        and op.items().all(named => not news.lineage.is_unseen(named)) {
       not takes(result, item, pattern)
-        and not (op is :move_crease(move) and item == :crease(news.origin(move.crease)))
+        and not (op is :move_crease(move) and item == :crease(news.lineage.origin(move.crease)))
     }
   }
 
@@ -204,14 +206,14 @@ fn rebase_one(
     :move_crease(move) => {
       // The crease is whole again where it's laid, so the first piece stands for all of them. If
       // the edit has deleted one, that goes first, and the editor refuses to lay it.
-      pieces = news.pieces_left(move.crease, laid)
+      pieces = news.lineage.pieces_left(move.crease, laid)
         .sorted_by(piece => not is_at_any(piece, deleted_vertices, pattern))
       straightening.lay_whole(pieces, move.from, move.to, pattern)
     }
-    :delete_crease(delete) => crease_deletion(delete.crease, news, laid)
-    :commit(commit) => [:commit(Commit { creases: news.all_pieces(commit.creases, laid) })]
+    :delete_crease(delete) => crease_deletion(delete.crease, news.lineage, laid)
+    :commit(commit) => [:commit(Commit { creases: news.lineage.all_pieces(commit.creases, laid) })]
     :assign(assign) => [
-      :assign(Assign { ..assign, creases: news.all_pieces(assign.creases, laid) }),
+      :assign(Assign { ..assign, creases: news.lineage.all_pieces(assign.creases, laid) }),
     ]
     :join(join) => if news.was_deleted(join.vertex) { [] } else { [op] }
   }
@@ -229,18 +231,19 @@ fn vertex_deletion(
   laid: Set<CreaseId>,
 ) -> List<Op> {
   var ops = List<Op>(), deleted = Set<CreaseId>()
-  for origin in news.creases_taken_by(vertex, pattern) {
+  for origin in news.lineage.creases_taken_by(vertex, pattern) {
     // A crease that ended here goes whole, even if it has been split since. Many of its pieces may
     // have been laid to this vertex, so it's only listed for the first.
-    ended_here = not news.was_split_at(origin, vertex) or news.is_end_of_split(origin, vertex)
+    ended_here =
+      not news.lineage.was_split_at(origin, vertex) or news.lineage.is_end_of_split(origin, vertex)
     if ended_here and not laid.has(origin) and deleted.add(origin) {
-      ops.append(crease_deletion(origin, news, laid))
+      ops.append(crease_deletion(origin, news.lineage, laid))
     }
   }
 
   if news.was_deleted(vertex) { ops } else { ops + [Op.delete_vertex(VertexSubject { vertex })] }
 }
 
-fn crease_deletion(crease: CreaseId, news: News, laid: Set<CreaseId>) -> List<Op> {
-  news.pieces_left(crease, laid).map(piece => Op.delete_crease(CreaseSubject { crease: piece }))
+fn crease_deletion(crease: CreaseId, lineage: Lineage, laid: Set<CreaseId>) -> List<Op> {
+  lineage.pieces_left(crease, laid).map(piece => Op.delete_crease(CreaseSubject { crease: piece }))
 }

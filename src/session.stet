@@ -194,7 +194,7 @@ fn Session.rebase_and_perform(self, ops: [Op], since_base: News) -> (Workspace, 
   rebased = rebase(ops, since_base, @pattern, edit budget)
   work = editor.perform(@pattern, rebased.ops, budget, since_base) catch problem {
     :unknown(Subject { item: :crease(piece) }) = problem else fail problem
-    fail Problem.unknown(Subject { item: named_crease(piece, ops, since_base) })
+    fail Problem.unknown(Subject { item: named_crease(piece, ops, since_base.lineage) })
   }
 
   background = Background {

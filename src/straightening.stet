@@ -3,7 +3,7 @@
 import ./angles
 import ./budget { Budget }
 import ./ids { CreaseId, Item, VertexId }
-import ./news/news { News }
+import ./news/lineage { Lineage }
 import ./operations { Anchor, Commit, MoveCrease, Op }
 import ./pattern { CreaseSubject, Link, Pattern, Run }
 
@@ -14,34 +14,34 @@ pub data Drag { ends: Set<VertexId> = Set(), pieces: List<Link> }
 pub fn find_drags(
   dragged: Set<VertexId>,
   ops: [Op],
-  news: News,
+  lineage: Lineage,
   pattern: Pattern,
 ) -> Map<CreaseId, Drag> {
   claim if dragged.is_empty() { result.is_empty() }
-  claim are_split(result, news)
+  claim are_split(result, lineage)
 
   var deleted = Set<Item>(), laid = Set<CreaseId>()
   for op in ops {
     if op is :delete_vertex(_) | :delete_crease(_) { deleted.extend(op.items()) }
-    if op is :move_crease(move) { laid.add(news.origin(move.crease)) }  // It's whole again.
+    if op is :move_crease(move) { laid.add(lineage.origin(move.crease)) }  // It's whole again.
   }
 
   var drags = Map<CreaseId, Drag>()
   for vertex in dragged {
-    invariant are_split(drags, news)
+    invariant are_split(drags, lineage)
 
     for (piece, crease) in pattern.creases_at(vertex) {
-      invariant are_split(drags, news)
+      invariant are_split(drags, lineage)
 
-      origin = news.origin(piece)
+      origin = lineage.origin(piece)
       if laid.has(origin)
-          or not news.is_end_of_split(origin, vertex)
+          or not lineage.is_end_of_split(origin, vertex)
           or not survives(crease.link(piece), deleted) {
         continue
       }
 
       edit drag = drags.get_or_insert_by(origin, () => {
-        links = news.pieces(origin).map(id => pattern.crease(id).link(id))
+        links = lineage.pieces(origin).map(id => pattern.crease(id).link(id))
         Drag { pieces: links.filter(link => survives(link, deleted)) }
       })
 
@@ -52,9 +52,9 @@ pub fn find_drags(
   drags
 }
 
-pub spec fn are_split(drags: Map<CreaseId, Drag>, news: News) -> Bool {
+pub spec fn are_split(drags: Map<CreaseId, Drag>, lineage: Lineage) -> Bool {
   every _, drag in drags {
-    every piece in drag.pieces { not news.is_whole(:crease(piece.crease)) }
+    every piece in drag.pieces { not lineage.is_whole(:crease(piece.crease)) }
   }
 }
 
