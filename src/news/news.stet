@@ -4,27 +4,12 @@ import ../ids { Author, CreaseId, Item, RevisionNumber, VertexId }
 import ../pattern { Change, Join, Link, Pattern, Run, Split }
 import ../problem { Conflict, Event }
 import ../unseen
+import ./bends { Bends }
 import ./deeds { Deeds }
-import ./ledger { Latest, Ledger }
+import ./ledger { Ledger }
 import ./lineage { Lineage }
 import ./source { Source }
-
-// The ends that a crease or a piece has had since a revision, which is 0 if it was in the base.
-// `is_cut` says that it got them by a split, and `is_joined` by a join.
-data Span {
-  from: VertexId,
-  to: VertexId,
-  since: RevisionNumber = 0,
-  is_cut: Bool = false,
-  is_joined: Bool = false,
-}
-
-fn Span.unordered_ends(self) -> (Int, Int) {
-  (min(Int(@from), Int(@to)), max(Int(@from), Int(@to)))
-}
-
-// Someone's drag of a vertex, which moved a crease or just a piece of it.
-data Pull { move: Conflict, crease: CreaseId, is_piece: Bool }
+import ./spans { Span, Spans }
 
 // A queue of edits reads on a few revisions at a time, so nothing here may go through all that has
 // been read. Nor may any answer depend on where the reading stopped along the way.
@@ -36,19 +21,8 @@ pub type News {
 
   pub readonly lineage: Lineage = Lineage.new(),
   ledger: Ledger = Ledger.new(),
-
-  // No change names a crease that's dragged or drawn over. So a crease is checked against what has
-  // happened at its ends when it leaves them. One that's still there is checked whenever the
-  // reading stops, and what that finds is kept apart, in `standing_events`.
-  spans: Map<CreaseId, Span> = Map(),
-  redrawn: Map<(Int, Int), Source> = Map(),
-  touched: Set<VertexId> = Set(),           // since the reading last stopped
-  touch_order: Map<VertexId, Int> = Map(),  // of all that were touched before that
-  standing_events: Latest = Latest.new(),
-
-  // A pull is a bend if it moved just a piece, at an end that the author knows.
-  moves: Map<VertexId, List<Conflict>> = Map(),  // everyone else's drags, in order
-  pulls: Map<VertexId, List<Pull>> = Map(),      // of the pieces that have left the vertex
+  spans: Spans = Spans.new(),
+  bends: Bends = Bends.new(),
 }
 
 // Returns news of which nothing has been read yet.
@@ -97,19 +71,7 @@ pub fn News.read_on(edit self, history: History, pattern: Pattern) {
     @size += revision.size()
   }
 
-  @check_standing(pattern)
-}
-
-fn News.check_standing(edit self, pattern: Pattern) {
-  claim @keeps_notes_of(old self) and @lineage.keeps_whole(old @lineage)
-
-  for vertex in replace(edit @touched, Set()) {
-    if not @touch_order.has(vertex) { @touch_order[vertex] = @touch_order.size }
-    for (id, crease) in pattern.creases_at(vertex) {
-      span = @spans.get(id) else Span { from: crease.from.vertex, to: crease.to.vertex }
-      for found in @events_at_ends(id, span) { @standing_events.add(@lineage.origin(id), found) }
-    }
-  }
+  @spans.check_standing(pattern, @lineage)
 }
 
 // Whether the news has all of the others' work that this history has, as far as it has read.
@@ -133,7 +95,7 @@ pub proof fn stays_true(news: News, earlier: History, later: History) {
 }
 
 pub spec fn News.is_blank(self) -> Bool {
-  @lineage.is_blank() and @ledger.is_blank() and @standing_events.is_empty() and @moves.is_empty()
+  @lineage.is_blank() and @ledger.is_blank() and @spans.is_blank()
 }
 
 // Whether the news has work that mustn't be undone, where rebasing will look for it.
@@ -206,7 +168,7 @@ pub fn News.find_indirect(self, crease: CreaseId, events: [Event]) -> Conflict? 
 
 fn News.latest_indirect(self, crease: CreaseId, event: Event) -> Conflict? {
   origin = @lineage.origin(crease)
-  found = [@ledger.find_indirect(origin, event), @standing_events.get(origin, event)]
+  found = [@ledger.find_indirect(origin, event), @spans.find_standing(origin, event)]
   latest = try found.filter_map(it => it).max_by(it => it.revision)
 
   // A merge may have passed this on from the crease itself.
@@ -245,22 +207,7 @@ pub fn News.retell_assignment(self, assignment: Conflict, named: CreaseId) -> Co
 // Returns the latest time that someone's drag of the vertex moved only an end piece of a crease
 // that the author knows whole.
 pub fn News.find_bend(self, vertex: VertexId, pattern: Pattern) -> Conflict? {
-  if not @moves.has(vertex) { return none }
-
-  // If that drag bent several, it's told of the one that was touched first.
-  standing = pattern.creases_at(vertex).sorted_by(((_, crease)) => {
-    [crease.from.vertex, crease.to.vertex].filter_map(end => @touch_order.get(end)).min() else 0
-  })
-
-  pulls = (@pulls.get(vertex) else []) + standing.flat_map(((id, _)) => @pulls_at(vertex, id))
-  bends = pulls.filter(pull => {
-    origin = @lineage.origin(pull.crease)
-    (pull.is_piece and @lineage.knows_end(origin, vertex))
-      or @lineage.is_end_of_partly_merged(origin, vertex)
-  })
-
-  latest = try bends.min_by(pull => -pull.move.revision)
-  Conflict { ..latest.move, item: :crease(latest.crease) }
+  @bends.find(vertex, pattern, @spans, @lineage)
 }
 
 fn News.read_revision(edit self, revision: Revision, source: Source) {
@@ -279,7 +226,7 @@ fn News.read_revision(edit self, revision: Revision, source: Source) {
       :joined(join, link) => @read_join(join, link, source)
       :followed(link) => {
         _ = @lift(link.crease)
-        @lay(link, source)
+        @spans.lay(link, :laid, source)
       }
       :absorbed(piece, into) => @merge(piece, into, source)
     }
@@ -302,8 +249,8 @@ fn News.prepare_for(edit self, revision: Revision, source: Source) {
   // If this revision lays or deletes a piece, its own drags leave no bend in it. But they'd hide
   // the earlier ones.
   for change in revision.changes.value {
-    if change is :crease_moved(link) { @note_pulls(link.crease) }
-    if change is :crease_deleted(deleted) { @note_pulls(deleted.crease) }
+    if change is :crease_moved(link) { @bends.note_pulls(link.crease, @spans, @lineage) }
+    if change is :crease_deleted(deleted) { @bends.note_pulls(deleted.crease, @spans, @lineage) }
   }
 }
 
@@ -371,7 +318,7 @@ fn News.read_join(edit self, join: Join, link: Link, source: Source) {
   if join.passes_fold { @read_reassignments(pieces, source) }
   if join.passes_commit { @read_recommits(pieces, source) }
   @merge(join.gone, join.kept, source)
-  @spans[join.kept] = Span { from: link.from, to: link.to, since: source.revision, is_joined: true }
+  @spans.lay(link, :joined, source)
 }
 
 fn News.note_join(edit self, origins: [CreaseId], source: Source) {
@@ -408,15 +355,12 @@ fn News.read_change(edit self, change: Change, source: Source) {
     :vertex_added(added) => @lineage.add(:vertex(added.vertex))
     :vertex_moved(moved) => {
       @ledger.note_unless_own(:vertex(moved.vertex), :moved, source)
-      if not source.is_own {
-        @touched.add(moved.vertex)
-        @moves.get_or_insert(moved.vertex, []).push(source.did(:vertex(moved.vertex), :moved))
-      }
+      @spans.note_drag(moved.vertex, source)
     }
     :vertex_deleted(deleted) => @ledger.note(:vertex(deleted.vertex), :deleted, source)
     :crease_added(link) => {
       @lineage.add(:crease(link.crease))
-      @lay(link, source)
+      @spans.lay(link, :laid, source)
       @ledger.note_unless_own(:crease(link.crease), :added, source)
       @know_ends(link)
     }
@@ -424,7 +368,7 @@ fn News.read_change(edit self, change: Change, source: Source) {
       // A revision that was saved without a background doesn't say which ends the crease kept.
       // Taking it to have kept both can cause a conflict, but never a bend.
       if @lift(link.crease) is none or source.is_own { @know_ends(link) }
-      @lay(link, source)
+      @spans.lay(link, :laid, source)
       @lineage.note_laying(@lineage.origin(link.crease), source)
       @ledger.note_unless_own(:crease(@lineage.origin(link.crease)), :moved, source)
     }
@@ -445,10 +389,7 @@ fn News.read_deletion(edit self, piece: CreaseId, source: Source) {
 
   // What's drawn over a crease is added, and then deleted in the same revision.
   is_duplicate = @ledger.find_direct(:crease(origin), :added)?.revision == source.revision
-  if @lift(piece) is some(span) and is_duplicate {
-    @redrawn[span.unordered_ends()] = source
-    @touched.add(span.from)
-  }
+  if @lift(piece) is some(span) and is_duplicate { @spans.note_drawing(span, source) }
 
   // Laying a split crease deletes all of its pieces but one, which has been moved by now.
   is_laid = @ledger.find_direct(:crease(origin), :moved)?.revision == source.revision
@@ -482,12 +423,12 @@ fn News.read_split(edit self, split: Split, source: Source) {
 
   Split { crease, pieces } = split
   @learn_ends(Link { crease, from: pieces[0].from, to: pieces[pieces.size - 1].to })
-  @note_pulls(crease)
+  @bends.note_pulls(crease, @spans, @lineage)
   _ = @lift(crease)
   @lineage.split(split, source)
   for index, piece in pieces {
     @ledger.pass_on_assignment(crease, piece.crease)
-    @lay(piece, source, is_cut: true)
+    @spans.lay(piece, :cut, source)
     if index > 0 {
       @ledger.note_unless_own(:vertex(piece.from), :joined, source)
     }
@@ -496,9 +437,7 @@ fn News.read_split(edit self, split: Split, source: Source) {
 
 // If the history hasn't laid the crease anywhere yet, these are the ends that it had in the base.
 fn News.learn_ends(edit self, link: Link) {
-  if @spans.has(link.crease) { return }
-  @spans[link.crease] = Span { from: link.from, to: link.to }
-  @know_ends(link)
+  if @spans.start(link) { @know_ends(link) }
 }
 
 // The author doesn't know a crease that someone else has drawn since the base.
@@ -508,68 +447,4 @@ fn News.know_ends(edit self, link: Link) {
   @lineage.add_known_ends(origin, link)
 }
 
-fn News.lay(edit self, link: Link, source: Source, is_cut: Bool = false) {
-  @spans[link.crease] = Span { from: link.from, to: link.to, since: source.revision, is_cut }
-}
-
-// A crease of the base that's deleted whole has no span, and nothing left to lose.
-fn News.lift(edit self, piece: CreaseId) -> Span? {
-  @check_ends(piece)
-  @spans.swap_remove(piece)
-}
-
-fn News.check_ends(edit self, piece: CreaseId) {
-  span = @spans.get(piece) else return
-  for found in @events_at_ends(piece, span) { @ledger.note_indirect(@lineage.origin(piece), found) }
-}
-
-// Returns the latest times that someone dragged the piece or drew over it, while it had these ends.
-fn News.events_at_ends(self, piece: CreaseId, span: Span) -> List<Conflict> {
-  item = Item.crease(@lineage.origin(piece))
-  var found = List<Conflict>()
-
-  // A revision moves its vertices before it splits anything, so it drags none of its own pieces.
-  // But it may drag a crease that it has just joined.
-  for end in [span.from, span.to] {
-    if @find(:vertex(end), :moved) is some(move)
-        and (move.revision > span.since or (move.revision == span.since and span.is_joined)) {
-      found.push(Conflict { ..move, item })
-    }
-  }
-
-  if @redrawn.get(span.unordered_ends()) is some(source) and source.revision >= span.since {
-    found.push(source.did(item, :redrawn))
-  }
-
-  found
-}
-
-fn News.note_pulls(edit self, piece: CreaseId) {
-  span = @spans.get(piece) else return
-  for vertex in [span.from, span.to] {
-    for pull in @pulls_at(vertex, piece) { @pulls.get_or_insert(vertex, []).push(pull) }
-  }
-}
-
-// A piece that's laid in the revision of a drag ends up at the vertex's new place, so it counts.
-fn News.pulls_at(self, vertex: VertexId, piece: CreaseId) -> List<Pull> {
-  moves = @moves.get(vertex) else return []
-  span = @spans.get(piece) else return []
-  crease = @lineage.origin(piece)
-  shrunk_in = @lineage.shrunk_in(crease)
-  has_more = @lineage.has_more_pieces(crease, 1)
-
-  // The last drag may have taken all that was left, and mustn't hide one from before that.
-  var pulls = List<Pull>()
-  for count in [moves.partition_point(move => move.revision < shrunk_in), moves.size] {
-    move = moves.get(count - 1) else continue
-    if move.revision < span.since or (move.revision == span.since and span.is_cut) { continue }
-    pulls.push(Pull {
-      move,
-      crease,
-      is_piece: span.is_cut or has_more or shrunk_in > move.revision,
-    })
-  }
-
-  pulls
-}
+fn News.lift(edit self, piece: CreaseId) -> Span? { @spans.lift(piece, @lineage, edit @ledger) }
