@@ -22,21 +22,21 @@ import ./unseen { drags, shifts_commit }
 
 // ## Direct conflicts
 
-// `laid` are the creases that earlier operations of the edit have laid whole.
-pub fn direct(op: Op, news: News, pattern: Pattern, laid: Set<CreaseId>) -> Conflict? {
+// `reached` are the creases that the operation comes to today, as `rebase.reached_by` finds them.
+pub fn direct(op: Op, reached: [CreaseId], news: News, pattern: Pattern) -> Conflict? {
   match op {
     :add_vertex(_) | :join(_) => none
     :move_vertex(move) => drag_conflicts.of_vertex(move, news, pattern)
-    :delete_vertex(delete) => of_vertex_deletion(delete.vertex, news, pattern, laid)
+    :delete_vertex(delete) => of_vertex_deletion(delete.vertex, reached, news)
     :add_crease(_) => of_named(op, news, [:deleted])
     :move_crease(move) => of_named(op, news, [:deleted])
       else news.find_direct(:crease(move.crease), [:moved, :committed, :assigned])
-    :delete_crease(delete) if news.lineage.is_gone(delete.crease) => none
+    :delete_crease(_) if reached.is_empty() => none
     :delete_crease(delete) =>
       news.find_direct(:crease(delete.crease), [:moved, :committed, :assigned])
     :commit(_) => of_named(op, news, [:deleted, :moved])
     :assign(assign) =>
-      of_named(op, news, [:deleted, :moved]) else overruled(assign, news, pattern, laid)
+      of_named(op, news, [:deleted, :moved]) else overruled(assign, reached, news, pattern)
   }
 }
 
@@ -48,32 +48,23 @@ fn of_named(op: Op, news: News, events: [Event]) -> Conflict? {
   none
 }
 
-fn of_vertex_deletion(
-  vertex: VertexId,
-  news: News,
-  pattern: Pattern,
-  laid: Set<CreaseId>,
-) -> Conflict? {
+fn of_vertex_deletion(vertex: VertexId, origins: [CreaseId], news: News) -> Conflict? {
   if not news.was_deleted(vertex)
       and news.find_direct(:vertex(vertex), [:moved, :joined]) is some(conflict) {
     return conflict
   }
 
-  // A crease that the edit has laid has left the vertex.
-  for crease in news.lineage.creases_taken_by(vertex, pattern) {
-    if not laid.has(crease)
-        and news.find_direct(:crease(crease), [:added, :moved, :committed, :assigned])
-          is some(conflict) {
-      return conflict
-    }
+  for origin in origins {
+    work = news.find_direct(:crease(origin), [:added, :moved, :committed, :assigned])
+    if work is not none { return work }
   }
 
   none
 }
 
 // An assignment can't change a piece that someone else has assigned unseen.
-fn overruled(assign: Assign, news: News, pattern: Pattern, laid: Set<CreaseId>) -> Conflict? {
-  for piece in news.lineage.all_pieces(assign.creases, laid) {
+fn overruled(assign: Assign, pieces: [CreaseId], news: News, pattern: Pattern) -> Conflict? {
+  for piece in pieces {
     theirs = news.find_assignment(piece) else continue
     if pattern.crease(piece).fold == assign.fold { continue }
     named = assign.creases.first_where(

@@ -199,23 +199,35 @@ fn rebase_one(
     }
   }
 
-  refuse(conflicts.direct(op, news, pattern, laid))
+  reached = reached_by(op, news.lineage, pattern, laid)
+  refuse(conflicts.direct(op, reached, news, pattern))
   match op {
     :add_vertex(_) | :move_vertex(_) | :add_crease(_) => [op]
-    :delete_vertex(delete) => vertex_deletion(delete.vertex, news, pattern, laid)
+    :delete_vertex(delete) => vertex_deletion(delete.vertex, reached, news)
     :move_crease(move) => {
       // The crease is whole again where it's laid, so the first piece stands for all of them. If
       // the edit has deleted one, that goes first, and the editor refuses to lay it.
-      pieces = news.lineage.pieces_left(move.crease, laid)
-        .sorted_by(piece => not is_at_any(piece, deleted_vertices, pattern))
+      pieces = reached.sorted_by(piece => not is_at_any(piece, deleted_vertices, pattern))
       straightening.lay_whole(pieces, move.from, move.to, pattern)
     }
-    :delete_crease(delete) => crease_deletion(delete.crease, news.lineage, laid)
-    :commit(commit) => [:commit(Commit { creases: news.lineage.all_pieces(commit.creases, laid) })]
-    :assign(assign) => [
-      :assign(Assign { ..assign, creases: news.lineage.all_pieces(assign.creases, laid) }),
-    ]
+    :delete_crease(_) => deletions(reached)
+    :commit(_) => [:commit(Commit { creases: reached })]
+    :assign(assign) => [:assign(Assign { creases: reached, fold: assign.fold })]
     :join(join) => if news.was_deleted(join.vertex) { [] } else { [op] }
+  }
+}
+
+// Returns today's pieces of the creases that the operation names. For the deletion of a vertex, it
+// returns the origins of the creases that it takes any of, which those in `laid` have left.
+fn reached_by(op: Op, lineage: Lineage, pattern: Pattern, laid: Set<CreaseId>) -> List<CreaseId> {
+  match op {
+    :add_vertex(_) | :move_vertex(_) | :add_crease(_) | :join(_) => []
+    :delete_vertex(delete) =>
+      lineage.creases_taken_by(delete.vertex, pattern).filter(origin => not laid.has(origin))
+    :move_crease(move) => lineage.pieces_left(move.crease, laid)
+    :delete_crease(delete) => lineage.pieces_left(delete.crease, laid)
+    :commit(Commit { creases }) | :assign(Assign { creases, .. }) =>
+      lineage.all_pieces(creases, laid)
   }
 }
 
@@ -224,26 +236,20 @@ fn is_at_any(piece: CreaseId, vertices: Set<VertexId>, pattern: Pattern) -> Bool
   vertices.has(crease.from.vertex) or vertices.has(crease.to.vertex)
 }
 
-fn vertex_deletion(
-  vertex: VertexId,
-  news: News,
-  pattern: Pattern,
-  laid: Set<CreaseId>,
-) -> List<Op> {
+fn vertex_deletion(vertex: VertexId, origins: [CreaseId], news: News) -> List<Op> {
+  lineage = news.lineage
   var ops = List<Op>(), deleted = Set<CreaseId>()
-  for origin in news.lineage.creases_taken_by(vertex, pattern) {
+  for origin in origins {
     // A crease that ended here goes whole, even if it has been split since. Many of its pieces may
     // have been laid to this vertex, so it's only listed for the first.
-    ended_here =
-      not news.lineage.was_split_at(origin, vertex) or news.lineage.is_end_of_split(origin, vertex)
-    if ended_here and not laid.has(origin) and deleted.add(origin) {
-      ops.append(crease_deletion(origin, news.lineage, laid))
-    }
+    ended_here = not lineage.was_split_at(origin, vertex) or lineage.is_end_of_split(origin, vertex)
+    if ended_here and deleted.add(origin) { ops.append(deletions(lineage.pieces(origin))) }
   }
 
-  if news.was_deleted(vertex) { ops } else { ops + [Op.delete_vertex(VertexSubject { vertex })] }
+  if not news.was_deleted(vertex) { ops.push(:delete_vertex(VertexSubject { vertex })) }
+  ops
 }
 
-fn crease_deletion(crease: CreaseId, lineage: Lineage, laid: Set<CreaseId>) -> List<Op> {
-  lineage.pieces_left(crease, laid).map(piece => Op.delete_crease(CreaseSubject { crease: piece }))
+fn deletions(pieces: [CreaseId]) -> List<Op> {
+  pieces.map(crease => Op.delete_crease(CreaseSubject { crease }))
 }
