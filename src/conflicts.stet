@@ -49,6 +49,13 @@ fn of_named(op: Op, news: News, events: [Event]) -> Conflict? {
 }
 
 fn of_vertex_deletion(vertex: VertexId, origins: [CreaseId], news: News) -> Conflict? {
+  claim every item: Item, event: Event {
+    if result is none and news.tells_of(item, event) {
+      origins.all(origin => item != :crease(origin))
+        and (item != :vertex(vertex) or news.was_deleted(vertex))
+    }
+  }
+
   if not news.was_deleted(vertex)
       and news.find_direct(:vertex(vertex), [:moved, :joined]) is some(conflict) {
     return conflict
@@ -64,6 +71,12 @@ fn of_vertex_deletion(vertex: VertexId, origins: [CreaseId], news: News) -> Conf
 
 // An assignment can't change a piece that someone else has assigned unseen.
 fn overruled(assign: Assign, pieces: [CreaseId], news: News, pattern: Pattern) -> Conflict? {
+  claim every piece in pieces {
+    if result is none and news.tells_of(:crease(piece), :assigned) {
+      pattern.creases.row(piece)?.fold == assign.fold
+    }
+  }
+
   for piece in pieces {
     theirs = news.find_assignment(piece) else continue
     if pattern.crease(piece).fold == assign.fold { continue }

@@ -1,7 +1,7 @@
 // Adjusts an edit for what was accepted after its author last looked. README.md has the rules.
 import ./budget { Budget, steps_per_search }
 import ./conflicts
-import ./drag_conflicts { is_already_there }
+import ./drag_conflicts { is_already_there, is_at }
 import ./ids { CreaseId, Item, VertexId }
 import ./news/lineage { Lineage }
 import ./news/news { News }
@@ -143,6 +143,8 @@ spec fn is_among(item: Item, creases: Set<CreaseId>) -> Bool {
 }
 
 fn dragged_vertices(ops: [Op], pattern: Pattern) -> Set<VertexId> {
+  claim if ops is [:commit(_)] { result.is_empty() }
+
   var dragged = Set<VertexId>()
   for op in ops {
     if op is :move_vertex(move) and not is_already_there(move, pattern) { dragged.add(move.vertex) }
@@ -220,6 +222,14 @@ fn rebase_one(
 // Returns today's pieces of the creases that the operation names. For the deletion of a vertex, it
 // returns the origins of the creases that it takes any of, which those in `laid` have left.
 fn reached_by(op: Op, lineage: Lineage, pattern: Pattern, laid: Set<CreaseId>) -> List<CreaseId> {
+  claim if op is :delete_vertex(delete) {
+    every crease: CreaseId {
+      if lineage.is_whole(:crease(crease)) and is_at(crease, delete.vertex, pattern) {
+        result.has(crease) or laid.has(crease)
+      }
+    }
+  }
+
   match op {
     :add_vertex(_) | :move_vertex(_) | :add_crease(_) | :join(_) => []
     :delete_vertex(delete) =>
@@ -237,9 +247,17 @@ fn is_at_any(piece: CreaseId, vertices: Set<VertexId>, pattern: Pattern) -> Bool
 }
 
 fn vertex_deletion(vertex: VertexId, origins: [CreaseId], news: News) -> List<Op> {
+  // It only deletes the vertex, those creases, and pieces of creases that aren't whole.
+  claim every op in result {
+    (op == :delete_vertex(VertexSubject { vertex }) and not news.was_deleted(vertex))
+      or deletes_from(op, origins, news.lineage)
+  }
+
   lineage = news.lineage
   var ops = List<Op>(), deleted = Set<CreaseId>()
   for origin in origins {
+    invariant every op in ops { deletes_from(op, origins, lineage) }
+
     // A crease that ended here goes whole, even if it has been split since. Many of its pieces may
     // have been laid to this vertex, so it's only listed for the first.
     ended_here = not lineage.was_split_at(origin, vertex) or lineage.is_end_of_split(origin, vertex)
@@ -248,6 +266,11 @@ fn vertex_deletion(vertex: VertexId, origins: [CreaseId], news: News) -> List<Op
 
   if not news.was_deleted(vertex) { ops.push(:delete_vertex(VertexSubject { vertex })) }
   ops
+}
+
+spec fn deletes_from(op: Op, origins: [CreaseId], lineage: Lineage) -> Bool {
+  op is :delete_crease(delete)
+    and (origins.has(delete.crease) or not lineage.is_whole(:crease(delete.crease)))
 }
 
 fn deletions(pieces: [CreaseId]) -> List<Op> {

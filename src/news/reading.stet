@@ -36,7 +36,7 @@ fn News.read_revision(edit self, revision: Revision, source: Source) {
 
   @prepare_for(revision, source)
   changes = revision.changes.value
-  deeds = Deeds(revision.background)
+  deeds = Deeds(revision)
   var done = 0
   while done < changes.size {
     invariant 0 <= done <= changes.size and @has_read(old self, revision, done, source)
@@ -274,7 +274,11 @@ fn News.know_ends(edit self, link: Link) {
   @lineage.add_known_ends(origin, link)
 }
 
-fn News.lift(edit self, piece: CreaseId) -> Span? { @spans.lift(piece, @lineage, edit @ledger) }
+fn News.lift(edit self, piece: CreaseId) -> Span? {
+  claim @keeps_notes_of(old self) and identical(@lineage, old @lineage)
+
+  @spans.lift(piece, @lineage, edit @ledger)
+}
 
 // ## What the claims mean
 
