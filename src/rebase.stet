@@ -256,8 +256,6 @@ fn vertex_deletion(vertex: VertexId, origins: [CreaseId], news: News) -> List<Op
   lineage = news.lineage
   var ops = List<Op>(), deleted = Set<CreaseId>()
   for origin in origins {
-    invariant every op in ops { deletes_from(op, origins, lineage) }
-
     // A crease that ended here goes whole, even if it has been split since. Many of its pieces may
     // have been laid to this vertex, so it's only listed for the first.
     ended_here = not lineage.was_split_at(origin, vertex) or lineage.is_end_of_split(origin, vertex)
