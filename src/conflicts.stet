@@ -1,7 +1,7 @@
 // Finds what someone has done since the base that's in an edit's way.
 //
-// An edit may have several conflicts, and is told of the first that's found. So the order is part
-// of the protocol. Each of these rounds goes through the whole edit before the next begins:
+// An edit may have several conflicts, and is told of the first that's found. So a change of order
+// changes answers. Each of these rounds goes through the whole edit before the next begins:
 //
 //     Round                         Finds
 //     `direct`                      work on the very item that an operation takes

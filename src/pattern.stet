@@ -228,7 +228,7 @@ fn Pattern.to_check_after_replacing(self, id: CreaseId, links: [Link]) -> List<V
   crease.ends() + links.map(link => link.from) + links.map(link => link.to)
 }
 
-// A crease that's moved stops being a piece of a line.
+// Only this and `lay` alter a pattern. A crease that's moved stops being a piece of a line.
 pub fn Pattern.apply(edit self, change: Change) {
   // A client that repeats the change on its copy gets the same pattern.
   claim every replica: Replica {

@@ -75,17 +75,6 @@ pub fn named_crease(piece: CreaseId, ops: [Op], lineage: Lineage) -> Item {
   ) else panic("only a crease that was named is laid, committed or assigned after its deletion")
 }
 
-spec fn is_affordable_commit(ops: [Op], budget: Budget) -> Bool {
-  ops is [:commit(commit)] and commit.creases.size <= 100 and budget.steps_left >= 400
-}
-
-spec fn is_same_commit(ops: [Op], rebased: [Op]) -> Bool {
-  ops is [:commit(asked)]
-    and rebased is [:commit(given)]
-    and given.creases.size <= asked.creases.size
-    and every id: CreaseId { given.creases.has(id) == asked.creases.has(id) }
-}
-
 fn rebase_each(ops: [Op], news: News, pattern: Pattern, edit budget: Budget) -> List<Op> {
   spec is_plain = news.is_blank() and is_affordable_commit(ops, old budget)
   claim if is_plain {
@@ -130,16 +119,6 @@ fn rebase_each(ops: [Op], news: News, pattern: Pattern, edit budget: Budget) -> 
   }
 
   rebased
-}
-
-spec fn spares_folds(ops: [Op], news: News, pattern: Pattern) -> Bool {
-  every crease: CreaseId {
-    if news.tells_of(:crease(crease), :assigned) { not refolds(ops, crease, pattern) }
-  }
-}
-
-spec fn is_among(item: Item, creases: Set<CreaseId>) -> Bool {
-  item is :crease(crease) and creases.has(crease)
 }
 
 fn dragged_vertices(ops: [Op], pattern: Pattern) -> Set<VertexId> {
@@ -266,11 +245,34 @@ fn vertex_deletion(vertex: VertexId, origins: [CreaseId], news: News) -> List<Op
   ops
 }
 
+fn deletions(pieces: [CreaseId]) -> List<Op> {
+  pieces.map(crease => Op.delete_crease(CreaseSubject { crease }))
+}
+
+// ## What the claims mean
+
+spec fn is_affordable_commit(ops: [Op], budget: Budget) -> Bool {
+  ops is [:commit(commit)] and commit.creases.size <= 100 and budget.steps_left >= 400
+}
+
+spec fn is_same_commit(ops: [Op], rebased: [Op]) -> Bool {
+  ops is [:commit(asked)]
+    and rebased is [:commit(given)]
+    and given.creases.size <= asked.creases.size
+    and every id: CreaseId { given.creases.has(id) == asked.creases.has(id) }
+}
+
+spec fn spares_folds(ops: [Op], news: News, pattern: Pattern) -> Bool {
+  every crease: CreaseId {
+    if news.tells_of(:crease(crease), :assigned) { not refolds(ops, crease, pattern) }
+  }
+}
+
+spec fn is_among(item: Item, creases: Set<CreaseId>) -> Bool {
+  item is :crease(crease) and creases.has(crease)
+}
+
 spec fn deletes_from(op: Op, origins: [CreaseId], lineage: Lineage) -> Bool {
   op is :delete_crease(delete)
     and (origins.has(delete.crease) or not lineage.is_whole(:crease(delete.crease)))
-}
-
-fn deletions(pieces: [CreaseId]) -> List<Op> {
-  pieces.map(crease => Op.delete_crease(CreaseSubject { crease }))
 }
