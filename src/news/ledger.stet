@@ -2,6 +2,7 @@
 // origin (see lineage.stet), and only the latest of each kind is kept.
 import ../ids { CreaseId, Item }
 import ../problem { Conflict, Event }
+import ./lineage { Lineage }
 import ./source { Source }
 
 internal type Ledger {
@@ -60,8 +61,9 @@ internal fn Ledger.note_indirect(edit self, origin: CreaseId, conflict: Conflict
   @indirect.add(origin, conflict)
 }
 
-internal fn Ledger.note_assignment(edit self, piece: CreaseId, origin: CreaseId, source: Source) {
+internal fn Ledger.note_assignment(edit self, piece: CreaseId, lineage: Lineage, source: Source) {
   if source.is_own { return }
+  origin = lineage.origin(piece)
   @note(:crease(origin), :assigned, source)
   @assignments[piece] = source.did(:crease(origin), :assigned)
 }

@@ -96,9 +96,7 @@ fn News.read_reassignments(edit self, pieces: [CreaseId], source: Source) {
     }
   }
 
-  for piece in pieces {
-    @ledger.note_assignment(piece, @lineage.origin(piece), source)
-  }
+  for piece in pieces { @ledger.note_assignment(piece, @lineage, source) }
 }
 
 // ## Plain changes
@@ -140,8 +138,7 @@ fn News.read_change(edit self, change: Change, source: Source) {
     }
     :crease_split(split) => @read_split(split, source)
     :crease_deleted(deleted) => @read_deletion(deleted.crease, source)
-    :crease_assigned(assigned) =>
-      @ledger.note_assignment(assigned.crease, @lineage.origin(assigned.crease), source)
+    :crease_assigned(assigned) => @ledger.note_assignment(assigned.crease, @lineage, source)
   }
 }
 
